@@ -1,0 +1,34 @@
+// The exact amounts that a rounded figure might stand for.
+import ./amounts { Amount, greater, is_less, lesser }
+
+// A half is rounded away from zero, so a range includes only the end that's nearer to zero. One
+// that has zero inside it includes neither.
+pub type Range { pub readonly low: Amount, pub readonly high: Amount }
+  claim @low.value() < @high.value()
+
+// Whether the range includes an exact amount. That's a fraction of `ticks` over `divisor`, so the
+// claims cover amounts that are finer than any that the page can write.
+pub spec fn Range.holds(self, ticks: Int, divisor: Int) -> Bool {
+  (low, high) = (@low.value() * divisor, @high.value() * divisor)
+  divisor > 0
+    and (low < ticks or (low == ticks and ticks > 0))
+    and (ticks < high or (ticks == high and ticks < 0))
+}
+
+pub fn Range.around(middle: Amount, reach: Amount) -> Range {
+  proved require reach.value() > 0
+
+  Range { low: middle.sub(reach), high: middle.add(reach) }
+}
+
+// Returns the amounts that are in both ranges, or none if there aren't any.
+pub fn Range.overlap(self, other: Range) -> Range? {
+  (low, high) = (greater(@low, other.low), lesser(@high, other.high))
+  if is_less(low, high) { Range { low, high } } else { none }
+}
+
+pub fn Range.plus(self, other: Range) -> Range {
+  Range { low: @low.add(other.low), high: @high.add(other.high) }
+}
+
+pub fn Range.negated(self) -> Range { Range { low: @high.neg(), high: @low.neg() } }
