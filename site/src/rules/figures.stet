@@ -1,7 +1,7 @@
 // A number as it's printed, and the figure that it becomes once it has a scale.
 import big
 import ./amounts { Amount, Scale, power_of_ten, tick_places }
-import ./ranges { Range }
+import ./ranges { Exact, Range }
 
 pub const max_decimals = 12
 
@@ -36,17 +36,16 @@ pub fn Figure.negated(self) -> Figure { Figure { ..self, steps: @steps.neg() } }
 
 // What rounding means in every claim on this page. It's the standard library's definition of
 // rounding a half away from zero, so it shares nothing with the code that it judges.
-pub spec fn rounds_to(ticks: Int, divisor: Int, figure: Figure) -> Bool {
+pub spec fn rounds_to(amount: Exact, figure: Figure) -> Bool {
+  opaque
+
   step = 2 * figure.half_step.value()
-  divisor > 0 and big.is_rounded_quotient(figure.steps.value(), ticks, divisor * step, :half_up)
+  amount.divisor > 0
+    and big.is_rounded_quotient(figure.steps.value(), amount.ticks, amount.divisor * step, :half_up)
 }
 
 pub fn Figure.range(self) -> Range {
-  claim every ticks: Int {
-    every divisor: Int {
-      result.holds(ticks, divisor) == rounds_to(ticks, divisor, self)
-    }
-  }
+  claim every amount: Exact { result.holds(amount) == rounds_to(amount, self) }
 
   Range.around(@amount(), @half_step)
 }

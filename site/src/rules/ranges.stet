@@ -6,9 +6,12 @@ import ./amounts { Amount, greater, is_less, lesser }
 pub type Range { pub readonly low: Amount, pub readonly high: Amount }
   claim @low.value() < @high.value()
 
-// Whether the range includes an exact amount. That's a fraction of `ticks` over `divisor`, so the
+// An amount before it was rounded. It's a fraction whose two sides may be of any size, so the
 // claims cover amounts that are finer than any that the page can write.
-pub spec fn Range.holds(self, ticks: Int, divisor: Int) -> Bool {
+pub spec data Exact { ticks: Int, divisor: Int }
+
+pub spec fn Range.holds(self, amount: Exact) -> Bool {
+  (ticks, divisor) = (amount.ticks, amount.divisor)
   (low, high) = (@low.value() * divisor, @high.value() * divisor)
   divisor > 0
     and (low < ticks or (low == ticks and ticks > 0))

@@ -1,0 +1,48 @@
+// A fact is a figure in the draft, together with what the analyst says that it means.
+import time
+import ./amounts { Scale }
+import ./figures { Figure }
+
+// A quarter and a year can end on the same date, so a date alone doesn't say what a figure covers.
+pub table Span | label: Str {
+  instant      | "As at"
+  three_months | "3 months to"
+  six_months   | "6 months to"
+  nine_months  | "9 months to"
+  year         | "Year to"
+}
+
+// Ratios and head counts are repeated through a filing too, so they have units of their own.
+pub type Currency = Text
+  where is_currency(it), "Use a code of three letters such as EUR, or % or count."
+
+fn is_currency(text: Str) -> Bool {
+  text == "%" or text == "count" or (text.size == 3 and text.bytes.all(c => c is 'A'..='Z'))
+}
+
+// Figures are only ever compared or added when they have the same basis.
+pub data Basis { span: Span, date: time.Date, currency: Currency }
+
+pub data Subject { concept: Text, basis: Basis }
+
+// `at` is where the figure starts in the draft, and `place` describes that for a reader.
+pub data Fact {
+  key at: Int,
+  subject: Subject,
+  figure: Figure,
+  scale: Scale,
+  is_reversed: Bool = false,
+  printed: Text = "",
+  place: Text = "",
+}
+
+pub const month_names: List<Text> = [
+  "January", "February", "March", "April", "May", "June", "July", "August", "September", "October",
+  "November", "December",
+]
+
+pub fn Basis.period(self) -> Text {
+  "{@span.label} {@date.day} {month_names[@date.month - 1].first_bytes(3)} {@date.year}"
+}
+
+pub fn Basis.label(self) -> Text { "{@period()} · {@currency}" }
