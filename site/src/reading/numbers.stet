@@ -1,0 +1,178 @@
+// Finds the numbers in a line of prose or a table's cell, each with its sign, currency and scale.
+import ../rules/amounts { Scale }
+import ../rules/facts { Currency }
+import ../rules/figures { Numeral }
+import ./numerals { group_marks, read_numeral }
+import ./units { currency_signs, scale_named }
+
+// `scale` and `currency` are none unless they're written as part of the number.
+pub data Number {
+  at: Int,
+  text: Text,
+  numeral: Numeral,
+  scale: Scale? = none,
+  currency: Currency? = none,
+}
+
+pub type Piece = words(Text) | number(Number) | unreadable(Text)
+
+const digits = ascii_set("0123456789")
+const letters = ascii_set_where(c => c is 'a'..='z' | 'A'..='Z')
+const gaps: List<Text> = [" ", "\u{a0}", "\u{202f}", "\u{2009}"]
+const minus_signs: List<Text> = ["-", "−", "–", "‑"]
+
+// `offset` is where the text starts in the draft.
+pub fn find_numbers(text: Str, offset: Int = 0, is_cell: Bool = false) -> List<Piece> {
+  var pieces = List<Piece>(), done = 0
+  while text.bytes[done..].find_in(digits) is some(distance) {
+    var extent = Extent { text, floor: done, start: done + distance, end: done + distance }
+    extent.grow(is_cell)
+    if extent.start > done { pieces.push(:words(text[done..extent.start])) }
+    pieces.push(extent.piece(offset))
+    done = extent.end
+  }
+
+  if done < text.size { pieces.push(:words(text[done..])) }
+  pieces
+}
+
+// The part of a text that a number takes up. It grows outward from the first digit, but never back
+// past `floor`, where the number before it ended.
+type Extent {
+  text: Str,
+  floor: Int,
+  start: Int,
+  end: Int,
+  numeral: Text = "",
+  is_negative: Bool = false,
+  exponent: Int? = none,
+  currency: Currency? = none,
+}
+
+fn Extent.grow(edit self, is_cell: Bool) {
+  @take_digits()
+
+  // Units may be inside the parentheses, as in "(€1.2m)", or outside, as in "€(1.2)m".
+  @take_units()
+  if @take_parentheses() { @take_units() }
+  if is_cell { @take_loose_minus() }
+}
+
+fn Extent.piece(self, offset: Int) -> Piece {
+  text = @text[@start..@end]
+  numeral = read_numeral(@numeral, @is_negative) else return :unreadable(text)
+  scale = Scale.all.first_where(it => it.exponent == @exponent)
+  if scale is none and @exponent is not none { return :unreadable(text) }
+
+  :number(Number { at: offset + @start, text, numeral, scale, currency: @currency })
+}
+
+fn Extent.before(self) -> Str { @text[@floor..@start] }
+fn Extent.after(self) -> Str { @text[@end..] }
+
+fn Extent.take_digits(edit self) {
+  if @before().ends_with(".") and can_start_after(@text[..@start - 1]) { @start -= 1 }
+
+  loop {
+    @end = @text.bytes.skip(@end, digits)
+    mark = if @after().starts_with(".") { 1 } else { prefix_size(@after(), group_marks) }
+    if mark == 0 or not starts_with_digit(@text[@end + mark..]) { break }
+    @end += mark
+  }
+
+  @numeral = @text[@start..@end]
+}
+
+fn Extent.take_units(edit self) {
+  @take_minus()
+  has_sign = @take_currency_before()
+  if has_sign { @take_minus() }
+
+  while @take_scale_word(has_sign) {}
+  if not has_sign and not @take_percent() { @take_currency_after() }
+}
+
+// The dash in "10-12" or "COVID-19" isn't a minus sign, and nor is one with a space after it.
+fn Extent.take_minus(edit self) {
+  size = if @before().ends_with("− ") { "− ".size } else { suffix_size(@before(), minus_signs) }
+  earlier = @text[..@start - size]
+  if size == 0 { return }
+
+  if can_start_after(earlier) or currency_signs.any(sign => earlier.ends_with(sign.text)) {
+    @start -= size
+    @is_negative = true
+  }
+}
+
+// A cell has no ranges or bullets to confuse it with, so "- 56" and "56-" are negative there.
+fn Extent.take_loose_minus(edit self) {
+  rest = "{@before()}{@after()}"
+  if @floor == 0 and minus_signs.has(rest.trim()) {
+    (@start, @end, @is_negative) = (0, @text.size, true)
+  }
+}
+
+fn Extent.take_parentheses(edit self) -> Bool {
+  start = @start - suffix_size(@before(), gaps)
+  end = @end + prefix_size(@after(), gaps)
+  if not @text[@floor..start].ends_with("(") or not @text[end..].starts_with(")") { return false }
+
+  (@start, @end, @is_negative) = (start - 1, end + 1, true)
+  true
+}
+
+fn Extent.take_currency_before(edit self) -> Bool {
+  end = @start - suffix_size(@before(), gaps)
+  sign = currency_signs.first_where(it => @text[@floor..end].ends_with(it.text)) else return false
+  (@start, @currency) = (end - sign.text.size, sign.currency)
+  true
+}
+
+fn Extent.take_currency_after(edit self) {
+  start = @end + prefix_size(@after(), gaps)
+  sign = currency_signs.first_where(it => @text[start..].starts_with(it.text)) else return
+
+  // In "2026 €m" and "in 2025 EUR 5 million", the sign belongs to what follows it.
+  end = start + sign.text.size
+  if @text.bytes.skip(end, letters) > end { return }
+  if @text[end..].first_bytes(4).bytes.any(c => c.is_digit()) { return }
+
+  (@end, @currency) = (end, sign.currency)
+}
+
+fn Extent.take_percent(edit self) -> Bool {
+  start = @end + prefix_size(@after(), gaps)
+  size = prefix_size(@text[start..], ["%", "per cent", "percent"])
+  if size == 0 or @text.bytes.skip(start + size, letters) > start + size { return false }
+
+  (@end, @currency) = (start + size, "%")
+  true
+}
+
+// Scale words multiply, as in "3 thousand million" and "2 lakh crore".
+fn Extent.take_scale_word(edit self, has_sign: Bool) -> Bool {
+  start = @end + if @after().starts_with("-") { 1 } else { prefix_size(@after(), gaps) }
+  end = @text.bytes.skip(start, letters)
+  scale = scale_named(@text[start..end].lower_ascii()) else return false
+
+  // A letter that stands apart, as in "5 m", only counts after a currency.
+  if end - start == 1 and start > @end and (not has_sign or @exponent is not none) { return false }
+
+  (@end, @exponent) = (end, (@exponent else 0) + scale.exponent)
+  true
+}
+
+fn can_start_after(text: Str) -> Bool {
+  last = text.bytes.last() else return true
+  not letters.has(last) and not last.is_digit() and last is not '%' | ')' | '.'
+}
+
+fn starts_with_digit(text: Str) -> Bool { text.bytes.first() is some(c) and c.is_digit() }
+
+fn prefix_size(text: Str, choices: [Text]) -> Int {
+  choices.first_where(it => text.starts_with(it))?.size else 0
+}
+
+fn suffix_size(text: Str, choices: [Text]) -> Int {
+  choices.first_where(it => text.ends_with(it))?.size else 0
+}

@@ -1,0 +1,104 @@
+import ../rules/amounts
+
+// Describes each number that's found, by its text, its exact amount and its currency.
+fn found(text: Str, is_cell: Bool = false) -> List<Text> {
+  find_numbers(text, is_cell: is_cell).filter_map(piece => match piece {
+    :words(_) => none
+    :unreadable(written) => some("{written} is unreadable")
+    :number(number) => some("{number.text} = {amount_of(number)} {number.currency else "?"}")
+  })
+}
+
+fn amount_of(number: Number) -> Text {
+  amounts.plain(number.numeral.at_scale(number.scale else :ones).amount())
+}
+
+test "parentheses make a figure negative, whichever side its units are on" {
+  text = each(
+    "(€1.2 million)",
+    "€(1.2) million",
+    "(€1.2) million",
+    "€(1.2m)",
+    "( 1.2 mn EUR )",
+    "(€-1.2m)",
+  )
+  expect found("a loss of {text}.") == ["{text} = -1200000 EUR"]
+}
+
+test "parentheses that hold more than the figure are an aside" {
+  expect found("(2025: €1.1bn)") == ["2025 = 2025 ?", "€1.1bn = 1100000000 EUR"]
+  expect found("(€3m of it in cash)") == ["€3m = 3000000 EUR"]
+}
+
+test "a dash is a minus sign only where it can't be anything else" {
+  expect found("-5, −€6 and EUR-7") == ["-5 = -5 ?", "−€6 = -6 EUR", "EUR-7 = -7 EUR"]
+  expect found("10-12, 3%–4%") == ["10 = 10 ?", "12 = 12 ?", "3% = 3 %", "4% = 4 %"]
+  expect found("- 5 branches") == ["5 = 5 ?"]
+  expect found("- 5", is_cell: true) == ["- 5 = -5 ?"]
+  expect found("1,500-", is_cell: true) == ["1,500- = -1500 ?"]
+}
+
+test "scale words are applied exactly" {
+  expect found("$1.005 Billion") == ["$1.005 Billion = 1005000000 ?"]
+  expect found("a US$4.35-trillion book") == ["US$4.35-trillion = 4350000000000 USD"]
+  expect found("45.5p or 62 cents") == ["45.5p = 0.455 ?", "62 cents = 0.62 ?"]
+  expect found("₹2.5 lakh crore") == ["₹2.5 lakh crore = 2500000000000 INR"]
+  expect found("5 m, €5 m, 5 months") == ["5 = 5 ?", "€5 m = 5000000 EUR", "5 = 5 ?"]
+}
+
+test "no digit is lost from a number that's too long for any machine word" {
+  text = "(123,456,789,012,345,678,901,234,567,890.123456789012) trillion"
+  expect found(text) == ["{text} = -123456789012345678901234567890123456789012 ?"]
+}
+
+test "a number that might be misread is refused whole" {
+  text = each(
+    "1.234,56",
+    "12,5",
+    "0,125",
+    "1234,567",
+    "31.12.2026",
+    "0.1234567890123",
+    "2 billion billion",
+  )
+  expect found("about {text} or so") == ["{text} is unreadable"]
+}
+
+expect found("12,34,567 and 1\u{a0}250") == ["12,34,567 = 1234567 ?", "1\u{a0}250 = 1250 ?"]
+expect found("$.45 in all.5") == ["$.45 = 0.45 ?", "5 = 5 ?"]
+expect found("14.2 per cent, 3 percentage points") == ["14.2 per cent = 14.2 %", "3 = 3 ?"]
+expect found("in 2025 EUR 5") == ["2025 = 2025 ?", "EUR 5 = 5 EUR"]
+
+const fragments: List<Text> = [
+  "1",
+  "250",
+  ",",
+  ".",
+  " ",
+  "(",
+  ")",
+  "−",
+  "-",
+  "€",
+  "USD",
+  "m",
+  "%",
+  "é",
+  "\u{a0}",
+]
+
+test "the pieces are the text, with nothing lost or repeated" (picks: List<u8>, is_cell: Bool) {
+  text = picks.map(pick => fragments[Int(pick) % fragments.size]).join("")
+  var joined = ""
+  for piece in find_numbers(text, is_cell: is_cell) {
+    match piece {
+      :words(written) | :unreadable(written) => joined.add(written)
+      :number(number) => {
+        expect number.at == joined.size
+        joined.add(number.text)
+      }
+    }
+  }
+
+  expect joined == text
+}

@@ -1,0 +1,48 @@
+// The words and signs that give a number's scale and currency.
+import ../rules/amounts { Scale }
+import ../rules/facts { Currency }
+
+// The word has to be in lower case.
+pub fn scale_named(word: Str) -> Scale? {
+  match word {
+    "cent" | "cents" | "pence" | "c" | "p" => :cents
+    "thousand" | "thousands" | "k" => :thousands
+    "lakh" | "lakhs" => :lakhs
+    "million" | "millions" | "mn" | "mm" | "mln" | "mio" | "m" => :millions
+    "crore" | "crores" => :crores
+    "billion" | "billions" | "bn" | "bln" | "b" => :billions
+    "trillion" | "trillions" | "tn" | "trn" => :trillions
+    else => none
+  }
+}
+
+// These are recognized in a draft. The analyst can type any other code.
+pub const currency_codes: List<Currency> = [
+  "EUR", "USD", "GBP", "CHF", "JPY", "AED", "AUD", "BRL", "CAD", "CNY", "CZK", "DKK", "HKD", "INR",
+  "KRW", "MXN", "NGN", "NOK", "NZD", "PLN", "SAR", "SEK", "SGD", "TRY", "ZAR",
+]
+
+// `currency` is none for a sign that several currencies share.
+pub data Sign { text: Text, currency: Currency? }
+
+// A sign comes before any shorter one that it ends with.
+pub const currency_signs: List<Sign> = currency_codes.map(code => Sign {
+  text: code,
+  currency: code,
+})
+  + [
+    Sign { text: "US$", currency: "USD" },
+    Sign { text: "HK$", currency: "HKD" },
+    Sign { text: "NZ$", currency: "NZD" },
+    Sign { text: "CA$", currency: "CAD" },
+    Sign { text: "A$", currency: "AUD" },
+    Sign { text: "C$", currency: "CAD" },
+    Sign { text: "R$", currency: "BRL" },
+    Sign { text: "S$", currency: "SGD" },
+    Sign { text: "RMB", currency: "CNY" },
+    Sign { text: "€", currency: "EUR" },
+    Sign { text: "£", currency: "GBP" },
+    Sign { text: "₹", currency: "INR" },
+    Sign { text: "$", currency: none },
+    Sign { text: "¥", currency: none },
+  ]
