@@ -2,14 +2,17 @@
 import ../rules/amounts { Scale }
 import ../rules/facts { Currency }
 import ../rules/figures { Numeral }
+import ./labels
 import ./numerals { group_marks, read_numeral }
 import ./units { currency_signs, scale_named }
 
-// `scale` and `currency` are none unless they're written as part of the number.
+// `scale` and `currency` are none unless they're written as part of the number. A label is a number
+// that doesn't seem to be an amount, such as a year.
 pub data Number {
   at: Int,
   text: Text,
   numeral: Numeral,
+  is_label: Bool = false,
   scale: Scale? = none,
   currency: Currency? = none,
 }
@@ -64,7 +67,8 @@ fn Extent.piece(self, offset: Int) -> Piece {
   scale = Scale.all.first_where(it => it.exponent == @exponent)
   if scale is none and @exponent is not none { return :unreadable(text) }
 
-  :number(Number { at: offset + @start, text, numeral, scale, currency: @currency })
+  is_label = labels.is_label(@text[..@start], text, @after())
+  :number(Number { at: offset + @start, text, numeral, is_label, scale, currency: @currency })
 }
 
 fn Extent.before(self) -> Str { @text[@floor..@start] }

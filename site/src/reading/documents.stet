@@ -1,0 +1,108 @@
+// Lays a pasted draft out as headings, paragraphs and tables.
+import big
+import ../rules/figures { Decimals, Numeral }
+import ./numbers { Number, Piece, find_numbers }
+import ./rows { Stretch, cells_of, is_filler }
+
+// A line of prose, or a table's cell.
+pub data Passage { at: Int, text: Text, pieces: List<Piece> }
+pub data Table { head: List<List<Passage>>, body: List<List<Passage>> }
+pub type Block = heading(Passage) | paragraph(Passage) | grid(Table)
+
+const max_heading_size = 70
+
+pub fn Passage.numbers(self) -> List<Number> {
+  @pieces.filter_map(piece => if piece is :number(number) { some(number) } else { none })
+}
+
+pub fn lay_out(draft: Str) -> List<Block> {
+  lines = Stretch { at: 0, text: draft }.split("\n")
+  var blocks = List<Block>(), start = 0
+  while start < lines.size {
+    rows = lines[start..].find_where(line => cells_of(line) is none) else (lines.size - start)
+    run = lines[start..start + max(rows, 1)]
+    if table_of(run) is some(found) {
+      blocks.push(:grid(found))
+    } else {
+      blocks.append(run.filter_map(line => prose_of(line.trimmed())))
+    }
+
+    start += run.size
+  }
+
+  blocks
+}
+
+fn prose_of(line: Stretch) -> Block? {
+  marks = line.text.bytes.find_where(c => c != '#') else return none
+  words = Stretch { at: line.at + marks, text: line.text[marks..] }.trimmed()
+  passage = Passage {
+    at: words.at,
+    text: words.text,
+    pieces: find_numbers(words.text, offset: words.at),
+  }
+
+  if marks > 0 or passage.looks_like_heading() { :heading(passage) } else { :paragraph(passage) }
+}
+
+fn Passage.looks_like_heading(self) -> Bool {
+  @text.size <= max_heading_size
+    and @text.bytes.first() is some('A'..='Z' | '0'..='9')
+    and @text.bytes.last() is not some('.' | ',' | ':' | ';')
+    and @numbers().all(number => number.is_label)
+}
+
+// Rows with no figure after their first cell aren't a table. They may be a list with tabs in it.
+fn table_of(lines: [Stretch]) -> Table? {
+  cells = lines.filter_map(cells_of).filter(row => not is_filler(row))
+  width = try cells.map(row => row.size).max()
+  rows = cells.map(row => List.filled_by(width, i => cell_of(row.get(i)
+    else Stretch { at: 0, text: "" })))
+  first_figures = try rows.find_where(row => row[1..].any(cell => cell.is_figure()))
+
+  // A row such as "Assets", which has only its label, goes with the figures under it.
+  head_size = 1 + (rows[..first_figures].find_last_where(is_heading_row) else -1)
+  var body: List<List<Passage>> = rows[head_size..]
+  for column in 1..width { read_column(edit body, column) }
+
+  Table { head: rows[..head_size], body }
+}
+
+fn is_heading_row(row: List<Passage>) -> Bool { row[1..].any(cell => not cell.text.is_empty()) }
+
+fn cell_of(cell: Stretch) -> Passage {
+  Passage {
+    at: cell.at,
+    text: cell.text,
+    pieces: find_numbers(cell.text, offset: cell.at, is_cell: true),
+  }
+}
+
+fn Passage.is_figure(self) -> Bool {
+  // "€000" is a heading that gives the scale.
+  @pieces is [:number(number)]
+    and not number.is_label
+    and not (number.text.ends_with("000") and number.numeral.digits.is_zero())
+}
+
+// Under the headings, 2026 is an amount like any other. A dash is a zero, which is as precise as
+// the rest of its column.
+fn read_column(edit body: [List<Passage>], column: Int) {
+  decimals = body.flat_map(row => row[column].numbers()).map(it => it.numeral.decimals).max() else 0
+  for edit row in body {
+    edit cell = row[column]
+    if cell.text is "-" | "–" | "—" | "nil" {
+      cell.pieces = [:number(nil_in(cell, decimals))]
+    } else if cell.pieces is [:number(number)] {
+      cell.pieces = [:number(Number { ..number, is_label: false })]
+    }
+  }
+}
+
+fn nil_in(cell: Passage, decimals: Decimals) -> Number {
+  Number {
+    at: cell.at,
+    text: cell.text,
+    numeral: Numeral { is_negative: false, digits: big.Nat.zero(), decimals },
+  }
+}

@@ -1,0 +1,72 @@
+// Splits a pasted line into a table's cells. Word and Excel put tabs between them, Markdown has
+// bars, and plain text lines them up with spaces.
+
+// A part of the draft, and where it starts.
+pub data Stretch { at: Int, text: Str }
+
+pub fn Stretch.trimmed(self) -> Stretch {
+  text = @text.trim()
+  Stretch { at: @at + (@text.find_bytes(text) else 0), text }
+}
+
+pub fn Stretch.split(self, separator: Str) -> List<Stretch> {
+  var parts = List<Stretch>(), at = @at
+  for text in @text.split_text(separator) {
+    parts.push(Stretch { at, text })
+    at += text.size + separator.size
+  }
+
+  parts
+}
+
+// Returns none for a line that doesn't look like a row.
+pub fn cells_of(line: Stretch) -> List<Stretch>? {
+  if line.text.has('\t') { return line.split("\t").map(cell => cell.trimmed()) }
+  if line.text.has('|') { return between_bars(line.trimmed()) }
+  between_spaces(line)
+}
+
+fn between_bars(line: Stretch) -> List<Stretch> {
+  var cells = line.split("|").map(cell => cell.trimmed())
+  if line.text.ends_with("|") { _ = cells.pop() }
+  if line.text.starts_with("|") { _ = cells.remove(0) }
+  cells
+}
+
+fn between_spaces(line: Stretch) -> List<Stretch>? {
+  var cells = line.split("  ").map(cell => cell.trimmed()).filter(cell => not cell.text.is_empty())
+
+  // Some people type two spaces after a sentence.
+  if cells.size < 2 or cells[0].text.ends_with(".") { return none }
+
+  // Column headings start far to the right, over an empty corner.
+  if cells[0].at - line.at > 8 { cells.insert(0, Stretch { at: line.at, text: "" }) }
+  cells
+}
+
+// Whether a row is blank, or is just a line such as Markdown's "| --- | ---: |".
+pub fn is_filler(cells: [Stretch]) -> Bool {
+  cells.all(cell => cell.text.bytes.all(c => c is '-' | ':' | '=' | '_'))
+}
+
+// Mends what copying does to a filing, where it would part a number from its sign or its scale.
+// Some tables give ")", "%" and "$" cells of their own, and a PDF breaks its sentences into lines.
+pub fn tidy(pasted: Str) -> Text {
+  var lines = List<Text>()
+  for line in pasted.replace("\r\n", "\n").replace("\r", "\n").split('\n') {
+    if lines.last() is some(last) and runs_on(last, line) {
+      lines[lines.size - 1] = "{last.trim()} {line}"
+    } else {
+      lines.push(line.replace("\t)", ")\t").replace("\t%\t", "%\t\t").replace("\t$\t", "\t\t$"))
+    }
+  }
+
+  lines.join("\n")
+}
+
+fn runs_on(line: Str, next: Str) -> Bool {
+  next.bytes.first() is some('a'..='z')
+    and not line.is_blank()
+    and not line.starts_with("#")
+    and [line, next].all(text => cells_of(Stretch { at: 0, text }) is none)
+}
