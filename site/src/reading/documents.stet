@@ -93,8 +93,8 @@ fn read_column(edit body: [List<Passage>], column: Int) {
     edit cell = row[column]
     if cell.text is "-" | "–" | "—" | "nil" {
       cell.pieces = [:number(nil_in(cell, decimals))]
-    } else if cell.pieces is [:number(number)] {
-      cell.pieces = [:number(Number { ..number, is_label: false })]
+    } else if cell.pieces.size == 1 and edit cell.pieces[0] is :number(number) {
+      number.is_label = false
     }
   }
 }

@@ -1,0 +1,45 @@
+// A workpaper has everything that people have entered. All that the page shows is derived from it.
+import json { Json }
+import unicode
+import ../reading/spots { Spot }
+import ../rules/facts { Fact }
+import ../rules/sums { Sum }
+import ./tags { Tag }
+
+// A tag is kept under the position in the draft where its number starts.
+pub data Workpaper { draft: Text, tags: Map<Int, Tag> = Map(), sums: List<Sum> = [] }
+pub Workpaper is Json
+
+pub fn Workpaper.facts(self, spots: Map<Int, Spot>) -> List<Fact> {
+  var facts = List<Fact>()
+  for at, spot in spots {
+    if @tags.get(at) is some(tag) { facts.push(tag.fact(spot)) }
+  }
+
+  facts
+}
+
+pub fn Workpaper.concepts(self) -> List<Text> {
+  var names = Set<Text>()
+  for _, tag in @tags { _ = names.add(tag.concept) }
+  for sum in @sums {
+    _ = names.add(sum.total)
+    for part in sum.parts { _ = names.add(part.concept) }
+  }
+
+  names.keys().sorted_by(concept_key)
+}
+
+// A name that differs from a known concept's only in case or spacing is that concept. Otherwise a
+// slip of the shift key would keep two figures from being compared.
+pub fn Workpaper.tag(edit self, at: Int, tag: Tag) {
+  _ = @tags.swap_remove(at)
+  key = concept_key(tag.concept)
+  concept =
+    @concepts().first_where(name => concept_key(name) == key) else single_spaced(tag.concept)
+  @tags[at] = Tag { ..tag, concept }
+}
+
+pub fn concept_key(name: Str) -> Text { unicode.name_key(single_spaced(name)) }
+
+fn single_spaced(name: Str) -> Text { name.replace("\u{a0}", " ").words().list().join(" ") }

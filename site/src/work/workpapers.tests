@@ -1,0 +1,35 @@
+import ../reading/documents { lay_out }
+import ../reading/spots { find_spots }
+import ../rules/amounts
+import ../rules/examples { year_end }
+
+const costs = Tag { concept: "Staff costs", basis: year_end, scale: :millions }
+
+fn read_as(draft: Str, tag: Tag) -> Text {
+  var paper = Workpaper { draft }
+  paper.tag(0, tag)
+  fact = paper.facts(find_spots(lay_out(draft)))[0]
+  "{amounts.plain(fact.figure.amount())} {fact.subject.basis.currency}"
+}
+
+expect read_as("(1,249.6)", costs) == "-1249600000 EUR"
+expect read_as("(1,249.6)", Tag { ..costs, is_reversed: true }) == "1249600000 EUR"
+
+test "what's written in a number wins over its tag" {
+  expect read_as("US$1.2 billion", costs) == "1200000000 USD"
+  expect read_as("14.2%", costs) == "14.2 %"
+}
+
+test "a concept keeps its first spelling" {
+  var paper = Workpaper { draft: "1 2" }
+  paper.tag(0, costs)
+  paper.tag(2, Tag { ..costs, concept: " staff\u{a0} COSTS " })
+  expect paper.concepts() == ["Staff costs"]
+}
+
+test "a concept's only tag can respell it" {
+  var paper = Workpaper { draft: "1" }
+  paper.tag(0, costs)
+  paper.tag(0, Tag { ..costs, concept: "Staff Costs" })
+  expect paper.concepts() == ["Staff Costs"]
+}
