@@ -1,0 +1,59 @@
+// The draft, set like a printed report, with a button for each number.
+import ../desk
+import ../reading/documents { Passage, Table }
+import ../reading/numbers { Number }
+
+const unreadable_tip =
+  "This can’t be read for certain. Write it as in 1,234.56, with up to 12 decimals."
+
+pub view Report() {
+  <article class="report" aria-label="The draft">
+    for i, block in desk.blocks key i {
+      match block {
+        :heading(passage) => <h2><Line passage={passage}/></h2>
+        :paragraph(passage) => <p><Line passage={passage}/></p>
+        :grid(grid) => <Grid grid={grid}/>
+      }
+    }
+  </article>
+}
+
+view Grid(grid: Table) {
+  <div class="grid">
+    <table>
+      <thead>
+        for i, row in grid.head key i {
+          <tr>
+            for j, cell in row key j { <th scope="col"><Line passage={cell}/></th> }
+          </tr>
+        }
+      </thead>
+      <tbody>
+        for i, row in grid.body key i {
+          <tr>
+            <th scope="row"><Line passage={row[0]}/></th>
+            for j, cell in row[1..] key j { <td><Line passage={cell}/></td> }
+          </tr>
+        }
+      </tbody>
+    </table>
+  </div>
+}
+
+view Line(passage: Passage) {
+  for i, piece in passage.pieces key i {
+    match piece {
+      :words(text) => "{text}"
+      :unreadable(text) => <span class="unreadable" tabindex="0" data-tip={unreadable_tip}>
+        {text}
+      </span>
+      :number(number) => <Mark number={number}/>
+    }
+  }
+}
+
+view Mark(number: Number) {
+  <button id="number-{number.at}" class="plain mark" class.untagged={not number.is_label}>
+    {number.text}
+  </button>
+}
