@@ -1,0 +1,76 @@
+// Picks dates, periods and units out of the words near a number. They're only ever suggestions.
+import time
+import ../rules/amounts { Scale }
+import ../rules/facts { Span }
+import ./labels { month_named, words_in, year_named }
+import ./units { Sign, currency_signs, scale_named }
+
+// Finds dates such as "31 Dec 2026", "December 31, 2026", "2026-12-31" and "Q4 2026".
+pub fn dates_in(text: Str) -> List<time.Date> {
+  words = words_in(text)
+  var dates = List<time.Date>()
+  for i in 0..words.size {
+    if date_at_start(words[i..]) is some(date) { dates.push(date) }
+  }
+
+  dates
+}
+
+fn date_at_start(words: [Text]) -> time.Date? {
+  [first, second, ..] = words else return none
+  if closing_day(first) is some((month, day)) {
+    return time.Date.of(try year_named(second), month, day)
+  }
+
+  third = try words.get(2)
+  if year_named(first) is some(year) {
+    return time.Date.of(year, try second.to_int(), try third.to_int())
+  }
+
+  (month, day) = if month_named(first) is none { (second, first) } else { (first, second) }
+  time.Date.of(try year_named(third), try month_named(month), try day.to_int())
+}
+
+fn closing_day(period: Str) -> (Int, Int)? {
+  match period {
+    "Q1" => (3, 31)
+    "Q2" | "H1" => (6, 30)
+    "Q3" | "9M" => (9, 30)
+    "Q4" | "H2" => (12, 31)
+    else => none
+  }
+}
+
+pub fn year_in(text: Str) -> Int? { words_in(text).filter_map(word => year_named(word)).last() }
+
+pub fn span_in(text: Str) -> Span? {
+  spaced = " {words_in(text.lower_ascii()).join(" ")} "
+  Span.all.first_where(span => phrases_for(span).any(phrase => spaced.contains(" {phrase} ")))
+}
+
+fn phrases_for(span: Span) -> List<Text> {
+  match span {
+    :instant => ["as at", "as of", "balance sheet", "financial position"]
+    :three_months => ["three months", "3 months", "quarter", "q1", "q2", "q3", "q4"]
+    :six_months => ["six months", "6 months", "half", "h1", "h2"]
+    :nine_months => ["nine months", "9 months", "9m"]
+    :year => ["year", "years", "twelve months", "12 months", "fy"]
+  }
+}
+
+pub fn sign_in(text: Str) -> Sign? { currency_signs.first_where(sign => text.contains(sign.text)) }
+
+// Reads a heading such as "in millions", "€m" or "£’000". A letter counts only after a currency.
+pub fn scale_in(text: Str) -> Scale? {
+  sign = sign_in(text)?.text
+  for word in words_in(text) {
+    if word == "000" or word == "000s" { return :thousands }
+
+    is_after_sign = sign is some(it) and text.replace(" ", "").contains("{it}{word}")
+    if (word.size > 1 or is_after_sign) and scale_named(word.lower_ascii()) is some(scale) {
+      return scale
+    }
+  }
+
+  none
+}

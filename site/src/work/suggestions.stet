@@ -1,0 +1,158 @@
+// Fills in the tag form from the words around a number, and from what's been tagged already.
+import time
+import ../reading/hints { dates_in, scale_in, sign_in, span_in, year_in }
+import ../reading/labels { words_in }
+import ../reading/spots { Cell, Sentence, Spot }
+import ../rules/amounts { Scale }
+import ../rules/facts { Basis, Currency, Span }
+import ./tags { Tag, stated_scale }
+import ./workpapers { Workpaper, concept_key }
+
+// A tag that's still being filled in.
+pub data Entry {
+  concept: Text,
+  span: Span,
+  date: time.Date?,
+  currency: Text,
+  scale: Scale,
+  is_reversed: Bool = false,
+}
+
+pub fn Entry.of(tag: Tag) -> Entry {
+  Entry {
+    concept: tag.concept,
+    span: tag.basis.span,
+    date: tag.basis.date,
+    currency: tag.basis.currency,
+    scale: tag.scale,
+    is_reversed: tag.is_reversed,
+  }
+}
+
+pub fn Entry.tag(self) -> Tag? {
+  if concept_key(@concept).is_empty() { return none }
+
+  code = @currency.trim().upper_ascii()
+  currency = try Currency.of(if code == "COUNT" { "count" } else { code })
+  basis = Basis { span: @span, date: try @date, currency }
+  Tag { concept: @concept, basis, scale: @scale, is_reversed: @is_reversed }
+}
+
+pub fn suggest(spot: Spot, paper: Workpaper) -> Entry {
+  entry = match spot.setting {
+    :cell(cell) => for_cell(cell, spot.number.text, paper)
+    :prose(sentence) => for_prose(sentence, spot.number.text, paper)
+  }
+
+  Entry {
+    ..entry,
+    currency: spot.number.currency else entry.currency,
+    scale: stated_scale(spot.number) else entry.scale,
+  }
+}
+
+fn for_cell(cell: Cell, printed: Str, paper: Workpaper) -> Entry {
+  concept = concept_of_row(cell.label)
+  Entry {
+    concept,
+    span: span_for(concept, span_in(cell.heading) else span_in(cell.caption), paper),
+    date: date_near([cell.heading, cell.caption], paper),
+    currency: currency_of_row(cell.label)
+      else currency_near([printed, cell.heading, cell.caption, paper.draft], paper),
+    scale: scale_of_row(cell.label)
+      else scale_in(cell.heading)
+      else scale_in(cell.caption)
+      else :ones,
+  }
+}
+
+fn for_prose(sentence: Sentence, printed: Str, paper: Workpaper) -> Entry {
+  // What follows a bracket or a comma is usually about the next figure, as in "(2025: €4m)".
+  clause = sentence.after.cut('(').0.cut(',').0
+  concept = last_named(sentence.lead, paper) else last_named(clause, paper) else ""
+  Entry {
+    concept,
+    span: span_for(concept, span_in(clause) else span_in(sentence.lead), paper),
+    date: date_near([clause, sentence.before], paper),
+    currency: if sign_in(printed) is none { "" } else { currency_near([printed], paper) },
+    scale: :ones,
+  }
+}
+
+pub fn concept_of_row(label: Str) -> Text {
+  name = (label.strip_prefix("Less:") else label).replace("*", "").trim()
+  first = name.first_bytes(1)
+  "{first.upper_ascii()}{name[first.size..]}"
+}
+
+// A row such as "Earnings per share" isn't in the units of the rest of its table.
+pub fn scale_of_row(label: Str) -> Scale? {
+  if scale_in(label) is some(scale) { return scale }
+  if label.lower_ascii().contains("per share") or currency_of_row(label) is some("%" | "count") {
+    :ones
+  } else {
+    none
+  }
+}
+
+pub fn currency_of_row(label: Str) -> Currency? {
+  if label.contains("(%)") { return "%" }
+  if label.starts_with("Number of") { return "count" }
+  (try sign_in(label)).currency
+}
+
+// The known concept that's mentioned last. "Net fee income" wins over "Fee income".
+fn last_named(text: Str, paper: Workpaper) -> Text? {
+  words = words_in(text.lower_ascii())
+  names =
+    paper.concepts().map(name => (name, words_in(name.lower_ascii()))).sorted_by(it => -it.1.size)
+  for end in reverse 1..=words.size {
+    for (name, parts) in names {
+      if 0 < parts.size <= end and words[end - parts.size..end] == parts { return name }
+    }
+  }
+
+  none
+}
+
+// A balance stays a balance, even in a sentence about how it grew over the year.
+fn span_for(concept: Str, written: Span?, paper: Workpaper) -> Span {
+  known =
+    paper.tags.values().first_where(tag => tag.concept.equals_no_case_ascii(concept))?.basis.span
+  if known == :instant { :instant } else { written else known else :year }
+}
+
+// A bare year takes its day and month from a date that's nearby, or else from the report's own.
+fn date_near(texts: [Str], paper: Workpaper) -> time.Date? {
+  usual = texts.flat_map(text => dates_in(text)).first() else reporting_date(paper)
+  for text in texts {
+    if dates_in(text).first() is some(date) { return date }
+    if year_in(text) is some(year) {
+      date = usual else return time.Date.of(year, 12, 31)
+      return date.plus_months(12 * (year - date.year))
+    }
+  }
+
+  usual
+}
+
+// That's the date that's tagged most often, or else the first end of a month that the draft names.
+fn reporting_date(paper: Workpaper) -> time.Date? {
+  var counts = Map<time.Date, Int>()
+  for _, tag in paper.tags { counts.get_or_insert(tag.basis.date, 0) += 1 }
+
+  counts.keys().max_by(date => (counts.get(date) else 0, date))
+    else dates_in(paper.draft).first_where(date => date.plus_days(1)?.day == 1)
+}
+
+// A bare "$" is the dollar that the report has used so far.
+fn currency_near(texts: [Str], paper: Workpaper) -> Text {
+  used = paper.tags.values().map(tag => tag.basis.currency).filter(code => code.size == 3)
+  sign = texts.filter_map(text => sign_in(text)).first() else return used.last() else ""
+  if sign.currency is some(code) { return code }
+  if sign.text == "$" {
+    used.last_where(code => code.ends_with("D")) else "USD"
+  } else {
+    used.last() else ""
+  }
+}

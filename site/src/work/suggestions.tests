@@ -1,0 +1,51 @@
+import ../reading/documents { lay_out }
+import ../reading/spots { find_spots }
+
+// Accepts each suggestion in turn, and describes them.
+fn suggested(draft: Str) -> List<Text> {
+  var paper = Workpaper { draft }, lines = List<Text>()
+  for at, spot in find_spots(lay_out(draft)) {
+    if spot.number.is_label { continue }
+    if suggest(spot, paper).tag() is some(tag) {
+      paper.tag(at, tag)
+      lines.push("{tag.concept} · {tag.basis.label()} · {tag.scale.name}")
+    } else {
+      lines.push("incomplete")
+    }
+  }
+
+  lines
+}
+
+test "a cell takes its tag from its row, its column and the table's caption" {
+  expect suggested("In millions, three months ended June 30, 2026:\n\t2026\t2025\nFees\t$5\t$4")
+    == [
+      "Fees · 3 months to 30 Jun 2026 · USD · millions",
+      "Fees · 3 months to 30 Jun 2025 · USD · millions",
+    ]
+}
+
+test "a row's own units win over the table's" {
+  expect suggested(
+    "£m\t2026\nEarnings per share\t1.2\nDividend (pence)\t8\nMargin (%)\t3\nNumber of staff\t90"
+  )
+    == [
+      "Earnings per share · Year to 31 Dec 2026 · GBP · ones",
+      "Dividend (pence) · Year to 31 Dec 2026 · GBP · cents",
+      "Margin (%) · Year to 31 Dec 2026 · % · ones",
+      "Number of staff · Year to 31 Dec 2026 · count · ones",
+    ]
+}
+
+test "prose takes the concept that it last named, and the year that's nearest" {
+  grid = "C$m\tAs at 31 March 2026\nLoans\t5\nNet loans\t4\n"
+  expect suggested("{grid}Over the year, net loans grew to $4m (2025: $3m).")[2..] == [
+    "Net loans · As at 31 Mar 2026 · CAD · millions",
+    "Net loans · As at 31 Mar 2025 · CAD · millions",
+  ]
+}
+
+test "a date or a currency that the draft doesn't give is left for the analyst" {
+  expect suggested("€m\tNow\nFees\t5") == ["incomplete"]
+  expect suggested("\t2026\nFees\t5") == ["incomplete"]
+}
