@@ -12,5 +12,4 @@
 
 .app { display: flex; flex-direction: column; height: 100dvh; }
 .app > main { flex: 1; min-height: 0; }
-.top-bar { padding: 0.55rem 1.25rem; border-bottom: 1px solid var(--border); }
 .reading-desk { padding: 1.25rem; background: var(--desk); overflow: auto; }

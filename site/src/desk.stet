@@ -1,12 +1,41 @@
 // The open workpaper, which is saved in the browser, and all that's derived from it.
 import storage
+import extra/undo { History }
 import ./reading/documents { lay_out }
 import ./reading/spots { find_spots }
 import ./work/sample
+import ./work/workpapers { Workpaper }
 
-live store = storage.slot("workpaper", sample.workpaper())
+var history = History<Workpaper>.new(max_steps: 100)
+
+// Undo mustn't erase what was done in another tab.
+live store = storage.slot("workpaper", sample.workpaper(), on.outside_change: @history.clear())
 
 pub live paper = @store.value
 pub live draft = @paper.draft
 pub live blocks = lay_out(@draft)
 pub live numbers = find_spots(@blocks)
+pub live concepts = @paper.concepts()
+pub live untagged = @paper.untagged(@numbers)
+pub live can_undo = @history.can_undo()
+pub live can_redo = @history.can_redo()
+
+pub fn change(make_change: pure fn(edit Workpaper)) {
+  before = @store.change(saved => {
+    unchanged = copy saved
+    make_change(edit saved)
+    unchanged
+  })
+
+  if before != @paper { @history.record(before) }
+}
+
+pub fn step_back() {
+  var changed = copy @paper
+  if @history.undo(edit changed) { @store.set(changed) }
+}
+
+pub fn step_forward() {
+  var changed = copy @paper
+  if @history.redo(edit changed) { @store.set(changed) }
+}

@@ -37,3 +37,4 @@ td { white-space: nowrap; }
 }
 
 .mark.untagged { padding: 0 0.25em; outline: 1px dashed var(--rule); outline-offset: -1px; }
+.mark[aria-current="true"], .mark:focus-visible { outline: 2px solid var(--foreground); outline-offset: 1px; }

@@ -2,6 +2,7 @@
 import ../desk
 import ../reading/documents { Passage, Table }
 import ../reading/numbers { Number }
+import ../selection
 
 const unreadable_tip =
   "This can’t be read for certain. Write it as in 1,234.56, with up to 12 decimals."
@@ -53,7 +54,16 @@ view Line(passage: Passage) {
 }
 
 view Mark(number: Number) {
-  <button id="number-{number.at}" class="plain mark" class.untagged={not number.is_label}>
+  live is_tagged = desk.paper.tags.has(number.at)
+  live is_selected = selection.at == number.at
+
+  <button
+    id="number-{number.at}"
+    class="plain mark"
+    class.untagged={not @is_tagged and not number.is_label}
+    aria-current={if @is_selected { "true" } else { "false" }}
+    on.click={selection.open(number.at)}
+  >
     {number.text}
   </button>
 }

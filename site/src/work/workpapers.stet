@@ -19,6 +19,16 @@ pub fn Workpaper.facts(self, spots: Map<Int, Spot>) -> List<Fact> {
   facts
 }
 
+// Returns where each figure that has no tag starts.
+pub fn Workpaper.untagged(self, spots: Map<Int, Spot>) -> List<Int> {
+  var starts = List<Int>()
+  for at, spot in spots {
+    if not spot.number.is_label and not @tags.has(at) { starts.push(at) }
+  }
+
+  starts
+}
+
 pub fn Workpaper.concepts(self) -> List<Text> {
   var names = Set<Text>()
   for _, tag in @tags { _ = names.add(tag.concept) }

@@ -1,0 +1,21 @@
+// What this tab is looking at. None of it is saved.
+import ./desk
+
+// Where the selected number starts in the draft.
+pub var at: Int? = none
+
+pub fn show(number: Int) {
+  @at = number
+  Window.scroll_into_view("number-{number}")
+}
+
+// Selects a number for tagging.
+pub fn open(number: Int) {
+  show(number)
+  if not desk.paper.tags.has(number) { Window.focus("concept") }
+}
+
+pub fn open_next_untagged() {
+  here = @at else -1
+  open(desk.untagged.first_where(number => number > here) else desk.untagged.first() else return)
+}

@@ -1,0 +1,133 @@
+// The form that tags the selected number.
+import text_search
+import widgets/combobox { Combobox }
+import ../desk
+import ../reading/spots { Spot }
+import ../reading/units { currency_codes }
+import ../rules/amounts { Scale }
+import ../rules/facts { Fact, Span }
+import ../selection
+import ../work/suggestions { Entry, suggest }
+import ../work/tags { Tag, stated_scale }
+
+pub view TagForm(spot: Spot, saved: Tag?) {
+  var entry = if saved is some(tag) { Entry.of(tag) } else { suggest(spot, desk.paper) }
+  live entered = @entry.tag()
+
+  fn save() {
+    (at, tag, is_new) = (spot.number.at, @entered else return, saved is none)
+    desk.change(paper => paper.tag(at, tag))
+    if is_new { selection.open_next_untagged() }
+  }
+
+  fn remove() {
+    at = spot.number.at
+    desk.change(paper => _ = paper.tags.swap_remove(at))
+  }
+
+  <form class="tag-form" aria-label="Tag" on.submit={save()}>
+    <h2>{spot.number.text} <small>{spot.place()}</small></h2>
+    <Fields spot={spot} entry={edit @entry}/>
+    <p class="reading" role="status">
+      if @entered is some(tag) {
+        <Reading fact={tag.fact(spot)}/>
+      } else {
+        "{what_is_missing(@entry)}"
+      }
+    </p>
+    <div class="row">
+      if saved is none {
+        <button class="primary" disabled={@entered is none}>
+          if desk.untagged.any(at => at != spot.number.at) {
+            "Tag and go to the next"
+          } else {
+            "Tag it"
+          }
+        </button>
+      } else {
+        <button class="primary" disabled={@entered is none or @entered == saved}>
+          "Save changes"
+        </button>
+        <button type="button" class="ghost" on.click={remove()}>"Remove the tag"</button>
+      }
+    </div>
+  </form>
+}
+
+view Fields(spot: Spot, edit entry: Entry) {
+  <div class="fields">
+    <label class="whole-row">
+      "Concept"
+      <Combobox
+        id="concept"
+        placeholder="Such as Net profit"
+        text={@entry.concept}
+        options={matching(desk.concepts, @entry.concept)}
+        no_options=""
+        on.input={@entry.concept = value}
+        on.pick={@entry.concept = value}
+      >
+        view row(name) { "{name}" }
+      </Combobox>
+    </label>
+    <label>
+      "Period"
+      <select value={edit @entry.span}>
+        for span in Span.all { <option value={span.name}>{span.label}</option> }
+      </select>
+    </label>
+    <label>"Date" <input type="date" value={edit @entry.date}/></label>
+    <label>
+      "Currency"
+      if spot.number.currency is some(written) {
+        <input disabled value="{written}, as written"/>
+      } else {
+        <Combobox
+          placeholder="EUR, % or count"
+          text={@entry.currency}
+          options={matching(currency_choices, @entry.currency)}
+          no_options=""
+          on.input={@entry.currency = value}
+          on.pick={@entry.currency = value}
+        >
+          view row(code) { "{code}" }
+        </Combobox>
+      }
+    </label>
+    <label>
+      "Scale"
+      if stated_scale(spot.number) is some(written) {
+        <input disabled value="{written.label}, as written"/>
+      } else {
+        <select value={edit @entry.scale}>
+          for scale in Scale.all { <option value={scale.name}>{scale.label}</option> }
+        </select>
+      }
+    </label>
+    <label class="whole-row" data-tip="For a cost that the text gives as €5m and a table as (5).">
+      <input type="checkbox" checked={edit @entry.is_reversed}/>
+      "Reverse its sign"
+    </label>
+  </div>
+}
+
+view Reading(fact: Fact) {
+  "Read as "
+  <strong>"{amounts.in_words(fact.figure.amount(), :ones)} {fact.subject.basis.currency}"</strong>
+  ", to the nearest {amounts.with_commas(fact.figure.half_step.mul_int(2))}."
+}
+
+const currency_choices: List<Text> = currency_codes.map(code => "{code}") + ["%", "count"]
+const max_options = 50
+
+pub fn matching(names: [Text], typed: Str) -> List<Text> {
+  var found = names.filter(name => text_search.contains(name, typed.trim()))
+  found.truncate(max_options)
+  found
+}
+
+fn what_is_missing(entry: Entry) -> Str {
+  if entry.concept.is_blank() { return "Name the concept that this figure reports." }
+  if entry.date is none { return "Give the date that this figure is for." }
+  "Give a currency code such as EUR, or else % or count."
+}

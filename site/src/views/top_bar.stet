@@ -1,0 +1,29 @@
+import icons { Icon }
+import ../desk
+
+pub view TopBar() {
+  <header class="top-bar">
+    <h1><span aria-hidden="true">"≈"</span> "Tie-Out"</h1>
+    <p>"Do the prose and the tables tell the same story?"</p>
+    <div class="row end">
+      <button
+        class="ghost icon"
+        aria-label="Undo"
+        data-tip="Undo"
+        disabled={not desk.can_undo}
+        on.click={desk.step_back()}
+      >
+        <Icon name={icons.undo_2}/>
+      </button>
+      <button
+        class="ghost icon"
+        aria-label="Redo"
+        data-tip="Redo"
+        disabled={not desk.can_redo}
+        on.click={desk.step_forward()}
+      >
+        <Icon name={icons.redo_2}/>
+      </button>
+    </div>
+  </header>
+}
