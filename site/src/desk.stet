@@ -9,7 +9,7 @@ import ./work/workpapers { Workpaper }
 var history = History<Workpaper>.new(max_steps: 100)
 
 // Undo mustn't erase what was done in another tab.
-live store = storage.slot("workpaper", sample.workpaper(), on.outside_change: @history.clear())
+live store = storage.slot("workpaper", sample.workpaper, on.outside_change: @history.clear())
 
 pub live paper = @store.value
 pub live draft = @paper.draft

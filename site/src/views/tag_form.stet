@@ -7,16 +7,26 @@ import ../reading/units { currency_codes }
 import ../rules/amounts { Scale }
 import ../rules/facts { Fact, Span }
 import ../selection
+import ../work/columns { rest_of_column }
 import ../work/suggestions { Entry, suggest }
 import ../work/tags { Tag, stated_scale }
 
 pub view TagForm(spot: Spot, saved: Tag?) {
   var entry = if saved is some(tag) { Entry.of(tag) } else { suggest(spot, desk.paper) }
   live entered = @entry.tag()
+  live column = if @entered is some(tag) {
+    rest_of_column(spot, tag, desk.numbers, desk.paper)
+  } else {
+    []
+  }
 
-  fn save() {
+  fn save(others: List<(Int, Tag)> = []) {
     (at, tag, is_new) = (spot.number.at, @entered else return, saved is none)
-    desk.change(paper => paper.tag(at, tag))
+    desk.change(paper => {
+      paper.tag(at, tag)
+      for (start, other) in others { paper.tag(start, other) }
+    })
+
     if is_new { selection.open_next_untagged() }
   }
 
@@ -49,6 +59,15 @@ pub view TagForm(spot: Spot, saved: Tag?) {
           "Save changes"
         </button>
         <button type="button" class="ghost" on.click={remove()}>"Remove the tag"</button>
+      }
+      if not @column.is_empty() {
+        <button
+          type="button"
+          data-tip="Each gets this period, and its row’s label as its concept."
+          on.click={save(others: copy @column)}
+        >
+          "Tag {@column.size} more in this column too"
+        </button>
       }
     </div>
   </form>

@@ -85,3 +85,16 @@ test "two tabs keep each other's tags, and can't undo them" {
   expect first.texts(css(".mark.untagged")) == ["€1.2 billion"]
   expect first.is_disabled("Undo")
 }
+
+test "a column is tagged from what's in the form, in one step" {
+  tab = open_draft(draft)
+  select(tab, "(1,249.6)")
+  tab.type("Date", "2026-06-30")
+  tab.click("Tag 1 more in this column too")
+  expect tab.texts(css(".mark.untagged")) == ["€1.2 billion"]
+
+  select(tab, "(80)")
+  expect tab.value("Concept") == "Tax" and tab.value("Date") == "2026-06-30"
+  tab.click("Undo")
+  expect tab.count(css(".mark.untagged")) == 3
+}

@@ -1,0 +1,29 @@
+import ../reading/documents { lay_out }
+import ../reading/spots { find_spots }
+import ../rules/examples { year_end }
+
+const draft =
+  "Fees\t11\t12\nOther\t21\t22\nTax\t31\t32\nOther\t41\t42\n\t51\t52\nProfit per share\t61\t62"
+
+const fees = Tag { concept: "Fees", basis: year_end, scale: :millions, is_reversed: true }
+
+fn start_of(number: Str) -> Int { draft.find_bytes(number) else panic("it's not in the draft") }
+
+fn rest(number: Str, paper: Workpaper) -> List<Text> {
+  spots = find_spots(lay_out(draft))
+  rest_of_column(spots[start_of(number)], fees, spots, paper)
+    .map(((at, tag)) => "{draft[at..at + 2]} {tag.concept} {tag.scale.name} {tag.is_reversed}")
+}
+
+test "each row that has a label of its own is tagged, with its sign left alone" {
+  expect rest("11", Workpaper { draft })
+    == ["31 Tax millions false", "61 Profit per share ones false"]
+}
+
+test "a tag that's there already isn't replaced" {
+  var paper = Workpaper { draft }
+  paper.tag(start_of("32"), fees)
+  expect rest("12", paper) == ["62 Profit per share ones false"]
+}
+
+expect rest("61", Workpaper { draft }) == []
