@@ -3,8 +3,14 @@ import ./facts { Fact, Subject }
 import ./figures { rounds_to }
 import ./ranges { Exact, Range }
 
-// A check is `unchecked` if there's nothing to compare with, or a sum's part can't be used.
-pub type Verdict = conflict | rounding | exact | unchecked
+// The worst comes first. A figure is unchecked if there's nothing to compare it with, and a sum is
+// if one of its concepts is missing or in conflict.
+pub table Verdict | label: Str    | sign: Str {
+  conflict        | "Conflict"    | "≠"
+  unchecked       | "Not checked" | "?"
+  rounding        | "Rounding"    | "≈"
+  exact           | "Exact"       | "="
+}
 
 // Whether one exact amount rounds to every one of these figures.
 pub spec fn fits_all(facts: [Fact], amount: Exact) -> Bool {
