@@ -13,3 +13,15 @@
 .app { display: flex; flex-direction: column; height: 100dvh; }
 .app > main { flex: 1; min-height: 0; }
 .reading-desk { padding: 1.25rem; background: var(--desk); overflow: auto; }
+
+/* A row of tabs stays put while the panel under it scrolls. */
+.tabbed { display: flex; flex-direction: column; height: 100%; }
+.tabbed > [role="tablist"] { flex: none; margin: 0; padding-inline: 1.1rem; }
+.tabbed > [role="tabpanel"] { flex: 1; min-height: 0; margin: 0; overflow: auto; }
+.panel { display: grid; grid-template-columns: minmax(0, 1fr); grid-auto-rows: max-content; gap: 0.7rem; padding: 1.1rem; }
+
+/* Each verdict has an ink and a wash, which are the same wherever it's shown. */
+.is-conflict { --ink: light-dark(#b02318, #ff9c90); --wash: light-dark(#fde0db, #4b211c); }
+.is-unchecked { --ink: light-dark(#755a0c, #e6c878); --wash: light-dark(#f7eecf, #3b331b); }
+.is-rounding { --ink: light-dark(#1c558c, #9cc9f5); --wash: light-dark(#e1edf9, #1c3248); }
+.is-exact { --ink: light-dark(#1d6437, #93d9a9); --wash: light-dark(#e0f2e3, #1b3825); }

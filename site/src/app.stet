@@ -4,7 +4,7 @@ import widgets/tooltips
 import ./desk
 import ./selection
 import ./views/report { Report }
-import ./views/tag_panel { TagPanel }
+import ./views/side_panel { SidePanel }
 import ./views/top_bar { TopBar }
 
 type Shortcut = undo | redo | next_untagged
@@ -52,7 +52,7 @@ view Page() {
         is_stacked={@is_narrow}
       >
         view pane(index) {
-          if index == 0 { <div class="reading-desk"><Report/></div> } else { <TagPanel/> }
+          if index == 0 { <div class="reading-desk"><Report/></div> } else { <SidePanel/> }
         }
       </Panes>
     </main>

@@ -3,6 +3,7 @@ import storage
 import extra/undo { History }
 import ./reading/documents { lay_out }
 import ./reading/spots { find_spots }
+import ./rules/checks { all_checks, verdicts_by_figure }
 import ./work/sample
 import ./work/workpapers { Workpaper }
 
@@ -17,6 +18,10 @@ pub live blocks = lay_out(@draft)
 pub live numbers = find_spots(@blocks)
 pub live concepts = @paper.concepts()
 pub live untagged = @paper.untagged(@numbers)
+pub live facts = @paper.facts(@numbers)
+pub live sums = @paper.sums
+pub live findings = all_checks(@facts, @sums)
+pub live verdicts = verdicts_by_figure(@findings)
 pub live can_undo = @history.can_undo()
 pub live can_redo = @history.can_redo()
 

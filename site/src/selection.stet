@@ -1,8 +1,17 @@
 // What this tab is looking at. None of it is saved.
 import ./desk
 
+pub table Panel | label: Str {
+  checks        | "Checks"
+  tag           | "Tag"
+}
+
+pub var panel = Panel.checks
+
 // Where the selected number starts in the draft.
 pub var at: Int? = none
+
+pub fn show_panel(chosen: Panel) { @panel = chosen }
 
 pub fn show(number: Int) {
   @at = number
@@ -12,6 +21,7 @@ pub fn show(number: Int) {
 // Selects a number for tagging.
 pub fn open(number: Int) {
   show(number)
+  @panel = :tag
   if not desk.paper.tags.has(number) { Window.focus("concept") }
 }
 

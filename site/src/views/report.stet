@@ -2,6 +2,7 @@
 import ../desk
 import ../reading/documents { Passage, Table }
 import ../reading/numbers { Number }
+import ../rules/comparisons { Verdict }
 import ../selection
 
 const unreadable_tip =
@@ -54,13 +55,20 @@ view Line(passage: Passage) {
 }
 
 view Mark(number: Number) {
-  live is_tagged = desk.paper.tags.has(number.at)
+  live verdict: Verdict? = if desk.paper.tags.has(number.at) {
+    desk.verdicts.get(number.at) else :unchecked
+  } else {
+    none
+  }
+
   live is_selected = selection.at == number.at
 
   <button
     id="number-{number.at}"
-    class="plain mark"
-    class.untagged={not @is_tagged and not number.is_label}
+    class="plain mark is-{@verdict?.name else "bare"}"
+    class.untagged={@verdict is none and not number.is_label}
+    data-sign={@verdict?.sign}
+    data-tip={desk.paper.tags.get(number.at).map(tag => "{tag.concept} · {tag.basis.period()}")}
     aria-current={if @is_selected { "true" } else { "false" }}
     on.click={selection.open(number.at)}
   >

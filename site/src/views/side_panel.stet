@@ -1,0 +1,24 @@
+import widgets/tabs
+import ../selection { Panel }
+import ./checks_panel { ChecksPanel }
+import ./tag_panel { TagPanel }
+
+pub view SidePanel() {
+  <div class="tabbed">
+    <tabs.Tabs
+      id="side"
+      aria-label="Review"
+      items={Panel.all}
+      selected={selection.panel}
+      on.select={selection.show_panel(value)}
+    >
+      view label(panel) { "{panel.label}" }
+    </tabs.Tabs>
+    <tabs.Panel id="side" key={selection.panel} class="panel">
+      match selection.panel {
+        :checks => <ChecksPanel/>
+        :tag => <TagPanel/>
+      }
+    </tabs.Panel>
+  </div>
+}
