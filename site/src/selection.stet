@@ -11,6 +11,11 @@ pub var panel = Panel.checks
 // Where the selected number starts in the draft.
 pub var at: Int? = none
 
+live subject = desk.facts.first_where(fact => fact.at == @at)?.subject
+
+// Where each appearance of the selected figure starts.
+pub live appearances = desk.facts.filter(fact => fact.subject == @subject).map(fact => fact.at)
+
 pub fn show_panel(chosen: Panel) { @panel = chosen }
 
 pub fn show(number: Int) {

@@ -105,11 +105,14 @@ pub fn Comparison.verdict(self) -> Verdict {
   if @facts.all(fact => fact.figure.amount().compare(first) == 0) { :exact } else { :rounding }
 }
 
-// The appearance that's printed most precisely.
+// The appearance that's printed most precisely. In a tie, a table's wins over the text's.
 pub fn Comparison.finest(self) -> Fact {
   var finest = 0
   for i, fact in @facts {
-    if fact.figure.half_step.compare(@facts[finest].figure.half_step) < 0 { finest = i }
+    order = fact.figure.half_step.compare(@facts[finest].figure.half_step)
+    if order < 0 or (order == 0 and fact.is_in_table and not @facts[finest].is_in_table) {
+      finest = i
+    }
   }
 
   @facts[finest]

@@ -32,6 +32,7 @@ pub data Fact {
   figure: Figure,
   scale: Scale,
   is_reversed: Bool = false,
+  is_in_table: Bool = false,
   printed: Text = "",
   place: Text = "",
 }

@@ -70,6 +70,18 @@ test "a sum's chart allows for the rounding of all four parts" {
   expect tab.count(css(".band")) == 0
 }
 
+test "a sum lists a table's figures, where the text's are no more precise" {
+  tab = open_tab("/")
+  select(tab, "1,096")
+  expect tab.texts(css(".addition .figure")) == ["3,412", "1,096", "303", "4,812"]
+}
+
+test "selecting a figure outlines its other appearances" {
+  tab = open_tab("/")
+  select(tab, "118,362")
+  expect tab.texts(css(".mark.related")) == ["€118.4 billion", "118,362"]
+}
+
 test "the tally filters the list, and a figure in a check leads to the draft" {
   tab = open_tab("/")
   tab.click(css(".tally .is-conflict"))

@@ -37,6 +37,7 @@ td { white-space: nowrap; }
 }
 
 .mark.untagged { padding: 0 0.25em; outline: 1px dashed var(--rule); outline-offset: -1px; }
+.mark.related { outline: 1.5px solid var(--ink); }
 .mark[aria-current="true"], .mark:focus-visible { outline: 2px solid var(--foreground); outline-offset: 1px; }
 .mark[data-sign] { padding: 0 0.25em; background: var(--wash); color: var(--ink); }
 .mark[data-sign]::after { content: attr(data-sign); margin-left: 0.3em; font: 0.75em var(--font-sans); }

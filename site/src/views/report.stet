@@ -67,6 +67,7 @@ view Mark(number: Number) {
     id="number-{number.at}"
     class="plain mark is-{@verdict?.name else "bare"}"
     class.untagged={@verdict is none and not number.is_label}
+    class.related={selection.appearances.has(number.at)}
     data-sign={@verdict?.sign}
     data-tip={desk.paper.tags.get(number.at).map(tag => "{tag.concept} · {tag.basis.period()}")}
     aria-current={if @is_selected { "true" } else { "false" }}

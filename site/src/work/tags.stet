@@ -37,6 +37,7 @@ pub fn Tag.fact(self, spot: Spot) -> Fact {
     figure: if @is_reversed { figure.negated() } else { figure },
     scale,
     is_reversed: @is_reversed,
+    is_in_table: spot.setting is :cell(_),
     printed: number.text,
     place: spot.place(),
   }
