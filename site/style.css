@@ -25,3 +25,7 @@
 .is-unchecked { --ink: light-dark(#755a0c, #e6c878); --wash: light-dark(#f7eecf, #3b331b); }
 .is-rounding { --ink: light-dark(#1c558c, #9cc9f5); --wash: light-dark(#e1edf9, #1c3248); }
 .is-exact { --ink: light-dark(#1d6437, #93d9a9); --wash: light-dark(#e0f2e3, #1b3825); }
+
+/* A form or a message that's set into a panel. */
+.inset { display: grid; grid-template-columns: minmax(0, 1fr); gap: 0.65rem; max-width: none; padding: 0.85rem; border-radius: var(--radius); background: var(--muted); }
+.inset :is(h3, p) { margin: 0; }

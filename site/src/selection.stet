@@ -4,6 +4,7 @@ import ./desk
 pub table Panel | label: Str {
   checks        | "Checks"
   tag           | "Tag"
+  sums          | "Sums"
 }
 
 pub var panel = Panel.checks

@@ -1,6 +1,7 @@
 import widgets/tabs
 import ../selection { Panel }
 import ./checks_panel { ChecksPanel }
+import ./sums_panel { SumsPanel }
 import ./tag_panel { TagPanel }
 
 pub view SidePanel() {
@@ -18,6 +19,7 @@ pub view SidePanel() {
       match selection.panel {
         :checks => <ChecksPanel/>
         :tag => <TagPanel/>
+        :sums => <SumsPanel/>
       }
     </tabs.Panel>
   </div>

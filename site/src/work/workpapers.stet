@@ -50,6 +50,13 @@ pub fn Workpaper.tag(edit self, at: Int, tag: Tag) {
   @tags[at] = Tag { ..tag, concept }
 }
 
+// A changed sum keeps its place in the list, and no sum is there twice.
+pub fn Workpaper.declare(edit self, sum: Sum, replacing: Sum? = none) {
+  place = @sums.find_where(it => it == replacing) else @sums.size
+  @sums.retain(it => it != replacing and it != sum)
+  @sums.insert(min(place, @sums.size), sum)
+}
+
 pub fn concept_key(name: Str) -> Text { unicode.name_key(single_spaced(name)) }
 
 fn single_spaced(name: Str) -> Text { name.replace("\u{a0}", " ").words().list().join(" ") }

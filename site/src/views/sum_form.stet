@@ -1,0 +1,86 @@
+// Declares a sum, or changes `original`.
+import widgets/combobox { MultiSelect, Option }
+import ../desk
+import ../rules/sums { Part, Sum, is_sum }
+import ../work/explanations { equation }
+import ./tag_form { matching }
+
+pub view SumForm(original: Sum?, on.close) {
+  var total: Text = original?.total else ""
+  var added = concepts_in(original, is_subtracted: false)
+  var subtracted = concepts_in(original, is_subtracted: true)
+
+  live unused =
+    desk.concepts.filter(it => it != @total and not @added.has(it) and not @subtracted.has(it))
+  live entered = sum_of(@total, @added, @subtracted)
+
+  fn save() {
+    (sum, replaced) = (@entered else return, original)
+    desk.change(paper => paper.declare(sum, replacing: replaced))
+    (@total, @added, @subtracted) = ("", [], [])
+    on.close()
+  }
+
+  // This isn't a <form>, since Enter would then save a sum that has only some of its parts.
+  <section class="inset" aria-label="Sum">
+    <h3>
+      if original is none { "Declare a sum" } else { "Change this sum" }
+    </h3>
+    <label>
+      "The total"
+      <select value={edit @total}>
+        <option value="">"Choose a concept"</option>
+        for name in desk.concepts { <option value={name}>{name}</option> }
+      </select>
+    </label>
+    <Concepts id="added" label="is the sum of" chosen={edit @added} offered={@unused}/>
+    <Concepts id="subtracted" label="less" chosen={edit @subtracted} offered={@unused}/>
+    <p class="muted preview" role="status">
+      if @entered is some(sum) {
+        "{equation(sum)}"
+      } else if desk.concepts.size < 2 {
+        "Tag some figures first, and their concepts will be offered here."
+      } else if @added.has(@total) or @subtracted.has(@total) {
+        "A total can’t be one of its own parts."
+      } else {
+        "A figure in parentheses is negative already, so add it and don’t subtract it."
+      }
+    </p>
+    <div class="row">
+      <button class="primary" disabled={@entered is none} on.click={save()}>"Save the sum"</button>
+      if original is not none {
+        <button type="button" class="ghost" on.click={on.close()}>"Cancel"</button>
+      }
+    </div>
+  </section>
+}
+
+view Concepts(id: HtmlName, label: Str, edit chosen: List<Text>, offered: [Text]) {
+  var typed = ""
+
+  <div>
+    <label for={id}>{label}</label>
+    <MultiSelect
+      id={id}
+      chosen={as_options(@chosen)}
+      options={as_options(matching(offered, @typed))}
+      on.search={@typed = value}
+      on.change={@chosen = value.map(option => option.value)}
+    />
+  </div>
+}
+
+fn as_options(names: [Text]) -> List<Option> {
+  names.map(name => Option { value: name, label: name })
+}
+
+fn concepts_in(sum: Sum?, is_subtracted: Bool) -> List<Text> {
+  declared = sum else return []
+  declared.parts.filter(part => part.is_subtracted == is_subtracted).map(part => part.concept)
+}
+
+fn sum_of(total: Str, added: [Text], subtracted: [Text]) -> Sum? {
+  parts = added.map(concept => Part { concept })
+    + subtracted.map(concept => Part { concept, is_subtracted: true })
+  if total.is_empty() or not is_sum(total, parts) { none } else { Sum { total, parts } }
+}

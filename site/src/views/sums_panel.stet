@@ -1,0 +1,61 @@
+// The sums that have been declared, and the form that adds or changes one.
+import icons { Icon }
+import ../desk
+import ../rules/sums { Sum }
+import ../work/explanations { equation }
+import ./sum_form { SumForm }
+
+pub view SumsPanel() {
+  var editing: Sum? = none
+
+  // Undo or another tab may take away the sum that's being edited.
+  live is_editing = @editing is some(sum) and desk.sums.has(sum)
+
+  <p class="muted">
+    "Each sum is checked for every period and currency that its total is tagged in."
+  </p>
+  for sum in desk.sums key sum {
+    if @editing == sum {
+      <SumForm original={sum} on.close={@editing = none}/>
+    } else {
+      <Declared sum={sum} on.edit={@editing = sum}/>
+    }
+  }
+  if not @is_editing { <SumForm original={none}/> }
+}
+
+fn delete(sum: Sum) { desk.change(paper => paper.sums.retain(it => it != sum)) }
+
+view Declared(sum: Sum, on.edit) {
+  live checks = desk.findings.filter(check => check.id().sum == sum)
+
+  <section class="sum">
+    <p class="equation">{equation(sum)}</p>
+    <button
+      class="ghost icon small"
+      aria-label="Edit the sum for {sum.total}"
+      data-tip="Edit"
+      on.click={on.edit()}
+    >
+      <Icon name={icons.pencil}/>
+    </button>
+    <button
+      class="ghost icon small"
+      aria-label="Delete the sum for {sum.total}"
+      data-tip="Delete"
+      on.click={delete(sum)}
+    >
+      <Icon name={icons.trash_2}/>
+    </button>
+    <ul>
+      for check in @checks key check.id() {
+        <li class="is-{check.verdict().name}">
+          "{check.id().subject.basis.label()}: {check.verdict().label}"
+        </li>
+      }
+      if @checks.is_empty() {
+        <li class="is-unchecked">"No figure is tagged as its total"</li>
+      }
+    </ul>
+  </section>
+}

@@ -1,0 +1,59 @@
+import test_tabs { BrowserTab, css, open_tab }
+
+with test_tabs
+
+fn open_sums() -> BrowserTab {
+  tab = open_tab("/")
+  tab.click("Sums")
+  tab
+}
+
+fn pick(tab: BrowserTab, field: Str, concept: Str) {
+  tab.type(field, concept)
+  tab.press("down")
+  tab.press("enter")
+}
+
+test "a declared sum is checked for each period of its total" {
+  tab = open_sums()
+  tab.click("Delete the sum for Net loans")
+  expect tab.count(css(".sum")) == 2 and tab.is_disabled("Save the sum")
+
+  tab.type("The total", "Net loans")
+  for concept in ["Mortgages", "Business", "Consumer"] { pick(tab, "is the sum of", concept) }
+  pick(tab, "less", "allowance")
+  tab.click("Save the sum")
+  expect tab.texts(css(".equation"))[2]
+    == "Net loans = Mortgages + Business loans + Consumer loans − Loss allowance"
+  expect tab.texts(css(".sum li"))[4..]
+    == ["As at 31 Dec 2026 · EUR: Conflict", "As at 31 Dec 2025 · EUR: Exact"]
+  expect tab.is_disabled("Save the sum")
+}
+
+test "a changed sum keeps its place" {
+  tab = open_sums()
+  tab.click("Edit the sum for Total income")
+  pick(tab, "less", "Tax")
+  tab.click("Save the sum")
+  expect tab.count(css(".sum")) == 3
+  expect tab.texts(css(".equation"))[0]
+    == "Total income = Net interest income + Fee income + Trading income − Tax"
+}
+
+test "a total can't be its own part, and Cancel leaves the sum alone" {
+  tab = open_sums()
+  tab.click("Edit the sum for Total income")
+  tab.type("The total", "Fee income")
+  expect tab.is_visible("A total can’t be one of its own parts.")
+    and tab.is_disabled("Save the sum")
+  tab.click("Cancel")
+  expect tab.count(css(".sum")) == 3 and tab.is_disabled("Undo")
+}
+
+test "euros aren't added up to a total in dollars" {
+  tab = open_sums()
+  tab.type("The total", "Customer deposits")
+  pick(tab, "is the sum of", "Mortgages")
+  tab.click("Save the sum")
+  expect tab.is_visible("As at 31 Dec 2026 · USD: Not checked")
+}
