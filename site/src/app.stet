@@ -1,8 +1,11 @@
 import extra/panes { Pane, Panes }
+import widgets/dialog
 import widgets/shortcuts { Command }
+import widgets/toasts
 import widgets/tooltips
 import ./desk
 import ./selection
+import ./views/draft_dialogs { DraftDialogs }
 import ./views/report { Report }
 import ./views/side_panel { SidePanel }
 import ./views/top_bar { TopBar }
@@ -56,6 +59,9 @@ view Page() {
         }
       </Panes>
     </main>
+    <DraftDialogs/>
+    <dialog.ConfirmDialog/>
+    <toasts.ToastList/>
     <tooltips.Tooltips/>
   </div>
 }

@@ -35,3 +35,9 @@ pub fn open_next_untagged() {
   here = @at else -1
   open(desk.untagged.first_where(number => number > here) else desk.untagged.first() else return)
 }
+
+// A position means nothing once the draft has been replaced.
+pub fn start_over() {
+  @at = none
+  @panel = :checks
+}

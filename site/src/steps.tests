@@ -1,12 +1,24 @@
 // Steps that the page tests share.
-import json
 import test_tabs { BrowserTab, css, open_tab }
-import ./work/workpapers { Workpaper }
 
 pub fn open_draft(draft: Str) -> BrowserTab {
   tab = open_tab("/")
-  tab.store(:local, "workpaper", json.encode(Workpaper { draft }))
+  tab.click("New draft")
+  tab.type("Draft text", draft)
+  tab.click("Start tagging")
   tab
 }
 
 pub fn select(tab: BrowserTab, number: Str) { tab.click(css(".mark", text: number)) }
+
+pub fn rewrite(tab: BrowserTab, number: Str, text: Str) {
+  select(tab, number)
+  tab.type("If the draft is wrong, it should read", text)
+  tab.click("Correct the draft")
+}
+
+// The counts of conflicts, unchecked sums, rounding differences and exact matches.
+pub fn tally(tab: BrowserTab) -> Text {
+  tab.click("Checks")
+  tab.texts(css(".tally strong")).join(" ")
+}

@@ -41,3 +41,6 @@ td { white-space: nowrap; }
 .mark[aria-current="true"], .mark:focus-visible { outline: 2px solid var(--foreground); outline-offset: 1px; }
 .mark[data-sign] { padding: 0 0.25em; background: var(--wash); color: var(--ink); }
 .mark[data-sign]::after { content: attr(data-sign); margin-left: 0.3em; font: 0.75em var(--font-sans); }
+
+.welcome { display: flex; align-items: center; justify-content: space-between; gap: 1rem; max-width: 47rem; margin: 0 auto 1rem; }
+.welcome button { flex: none; }

@@ -4,11 +4,21 @@ import ../reading/documents { Passage, Table }
 import ../reading/numbers { Number }
 import ../rules/comparisons { Verdict }
 import ../selection
+import ../work/sample
+import ./draft_dialogs { paste_draft }
 
 const unreadable_tip =
   "This can’t be read for certain. Write it as in 1,234.56, with up to 12 decimals."
 
 pub view Report() {
+  if desk.draft == sample.draft {
+    <aside class="welcome">
+      <span>
+        "This is a sample, with three mistakes in it. Select any figure to see how it’s checked."
+      </span>
+      <button class="primary" on.click={paste_draft()}>"Paste your own draft"</button>
+    </aside>
+  }
   <article class="report" aria-label="The draft">
     for i, block in desk.blocks key i {
       match block {

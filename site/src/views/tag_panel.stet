@@ -3,6 +3,7 @@ import ../desk
 import ../selection
 import ./check_card { CheckCard }
 import ./checks_panel { UntaggedNotice }
+import ./correction { Correction }
 import ./tag_form { TagForm }
 
 pub view TagPanel() {
@@ -10,6 +11,7 @@ pub view TagPanel() {
     saved = desk.paper.tags.get(at)
     <TagForm key={(at, spot.number.text, saved)} spot={spot} saved={saved}/>
     if saved is not none { <ItsChecks at={at}/> }
+    <Correction key={(at, spot.number.text)} number={spot.number}/>
   } else {
     <p class="empty">"Select any number in the draft to say what it means."</p>
   }

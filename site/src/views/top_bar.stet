@@ -1,5 +1,6 @@
 import icons { Icon }
 import ../desk
+import ./draft_dialogs { edit_draft, paste_draft }
 
 pub view TopBar() {
   <header class="top-bar">
@@ -24,6 +25,8 @@ pub view TopBar() {
       >
         <Icon name={icons.redo_2}/>
       </button>
+      <button class="ghost" on.click={edit_draft()}>"Edit draft"</button>
+      <button class="ghost" on.click={paste_draft()}>"New draft"</button>
     </div>
   </header>
 }

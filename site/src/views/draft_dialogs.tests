@@ -1,0 +1,38 @@
+import test_tabs { css, open_tab }
+import ../steps { open_draft, tally }
+
+with test_tabs
+
+test "a new draft starts clean, and Undo brings the old one back" {
+  tab = open_draft("Fees were €5m, or 1.234,5 each.")
+  expect tab.texts(css(".mark")) == ["€5m"] and tab.texts(css(".unreadable")) == ["1.234,5"]
+  expect tally(tab) == "0 0 0 0" and not tab.is_visible("Paste your own draft")
+  tab.click("Undo")
+  expect tally(tab) == "2 1 8 6" and tab.is_visible("Paste your own draft")
+}
+
+test "a new version says which tags it drops, and keeps the rest" {
+  tab = open_tab("/")
+  tab.click("Edit draft")
+  tab.type(
+    "Draft text",
+    "Second proof\n\n{sample.draft.replace("103,433", "103,343").replace("Mortgages grew", "Leases grew")}",
+  )
+  tab.click("See what changes")
+  expect tab.texts(css(".dropped li")) == ["Mortgages, €61.5 billion"]
+  tab.click("Use this version")
+  expect tally(tab) == "1 1 7 7"
+}
+
+test "Escape doesn't throw a paste away without asking" {
+  tab = open_tab("/")
+  tab.click("Paste your own draft")
+  expect tab.is_disabled("Start tagging")
+  tab.type("Draft text", "Fees were €5m.")
+  tab.press("escape")
+  tab.click("Keep it")
+  expect tab.value("Draft text") == "Fees were €5m."
+  tab.click("Cancel")
+  tab.click("Discard")
+  expect tally(tab) == "2 1 8 6"
+}
