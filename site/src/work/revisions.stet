@@ -24,7 +24,7 @@ pub fn revise(paper: Workpaper, draft: Str) -> Revision {
     }
   }
 
-  Revision { paper: Workpaper { ..paper, draft, tags }, dropped }
+  Revision { paper: Workpaper { ..copy paper, draft, tags }, dropped }
 }
 
 // Rewrites one number. It's none if the text isn't a number, or the draft no longer has the old

@@ -1,13 +1,26 @@
 // A workpaper has everything that people have entered. All that the page shows is derived from it.
 import json { Json }
 import unicode
-import ../reading/spots { Spot }
+import ../reading/documents { lay_out }
+import ../reading/spots { Spot, find_spots }
+import ../rules/checks { Check, all_checks }
 import ../rules/facts { Fact }
 import ../rules/sums { Sum }
+import ./notes { Notes, Remark }
 import ./tags { Tag }
 
+// The fingerprint is a hash of the rest of the workpaper, as it was when it was signed.
+pub data SignOff { remark: Remark, fingerprint: Text }
+
 // A tag is kept under the position in the draft where its number starts.
-pub data Workpaper { draft: Text, tags: Map<Int, Tag> = Map(), sums: List<Sum> = [] }
+pub data Workpaper {
+  draft: Text,
+  tags: Map<Int, Tag> = Map(),
+  sums: List<Sum> = [],
+  notes: Notes = Map(),
+  sign_off: SignOff? = none,
+}
+
 pub Workpaper is Json
 
 pub fn Workpaper.facts(self, spots: Map<Int, Spot>) -> List<Fact> {
@@ -17,6 +30,10 @@ pub fn Workpaper.facts(self, spots: Map<Int, Spot>) -> List<Fact> {
   }
 
   facts
+}
+
+pub fn Workpaper.checks(self) -> List<Check> {
+  all_checks(@facts(find_spots(lay_out(@draft))), @sums)
 }
 
 // Returns where each figure that has no tag starts.
