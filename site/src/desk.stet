@@ -5,6 +5,7 @@ import ./reading/documents { lay_out }
 import ./reading/spots { find_spots }
 import ./rules/checks { all_checks, verdicts_by_figure }
 import ./work/sample
+import ./work/signing { standing_of }
 import ./work/workpapers { Workpaper }
 
 var history = History<Workpaper>.new(max_steps: 100)
@@ -22,6 +23,7 @@ pub live facts = @paper.facts(@numbers)
 pub live sums = @paper.sums
 pub live findings = all_checks(@facts, @sums)
 pub live verdicts = verdicts_by_figure(@findings)
+pub live standing = standing_of(@paper)
 pub live can_undo = @history.can_undo()
 pub live can_redo = @history.can_redo()
 

@@ -5,6 +5,7 @@ pub table Panel | label: Str {
   checks        | "Checks"
   tag           | "Tag"
   sums          | "Sums"
+  sign_off      | "Sign-off"
 }
 
 pub var panel = Panel.checks

@@ -22,3 +22,17 @@ pub fn tally(tab: BrowserTab) -> Text {
   tab.click("Checks")
   tab.texts(css(".tally strong")).join(" ")
 }
+
+// Writes a note on each of the sample's three open checks, and signs it off.
+pub fn sign_sample(tab: BrowserTab) {
+  tab.click("Sign-off")
+  for note in ["Includes <off-book> losses.", "A typo, to be mended.", "=Added by hand."] {
+    tab.click(css("section:first-of-type button", text: "Add a reviewer’s note"))
+    tab.type("Note on this check", note)
+    tab.type("Reviewer’s name", "Ines")
+    tab.click("Save the note")
+  }
+
+  tab.type("Sign-off note", "Fit to file.")
+  tab.click("Sign off")
+}

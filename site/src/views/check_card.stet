@@ -1,4 +1,5 @@
 // One check, which opens to show its figures and the amounts that they could stand for.
+import ../desk
 import ../rules/adding
 import ../rules/amounts { in_words }
 import ../rules/checks { Check }
@@ -7,18 +8,22 @@ import ../rules/facts { Fact }
 import ../rules/sums { SumCheck }
 import ../selection
 import ../work/explanations { explain }
+import ./note_box { NoteBox }
 import ./range_chart { RangeChart }
 
 pub view CheckCard(check: Check, starts_open: Bool) {
   var is_open = starts_open
   live verdict = check.verdict()
+  live has_note = desk.paper.notes.get(check.id()) is some(note) and note.is_current(check)
   live basis = check.id().subject.basis.label()
 
   <section class="check is-{@verdict.name}" aria-label="{check.title()}, {@basis}">
     <button class="plain summary" aria-expanded={@is_open} on.click={@is_open = not @is_open}>
       <span class="sign" aria-hidden="true">{@verdict.sign}</span>
       <span class="title"><strong>{check.title()}</strong> <small>{@basis}</small></span>
-      <span class="verdict">{@verdict.label}</span>
+      <span class="verdict">
+        {@verdict.label} if @has_note { <small>" with a note"</small> }
+      </span>
     </button>
     if @is_open {
       <div class="detail">
@@ -27,6 +32,7 @@ pub view CheckCard(check: Check, starts_open: Bool) {
           :summed(sum) => <Addition sum={sum}/>
         }
         <p class="explanation">{explain(check)}</p>
+        <NoteBox check={check}/>
       </div>
     }
   </section>

@@ -1,6 +1,7 @@
 import widgets/tabs
 import ../selection { Panel }
 import ./checks_panel { ChecksPanel }
+import ./sign_off_panel { SignOffPanel }
 import ./sums_panel { SumsPanel }
 import ./tag_panel { TagPanel }
 
@@ -20,6 +21,7 @@ pub view SidePanel() {
         :checks => <ChecksPanel/>
         :tag => <TagPanel/>
         :sums => <SumsPanel/>
+        :sign_off => <SignOffPanel/>
       }
     </tabs.Panel>
   </div>

@@ -1,0 +1,66 @@
+// A reviewer's note on one check, and the form that writes it.
+import locale
+import ../desk
+import ../rules/checks { Check }
+import ../work/notes { Note, Remark }
+
+// A reviewer types her name once, for all her notes and her sign-off.
+var reviewer = ""
+
+pub fn can_remark(text: Str) -> Bool { not @reviewer.is_blank() and not text.is_blank() }
+
+pub fn remark_now(text: Str) -> Remark {
+  Remark { reviewer: @reviewer.trim(), text: text.trim(), at: Clock.now() }
+}
+
+pub view RemarkFields(label: Str, edit text: Text, takes_focus: Bool = false) {
+  <label>{label} <textarea autofocus={takes_focus} value={edit @text}></textarea></label>
+  <label>"Reviewer’s name" <input autocomplete="name" value={edit @reviewer}/></label>
+}
+
+pub view Quote(remark: Remark) {
+  <blockquote>
+    <p>{remark.text}</p>
+    <small>"{remark.reviewer}, {locale.date_time(remark.at)}"</small>
+  </blockquote>
+}
+
+pub view NoteBox(check: Check) {
+  var is_writing = false
+  var text = ""
+  live note = desk.paper.notes.get(check.id())
+
+  fn begin() { (@is_writing, @text) = (true, @note?.remark.text else "") }
+
+  fn save() {
+    (id, written) = (check.id(), Note(check, remark_now(@text)))
+    desk.change(paper => paper.notes[id] = copy written)
+    @is_writing = false
+  }
+
+  fn delete() {
+    id = check.id()
+    desk.change(paper => _ = paper.notes.swap_remove(id))
+  }
+
+  if @is_writing {
+    <form class="inset" aria-label="Note" on.submit={save()}>
+      <RemarkFields label="Note on this check" text={edit @text} takes_focus={true}/>
+      <div class="row">
+        <button class="primary small" disabled={not can_remark(@text)}>"Save the note"</button>
+        <button type="button" class="ghost small" on.click={@is_writing = false}>"Cancel"</button>
+      </div>
+    </form>
+  } else if @note is some(note) {
+    <Quote remark={note.remark}/>
+    if not note.is_current(check) {
+      <p class="warning">"The figures have changed since this note, so it no longer counts."</p>
+    }
+    <div class="row">
+      <button class="small" on.click={begin()}>"Edit the note"</button>
+      <button class="ghost small" on.click={delete()}>"Delete the note"</button>
+    </div>
+  } else {
+    <div><button class="small" on.click={begin()}>"Add a reviewer’s note"</button></div>
+  }
+}
