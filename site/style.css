@@ -29,3 +29,4 @@
 /* A form or a message that's set into a panel. */
 .inset { display: grid; grid-template-columns: minmax(0, 1fr); gap: 0.65rem; max-width: none; padding: 0.85rem; border-radius: var(--radius); background: var(--muted); }
 .inset :is(h3, p) { margin: 0; }
+.result { margin: 0; padding: 0.1rem 0.45rem; border-radius: 4px; background: var(--wash); color: var(--ink); font-size: 0.78rem; }

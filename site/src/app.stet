@@ -6,7 +6,7 @@ import widgets/tooltips
 import ./desk
 import ./selection
 import ./views/draft_dialogs { DraftDialogs }
-import ./views/report { Report }
+import ./views/main_panel { MainPanel }
 import ./views/side_panel { SidePanel }
 import ./views/top_bar { TopBar }
 
@@ -55,7 +55,7 @@ view Page() {
         is_stacked={@is_narrow}
       >
         view pane(index) {
-          if index == 0 { <div class="reading-desk"><Report/></div> } else { <SidePanel/> }
+          if index == 0 { <MainPanel/> } else { <SidePanel/> }
         }
       </Panes>
     </main>

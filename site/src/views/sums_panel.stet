@@ -49,12 +49,12 @@ view Declared(sum: Sum, on.edit) {
     </button>
     <ul>
       for check in @checks key check.id() {
-        <li class="is-{check.verdict().name}">
+        <li class="result is-{check.verdict().name}">
           "{check.id().subject.basis.label()}: {check.verdict().label}"
         </li>
       }
       if @checks.is_empty() {
-        <li class="is-unchecked">"No figure is tagged as its total"</li>
+        <li class="result is-unchecked">"No figure is tagged as its total"</li>
       }
     </ul>
   </section>
