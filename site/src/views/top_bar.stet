@@ -1,6 +1,7 @@
 import icons { Icon }
 import ../desk
 import ./draft_dialogs { edit_draft, paste_draft }
+import ./files { ExportMenu, OpenButton }
 
 pub view TopBar() {
   <header class="top-bar">
@@ -27,6 +28,8 @@ pub view TopBar() {
       </button>
       <button class="ghost" on.click={edit_draft()}>"Edit draft"</button>
       <button class="ghost" on.click={paste_draft()}>"New draft"</button>
+      <OpenButton/>
+      <ExportMenu/>
     </div>
   </header>
 }

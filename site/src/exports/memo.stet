@@ -1,0 +1,79 @@
+// A memo to print or file, with the sign-off, every check, and all that wasn't checked.
+import markup
+import ../reading/documents { lay_out }
+import ../reading/spots { Spot, find_spots }
+import ../rules/amounts { in_words }
+import ../rules/checks { Check, all_checks, verdicts_by_figure }
+import ../rules/comparisons { Verdict }
+import ../rules/facts { Fact }
+import ../work/explanations { equation, explain }
+import ../work/workpapers { Workpaper }
+import ./remarks { note_text, sign_off_text }
+
+const style: Html = embed "memo_style.html"
+
+pub fn review_memo(paper: Workpaper) -> Text {
+  spots = find_spots(lay_out(paper.draft))
+  facts = paper.facts(spots)
+  checks = all_checks(facts, paper.sums)
+  verdicts = verdicts_by_figure(checks)
+
+  unchecked = facts.filter(fact => not verdicts.has(fact.at))
+  idle_sums = paper.sums.filter(sum => not checks.any(check => check.id().sum == sum))
+  memo: Html = """
+    <!doctype html><html lang="en"><meta charset="utf-8"><title>Tie-out memo</title>{style}
+    <h1>Tie-out memo</h1>
+    <p>{paper.draft.trim().cut('\n').0.first_bytes(200)}</p>
+    <blockquote>{sign_off_text(paper)}</blockquote>
+    <p>{facts.size.with_noun("tagged figure", "tagged figures")}. {tally(checks)}.</p>
+    {checks.map(check => check_section(check, paper))}
+    {listed("Tagged, but not checked", unchecked.map(fact => "{fact.subject.basis.period()}, {describe(fact)}"))}
+    {listed("Sums whose total isn’t tagged", idle_sums.map(equation))}
+    {listed("Not tagged", paper.untagged(spots).map(at => describe_untagged(spots[at])))}
+    </html>
+    """
+  memo.text()
+}
+
+fn tally(checks: [Check]) -> Text {
+  Verdict.all
+    .map(verdict => "{verdict.label}: {checks.count(it => it.verdict() == verdict)}")
+    .join(". ")
+}
+
+fn check_section(check: Check, paper: Workpaper) -> Html {
+  (id, verdict) = (check.id(), check.verdict())
+  sum: Html = if id.sum is some(declared) { "<p>{equation(declared)}</p>" } else { "" }
+  note: Html = if note_text(paper, check) is some(text) {
+    "<blockquote>{text}</blockquote>"
+  } else {
+    ""
+  }
+
+  """
+    <section class="{verdict.name}">
+    <h3><span>{verdict.label}:</span> {check.title()} <small>{id.subject.basis.label()}</small></h3>
+    {sum}{bullets(check.comparisons().flat_map(it => it.facts).map(describe))}
+    <p>{explain(check)}</p>{note}
+    </section>
+    """
+}
+
+fn describe(fact: Fact) -> Text {
+  amount = "{in_words(fact.figure.amount(), :ones)} {fact.subject.basis.currency}"
+  reversal = if fact.is_reversed { ", with its sign reversed" } else { "" }
+  "{fact.subject.concept}: {fact.printed}, read as {amount}{reversal} ({fact.place})"
+}
+
+fn describe_untagged(spot: Spot) -> Text { "{spot.number.text} ({spot.place()})" }
+
+fn listed(title: Str, lines: [Text]) -> Html {
+  if lines.is_empty() { "" } else { "<h2>{title}</h2>{bullets(lines)}" }
+}
+
+fn bullets(lines: [Text]) -> Html {
+  var items = List<Html>()
+  for line in lines { items.push("<li>{line}</li>") }
+
+  "<ul>{items}</ul>"
+}

@@ -1,0 +1,82 @@
+import csv
+import test_tabs { BrowserTab, open_tab }
+import ../steps { open_draft, rewrite, select, sign_sample, tally }
+
+with test_tabs
+
+fn exported(tab: BrowserTab, item: Str) -> Text {
+  tab.click("Export")
+  tab.click(item)
+  (tab.downloads().last() else panic("nothing was downloaded")).text()
+}
+
+fn row_for(tab: BrowserTab, printed: Str) -> List<Text> {
+  rows = csv.rows(exported(tab, "Facts and notes, for a spreadsheet"), ',')
+  rows.first_where(row => row[6] == printed) else panic("that figure wasn't exported")
+}
+
+test "the spreadsheet has each fact's exact amount, its notes and the sign-off" {
+  tab = open_tab("/")
+  expect row_for(tab, "(42)")[10..] == ["Exact", "", "Not signed off"]
+
+  sign_sample(tab)
+  row = row_for(tab, "€0.6 billion")
+  expect row[..11].join("|")
+    == "Impairment charges|Year to|2026-12-31|EUR|-600000000|100000000|€0.6 billion|billions|yes|Text, Chief executive’s review|Conflict"
+  expect row[11].starts_with("[Impairment charges] Ines on ")
+  expect row[11].contains(": Includes <off-book> losses.\n[Net profit, as a sum] Ines")
+  expect row[12].starts_with("Signed off by Ines") and row[12].ends_with(": Fit to file.")
+}
+
+test "an export doesn't pass off an old note or sign-off as current" {
+  tab = open_tab("/")
+  sign_sample(tab)
+  rewrite(tab, "103,433", "103,999")
+  row = row_for(tab, "103,999")
+  expect row[11].contains("OUT OF DATE") and row[12].starts_with("LAPSED")
+  expect exported(tab, "Review memo, to print").contains("LAPSED")
+}
+
+test "a spreadsheet can't round a long amount, or run a concept as a formula" {
+  tab = open_draft("€m\t2026\n=1+1\t(9,007,199,254.740993)")
+  select(tab, "(9,007,199,254.740993)")
+  tab.press("enter")
+  row = row_for(tab, "(9,007,199,254.740993)")
+  expect row[0] == "'=1+1" and row[4] == "'-9007199254740993"
+}
+
+test "the memo has the checks, the notes and what was left out" {
+  tab = open_tab("/")
+  sign_sample(tab)
+  memo = exported(tab, "Review memo, to print")
+  expect memo.contains("42 tagged figures. Conflict: 2. Not checked: 1. Rounding: 8. Exact: 6.")
+  expect memo.contains("Signed off by Ines") and memo.contains("Includes &lt;off-book&gt; losses.")
+  expect memo.contains(
+    "Impairment charges: (538), read as −538,000,000 EUR (Table, Income statement)"
+  )
+  expect memo.contains("Customer deposits: US$128.9 billion, read as 128,900,000,000 USD")
+  expect memo.contains("<h2>Not tagged</h2><ul><li>€1.25 billion (Text, Outlook)</li>")
+}
+
+test "a signed workpaper opens in another browser as it was" {
+  tab = open_tab("/")
+  sign_sample(tab)
+  file = exported(tab, "Workpaper, to open here again")
+
+  other = open_tab("/", browser: "reviewer")
+  rewrite(other, "103,433", "103,343")
+  other.add_file("work.json", "application/json", file.bytes)
+  other.type("Open", "work.json")
+  other.click("Replace")
+  expect tally(other) == "2 1 8 6"
+  other.click("Sign-off")
+  expect other.is_visible("Signed off")
+}
+
+test "any other file is refused, and nothing changes" {
+  tab = open_tab("/")
+  text = each("", "\{}", `{"draft":"5","sums":[{"total":"A","parts":[]}]}`)
+  tab.add_file("other.json", "application/json", text.bytes)
+  tab.type("Open", "other.json")
+  expect tab.is_visible("That isn’t a workpaper from this page.") and tab.is_disabled("Undo")
+}
