@@ -3,7 +3,7 @@ import time
 import ../rules/amounts { Scale }
 import ../rules/facts { Span }
 import ./labels { month_named, words_in, year_named }
-import ./units { Sign, currency_signs, scale_named }
+import ./units { Sign, currency_signs, run_together, scale_named }
 
 // Finds dates such as "31 Dec 2026", "December 31, 2026", "2026-12-31" and "Q4 2026".
 pub fn dates_in(text: Str) -> List<time.Date> {
@@ -58,7 +58,13 @@ fn phrases_for(span: Span) -> List<Text> {
   }
 }
 
-pub fn sign_in(text: Str) -> Sign? { currency_signs.first_where(sign => text.contains(sign.text)) }
+pub fn sign_in(text: Str) -> Sign? {
+  currency_signs.first_where(
+    sign => text.cut_text(sign.text) is (before, some(after))
+      and not run_together(before, sign.text)
+      and not run_together(sign.text, after)
+  )
+}
 
 // Reads a heading such as "in millions", "€m" or "£’000". A letter counts only after a currency.
 pub fn scale_in(text: Str) -> Scale? {

@@ -8,3 +8,4 @@ expect span_in("Half-year") == :six_months and span_in("Headquarters") is none
 expect scale_in("€m") == :millions and scale_in("£’000") == :thousands
 expect scale_in("Appendix B") is none
 expect sign_in("US$ million")?.currency == "USD"
+expect sign_in("EUROPE, BY INDUSTRY") is none

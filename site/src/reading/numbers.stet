@@ -4,7 +4,7 @@ import ../rules/facts { Currency }
 import ../rules/figures { Numeral }
 import ./labels
 import ./numerals { group_marks, read_numeral }
-import ./units { currency_signs, scale_named }
+import ./units { Sign, currency_signs, scale_named, sign_at_end }
 
 // `scale` and `currency` are none unless they're written as part of the number. A label is a number
 // that doesn't seem to be an amount, such as a year.
@@ -53,7 +53,7 @@ type Extent {
 }
 
 fn Extent.grow(edit self, is_cell: Bool) {
-  @take_digits()
+  @take_digits(is_cell)
 
   // Units may be inside the parentheses, as in "(€1.2m)", or outside, as in "€(1.2)m".
   @take_units()
@@ -74,8 +74,14 @@ fn Extent.piece(self, offset: Int) -> Piece {
 fn Extent.before(self) -> Str { @text[@floor..@start] }
 fn Extent.after(self) -> Str { @text[@end..] }
 
-fn Extent.take_digits(edit self) {
+fn Extent.take_digits(edit self, is_cell: Bool) {
   if @before().ends_with(".") and can_start_after(@text[..@start - 1]) { @start -= 1 }
+
+  // "1 250" is one number in a cell or after a currency. Elsewhere it's likelier to be two.
+  @end = @text.bytes.skip(@end, digits)
+  if @end - @start <= 3 and (is_cell or @sign_before() is not none) {
+    while @after().starts_with(" ") and @text.bytes.skip(@end + 1, digits) == @end + 4 { @end += 4 }
+  }
 
   loop {
     @end = @text.bytes.skip(@end, digits)
@@ -117,8 +123,8 @@ fn Extent.take_loose_minus(edit self) {
 }
 
 fn Extent.take_parentheses(edit self) -> Bool {
-  start = @start - suffix_size(@before(), gaps)
-  end = @end + prefix_size(@after(), gaps)
+  start = @start - gap_at_end(@before())
+  end = @end + gap_at_start(@after())
   if not @text[@floor..start].ends_with("(") or not @text[end..].starts_with(")") { return false }
 
   (@start, @end, @is_negative) = (start - 1, end + 1, true)
@@ -126,14 +132,15 @@ fn Extent.take_parentheses(edit self) -> Bool {
 }
 
 fn Extent.take_currency_before(edit self) -> Bool {
-  end = @start - suffix_size(@before(), gaps)
-  sign = currency_signs.first_where(it => @text[@floor..end].ends_with(it.text)) else return false
-  (@start, @currency) = (end - sign.text.size, sign.currency)
+  sign = @sign_before() else return false
+  (@start, @currency) = (@start - gap_at_end(@before()) - sign.text.size, sign.currency)
   true
 }
 
+fn Extent.sign_before(self) -> Sign? { sign_at_end(@text[@floor..@start - gap_at_end(@before())]) }
+
 fn Extent.take_currency_after(edit self) {
-  start = @end + prefix_size(@after(), gaps)
+  start = @end + gap_at_start(@after())
   sign = currency_signs.first_where(it => @text[start..].starts_with(it.text)) else return
 
   // In "2026 €m" and "in 2025 EUR 5 million", the sign belongs to what follows it.
@@ -145,7 +152,7 @@ fn Extent.take_currency_after(edit self) {
 }
 
 fn Extent.take_percent(edit self) -> Bool {
-  start = @end + prefix_size(@after(), gaps)
+  start = @end + gap_at_start(@after())
   size = prefix_size(@text[start..], ["%", "per cent", "percent"])
   if size == 0 or @text.bytes.skip(start + size, letters) > start + size { return false }
 
@@ -155,12 +162,13 @@ fn Extent.take_percent(edit self) -> Bool {
 
 // Scale words multiply, as in "3 thousand million" and "2 lakh crore".
 fn Extent.take_scale_word(edit self, has_sign: Bool) -> Bool {
-  start = @end + if @after().starts_with("-") { 1 } else { prefix_size(@after(), gaps) }
+  start = @end + if @after().starts_with("-") { 1 } else { gap_at_start(@after()) }
   end = @text.bytes.skip(start, letters)
   scale = scale_named(@text[start..end].lower_ascii()) else return false
 
-  // A letter that stands apart, as in "5 m", only counts after a currency.
-  if end - start == 1 and start > @end and (not has_sign or @exponent is not none) { return false }
+  // A letter that stands apart, as in "5 m", only counts after a currency. "£5 p.a." isn't pence.
+  is_doubtful = if has_sign { scale == :cents } else { start > @end }
+  if end - start == 1 and (is_doubtful or @exponent is not none) { return false }
 
   (@end, @exponent) = (end, (@exponent else 0) + scale.exponent)
   true
@@ -172,6 +180,20 @@ fn can_start_after(text: Str) -> Bool {
 }
 
 fn starts_with_digit(text: Str) -> Bool { text.bytes.first() is some(c) and c.is_digit() }
+
+fn gap_at_start(text: Str) -> Int {
+  var size = 0
+  while prefix_size(text[size..], gaps) > 0 { size += prefix_size(text[size..], gaps) }
+
+  size
+}
+
+fn gap_at_end(text: Str) -> Int {
+  var end = text.size
+  while suffix_size(text[..end], gaps) > 0 { end -= suffix_size(text[..end], gaps) }
+
+  text.size - end
+}
 
 fn prefix_size(text: Str, choices: [Text]) -> Int {
   choices.first_where(it => text.starts_with(it))?.size else 0

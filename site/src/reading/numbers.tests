@@ -65,6 +65,11 @@ test "a number that might be misread is refused whole" {
 }
 
 expect found("12,34,567 and 1\u{a0}250") == ["12,34,567 = 1234567 ?", "1\u{a0}250 = 1250 ?"]
+expect found("€1 250 million") == ["€1 250 million = 1250000000 EUR"]
+expect found("(1 250.5)", is_cell: true) == ["(1 250.5) = -1250.5 ?"]
+expect found("Fees 312 298") == ["312 = 312 ?", "298 = 298 ?"]
+expect found("€  (  1.2  )  billion") == ["€  (  1.2  )  billion = -1200000000 EUR"]
+expect found("£500 p.a. for INDUSTRY 4") == ["£500 = 500 GBP", "4 = 4 ?"]
 expect found("$.45 in all.5") == ["$.45 = 0.45 ?", "5 = 5 ?"]
 expect found("14.2 per cent, 3 percentage points") == ["14.2 per cent = 14.2 %", "3 = 3 ?"]
 expect found("in 2025 EUR 5") == ["2025 = 2025 ?", "EUR 5 = 5 EUR"]

@@ -28,7 +28,7 @@ pub fn read_numeral(text: Str, is_negative: Bool) -> Numeral? {
 
 // Groups have three digits, but for the Indian ones in the middle of "12,34,567".
 fn is_well_grouped(whole: Str) -> Bool {
-  var with_commas: Text = whole
+  var with_commas = whole.replace(" ", ",")
   for mark in group_marks { with_commas = with_commas.replace(mark, ",") }
 
   groups = with_commas.split(',').list()

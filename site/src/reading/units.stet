@@ -46,3 +46,14 @@ pub const currency_signs: List<Sign> = currency_codes.map(code => Sign {
     Sign { text: "$", currency: none },
     Sign { text: "¥", currency: none },
   ]
+
+// The end of a word, such as the "TRY" of "INDUSTRY", isn't a currency.
+pub fn sign_at_end(text: Str) -> Sign? {
+  currency_signs.first_where(
+    sign => text.strip_suffix(sign.text) is some(rest) and not run_together(rest, sign.text)
+  )
+}
+
+pub fn run_together(left: Str, right: Str) -> Bool {
+  left.bytes.last() is some('A'..='Z') and right.bytes.first() is some('A'..='Z')
+}
