@@ -8,7 +8,10 @@ pub table Panel | label: Str {
   sign_off      | "Sign-off"
 }
 
+pub type Sheet = draft | facts
+
 pub var panel = Panel.checks
+pub var sheet = Sheet.draft
 
 // Where the selected number starts in the draft.
 pub var at: Int? = none
@@ -19,8 +22,11 @@ live subject = desk.facts.first_where(fact => fact.at == @at)?.subject
 pub live appearances = desk.facts.filter(fact => fact.subject == @subject).map(fact => fact.at)
 
 pub fn show_panel(chosen: Panel) { @panel = chosen }
+pub fn show_sheet(chosen: Sheet) { @sheet = chosen }
 
+// Selects a number, and brings it into view in the draft.
 pub fn show(number: Int) {
+  @sheet = :draft
   @at = number
   Window.scroll_into_view("number-{number}")
 }
@@ -40,5 +46,6 @@ pub fn open_next_untagged() {
 // A position means nothing once the draft has been replaced.
 pub fn start_over() {
   @at = none
+  @sheet = :draft
   @panel = :checks
 }

@@ -4,7 +4,7 @@ import test_tabs { BrowserTab, css, open_tab }
 pub fn open_draft(draft: Str) -> BrowserTab {
   tab = open_tab("/")
   tab.click("New draft")
-  tab.type("Draft text", draft)
+  tab.paste("Draft text", draft)
   tab.click("Start tagging")
   tab
 }

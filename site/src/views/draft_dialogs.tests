@@ -14,7 +14,8 @@ test "a new draft starts clean, and Undo brings the old one back" {
 test "a new version says which tags it drops, and keeps the rest" {
   tab = open_tab("/")
   tab.click("Edit draft")
-  tab.type(
+  tab.type("Draft text", "")
+  tab.paste(
     "Draft text",
     "Second proof\n\n{sample.draft.replace("103,433", "103,343").replace("Mortgages grew", "Leases grew")}",
   )

@@ -16,6 +16,7 @@ test "the table gives each fact's exact amount, and leads to its tag" {
 
   tab.click("(310)")
   expect tab.value("Date") == "2025-12-31"
+  expect tab.texts(css(".mark[aria-current=true]")) == ["(310)"]
 }
 
 test "an empty table says why" {

@@ -1,20 +1,17 @@
 import widgets/tabs
 import ../desk
+import ../selection { Sheet }
 import ./facts_table { FactsTable }
 import ./report { Report }
 
-type Sheet = draft | facts
-
 pub view MainPanel() {
-  var sheet = Sheet.draft
-
   <div class="tabbed">
     <tabs.Tabs
       id="main"
       aria-label="Workpaper"
       items={Sheet.all}
-      selected={@sheet}
-      on.select={@sheet = value}
+      selected={selection.sheet}
+      on.select={selection.show_sheet(value)}
     >
       view label(item) {
         if item == :draft { "Draft" } else { "Facts ({desk.facts.size})" }
@@ -22,10 +19,10 @@ pub view MainPanel() {
     </tabs.Tabs>
     <tabs.Panel
       id="main"
-      key={@sheet}
-      class={if @sheet == :draft { "reading-desk" } else { "panel" }}
+      key={selection.sheet}
+      class={if selection.sheet == :draft { "reading-desk" } else { "panel" }}
     >
-      if @sheet == :draft { <Report/> } else { <FactsTable/> }
+      if selection.sheet == :draft { <Report/> } else { <FactsTable/> }
     </tabs.Panel>
   </div>
 }

@@ -1,11 +1,14 @@
 // A reviewer's note on one check, and the form that writes it.
 import locale
 import ../desk
-import ../rules/checks { Check }
+import ../rules/checks { Check, CheckId }
 import ../work/notes { Note, Remark }
 
 // A reviewer types her name once, for all her notes and her sign-off.
 var reviewer = ""
+
+// A note that's half written is kept while she looks at a figure or another panel.
+var unsaved = Map<CheckId, Text>()
 
 pub fn can_remark(text: Str) -> Bool { not @reviewer.is_blank() and not text.is_blank() }
 
@@ -13,8 +16,10 @@ pub fn remark_now(text: Str) -> Remark {
   Remark { reviewer: @reviewer.trim(), text: text.trim(), at: Clock.now() }
 }
 
-pub view RemarkFields(label: Str, edit text: Text, takes_focus: Bool = false) {
-  <label>{label} <textarea autofocus={takes_focus} value={edit @text}></textarea></label>
+pub view RemarkFields(label: Str, text: Str, on.text: Text, takes_focus: Bool = false) {
+  <label>
+    {label} <textarea autofocus={takes_focus} value={text} on.input={on.text(value)}></textarea>
+  </label>
   <label>"Reviewer’s name" <input autocomplete="name" value={edit @reviewer}/></label>
 }
 
@@ -26,16 +31,21 @@ pub view Quote(remark: Remark) {
 }
 
 pub view NoteBox(check: Check) {
-  var is_writing = false
-  var text = ""
+  var has_just_begun = false
   live note = desk.paper.notes.get(check.id())
 
-  fn begin() { (@is_writing, @text) = (true, @note?.remark.text else "") }
+  fn write(text: Str) { @unsaved[check.id()] = text }
+  fn close() { _ = @unsaved.swap_remove(check.id()) }
 
-  fn save() {
-    (id, written) = (check.id(), Note(check, remark_now(@text)))
+  fn begin() {
+    @has_just_begun = true
+    write(@note?.remark.text else "")
+  }
+
+  fn save(text: Str) {
+    (id, written) = (check.id(), Note(check, remark_now(text)))
     desk.change(paper => paper.notes[id] = copy written)
-    @is_writing = false
+    close()
   }
 
   fn delete() {
@@ -43,12 +53,17 @@ pub view NoteBox(check: Check) {
     desk.change(paper => _ = paper.notes.swap_remove(id))
   }
 
-  if @is_writing {
-    <form class="inset" aria-label="Note" on.submit={save()}>
-      <RemarkFields label="Note on this check" text={edit @text} takes_focus={true}/>
+  if @unsaved.get(check.id()) is some(text) {
+    <form class="inset" aria-label="Note" on.submit={save(text)}>
+      <RemarkFields
+        label="Note on this check"
+        text={text}
+        on.text={write(value)}
+        takes_focus={@has_just_begun}
+      />
       <div class="row">
-        <button class="primary small" disabled={not can_remark(@text)}>"Save the note"</button>
-        <button type="button" class="ghost small" on.click={@is_writing = false}>"Cancel"</button>
+        <button class="primary small" disabled={not can_remark(text)}>"Save the note"</button>
+        <button type="button" class="ghost small" on.click={close()}>"Cancel"</button>
       </div>
     </form>
   } else if @note is some(note) {

@@ -66,7 +66,7 @@ view Unsigned() {
           "Every check has passed or has a reviewer’s note."
         }
       </p>
-      <RemarkFields label="Sign-off note" text={edit @text}/>
+      <RemarkFields label="Sign-off note" text={@text} on.text={@text = value}/>
       <div><button class="primary" disabled={not can_remark(@text)}>"Sign off"</button></div>
     </form>
   }

@@ -53,3 +53,13 @@ test "a draft with no tags can't be signed" {
   tab.click("Sign-off")
   expect tab.is_visible("There’s nothing to sign off until some figures are tagged.")
 }
+
+test "a half-written note is still there after a look at another figure" {
+  tab = open_tab("/")
+  select(tab, "103,433")
+  tab.click("Add a reviewer’s note")
+  tab.type("Note on this check", "Compare with")
+  select(tab, "112,047")
+  tab.click("Sign-off")
+  expect tab.value("Note on this check") == "Compare with"
+}

@@ -1,30 +1,43 @@
-// Declares a sum, or changes `original`.
+// The form that declares a sum, or changes one.
 import widgets/combobox { MultiSelect, Option }
 import ../desk
 import ../rules/sums { Part, Sum, is_sum }
 import ../work/explanations { equation }
 import ./tag_form { matching }
 
-pub view SumForm(original: Sum?, on.close) {
-  var total: Text = original?.total else ""
-  var added = concepts_in(original, is_subtracted: false)
-  var subtracted = concepts_in(original, is_subtracted: true)
+// These outlast the view, so that the analyst can look at a figure partway through a sum.
+var original: Sum? = none
+var total = ""
+var added = List<Text>()
+var subtracted = List<Text>()
 
-  live unused =
-    desk.concepts.filter(it => it != @total and not @added.has(it) and not @subtracted.has(it))
-  live entered = sum_of(@total, @added, @subtracted)
+// Undo or another tab may take away the sum that was being changed.
+pub live changing = desk.sums.first_where(sum => sum == @original)
 
-  fn save() {
-    (sum, replaced) = (@entered else return, original)
-    desk.change(paper => paper.declare(sum, replacing: replaced))
-    (@total, @added, @subtracted) = ("", [], [])
-    on.close()
-  }
+live unused =
+  desk.concepts.filter(it => it != @total and not @added.has(it) and not @subtracted.has(it))
 
+live entered = sum_of(@total, @added, @subtracted)
+
+// Fills the form with a sum to change, or empties it.
+pub fn fill(sum: Sum?) {
+  @original = sum
+  @total = sum?.total else ""
+  @added = concepts_in(sum, is_subtracted: false)
+  @subtracted = concepts_in(sum, is_subtracted: true)
+}
+
+fn save() {
+  (sum, replaced) = (@entered else return, @changing)
+  desk.change(paper => paper.declare(sum, replacing: replaced))
+  fill(none)
+}
+
+pub view SumForm() {
   // This isn't a <form>, since Enter would then save a sum that has only some of its parts.
   <section class="inset" aria-label="Sum">
     <h3>
-      if original is none { "Declare a sum" } else { "Change this sum" }
+      if @changing is none { "Declare a sum" } else { "Change this sum" }
     </h3>
     <label>
       "The total"
@@ -48,8 +61,8 @@ pub view SumForm(original: Sum?, on.close) {
     </p>
     <div class="row">
       <button class="primary" disabled={@entered is none} on.click={save()}>"Save the sum"</button>
-      if original is not none {
-        <button type="button" class="ghost" on.click={on.close()}>"Cancel"</button>
+      if @changing is not none {
+        <button type="button" class="ghost" on.click={fill(none)}>"Cancel"</button>
       }
     </div>
   </section>
@@ -58,7 +71,7 @@ pub view SumForm(original: Sum?, on.close) {
 view Concepts(id: HtmlName, label: Str, edit chosen: List<Text>, offered: [Text]) {
   var typed = ""
 
-  <div>
+  <div class="stack" style.gap="0.3rem">
     <label for={id}>{label}</label>
     <MultiSelect
       id={id}

@@ -6,27 +6,22 @@ import ../work/explanations { equation }
 import ./sum_form { SumForm }
 
 pub view SumsPanel() {
-  var editing: Sum? = none
-
-  // Undo or another tab may take away the sum that's being edited.
-  live is_editing = @editing is some(sum) and desk.sums.has(sum)
-
   <p class="muted">
     "Each sum is checked for every period and currency that its total is tagged in."
   </p>
   for sum in desk.sums key sum {
-    if @editing == sum {
-      <SumForm original={sum} on.close={@editing = none}/>
+    if sum_form.changing == sum {
+      <SumForm/>
     } else {
-      <Declared sum={sum} on.edit={@editing = sum}/>
+      <Declared sum={sum}/>
     }
   }
-  if not @is_editing { <SumForm original={none}/> }
+  if sum_form.changing is none { <SumForm/> }
 }
 
 fn delete(sum: Sum) { desk.change(paper => paper.sums.retain(it => it != sum)) }
 
-view Declared(sum: Sum, on.edit) {
+view Declared(sum: Sum) {
   live checks = desk.findings.filter(check => check.id().sum == sum)
 
   <section class="sum">
@@ -35,7 +30,7 @@ view Declared(sum: Sum, on.edit) {
       class="ghost icon small"
       aria-label="Edit the sum for {sum.total}"
       data-tip="Edit"
-      on.click={on.edit()}
+      on.click={sum_form.fill(sum)}
     >
       <Icon name={icons.pencil}/>
     </button>

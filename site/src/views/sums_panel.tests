@@ -57,3 +57,12 @@ test "euros aren't added up to a total in dollars" {
   tab.click("Save the sum")
   expect tab.is_visible("As at 31 Dec 2026 · USD: Not checked")
 }
+
+test "a half-declared sum is still there after a look at a figure" {
+  tab = open_sums()
+  tab.type("The total", "Customer deposits")
+  pick(tab, "is the sum of", "Mortgages")
+  tab.click(css(".mark", text: "34,275"))
+  tab.click("Sums")
+  expect tab.texts(css(".preview")) == ["Customer deposits = Mortgages"]
+}
