@@ -1,7 +1,7 @@
 // The open workpaper, which is saved in the browser, and all that's derived from it.
 import storage
 import extra/undo { History }
-import ./reading/documents { lay_out }
+import ./reading/documents { lay_out, unreadable_in }
 import ./reading/spots { find_spots }
 import ./rules/checks { all_checks, verdicts_by_figure }
 import ./work/sample
@@ -17,6 +17,7 @@ pub live paper = @store.value
 pub live draft = @paper.draft
 pub live blocks = lay_out(@draft)
 pub live numbers = find_spots(@blocks)
+pub live unreadable = unreadable_in(@blocks)
 pub live concepts = @paper.concepts()
 pub live untagged = @paper.untagged(@numbers)
 pub live facts = @paper.facts(@numbers)

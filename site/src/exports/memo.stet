@@ -1,6 +1,6 @@
 // A memo to print or file, with the sign-off, every check, and all that wasn't checked.
 import markup
-import ../reading/documents { lay_out }
+import ../reading/documents { lay_out, unreadable_in }
 import ../reading/spots { Spot, find_spots }
 import ../rules/amounts { in_words }
 import ../rules/checks { Check, all_checks, verdicts_by_figure }
@@ -13,7 +13,8 @@ import ./remarks { note_text, sign_off_text }
 const style: Html = embed "memo_style.html"
 
 pub fn review_memo(paper: Workpaper) -> Text {
-  spots = find_spots(lay_out(paper.draft))
+  blocks = lay_out(paper.draft)
+  spots = find_spots(blocks)
   facts = paper.facts(spots)
   checks = all_checks(facts, paper.sums)
   verdicts = verdicts_by_figure(checks)
@@ -30,6 +31,7 @@ pub fn review_memo(paper: Workpaper) -> Text {
     {listed("Tagged, but not checked", unchecked.map(fact => "{fact.subject.basis.period()}, {describe(fact)}"))}
     {listed("Sums whose total isn’t tagged", idle_sums.map(equation))}
     {listed("Not tagged", paper.untagged(spots).map(at => describe_untagged(spots[at])))}
+    {listed("Couldn’t be read", unreadable_in(blocks))}
     </html>
     """
   memo.text()

@@ -33,6 +33,21 @@ pub fn lay_out(draft: Str) -> List<Block> {
   blocks
 }
 
+// The numbers that can't be tagged, since they couldn't be read for certain.
+pub fn unreadable_in(blocks: [Block]) -> List<Text> {
+  blocks
+    .flat_map(passages_of)
+    .flat_map(passage => passage.pieces)
+    .filter_map(piece => if piece is :unreadable(text) { some(text) } else { none })
+}
+
+fn passages_of(block: Block) -> List<Passage> {
+  match block {
+    :heading(passage) | :paragraph(passage) => [passage]
+    :grid(found) => (found.head + found.body).flat_map(row => row)
+  }
+}
+
 fn prose_of(line: Stretch) -> Block? {
   marks = line.text.bytes.find_where(c => c != '#') else return none
   words = Stretch { at: line.at + marks, text: line.text[marks..] }.trimmed()

@@ -20,7 +20,7 @@ pub view ChecksPanel() {
       </button>
     }
   </div>
-  <UntaggedNotice/>
+  <Gaps/>
   for check in @shown key check.id() {
     <CheckCard check={check} starts_open={check.verdict() == :conflict}/>
   }
@@ -30,6 +30,23 @@ pub view ChecksPanel() {
     </p>
   } else if @shown.is_empty() {
     <p class="empty">"No check came out that way."</p>
+  }
+}
+
+// What the checks leave out, which matters as much to a reviewer as what they found.
+pub view Gaps() {
+  live alone = desk.facts.size - desk.verdicts.size
+
+  <UntaggedNotice/>
+  if @alone > 0 {
+    <p class="gap muted">
+      "{@alone.with_noun("tagged figure hasn’t", "tagged figures haven’t")} been checked against anything. Look for “?” in the draft."
+    </p>
+  }
+  if desk.unreadable.first() is some(example) {
+    <p class="gap warning">
+      "{desk.unreadable.size.with_noun("number", "numbers")}, such as {example}, can’t be read or tagged until rewritten."
+    </p>
   }
 }
 

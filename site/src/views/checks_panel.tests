@@ -97,3 +97,14 @@ test "a draft with no tags has no checks" {
   expect tab.texts(css(".tally strong")) == ["0", "0", "0", "0"]
   expect tab.is_visible("1 figure has no tag yet.")
 }
+
+test "the checks and the sign-off both say what's been left out" {
+  panel = each("Checks", "Sign-off")
+  tab = open_draft("Fees were 1.234,5 or 12,5.")
+  tab.click(panel)
+  expect tab.texts(css(".gap"))
+    == ["2 numbers, such as 1.234,5, can’t be read or tagged until rewritten."]
+  tab.click("Undo")
+  expect tab.texts(css(".gap"))
+    == ["4 tagged figures haven’t been checked against anything. Look for “?” in the draft."]
+}

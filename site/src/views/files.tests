@@ -80,3 +80,8 @@ test "any other file is refused, and nothing changes" {
   tab.type("Open", "other.json")
   expect tab.is_visible("That isn’t a workpaper from this page.") and tab.is_disabled("Undo")
 }
+
+test "the memo lists the numbers that couldn't be read" {
+  memo = exported(open_draft("Fees\t5\t12,5"), "Review memo, to print")
+  expect memo.contains("<h2>Couldn’t be read</h2><ul><li>12,5</li></ul>")
+}

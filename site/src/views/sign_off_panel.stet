@@ -3,7 +3,7 @@ import ../desk
 import ../work/notes { is_open }
 import ../work/signing { sign }
 import ./check_card { CheckCard }
-import ./checks_panel { UntaggedNotice }
+import ./checks_panel { Gaps }
 import ./note_box { Quote, RemarkFields, can_remark, remark_now }
 
 // This is kept while the reviewer looks at another panel.
@@ -48,7 +48,7 @@ pub view SignOffPanel() {
 }
 
 view Unsigned() {
-  <UntaggedNotice/>
+  <Gaps/>
   if desk.facts.is_empty() {
     <p class="empty">"There’s nothing to sign off until some figures are tagged."</p>
   } else if not @open_checks.is_empty() {
