@@ -12,7 +12,7 @@
 
 .app { display: flex; flex-direction: column; height: 100dvh; }
 .app > main { flex: 1; min-height: 0; }
-.reading-desk { padding: 1.25rem; background: var(--desk); overflow: auto; }
+.reading-desk { padding: min(1.25rem, 2.5vw); background: var(--desk); overflow: auto; }
 
 /* A row of tabs stays put while the panel under it scrolls. */
 .tabbed { display: flex; flex-direction: column; height: 100%; }
@@ -29,4 +29,5 @@
 /* A form or a message that's set into a panel. */
 .inset { display: grid; grid-template-columns: minmax(0, 1fr); gap: 0.65rem; max-width: none; padding: 0.85rem; border-radius: var(--radius); background: var(--muted); }
 .inset :is(h3, p) { margin: 0; }
+.inset button:not([class]) { border: 1px solid var(--border); background: var(--paper); }
 .result { margin: 0; padding: 0.1rem 0.45rem; border-radius: 4px; background: var(--wash); color: var(--ink); font-size: 0.78rem; }

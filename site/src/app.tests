@@ -7,3 +7,29 @@ test "a first visit shows the sample, with its figures picked out" {
   expect tab.texts(css(".report p:last-child .untagged")) == ["€1.25 billion", "€1,069 million"]
   expect tab.texts(css(".report tbody tr:nth-child(3) .mark")) == ["303", "(42)", "8,906", "8,455"]
 }
+
+test "the keys undo and redo" {
+  tab = open_tab("/")
+  tab.click("Sums")
+  tab.click("Delete the sum for Net loans")
+  tab.press("ctrl+z")
+  expect tab.count(css(".sum")) == 3
+  tab.press("ctrl+shift+z")
+  expect tab.count(css(".sum")) == 2
+}
+
+test "each panel fits a phone" {
+  tab = open_tab("/")
+  tab.resize(390, 800)
+  tab.click(css(".mark", text: "€4.8 billion"))
+  for panel in ["Checks", "Tag", "Sums", "Sign-off"] {
+    tab.click(panel)
+    expect not tab.overflows_horizontally(css("html"))
+    expect not tab.overflows_horizontally(css(".panel"))
+  }
+}
+
+test "clicking and typing at random breaks nothing" {
+  set_time_limit(120s)
+  open_tab("/").run_random_steps(150)
+}

@@ -1,5 +1,6 @@
 // The controls that export the work, and open a workpaper that was exported.
 import browser
+import icons { Icon }
 import json
 import uploads
 import widgets/dialog
@@ -13,8 +14,10 @@ import ../work/sample
 import ../work/workpapers { Workpaper }
 
 pub view ExportMenu() {
-  <Menu>
-    view label() { "Export" }
+  <Menu aria-label="Export">
+    view label() {
+      <Icon name={icons.download}/> <span class="wide-only">"Export"</span>
+    }
     <MenuItem on.click={download("facts.csv", facts_csv(desk.paper))}>
       "Facts and notes, for a spreadsheet"
     </MenuItem>
@@ -32,11 +35,13 @@ fn download(name: Str, text: Str) { Files.download(File([text], "tie-out-{name}"
 pub view OpenButton() {
   <uploads.FileButton
     class="ghost"
+    aria-label="Open"
     accept=".json"
     multiple={false}
     on.files={for file in value { open_file(file) }}
   >
-    "Open"
+    <Icon name={icons.folder_open}/>
+    <span class="wide-only">"Open"</span>
   </uploads.FileButton>
 }
 

@@ -44,3 +44,9 @@ td { white-space: nowrap; }
 
 .welcome { display: flex; align-items: center; justify-content: space-between; gap: 1rem; max-width: 47rem; margin: 0 auto 1rem; }
 .welcome button { flex: none; }
+
+@media (width < 30rem) {
+  .report { font-size: 0.98rem; }
+  h2:first-child { font-size: 1.2rem; }
+  .welcome { font-size: 0.8rem; }
+}

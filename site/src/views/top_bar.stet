@@ -7,7 +7,7 @@ pub view TopBar() {
   <header class="top-bar">
     <h1><span aria-hidden="true">"≈"</span> "Tie-Out"</h1>
     <p>"Do the prose and the tables tell the same story?"</p>
-    <div class="row end">
+    <div class="row tools">
       <button
         class="ghost icon"
         aria-label="Undo"
@@ -26,8 +26,14 @@ pub view TopBar() {
       >
         <Icon name={icons.redo_2}/>
       </button>
-      <button class="ghost" on.click={edit_draft()}>"Edit draft"</button>
-      <button class="ghost" on.click={paste_draft()}>"New draft"</button>
+      <button class="ghost" aria-label="Edit draft" on.click={edit_draft()}>
+        <Icon name={icons.pencil}/>
+        <span class="wide-only">"Edit draft"</span>
+      </button>
+      <button class="ghost" aria-label="New draft" on.click={paste_draft()}>
+        <Icon name={icons.file_plus}/>
+        <span class="wide-only">"New draft"</span>
+      </button>
       <OpenButton/>
       <ExportMenu/>
     </div>
