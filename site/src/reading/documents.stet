@@ -101,9 +101,10 @@ fn Passage.is_figure(self) -> Bool {
 }
 
 // Under the headings, 2026 is an amount like any other. A dash is a zero, which is as precise as
-// the rest of its column.
+// most of its column.
 fn read_column(edit body: [List<Passage>], column: Int) {
-  decimals = body.flat_map(row => row[column].numbers()).map(it => it.numeral.decimals).max() else 0
+  places = body.flat_map(row => row[column].numbers()).map(it => it.numeral.decimals)
+  decimals = places.max_by(it => (places.count(other => other == it), it)) else 0
   for edit row in body {
     edit cell = row[column]
     if cell.text is "-" | "–" | "—" | "nil" {

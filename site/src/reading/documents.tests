@@ -60,7 +60,14 @@ test "a dash is as precise as its column" {
   expect found.body[1][1..].map(cell => cell.numbers()[0].numeral.decimals) == [2, 0]
 }
 
+test "one per-share row doesn't make a dash more precise" {
+  [:grid(found)] =
+    lay_out("Other\t-\nFees\t3\nTax\t1\nPer share\t0.25") else panic("there's no table")
+  expect found.body[0][1].numbers()[0].numeral.decimals == 0
+}
+
 test "a paste doesn't part a number from its parenthesis or its scale" {
+  expect outline(tidy("It lost (**1.2**) billion.")) == ["It lost [(1.2) billion]."]
   expect outline(tidy("Tax\t$\t(56\t)\r\nFees\t\t9\t")) == ["row Tax;;[$(56)];", "row Fees;;[9];"]
   expect outline(tidy("Profit was €1.2\r\nbillion.")) == ["Profit was [€1.2 billion]."]
 }

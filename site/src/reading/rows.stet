@@ -51,9 +51,10 @@ pub fn is_filler(cells: [Stretch]) -> Bool {
 
 // Mends what copying does to a filing, where it would part a number from its sign or its scale.
 // Some tables give ")", "%" and "$" cells of their own, and a PDF breaks its sentences into lines.
+// Markdown's bold marks can come between them too.
 pub fn tidy(pasted: Str) -> Text {
   var lines = List<Text>()
-  for line in pasted.replace("\r\n", "\n").replace("\r", "\n").split('\n') {
+  for line in pasted.replace("\r\n", "\n").replace("\r", "\n").replace("**", "").split('\n') {
     if lines.last() is some(last) and runs_on(last, line) {
       lines[lines.size - 1] = "{last.trim()} {line}"
     } else {
