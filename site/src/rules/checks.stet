@@ -11,17 +11,35 @@ pub type Check = repeated(Comparison) | summed(SumCheck)
 pub data CheckId { subject: Subject, sum: Sum? }
 
 pub fn all_checks(facts: [Fact], declared: [Sum]) -> List<Check> {
-  comparisons = compare(facts)
-  var checks = repeats(comparisons).map(it => Check.repeated(it))
-  for sum in declared {
-    checks.append(sums.check(sum, comparisons).map(it => Check.summed(it)))
-  }
-
-  Verdict.all.flat_map(verdict => checks.filter(check => check.verdict() == verdict))
+  checks_of(compare(facts), declared)
 }
 
-fn repeats(comparisons: Map<Subject, Comparison>) -> List<Comparison> {
-  comparisons.values().filter(it => it.facts.size > 1)
+fn checks_of(comparisons: Map<Subject, Comparison>, declared: [Sum]) -> List<Check> {
+  proved require every subject, it in comparisons { it.subject == subject }
+
+  // Nothing that's repeated is missing from the list.
+  claim every _, it in comparisons { it.facts.size == 1 or result.has(:repeated(it)) }
+
+  summed = declared.flat_map(sum => sums.check(sum, comparisons)).map(it => Check.summed(it))
+  worst_first(repeats(comparisons) + summed)
+}
+
+fn repeats(comparisons: Map<Subject, Comparison>) -> List<Check> {
+  claim every _, it in comparisons { it.facts.size == 1 or result.has(:repeated(it)) }
+
+  var checks = List<Check>()
+  for _, comparison in comparisons {
+    if comparison.facts.size > 1 { checks.push(:repeated(comparison)) }
+  }
+
+  checks
+}
+
+// Each verdict is worked out once, and not at every step of the sort.
+fn worst_first(checks: [Check]) -> List<Check> {
+  claim every check in checks { result.has(check) }
+
+  checks.map(check => (Int(check.verdict()), check)).sorted_by(it => it.0).map(it => it.1)
 }
 
 // The harm to rule out is that two figures contradict each other, and are passed as agreeing.

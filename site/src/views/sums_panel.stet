@@ -30,7 +30,7 @@ view Declared(sum: Sum) {
       class="ghost icon small"
       aria-label="Edit the sum for {sum.total}"
       data-tip="Edit"
-      on.click={sum_form.fill(sum)}
+      on.click={sum_form.fill(copy sum)}
     >
       <Icon name={icons.pencil}/>
     </button>

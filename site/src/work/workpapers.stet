@@ -24,6 +24,9 @@ pub data Workpaper {
 pub Workpaper is Json
 
 pub fn Workpaper.facts(self, spots: Map<Int, Spot>) -> List<Fact> {
+  // No tagged number is left out of the checks.
+  claim result.size == spots.keys().count(at => @tags.has(at))
+
   var facts = List<Fact>()
   for at, spot in spots {
     if @tags.get(at) is some(tag) { facts.push(tag.fact(spot)) }
