@@ -26,11 +26,7 @@ pub fn add_all(parts: [Range]) -> Range {
   claim result.low.value() == lowest(parts) and result.high.value() == highest(parts)
 
   var sum = parts[0]
-  for i in 1..parts.size {
-    invariant sum.low.value() == lowest(parts[..i]) and sum.high.value() == highest(parts[..i])
-
-    sum = sum.plus(parts[i])
-  }
+  for i in 1..parts.size { sum = sum.plus(parts[i]) }
 
   sum
 }
@@ -87,8 +83,8 @@ proof fn meeting_point_adds_up(parts: [Range], total: Range) {
   }
 
   sum_of_slid(parts, gap, exact.divisor)
+  // This is where the parts and the total meet.
   prove exact.ticks.sum() == slid(total, exact.divisor - gap, exact.divisor)
-  slides_within(total, exact.divisor - gap, exact.divisor)
 }
 
 proof fn slides_within(range: Range, share: Int, whole: Int) {

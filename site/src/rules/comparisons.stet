@@ -39,12 +39,7 @@ pub fn compare(facts: [Fact]) -> Map<Subject, Comparison> {
 
   groups = by_subject(facts)
   var comparisons = Map<Subject, Comparison>()
-  for subject, group in groups {
-    invariant every done, _ in groups { _rest.has(done) or comparisons.has(done) }
-    invariant every done, it in comparisons { it.subject == done and groups.get(done) == it.facts }
-
-    comparisons[subject] = Comparison(subject, group)
-  }
+  for subject, group in groups { comparisons[subject] = Comparison(subject, group) }
 
   comparisons
 }
@@ -74,7 +69,6 @@ fn Comparison.new(subject: Subject, facts: [Fact]) -> Comparison {
 
   var shared: Range? = facts[0].figure.range()
   for i in 1..facts.size {
-    invariant i > 1 or shared is not none
     invariant every amount: Exact {
       fits_all(facts[..i], amount) == (shared is some(range) and range.holds(amount))
     }

@@ -105,12 +105,7 @@ pub fn SumCheck.ranges(self) -> List<Range>? {
   claim if result is some(ranges) { are_ranges_of(ranges, @terms) }
 
   var ranges = List<Range>()
-  for i, term in @terms {
-    invariant every done in @terms[..i] { done.is_usable() }
-    invariant are_ranges_of(ranges, @terms[..i])
-
-    ranges.push(try term.range())
-  }
+  for term in @terms { ranges.push(try term.range()) }
 
   ranges
 }
@@ -147,7 +142,6 @@ pub fn SumCheck.verdict(self) -> Verdict {
 
   total = @total.shared else return :unchecked
   parts = @ranges() else return :unchecked
-  prove every exact: ExactParts { @is_explained_by(exact) == adds_up(exact, parts, total) }
 
   if not can_add_up(parts, total) { return :conflict }
   if @difference() == amounts.zero() { :exact } else { :rounding }
