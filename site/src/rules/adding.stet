@@ -83,6 +83,7 @@ proof fn meeting_point_adds_up(parts: [Range], total: Range) {
   }
 
   sum_of_slid(parts, gap, exact.divisor)
+
   // This is where the parts and the total meet.
   prove exact.ticks.sum() == slid(total, exact.divisor - gap, exact.divisor)
 }

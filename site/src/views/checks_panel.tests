@@ -108,3 +108,19 @@ test "the checks and the sign-off both say what's been left out" {
   expect tab.texts(css(".gap"))
     == ["4 tagged figures haven’t been checked against anything. Look for “?” in the draft."]
 }
+
+test "each bar is beside its own figure" {
+  tab = open_tab("/")
+  select(tab, "118,362")
+  expect tab.texts(css(".chart .figure")) == ["€118.4 billion", "118,362"]
+  expect tab.texts(css(".place")) == ["Text, Lending and funding", "Table, Lending and funding"]
+}
+
+test "a sum that rounding explains shows where its parts and its total overlap" {
+  tab = open_tab("/")
+  select(tab, "1,096")
+  expect tab.texts(css(".axis span")) == ["4,809.5", "4,812.5 million"]
+  expect (tab.attribute(css(".track:nth-child(2) .band"), "style") else "").starts_with(
+    "left: 66.66"
+  )
+}

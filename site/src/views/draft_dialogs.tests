@@ -37,3 +37,7 @@ test "Escape doesn't throw a paste away without asking" {
   tab.click("Discard")
   expect tally(tab) == "2 1 8 6"
 }
+
+test "a figure that a PDF broke across lines keeps its scale" {
+  expect open_draft("Fees were €5\nbillion.").texts(css(".mark")) == ["€5 billion"]
+}

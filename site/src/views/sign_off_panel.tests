@@ -21,7 +21,7 @@ test "changing a figure makes its note and the sign-off lapse, until it's undone
   sign_sample(tab)
   rewrite(tab, "103,433", "103,999")
   tab.click("Sign-off")
-  expect tab.is_visible("This sign-off has lapsed")
+  expect tab.is_visible("This sign-off has lapsed") and tab.count(css(".verdict small")) == 0
   expect tab.is_visible("1 check needs a correction or a reviewer’s note before sign-off.")
   expect tab.is_visible("The figures have changed since this note, so it no longer counts.")
 

@@ -66,3 +66,14 @@ test "a half-declared sum is still there after a look at a figure" {
   tab.click("Sums")
   expect tab.texts(css(".preview")) == ["Customer deposits = Mortgages"]
 }
+
+test "a sum that's declared twice is kept once" {
+  tab = open_sums()
+  for _ in 0..2 {
+    tab.type("The total", "Tax")
+    pick(tab, "is the sum of", "Mortgages")
+    tab.click("Save the sum")
+  }
+
+  expect tab.count(css(".sum")) == 4
+}
