@@ -1,7 +1,5 @@
 // The tagged facts as CSV, with a row for each appearance.
 import csv { ColumnFormat }
-import ../reading/documents { lay_out }
-import ../reading/spots { find_spots }
 import ../rules/amounts { plain }
 import ../rules/checks { Check, all_checks, verdicts_by_figure }
 import ../rules/facts { Fact, Subject }
@@ -14,7 +12,7 @@ const header: List<Text> = [
 ]
 
 pub fn facts_csv(paper: Workpaper) -> Text {
-  facts = paper.facts(find_spots(lay_out(paper.draft)))
+  facts = paper.read_facts()
   checks = all_checks(facts, paper.sums)
   verdicts = verdicts_by_figure(checks)
   notes = notes_by_subject(paper, checks)

@@ -15,6 +15,8 @@ pub data Cell { column: (Int, Int), label: Text, heading: Text, caption: Text }
 
 // Returns every number by where it starts, in reading order.
 pub fn find_spots(blocks: [Block]) -> Map<Int, Spot> {
+  claim every at, spot in result { spot.number.at == at }
+
   var spots = List<Spot>(), section = "", line_above = ""
   for i, block in blocks {
     if block is :heading(heading) { section = heading.text }

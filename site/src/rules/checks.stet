@@ -1,5 +1,5 @@
 // Puts the comparisons and the sums in one list, for people to work through.
-import ./comparisons { Comparison, Verdict, compare }
+import ./comparisons { Comparison, Verdict, appearances, compare }
 import ./facts { Fact, Subject }
 import ./figures { rounds_to }
 import ./ranges { Exact }
@@ -11,21 +11,66 @@ pub type Check = repeated(Comparison) | summed(SumCheck)
 pub data CheckId { subject: Subject, sum: Sum? }
 
 pub fn all_checks(facts: [Fact], declared: [Sum]) -> List<Check> {
-  checks_of(compare(facts), declared)
+  claim are_checks_of(result, facts, declared)
+
+  comparisons = compare(facts)
+  repeated = repeats(comparisons)
+  prove every check in repeated { check.is_drawn_from(facts, declared) }
+
+  summed = additions(declared, comparisons)
+  prove every check in summed { check.is_drawn_from(facts, declared) }
+
+  worst_first(repeated + summed)
 }
 
-fn checks_of(comparisons: Map<Subject, Comparison>, declared: [Sum]) -> List<Check> {
-  proved require every subject, it in comparisons { it.subject == subject }
+// No check is missing, none is made up, and none leaves out a figure.
+pub spec fn are_checks_of(checks: [Check], facts: [Fact], declared: [Sum]) -> Bool {
+  has_every_repeat(checks, facts)
+    and has_every_sum(checks, facts, declared)
+    and every check in checks { check.is_drawn_from(facts, declared) }
+}
 
-  // Nothing that's repeated is missing from the list.
-  claim every _, it in comparisons { it.facts.size == 1 or result.has(:repeated(it)) }
+spec fn has_every_repeat(checks: [Check], facts: [Fact]) -> Bool {
+  every fact in facts {
+    if appearances(fact.subject, facts).size > 1 {
+      any check in checks { check is :repeated(it) and it.subject == fact.subject }
+    }
+  }
+}
 
-  summed = declared.flat_map(sum => sums.check(sum, comparisons)).map(it => Check.summed(it))
-  worst_first(repeats(comparisons) + summed)
+// Each sum is checked for every period and currency that its total is tagged in.
+spec fn has_every_sum(checks: [Check], facts: [Fact], declared: [Sum]) -> Bool {
+  every sum in declared {
+    every fact in facts {
+      if fact.subject.concept == sum.total {
+        any check in checks { check.adds_up(sum, fact.subject) }
+      }
+    }
+  }
+}
+
+spec fn Check.adds_up(self, sum: Sum, total: Subject) -> Bool {
+  self is :summed(it) and it.sum == sum and it.total.subject == total
+}
+
+// Whether the check has every appearance of each of its concepts, and no other figure.
+spec fn Check.is_drawn_from(self, facts: [Fact], declared: [Sum]) -> Bool {
+  match self {
+    :repeated(it) => it.facts.size > 1 and it.facts == appearances(it.subject, facts)
+    :summed(it) => declared.has(it.sum)
+      and it.total.facts == appearances(it.total.subject, facts)
+      and every term in it.terms {
+        tagged = appearances(Subject { ..it.total.subject, concept: term.part.concept }, facts)
+        if term.found is some(found) { found.facts == tagged } else { tagged.size == 0 }
+      }
+  }
 }
 
 fn repeats(comparisons: Map<Subject, Comparison>) -> List<Check> {
   claim every _, it in comparisons { it.facts.size == 1 or result.has(:repeated(it)) }
+  claim every check in result {
+    check is :repeated(it) and it.facts.size > 1 and comparisons.values().has(it)
+  }
 
   var checks = List<Check>()
   for _, comparison in comparisons {
@@ -35,9 +80,29 @@ fn repeats(comparisons: Map<Subject, Comparison>) -> List<Check> {
   checks
 }
 
+fn additions(declared: [Sum], comparisons: Map<Subject, Comparison>) -> List<Check> {
+  proved require every subject, it in comparisons { it.subject == subject }
+  claim every sum in declared {
+    every subject, _ in comparisons {
+      if subject.concept == sum.total {
+        any check in result { check.adds_up(sum, subject) }
+      }
+    }
+  }
+
+  claim every check in result {
+    check is :summed(it) and declared.has(it.sum) and it.draws_on(comparisons)
+  }
+
+  declared.flat_map(sum => sums.check(sum, comparisons)).map(it => Check.summed(it))
+}
+
 // Each verdict is worked out once, and not at every step of the sort.
 fn worst_first(checks: [Check]) -> List<Check> {
   claim every check in checks { result.has(check) }
+  claim every check in result { checks.has(check) }
+  claim is_permutation(result, checks)
+  claim every i in 1..result.size { Int(result[i - 1].verdict()) <= Int(result[i].verdict()) }
 
   checks.map(check => (Int(check.verdict()), check)).sorted_by(it => it.0).map(it => it.1)
 }
@@ -88,6 +153,19 @@ pub fn Check.listed_facts(self) -> List<Fact> {
 
 // Gives each listed figure the worst verdict of the checks that could be made on it.
 pub fn verdicts_by_figure(checks: [Check]) -> Map<Int, Verdict> {
+  // No figure looks better than a check that lists it, or has a verdict that no check gave it.
+  claim every check in checks {
+    check.verdict() == :unchecked or every fact in check.listed_facts() {
+      result.get(fact.at) is some(shown) and Int(shown) <= Int(check.verdict())
+    }
+  }
+
+  claim every at, shown in result {
+    any check in checks {
+      check.verdict() == shown and check.listed_facts().any(it => it.at == at)
+    }
+  }
+
   var verdicts = Map<Int, Verdict>()
   for check in checks {
     verdict = check.verdict()

@@ -17,6 +17,10 @@ pub spec fn fits_all(facts: [Fact], amount: Exact) -> Bool {
   every fact in facts { rounds_to(amount, fact.figure) }
 }
 
+pub spec fn appearances(subject: Subject, facts: [Fact]) -> [Fact] {
+  facts.filter(it => it.subject == subject)
+}
+
 pub type Comparison {
   pub readonly subject: Subject,
   pub readonly facts: List<Fact>,
@@ -34,7 +38,7 @@ pub type Comparison {
 pub fn compare(facts: [Fact]) -> Map<Subject, Comparison> {
   claim every fact in facts { result.has(fact.subject) }
   claim every subject, comparison in result {
-    comparison.subject == subject and comparison.facts == facts.filter(it => it.subject == subject)
+    comparison.subject == subject and comparison.facts == appearances(subject, facts)
   }
 
   groups = by_subject(facts)
@@ -101,6 +105,11 @@ pub fn Comparison.verdict(self) -> Verdict {
 
 // The appearance that's printed most precisely. In a tie, a table's wins over the text's.
 pub fn Comparison.finest(self) -> Fact {
+  claim @facts.has(result)
+  claim every fact in @facts {
+    result.figure.half_step.value() <= fact.figure.half_step.value()
+  }
+
   var finest = 0
   for i, fact in @facts {
     order = fact.figure.half_step.compare(@facts[finest].figure.half_step)

@@ -53,9 +53,9 @@ pub fn check(sum: Sum, comparisons: Map<Subject, Comparison>) -> List<SumCheck> 
   checks
 }
 
-// Whether each part that's tagged on the total's basis has been found.
-spec fn SumCheck.draws_on(self, comparisons: Map<Subject, Comparison>) -> Bool {
-  every term in @terms {
+// Whether the total, and each part that's tagged on the total's basis, has been found.
+pub spec fn SumCheck.draws_on(self, comparisons: Map<Subject, Comparison>) -> Bool {
+  comparisons.get(@total.subject) == @total and every term in @terms {
     term.found
       == comparisons.get(Subject { concept: term.part.concept, basis: @total.subject.basis })
   }
@@ -100,6 +100,16 @@ pub fn Term.printed(self) -> Amount? {
   if @part.is_subtracted { amount.neg() } else { amount }
 }
 
+spec fn Term.printed_value(self) -> Int {
+  found = @found else return 0
+  if @part.is_subtracted { -finest_value(found) } else { finest_value(found) }
+}
+
+spec fn finest_value(comparison: Comparison) -> Int {
+  figure = comparison.finest().figure
+  figure.steps.value() * 2 * figure.half_step.value()
+}
+
 pub fn SumCheck.ranges(self) -> List<Range>? {
   claim (result is not none) == every term in @terms { term.is_usable() }
   claim if result is some(ranges) { are_ranges_of(ranges, @terms) }
@@ -118,6 +128,9 @@ spec fn are_ranges_of(ranges: [Range], terms: [Term]) -> Bool {
 
 // The parts as they're printed, added up.
 pub fn SumCheck.printed(self) -> Amount? {
+  claim (result is not none) == every term in @terms { term.found is not none }
+  claim if result is some(sum) { sum.value() == @terms.sum(term => term.printed_value()) }
+
   var sum = amounts.zero()
   for term in @terms { sum = sum.add(try term.printed()) }
 
@@ -139,10 +152,13 @@ pub fn SumCheck.verdict(self) -> Verdict {
   claim (result is :exact | :rounding) == any exact: ExactParts { @is_explained_by(exact) }
   claim (result == :unchecked)
     == (@total.shared is none or any term in @terms { not term.is_usable() })
+  claim if result is :exact | :rounding {
+    (result == :exact) == (finest_value(@total) == @terms.sum(term => term.printed_value()))
+  }
 
   total = @total.shared else return :unchecked
   parts = @ranges() else return :unchecked
 
   if not can_add_up(parts, total) { return :conflict }
-  if @difference() == amounts.zero() { :exact } else { :rounding }
+  if @difference() is some(gap) and gap.is_zero() { :exact } else { :rounding }
 }

@@ -15,8 +15,13 @@ pub fn stated_scale(number: Number) -> Scale? {
 // A scale or a currency that's written in the number wins over the tag's. So a scale is never
 // applied twice, and a tag can't hide a change of "million" to "billion".
 pub fn Tag.fact(self, spot: Spot) -> Fact {
+  claim result.at == spot.number.at and result.printed == spot.number.text
+  claim result.is_reversed == @is_reversed
   claim if spot.number.scale is some(written) { result.scale == written }
-  claim if stated_scale(spot.number) is none { result.scale == @scale }
+  claim if spot.number.scale is none {
+    result.scale == if spot.number.currency == "%" { :ones } else { @scale }
+  }
+
   claim result.subject == Subject {
     concept: @concept,
     basis: Basis { ..@basis, currency: spot.number.currency else @basis.currency },

@@ -3,7 +3,7 @@ import json { Json }
 import unicode
 import ../reading/documents { lay_out }
 import ../reading/spots { Spot, find_spots }
-import ../rules/checks { Check, all_checks }
+import ../rules/checks { Check, all_checks, are_checks_of }
 import ../rules/facts { Fact }
 import ../rules/sums { Sum }
 import ./notes { Notes, Remark }
@@ -27,6 +27,15 @@ pub fn Workpaper.facts(self, spots: Map<Int, Spot>) -> List<Fact> {
   // No tagged number is left out of the checks.
   claim result.size == spots.keys().count(at => @tags.has(at))
 
+  // Each fact is one number, read by the tag that's kept under that number's position.
+  claim every at, spot in spots {
+    if @tags.get(at) is some(tag) { result.has(tag.fact(spot)) }
+  }
+
+  claim every fact in result {
+    any at, spot in spots { @tags.get(at) is some(tag) and fact == tag.fact(spot) }
+  }
+
   var facts = List<Fact>()
   for at, spot in spots {
     if @tags.get(at) is some(tag) { facts.push(tag.fact(spot)) }
@@ -35,8 +44,13 @@ pub fn Workpaper.facts(self, spots: Map<Int, Spot>) -> List<Fact> {
   facts
 }
 
+// The facts, for a caller that hasn't laid out the draft already.
+pub fn Workpaper.read_facts(self) -> List<Fact> { @facts(find_spots(lay_out(@draft))) }
+
 pub fn Workpaper.checks(self) -> List<Check> {
-  all_checks(@facts(find_spots(lay_out(@draft))), @sums)
+  claim are_checks_of(result, @read_facts(), @sums)
+
+  all_checks(@read_facts(), @sums)
 }
 
 // Returns where each figure that has no tag starts.

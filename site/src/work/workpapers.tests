@@ -1,5 +1,3 @@
-import ../reading/documents { lay_out }
-import ../reading/spots { find_spots }
 import ../rules/amounts
 import ../rules/examples { year_end }
 
@@ -8,7 +6,7 @@ const costs = Tag { concept: "Staff costs", basis: year_end, scale: :millions }
 fn read_as(draft: Str, tag: Tag) -> Text {
   var paper = Workpaper { draft }
   paper.tag(0, tag)
-  fact = paper.facts(find_spots(lay_out(draft)))[0]
+  fact = paper.read_facts()[0]
   "{amounts.plain(fact.figure.amount())} {fact.subject.basis.currency}"
 }
 
