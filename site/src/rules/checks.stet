@@ -1,7 +1,7 @@
 // Puts the comparisons and the sums in one list, for people to work through.
-import ./comparisons { Comparison, Verdict, appearances, compare }
+import ./comparisons { Comparison, Verdict, appearances, compare, fits_all }
 import ./facts { Fact, Subject }
-import ./figures { rounds_to }
+import ./figures { rounds_to, rounds_to_itself }
 import ./ranges { Exact }
 import ./sums { Sum, SumCheck }
 
@@ -114,6 +114,39 @@ pub proof fn no_contradiction_passes(comparison: Comparison, a: Fact, b: Fact) {
     and a.subject.basis.currency == b.subject.basis.currency
   claim comparison.verdict() == :conflict
     or any amount: Exact { rounds_to(amount, a.figure) and rounds_to(amount, b.figure) }
+}
+
+// Nor can a contradiction escape by being left off the list.
+pub proof fn every_contradiction_is_listed(
+  checks: [Check],
+  facts: [Fact],
+  declared: [Sum],
+  a: Fact,
+  b: Fact,
+) {
+  require are_checks_of(checks, facts, declared)
+  require facts.has(a) and facts.has(b) and a.subject == b.subject
+  claim (any amount: Exact { rounds_to(amount, a.figure) and rounds_to(amount, b.figure) })
+    or any check in checks {
+      check is :repeated(it) and it.subject == a.subject and it.shared is none
+    }
+
+  prove appearances(a.subject, facts).has(a) and appearances(a.subject, facts).has(b)
+
+  if a == b {
+    rounds_to_itself(a.figure)
+  } else {
+    prove appearances(a.subject, facts).size > 1
+    if checks.first_where(check => check is :repeated(it) and it.subject == a.subject)
+        is some(:repeated(found)) {
+      if found.shared is some(range) {
+        prove fits_all(found.facts, Exact {
+          ticks: range.low.value() + range.high.value(),
+          divisor: 2,
+        })
+      }
+    }
+  }
 }
 
 pub fn Check.verdict(self) -> Verdict {

@@ -44,6 +44,13 @@ pub spec fn rounds_to(amount: Exact, figure: Figure) -> Bool {
     and big.is_rounded_quotient(figure.steps.value(), amount.ticks, amount.divisor * step, :half_up)
 }
 
+pub proof fn rounds_to_itself(figure: Figure) {
+  claim rounds_to(
+    Exact { ticks: figure.steps.value() * 2 * figure.half_step.value(), divisor: 1 },
+    figure,
+  )
+}
+
 pub fn Figure.range(self) -> Range {
   claim every amount: Exact { result.holds(amount) == rounds_to(amount, self) }
 

@@ -13,11 +13,7 @@ live open_checks = desk.findings.filter(check => is_open(check, desk.paper.notes
 
 fn sign_off() {
   remark = remark_now(@text)
-  desk.change(paper => {
-    checks = paper.checks()
-    _ = sign(edit paper, checks, remark)
-  })
-
+  desk.change(paper => _ = sign(edit paper, remark))
   if desk.standing is :signed(_) { @text = "" }
 }
 

@@ -63,3 +63,13 @@ test "a half-written note is still there after a look at another figure" {
   tab.click("Sign-off")
   expect tab.value("Note on this check") == "Compare with"
 }
+
+test "a correction in another tab makes the sign-off lapse in this one" {
+  reviewer = open_tab("/")
+  analyst = open_tab("/")
+  select(analyst, "103,433")
+  analyst.type("If the draft is wrong, it should read", "103,999")
+  sign_sample(reviewer)
+  analyst.click("Correct the draft")
+  expect reviewer.is_visible("This sign-off has lapsed")
+}

@@ -2,35 +2,67 @@
 import codec
 import json
 import sha256
-import ../rules/checks { Check }
-import ./notes { Remark, is_open }
+import ../rules/checks { Check, CheckId, all_checks, every_contradiction_is_listed }
+import ../rules/facts { Fact }
+import ../rules/figures { rounds_to }
+import ../rules/ranges { Exact }
+import ./notes { Notes, Remark, is_open }
 import ./workpapers { SignOff, Workpaper }
 
 pub type Standing = unsigned | signed(Remark) | lapsed(Remark)
 
-// Returns false if there's nothing to sign, or if one of the workpaper's `checks` is still open.
-pub fn sign(edit paper: Workpaper, checks: [Check], remark: Remark) -> Bool {
-  spec is_settled = every check in checks {
-    check.verdict() is :exact | :rounding
-      or ((old paper).notes.get(check.id()) is some(note) and note.is_current(check))
-  }
-
-  claim result == (is_settled and old paper.tags.size > 0)
+// Returns false if there's nothing to sign, or if one of the workpaper's checks is still open.
+pub fn sign(edit paper: Workpaper, remark: Remark) -> Bool {
+  claim result == is_fit_to_sign(old paper)
   claim if result { paper.sign_off?.remark == remark } else { identical(paper, old paper) }
+  claim identical(paper, Workpaper { ..old paper, sign_off: paper.sign_off })
 
-  if paper.tags.is_empty() or checks.any(check => is_open(check, paper.notes)) { return false }
+  if not can_sign(paper) { return false }
   paper.sign_off = SignOff { remark, fingerprint: fingerprint(paper) }
   true
 }
 
-// A sign-off lapses when anything that it covered changes: the draft, a tag, a sum or a note.
+spec fn is_fit_to_sign(paper: Workpaper) -> Bool {
+  paper.read_facts().size > 0 and are_settled(paper.checks(), paper.notes)
+}
+
+spec fn are_settled(checks: [Check], notes: Notes) -> Bool {
+  every check in checks {
+    check.verdict() is :exact | :rounding
+      or (notes.get(check.id()) is some(note) and note.is_current(check))
+  }
+}
+
+fn can_sign(paper: Workpaper) -> Bool {
+  claim result == is_fit_to_sign(paper)
+
+  facts = paper.read_facts()
+  not facts.is_empty() and not all_checks(facts, paper.sums).any(it => is_open(it, paper.notes))
+}
+
+// A sign-off lapses when anything that it covered changes: the draft, a tag, a sum or a note. The
+// checks are made again too, since a file may have been signed by a page that read it differently.
 pub fn standing_of(paper: Workpaper) -> Standing {
+  claim (result is :unsigned) == (paper.sign_off is none)
+  claim if result is :signed(remark) { is_fit_to_sign(paper) and paper.sign_off?.remark == remark }
+
   sign_off = paper.sign_off else return :unsigned
-  if sign_off.fingerprint == fingerprint(paper) {
+  if sign_off.fingerprint == fingerprint(paper) and can_sign(paper) {
     :signed(sign_off.remark)
   } else {
     :lapsed(sign_off.remark)
   }
+}
+
+// The harm to rule out is that a report goes out signed, with two figures that contradict each
+// other and no word about it from a reviewer.
+pub proof fn no_contradiction_is_signed_in_silence(paper: Workpaper, a: Fact, b: Fact) {
+  require standing_of(paper) is :signed(_)
+  require paper.read_facts().has(a) and paper.read_facts().has(b) and a.subject == b.subject
+  claim paper.notes.has(CheckId { subject: a.subject, sum: none })
+    or any amount: Exact { rounds_to(amount, a.figure) and rounds_to(amount, b.figure) }
+
+  every_contradiction_is_listed(paper.checks(), paper.read_facts(), paper.sums, a, b)
 }
 
 fn fingerprint(paper: Workpaper) -> Text {

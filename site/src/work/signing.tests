@@ -11,26 +11,23 @@ fn with_notes() -> Workpaper {
   paper
 }
 
-fn can_sign(take paper: Workpaper) -> Bool {
-  checks = paper.checks()
-  sign(edit paper, checks, remark())
-}
+fn signs(take paper: Workpaper) -> Bool { sign(edit paper, remark()) }
 
 test "a sign-off needs some tags, and a note on each check that didn't pass" {
-  expect not can_sign(Workpaper { draft: "Fees were €5m." })
-  expect not can_sign(sample.workpaper)
-  expect can_sign(with_notes())
+  expect not signs(Workpaper { draft: "Fees were €5m." })
+  expect not signs(sample.workpaper)
+  expect signs(with_notes())
 }
 
 test "a note outlasts a change elsewhere, but not one to its own figures" {
-  expect can_sign(revise(with_notes(), "Proof\n{sample.draft}").paper)
-  expect not can_sign(revise(with_notes(), sample.draft.replace("103,433", "103,434")).paper)
+  expect signs(revise(with_notes(), "Proof\n{sample.draft}").paper)
+  expect not signs(revise(with_notes(), sample.draft.replace("103,433", "103,434")).paper)
 }
 
 test "any change makes a sign-off lapse, and saving it doesn't" {
   var paper = with_notes()
-  (checks, said) = (paper.checks(), remark())
-  expect sign(edit paper, checks, said)
+  said = remark()
+  expect sign(edit paper, said)
   expect standing_of(json.decode<Workpaper>(json.encode(paper))) == :signed(said)
 
   match each(0..4) {
@@ -41,4 +38,14 @@ test "any change makes a sign-off lapse, and saving it doesn't" {
   }
 
   expect standing_of(paper) == :lapsed(said)
+}
+
+test "tags that are on no number aren't something to sign" {
+  expect not signs(Workpaper { ..sample.workpaper, draft: "No figures." })
+}
+
+test "a file whose fingerprint is right isn't shown as signed while a check is open" {
+  said = remark()
+  sign_off = SignOff { remark: said, fingerprint: fingerprint(sample.workpaper) }
+  expect standing_of(Workpaper { ..sample.workpaper, sign_off }) == :lapsed(said)
 }
