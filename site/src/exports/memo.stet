@@ -55,7 +55,7 @@ fn check_section(check: Check, paper: Workpaper) -> Html {
   """
     <section class="{verdict.name}">
     <h3><span>{verdict.label}:</span> {check.title()} <small>{id.subject.basis.label()}</small></h3>
-    {sum}{bullets(check.comparisons().flat_map(it => it.facts).map(describe))}
+    {sum}{bullets(check.facts().map(describe))}
     <p>{explain(check)}</p>{note}
     </section>
     """

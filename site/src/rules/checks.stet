@@ -178,6 +178,20 @@ pub fn Check.comparisons(self) -> List<Comparison> {
   }
 }
 
+// Every figure that the check's verdict rests on.
+pub fn Check.facts(self) -> List<Fact> {
+  claim if self is :repeated(it) { result == it.facts }
+  claim if self is :summed(it) {
+    (every fact in it.total.facts { result.has(fact) }) and every term in it.terms {
+      if term.found is some(found) {
+        every fact in found.facts { result.has(fact) }
+      }
+    }
+  }
+
+  @comparisons().flat_map(it => it.facts)
+}
+
 // The figures that a check lists. A sum lists only the finest appearance of each concept.
 pub fn Check.listed_facts(self) -> List<Fact> {
   if self is :repeated(comparison) { return comparison.facts }

@@ -49,3 +49,9 @@ test "a file whose fingerprint is right isn't shown as signed while a check is o
   sign_off = SignOff { remark: said, fingerprint: fingerprint(sample.workpaper) }
   expect standing_of(Workpaper { ..sample.workpaper, sign_off }) == :lapsed(said)
 }
+
+const older_file: Str = embed "signed_without_readings.json"
+
+test "a workpaper that was signed before notes kept readings is still signed" {
+  expect standing_of(json.decode<Workpaper>(older_file)) is :signed(_)
+}
