@@ -1,6 +1,7 @@
 // The tagged facts as CSV, with a row for each appearance.
 import csv { ColumnFormat }
-import ../rules/amounts { plain }
+import decimal
+import ../rules/amounts { plain, reads_as }
 import ../rules/checks { Check, all_checks, verdicts_by_figure }
 import ../rules/facts { Fact, Subject }
 import ../work/workpapers { Workpaper }
@@ -32,6 +33,11 @@ pub fn facts_csv(paper: Workpaper) -> Text {
 }
 
 fn cells_of(fact: Fact) -> List<Text> {
+  // The columns "Amount" and "To the nearest" give the figure exactly.
+  claim result.size == 10
+    and reads_as(result[4], :ones, fact.figure.amount())
+    and reads_as(result[5], :ones, fact.figure.half_step.mul_int(2))
+
   basis = fact.subject.basis
   [
     fact.subject.concept,
@@ -62,7 +68,7 @@ fn notes_by_subject(paper: Workpaper, checks: [Check]) -> Map<Subject, List<Text
 
 // A spreadsheet keeps only 15 digits of a number, so a longer one is marked as text.
 fn line_of(cells: [Text]) -> Text {
-  formats = cells.map(cell => if cell.to_float() is none {
+  formats = cells.map(cell => if decimal.split(cell) is none {
     ColumnFormat.general
   } else {
     ColumnFormat.of_exact_number(cell)

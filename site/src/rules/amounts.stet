@@ -33,28 +33,124 @@ pub table Scale | exponent: Int | label: Str       | word: Str {
   trillions     | 12            | "Trillions"      | "trillion"
 }
 
+// What someone who reads the text takes it to mean: its sign, then its digits with at most one
+// point among them, times the scale. Commas before the point are skipped.
+pub spec fn reads_as(text: [u8], scale: Scale, amount: Amount) -> Bool {
+  (whole, after_point) = text.cut('.')
+  fraction = after_point else []
+  zeros = tick_places + scale.exponent - fraction.size
+  size = value_of_digits(text.filter(c => c.is_digit()), 10) * big.power(10, zeros)
+
+  zeros >= 0
+    and whole.any(c => c.is_digit())
+    and (every i, c in whole {
+      c.is_digit() or c == if i == 0 { '-' } else { ',' }
+    })
+    and are_digits(fraction)
+    and amount.value() == if text.first() == some('-') { -size } else { size }
+}
+
+spec fn are_digits(text: [u8]) -> Bool {
+  every c in text { c.is_digit() }
+}
+
 // Writes every digit of an amount at a scale, as in "-1,249.5" for millions.
 pub fn with_commas(amount: Amount, scale: Scale = :ones) -> Text {
-  places = tick_places + scale.exponent
-  digits = amount.magnitude.decimal().pad_start(places + 1, '0')
-  point = digits.size - places
+  claim reads_as(result, scale, amount)
 
-  var text: Text = if amount.negative { "-" } else { "" }
-  for i in 0..point {
-    if i > 0 and (point - i) % 3 == 0 { text.add(",") }
-    text.add(digits[i..i + 1])
-  }
-
-  var end = digits.size
-  while end > point and digits[end - 1] == '0' { end -= 1 }
-  if end > point { text.add(".{digits[point..end]}") }
-  text
+  (whole, fraction) = split_at_point(amount.magnitude, tick_places + scale.exponent)
+  joined(amount.negative, in_threes(whole), fraction)
 }
 
 // Writes an amount for a program to read, as in "-1249500000".
-pub fn plain(amount: Amount) -> Text { with_commas(amount).replace(",", "") }
+pub fn plain(amount: Amount) -> Text {
+  claim reads_as(result, :ones, amount) and not result.has(',')
+
+  (whole, fraction) = split_at_point(amount.magnitude, tick_places)
+  joined(amount.negative, whole, fraction)
+}
 
 // Writes an amount for a sentence, as in "−1,249.5 million".
 pub fn in_words(amount: Amount, scale: Scale) -> Text {
-  "{with_commas(amount, scale).replace("-", "−")} {scale.word}".trim()
+  spec minus = if amount.value() < 0 { "−" } else { "" }
+  spec word = if scale.word.is_empty() { "".bytes } else { " ".bytes + scale.word.bytes }
+  claim result.bytes == minus.bytes + with_commas(amount.abs(), scale).bytes + word
+
+  var text: Text = if amount.sign() < 0 { "−" } else { "" }
+  text.add(with_commas(amount.abs(), scale))
+  if not scale.word.is_empty() { text.add(" {scale.word}") }
+  text
+}
+
+// Returns the digits before and after the point, without the zeros at the end of the fraction.
+fn split_at_point(ticks: big.Nat, places: Size) -> (Text, Text) {
+  claim result.0.size > 0
+    and are_digits(result.0)
+    and are_digits(result.1)
+    and result.1.size <= places
+  claim ticks.value()
+    == value_of_digits(result.0.bytes + result.1.bytes, 10) * big.power(10, places - result.1.size)
+
+  unpadded = ticks.decimal()
+  digits = unpadded.pad_start(places + 1, '0')
+  proof decimal_back(ticks.value())
+  proof zeros_in_front(digits.size - unpadded.size, unpadded)
+  point = digits.size - places
+
+  var end = digits.size
+  while end > point and digits[end - 1] == '0' {
+    invariant point <= end <= digits.size
+    invariant ticks.value()
+      == value_of_digits(digits.bytes[..end], 10) * big.power(10, digits.size - end)
+
+    end -= 1
+  }
+
+  prove digits.bytes[..point] + digits.bytes[point..end] == digits.bytes[..end]
+  (digits[..point], digits[point..end])
+}
+
+proof fn zeros_in_front(count: Int, digits: [u8]) {
+  decreases (digits.size, count)
+  require count >= 0
+  claim value_of_digits(repeated_byte('0', count) + digits, 10) == value_of_digits(digits, 10)
+
+  if digits.size > 0 {
+    zeros_in_front(count, digits[..digits.size - 1])
+  } else if count > 0 {
+    zeros_in_front(count - 1, digits)
+  }
+}
+
+fn in_threes(digits: Str) -> Text {
+  proved require are_digits(digits)
+  claim result.bytes.filter(c => c.is_digit()) == digits.bytes
+  claim every i, c in result.bytes { c.is_digit() or (i > 0 and c == ',') }
+
+  var text = ""
+  for i in 0..digits.size {
+    if i > 0 and (digits.size - i) % 3 == 0 { text.add(",") }
+    text.add(digits[i..i + 1])
+  }
+
+  text
+}
+
+fn joined(is_negative: Bool, whole: Str, fraction: Str) -> Text {
+  proved require whole.size > 0
+    and every i, c in whole.bytes { c.is_digit() or (i > 0 and c == ',') }
+  proved require are_digits(fraction)
+  claim result.bytes.filter(c => c.is_digit())
+    == whole.bytes.filter(c => c.is_digit()) + fraction.bytes
+  claim (result.bytes.first() == some('-')) == is_negative
+  claim (result.bytes.cut('.').1 else []) == fraction.bytes
+  claim every i, c in result.bytes.cut('.').0 {
+    c.is_digit() or c == if i == 0 { '-' } else { ',' }
+  }
+
+  claim result.bytes.cut('.').0.any(c => c.is_digit())
+  claim result.has(',') == whole.has(',')
+
+  signed: Text = if is_negative { "-{whole}" } else { whole }
+  if fraction.is_empty() { signed } else { "{signed}.{fraction}" }
 }

@@ -15,3 +15,9 @@ test "a whole amount is written as the same Int would be" (count: Int) {
   expect plain(units(count)) == "{count}"
   expect with_commas(units(count)) == count.with_commas()
 }
+
+// The claims take each scale's exponent and word from its table, so those are spelled out here.
+expect Scale.all.map(scale => in_words(units(1_000_000_000_000), scale)) == [
+  "100,000,000,000,000 cents", "1,000,000,000,000", "1,000,000,000 thousand", "10,000,000 lakh",
+  "1,000,000 million", "100,000 crore", "1,000 billion", "1 trillion",
+]
