@@ -4,7 +4,7 @@ import ../rules/facts { Currency }
 import ../rules/figures { Numeral }
 import ./labels
 import ./numerals { group_marks, read_numeral }
-import ./units { Sign, currency_signs, scale_named, sign_at_end }
+import ./units { Sign, currency_signs, exponent_named, sign_at_end }
 
 // `scale` and `currency` are none unless they're written as part of the number. A label is a number
 // that doesn't seem to be an amount, such as a year.
@@ -21,8 +21,28 @@ pub type Piece = words(Text) | number(Number) | unreadable(Text)
 
 const digits = ascii_set("0123456789")
 const letters = ascii_set_where(c => c is 'a'..='z' | 'A'..='Z')
-const gaps: List<Text> = [" ", "\u{a0}", "\u{202f}", "\u{2009}"]
-const minus_signs: List<Text> = ["-", "−", "–", "‑"]
+const minus_signs: List<Text> = ["-", "−", "–", "\u{2010}", "\u{2011}", "\u{2012}"]
+
+// Spaces can come between the parts of a number, and so can Markdown's marks or a footnote's.
+const gaps: List<Text> = [
+  " ",
+  "\u{a0}",
+  "\u{202f}",
+  "\u{2002}",
+  "\u{2003}",
+  "\u{2007}",
+  "\u{2009}",
+  "\u{200a}",
+  "*",
+  "_",
+  "\\",
+  "†",
+]
+
+// These say nothing that a tag keeps, but parentheses around "25bps" still hold just a figure.
+const other_units: List<Text> = [
+  "bps", "bp", "ppts", "ppt", "pp", "pts", "x", "euros", "euro", "dollars", "pounds", "yen",
+]
 
 // `offset` is where the text starts in the draft.
 pub fn find_numbers(text: Str, offset: Int = 0, is_cell: Bool = false) -> List<Piece> {
@@ -90,6 +110,12 @@ fn Extent.take_digits(edit self, is_cell: Bool) {
     @end += mark
   }
 
+  // A spreadsheet's "1.23457E+11" is taken whole, so that it's refused whole.
+  power = prefix_size(@after(), ["E+", "E-", "e+", "e-"])
+  if power > 0 and starts_with_digit(@text[@end + power..]) {
+    @end = @text.bytes.skip(@end + power, digits)
+  }
+
   @numeral = @text[@start..@end]
 }
 
@@ -99,7 +125,9 @@ fn Extent.take_units(edit self) {
   if has_sign { @take_minus() }
 
   while @take_scale_word(has_sign) {}
-  if not has_sign and not @take_percent() { @take_currency_after() }
+
+  // A code may say which dollar it is, as in "$5m CAD".
+  if (has_sign or not @take_percent()) and @currency is none { @take_currency_after() }
 }
 
 // The dash in "10-12" or "COVID-19" isn't a minus sign, and nor is one with a space after it.
@@ -116,16 +144,32 @@ fn Extent.take_minus(edit self) {
 
 // A cell has no ranges or bullets to confuse it with, so "- 56" and "56-" are negative there.
 fn Extent.take_loose_minus(edit self) {
-  rest = "{@before()}{@after()}"
-  if @floor == 0 and minus_signs.has(rest.trim()) {
-    (@start, @end, @is_negative) = (0, @text.size, true)
+  if @floor > 0 { return }
+
+  if @after().is_empty() {
+    start = @start - gap_at_end(@before())
+    size = suffix_size(@text[..start], minus_signs)
+    if size == 0 { return }
+
+    earlier = @text[..start - size - gap_at_end(@text[..start - size])]
+    if earlier.size != (sign_at_end(earlier)?.text.size else 0) { return }
+    (@start, @is_negative) = (start - size, true)
+    _ = @take_currency_before()
+  } else if @start == 0 {
+    end = @end + gap_at_start(@after())
+    size = prefix_size(@text[end..], minus_signs)
+    if size > 0 and end + size == @text.size { (@end, @is_negative) = (end + size, true) }
   }
 }
 
 fn Extent.take_parentheses(edit self) -> Bool {
   start = @start - gap_at_end(@before())
-  end = @end + gap_at_start(@after())
-  if not @text[@floor..start].ends_with("(") or not @text[end..].starts_with(")") { return false }
+  if not @text[@floor..start].ends_with("(") { return false }
+
+  var end = @end + gap_at_start(@after())
+  end += prefix_size(@text[end..], other_units)
+  end += gap_at_start(@text[end..])
+  if not @text[end..].starts_with(")") { return false }
 
   (@start, @end, @is_negative) = (start - 1, end + 1, true)
   true
@@ -142,11 +186,12 @@ fn Extent.sign_before(self) -> Sign? { sign_at_end(@text[@floor..@start - gap_at
 fn Extent.take_currency_after(edit self) {
   start = @end + gap_at_start(@after())
   sign = currency_signs.first_where(it => @text[start..].starts_with(it.text)) else return
+  if not units.could_be_in(@text[@start..@end], sign.currency else "") { return }
 
   // In "2026 €m" and "in 2025 EUR 5 million", the sign belongs to what follows it.
   end = start + sign.text.size
   if @text.bytes.skip(end, letters) > end { return }
-  if @text[end..].first_bytes(4).bytes.any(c => c.is_digit()) { return }
+  if starts_with_amount(@text[end..]) { return }
 
   (@end, @currency) = (end, sign.currency)
 }
@@ -162,16 +207,33 @@ fn Extent.take_percent(edit self) -> Bool {
 
 // Scale words multiply, as in "3 thousand million" and "2 lakh crore".
 fn Extent.take_scale_word(edit self, has_sign: Bool) -> Bool {
-  start = @end + if @after().starts_with("-") { 1 } else { gap_at_start(@after()) }
+  hyphen = prefix_size(@after(), minus_signs)
+  start = @end + if hyphen > 0 { hyphen } else { gap_at_start(@after()) }
   end = @text.bytes.skip(start, letters)
-  scale = scale_named(@text[start..end].lower_ascii()) else return false
+  exponent = exponent_named(@text[start..end].lower_ascii()) else return false
 
   // A letter that stands apart, as in "5 m", only counts after a currency. "£5 p.a." isn't pence.
-  is_doubtful = if has_sign { scale == :cents } else { start > @end }
+  is_doubtful = if has_sign { exponent < 0 } else { start > @end }
   if end - start == 1 and (is_doubtful or @exponent is not none) { return false }
 
-  (@end, @exponent) = (end, (@exponent else 0) + scale.exponent)
+  (@end, @exponent) = (end, (@exponent else 0) + exponent)
   true
+}
+
+// "(2025: 4 million)" is an aside, but "(5)" is an amount.
+fn starts_with_amount(text: Str) -> Bool {
+  var at = gap_at_start(text)
+  if text[at..].starts_with("(") {
+    end = text.bytes.skip(at + 1, digits)
+    if labels.year_named(text[at + 1..end]) is not none and text.bytes.get(end) is some(':' | ' ') {
+      return false
+    }
+
+    at += 1 + gap_at_start(text[at + 1..])
+  }
+
+  at += prefix_size(text[at..], minus_signs)
+  starts_with_digit(text[at..].strip_prefix(".") else text[at..])
 }
 
 fn can_start_after(text: Str) -> Bool {

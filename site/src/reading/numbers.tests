@@ -60,6 +60,8 @@ test "a number that might be misread is refused whole" {
     "31.12.2026",
     "0.1234567890123",
     "2 billion billion",
+    "€5 hundred million",
+    "1.23457E+11",
   )
   expect found("about {text} or so") == ["{text} is unreadable"]
 }
@@ -73,6 +75,30 @@ expect found("£500 p.a. for INDUSTRY 4") == ["£500 = 500 GBP", "4 = 4 ?"]
 expect found("$.45 in all.5") == ["$.45 = 0.45 ?", "5 = 5 ?"]
 expect found("14.2 per cent, 3 percentage points") == ["14.2 per cent = 14.2 %", "3 = 3 ?"]
 expect found("in 2025 EUR 5") == ["2025 = 2025 ?", "EUR 5 = 5 EUR"]
+expect found("3 EUR, 4 EUR") == ["3 EUR = 3 EUR", "4 EUR = 4 EUR"]
+expect found("in 2025 EUR (5)") == ["2025 = 2025 ?", "EUR (5) = -5 EUR"]
+expect found("$5m EUR bonds, ¥5 CNY") == ["$5m = 5000000 ?", "¥5 CNY = 5 CNY"]
+expect found("$5 €6") == ["$5 = 5 ?", "€6 = 6 EUR"]
+expect found("€5\u{2011}million") == ["€5\u{2011}million = 5000000 EUR"]
+expect found("€ - 5", is_cell: true) == ["€ - 5 = -5 EUR"]
+
+test "every kind of dash can be a minus sign" {
+  minus = each("-", "\u{2212}", "\u{2010}", "\u{2011}", "\u{2012}", "\u{2013}")
+  expect found("by {minus}5") == ["{minus}5 = -5 ?"]
+  expect found("{minus}\u{a0}5", is_cell: true) == ["{minus}\u{a0}5 = -5 ?"]
+}
+
+test "a unit that the page has no use for doesn't hide a figure's parentheses" {
+  expect found("(25bps), (0.4 pp) and (1.2 billion euros), but (5 branches)")
+    == ["(25bps) = -25 ?", "(0.4 pp) = -0.4 ?", "(1.2 billion euros) = -1200000000 ?", "5 = 5 ?"]
+}
+
+test "each sign stands for its own currency" {
+  expect found("US$1 HK$1 NZ$1 CA$1 A$1 C$1 R$1 S$1 RMB1 €1 £1 ₹1 $1 ¥1")
+      .map(it => it.cut_last(' ').1 else "")
+      .join(" ")
+    == "USD HKD NZD CAD AUD CAD BRL SGD CNY EUR GBP INR ? ?"
+}
 
 const fragments: List<Text> = [
   "1",

@@ -51,10 +51,13 @@ pub fn is_filler(cells: [Stretch]) -> Bool {
 
 // Mends what copying does to a filing, where it would part a number from its sign or its scale.
 // Some tables give ")", "%" and "$" cells of their own, and a PDF breaks its sentences into lines.
-// Markdown's bold marks can come between them too.
+// Markdown's bold marks can come between them too, as can a soft hyphen or a space with no width.
 pub fn tidy(pasted: Str) -> Text {
+  var text = pasted.replace("\r\n", "\n").replace("\r", "\n")
+  for mark in ["\u{ad}", "\u{200b}", "**"] { text = text.replace(mark, "") }
+
   var lines = List<Text>()
-  for line in pasted.replace("\r\n", "\n").replace("\r", "\n").replace("**", "").split('\n') {
+  for line in text.split('\n') {
     if lines.last() is some(last) and runs_on(last, line) {
       lines[lines.size - 1] = "{last.trim()} {line}"
     } else {

@@ -16,6 +16,16 @@ pub fn scale_named(word: Str) -> Scale? {
   }
 }
 
+// No tag has a scale of hundreds. The word is known so that "5 hundred million" is refused, and not
+// read as 5.
+pub fn exponent_named(word: Str) -> Int? {
+  match word {
+    "hundred" => 2
+    "quadrillion" => 15
+    else => scale_named(word)?.exponent
+  }
+}
+
 // These are recognized in a draft. The analyst can type any other code.
 pub const currency_codes: List<Currency> = [
   "EUR", "USD", "GBP", "CHF", "JPY", "AED", "AUD", "BRL", "CAD", "CNY", "CZK", "DKK", "HKD", "INR",
@@ -46,6 +56,15 @@ pub const currency_signs: List<Sign> = currency_codes.map(code => Sign {
     Sign { text: "$", currency: none },
     Sign { text: "¥", currency: none },
   ]
+
+// Whether a figure's "$" or "¥", if it has one, could stand for this currency.
+pub fn could_be_in(figure: Str, code: Str) -> Bool {
+  if figure.has('$') {
+    return code is "USD" | "AUD" | "CAD" | "HKD" | "MXN" | "NZD" | "SGD"
+  }
+
+  not figure.contains("¥") or code is "JPY" | "CNY"
+}
 
 // The end of a word, such as the "TRY" of "INDUSTRY", isn't a currency.
 pub fn sign_at_end(text: Str) -> Sign? {

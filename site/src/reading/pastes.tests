@@ -1,0 +1,155 @@
+// Writes figures whose meaning is known in the ways that a filing does, pastes them, and expects
+// to read that meaning back. It shares no list of signs or words with the code.
+import ../rules/figures { Decimals }
+import ./documents { lay_out, unreadable_in }
+import ./rows { tidy }
+import ./spots { Spot, find_spots }
+
+type Sign = positive | minus | all_in_parentheses | digits_in_parentheses | scale_outside
+
+table Unit      | before: Str | after: Str | currency: Str {
+  bare          | ""          | ""         | ""
+  euro          | "€"         | ""         | "EUR"
+  dollar        | "$"         | ""         | ""
+  us_dollar     | "US$"       | ""         | "USD"
+  code_before   | "CHF"       | ""         | "CHF"
+  code_after    | ""          | "GBP"      | "GBP"
+  sign_and_code | "$"         | "CAD"      | "CAD"
+  percent       | ""          | "%"        | "%"
+}
+
+const scale_words: List<(Text, Int)> = [
+  ("cent cents pence", -2), ("thousand thousands k", 3), ("lakh lakhs", 5),
+  ("million Millions mn MM mln mio m", 6), ("crore crores", 7), ("Billion billions bn bln B", 9),
+  ("trillion TRILLIONS tn trn", 12),
+]
+
+// `tokens` are the parts that a space, a line break or a cell's edge could come between.
+data Written { tokens: List<Text>, meaning: Text }
+
+fn written(digits: Str, sign: Sign, unit: Unit, word: Str, exponent: Int) -> Written {
+  (before, after) = (unit.before, unit.after)
+  tokens: List<Text> = match sign {
+    :positive => [before, digits, word, after]
+    :minus => if before.is_empty() {
+      ["−{digits}", word, after]
+    } else {
+      ["-{before}", digits, word, after]
+    }
+    :all_in_parentheses => ["(", before, digits, word, after, ")"]
+    :digits_in_parentheses => [before, "(", digits, ")", word, after]
+    :scale_outside => ["(", before, digits, ")", word, after]
+  }
+
+  steps = "{if sign == :positive { "" } else { "-" }}{digits.replace(",", "").replace(".", "")}"
+  Written {
+    tokens: tokens.filter(token => not token.is_empty()),
+    meaning: "{steps}e{exponent - (digits.cut('.').1?.size else 0)} {unit.currency}",
+  }
+}
+
+// Puts `cut` before the token at `position`, and a space only where two words would run together.
+fn Written.text(self, cut: Str = "", position: Int = 0) -> Text {
+  var text = ""
+  for i, token in @tokens {
+    needs_space = text.bytes.last() is some('a'..='z' | 'A'..='Z') and token[0] is 'A'..='Z'
+    text.add(if i == position { cut } else if needs_space { " " } else { "" })
+    text.add(token)
+  }
+
+  text
+}
+
+fn every_style() -> List<Written> {
+  var figures = List<Written>()
+  for sign in Sign.all {
+    for unit in Unit.all {
+      figures.push(written("1,249.60", sign, unit, "", 0))
+      if unit != :percent { figures.push(written("1.2", sign, unit, "Billion", 9)) }
+      if unit != :percent { figures.push(written("56", sign, unit, "mn", 6)) }
+    }
+  }
+
+  figures
+}
+
+type Setting = prose | tabs | bars | spaces
+
+// Each draft has a 7 after the figure, which has to stay a figure of its own, in its own column.
+fn draft_with(figure: Str, setting: Setting) -> Text {
+  match setting {
+    :prose => "Fees were {figure} (2025: 7) in all."
+    :tabs => "Fees\t{figure}\t7\r\n"
+    :bars => "| Fees | {figure} | 7 |"
+    :spaces => "Fees     {figure}    7"
+  }
+}
+
+fn meaning_of(spot: Spot) -> Text {
+  (number, numeral) = (spot.number, spot.number.numeral)
+  steps = "{if numeral.is_negative { "-" } else { "" }}{numeral.digits}"
+  "{steps}e{(number.scale?.exponent else 0) - numeral.decimals} {number.currency else ""}"
+}
+
+fn expect_meanings(pasted: Str, meanings: [Text], setting: Setting) {
+  blocks = lay_out(tidy(pasted))
+  figures = find_spots(blocks).values().filter(spot => not spot.number.is_label)
+  expect "{pasted}: {figures.map(meaning_of).join(", ")}" == "{pasted}: {meanings.join(", ")}"
+  expect unreadable_in(blocks) == []
+  expect figures.all(spot => (spot.setting is :prose(_)) == (setting == :prose))
+
+  // A draft is tidied again each time that it's edited.
+  expect tidy(tidy(pasted)) == tidy(pasted)
+}
+
+fn expect_read(text: Str, figure: Written, setting: Setting) {
+  expect_meanings(draft_with(text, setting), [figure.meaning, "7e0 "], setting)
+}
+
+test "any digits are read back, with any sign and unit, in prose and in each kind of table" (
+  groups: List<u16>,
+  decimals: Decimals,
+  sign: Sign,
+  unit: Unit,
+  setting: Setting,
+) {
+  whole = "41{groups.map(group => ",{Int(group % 1000).zero_pad(3)}").join("")}"
+  digits = if decimals == 0 { whole } else { "{whole}.{"090817263540"[..decimals]}" }
+  figure = written(digits, sign, unit, "", 0)
+  expect_read(figure.text(), figure, setting)
+}
+
+test "every scale word is applied, with every sign" {
+  (sign, setting) = (each(Sign.all), each(Setting.all))
+  for (words, exponent) in scale_words {
+    for word in words.words() {
+      figure = written("1.25", sign, :euro, word, exponent)
+      expect_read(figure.text(), figure, setting)
+    }
+  }
+}
+
+test "no space, emphasis or footnote mark parts a figure from its sign or its units" {
+  cut = each(
+    "",
+    " ",
+    "\u{a0}",
+    "\u{2002}",
+    "\u{2003}",
+    "\u{2007}",
+    "\u{2009}",
+    "\u{200a}",
+    "\u{202f}",
+    "\u{200b} ",
+    "** ",
+    "* ",
+    "_ ",
+    "† ",
+  )
+  for figure in every_style() {
+    for position in 1..figure.tokens.size {
+      text = if cut.is_empty() { figure.text() } else { figure.text(cut: cut, position: position) }
+      for setting in Setting.all { expect_read(text, figure, setting) }
+    }
+  }
+}
