@@ -1,8 +1,10 @@
 // Lays a pasted draft out as headings, paragraphs and tables.
 import big
 import ../rules/figures { Decimals, Numeral }
+import ./hints { sign_in }
 import ./numbers { Number, Piece, find_numbers }
 import ./rows { Stretch, cells_of, is_filler }
+import ./units { currency_signs }
 
 // A line of prose, or a table's cell.
 pub data Passage { at: Int, text: Text, pieces: List<Piece> }
@@ -75,7 +77,7 @@ fn table_of(lines: [Stretch]) -> Table? {
     else Stretch { at: 0, text: "" })))
   first_figures = try rows.find_where(row => row[1..].any(cell => cell.is_figure()))
 
-  // A row such as "Assets", which has only its label, goes with the figures under it.
+  // A row such as "Assets", which has only its label or dashes, goes with the figures under it.
   head_size = 1 + (rows[..first_figures].find_last_where(is_heading_row) else -1)
   var body: List<List<Passage>> = rows[head_size..]
   for column in 1..width { read_column(edit body, column) }
@@ -83,7 +85,9 @@ fn table_of(lines: [Stretch]) -> Table? {
   Table { head: rows[..head_size], body }
 }
 
-fn is_heading_row(row: List<Passage>) -> Bool { row[1..].any(cell => not cell.text.is_empty()) }
+fn is_heading_row(row: List<Passage>) -> Bool {
+  row[1..].any(cell => not cell.text.is_empty() and not cell.is_nil())
+}
 
 fn cell_of(cell: Stretch) -> Passage {
   Passage {
@@ -93,12 +97,7 @@ fn cell_of(cell: Stretch) -> Passage {
   }
 }
 
-fn Passage.is_figure(self) -> Bool {
-  // "€000" is a heading that gives the scale.
-  @pieces is [:number(number)]
-    and not number.is_label
-    and not (number.text.ends_with("000") and number.numeral.digits.is_zero())
-}
+fn Passage.is_figure(self) -> Bool { @pieces is [:number(number)] and number.is_figure() }
 
 // Under the headings, 2026 is an amount like any other. A dash is a zero, which is as precise as
 // most of its column.
@@ -107,12 +106,28 @@ fn read_column(edit body: [List<Passage>], column: Int) {
   decimals = places.max_by(it => (places.count(other => other == it), it)) else 0
   for edit row in body {
     edit cell = row[column]
-    if cell.text is "-" | "–" | "—" | "nil" {
+    if cell.is_nil() {
       cell.pieces = [:number(nil_in(cell, decimals))]
+    } else if cell.has_half_a_parenthesis() {
+      cell.pieces = [:unreadable(cell.text)]
     } else if cell.pieces.size == 1 and edit cell.pieces[0] is :number(number) {
       number.is_label = false
     }
   }
+}
+
+// The sign of "(56" or "56)" can't be told.
+fn Passage.has_half_a_parenthesis(self) -> Bool {
+  (@pieces is [:words(before), :number(_)] and before.trim().ends_with("("))
+    or (@pieces is [:number(_), :words(after)] and after.trim().starts_with(")"))
+}
+
+// An accountant's zero may have its units, as in "$ -" or "—%".
+fn Passage.is_nil(self) -> Bool {
+  text = @text.strip_suffix("%") else @text
+  dash = ["-", "–", "—", "nil", "Nil"].first_where(it => text.ends_with(it)) else return false
+  sign = text[..text.size - dash.size].trim()
+  sign.is_empty() or currency_signs.any(it => it.text == sign)
 }
 
 fn nil_in(cell: Passage, decimals: Decimals) -> Number {
@@ -120,5 +135,6 @@ fn nil_in(cell: Passage, decimals: Decimals) -> Number {
     at: cell.at,
     text: cell.text,
     numeral: Numeral { is_negative: false, digits: big.Nat.zero(), decimals },
+    currency: if cell.text.ends_with("%") { "%" } else { sign_in(cell.text)?.currency },
   }
 }

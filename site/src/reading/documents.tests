@@ -1,4 +1,4 @@
-import ./rows { tidy }
+import ./pastes { tidy }
 
 // Shows figures in square brackets, and labels in angle brackets.
 fn marked(passage: Passage) -> Text {
@@ -58,6 +58,16 @@ test "units belong to the head, and a label with no figures to the body" {
 test "a dash is as precise as its column" {
   [:grid(found)] = lay_out("Fees\t1.25\t3\nOther\t-\t-") else panic("there's no table")
   expect found.body[1][1..].map(cell => cell.numbers()[0].numeral.decimals) == [2, 0]
+}
+
+test "a dash is a zero in the first row too, and with its units" {
+  expect outline("\t2026\nFees\t-\nTax\t3") == ["head ;<2026>", "row Fees;[-]", "row Tax;[3]"]
+
+  [:grid(found)] = lay_out(tidy("Fees\t€\t—\t–\t%\t$ -\tNil\t7")) else panic("there's no table")
+  expect found.body[0]
+      .flat_map(cell => cell.numbers())
+      .map(it => "{it.text} {it.currency else "?"}")
+    == ["€— EUR", "–% %", "$ - ?", "Nil ?", "7 ?"]
 }
 
 test "one per-share row doesn't make a dash more precise" {

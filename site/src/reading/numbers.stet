@@ -17,6 +17,11 @@ pub data Number {
   currency: Currency? = none,
 }
 
+// "€000" is a heading that gives the scale.
+pub fn Number.is_figure(self) -> Bool {
+  not @is_label and not (@text.ends_with("000") and @numeral.digits.is_zero())
+}
+
 pub type Piece = words(Text) | number(Number) | unreadable(Text)
 
 const digits = ascii_set("0123456789")

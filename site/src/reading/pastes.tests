@@ -2,7 +2,6 @@
 // to read that meaning back. It shares no list of signs or words with the code.
 import ../rules/figures { Decimals }
 import ./documents { lay_out, unreadable_in }
-import ./rows { tidy }
 import ./spots { Spot, find_spots }
 
 type Sign = positive | minus | all_in_parentheses | digits_in_parentheses | scale_outside
@@ -153,3 +152,98 @@ test "no space, emphasis or footnote mark parts a figure from its sign or its un
     }
   }
 }
+
+test "a line may break anywhere in a figure" {
+  cut = each("\n", "\r\n", "\r", " \n ")
+  opening = each("", "Good news!  ")
+  for figure in every_style() {
+    for position in 1..figure.tokens.size {
+      draft = draft_with(figure.text(cut: cut, position: position), :prose)
+      expect_meanings("{opening}{draft}", [figure.meaning, "7e0 "], :prose)
+    }
+  }
+}
+
+test "a scale word may be hyphenated at the end of a line" {
+  expect_meanings(each("Fees were €5 mil-\nlion.", "A €5-\nmillion fee."), ["5e6 EUR"], :prose)
+}
+
+test "a table may give a figure's parentheses or units cells of their own" {
+  (setting, edge) = each(
+    (Setting.tabs, "\t"),
+    (Setting.tabs, " \t\u{a0}"),
+    (Setting.bars, " | "),
+    (Setting.spaces, "   "),
+  )
+  for figure in every_style() {
+    // The next test has these.
+    if figure.tokens.any(token => token is "CHF" | "GBP" | "CAD") { continue }
+
+    expect_read(figure.tokens.join(edge), figure, setting)
+    expect_meanings("Fees{edge}{figure.tokens.join(edge)}", [figure.meaning], setting)
+    for position in 1..figure.tokens.size {
+      expect_read(figure.text(cut: edge, position: position), figure, setting)
+    }
+  }
+}
+
+test "a code that's alone in its cell stays there, and a figure that it splits is refused" {
+  expect_meanings("Fees\t(CHF\t5\t)\t-CHF\t6", ["-5e0 CHF", "-6e0 CHF"], :tabs)
+  expect_meanings("Fees\t5\tGBP\t7", ["5e0 ", "7e0 "], :tabs)
+  expect unreadable_in(lay_out(tidy("Fees\t(\tCHF\t5\t)\t(\t6\tGBP\t)\t7"))) == ["5)", "(6"]
+}
+
+test "what only looks like a broken figure is left as it is" {
+  pasted = each(
+    "Results for 2026\nMillions of euros",
+    "All in EUR\n2026 was a good year.",
+    "Fees    5\nmillion-dollar loans    3",
+    "Fees\t5\n€ million\t2026",
+    "# Up 5\nmillion customers joined.",
+    "€\t2026\t2025\t%\t\nFees\t5\t4\t25",
+    "\t€000\t%\t%\nBond\tEUR\t500",
+  )
+  expect tidy(pasted) == pasted
+}
+
+const fragments: List<Text> = [
+  "\n",
+  "\t",
+  "|",
+  " ",
+  "  ",
+  "#",
+  "-",
+  "—",
+  "12",
+  "2026",
+  ".",
+  "(",
+  ")",
+  "€",
+  "$",
+  "%",
+  "million",
+  "Fees",
+  "\u{a0}",
+]
+
+test "tidying any paste moves only its spacing, and each number is where it's said to be" (
+  picks: List<u8>,
+) {
+  pasted = picks.map(pick => fragments[Int(pick) % fragments.size]).join("")
+  draft = tidy(pasted)
+  expect without_spacing(draft) == without_spacing(pasted)
+  for at, spot in find_spots(lay_out(draft)) { expect draft[at..].starts_with(spot.number.text) }
+
+  // Every digit is in a number, or in one that's flagged as unreadable.
+  found =
+    find_spots(lay_out(draft)).values().map(it => it.number.text) + unreadable_in(lay_out(draft))
+  expect digits_in(found.join("")).sorted() == digits_in(pasted).sorted()
+}
+
+fn without_spacing(text: Str) -> List<u8> {
+  text.replace("\u{a0}", "").bytes.filter(c => c is not ' ' | '\t' | '\n' | '|')
+}
+
+fn digits_in(text: Str) -> List<u8> { text.bytes.filter(c => c.is_digit()) }

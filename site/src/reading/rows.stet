@@ -1,11 +1,12 @@
 // Splits a pasted line into a table's cells. Word and Excel put tabs between them, Markdown has
 // bars, and plain text lines them up with spaces.
+import unicode
 
 // A part of the draft, and where it starts.
 pub data Stretch { at: Int, text: Str }
 
 pub fn Stretch.trimmed(self) -> Stretch {
-  text = @text.trim()
+  text = unicode.trim(@text)
   Stretch { at: @at + (@text.find_bytes(text) else 0), text }
 }
 
@@ -47,30 +48,4 @@ fn between_spaces(line: Stretch) -> List<Stretch>? {
 // Whether a row is blank, or is just a line such as Markdown's "| --- | ---: |".
 pub fn is_filler(cells: [Stretch]) -> Bool {
   cells.all(cell => cell.text.bytes.all(c => c is '-' | ':' | '=' | '_'))
-}
-
-// Mends what copying does to a filing, where it would part a number from its sign or its scale.
-// Some tables give ")", "%" and "$" cells of their own, and a PDF breaks its sentences into lines.
-// Markdown's bold marks can come between them too, as can a soft hyphen or a space with no width.
-pub fn tidy(pasted: Str) -> Text {
-  var text = pasted.replace("\r\n", "\n").replace("\r", "\n")
-  for mark in ["\u{ad}", "\u{200b}", "**"] { text = text.replace(mark, "") }
-
-  var lines = List<Text>()
-  for line in text.split('\n') {
-    if lines.last() is some(last) and runs_on(last, line) {
-      lines[lines.size - 1] = "{last.trim()} {line}"
-    } else {
-      lines.push(line.replace("\t)", ")\t").replace("\t%\t", "%\t\t").replace("\t$\t", "\t\t$"))
-    }
-  }
-
-  lines.join("\n")
-}
-
-fn runs_on(line: Str, next: Str) -> Bool {
-  next.bytes.first() is some('a'..='z')
-    and not line.is_blank()
-    and not line.starts_with("#")
-    and [line, next].all(text => cells_of(Stretch { at: 0, text }) is none)
 }

@@ -3,7 +3,7 @@ import extra/diff_view
 import extra/prose_diff
 import widgets/dialog
 import ../desk
-import ../reading/rows { tidy }
+import ../reading/pastes { tidy }
 import ../selection
 import ../work/revisions { revise }
 import ../work/sample

@@ -1,0 +1,122 @@
+// Mends what copying does to a filing, where it would part a number from its sign or its scale.
+// Some tables give ")", "%" and "$" cells of their own, and a PDF breaks its sentences into lines.
+// Markdown's bold marks can come between them too, as can a soft hyphen or a space with no width.
+import ./labels { words_in }
+import ./numbers { find_numbers }
+import ./rows { Stretch, cells_of }
+import ./units { currency_signs, scale_named }
+
+// No figure's parts are looked for further than this many bytes from a line break.
+const reach = 80
+
+pub fn tidy(pasted: Str) -> Text {
+  var text = pasted.replace("\r\n", "\n").replace("\r", "\n")
+  for mark in ["\u{ad}", "\u{200b}", "**"] { text = text.replace(mark, "") }
+
+  var lines = List<Text>()
+  for line in text.split('\n') {
+    if lines.last() is some(last) and run_on(last, line) is some(joined) {
+      lines[lines.size - 1] = joined
+    } else {
+      lines.push(line)
+    }
+  }
+
+  lines.map(line => with_whole_cells(line)).join("\n")
+}
+
+// Returns the two lines as one, if the second goes on with the first's sentence.
+fn run_on(line: Str, next: Str) -> Text? {
+  (left, right) = (line.trim(), next.trim())
+  if left.is_empty() or right.is_empty() or left.starts_with("#") { return none }
+  if is_row_of_figures(next) or is_row_of_figures(line) { return none }
+
+  if hyphenates_scale(left, right) {
+    return if scale_named(words_in(right)[0]) is none {
+      "{left[..left.size - 1]}{right}"
+    } else {
+      "{left}{right}"
+    }
+  }
+
+  is_mid_sentence = next.bytes.first() is some('a'..='z')
+    and [line, next].all(text => cells_of(Stretch { at: 0, text }) is none)
+  if is_mid_sentence or breaks_figure(left, right) { "{left} {right}" } else { none }
+}
+
+// Prose that has two spaces in it has cells too, but none of them is just a number.
+fn is_row_of_figures(line: Str) -> Bool {
+  if line.has('\t') or line.has('|') { return true }
+
+  cells = cells_of(Stretch { at: 0, text: line }) else return false
+  cells[1..].any(cell => find_numbers(cell.text, is_cell: true) is [:number(_)])
+}
+
+// The break may come in "mil-lion", or in "€5-million".
+fn hyphenates_scale(left: Str, right: Str) -> Bool {
+  stem = left.strip_suffix("-") else return false
+  if right.bytes.first() is not some('a'..='z') or stem.ends_with(" ") { return false }
+
+  start = 1 + (stem.bytes.find_last_where(c => c is not 'a'..='z') else -1)
+  scale_named("{stem[start..]}{words_in(right)[0]}") is not none
+}
+
+// Whether a figure would run across the join. A year beside the break isn't part of one.
+fn breaks_figure(left: Str, right: Str) -> Bool {
+  (tail, head) =
+    (left[left.first_bytes(max(0, left.size - reach)).size..], right.first_bytes(reach))
+  if find_numbers(tail).last() is some(:number(last)) and last.is_label { return false }
+  if find_numbers(head).first() is some(:number(first)) and first.is_label { return false }
+
+  find_numbers("{tail} {head}")
+    .any(piece => piece is :number(it) and it.at < tail.size < it.at + it.text.size)
+}
+
+// Moves each stray part into its figure's cell, and leaves the columns where they were.
+fn with_whole_cells(line: Str) -> Text {
+  cells = cells_of(Stretch { at: 0, text: line }) else return line
+  var texts: List<Text> = cells.map(cell => "{cell.text}")
+  for i in 1..texts.size {
+    if is_amount(texts[i]) { gather(edit texts, i) }
+  }
+
+  var mended = "", done = 0
+  for i, cell in cells {
+    mended.add("{line[done..cell.at]}{texts[i]}")
+    done = cell.at + cell.text.size
+  }
+
+  "{mended}{line[done..]}"
+}
+
+// The first cell is the row's label, and is never a part of a figure.
+fn gather(edit cells: [Text], figure: Int) {
+  for i in reverse 1..figure {
+    if not opens_figure(cells[i]) { break }
+    cells[figure] = "{replace(edit cells[i], "")}{cells[figure]}"
+  }
+
+  for i in figure + 1..cells.size {
+    if not closes_figure(cells[i]) { break }
+    part = replace(edit cells[i], "")
+    cells[figure].add(if part.starts_with(")") or part.starts_with("%") { part } else { " {part}" })
+  }
+}
+
+// A heading such as "2026" isn't an amount, but "(2026" is.
+fn is_amount(cell: Str) -> Bool {
+  cell is "-" | "–" | "—"
+    or find_numbers(cell).any(piece => piece is :number(it) and it.is_figure())
+    or (cell.starts_with("(") and not cell.has(')'))
+}
+
+// A code that's alone in its cell may be a column of currencies, for the figure on either side.
+fn opens_figure(cell: Str) -> Bool {
+  sign = cell.replace("(", "").replace("-", "").replace("−", "").trim()
+  cell == "(" or currency_signs.any(it => it.text == sign and cell != (it.currency else ""))
+}
+
+fn closes_figure(cell: Str) -> Bool {
+  unit = cell.replace(")", "").trim()
+  cell == ")" or unit == "%" or (unit.size > 1 and scale_named(unit.lower_ascii()) is not none)
+}
