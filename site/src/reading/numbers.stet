@@ -3,7 +3,7 @@ import ../rules/amounts { Scale }
 import ../rules/facts { Currency }
 import ../rules/figures { Numeral }
 import ./labels
-import ./numerals { group_marks, read_numeral }
+import ./numerals { Mark, group_marks, is_neutral, read_numeral }
 import ./units { Sign, currency_signs, exponent_named, sign_at_end }
 
 // `scale` and `currency` are none unless they're written as part of the number. A label is a number
@@ -26,10 +26,12 @@ pub type Piece = words(Text) | number(Number) | unreadable(Text)
 
 const digits = ascii_set("0123456789")
 const letters = ascii_set_where(c => c is 'a'..='z' | 'A'..='Z')
-const minus_signs: List<Text> = ["-", "−", "–", "\u{2010}", "\u{2011}", "\u{2012}"]
+const minus_signs: List<Mark> = ["-", "−", "–", "\u{2010}", "\u{2011}", "\u{2012}"]
+const power_marks: List<Mark> = ["E+", "E-", "e+", "e-"]
+const percent_marks: List<Mark> = ["%", "per cent", "percent"]
 
 // Spaces can come between the parts of a number, and so can Markdown's marks or a footnote's.
-const gaps: List<Text> = [
+const gaps: List<Mark> = [
   " ",
   "\u{a0}",
   "\u{202f}",
@@ -45,15 +47,23 @@ const gaps: List<Text> = [
 ]
 
 // These say nothing that a tag keeps, but parentheses around "25bps" still hold just a figure.
-const other_units: List<Text> = [
+const other_units: List<Mark> = [
   "bps", "bp", "ppts", "ppt", "pp", "pts", "x", "euros", "euro", "dollars", "pounds", "yen",
 ]
 
 // `offset` is where the text starts in the draft.
 pub fn find_numbers(text: Str, offset: Int = 0, is_cell: Bool = false) -> List<Piece> {
+  // The pieces are the text, with nothing lost or repeated.
+  claim result.flat_map(piece => piece.bytes()) == text.bytes
+  claim every piece in result { piece.is_true_to(text, offset) }
+
   var pieces = List<Piece>(), done = 0
   while text.bytes[done..].find_in(digits) is some(distance) {
-    var extent = Extent { text, floor: done, start: done + distance, end: done + distance }
+    invariant 0 <= done <= text.size and (done == 0 or text[done - 1] != '(')
+    invariant pieces.flat_map(piece => piece.bytes()) == text.bytes[..done]
+    invariant every piece in pieces { piece.is_true_to(text, offset) }
+
+    var extent = Extent(text, done, done + distance, is_cell)
     extent.grow(is_cell)
     if extent.start > done { pieces.push(:words(text[done..extent.start])) }
     pieces.push(extent.piece(offset))
@@ -64,21 +74,126 @@ pub fn find_numbers(text: Str, offset: Int = 0, is_cell: Bool = false) -> List<P
   pieces
 }
 
-// The part of a text that a number takes up. It grows outward from the first digit, but never back
-// past `floor`, where the number before it ended.
+spec fn Piece.bytes(self) -> [u8] {
+  match self {
+    :words(text) | :unreadable(text) => text.bytes
+    :number(number) => number.text.bytes
+  }
+}
+
+// No digit is passed over as words, and a number is where it says that it is.
+spec fn Piece.is_true_to(self, text: [u8], offset: Int) -> Bool {
+  match self {
+    :words(words) => every c in words.bytes { not c.is_digit() }
+    :unreadable(_) => true
+    :number(number) => {
+      (start, end) = (number.at - offset, number.at - offset + number.text.size)
+      0 <= start
+        and end <= text.size
+        and text[start..end] == number.text.bytes
+        and number.has_its_digits()
+        and if number.numeral.is_negative {
+          has_negative_mark(text, start, end)
+        } else {
+          has_no_parentheses(text, start, end)
+        }
+    }
+  }
+}
+
+spec fn Number.has_its_digits(self) -> Bool {
+  @numeral.digits.value() == value_of_digits(@text.bytes.filter(c => c.is_digit()), 10)
+}
+
+spec fn has_negative_mark(text: [u8], start: Int, end: Int) -> Bool {
+  any i in start..end { is_negative_mark(text, i) }
+}
+
+spec fn is_negative_mark(text: [u8], at: Int) -> Bool {
+  opaque
+
+  text.get(at) == some('(') or any minus in minus_signs { appears_at(text, minus.bytes, at) }
+}
+
+// There are none in this part of the text, and no pair just around it.
+spec fn has_no_parentheses(text: [u8], start: Int, end: Int) -> Bool {
+  require 0 <= start <= end <= text.size
+
+  (every i in start..end { text[i] is not '(' | ')' })
+    and not (start > 0 and text[start - 1] == '(' and end < text.size and text[end] == ')')
+}
+
+// The part of a text that a number takes up. It grows outward from its numeral, but never back past
+// `floor`, where the number before it ended.
 type Extent {
   text: Str,
   floor: Int,
   start: Int,
+  numeral_start: Int,
+  numeral_end: Int,
   end: Int,
-  numeral: Text = "",
   is_negative: Bool = false,
   exponent: Int? = none,
   currency: Currency? = none,
 }
+  claim 0 <= @floor <= @start <= @numeral_start < @numeral_end <= @end <= @text.size
+  claim every i in @floor..@numeral_start { not @text[i].is_digit() }
+  claim every i in @numeral_end..@end { not @text[i].is_digit() }
+  claim @is_negative or every i in @start..@end { @text[i] is not '(' | ')' }
+  claim if @is_negative { has_negative_mark(@text, @start, @end) }
+  claim @text[@end - 1] != '('
+
+// Takes in just the numeral, such as "1,249.60".
+fn Extent.new(text: Str, floor: Int, first_digit: Int, is_cell: Bool) -> Extent {
+  proved require 0 <= floor <= first_digit < text.size and text[first_digit].is_digit()
+  proved require every i in floor..first_digit { not text[i].is_digit() }
+  claim result.text == text and result.floor == floor
+
+  has_point = text[floor..first_digit].ends_with(".") and can_start_after(text[..first_digit - 1])
+  start = if has_point { first_digit - 1 } else { first_digit }
+
+  // "1 250" is one number in a cell or after a currency. Elsewhere it's likelier to be two.
+  var end = text.bytes.skip(first_digit, digits)
+  if end - start <= 3 and (is_cell or sign_before(text[floor..start]) is not none) {
+    while text[end..].starts_with(" ") and text.bytes.skip(end + 1, digits) == end + 4 { end += 4 }
+  }
+
+  end = end_of_numeral(text, end)
+  Extent { text, floor, start, numeral_start: start, numeral_end: end, end }
+}
+
+// Goes on through points and group marks. A spreadsheet's "1.23457E+11" is taken whole, so that
+// it's refused whole.
+fn end_of_numeral(text: Str, from: Int) -> Int {
+  proved require 0 <= from <= text.size
+  claim from <= result <= text.size and every i in from..result { text[i] is not '(' | ')' }
+
+  var end = from
+  loop {
+    end = text.bytes.skip(end, digits)
+    mark = if text[end..].starts_with(".") { 1 } else { prefix_size(text[end..], group_marks) }
+    if mark == 0 or not starts_with_digit(text[end + mark..]) { break }
+    end += mark
+  }
+
+  power = prefix_size(text[end..], power_marks)
+  if power > 0 and starts_with_digit(text[end + power..]) {
+    text.bytes.skip(end + power, digits)
+  } else {
+    end
+  }
+}
+
+spec fn Extent.grew_from(self, earlier: Extent) -> Bool {
+  @text == earlier.text and @floor == earlier.floor and (@is_negative or not earlier.is_negative)
+}
+
+spec fn Extent.is_in_parentheses(self) -> Bool {
+  @start > @floor and @text[@start - 1] == '(' and @end < @text.size and @text[@end] == ')'
+}
 
 fn Extent.grow(edit self, is_cell: Bool) {
-  @take_digits(is_cell)
+  claim @grew_from(old self) and (@is_negative or not @is_in_parentheses())
 
   // Units may be inside the parentheses, as in "(€1.2m)", or outside, as in "€(1.2)m".
   @take_units()
@@ -87,8 +202,12 @@ fn Extent.grow(edit self, is_cell: Bool) {
 }
 
 fn Extent.piece(self, offset: Int) -> Piece {
+  proved require @is_negative or has_no_parentheses(@text, @start, @end)
+  claim result.bytes() == @text.bytes[@start..@end] and result.is_true_to(@text, offset)
+
   text = @text[@start..@end]
-  numeral = read_numeral(@numeral, @is_negative) else return :unreadable(text)
+  numeral =
+    read_numeral(@text[@numeral_start..@numeral_end], @is_negative) else return :unreadable(text)
   scale = Scale.all.first_where(it => it.exponent == @exponent)
   if scale is none and @exponent is not none { return :unreadable(text) }
 
@@ -99,32 +218,9 @@ fn Extent.piece(self, offset: Int) -> Piece {
 fn Extent.before(self) -> Str { @text[@floor..@start] }
 fn Extent.after(self) -> Str { @text[@end..] }
 
-fn Extent.take_digits(edit self, is_cell: Bool) {
-  if @before().ends_with(".") and can_start_after(@text[..@start - 1]) { @start -= 1 }
-
-  // "1 250" is one number in a cell or after a currency. Elsewhere it's likelier to be two.
-  @end = @text.bytes.skip(@end, digits)
-  if @end - @start <= 3 and (is_cell or @sign_before() is not none) {
-    while @after().starts_with(" ") and @text.bytes.skip(@end + 1, digits) == @end + 4 { @end += 4 }
-  }
-
-  loop {
-    @end = @text.bytes.skip(@end, digits)
-    mark = if @after().starts_with(".") { 1 } else { prefix_size(@after(), group_marks) }
-    if mark == 0 or not starts_with_digit(@text[@end + mark..]) { break }
-    @end += mark
-  }
-
-  // A spreadsheet's "1.23457E+11" is taken whole, so that it's refused whole.
-  power = prefix_size(@after(), ["E+", "E-", "e+", "e-"])
-  if power > 0 and starts_with_digit(@text[@end + power..]) {
-    @end = @text.bytes.skip(@end + power, digits)
-  }
-
-  @numeral = @text[@start..@end]
-}
-
 fn Extent.take_units(edit self) {
+  claim @grew_from(old self)
+
   @take_minus()
   has_sign = @take_currency_before()
   if has_sign { @take_minus() }
@@ -137,6 +233,8 @@ fn Extent.take_units(edit self) {
 
 // The dash in "10-12" or "COVID-19" isn't a minus sign, and nor is one with a space after it.
 fn Extent.take_minus(edit self) {
+  claim @grew_from(old self)
+
   size = if @before().ends_with("− ") { "− ".size } else { suffix_size(@before(), minus_signs) }
   earlier = @text[..@start - size]
   if size == 0 { return }
@@ -149,6 +247,8 @@ fn Extent.take_minus(edit self) {
 
 // A cell has no ranges or bullets to confuse it with, so "- 56" and "56-" are negative there.
 fn Extent.take_loose_minus(edit self) {
+  claim @grew_from(old self)
+
   if @floor > 0 { return }
 
   if @after().is_empty() {
@@ -168,6 +268,8 @@ fn Extent.take_loose_minus(edit self) {
 }
 
 fn Extent.take_parentheses(edit self) -> Bool {
+  claim @grew_from(old self) and if result { @is_negative } else { not @is_in_parentheses() }
+
   start = @start - gap_at_end(@before())
   if not @text[@floor..start].ends_with("(") { return false }
 
@@ -181,14 +283,24 @@ fn Extent.take_parentheses(edit self) -> Bool {
 }
 
 fn Extent.take_currency_before(edit self) -> Bool {
-  sign = @sign_before() else return false
+  claim @grew_from(old self)
+
+  sign = sign_before(@before()) else return false
   (@start, @currency) = (@start - gap_at_end(@before()) - sign.text.size, sign.currency)
   true
 }
 
-fn Extent.sign_before(self) -> Sign? { sign_at_end(@text[@floor..@start - gap_at_end(@before())]) }
+fn sign_before(text: Str) -> Sign? {
+  claim if result is some(sign) {
+    text.bytes[..text.size - gap_at_end(text)].ends_with(sign.text)
+  }
+
+  sign_at_end(text[..text.size - gap_at_end(text)])
+}
 
 fn Extent.take_currency_after(edit self) {
+  claim @grew_from(old self)
+
   start = @end + gap_at_start(@after())
   sign = currency_signs.first_where(it => @text[start..].starts_with(it.text)) else return
   if not units.could_be_in(@text[@start..@end], sign.currency else "") { return }
@@ -202,8 +314,10 @@ fn Extent.take_currency_after(edit self) {
 }
 
 fn Extent.take_percent(edit self) -> Bool {
+  claim @grew_from(old self)
+
   start = @end + gap_at_start(@after())
-  size = prefix_size(@text[start..], ["%", "per cent", "percent"])
+  size = prefix_size(@text[start..], percent_marks)
   if size == 0 or @text.bytes.skip(start + size, letters) > start + size { return false }
 
   (@end, @currency) = (start + size, "%")
@@ -212,6 +326,8 @@ fn Extent.take_percent(edit self) -> Bool {
 
 // Scale words multiply, as in "3 thousand million" and "2 lakh crore".
 fn Extent.take_scale_word(edit self, has_sign: Bool) -> Bool {
+  claim @grew_from(old self)
+
   hyphen = prefix_size(@after(), minus_signs)
   start = @end + if hyphen > 0 { hyphen } else { gap_at_start(@after()) }
   end = @text.bytes.skip(start, letters)
@@ -249,6 +365,8 @@ fn can_start_after(text: Str) -> Bool {
 fn starts_with_digit(text: Str) -> Bool { text.bytes.first() is some(c) and c.is_digit() }
 
 fn gap_at_start(text: Str) -> Int {
+  claim 0 <= result <= text.size and every i in 0..result { is_neutral(text[i]) }
+
   var size = 0
   while prefix_size(text[size..], gaps) > 0 { size += prefix_size(text[size..], gaps) }
 
@@ -256,16 +374,26 @@ fn gap_at_start(text: Str) -> Int {
 }
 
 fn gap_at_end(text: Str) -> Int {
+  claim 0 <= result <= text.size
+    and every i in text.size - result..text.size { is_neutral(text[i]) }
+
   var end = text.size
   while suffix_size(text[..end], gaps) > 0 { end -= suffix_size(text[..end], gaps) }
 
   text.size - end
 }
 
-fn prefix_size(text: Str, choices: [Text]) -> Int {
+fn prefix_size(text: Str, choices: [Mark]) -> Int {
+  claim 0 <= result <= text.size and every i in 0..result { is_neutral(text[i]) }
+  claim result == 0 or any it in choices { it.size == result and text.starts_with(it) }
+
   choices.first_where(it => text.starts_with(it))?.size else 0
 }
 
-fn suffix_size(text: Str, choices: [Text]) -> Int {
+fn suffix_size(text: Str, choices: [Mark]) -> Int {
+  claim 0 <= result <= text.size
+    and every i in text.size - result..text.size { is_neutral(text[i]) }
+  claim result == 0 or any it in choices { it.size == result and text.ends_with(it) }
+
   choices.first_where(it => text.ends_with(it))?.size else 0
 }

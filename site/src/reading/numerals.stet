@@ -2,8 +2,13 @@
 import big
 import ../rules/figures { Decimals, Numeral }
 
+// Something that's written in or beside a number, and has no digit or parenthesis of its own.
+pub type Mark = Text where it.bytes.all(c => is_neutral(c))
+
+pub fn is_neutral(c: u8) -> Bool { c is not '0'..='9' | '(' | ')' }
+
 // Typesetters also group digits with a no-break space, a thin space or an apostrophe.
-pub const group_marks: List<Text> = [",", "\u{a0}", "\u{202f}", "\u{2009}", "'", "’"]
+pub const group_marks: List<Mark> = [",", "\u{a0}", "\u{202f}", "\u{2009}", "'", "’"]
 
 // Returns none for anything that might be misread, such as "12,5" or "1.234,56".
 pub fn read_numeral(text: Str, is_negative: Bool) -> Numeral? {

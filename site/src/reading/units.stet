@@ -1,6 +1,7 @@
 // The words and signs that give a number's scale and currency.
 import ../rules/amounts { Scale }
 import ../rules/facts { Currency }
+import ./numerals { Mark }
 
 // The word has to be in lower case.
 pub fn scale_named(word: Str) -> Scale? {
@@ -33,7 +34,7 @@ pub const currency_codes: List<Currency> = [
 ]
 
 // `currency` is none for a sign that several currencies share.
-pub data Sign { text: Text, currency: Currency? }
+pub data Sign { text: Mark, currency: Currency? }
 
 // A sign comes before any shorter one that it ends with.
 pub const currency_signs: List<Sign> = currency_codes.map(code => Sign {
