@@ -1,8 +1,8 @@
 // Lays a pasted draft out as headings, paragraphs and tables.
-import big
-import ../rules/figures { Decimals, Numeral }
+import ../rules/facts { Currency }
 import ./hints { sign_in }
 import ./numbers { Number, Piece, find_numbers }
+import ./numerals { is_neutral }
 import ./rows { Stretch, cells_of, is_filler }
 import ./units { currency_signs }
 
@@ -107,11 +107,17 @@ fn read_column(edit body: [List<Passage>], column: Int) {
   for edit row in body {
     edit cell = row[column]
     if cell.is_nil() {
-      cell.pieces = [:number(nil_in(cell, decimals))]
+      currency: Currency? = if cell.text.ends_with("%") {
+        "%"
+      } else {
+        sign_in(cell.text)?.currency
+      }
+
+      cell.pieces = [:number(Number.nil(cell.at, cell.text, decimals, currency))]
     } else if cell.has_half_a_parenthesis() {
       cell.pieces = [:unreadable(cell.text)]
     } else if cell.pieces.size == 1 and edit cell.pieces[0] is :number(number) {
-      number.is_label = false
+      number.count_as_amount()
     }
   }
 }
@@ -124,17 +130,12 @@ fn Passage.has_half_a_parenthesis(self) -> Bool {
 
 // An accountant's zero may have its units, as in "$ -" or "—%".
 fn Passage.is_nil(self) -> Bool {
+  claim if result {
+    every c in @text.bytes { is_neutral(c) }
+  }
+
   text = @text.strip_suffix("%") else @text
   dash = ["-", "–", "—", "nil", "Nil"].first_where(it => text.ends_with(it)) else return false
   sign = text[..text.size - dash.size].trim()
   sign.is_empty() or currency_signs.any(it => it.text == sign)
-}
-
-fn nil_in(cell: Passage, decimals: Decimals) -> Number {
-  Number {
-    at: cell.at,
-    text: cell.text,
-    numeral: Numeral { is_negative: false, digits: big.Nat.zero(), decimals },
-    currency: if cell.text.ends_with("%") { "%" } else { sign_in(cell.text)?.currency },
-  }
 }

@@ -1,21 +1,39 @@
 // Finds the numbers in a line of prose or a table's cell, each with its sign, currency and scale.
+import big
 import ../rules/amounts { Scale }
 import ../rules/facts { Currency }
-import ../rules/figures { Numeral }
+import ../rules/figures { Decimals, Numeral }
 import ./labels
 import ./numerals { Mark, group_marks, is_neutral, read_numeral }
 import ./units { Sign, currency_signs, exponent_named, sign_at_end }
 
 // `scale` and `currency` are none unless they're written as part of the number. A label is a number
 // that doesn't seem to be an amount, such as a year.
-pub data Number {
-  at: Int,
-  text: Text,
-  numeral: Numeral,
-  is_label: Bool = false,
-  scale: Scale? = none,
-  currency: Currency? = none,
+pub type Number {
+  pub readonly at: Int,
+  pub readonly text: Text,
+  pub readonly numeral: Numeral,
+  pub readonly is_label: Bool = false,
+  pub readonly scale: Scale? = none,
+  pub readonly currency: Currency? = none,
 }
+  // These hold for every number, whichever kind of table it came through.
+  claim @numeral.digits.value() == value_of_digits(@text.bytes.filter(c => c.is_digit()), 10)
+  claim @numeral.is_negative or not @text.has('(')
+
+// A zero that's written with no digits, such as a dash.
+pub fn Number.nil(at: Int, text: Str, decimals: Decimals, currency: Currency?) -> Number {
+  proved require every c in text.bytes { is_neutral(c) }
+
+  Number {
+    at,
+    text,
+    numeral: Numeral { is_negative: false, digits: big.Nat.zero(), decimals },
+    currency,
+  }
+}
+
+pub fn Number.count_as_amount(edit self) { @is_label = false }
 
 // "€000" is a heading that gives the scale.
 pub fn Number.is_figure(self) -> Bool {
@@ -88,10 +106,12 @@ spec fn Piece.is_true_to(self, text: [u8], offset: Int) -> Bool {
     :unreadable(_) => true
     :number(number) => {
       (start, end) = (number.at - offset, number.at - offset + number.text.size)
-      0 <= start
+      0 <= start < end
         and end <= text.size
         and text[start..end] == number.text.bytes
-        and number.has_its_digits()
+        and (number.scale is not none
+          or not text[end - 1].is_digit()
+          or not has_scale_word(text, end))
         and if number.numeral.is_negative {
           has_negative_mark(text, start, end)
         } else {
@@ -101,8 +121,20 @@ spec fn Piece.is_true_to(self, text: [u8], offset: Int) -> Bool {
   }
 }
 
-spec fn Number.has_its_digits(self) -> Bool {
-  @numeral.digits.value() == value_of_digits(@text.bytes.filter(c => c.is_digit()), 10)
+// Whether a word such as "million" or "bn" comes next, directly or after a space.
+spec fn has_scale_word(text: [u8], at: Int) -> Bool {
+  require 0 <= at <= text.size
+
+  start = if text.get(at) == some(' ') { at + 1 } else { at }
+  end = text.skip(start, letters)
+  end - start > 1 and names_scale(text[start..end].lower_ascii())
+}
+
+spec fn names_scale(word: [u8]) -> Bool {
+  word == "thousand".bytes
+    or word == "million".bytes
+    or word == "billion".bytes
+    or word == "trillion".bytes
 }
 
 spec fn has_negative_mark(text: [u8], start: Int, end: Int) -> Bool {
@@ -185,7 +217,14 @@ fn end_of_numeral(text: Str, from: Int) -> Int {
 }
 
 spec fn Extent.grew_from(self, earlier: Extent) -> Bool {
-  @text == earlier.text and @floor == earlier.floor and (@is_negative or not earlier.is_negative)
+  @text == earlier.text
+    and @floor == earlier.floor
+    and (@is_negative or not earlier.is_negative)
+    and (@has_taken_scale() or not earlier.has_taken_scale())
+}
+
+spec fn Extent.has_taken_scale(self) -> Bool {
+  @exponent is not none or not @text[@end - 1].is_digit() or not has_scale_word(@text, @end)
 }
 
 spec fn Extent.is_in_parentheses(self) -> Bool {
@@ -194,6 +233,7 @@ spec fn Extent.is_in_parentheses(self) -> Bool {
 
 fn Extent.grow(edit self, is_cell: Bool) {
   claim @grew_from(old self) and (@is_negative or not @is_in_parentheses())
+  claim @has_taken_scale()
 
   // Units may be inside the parentheses, as in "(€1.2m)", or outside, as in "€(1.2)m".
   @take_units()
@@ -202,6 +242,7 @@ fn Extent.grow(edit self, is_cell: Bool) {
 }
 
 fn Extent.piece(self, offset: Int) -> Piece {
+  proved require @has_taken_scale()
   proved require @is_negative or has_no_parentheses(@text, @start, @end)
   claim result.bytes() == @text.bytes[@start..@end] and result.is_true_to(@text, offset)
 
@@ -219,7 +260,7 @@ fn Extent.before(self) -> Str { @text[@floor..@start] }
 fn Extent.after(self) -> Str { @text[@end..] }
 
 fn Extent.take_units(edit self) {
-  claim @grew_from(old self)
+  claim @grew_from(old self) and @has_taken_scale()
 
   @take_minus()
   has_sign = @take_currency_before()
@@ -326,7 +367,7 @@ fn Extent.take_percent(edit self) -> Bool {
 
 // Scale words multiply, as in "3 thousand million" and "2 lakh crore".
 fn Extent.take_scale_word(edit self, has_sign: Bool) -> Bool {
-  claim @grew_from(old self)
+  claim @grew_from(old self) and @has_taken_scale()
 
   hyphen = prefix_size(@after(), minus_signs)
   start = @end + if hyphen > 0 { hyphen } else { gap_at_start(@after()) }
@@ -366,6 +407,8 @@ fn starts_with_digit(text: Str) -> Bool { text.bytes.first() is some(c) and c.is
 
 fn gap_at_start(text: Str) -> Int {
   claim 0 <= result <= text.size and every i in 0..result { is_neutral(text[i]) }
+  claim if text.size > 0 and letters.has(text[0]) { result == 0 }
+  claim if text.size > 1 and text[0] == ' ' and letters.has(text[1]) { result == 1 }
 
   var size = 0
   while prefix_size(text[size..], gaps) > 0 { size += prefix_size(text[size..], gaps) }

@@ -30,6 +30,8 @@ pub fn Tag.fact(self, spot: Spot) -> Fact {
   claim result.figure.steps.value()
     == spot.number.numeral.digits.value()
       * if spot.number.numeral.is_negative == @is_reversed { 1 } else { -1 }
+  claim result.figure.steps.value().abs()
+    == value_of_digits(result.printed.bytes.filter(c => c.is_digit()), 10)
   claim result.figure.half_step == spot.number.numeral.at_scale(result.scale).half_step
 
   number = spot.number
