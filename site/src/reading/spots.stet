@@ -1,5 +1,5 @@
 // A spot is a number in the draft, with the words around it that say what it is.
-import ./documents { Block, Passage, Table }
+import ./documents { Block, Passage, Table, lay_out }
 import ./numbers { Number }
 
 pub data Spot { number: Number, section: Text, setting: Setting }
@@ -12,6 +12,8 @@ pub data Sentence { lead: Text, before: Text, after: Text }
 // `column` tells one column from all the others in the draft. `caption` is what's said about the
 // whole table, in the line above it and in its headings.
 pub data Cell { column: (Int, Int), label: Text, heading: Text, caption: Text }
+
+pub fn spots_in(draft: Str) -> Map<Int, Spot> { find_spots(lay_out(draft)) }
 
 // Returns every number by where it starts, in reading order.
 pub fn find_spots(blocks: [Block]) -> Map<Int, Spot> {

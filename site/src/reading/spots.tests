@@ -1,5 +1,3 @@
-import ./documents { lay_out }
-
 fn figures_in(draft: Str) -> List<Spot> {
   find_spots(lay_out(draft)).values().filter(spot => not spot.number.is_label)
 }

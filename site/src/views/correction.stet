@@ -16,7 +16,7 @@ pub view Correction(number: Number) {
 
     desk.change(paper => paper = copy revision.paper)
     if not revision.dropped.is_empty() {
-      toasts.show("This needs tagging again: {revision.dropped.join("; ")}.", kind: :warning)
+      toasts.show("This needs tagging again: {revision.losses().join("; ")}.", kind: :warning)
     }
   }
 

@@ -119,7 +119,7 @@ view EditDialog() {
 }
 
 view Changes(draft: Text) {
-  live dropped = revise(desk.paper, draft).dropped
+  live dropped = revise(desk.paper, draft).losses()
 
   <div class="changes">
     if @dropped.is_empty() {

@@ -1,31 +1,92 @@
 // Carries tags over to a new version of the draft. A tag follows the words around its number, and
 // is dropped if they've changed, since a missing tag gets noticed and a misplaced one doesn't.
-import ../reading/documents { lay_out }
 import ../reading/numbers { Number, find_numbers }
-import ../reading/spots { Spot, find_spots }
+import ../reading/spots { Spot, spots_in }
+import ../reading/units { could_be_in }
 import ./suggestions { Entry, suggest }
 import ./tags { Tag }
 import ./workpapers { Workpaper }
 
-// `dropped` describes each tag that couldn't be carried over.
-pub data Revision { paper: Workpaper, dropped: List<Text> }
+// Both maps are keyed by where a tag was. `carried` says where it is now, and `dropped` describes
+// one that couldn't be carried over.
+pub data Revision { paper: Workpaper, carried: Map<Int, Int>, dropped: Map<Int, Text> }
 
 pub fn revise(paper: Workpaper, draft: Str) -> Revision {
-  before = find_spots(lay_out(paper.draft)).values()
-  successors = match_up(before, find_spots(lay_out(draft)).values())
+  claim result.accounts_for(paper, draft) and result.lands_on(spots_in(draft))
 
-  var tags = Map<Int, Tag>(), dropped = List<Text>()
-  for spot in before {
-    tag = paper.tags.get(spot.number.at) else continue
-    if successors.get(spot.number.at) is some(number) and keeps_units(spot.number, number) {
-      tags[number.at] = tag
+  (before, after) = (spots_in(paper.draft), spots_in(draft))
+  carry(paper, draft, before, after, match_up(before.values(), after.values()))
+}
+
+// Each tag is either carried, unchanged, to a place of its own, or listed as dropped. No tag is
+// made up, and the sums, notes and sign-off are left alone.
+pub spec fn Revision.accounts_for(self, earlier: Workpaper, draft: Str) -> Bool {
+  (every at, tag in earlier.tags {
+    if @carried.get(at) is some(to) {
+      @paper.tags.get(to) == tag and not @dropped.has(at)
     } else {
-      dropped.push("{tag.concept}, {spot.number.text}")
+      @dropped.has(at)
+    }
+  })
+    and (every a, to in @carried {
+      every b, other in @carried { a == b or to != other }
+    })
+    and @paper.tags.size == @carried.size
+    and @carried.size + @dropped.size == earlier.tags.size
+    and @paper.draft == draft
+    and identical(@paper, Workpaper { ..earlier, draft: @paper.draft, tags: @paper.tags })
+}
+
+pub spec fn Revision.lands_on(self, spots: Map<Int, Spot>) -> Bool {
+  every at, _ in @paper.tags { spots.has(at) }
+}
+
+// Carries each tag to the position that's proposed for it, if the number there can take it.
+pub fn carry(
+  paper: Workpaper,
+  draft: Str,
+  before: Map<Int, Spot>,
+  after: Map<Int, Spot>,
+  proposed: Map<Int, Int>,
+) -> Revision {
+  claim result.accounts_for(paper, draft) and result.lands_on(after)
+  claim every at, to in result.carried { proposed.get(at) == to }
+
+  var tags = Map<Int, Tag>(), carried = Map<Int, Int>(), dropped = Map<Int, Text>()
+  for at, tag in paper.tags {
+    invariant every from: Int {
+      (carried.has(from) or dropped.has(from)) == (paper.tags.has(from) and not _rest.has(from))
+    }
+
+    invariant every from, to in carried {
+      tags.has(to) and tags.get(to) == paper.tags.get(from) and not dropped.has(from)
+    }
+
+    invariant every a, to in carried {
+      every b, other in carried { a == b or to != other }
+    }
+
+    invariant tags.size == carried.size
+      and carried.size + dropped.size + _rest.size() == paper.tags.size
+    invariant every to, _ in tags { after.has(to) }
+
+    if proposed.get(at) is some(to)
+        and not tags.has(to)
+        and before.get(at) is some(was)
+        and after.get(to) is some(now)
+        and can_follow(tag, was.number, now.number) {
+      tags[to] = tag
+      carried[at] = to
+    } else {
+      dropped[at] = "{tag.concept}, {before.get(at)?.number.text else "on no number"}"
     }
   }
 
-  Revision { paper: Workpaper { ..copy paper, draft, tags }, dropped }
+  Revision { paper: Workpaper { ..copy paper, draft, tags }, carried, dropped }
 }
+
+// Describes the dropped tags in the order that the draft had them.
+pub fn Revision.losses(self) -> List<Text> { @dropped.keys().sorted().map(at => @dropped[at]) }
 
 // Rewrites one number. It's none if the text isn't a number, or the draft no longer has the old
 // one.
@@ -38,10 +99,15 @@ pub fn correct(paper: Workpaper, number: Number, text: Str) -> Revision? {
   revise(paper, "{paper.draft[..number.at]}{text}{paper.draft[number.at + number.text.size..]}")
 }
 
-// If "€1.2 billion" becomes "1,249", its tag mustn't go on reading it in billions.
-fn keeps_units(before: Number, after: Number) -> Bool {
+// If "€1.2 billion" becomes "1,249", its tag mustn't go on reading it in billions. If "$5" becomes
+// "¥5", it mustn't go on reading it in dollars.
+fn can_follow(tag: Tag, before: Number, after: Number) -> Bool {
   (before.scale is none) == (after.scale is none)
     and (before.currency is none) == (after.currency is none)
+    and (after.currency is not none
+      or could_be_in(after.text, tag.basis.currency)
+      or (before.text.has('$') == after.text.has('$')
+        and before.text.contains("¥") == after.text.contains("¥")))
 }
 
 type Wording =
@@ -76,24 +142,24 @@ fn without_figures(text: Str) -> Text {
 }
 
 // A number may change within its section, or its section may change around it, but not both.
-fn match_up(before: [Spot], after: [Spot]) -> Map<Int, Number> {
+fn match_up(before: [Spot], after: [Spot]) -> Map<Int, Int> {
   var successors = pair_by(before, after, spot => spot.section)
-  taken = Set.of(successors.values().map(number => number.at))
+  taken = Set.of(successors.values())
   unmatched = before.filter(spot => not successors.has(spot.number.at))
   free = after.filter(spot => not taken.has(spot.number.at))
-  for at, number in pair_by(unmatched, free, spot => spot.number.text) { successors[at] = number }
+  for at, to in pair_by(unmatched, free, spot => spot.number.text) { successors[at] = to }
 
   successors
 }
 
 // Numbers that can't be told apart are paired in order, and only if there are as many as before.
-fn pair_by(before: [Spot], after: [Spot], key: fn(Spot) -> Text) -> Map<Int, Number> {
+fn pair_by(before: [Spot], after: [Spot], key: fn(Spot) -> Text) -> Map<Int, Int> {
   candidates = group_by(after, key)
-  var pairs = Map<Int, Number>()
+  var pairs = Map<Int, Int>()
   for alike, numbers in group_by(before, key) {
     successors = candidates.get(alike) else continue
     if successors.size != numbers.size { continue }
-    for i, number in numbers { pairs[number.at] = successors[i] }
+    for i, number in numbers { pairs[number.at] = successors[i].at }
   }
 
   pairs

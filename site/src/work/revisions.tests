@@ -4,19 +4,22 @@ import ./sample
 // Tags each figure with its own text, revises the draft, and says where each tag went.
 fn moves(before: Str, after: Str) -> List<Text> {
   var paper = Workpaper { draft: before }
-  for at, spot in find_spots(lay_out(before)) {
+  for at, spot in spots_in(before) {
     if not spot.number.is_label {
       paper.tag(at, Tag { concept: spot.number.text, basis: year_end, scale: :ones })
     }
   }
 
   revision = revise(paper, after)
-  facts = revision.paper.facts(find_spots(lay_out(after)))
+  facts = revision.paper.facts(spots_in(after))
   expect facts.size + revision.dropped.size == paper.tags.size
   facts.map(fact => "{fact.subject.concept}>{fact.printed}")
 }
 
-expect revise(sample.workpaper, sample.draft) == Revision { paper: sample.workpaper, dropped: [] }
+test "the same draft keeps every tag where it is" {
+  revision = revise(sample.workpaper, sample.draft)
+  expect revision.paper == sample.workpaper and revision.losses() == []
+}
 
 test "a tag follows its sentence, even if the number changes" {
   expect moves(
@@ -46,4 +49,54 @@ test "tags stay with their own section, and aren't guessed among twins" {
   expect moves("Retail\nFees\t1\nTrade\nFees\t2", "Trade\nFees\t3") == ["2>3"]
   expect moves("Retail\nFees\t1", "Retail banking\nFees\t1") == ["1>1"]
   expect moves("Other\t1\nOther\t2", "Other\t3") == []
+}
+
+test "a tag doesn't follow a figure into a sign that its currency doesn't have" {
+  expect moves("Fees were $5m.", "Fees were ¥5m.") == []
+  expect moves("Fees were 5m.", "Fees were $5m.") == []
+  expect moves("Fees were $5m.", "Fees were $6m.") == ["$5m>$6m"]
+  expect moves("Fees were €5m.", "Fees were 5m.") == []
+}
+
+test "a tag that was on no number is listed as dropped, in the draft's order" {
+  var paper = Workpaper { draft: "Fees were 5." }
+  paper.tag(10, Tag { concept: "Fees", basis: year_end, scale: :ones })
+  paper.tag(2, Tag { concept: "Tax", basis: year_end, scale: :ones })
+  expect revise(paper, "Costs were 5.").losses() == ["Tax, on no number", "Fees, 5"]
+}
+
+type Concept = fees | tax | costs
+type Section = retail | trade
+data Line { section: Section, concept: Concept, is_row: Bool }
+
+fn draft_of(lines: Map<Line, u8>) -> Text {
+  lines
+    .map((line, amount) => {
+      name = line.concept.name
+      "# {line.section.name}\n{if line.is_row { "{name}\t{amount}" } else { "Our {name} came to {amount}." }}"
+    })
+    .join("\n")
+}
+
+test "however lines are moved, changed, added or cut, a tag stays with its own" (
+  before: Map<Line, u8>,
+  after: Map<Line, u8>,
+) {
+  var paper = Workpaper { draft: draft_of(before) }
+  (starts, new_starts) = (spots_in(paper.draft).keys(), spots_in(draft_of(after)).keys())
+  for at in starts {
+    paper.tag(at, Tag { concept: "{at}", basis: year_end, scale: :ones })
+  }
+
+  revision = revise(paper, draft_of(after))
+  for i, line in before.keys() {
+    to = revision.carried.get(starts[i])
+    if after.keys().find(line) is some(same) {
+      expect to == new_starts[same]
+    } else if new_starts.find_where(at => at == to) is some(other) {
+      // Only a line that has moved to another section, word for word, can take it.
+      moved = after.keys()[other]
+      expect moved == Line { ..line, section: moved.section } and after[moved] == before[line]
+    }
+  }
 }

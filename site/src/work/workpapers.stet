@@ -1,8 +1,7 @@
 // A workpaper has everything that people have entered. All that the page shows is derived from it.
 import json { Json }
 import unicode
-import ../reading/documents { lay_out }
-import ../reading/spots { Spot, find_spots }
+import ../reading/spots { Spot, spots_in }
 import ../rules/checks { Check, all_checks, are_checks_of }
 import ../rules/facts { Fact }
 import ../rules/sums { Sum }
@@ -45,7 +44,7 @@ pub fn Workpaper.facts(self, spots: Map<Int, Spot>) -> List<Fact> {
 }
 
 // The facts, for a caller that hasn't laid out the draft already.
-pub fn Workpaper.read_facts(self) -> List<Fact> { @facts(find_spots(lay_out(@draft))) }
+pub fn Workpaper.read_facts(self) -> List<Fact> { @facts(spots_in(@draft)) }
 
 pub fn Workpaper.checks(self) -> List<Check> {
   claim are_checks_of(result, @read_facts(), @sums)
