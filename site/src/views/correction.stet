@@ -2,7 +2,7 @@
 import widgets/toasts
 import ../desk
 import ../reading/numbers { Number }
-import ../work/revisions { correct }
+import ../work/corrections { correct }
 
 pub view Correction(number: Number) {
   var text: Text = number.text

@@ -52,6 +52,18 @@ pub fn carry(
   claim result.accounts_for(paper, draft) and result.lands_on(after)
   claim every at, to in result.carried { proposed.get(at) == to }
 
+  // Nothing is dropped without a reason.
+  claim every at, _ in result.dropped {
+    if proposed.get(at) is some(to) and before.get(at) is some(was) and after.get(to) is some(now) {
+      result.paper.tags.has(to)
+        or (paper.tags.get(at) is some(tag) and not can_follow(tag, was.number, now.number))
+    }
+  }
+
+  claim every to, _ in result.paper.tags {
+    any _, it in result.carried { it == to }
+  }
+
   var tags = Map<Int, Tag>(), carried = Map<Int, Int>(), dropped = Map<Int, Text>()
   for at, tag in paper.tags {
     invariant every from: Int {
@@ -68,7 +80,9 @@ pub fn carry(
 
     invariant tags.size == carried.size
       and carried.size + dropped.size + _rest.size() == paper.tags.size
-    invariant every to, _ in tags { after.has(to) }
+    invariant every to, _ in tags {
+      after.has(to) and any _, it in carried { it == to }
+    }
 
     if proposed.get(at) is some(to)
         and not tags.has(to)
@@ -88,20 +102,15 @@ pub fn carry(
 // Describes the dropped tags in the order that the draft had them.
 pub fn Revision.losses(self) -> List<Text> { @dropped.keys().sorted().map(at => @dropped[at]) }
 
-// Rewrites one number. It's none if the text isn't a number, or the draft no longer has the old
-// one.
-pub fn correct(paper: Workpaper, number: Number, text: Str) -> Revision? {
-  if find_numbers(text) is not [:number(_)] { return none }
-  if number.at > paper.draft.size or not paper.draft.bytes[number.at..].starts_with(number.text) {
-    return none
-  }
-
-  revise(paper, "{paper.draft[..number.at]}{text}{paper.draft[number.at + number.text.size..]}")
-}
-
 // If "€1.2 billion" becomes "1,249", its tag mustn't go on reading it in billions. If "$5" becomes
 // "¥5", it mustn't go on reading it in dollars.
-fn can_follow(tag: Tag, before: Number, after: Number) -> Bool {
+pub fn can_follow(tag: Tag, before: Number, after: Number) -> Bool {
+  claim if before.text == after.text
+      and before.scale == after.scale
+      and before.currency == after.currency {
+    result
+  }
+
   (before.scale is none) == (after.scale is none)
     and (before.currency is none) == (after.currency is none)
     and (after.currency is not none
@@ -142,7 +151,7 @@ fn without_figures(text: Str) -> Text {
 }
 
 // A number may change within its section, or its section may change around it, but not both.
-fn match_up(before: [Spot], after: [Spot]) -> Map<Int, Int> {
+pub fn match_up(before: [Spot], after: [Spot]) -> Map<Int, Int> {
   var successors = pair_by(before, after, spot => spot.section)
   taken = Set.of(successors.values())
   unmatched = before.filter(spot => not successors.has(spot.number.at))

@@ -1,0 +1,143 @@
+// Rewrites one number in the draft, and nothing else.
+import ../reading/numbers { Number, find_numbers }
+import ../reading/spots { Spot, spots_in }
+import ../rules/facts { Fact }
+import ./revisions { Revision, carry, match_up }
+import ./tags { Tag }
+import ./workpapers { Workpaper }
+
+// It's none if the text isn't a number, if it would run into what's beside it, or if the draft no
+// longer has the old one.
+pub fn correct(paper: Workpaper, number: Number, text: Str) -> Revision? {
+  claim if result is some(it) {
+    it.accounts_for(paper, it.paper.draft)
+      and it.paper.draft.bytes
+        == paper.draft.bytes[..number.at]
+          + text.bytes
+          + paper.draft.bytes[number.at + number.text.size..]
+      and spots_in(it.paper.draft).get(number.at) is some(spot)
+      and spot.number.text == text
+  }
+
+  // Every other fact stays as it was. Only correcting a label, such as a column's year, drops any.
+  claim if result is some(it) {
+    keeps_other_facts(it, paper, number.at, spots_in(paper.draft), spots_in(it.paper.draft))
+  }
+
+  claim if result is some(it) and number.is_figure() {
+    every at, _ in paper.tags {
+      it.carried.has(at) or at == number.at or not spots_in(paper.draft).has(at)
+    }
+  }
+
+  if find_numbers(text) is not [:number(_)] { return none }
+  before = spots_in(paper.draft)
+  if (try before.get(number.at)).number != number { return none }
+
+  draft = "{paper.draft[..number.at]}{text}{paper.draft[number.at + number.text.size..]}"
+  after = spots_in(draft)
+  if (try after.get(number.at)).number.text != text { return none }
+
+  var places = try places_after(number.at, text.size - number.text.size, before, after)
+
+  // A label says what the figures near it mean, so their tags have to match the new wording too.
+  if not number.is_figure() {
+    by_wording = match_up(before.values(), after.values())
+    places.retain((at, to) => by_wording.get(at) == to)
+  }
+
+  prove every a, to in places {
+    every b, other in places { a == b or to != other }
+  }
+
+  revision = carry(paper, draft, before, after, places)
+  prove keeps_other_facts(revision, paper, number.at, before, after)
+  prove every at, _ in revision.dropped {
+    if paper.tags.has(at) and places.get(at) is some(to) { not revision.paper.tags.has(to) }
+  }
+
+  prove if number.is_figure() {
+    every at, _ in paper.tags {
+      revision.carried.has(at) or at == number.at or not before.has(at)
+    }
+  }
+
+  revision
+}
+
+spec fn keeps_other_facts(
+  revision: Revision,
+  paper: Workpaper,
+  corrected: Int,
+  before: Map<Int, Spot>,
+  after: Map<Int, Spot>,
+) -> Bool {
+  every at, tag in paper.tags {
+    if at != corrected and revision.carried.get(at) is some(to) {
+      before.get(at) is some(was) and after.get(to) is some(now) and reads_alike(tag, was, now)
+    }
+  }
+}
+
+spec fn reads_alike(tag: Tag, was: Spot, now: Spot) -> Bool {
+  opaque
+
+  if tag.fact(was) returns a {
+    if tag.fact(now) returns b { says_the_same(a, b) }
+  }
+}
+
+proof fn same_number_same_fact(tag: Tag, was: Spot, now: Spot) {
+  about reads_alike(tag, was, now)
+  claim if is_read_alike(was.number, now.number) { reads_alike(tag, was, now) }
+}
+
+// A dash has no digits of its own, so it stays zero while its precision follows its column's.
+spec fn says_the_same(a: Fact, b: Fact) -> Bool {
+  a.subject == b.subject
+    and a.printed == b.printed
+    and a.scale == b.scale
+    and a.figure.steps.value() == b.figure.steps.value()
+    and (a.figure.half_step == b.figure.half_step
+      or every c in a.printed.bytes { not c.is_digit() })
+}
+
+// Where each number is once the corrected one has grown. It's none if another is read differently.
+fn places_after(
+  corrected: Int,
+  growth: Int,
+  before: Map<Int, Spot>,
+  after: Map<Int, Spot>,
+) -> Map<Int, Int>? {
+  claim if result is some(places) {
+    (every at, to in places {
+      to == if at > corrected { at + growth } else { at }
+    })
+      and (every at, to in places { at <= corrected or to > corrected })
+      and every at, was in before {
+        places.get(at) is some(to)
+          and after.get(to) is some(now)
+          and (at == corrected or is_read_alike(was.number, now.number))
+      }
+  }
+
+  var places = Map<Int, Int>()
+  for at, was in before {
+    to = if at > corrected { at + growth } else { at }
+    now = try after.get(to)
+    if at > corrected >= to { return none }
+    if at != corrected and not is_read_alike(was.number, now.number) { return none }
+    places[at] = to
+  }
+
+  places
+}
+
+fn is_read_alike(a: Number, b: Number) -> Bool {
+  a.text == b.text
+    and a.scale == b.scale
+    and a.currency == b.currency
+    and a.numeral.is_negative == b.numeral.is_negative
+    and a.numeral.digits == b.numeral.digits
+    and (a.numeral.decimals == b.numeral.decimals or not a.text.bytes.any(c => c.is_digit()))
+}
