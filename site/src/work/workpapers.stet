@@ -76,6 +76,10 @@ pub fn Workpaper.concepts(self) -> List<Text> {
 // A name that differs from a known concept's only in case or spacing is that concept. Otherwise a
 // slip of the shift key would keep two figures from being compared.
 pub fn Workpaper.tag(edit self, at: Int, tag: Tag) {
+  claim @tags.get(at) is some(kept) and kept == Tag { ..tag, concept: kept.concept }
+  claim every other: Int { other == at or @tags.get(other) == (old @tags).get(other) }
+  claim identical(self, Workpaper { ..old self, tags: @tags })
+
   _ = @tags.swap_remove(at)
   key = concept_key(tag.concept)
   concept =
@@ -85,6 +89,10 @@ pub fn Workpaper.tag(edit self, at: Int, tag: Tag) {
 
 // A changed sum keeps its place in the list, and no sum is there twice.
 pub fn Workpaper.declare(edit self, sum: Sum, replacing: Sum? = none) {
+  claim @sums.count(it => it == sum) == 1
+  claim every it in old @sums { it == replacing or @sums.has(it) }
+  claim every it in @sums { it == sum or (it != replacing and (old @sums).has(it)) }
+
   place = @sums.find_where(it => it == replacing) else @sums.size
   @sums.retain(it => it != replacing and it != sum)
   @sums.insert(min(place, @sums.size), sum)
