@@ -2,6 +2,7 @@ import big
 import ../rules/amounts { Scale }
 import ../rules/examples { year_end }
 import ../rules/figures { Decimals }
+import ../work/sample
 import ../work/tags { Tag }
 
 // Moves the point in a row of digits by hand, so that it shares no arithmetic with the page.
@@ -36,4 +37,11 @@ test "the longest figure is exported whole, and as text" {
   var paper = Workpaper { draft: "9".repeat(big.max_decimal_digits) }
   paper.tag(0, Tag { concept: "Fees", basis: year_end, scale: :thousands })
   expect csv.rows(facts_csv(paper), ',')[1][4] == "'{paper.draft}000"
+}
+
+test "every fact has a row, and one that has nothing to be compared with doesn't pass" {
+  rows = csv.rows(facts_csv(sample.workpaper), ',')
+  expect rows.size == 1 + 42
+  expect rows.filter(row => row[10] == "Not checked").map(row => row[6])
+    == ["(421)", "US$128.9 billion", "112,047", "13.87%"]
 }

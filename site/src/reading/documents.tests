@@ -36,6 +36,9 @@ expect outline("Q4 ended 31 December (Note 7) with 40 branches.")
 
 expect outline("•\tFees rose 4%.") == ["•\tFees rose [4%]."]
 
+expect outline("Fees rose.  €5  million") == ["Fees rose.  [€5  million]"]
+expect outline("Of 1989, 1990, 2069 and 2070.") == ["Of [1989], <1990>, <2069> and [2070]."]
+
 test "a table is read from tabs, bars or aligned spaces" {
   draft = each(
     "\t2026\t2025\nFees\t(12)\t2024\nOther\t—\t7",

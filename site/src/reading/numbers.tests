@@ -57,6 +57,8 @@ test "a number that might be misread is refused whole" {
     "12,5",
     "0,125",
     "1234,567",
+    "1,2345,678",
+    "1,2,345",
     "31.12.2026",
     "0.1234567890123",
     "2 billion billion",
@@ -81,6 +83,11 @@ expect found("$5m EUR bonds, ¥5 CNY") == ["$5m = 5000000 ?", "¥5 CNY = 5 CNY"]
 expect found("$5 €6") == ["$5 = 5 ?", "€6 = 6 EUR"]
 expect found("€5\u{2011}million") == ["€5\u{2011}million = 5000000 EUR"]
 expect found("€ - 5", is_cell: true) == ["€ - 5 = -5 EUR"]
+
+test "every kind of mark can group digits" {
+  mark = each(",", "'", "’", "\u{a0}", "\u{2009}", "\u{202f}")
+  expect found("1{mark}250{mark}000") == ["1{mark}250{mark}000 = 1250000 ?"]
+}
 
 test "every kind of dash can be a minus sign" {
   minus = each("-", "\u{2212}", "\u{2010}", "\u{2011}", "\u{2012}", "\u{2013}")

@@ -41,3 +41,14 @@ test "Escape doesn't throw a paste away without asking" {
 test "a figure that a PDF broke across lines keeps its scale" {
   expect open_draft("Fees were €5\nbillion.").texts(css(".mark")) == ["€5 billion"]
 }
+
+test "a new version's broken lines are mended too" {
+  tab = open_draft("Fees were €5 billion.")
+  tab.click("Edit draft")
+  tab.type("Draft text", "")
+  tab.paste("Draft text", "Fees were €6\nbillion.")
+  tab.click("See what changes")
+  expect tab.is_visible("Every tag will be kept.")
+  tab.click("Use this version")
+  expect tab.texts(css(".mark")) == ["€6 billion"]
+}

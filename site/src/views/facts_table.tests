@@ -24,3 +24,11 @@ test "an empty table says why" {
   tab.click("Facts (0)")
   expect tab.is_visible("Nothing has been tagged yet.")
 }
+
+test "a figure that has nothing to be compared with isn't shown as passing" {
+  tab = open_tab("/")
+  tab.click("Facts (42)")
+  tab.type(css("input[type=search]"), "128.9")
+  wait(1s)
+  expect tab.texts(css("tbody .result")) == ["Not checked"]
+}

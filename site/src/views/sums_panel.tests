@@ -77,3 +77,10 @@ test "a sum that's declared twice is kept once" {
 
   expect tab.count(css(".sum")) == 4
 }
+
+test "a sum that's opened and saved untouched is the same sum" {
+  tab = open_sums()
+  tab.click("Edit the sum for Net loans")
+  tab.click("Save the sum")
+  expect tab.texts(css(".equation"))[2].ends_with("− Loss allowance") and tab.is_disabled("Undo")
+}

@@ -27,3 +27,14 @@ test "a tag that's there already isn't replaced" {
 }
 
 expect rest("61", Workpaper { draft }) == []
+
+test "a row keeps its own currency, and a percentage doesn't lend its units to the column" {
+  paper = Workpaper { draft: "Fees\t11\nDeposits (US$)\t21\nMargin (%)\t31\nNumber of staff\t41" }
+  spots = find_spots(lay_out(paper.draft))
+  tags = rest_of_column(spots.values()[0], fees, spots, paper)
+  expect tags.map(((_, tag)) => "{tag.basis.currency} {tag.scale.name}")
+    == ["USD millions", "% ones", "count ones"]
+
+  ratio = Tag { ..fees, basis: Basis { ..year_end, currency: "%" } }
+  expect rest_of_column(spots.values()[0], ratio, spots, paper) == []
+}

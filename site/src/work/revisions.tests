@@ -49,6 +49,7 @@ test "tags stay with their own section, and aren't guessed among twins" {
   expect moves("Retail\nFees\t1\nTrade\nFees\t2", "Trade\nFees\t3") == ["2>3"]
   expect moves("Retail\nFees\t1", "Retail banking\nFees\t1") == ["1>1"]
   expect moves("Other\t1\nOther\t2", "Other\t3") == []
+  expect moves("Other\t1\nOther\t2", "Other\t3\nOther\t4") == ["1>3", "2>4"]
 }
 
 test "a tag doesn't follow a figure into a sign that its currency doesn't have" {

@@ -49,3 +49,16 @@ test "a date or a currency that the draft doesn't give is left for the analyst" 
   expect suggested("€m\tNow\nFees\t5") == ["incomplete"]
   expect suggested("\t2026\nFees\t5") == ["incomplete"]
 }
+
+test "a tag that's opened in the form and saved untouched is the same tag" (
+  span: Span,
+  date: time.Date,
+  scale: Scale,
+  is_reversed: Bool,
+) {
+  currencies: List<Currency> = ["CHF", "%", "count"]
+  for currency in currencies {
+    tag = Tag { concept: "Fees", basis: Basis { span, date, currency }, scale, is_reversed }
+    expect Entry.of(tag).tag() == tag
+  }
+}

@@ -1,0 +1,179 @@
+# Each mistake has a file in site/src and a name, then the text that's there and what replaces it.
+# The first six stand for those that got past the tests when the page was built. Those weren't
+# kept, so these are worked out from the tests that were added for them.
+
+exports/memo.stet: the memo lists the wrong sums as idle
+- sum => not checks.any(
++ sum => checks.any(
+
+views/check_card.stet: every bar has the first figure's label
+- comparison.facts.get(i)
++ comparison.facts.get(min(i, 0))
+
+views/check_card.stet: a sum's chart shades the wrong band
+- shared={parts.overlap(total)}
++ shared={parts}
+
+views/draft_dialogs.stet: a new draft isn't tidied
+- Workpaper { draft: tidy(@text) }
++ Workpaper { draft: @text }
+
+views/check_card.stet: a card counts a note that's out of date
+- is some(note) and note.is_current(check)
++ is not none
+
+work/workpapers.stet: a sum can be declared twice
+- it != replacing and it != sum)
++ it != replacing)
+
+# Checks, notes and the sign-off.
+
+rules/checks.stet: sums after the tenth aren't checked
+- additions(declared, comparisons)
++ additions(declared[..min(10, declared.size)], comparisons)
+
+rules/checks.stet: a figure shows its best verdict
+- Int(verdict) < Int(worst)
++ Int(verdict) > Int(worst)
+
+work/workpapers.stet: a fact takes another number's tag
+- facts.push(tag.fact(spot))
++ facts.push((@tags.get(at + 2) else tag).fact(spot))
+
+work/signing.stet: a sign-off ignores the sums
+- all_checks(facts, paper.sums)
++ all_checks(facts, [])
+
+work/signing.stet: a sign-off outlasts a change to a note's words
+- Workpaper { ..paper, sign_off: none }
++ Workpaper { ..paper, notes: Map(), sign_off: none }
+
+work/signing.stet: a sign-off outlasts a change to a tag
+- Workpaper { ..paper, sign_off: none }
++ Workpaper { ..paper, tags: Map(), sign_off: none }
+
+work/notes.stet: a note outlasts a new appearance
+- facts.size != @evidence.size
++ facts.size < @evidence.size
+
+desk.stet: the page checks only three sums
+- all_checks(@facts, @sums)
++ all_checks(@facts, @sums[..min(3, @sums.size)])
+
+# Reading.
+
+reading/numbers.stet: parentheses aren't negative
+- (start - 1, end + 1, true)
++ (start - 1, end + 1, @is_negative)
+
+reading/numbers.stet: a long scale word is skipped
+- if end - start == 1 and (
++ if end - start is 1 | 8 and (
+
+reading/numbers.stet: a unit swallows the byte after it
+- (start + size, "%")
++ (min(start + size + 1, @text.size), "%")
+
+reading/units.stet: "tn" means billions
+- "trn" => :trillions
++ "trn" => if word == "tn" { :billions } else { :trillions }
+
+reading/numerals.stet: a group of four digits is accepted
+- group.size is 2 | 3
++ group.size is 2 | 3 | 4
+
+reading/numerals.stet: an apostrophe doesn't group digits
+- , "'", "’"]
++ ]
+
+reading/pastes.stet: a soft hyphen stays in a scale word
+- ["\u{ad}", "\u{200b}", "**"]
++ ["\u{200b}", "**"]
+
+reading/pastes.stet: a broken sentence isn't joined
+- if is_mid_sentence or breaks
++ if (is_mid_sentence and left.size > 999) or breaks
+
+reading/rows.stet: two spaces after a sentence make a table
+- cells.size < 2 or cells[0].text.ends_with(".")
++ cells.size < 2
+
+reading/labels.stet: every amount of four digits is taken for a year
+- 1990 <= year <= 2069
++ 1000 <= year <= 9999
+
+reading/hints.stet: a first half ends in September
+- "H1" => (6, 30)
++ "H1" => (9, 30)
+
+# Tags, revisions and corrections.
+
+work/suggestions.stet: opening a tag forgets that it's reversed
+- is_reversed: tag.is_reversed,
++ is_reversed: false,
+
+work/columns.stet: a column's currency overrides a row's
+- currency_of_row(label) else model.basis.currency
++ currency_of_row("") else model.basis.currency
+
+work/columns.stet: a percentage can tag its whole column
+- tag.basis.currency == "%" or scale_of_row
++ scale_of_row
+
+work/revisions.stet: two tags can land on one number
+- and not tags.has(to)
++ and to >= 0
+
+work/revisions.stet: a new version loses the notes
+- Workpaper { ..copy paper, draft, tags }
++ Workpaper { ..copy paper, draft, tags, notes: Map() }
+
+work/revisions.stet: twins swap their tags
+- successors[i].at
++ successors[numbers.size - 1 - i].at
+
+work/corrections.stet: a correction may change its neighbor's sign
+- and a.numeral.is_negative == b.numeral.is_negative
++ and (a.numeral.is_negative or not b.numeral.is_negative)
+
+views/draft_dialogs.stet: a new version isn't tidied
+- draft = tidy(@text)
++ draft = copy @text
+
+views/sum_form.stet: editing a sum forgets what it subtracts
+- @subtracted = concepts_in(sum, is_subtracted: true)
++ @subtracted = []
+
+# Writing.
+
+rules/amounts.stet: the fifteenth decimal is lost
+- var end = digits.size
++ var end = digits.size - 1
+
+rules/amounts.stet: commas are counted from the left
+- (digits.size - i) % 3
++ i % 3
+
+exports/spreadsheet.stet: the spreadsheet ignores the sums
+- all_checks(facts, paper.sums)
++ all_checks(facts, [])
+
+exports/spreadsheet.stet: the spreadsheet calls a lone figure exact
+- else :unchecked
++ else :exact
+
+exports/memo.stet: the memo leaves out a reversed sign
+- if fact.is_reversed {
++ if fact.is_reversed and fact.is_in_table {
+
+exports/memo.stet: the memo lists the checked figures as unchecked
+- fact => not verdicts.has
++ fact => verdicts.has
+
+views/facts_table.stet: the table calls a lone figure exact
+- else :unchecked
++ else :exact
+
+views/check_card.stet: a card shows a subtracted part as added
+- { "−" } else { "+" }
++ { "+" } else { "−" }
