@@ -45,6 +45,7 @@ pub type Piece = words(Text) | number(Number) | unreadable(Text)
 const digits = ascii_set("0123456789")
 const letters = ascii_set_where(c => c is 'a'..='z' | 'A'..='Z')
 const minus_signs: List<Mark> = ["-", "−", "–", "\u{2010}", "\u{2011}", "\u{2012}"]
+const hyphens: List<Mark> = ["-", "\u{2010}", "\u{2011}"]
 const power_marks: List<Mark> = ["E+", "E-", "e+", "e-"]
 const percent_marks: List<Mark> = ["%", "per cent", "percent"]
 
@@ -99,7 +100,8 @@ spec fn Piece.bytes(self) -> [u8] {
   }
 }
 
-// No digit is passed over as words, and a number is where it says that it is.
+// No digit is passed over as words, and a number is where it says that it is. It hasn't stopped
+// short of a scale word or left out its parentheses, and it's negative only if it's marked so.
 spec fn Piece.is_true_to(self, text: [u8], offset: Int) -> Bool {
   match self {
     :words(words) => every c in words.bytes { not c.is_digit() }
@@ -121,7 +123,7 @@ spec fn Piece.is_true_to(self, text: [u8], offset: Int) -> Bool {
   }
 }
 
-// Whether a word such as "million" or "bn" comes next, directly or after a space.
+// Whether a word such as "million" comes next, directly or after a space.
 spec fn has_scale_word(text: [u8], at: Int) -> Bool {
   require 0 <= at <= text.size
 
@@ -236,8 +238,8 @@ fn Extent.grow(edit self, is_cell: Bool) {
   claim @has_taken_scale()
 
   // Units may be inside the parentheses, as in "(€1.2m)", or outside, as in "€(1.2)m".
-  @take_units()
-  if @take_parentheses() { @take_units() }
+  has_sign = @take_units()
+  if @take_parentheses() { _ = @take_units(had_sign: has_sign) }
   if is_cell { @take_loose_minus() }
 }
 
@@ -259,17 +261,19 @@ fn Extent.piece(self, offset: Int) -> Piece {
 fn Extent.before(self) -> Str { @text[@floor..@start] }
 fn Extent.after(self) -> Str { @text[@end..] }
 
-fn Extent.take_units(edit self) {
+// Returns whether a currency's sign comes before the digits.
+fn Extent.take_units(edit self, had_sign: Bool = false) -> Bool {
   claim @grew_from(old self) and @has_taken_scale()
 
   @take_minus()
   has_sign = @take_currency_before()
   if has_sign { @take_minus() }
 
-  while @take_scale_word(has_sign) {}
+  while @take_scale_word(has_sign or had_sign) {}
 
   // A code may say which dollar it is, as in "$5m CAD".
   if (has_sign or not @take_percent()) and @currency is none { @take_currency_after() }
+  has_sign
 }
 
 // The dash in "10-12" or "COVID-19" isn't a minus sign, and nor is one with a space after it.
@@ -369,7 +373,7 @@ fn Extent.take_percent(edit self) -> Bool {
 fn Extent.take_scale_word(edit self, has_sign: Bool) -> Bool {
   claim @grew_from(old self) and @has_taken_scale()
 
-  hyphen = prefix_size(@after(), minus_signs)
+  hyphen = prefix_size(@after(), hyphens)
   start = @end + if hyphen > 0 { hyphen } else { gap_at_start(@after()) }
   end = @text.bytes.skip(start, letters)
   exponent = exponent_named(@text[start..end].lower_ascii()) else return false

@@ -18,6 +18,7 @@ test "parentheses make a figure negative, whichever side its units are on" {
     "(€1.2 million)",
     "€(1.2) million",
     "(€1.2) million",
+    "(€1.2) m",
     "€(1.2m)",
     "( 1.2 mn EUR )",
     "(€-1.2m)",
@@ -80,6 +81,7 @@ expect found("in 2025 EUR 5") == ["2025 = 2025 ?", "EUR 5 = 5 EUR"]
 expect found("3 EUR, 4 EUR") == ["3 EUR = 3 EUR", "4 EUR = 4 EUR"]
 expect found("in 2025 EUR (5)") == ["2025 = 2025 ?", "EUR (5) = -5 EUR"]
 expect found("$5m EUR bonds, ¥5 CNY") == ["$5m = 5000000 ?", "¥5 CNY = 5 CNY"]
+expect found("in 2026–millions joined") == ["2026 = 2026 ?"]
 expect found("$5 €6") == ["$5 = 5 ?", "€6 = 6 EUR"]
 expect found("€5\u{2011}million") == ["€5\u{2011}million = 5000000 EUR"]
 expect found("€ - 5", is_cell: true) == ["€ - 5 = -5 EUR"]
