@@ -2,7 +2,7 @@
 import ../rules/facts { Currency }
 import ./hints { sign_in }
 import ./numbers { Number, Piece, find_numbers }
-import ./numerals { is_neutral }
+import ./marks { is_neutral }
 import ./rows { Stretch, cells_of, is_filler }
 import ./units { currency_signs }
 

@@ -4,7 +4,8 @@ import ../rules/amounts { Scale }
 import ../rules/facts { Currency }
 import ../rules/figures { Decimals, Numeral }
 import ./labels
-import ./numerals { Mark, group_marks, is_neutral, read_numeral }
+import ./marks { Mark, gap_at_end, gap_at_start, is_neutral, letters, prefix_size, suffix_size }
+import ./numerals { group_marks, read_numeral }
 import ./units { Sign, currency_signs, exponent_named, sign_at_end }
 
 // `scale` and `currency` are none unless they're written as part of the number. A label is a number
@@ -43,27 +44,10 @@ pub fn Number.is_figure(self) -> Bool {
 pub type Piece = words(Text) | number(Number) | unreadable(Text)
 
 const digits = ascii_set("0123456789")
-const letters = ascii_set_where(c => c is 'a'..='z' | 'A'..='Z')
 const minus_signs: List<Mark> = ["-", "−", "–", "\u{2010}", "\u{2011}", "\u{2012}"]
 const hyphens: List<Mark> = ["-", "\u{2010}", "\u{2011}"]
 const power_marks: List<Mark> = ["E+", "E-", "e+", "e-"]
 const percent_marks: List<Mark> = ["%", "per cent", "percent"]
-
-// Spaces can come between the parts of a number, and so can Markdown's marks or a footnote's.
-const gaps: List<Mark> = [
-  " ",
-  "\u{a0}",
-  "\u{202f}",
-  "\u{2002}",
-  "\u{2003}",
-  "\u{2007}",
-  "\u{2009}",
-  "\u{200a}",
-  "*",
-  "_",
-  "\\",
-  "†",
-]
 
 // These say nothing that a tag keeps, but parentheses around "25bps" still hold just a figure.
 const other_units: List<Mark> = [
@@ -408,39 +392,3 @@ fn can_start_after(text: Str) -> Bool {
 }
 
 fn starts_with_digit(text: Str) -> Bool { text.bytes.first() is some(c) and c.is_digit() }
-
-fn gap_at_start(text: Str) -> Int {
-  claim 0 <= result <= text.size and every i in 0..result { is_neutral(text[i]) }
-  claim if text.size > 0 and letters.has(text[0]) { result == 0 }
-  claim if text.size > 1 and text[0] == ' ' and letters.has(text[1]) { result == 1 }
-
-  var size = 0
-  while prefix_size(text[size..], gaps) > 0 { size += prefix_size(text[size..], gaps) }
-
-  size
-}
-
-fn gap_at_end(text: Str) -> Int {
-  claim 0 <= result <= text.size
-    and every i in text.size - result..text.size { is_neutral(text[i]) }
-
-  var end = text.size
-  while suffix_size(text[..end], gaps) > 0 { end -= suffix_size(text[..end], gaps) }
-
-  text.size - end
-}
-
-fn prefix_size(text: Str, choices: [Mark]) -> Int {
-  claim 0 <= result <= text.size and every i in 0..result { is_neutral(text[i]) }
-  claim result == 0 or any it in choices { it.size == result and text.starts_with(it) }
-
-  choices.first_where(it => text.starts_with(it))?.size else 0
-}
-
-fn suffix_size(text: Str, choices: [Mark]) -> Int {
-  claim 0 <= result <= text.size
-    and every i in text.size - result..text.size { is_neutral(text[i]) }
-  claim result == 0 or any it in choices { it.size == result and text.ends_with(it) }
-
-  choices.first_where(it => text.ends_with(it))?.size else 0
-}

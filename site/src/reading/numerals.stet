@@ -1,11 +1,7 @@
 // Reads the digits of a number that's written in the English way, as in "1,249.60".
 import big
 import ../rules/figures { Decimals, Numeral }
-
-// Something that's written in or beside a number, and has no digit or parenthesis of its own.
-pub type Mark = Text where it.bytes.all(c => is_neutral(c))
-
-pub fn is_neutral(c: u8) -> Bool { c is not '0'..='9' | '(' | ')' }
+import ./marks { Mark }
 
 // Typesetters also group digits with a no-break space, a thin space or an apostrophe.
 pub const group_marks: List<Mark> = [",", "\u{a0}", "\u{202f}", "\u{2009}", "'", "’"]

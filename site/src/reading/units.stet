@@ -1,7 +1,7 @@
 // The words and signs that give a number's scale and currency.
 import ../rules/amounts { Scale }
 import ../rules/facts { Currency }
-import ./numerals { Mark }
+import ./marks { Mark }
 
 // The word has to be in lower case.
 pub fn scale_named(word: Str) -> Scale? {
