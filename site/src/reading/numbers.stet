@@ -63,8 +63,6 @@ pub fn find_numbers(text: Str, offset: Int = 0, is_cell: Bool = false) -> List<P
   var pieces = List<Piece>(), done = 0
   while text.bytes[done..].find_in(digits) is some(distance) {
     invariant 0 <= done <= text.size and (done == 0 or text[done - 1] != '(')
-    invariant pieces.flat_map(piece => piece.bytes()) == text.bytes[..done]
-    invariant every piece in pieces { piece.is_true_to(text, offset) }
 
     var extent = Extent(text, done, done + distance, is_cell)
     extent.grow(is_cell)

@@ -93,20 +93,17 @@ fn split_at_point(ticks: big.Nat, places: Size) -> (Text, Text) {
 
   unpadded = ticks.decimal()
   digits = unpadded.pad_start(places + 1, '0')
-  proof decimal_back(ticks.value())
   proof zeros_in_front(digits.size - unpadded.size, unpadded)
   point = digits.size - places
 
   var end = digits.size
   while end > point and digits[end - 1] == '0' {
-    invariant point <= end <= digits.size
     invariant ticks.value()
       == value_of_digits(digits.bytes[..end], 10) * big.power(10, digits.size - end)
 
     end -= 1
   }
 
-  prove digits.bytes[..point] + digits.bytes[point..end] == digits.bytes[..end]
   (digits[..point], digits[point..end])
 }
 

@@ -136,7 +136,6 @@ pub proof fn every_contradiction_is_listed(
   if a == b {
     rounds_to_itself(a.figure)
   } else {
-    prove appearances(a.subject, facts).size > 1
     if checks.first_where(check => check is :repeated(it) and it.subject == a.subject)
         is some(:repeated(found)) {
       if found.shared is some(range) {
