@@ -149,6 +149,9 @@ pub proof fn every_contradiction_is_listed(
 }
 
 pub fn Check.verdict(self) -> Verdict {
+  claim if self is :repeated(it) { result == it.verdict() }
+  claim if self is :summed(it) { result == it.verdict() }
+
   match self {
     :repeated(comparison) => comparison.verdict()
     :summed(sum) => sum.verdict()
@@ -156,6 +159,10 @@ pub fn Check.verdict(self) -> Verdict {
 }
 
 pub fn Check.id(self) -> CheckId {
+  // Notes are kept by id, so a note on one check never settles another.
+  claim if self is :repeated(it) { result.subject == it.subject and result.sum is none }
+  claim if self is :summed(_) { result.sum is some(sum) and @adds_up(sum, result.subject) }
+
   match self {
     :repeated(comparison) => CheckId { subject: comparison.subject, sum: none }
     :summed(it) => CheckId { subject: it.total.subject, sum: it.sum }
