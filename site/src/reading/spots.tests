@@ -22,3 +22,21 @@ test "a figure in a table has its row's label and its column's heading" {
     caption: " 2026 2025 In millions:",
   })
 }
+
+// Says which row and column each figure of a table is in.
+fn places(lines: [Str]) -> List<Text> {
+  figures_in(lines.join("\n")).filter_map(spot => if spot.setting is :cell(cell) {
+    some("{cell.label}, {cell.heading}: {spot.number.text}")
+  } else {
+    none
+  })
+}
+
+test "a blank in a table of aligned spaces doesn't move the figures after it" {
+  expect places([
+    "€m           Note    2026    2025",
+    "Fees            4     312     298",
+    "Tax                    50      40",
+    "Disposals                      77",
+  ])[3..] == ["Tax, 2026: 50", "Tax, 2025: 40", "Disposals, 2025: 77"]
+}
