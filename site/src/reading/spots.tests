@@ -40,3 +40,37 @@ test "a blank in a table of aligned spaces doesn't move the figures after it" {
     "Disposals                      77",
   ])[3..] == ["Tax, 2026: 50", "Tax, 2025: 40", "Disposals, 2025: 77"]
 }
+
+type Alignment = left | right
+type Indent = Int where 0 <= it <= 12
+data Row { indent: Indent, cells: [u16?; 3] }
+
+fn Alignment.pad(self, text: Str) -> Text {
+  if self == :left { text.pad_end(12) } else { text.pad_start(12) }
+}
+
+test "however a table is lined up, each figure is under the heading that it's printed under" (
+  rows: List<Row>,
+  alignment: Alignment,
+  has_corner: Bool,
+  has_wide_labels: Bool,
+) {
+  // An accent takes two bytes, and only one place on the line.
+  (label, width) = if has_wide_labels { ("Crédit à échéance élevée", 38) } else { ("Tax", 5) }
+  years = ["2026", "2025", "2024"]
+  corner = if has_corner { "€m" } else { "" }
+  var lines: List<Text> = ["{corner.pad_end(width)}{years.map(it => alignment.pad(it)).join("")}"]
+  var expected = List<Text>()
+  for row in rows.filter(it => it.cells.any(cell => cell is not none)) {
+    var line = "{" ".repeat(if has_wide_labels { row.indent } else { 0 })}{label}".pad_end(width)
+    for i, cell in row.cells {
+      text = cell.map(it => "({Int(it).with_commas()})") else ""
+      line.add(alignment.pad(text))
+      if cell is not none { expected.push("{label}, {years[i]}: {text}") }
+    }
+
+    lines.push(line)
+  }
+
+  expect places(lines.map(line => line[..])) == expected
+}
