@@ -1,5 +1,6 @@
 // Lays a pasted draft out as headings, paragraphs and tables.
 import ../rules/facts { Currency }
+import ./grids { grid_of }
 import ./hints { sign_in }
 import ./numbers { Number, Piece, find_numbers }
 import ./marks { is_neutral }
@@ -71,16 +72,13 @@ fn Passage.looks_like_heading(self) -> Bool {
 
 // Rows with no figure after their first cell aren't a table. They may be a list with tabs in it.
 fn table_of(lines: [Stretch]) -> Table? {
-  cells = lines.filter_map(cells_of).filter(row => not is_filler(row))
-  width = try cells.map(row => row.size).max()
-  rows = cells.map(row => List.filled_by(width, i => cell_of(row.get(i)
-    else Stretch { at: 0, text: "" })))
+  rows = grid_of(lines).filter(row => not is_filler(row)).map(row => row.map(cell_of))
   first_figures = try rows.find_where(row => row[1..].any(cell => cell.is_figure()))
 
   // A row such as "Assets", which has only its label or dashes, goes with the figures under it.
   head_size = 1 + (rows[..first_figures].find_last_where(is_heading_row) else -1)
   var body: List<List<Passage>> = rows[head_size..]
-  for column in 1..width { read_column(edit body, column) }
+  for column in 1..rows[0].size { read_column(edit body, column) }
 
   Table { head: rows[..head_size], body }
 }

@@ -3,7 +3,7 @@
 // Markdown's bold marks can come between them too, as can a soft hyphen or a space with no width.
 import ./labels { words_in }
 import ./numbers { find_numbers }
-import ./rows { Stretch, cells_of }
+import ./rows { Stretch, cells_of, is_delimited }
 import ./units { currency_signs, scale_named }
 
 // No figure's parts are looked for further than this many bytes from a line break.
@@ -46,7 +46,7 @@ fn run_on(line: Str, next: Str) -> Text? {
 
 // Prose that has two spaces in it has cells too, but none of them is just a number.
 fn is_row_of_figures(line: Str) -> Bool {
-  if line.has('\t') or line.has('|') { return true }
+  if is_delimited(line) { return true }
 
   cells = cells_of(Stretch { at: 0, text: line }) else return false
   cells[1..].any(cell => find_numbers(cell.text, is_cell: true) is [:number(_)])

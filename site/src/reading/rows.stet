@@ -20,6 +20,10 @@ pub fn Stretch.split(self, separator: Str) -> List<Stretch> {
   parts
 }
 
+pub const max_label_indent = 8
+
+pub fn is_delimited(line: Str) -> Bool { line.has('\t') or line.has('|') }
+
 // Returns none for a line that doesn't look like a row.
 pub fn cells_of(line: Stretch) -> List<Stretch>? {
   if line.text.has('\t') { return line.split("\t").map(cell => cell.trimmed()) }
@@ -41,7 +45,7 @@ fn between_spaces(line: Stretch) -> List<Stretch>? {
   if cells.size < 2 or cells[0].text.ends_with(".") { return none }
 
   // Column headings start far to the right, over an empty corner.
-  if cells[0].at - line.at > 8 { cells.insert(0, Stretch { at: line.at, text: "" }) }
+  if cells[0].at - line.at > max_label_indent { cells.insert(0, Stretch { at: line.at, text: "" }) }
   cells
 }
 
