@@ -74,3 +74,12 @@ test "however a table is lined up, each figure is under the heading that it's pr
 
   expect places(lines.map(line => line[..])) == expected
 }
+
+test "a second table that's copied from the same sheet has its own headings" {
+  expect places(["€m\t2026\t2025", "Fees\t1\t2", "\t\t", "$bn\t2024\t2023", "Loans\t5\t6"])
+    == ["Fees, 2026: 1", "Fees, 2025: 2", "Loans, 2024: 5", "Loans, 2023: 6"]
+}
+
+test "a year with a currency after it is a heading" {
+  expect places(["\t2026 £\t2025 £", "Fees\t1\t2"]) == ["Fees, 2026 £: 1", "Fees, 2025 £: 2"]
+}
