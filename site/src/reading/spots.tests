@@ -83,3 +83,41 @@ test "a second table that's copied from the same sheet has its own headings" {
 test "a year with a currency after it is a heading" {
   expect places(["\t2026 £\t2025 £", "Fees\t1\t2"]) == ["Fees, 2026 £: 1", "Fees, 2025 £: 2"]
 }
+
+table Heading | corner: Str     | before: Str      | after: Str {
+  bare        | ""              | ""               | ""
+  in_corner   | "€m"            | ""               | ""
+  dated       | "In millions"   | "As at 30 June " | ""
+  with_sign   | ""              | ""               | " £"
+  with_code   | ""              | ""               | " EUR"
+  with_scale  | ""              | ""               | " €m"
+  with_share  | ""              | ""               | " %"
+  titled      | "Balance sheet" | ""               | ""
+}
+
+// These look a little like headings, and aren't.
+const odd_rows: List<Text> = [
+  "Staff\t2010\t1995",
+  "Due\tMay 2028\tMay 2030",
+  "Other\tn/a\t-",
+  "Assets\t\t",
+]
+
+test "however tables follow each other, each figure is under its own table's heading" (
+  tables: List<(Heading, Bool, u8)>,
+) {
+  var lines = List<Text>(), expected = List<Text>()
+  for i, (heading, follows_blank, pick) in tables {
+    [left, right] =
+      [2026, 2025].map(year => "{heading.before}{year - i % 30}{heading.after}") else return
+
+    // With no blank row above it, a row with a title and years can't be told from one of staff.
+    if follows_blank or heading == :titled { lines.push("\t\t") }
+    lines.push("{heading.corner}\t{left}\t{right}")
+    lines.append(["Fees\t1\t2", odd_rows[Int(pick) % odd_rows.size], "\t\t", "Tax\t3\t4"])
+    expected.append(["Fees, {left}: 1", "Fees, {right}: 2", "Tax, {left}: 3", "Tax, {right}: 4"])
+  }
+
+  found = places(lines.map(line => line[..]))
+  expect found.filter(it => it.starts_with("Fees") or it.starts_with("Tax")) == expected
+}
