@@ -1,7 +1,7 @@
 // Lays a pasted draft out as headings, paragraphs and tables.
 import ../rules/facts { Currency }
 import ./grids { grid_of }
-import ./hints { sign_in }
+import ./hints { scale_in, sign_in, year_in }
 import ./numbers { Number, Piece, find_numbers }
 import ./marks { is_neutral }
 import ./rows { Stretch, cells_of, is_filler }
@@ -24,10 +24,11 @@ pub fn lay_out(draft: Str) -> List<Block> {
   while start < lines.size {
     rows = lines[start..].find_where(line => cells_of(line) is none) else (lines.size - start)
     run = lines[start..start + max(rows, 1)]
-    if table_of(run) is some(found) {
-      blocks.push(:grid(found))
-    } else {
+    tables = tables_in(run)
+    if tables.is_empty() {
       blocks.append(run.filter_map(line => prose_of(line.trimmed())))
+    } else {
+      blocks.append(tables.map(found => Block.grid(found)))
     }
 
     start += run.size
@@ -71,9 +72,42 @@ fn Passage.looks_like_heading(self) -> Bool {
 }
 
 // Rows with no figure after their first cell aren't a table. They may be a list with tabs in it.
-fn table_of(lines: [Stretch]) -> Table? {
-  rows = grid_of(lines).filter(row => not is_filler(row)).map(row => row.map(cell_of))
-  first_figures = try rows.find_where(row => row[1..].any(cell => cell.is_figure()))
+// Tables that were copied together from one sheet are parted where new headings begin.
+fn tables_in(lines: [Stretch]) -> List<Table> {
+  var tables = List<Table>(), rows = List<List<Passage>>(), body_end = 0, follows_blank = false
+  for cells in grid_of(lines) {
+    if cells.all(cell => cell.text.is_empty()) { follows_blank = true }
+    if is_filler(cells) { continue }
+
+    row = cells.map(cell_of)
+    if has_figure(row) or (body_end > 0 and row[1..].any(cell => cell.is_nil())) {
+      (body_end, follows_blank) = (rows.size + 1, false)
+    } else if body_end > 0 and starts_table(row, follows_blank) {
+      tables.push(table_of(rows[..body_end]))
+      rows.remove_range(0, body_end)
+      body_end = 0
+    }
+
+    rows.push(row)
+  }
+
+  if body_end > 0 or not tables.is_empty() { tables.push(table_of(rows)) }
+  tables
+}
+
+fn has_figure(row: List<Passage>) -> Bool { row[1..].any(cell => cell.is_figure()) }
+
+// "Staff 2010 1995" is a row of amounts, unless a blank row sets it apart.
+fn starts_table(row: List<Passage>, follows_blank: Bool) -> Bool {
+  (corner, headings) = (row[0].text, row[1..])
+  has_corner = corner.is_empty() or scale_in(corner) is not none or sign_in(corner) is not none
+  (follows_blank or has_corner)
+    and headings.any(it => year_in(it.text) is not none or scale_in(it.text) is not none)
+    and not headings.any(it => it.numbers().any(number => number.is_figure()))
+}
+
+fn table_of(rows: [List<Passage>]) -> Table {
+  first_figures = rows.find_where(has_figure) else rows.size
 
   // A row such as "Assets", which has only its label or dashes, goes with the figures under it.
   head_size = 1 + (rows[..first_figures].find_last_where(is_heading_row) else -1)

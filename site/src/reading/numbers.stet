@@ -36,9 +36,12 @@ pub fn Number.nil(at: Int, text: Str, decimals: Decimals, currency: Currency?) -
 
 pub fn Number.count_as_amount(edit self) { @is_label = false }
 
-// "€000" is a heading that gives the scale.
+// "€000" is a heading that gives the scale, and "2026 £" is one that gives the year.
 pub fn Number.is_figure(self) -> Bool {
-  not @is_label and not (@text.ends_with("000") and @numeral.digits.is_zero())
+  gives_scale = @text.ends_with("000") and @numeral.digits.is_zero()
+  (first, unit) = @text.replace("\u{a0}", " ").cut(' ')
+  gives_year = labels.year_named(first) is not none and unit is not none and @scale is none
+  not @is_label and not gives_scale and not gives_year
 }
 
 pub type Piece = words(Text) | number(Number) | unreadable(Text)
