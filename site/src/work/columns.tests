@@ -38,3 +38,9 @@ test "a row keeps its own currency, and a percentage doesn't lend its units to t
   ratio = Tag { ..fees, basis: Basis { ..year_end, currency: "%" } }
   expect rest_of_column(spots.values()[0], ratio, spots, paper) == []
 }
+
+test "a column of euros doesn't give its currency to a row of dollars or yen" {
+  paper = Workpaper { draft: "Fees\t11\nLoans\t$21\nDeposits (¥bn)\t31" }
+  spots = find_spots(lay_out(paper.draft))
+  expect rest_of_column(spots.values()[0], fees, spots, paper) == []
+}

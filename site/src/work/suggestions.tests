@@ -62,3 +62,8 @@ test "a tag that's opened in the form and saved untouched is the same tag" (
     expect Entry.of(tag).tag() == tag
   }
 }
+
+test "a figure in yen isn't offered as euros, nor one in dollars as dirhams" {
+  expect suggested("€m\t2026\nFees\t5\nFees were ¥5m.")[1] == "incomplete"
+  expect suggested("AED m\t2026\nFees\t5\nFees were $5m.")[1].contains("USD")
+}
