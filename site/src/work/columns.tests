@@ -1,6 +1,7 @@
 import ../reading/documents { lay_out }
-import ../reading/spots { find_spots }
+import ../reading/spots { find_spots, spots_in }
 import ../rules/examples { year_end }
+import ./suggestions { suggest }
 
 const draft =
   "Fees\t11\t12\nOther\t21\t22\nTax\t31\t32\nOther\t41\t42\n\t51\t52\nProfit per share\t61\t62"
@@ -43,4 +44,56 @@ test "a column of euros doesn't give its currency to a row of dollars or yen" {
   paper = Workpaper { draft: "Fees\t11\nLoans\t$21\nDeposits (¥bn)\t31" }
   spots = find_spots(lay_out(paper.draft))
   expect rest_of_column(spots.values()[0], fees, spots, paper) == []
+}
+
+// Each way to write a currency, with all the codes that it could fairly be given.
+const marks: List<(Text, Text)> = [
+  ("$", "USD CAD"), ("¥", "JPY CNY"), ("Rs", "INR"), ("£", "GBP"), ("₩", "KRW"), ("THB", "THB"),
+  ("HK$", "HKD"),
+]
+
+// Tags the first figure as it's suggested, and the rest of its column from it.
+fn tagged_by_column(text: Str) -> Workpaper {
+  var paper = Workpaper { draft: text }
+  spots = spots_in(text)
+  first =
+    spots.values().first_where(spot => spot.number.is_figure()) else panic("there's no figure")
+  if suggest(first, paper).tag() is some(tag) {
+    paper.tag(first.number.at, tag)
+    for (at, other) in rest_of_column(first, tag, spots, paper) { paper.tag(at, other) }
+  }
+
+  paper
+}
+
+test "wherever a currency is written, its figure is never given or offered another" {
+  (report, (mark, codes)) = (each("€", "AED ", "CAD ", "CNY "), each(marks))
+  later = each(
+    "Loans\t{mark}77",
+    "Loans ({mark} m)\t77",
+    "\n{mark} m\t2026\nLoans\t77",
+    "\nIn millions of {mark}:\n\t2026\nLoans\t77",
+    "\nLoans were {mark}77.",
+  )
+
+  paper = tagged_by_column("{report}m\t2026\nFees\t1\n{later}")
+  spot = spots_in(paper.draft).values().last() else panic("there's no figure")
+  for tag in [paper.tags.get(spot.number.at).map(it => copy it), suggest(spot, paper).tag()] {
+    if tag is some(given) {
+      expect codes.contains(given.fact(spot).subject.basis.currency)
+    }
+  }
+}
+
+test "a row with units of its own never lends them to the rest of its column" {
+  own = each("Loans\t$5", "Loans\tUS$5", "Loans\t€5 billion", "Loans (£)\t5", "Margin, %\t5")
+  for fact in tagged_by_column("€m\t2026\n{own}\nFees\t77").read_facts()[1..] {
+    expect (fact.subject.basis.currency, fact.scale) == ("EUR", :millions)
+  }
+}
+
+test "a ratio is never tagged as money by its column" {
+  label = each("Margin (%)", "Margin, %", "Margin (in %)", "% of loans")
+  facts = tagged_by_column("€m\t2026\nFees\t1\n{label}\t5\nBonds at 4%\t6").read_facts()
+  expect facts.map(fact => fact.subject.basis.currency) == ["EUR", "%", "EUR"]
 }

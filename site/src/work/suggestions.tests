@@ -67,3 +67,9 @@ test "a figure in yen isn't offered as euros, nor one in dollars as dirhams" {
   expect suggested("€m\t2026\nFees\t5\nFees were ¥5m.")[1] == "incomplete"
   expect suggested("AED m\t2026\nFees\t5\nFees were $5m.")[1].contains("USD")
 }
+
+test "a table's currency may be given in words, and a bare $ is the dollar of its heading" {
+  (caption, code) = each(("dollars", "USD"), ("yen", "JPY"), ("Swiss francs", "CHF"), ("C$", "CAD"))
+  grids = "€m\t2026\nFees\t5\nIn millions of {caption}:\n\t2026\nTax\t{if code == "CAD" { "$" } else { "" }}4"
+  expect suggested(grids)[1] == "Tax · Year to 31 Dec 2026 · {code} · millions"
+}
