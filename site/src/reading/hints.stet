@@ -44,9 +44,11 @@ fn closing_day(period: Str) -> (Int, Int)? {
 pub fn year_in(text: Str) -> Int? { words_in(text).filter_map(word => year_named(word)).last() }
 
 pub fn span_in(text: Str) -> Span? {
-  spaced = " {words_in(text.lower_ascii()).join(" ")} "
+  spaced = spaced_words(text)
   Span.all.first_where(span => phrases_for(span).any(phrase => spaced.contains(" {phrase} ")))
 }
+
+fn spaced_words(text: Str) -> Text { " {words_in(text.lower_ascii()).join(" ")} " }
 
 fn phrases_for(span: Span) -> List<Text> {
   match span {
@@ -64,6 +66,20 @@ pub fn sign_in(text: Str) -> Sign? {
       and not run_together(before, sign.text)
       and not run_together(sign.text, after)
   )
+}
+
+const currency_names: List<(Text, Text)> = [
+  ("us dollars", "USD"), ("u s dollars", "USD"), ("canadian dollars", "CAD"),
+  ("australian dollars", "AUD"), ("hong kong dollars", "HKD"), ("dollars", "$"), ("euros", "EUR"),
+  ("sterling", "GBP"), ("pounds", "GBP"), ("swiss francs", "CHF"), ("yen", "JPY"), ("rupees", "Rs"),
+]
+
+// A heading may also give its currency in words, as in "millions of euros".
+pub fn sign_or_name_in(heading: Str) -> Sign? {
+  if sign_in(heading) is some(sign) { return sign }
+
+  spaced = spaced_words(heading)
+  sign_in((try currency_names.first_where(it => spaced.contains(" {it.0} "))).1)
 }
 
 // Reads a heading such as "in millions", "€m" or "£’000". A letter counts only after a currency.

@@ -29,8 +29,10 @@ pub fn exponent_named(word: Str) -> Int? {
 
 // These are recognized in a draft. The analyst can type any other code.
 pub const currency_codes: List<Currency> = [
-  "EUR", "USD", "GBP", "CHF", "JPY", "AED", "AUD", "BRL", "CAD", "CNY", "CZK", "DKK", "HKD", "INR",
-  "KRW", "MXN", "NGN", "NOK", "NZD", "PLN", "SAR", "SEK", "SGD", "TRY", "ZAR",
+  "EUR", "USD", "GBP", "CHF", "JPY", "AED", "ARS", "AUD", "BRL", "CAD", "CLP", "CNY", "COP", "CZK",
+  "DKK", "EGP", "HKD", "HUF", "IDR", "ILS", "INR", "ISK", "KES", "KRW", "KWD", "MXN", "MYR", "NGN",
+  "NOK", "NZD", "PHP", "PKR", "PLN", "QAR", "RON", "RUB", "SAR", "SEK", "SGD", "THB", "TRY", "TWD",
+  "UAH", "VND", "ZAR",
 ]
 
 // `currency` is none for a sign that several currencies share.
@@ -54,17 +56,35 @@ pub const currency_signs: List<Sign> = currency_codes.map(code => Sign {
     Sign { text: "€", currency: "EUR" },
     Sign { text: "£", currency: "GBP" },
     Sign { text: "₹", currency: "INR" },
+    Sign { text: "₩", currency: "KRW" },
+    Sign { text: "₦", currency: "NGN" },
+    Sign { text: "₺", currency: "TRY" },
+    Sign { text: "₪", currency: "ILS" },
+    Sign { text: "₱", currency: "PHP" },
+    Sign { text: "₽", currency: "RUB" },
+    Sign { text: "฿", currency: "THB" },
     Sign { text: "$", currency: none },
     Sign { text: "¥", currency: none },
+    Sign { text: "Rs.", currency: none },
+    Sign { text: "Rs", currency: none },
   ]
 
-// Whether a figure's "$" or "¥", if it has one, could stand for this currency.
-pub fn could_be_in(figure: Str, code: Str) -> Bool {
+// Returns the currencies that share a figure's sign, or none if it has no such sign.
+pub fn sharing_sign(figure: Str) -> List<Text>? {
   if figure.has('$') {
-    return code is "USD" | "AUD" | "CAD" | "HKD" | "MXN" | "NZD" | "SGD"
+    return ["USD", "ARS", "AUD", "CAD", "CLP", "COP", "HKD", "MXN", "NZD", "SGD", "TWD"]
   }
 
-  not figure.contains("¥") or code is "JPY" | "CNY"
+  if figure.contains("¥") { return ["JPY", "CNY"] }
+  if figure.contains("Rs") { return ["INR", "PKR", "LKR"] }
+  none
+}
+
+// Whether a figure's "$", "¥" or "Rs", if it has one, could stand for this currency.
+pub fn could_be_in(figure: Str, code: Str) -> Bool { sharing_sign(figure)?.has(code) else true }
+
+pub fn Sign.could_be(self, code: Str) -> Bool {
+  if @currency is some(own) { own == code } else { could_be_in(@text, code) }
 }
 
 // The end of a word, such as the "TRY" of "INDUSTRY", isn't a currency.

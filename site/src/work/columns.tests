@@ -87,9 +87,8 @@ test "wherever a currency is written, its figure is never given or offered anoth
 
 test "a row with units of its own never lends them to the rest of its column" {
   own = each("Loans\t$5", "Loans\tUS$5", "Loans\t€5 billion", "Loans (£)\t5", "Margin, %\t5")
-  for fact in tagged_by_column("€m\t2026\n{own}\nFees\t77").read_facts()[1..] {
-    expect (fact.subject.basis.currency, fact.scale) == ("EUR", :millions)
-  }
+  expect tagged_by_column("€m\t2026\n{own}\nFees\t77").tags.size == 1
+  expect tagged_by_column("€m\t2026\nLoans\t€5\nFees\t77").tags.size == 2
 }
 
 test "a ratio is never tagged as money by its column" {

@@ -2,7 +2,7 @@
 // is dropped if they've changed, since a missing tag gets noticed and a misplaced one doesn't.
 import ../reading/numbers { Number, find_numbers }
 import ../reading/spots { Spot, spots_in }
-import ../reading/units { could_be_in }
+import ../reading/units { could_be_in, sharing_sign }
 import ./suggestions { Entry, suggest }
 import ./tags { Tag }
 import ./workpapers { Workpaper }
@@ -115,8 +115,7 @@ pub fn can_follow(tag: Tag, before: Number, after: Number) -> Bool {
     and (before.currency is none) == (after.currency is none)
     and (after.currency is not none
       or could_be_in(after.text, tag.basis.currency)
-      or (before.text.has('$') == after.text.has('$')
-        and before.text.contains("¥") == after.text.contains("¥")))
+      or sharing_sign(before.text) == sharing_sign(after.text))
 }
 
 type Wording =

@@ -1,8 +1,9 @@
 // Fills in the tag form from the words around a number, and from what's been tagged already.
 import time
-import ../reading/hints { dates_in, scale_in, sign_in, span_in, year_in }
+import ../reading/hints { dates_in, scale_in, sign_in, sign_or_name_in, span_in, year_in }
 import ../reading/labels { words_in }
 import ../reading/spots { Cell, Sentence, Spot }
+import ../reading/units { Sign }
 import ../rules/amounts { Scale }
 import ../rules/facts { Basis, Currency, Span }
 import ./tags { Tag, stated_scale }
@@ -57,8 +58,7 @@ fn for_cell(cell: Cell, printed: Str, paper: Workpaper) -> Entry {
     concept,
     span: span_for(concept, span_in(cell.heading) else span_in(cell.caption), paper),
     date: date_near([cell.heading, cell.caption], paper),
-    currency: currency_of_row(cell.label)
-      else currency_near([printed, cell.heading, cell.caption, paper.draft], paper),
+    currency: currency_of_cell(cell, printed, paper),
     scale: scale_of_row(cell.label)
       else scale_in(cell.heading)
       else scale_in(cell.caption)
@@ -74,7 +74,7 @@ fn for_prose(sentence: Sentence, printed: Str, paper: Workpaper) -> Entry {
     concept,
     span: span_for(concept, span_in(clause) else span_in(sentence.lead), paper),
     date: date_near([clause, sentence.before], paper),
-    currency: if sign_in(printed) is none { "" } else { currency_near([printed], paper) },
+    currency: if sign_in(printed) is some(sign) { currency_for(sign, [], paper) } else { "" },
     scale: :ones,
   }
 }
@@ -96,7 +96,11 @@ pub fn scale_of_row(label: Str) -> Scale? {
 }
 
 pub fn currency_of_row(label: Str) -> Currency? {
-  if label.contains("(%)") { return "%" }
+  // "Bonds at 4%" is a row of money.
+  if label.cut('%') is (before, some(_)) and before.trim().bytes.last() is not some('0'..='9') {
+    return "%"
+  }
+
   if label.starts_with("Number of") { return "count" }
   (try sign_in(label)).currency
 }
@@ -145,14 +149,28 @@ fn reporting_date(paper: Workpaper) -> time.Date? {
     else dates_in(paper.draft).first_where(date => date.plus_days(1)?.day == 1)
 }
 
-// A bare "$" is the dollar that the report has used so far.
-fn currency_near(texts: [Str], paper: Workpaper) -> Text {
-  used = paper.tags.values().map(tag => tag.basis.currency).filter(code => code.size == 3)
-  sign = texts.filter_map(text => sign_in(text)).first() else return used.last() else ""
+// The sign that's nearest to the figure decides.
+fn currency_of_cell(cell: Cell, printed: Str, paper: Workpaper) -> Text {
+  if sign_in(printed) is none and currency_of_row(cell.label) is some(code) { return code }
+
+  signs = [printed, cell.label].filter_map(text => sign_in(text)) + signs_above(cell)
+  nearest =
+    signs.first() else sign_in(paper.draft) else return currencies_used(paper).last() else ""
+  currency_for(nearest, signs, paper)
+}
+
+pub fn signs_above(cell: Cell) -> List<Sign> {
+  [cell.heading, cell.caption].filter_map(text => sign_or_name_in(text))
+}
+
+// A bare "$" is the dollar that's named nearby, or else the one that the report has used so far.
+fn currency_for(sign: Sign, nearby: [Sign], paper: Workpaper) -> Text {
   if sign.currency is some(code) { return code }
-  if sign.text == "$" {
-    used.last_where(code => code.ends_with("D")) else "USD"
-  } else {
-    used.last() else ""
-  }
+
+  known = nearby.filter_map(it => it.currency) + currencies_used(paper).reversed()
+  known.first_where(code => sign.could_be(code)) else if sign.text == "$" { "USD" } else { "" }
+}
+
+fn currencies_used(paper: Workpaper) -> List<Currency> {
+  paper.tags.values().map(tag => tag.basis.currency).filter(code => code.size == 3)
 }
