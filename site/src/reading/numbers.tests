@@ -142,3 +142,9 @@ test "the pieces are the text, with nothing lost or repeated" (picks: List<u8>, 
 
   expect joined == text
 }
+
+test "a currency before a bracket doesn't replace the one inside it" {
+  expect found("500 million USD (460 million EUR)")
+    == ["500 million USD = 500000000 USD", "(460 million EUR) = -460000000 EUR"]
+  expect found("loans in EUR (45%) and USD 30%") == ["(45%) = -45 %", "30% = 30 %"]
+}
