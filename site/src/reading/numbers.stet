@@ -203,10 +203,12 @@ fn end_of_numeral(text: Str, from: Int) -> Int {
   }
 }
 
+// What has been read stays read. In particular, no currency is ever replaced by another.
 spec fn Extent.grew_from(self, earlier: Extent) -> Bool {
   @text == earlier.text
     and @floor == earlier.floor
     and (@is_negative or not earlier.is_negative)
+    and (earlier.currency is none or @currency == earlier.currency)
     and (@has_taken_scale() or not earlier.has_taken_scale())
 }
 

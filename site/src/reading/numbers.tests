@@ -148,3 +148,21 @@ test "a currency before a bracket doesn't replace the one inside it" {
     == ["500 million USD = 500000000 USD", "(460 million EUR) = -460000000 EUR"]
   expect found("loans in EUR (45%) and USD 30%") == ["(45%) = -45 %", "30% = 30 %"]
 }
+
+test "a figure that has its own unit keeps it, whichever currency is named before it" {
+  (figure, unit) = each(
+    ("(6 EUR)", "EUR"),
+    ("(€6)", "EUR"),
+    ("($6)", "?"),
+    ("(6 $)", "?"),
+    ("$6", "?"),
+    ("£6", "GBP"),
+    ("6%", "%"),
+    ("(6%)", "%"),
+    ("(6)%", "%"),
+    ("6 per cent", "%"),
+  )
+  (lead, earlier) = each(("in CHF", ""), ("5 CHF", "CHF "), ("€5 or CHF", "EUR "), ("5m €", "EUR "))
+  expect found("{lead} {figure}").map(it => it.cut_last(' ').1 else "").join(" ")
+    == "{earlier}{unit}"
+}
