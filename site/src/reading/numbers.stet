@@ -254,12 +254,14 @@ fn Extent.take_units(edit self, had_sign: Bool = false) -> Bool {
 
   @take_minus()
   has_sign = @take_currency_before()
+
+  // A code may say which dollar it is, as in "CAD $5m" or "$5m CAD".
+  if has_sign { _ = @take_currency_before() }
   if has_sign { @take_minus() }
 
   while @take_scale_word(has_sign or had_sign) {}
 
-  // A code may say which dollar it is, as in "$5m CAD".
-  if (has_sign or not @take_percent()) and @currency is none { @take_currency_after() }
+  if has_sign or had_sign or not @take_percent() { @take_currency_after() }
   has_sign
 }
 
@@ -314,10 +316,16 @@ fn Extent.take_parentheses(edit self) -> Bool {
   true
 }
 
+fn Extent.could_be_in(self, sign: Sign) -> Bool {
+  @currency is none and units.could_be_in(@text[@start..@end], sign.currency else "")
+}
+
 fn Extent.take_currency_before(edit self) -> Bool {
   claim @grew_from(old self)
 
   sign = sign_before(@before()) else return false
+  if not @could_be_in(sign) or percent_size(@after()) > 0 { return false }
+
   (@start, @currency) = (@start - gap_at_end(@before()) - sign.text.size, sign.currency)
   true
 }
@@ -335,12 +343,12 @@ fn Extent.take_currency_after(edit self) {
 
   start = @end + gap_at_start(@after())
   sign = currency_signs.first_where(it => @text[start..].starts_with(it.text)) else return
-  if not units.could_be_in(@text[@start..@end], sign.currency else "") { return }
+  if not @could_be_in(sign) { return }
 
   // In "2026 €m" and "in 2025 EUR 5 million", the sign belongs to what follows it.
   end = start + sign.text.size
   if @text.bytes.skip(end, letters) > end { return }
-  if starts_with_amount(@text[end..]) { return }
+  if starts_with_bare_amount(@text[end..]) { return }
 
   (@end, @currency) = (end, sign.currency)
 }
@@ -348,12 +356,20 @@ fn Extent.take_currency_after(edit self) {
 fn Extent.take_percent(edit self) -> Bool {
   claim @grew_from(old self)
 
-  start = @end + gap_at_start(@after())
-  size = prefix_size(@text[start..], percent_marks)
-  if size == 0 or @text.bytes.skip(start + size, letters) > start + size { return false }
+  size = percent_size(@after())
+  if size == 0 or @currency is not none { return false }
 
-  (@end, @currency) = (start + size, "%")
+  (@end, @currency) = (@end + size, "%")
   true
+}
+
+// Measures the "%" or "per cent" that starts a text, with any gap before it.
+fn percent_size(text: Str) -> Int {
+  claim 0 <= result <= text.size and every i in 0..result { is_neutral(text[i]) }
+
+  start = gap_at_start(text)
+  end = start + prefix_size(text[start..], percent_marks)
+  if end == start or text.bytes.skip(end, letters) > end { 0 } else { end }
 }
 
 // Scale words multiply, as in "3 thousand million" and "2 lakh crore".
@@ -373,8 +389,9 @@ fn Extent.take_scale_word(edit self, has_sign: Bool) -> Bool {
   true
 }
 
-// "(2025: 4 million)" is an aside, but "(5)" is an amount.
-fn starts_with_amount(text: Str) -> Bool {
+// Whether an amount that has no unit of its own comes next. "(5)" is one, but "(4 EUR)" and "5%"
+// aren't, and "(2025: 4 million)" is an aside.
+fn starts_with_bare_amount(text: Str) -> Bool {
   var at = gap_at_start(text)
   if text[at..].starts_with("(") {
     end = text.bytes.skip(at + 1, digits)
@@ -382,11 +399,15 @@ fn starts_with_amount(text: Str) -> Bool {
       return false
     }
 
+    inside = text[at..].cut(')').0
+    if currency_signs.any(sign => inside.contains(sign.text)) { return false }
     at += 1 + gap_at_start(text[at + 1..])
   }
 
   at += prefix_size(text[at..], minus_signs)
-  starts_with_digit(text[at..].strip_prefix(".") else text[at..])
+  if text[at..].starts_with(".") { at += 1 }
+  rest = text[end_of_numeral(text, at)..]
+  starts_with_digit(text[at..]) and percent_size(rest.strip_prefix(")") else rest) == 0
 }
 
 fn can_start_after(text: Str) -> Bool {
