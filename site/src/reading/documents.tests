@@ -90,3 +90,8 @@ const fragments: List<Text> = ["\n", "\t", "|", "  ", "#", "-", "12", "(", ")", 
 test "any paste can be laid out" (picks: List<u8>) {
   _ = lay_out(tidy(picks.map(pick => fragments[Int(pick) % fragments.size]).join("")))
 }
+
+test "a cell in parentheses or after a dash isn't read as positive" {
+  expect unreadable_in(lay_out("Fees\t1\t(XOF 5)\t—56")) == ["(XOF 5)", "—56"]
+  expect outline(tidy("Fees\t1\t（56）\t(\t2019\t)")) == ["row Fees;[1];[(56)];;[(2019)];"]
+}

@@ -166,3 +166,12 @@ test "a figure that has its own unit keeps it, whichever currency is named befor
   expect found("{lead} {figure}").map(it => it.cut_last(' ').1 else "").join(" ")
     == "{earlier}{unit}"
 }
+
+test "a loss isn't read as a profit because of what stands between its sign and its digits" {
+  expect found("(NT$5m), (25 basis points), (1,249¹) and −\u{2009}5%") == [
+    "(NT$5m) = -5000000 TWD",
+    "(25 basis points) = -25 ?",
+    "(1,249¹) = -1249 ?",
+    "−\u{2009}5% = -5 %",
+  ]
+}
