@@ -253,3 +253,76 @@ fn without_spacing(text: Str) -> List<u8> {
 }
 
 fn digits_in(text: Str) -> List<u8> { text.bytes.filter(c => c.is_digit()) }
+
+const negative_marks: List<(Text, Text)> = [
+  ("(", ")"), ("（", "）"), ("-", ""), ("−", ""), ("–", ""), ("—", ""), ("－", ""), ("", "-"),
+  ("(", ""), ("", ")"),
+]
+
+// The reader needn't know these. It only mustn't let one hide a figure's sign.
+const clutter: List<Text> = [
+  "",
+  "",
+  " ",
+  "\u{2009}",
+  "*",
+  "¹",
+  "‡",
+  "R",
+  "kr ",
+  " a",
+  "zł",
+  "₿",
+  "$",
+  "%",
+]
+
+test "whatever else is in its cell, a figure that's marked as negative is never read as positive" (
+  before: [u8; 2],
+  after: [u8; 2],
+) {
+  (left, right) = (
+    before.map(it => clutter[Int(it) % clutter.size]).join(""),
+    after.map(it => clutter[Int(it) % clutter.size]).join(""),
+  )
+
+  for (open, close) in negative_marks {
+    cell = "{open}{left}1,249{right}{close}"
+    blocks = lay_out(tidy("Fees\t7\t{cell}"))
+    read = find_spots(blocks).values()[1..].map(spot => spot.number.numeral.is_negative)
+    expect (cell, read)
+      == (cell, if unreadable_in(blocks).is_empty() { [true] } else { List<Bool>() })
+  }
+}
+
+test "in prose, a sign reaches its digits across any currency or unit that a filing would use" {
+  figure = each(
+    "NT$5m",
+    "AU$5m",
+    "MX$5m",
+    "SG$5m",
+    "US $5m",
+    "U.S.$5m",
+    "U.S. $5m",
+    "HK $5m",
+    "USD$5m",
+    "CAD $5m",
+    "₩5bn",
+    "THB 5m",
+    "Rs. 5 crore",
+    "RM5m",
+    "Rp5bn",
+    "5m THB",
+    "25 basis points",
+    "1 basis point",
+    "0.5 percentage points",
+    "0.5 p.p.",
+    "5 million US dollars",
+    "€5m²",
+    "5%‡",
+  )
+  for text in ["({figure})", "-{figure}", "−\u{a0}{figure}", "−\u{2009}{figure}"] {
+    numbers = find_spots(lay_out("It moved by {text} in all.")).values()
+    expect (text, numbers.map(spot => spot.number.numeral.is_negative)) == (text, [true])
+  }
+}
