@@ -2,6 +2,7 @@
 import ../rules/facts { Currency }
 import ./grids { grid_of }
 import ./hints { scale_in, sign_in, year_in }
+import ./labels { words_in }
 import ./numbers { Number, Piece, find_numbers }
 import ./marks { is_neutral }
 import ./rows { Stretch, cells_of, is_filler }
@@ -13,6 +14,8 @@ pub data Table { head: List<List<Passage>>, body: List<List<Passage>> }
 pub type Block = heading(Passage) | paragraph(Passage) | grid(Table)
 
 const max_heading_size = 70
+const dashes: List<Text> = ["-", "–", "—", "−"]
+const max_unit_letters = 4
 
 pub fn Passage.numbers(self) -> List<Number> {
   @pieces.filter_map(piece => if piece is :number(number) { some(number) } else { none })
@@ -146,7 +149,7 @@ fn read_column(edit body: [List<Passage>], column: Int) {
       }
 
       cell.pieces = [:number(Number.nil(cell.at, cell.text, decimals, currency))]
-    } else if cell.has_half_a_parenthesis() {
+    } else if cell.has_doubtful_sign() {
       cell.pieces = [:unreadable(cell.text)]
     } else if cell.pieces.size == 1 and edit cell.pieces[0] is :number(number) {
       number.count_as_amount()
@@ -154,11 +157,24 @@ fn read_column(edit body: [List<Passage>], column: Int) {
   }
 }
 
-// The sign of "(56" or "56)" can't be told.
-fn Passage.has_half_a_parenthesis(self) -> Bool {
-  (@pieces is [:words(before), :number(_)] and before.trim().ends_with("("))
-    or (@pieces is [:number(_), :words(after)] and after.trim().starts_with(")"))
+// Whether a cell's one figure has a parenthesis or a dash that wasn't read as its sign, as in
+// "(56", "(56 a)" or "—R56". "(Note 4)" is only an aside.
+fn Passage.has_doubtful_sign(self) -> Bool {
+  [number] = @numbers() else return false
+  start = number.at - @at
+  (before, after) = (@text[..start].trim(), @text[start + number.text.size..].trim())
+  opens = before.cut_last('(').1?.has(')') == false
+  closes = after.cut('(').0.has(')')
+  if opens != closes { return true }
+  if number.is_label { return false }
+  if opens and before.starts_with("(") { return true }
+
+  (is_terse(before) and (opens or dashes.any(dash => before.starts_with(dash))))
+    or (is_terse(after) and dashes.any(dash => after.ends_with(dash)))
 }
+
+// With more letters than a unit has, a text is a phrase, where dashes and brackets are punctuation.
+fn is_terse(text: Str) -> Bool { words_in(text).sum(word => word.size) <= max_unit_letters }
 
 // An accountant's zero may have its units, as in "$ -" or "—%".
 fn Passage.is_nil(self) -> Bool {

@@ -95,3 +95,8 @@ test "a cell in parentheses or after a dash isn't read as positive" {
   expect unreadable_in(lay_out("Fees\t1\t(XOF 5)\t—56")) == ["(XOF 5)", "—56"]
   expect outline(tidy("Fees\t1\t（56）\t(\t2019\t)")) == ["row Fees;[1];[(56)];;[(2019)];"]
 }
+
+test "a note mark or a phrase in a cell isn't taken for a sign" {
+  cell = each("(Note 4)", "(a) 56", "56 (a)", "Fixed (for 5 years)", "- Fees rose 4%")
+  expect unreadable_in(lay_out("Fees\t1\t{cell}")) == []
+}

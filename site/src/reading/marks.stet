@@ -21,6 +21,17 @@ const gaps: List<Mark> = [
   "_",
   "\\",
   "†",
+  "‡",
+  "⁰",
+  "¹",
+  "²",
+  "³",
+  "⁴",
+  "⁵",
+  "⁶",
+  "⁷",
+  "⁸",
+  "⁹",
 ]
 
 pub fn gap_at_start(text: Str) -> Int {

@@ -53,8 +53,11 @@ const power_marks: List<Mark> = ["E+", "E-", "e+", "e-"]
 const percent_marks: List<Mark> = ["%", "per cent", "percent"]
 
 // These say nothing that a tag keeps, but parentheses around "25bps" still hold just a figure.
+// Each comes before any shorter one that it starts with.
 const other_units: List<Mark> = [
-  "bps", "bp", "ppts", "ppt", "pp", "pts", "x", "euros", "euro", "dollars", "pounds", "yen",
+  "basis points", "basis point", "bps", "bp", "percentage points", "percentage point", "points",
+  "p.p.", "ppts", "ppt", "pp", "pts", "x", "euros", "euro", "US dollars", "U.S. dollars", "dollars",
+  "pounds", "yen",
 ]
 
 // `offset` is where the text starts in the draft.
@@ -265,11 +268,14 @@ fn Extent.take_units(edit self, had_sign: Bool = false) -> Bool {
   has_sign
 }
 
-// The dash in "10-12" or "COVID-19" isn't a minus sign, and nor is one with a space after it.
+// The dash in "10-12" or "COVID-19" isn't a minus sign, and nor is one with a space after it. A
+// true minus sign may have one.
 fn Extent.take_minus(edit self) {
   claim @grew_from(old self)
 
-  size = if @before().ends_with("− ") { "− ".size } else { suffix_size(@before(), minus_signs) }
+  gap = gap_at_end(@before())
+  is_set_apart = @text[@floor..@start - gap].ends_with("−")
+  size = if is_set_apart { "−".size + gap } else { suffix_size(@before(), minus_signs) }
   earlier = @text[..@start - size]
   if size == 0 { return }
 

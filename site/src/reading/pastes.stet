@@ -1,7 +1,7 @@
 // Mends what copying does to a filing, where it would part a number from its sign or its scale.
 // Some tables give ")", "%" and "$" cells of their own, and a PDF breaks its sentences into lines.
 // Markdown's bold marks can come between them too, as can a soft hyphen or a space with no width.
-import ./labels { words_in }
+import ./labels { words_in, year_named }
 import ./numbers { find_numbers }
 import ./rows { Stretch, cells_of, is_delimited }
 import ./units { currency_signs, scale_named }
@@ -9,9 +9,15 @@ import ./units { currency_signs, scale_named }
 // No figure's parts are looked for further than this many bytes from a line break.
 const reach = 80
 
+// Filings that were set in Chinese or Japanese type have these.
+const wide_marks: List<(Text, Text)> = [
+  ("（", "("), ("）", ")"), ("－", "-"), ("％", "%"), ("￥", "¥"),
+]
+
 pub fn tidy(pasted: Str) -> Text {
   var text = pasted.replace("\r\n", "\n").replace("\r", "\n")
   for mark in ["\u{ad}", "\u{200b}", "**"] { text = text.replace(mark, "") }
+  for (wide, plain) in wide_marks { text = text.replace(wide, plain) }
 
   var lines = List<Text>()
   for line in text.split('\n') {
@@ -77,7 +83,9 @@ fn with_whole_cells(line: Str) -> Text {
   cells = cells_of(Stretch { at: 0, text: line }) else return line
   var texts: List<Text> = cells.map(cell => "{cell.text}")
   for i in 1..texts.size {
-    if is_amount(texts[i]) { gather(edit texts, i) }
+    if is_amount(texts[i]) or (texts[i - 1] == "(" and year_named(texts[i]) is not none) {
+      gather(edit texts, i)
+    }
   }
 
   var mended = "", done = 0

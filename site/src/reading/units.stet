@@ -45,7 +45,15 @@ pub const currency_signs: List<Sign> = currency_codes.map(code => Sign {
 })
   + [
     Sign { text: "US$", currency: "USD" },
+    Sign { text: "US $", currency: "USD" },
+    Sign { text: "U.S.$", currency: "USD" },
+    Sign { text: "U.S. $", currency: "USD" },
     Sign { text: "HK$", currency: "HKD" },
+    Sign { text: "HK $", currency: "HKD" },
+    Sign { text: "AU$", currency: "AUD" },
+    Sign { text: "MX$", currency: "MXN" },
+    Sign { text: "NT$", currency: "TWD" },
+    Sign { text: "SG$", currency: "SGD" },
     Sign { text: "NZ$", currency: "NZD" },
     Sign { text: "CA$", currency: "CAD" },
     Sign { text: "A$", currency: "AUD" },
@@ -53,6 +61,8 @@ pub const currency_signs: List<Sign> = currency_codes.map(code => Sign {
     Sign { text: "R$", currency: "BRL" },
     Sign { text: "S$", currency: "SGD" },
     Sign { text: "RMB", currency: "CNY" },
+    Sign { text: "RM", currency: "MYR" },
+    Sign { text: "Rp", currency: "IDR" },
     Sign { text: "€", currency: "EUR" },
     Sign { text: "£", currency: "GBP" },
     Sign { text: "₹", currency: "INR" },
