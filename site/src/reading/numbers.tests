@@ -175,3 +175,9 @@ test "a loss isn't read as a profit because of what stands between its sign and 
     "−\u{2009}5% = -5 %",
   ]
 }
+
+test "a scale is read where one is written, and only there" {
+  expect found("$1.2T, ₹5,000 cr and 5 EUR million")
+    == ["$1.2T = 1200000000000 ?", "₹5,000 cr = 50000000000 INR", "5 EUR million = 5000000 EUR"]
+  expect found("0.5p.p. and €5 M&A fees") == ["0.5 = 0.5 ?", "€5 = 5 EUR"]
+}
