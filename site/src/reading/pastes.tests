@@ -326,3 +326,47 @@ test "in prose, a sign reaches its digits across any currency or unit that a fil
     expect (text, numbers.map(spot => spot.number.numeral.is_negative)) == (text, [true])
   }
 }
+
+test "a scale word is applied on either side of a currency that follows the digits" {
+  (unit, setting) = (each("EUR ", "EUR", "€", "€ "), each(Setting.all))
+  for (words, exponent) in scale_words[1..] {
+    for word in words.words() {
+      // "EURB" would be another word.
+      if unit == "EUR" and word[0] is 'A'..='Z' { continue }
+
+      for (text, sign) in [
+        ("5 {unit}{word}", ""),
+        ("(5 {unit}{word})", "-"),
+        ("(5) {unit}{word}", "-"),
+      ] {
+        expect_meanings(draft_with(text, setting), ["{sign}5e{exponent} EUR", "7e0 "], setting)
+      }
+    }
+  }
+}
+
+test "a short word is a scale only where it can't mean something else" {
+  (text, meaning) = each(
+    ("($1.2T)", "-12e11 "),
+    ("$1.2 tr", "12e11 "),
+    ("€5 bil", "5e9 EUR"),
+    ("€5 mil", "5e6 EUR"),
+    ("€5 tln", "5e12 EUR"),
+    ("₹5 lacs", "5e5 INR"),
+    ("(₹5 Cr)", "-5e7 INR"),
+    ("Rs 5 cr", "5e7 "),
+    ("(45¢)", "-45e-2 "),
+    ("5t of carbon", "5e0 "),
+    ("€5 CR", "5e0 EUR"),
+    ("5 cr", "5e0 "),
+    ("$5 T-bills", "5e0 "),
+    ("5p.a.", "5e0 "),
+    ("5b.p.", "5e0 "),
+    ("€5 M&A", "5e0 EUR"),
+    ("(0.5p.p.)", "-5e-1 "),
+  )
+  expect_meanings(draft_with(text, :prose), [meaning, "7e0 "], :prose)
+}
+
+expect find_spots(lay_out("In FY26 €m, and 2026 EUR million."))
+  .all((_, it) => it.number.scale is none)
