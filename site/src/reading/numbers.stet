@@ -6,7 +6,7 @@ import ../rules/figures { Decimals, Numeral }
 import ./labels
 import ./marks { Mark, gap_at_end, gap_at_start, is_neutral, letters, prefix_size, suffix_size }
 import ./numerals { group_marks, read_numeral }
-import ./units { Sign, currency_signs, exponent_named, sign_at_end }
+import ./units { Sign, currency_signs, exponent_in_money, exponent_named, sign_at_end }
 
 // `scale` and `currency` are none unless they're written as part of the number. A label is a number
 // that doesn't seem to be an amount, such as a year.
@@ -244,8 +244,12 @@ fn Extent.piece(self, offset: Int) -> Piece {
   scale = Scale.all.first_where(it => it.exponent == @exponent)
   if scale is none and @exponent is not none { return :unreadable(text) }
 
-  is_label = labels.is_label(@text[..@start], text, @after())
+  is_label = @is_label()
   :number(Number { at: offset + @start, text, numeral, is_label, scale, currency: @currency })
+}
+
+fn Extent.is_label(self) -> Bool {
+  labels.is_label(@text[..@start], @text[@start..@end], @after())
 }
 
 fn Extent.before(self) -> Str { @text[@floor..@start] }
@@ -265,6 +269,7 @@ fn Extent.take_units(edit self, had_sign: Bool = false) -> Bool {
   while @take_scale_word(has_sign or had_sign) {}
 
   if has_sign or had_sign or not @take_percent() { @take_currency_after() }
+  @take_cent_sign()
   has_sign
 }
 
@@ -353,10 +358,21 @@ fn Extent.take_currency_after(edit self) {
 
   // In "2026 €m" and "in 2025 EUR 5 million", the sign belongs to what follows it.
   end = start + sign.text.size
-  if @text.bytes.skip(end, letters) > end { return }
+  word = @text[end..@text.bytes.skip(end, letters)].lower_ascii()
+  may_have_scale = @exponent is none and not @is_label()
+  if not word.is_empty() and not (may_have_scale and exponent_named(word) is not none) { return }
   if starts_with_bare_amount(@text[end..]) { return }
 
   (@end, @currency) = (end, sign.currency)
+  if may_have_scale { _ = @take_scale_word(true) }
+}
+
+fn Extent.take_cent_sign(edit self) {
+  claim @grew_from(old self)
+
+  if @exponent is none and @after().starts_with("¢") {
+    (@end, @exponent) = (@end + "¢".size, Scale.cents.exponent)
+  }
 }
 
 fn Extent.take_percent(edit self) -> Bool {
@@ -385,14 +401,29 @@ fn Extent.take_scale_word(edit self, has_sign: Bool) -> Bool {
   hyphen = prefix_size(@after(), hyphens)
   start = @end + if hyphen > 0 { hyphen } else { gap_at_start(@after()) }
   end = @text.bytes.skip(start, letters)
-  exponent = exponent_named(@text[start..end].lower_ascii()) else return false
+  word = @text[start..end].lower_ascii()
+  is_in_rupees = @currency == "INR" or @text[@start..@end].contains("Rs")
+  named = if has_sign { exponent_in_money(word, is_in_rupees) } else { exponent_named(word) }
+  exponent = named else return false
 
   // A letter that stands apart, as in "5 m", only counts after a currency. "£5 p.a." isn't pence.
   is_doubtful = if has_sign { exponent < 0 } else { start > @end }
   if end - start == 1 and (is_doubtful or @exponent is not none) { return false }
+  if end - start == 1 and goes_on_as_word(@text[end..], is_apart: start > @end) { return false }
 
   (@end, @exponent) = (end, (@exponent else 0) + exponent)
   true
+}
+
+// Whether the letter before this text begins an abbreviation, such as "p.p.", "M&A" or "T-bills".
+fn goes_on_as_word(text: Str, is_apart: Bool) -> Bool {
+  next_letters = text.bytes.skip(min(1, text.size), letters) - 1
+  match text.bytes.first() {
+    some('.') => next_letters == 1
+    some('&') => next_letters > 0
+    some('-') => next_letters > 0 and is_apart
+    else => false
+  }
 }
 
 // Whether an amount that has no unit of its own comes next. "(5)" is one, but "(4 EUR)" and "5%"

@@ -8,11 +8,11 @@ pub fn scale_named(word: Str) -> Scale? {
   match word {
     "cent" | "cents" | "pence" | "c" | "p" => :cents
     "thousand" | "thousands" | "k" => :thousands
-    "lakh" | "lakhs" => :lakhs
-    "million" | "millions" | "mn" | "mm" | "mln" | "mio" | "m" => :millions
+    "lakh" | "lakhs" | "lac" | "lacs" => :lakhs
+    "million" | "millions" | "mn" | "mm" | "mil" | "mln" | "mio" | "m" => :millions
     "crore" | "crores" => :crores
-    "billion" | "billions" | "bn" | "bln" | "b" => :billions
-    "trillion" | "trillions" | "tn" | "trn" => :trillions
+    "billion" | "billions" | "bn" | "bil" | "bln" | "b" => :billions
+    "trillion" | "trillions" | "tn" | "tril" | "tln" | "trn" => :trillions
     else => none
   }
 }
@@ -24,6 +24,15 @@ pub fn exponent_named(word: Str) -> Int? {
     "hundred" => 2
     "quadrillion" => 15
     else => scale_named(word)?.exponent
+  }
+}
+
+// These are scales only in a sum of money. "5t" is tonnes, and "€5 CR" is a credit.
+pub fn exponent_in_money(word: Str, is_in_rupees: Bool) -> Int? {
+  match word {
+    "t" | "tr" => Scale.trillions.exponent
+    "cr" if is_in_rupees => Scale.crores.exponent
+    else => exponent_named(word)
   }
 }
 
