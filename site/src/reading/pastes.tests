@@ -370,3 +370,18 @@ test "a short word is a scale only where it can't mean something else" {
 
 expect find_spots(lay_out("In FY26 €m, and 2026 EUR million."))
   .all((_, it) => it.number.scale is none)
+
+test "mending a paste doesn't run one line's figure into the next line" {
+  expect_meanings("Fees\n$312\n298", ["312e0 ", "298e0 "], :prose)
+  expect_meanings("Total $1,249\nB. Liabilities", ["1249e0 "], :prose)
+  expect_meanings(
+    "Net profit 1,249 1,098\n% change 13.8",
+    ["1249e0 ", "1098e0 ", "138e-1 "],
+    :prose,
+  )
+}
+
+test "a figure keeps its scale in justified text, and after a bullet's tab" {
+  pasted = each("Net  income  was  $1.2  billion in all.", "•\tProfit was $1.2\nbillion.")
+  expect_meanings(pasted, ["12e8 "], :prose)
+}
