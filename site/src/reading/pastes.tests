@@ -385,3 +385,40 @@ test "a figure keeps its scale in justified text, and after a bullet's tab" {
   pasted = each("Net  income  was  $1.2  billion in all.", "•\tProfit was $1.2\nbillion.")
   expect_meanings(pasted, ["12e8 "], :prose)
 }
+
+fn meanings_in(pasted: Str) -> List<Text> {
+  find_spots(lay_out(tidy(pasted))).values().map(meaning_of)
+}
+
+test "lines that each stand alone are read the same together as apart" {
+  first = each("Total $312", "Total 312", "€312", "312", "Costs (312)", "Fees 298 €312", "Rate 4%")
+  second = each(
+    "298",
+    "(298)",
+    "298 250",
+    "B. Liabilities",
+    "b) other items",
+    "K. Leases",
+    "M&A fees",
+    "B shares",
+    "T-bills",
+    "% change 13.8",
+    "€ million",
+    "EUR m 2026 2025",
+    "$bn",
+    "GBP loans 5",
+  )
+  expect meanings_in("{first}\n{second}") == meanings_in(first) + meanings_in(second)
+}
+
+test "however a sentence is spaced or wrapped, its figures are read the same" (gaps: [u8; 9]) {
+  words = "was $1.2 billion in all, against (3) million and 4%.".words().list()
+  for opening in ["Profit", "•\tProfit"] {
+    var pasted: Text = opening
+    for i, word in words {
+      pasted.add("{[" ", "  ", "   ", "\n"][Int(gaps[i % 9]) % 4]}{word}")
+    }
+
+    expect (pasted, meanings_in(pasted)) == (pasted, meanings_in("Profit {words.join(" ")}"))
+  }
+}
