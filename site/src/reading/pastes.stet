@@ -1,10 +1,12 @@
 // Mends what copying does to a filing, where it would part a number from its sign or its scale.
 // Some tables give ")", "%" and "$" cells of their own, and a PDF breaks its sentences into lines.
 // Markdown's bold marks can come between them too, as can a soft hyphen or a space with no width.
+import ./hints { sign_in }
+import ./marks { letters }
 import ./labels { words_in, year_named }
 import ./numbers { find_numbers }
-import ./rows { Stretch, cells_of, is_delimited }
-import ./units { currency_signs, scale_named }
+import ./rows { Stretch, carries_on_with_scale, cells_of, ends_in_number, is_delimited }
+import ./units { currency_signs, exponent_in_money, scale_named }
 
 // No figure's parts are looked for further than this many bytes from a line break.
 const reach = 80
@@ -35,7 +37,10 @@ pub fn tidy(pasted: Str) -> Text {
 fn run_on(line: Str, next: Str) -> Text? {
   (left, right) = (line.trim(), next.trim())
   if left.is_empty() or right.is_empty() or left.starts_with("#") { return none }
-  if is_row_of_figures(next) or is_row_of_figures(line) { return none }
+  if not is_delimited(next) and carries_on_with_scale(left, right) { return "{left} {right}" }
+  if is_row_of_figures(next) or is_row_of_figures(line) or starts_afresh(left, right) {
+    return none
+  }
 
   if hyphenates_scale(left, right) {
     return if scale_named(words_in(right)[0]) is none {
@@ -48,6 +53,30 @@ fn run_on(line: Str, next: Str) -> Text? {
   is_mid_sentence = next.bytes.first() is some('a'..='z')
     and [line, next].all(text => cells_of(Stretch { at: 0, text }) is none)
   if is_mid_sentence or breaks_figure(left, right) { "{left} {right}" } else { none }
+}
+
+// Whether a line that ends in a number is followed by one that only seems to go on with it.
+fn starts_afresh(left: Str, right: Str) -> Bool {
+  if not ends_in_number(left) { return false }
+
+  // It may be an item such as "B. Liabilities", a heading such as "€ million", or a row.
+  word = right[..right.bytes.skip(0, letters)]
+  if word.size == 1 and word != "m" and exponent_in_money(word.lower_ascii(), false) is some(1..) {
+    return true
+  }
+
+  if currency_signs.any(
+    sign => right.strip_prefix(sign.text) is some(rest) and starts_with_scale(rest.trim())
+  ) {
+    return true
+  }
+
+  if right.starts_with("%") and sign_in(left.cut_last(' ').1 else left) is not none { return true }
+  ends_in_number(right) and right[0] is not ')' | 'a'..='z' and not starts_with_scale(right)
+}
+
+fn starts_with_scale(text: Str) -> Bool {
+  scale_named(text[..text.bytes.skip(0, letters)].lower_ascii()) is not none
 }
 
 // Prose that has two spaces in it has cells too, but none of them is just a number.

@@ -403,6 +403,7 @@ test "lines that each stand alone are read the same together as apart" {
     "B shares",
     "T-bills",
     "% change 13.8",
+    "% change (3.1%)",
     "€ million",
     "EUR m 2026 2025",
     "$bn",

@@ -1,6 +1,7 @@
 // Splits a pasted line into a table's cells. Word and Excel put tabs between them, Markdown has
 // bars, and plain text lines them up with spaces.
 import unicode
+import ./marks { letters }
 
 // A part of the draft, and where it starts.
 pub data Stretch { at: Int, text: Str }
@@ -39,7 +40,16 @@ fn between_bars(line: Stretch) -> List<Stretch> {
 }
 
 fn between_spaces(line: Stretch) -> List<Stretch>? {
-  var cells = line.split("  ").map(cell => cell.trimmed()).filter(cell => not cell.text.is_empty())
+  var cells = List<Stretch>()
+  for part in line.split("  ").map(it => it.trimmed()).filter(it => not it.text.is_empty()) {
+    // Justified text may have a wide space in "€1.2  billion".
+    if cells.last() is some(last) and carries_on_with_scale(last.text, part.text) {
+      text = line.text[last.at - line.at..part.at - line.at + part.text.size]
+      cells[cells.size - 1] = Stretch { at: last.at, text }
+    } else {
+      cells.push(part)
+    }
+  }
 
   // Some people type two spaces after a sentence.
   if cells.size < 2 or cells[0].text.ends_with(".") { return none }
@@ -47,6 +57,18 @@ fn between_spaces(line: Stretch) -> List<Stretch>? {
   // Column headings start far to the right, over an empty corner.
   if cells[0].at - line.at > max_label_indent { cells.insert(0, Stretch { at: line.at, text: "" }) }
   cells
+}
+
+pub fn ends_in_number(text: Str) -> Bool {
+  text.bytes.last_where(c => c is not ')' | '%') is some('0'..='9')
+}
+
+// Whether the word "million", or one like it, follows a number. A "million-dollar loan" doesn't.
+pub fn carries_on_with_scale(left: Str, right: Str) -> Bool {
+  end = right.bytes.skip(0, letters)
+  ends_in_number(left)
+    and right[..end] is "thousand" | "million" | "billion" | "trillion"
+    and not right[end..].starts_with("-")
 }
 
 // Whether a row is blank, or is just a line such as Markdown's "| --- | ---: |".
