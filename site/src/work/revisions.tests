@@ -101,3 +101,17 @@ test "however lines are moved, changed, added or cut, a tag stays with its own" 
     }
   }
 }
+
+test "a tag is dropped if its year or its scale has changed, though not right beside it" {
+  (before, after) = each(
+    ("Fees were €5m and €4m in 2026 and 2025.", "Fees were €6m and €5m in 2027 and 2026."),
+    ("Fees were €5m at Dec. 31, 2026.", "Fees were €4m at Dec. 31, 2025."),
+    ("In millions.\nUnaudited.\n\t2026\nFees\t1", "In thousands.\nUnaudited.\n\t2026\nFees\t1,200"),
+  )
+  expect moves(before, after) == []
+}
+
+test "rows that are worded alike don't swap tags when they swap places" {
+  (retail, trade) = ("Retail\nResults\nFees\t1\n", "Trade\nResults\nFees\t2\n")
+  expect moves("{retail}{trade}", "{trade}{retail}").all(it => it is "1>1" | "2>2")
+}
