@@ -115,3 +115,39 @@ test "rows that are worded alike don't swap tags when they swap places" {
   (retail, trade) = ("Retail\nResults\nFees\t1\n", "Trade\nResults\nFees\t2\n")
   expect moves("{retail}{trade}", "{trade}{retail}").all(it => it is "1>1" | "2>2")
 }
+
+test "wherever a figure's year or units are given, changing them costs it its tag" {
+  (layout, was, now) = each(
+    ("Fees were €77m and €4m in @ and 2020.", "2026", "2027"),
+    ("Fees were €77m, up 4%, at Dec. 31, @.", "2026", "2027"),
+    ("In @ U.S. Treasury fees were €77m.", "2026", "2027"),
+    ("Fees and tax were €77m and €4m in @.", "Spain", "Italy"),
+    ("Fees of €77 to 80 @ are likely.", "billion", "million"),
+    ("Fees of 77 to 80 @ are likely.", "EUR", "GBP"),
+    ("In @. Unaudited.\n\t2026\nFees\t77", "millions", "thousands"),
+    ("In @.\n\t2026\nTax\t1\n\nOur fees:\n\t2026\nFees\t77", "millions", "thousands"),
+    ("In millions of @:\n\t2026\nFees\t77", "euros", "dollars"),
+    ("€m\t@\nTax\t1\n\nFees\t77", "2026", "2027"),
+    ("@\t2026\nTax\t1\n\nFees\t77", "€m", "€bn"),
+    ("€m      @\nIncome\nFees      77", "2026", "2027"),
+  )
+
+  (before, after) = (layout.replace("@", was), layout.replace("@", now))
+  expect moves(before, "A new line.\n{before}").any(it => it.contains("77"))
+  expect not moves(before, after).any(it => it.contains("77"))
+}
+
+test "however twins are reordered, added or cut, a tag never goes to another's amount" (
+  before: Set<u8>,
+  after: Set<u8>,
+  is_row: Bool,
+) {
+  [earlier, later] = [before, after].map(amounts => amounts.keys()
+      .map(it => if is_row { "Other\t{it % 8}" } else { "Fees were {it % 8}." }))
+    else return
+  (was, now) = (Set.of(earlier).keys(), Set.of(later).keys())
+  for move in moves(was.join("\n"), now.join("\n")) {
+    (from, to) = (move.cut('>').0, move.cut('>').1 else "")
+    expect from == to or not (now.any(it => it.contains(from)) or was.any(it => it.contains(to)))
+  }
+}
