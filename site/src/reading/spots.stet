@@ -1,17 +1,42 @@
 // A spot is a number in the draft, with the words around it that say what it is.
+import time
+import ../rules/amounts { Scale }
+import ../rules/facts { month_names }
 import ./documents { Block, Passage, Table, lay_out }
+import ./hints { dates_in, scale_in, sign_or_name_in, year_in }
+import ./labels { month_named, words_in, year_named }
+import ./marks { letters }
 import ./numbers { Number }
 
 pub data Spot { number: Number, section: Text, setting: Setting }
 pub type Setting = prose(Sentence) | cell(Cell)
 
-// `lead` is the sentence up to the number. `before` and `after` reach only to the figures next to
-// it.
-pub data Sentence { lead: Text, before: Text, after: Text }
+// `lead` and `rest` are the sentence on either side of the number. `before` and `after` reach only
+// to the figures next to it.
+pub data Sentence { lead: Text, before: Text, after: Text, rest: Text }
 
 // `column` tells one column from all the others in the draft. `caption` is what's said about the
 // whole table, in the line above it and in its headings.
-pub data Cell { column: (Int, Int), label: Text, heading: Text, caption: Text }
+pub data Cell {
+  column: (Int, Int),
+  label: Text,
+  heading: Text,
+  caption: Text,
+  background: Background = Background {},
+}
+
+// The units and the dates that were last given further up, for a table that doesn't give its own.
+pub data Background { units: (Scale, Text?)? = none, dates: (List<Int>, List<time.Date>)? = none }
+
+fn Background.note(edit self, passages: [Passage]) {
+  if passages.any(it => it.numbers().any(number => number.is_figure())) { return }
+
+  text = passages.map(it => it.text).join(" ")
+  if scale_in(text) is some(scale) { @units = (scale, sign_or_name_in(text)?.text) }
+  if year_in(text) is not none {
+    @dates = (words_in(text).filter_map(word => year_named(word)), dates_in(text))
+  }
+}
 
 pub fn spots_in(draft: Str) -> Map<Int, Spot> { find_spots(lay_out(draft)) }
 
@@ -19,15 +44,19 @@ pub fn spots_in(draft: Str) -> Map<Int, Spot> { find_spots(lay_out(draft)) }
 pub fn find_spots(blocks: [Block]) -> Map<Int, Spot> {
   claim every at, spot in result { spot.number.at == at }
 
-  var spots = List<Spot>(), section = "", line_above = ""
+  var spots = List<Spot>(), section = "", line_above = "", background = Background {}
   for i, block in blocks {
     if block is :heading(heading) { section = heading.text }
     match block {
       :heading(passage) | :paragraph(passage) => {
         spots.append(in_prose(passage, section))
         line_above = passage.text
+        background.note([passage])
       }
-      :grid(found) => spots.append(in_table(found, i, section, line_above))
+      :grid(found) => {
+        spots.append(in_table(found, i, section, line_above, background))
+        background.note(found.head.flat_map(row => row))
+      }
     }
   }
 
@@ -35,18 +64,21 @@ pub fn find_spots(blocks: [Block]) -> Map<Int, Spot> {
 }
 
 fn in_prose(passage: Passage, section: Str) -> List<Spot> {
-  numbers = passage.numbers()
+  (text, numbers, stops) = (passage.text, passage.numbers(), full_stops(passage.text))
   var spots = List<Spot>(), last_end = 0
   for i, number in numbers {
     start = number.at - passage.at
     end = start + number.text.size
     later = numbers[i + 1..]
     next = later.find_where(it => not it.is_label)
-    next_start = next.map(it => later[it].at - passage.at) else passage.text.size
+    next_start = next.map(it => later[it].at - passage.at) else text.size
+    opening = stops.last_where(stop => stop < start).map(stop => stop + 2) else 0
+    closing = stops.first_where(stop => stop >= end) else text.size
     sentence = Sentence {
-      lead: last_sentence(passage.text[..start]),
-      before: last_sentence(passage.text[last_end..start]),
-      after: passage.text[end..next_start].cut_text(". ").0,
+      lead: text[opening..start],
+      before: text[max(opening, last_end)..start],
+      after: text[end..min(next_start, closing)],
+      rest: text[end..closing],
     }
 
     spots.push(Spot { number, section, setting: :prose(sentence) })
@@ -56,18 +88,53 @@ fn in_prose(passage: Passage, section: Str) -> List<Spot> {
   spots
 }
 
-fn last_sentence(text: Str) -> Text { text.split_text(". ").list().last() else "" }
+// Returns where each ". " ends a sentence. Those in "Dec. 31", "U.S. Treasury" and "Rs. 5" don't.
+fn full_stops(text: Str) -> List<Int> {
+  var stops = List<Int>(), at = 0
+  for part in text.split_text(". ") {
+    at += part.size
+    word = part.cut_last(' ').1 else part
+    is_month = month_named(word) is some(month) and word != month_names[month - 1]
+    is_initials = word.cut_last('.').1 is some(last) and last.size == 1 and letters.has(last[0])
+    if at < text.size and not is_month and not is_initials and not word.ends_with("Rs") {
+      stops.push(at)
+    }
 
-fn in_table(found: Table, block: Int, section: Str, line_above: Str) -> List<Spot> {
+    at += 2
+  }
+
+  stops
+}
+
+fn in_table(
+  found: Table,
+  block: Int,
+  section: Str,
+  line_above: Str,
+  above: Background,
+) -> List<Spot> {
   headings = found.head.flat_map(row => row)
-  caption = "{headings.map(cell => cell.text).join(" ")} {last_sentence(line_above)}"
+  head = headings.map(cell => cell.text).join(" ")
+  last_sentence = full_stops(line_above).last().map(stop => stop + 2) else 0
+  caption = "{head} {line_above[last_sentence..]}"
+  background = Background {
+    units: if scale_in(caption) is none { above.units } else { none },
+    dates: if year_in(head) is none { above.dates } else { none },
+  }
 
   var spots = headings.flat_map(cell => in_prose(cell, section))
   for row in found.body {
     spots.append(in_prose(row[0], section))
     for i in 1..row.size {
-      heading = found.head.map(above => above[i].text).join(" ")
-      cell = Cell { column: (block, i), label: row[0].text, heading: heading.trim(), caption }
+      heading = found.head.map(it => it[i].text).join(" ")
+      cell = Cell {
+        column: (block, i),
+        label: row[0].text,
+        heading: heading.trim(),
+        caption,
+        background: copy background,
+      }
+
       for number in row[i].numbers() { spots.push(Spot { number, section, setting: :cell(cell) }) }
     }
   }

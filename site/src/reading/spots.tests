@@ -9,6 +9,7 @@ test "a figure in prose has its own sentence" {
     lead: "Fees were €5m in 2026 and ",
     before: " in 2026 and ",
     after: " before",
+    rest: " before",
   })
 }
 

@@ -1,10 +1,10 @@
 // Carries tags over to a new version of the draft. A tag follows the words around its number, and
 // is dropped if they've changed, since a missing tag gets noticed and a misplaced one doesn't.
 import ../reading/numbers { Number, find_numbers }
-import ../reading/spots { Spot, spots_in }
+import ../reading/spots { Background, Spot, spots_in }
 import ../reading/units { could_be_in, sharing_sign }
 import ./suggestions { Entry, suggest }
-import ./tags { Tag }
+import ./tags { Tag, stated_scale }
 import ./workpapers { Workpaper }
 
 // Both maps are keyed by where a tag was. `carried` says where it is now, and `dropped` describes
@@ -119,8 +119,8 @@ pub fn can_follow(tag: Tag, before: Number, after: Number) -> Bool {
 }
 
 type Wording =
-  | in_cell(label: Text, heading: Text, meaning: Entry)
-  | in_prose(lead: Text, after: Text)
+  | in_cell(label: Text, heading: Text, meaning: Entry, background: Background)
+  | in_prose(lead: Text, rest: Text)
 
 fn wording_of(spot: Spot) -> Wording {
   match spot.setting {
@@ -128,21 +128,28 @@ fn wording_of(spot: Spot) -> Wording {
       label: cell.label,
       heading: cell.heading,
       meaning: suggest(spot, Workpaper { draft: "" }),
+      background: cell.background,
     )
     :prose(sentence) => :in_prose(
-      lead: without_figures(sentence.lead),
-      after: sentence.after.strip_suffix(".") else sentence.after,
+      lead: without_figures(sentence.lead, spot.number),
+      rest: without_figures(sentence.rest.strip_suffix(".") else sentence.rest, spot.number),
     )
   }
 }
 
-fn without_figures(text: Str) -> Text {
+// A figure may borrow the units that it lacks, as in "€1.2 to 1.5 billion", so those are kept.
+fn without_figures(text: Str, borrower: Number) -> Text {
   var words = ""
   for piece in find_numbers(text) {
     match piece {
       :words(written) => words.add(written)
       :number(number) if number.is_label => words.add(number.text)
-      else => words.add("#")
+      :number(number) => {
+        words.add("#")
+        if stated_scale(borrower) is none { words.add(number.scale?.word else "") }
+        if borrower.currency is none { words.add(number.currency else "") }
+      }
+      :unreadable(_) => words.add("#")
     }
   }
 
@@ -152,22 +159,36 @@ fn without_figures(text: Str) -> Text {
 // A number may change within its section, or its section may change around it, but not both.
 pub fn match_up(before: [Spot], after: [Spot]) -> Map<Int, Int> {
   var successors = pair_by(before, after, spot => spot.section)
-  taken = Set.of(successors.values())
+  taken = Set.of(successors.values().filter_map(it => it))
   unmatched = before.filter(spot => not successors.has(spot.number.at))
   free = after.filter(spot => not taken.has(spot.number.at))
   for at, to in pair_by(unmatched, free, spot => spot.number.text) { successors[at] = to }
 
-  successors
+  var pairs = Map<Int, Int>()
+  for at, successor in successors {
+    if successor is some(to) { pairs[at] = to }
+  }
+
+  pairs
 }
 
 // Numbers that can't be told apart are paired in order, and only if there are as many as before.
-fn pair_by(before: [Spot], after: [Spot], key: fn(Spot) -> Text) -> Map<Int, Int> {
+// If an amount has gone from one of them to another, then either their lines have moved or a mix-up
+// has been mended. Nothing says which, so those that changed have no successor.
+fn pair_by(before: [Spot], after: [Spot], key: fn(Spot) -> Text) -> Map<Int, Int?> {
   candidates = group_by(after, key)
-  var pairs = Map<Int, Int>()
+  var pairs = Map<Int, Int?>()
   for alike, numbers in group_by(before, key) {
     successors = candidates.get(alike) else continue
     if successors.size != numbers.size { continue }
-    for i, number in numbers { pairs[number.at] = successors[i].at }
+
+    changed =
+      List.filled_by(numbers.size, i => i).filter(i => numbers[i].text != successors[i].text)
+    old_amounts = Set.of(changed.map(i => numbers[i].text))
+    for i, number in numbers { pairs[number.at] = some(successors[i].at) }
+    if changed.any(i => old_amounts.has(successors[i].text)) {
+      for i in changed { pairs[numbers[i].at] = none }
+    }
   }
 
   pairs

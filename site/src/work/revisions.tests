@@ -151,3 +151,6 @@ test "however twins are reordered, added or cut, a tag never goes to another's a
     expect from == to or not (now.any(it => it.contains(from)) or was.any(it => it.contains(to)))
   }
 }
+
+// They may have moved, or a mix-up may have been mended.
+expect moves("Other\t1\nOther\t2\nOther\t3", "Other\t2\nOther\t1\nOther\t3") == ["3>3"]
