@@ -31,3 +31,10 @@ test "a concept's only tag can respell it" {
   paper.tag(0, Tag { ..costs, concept: "Staff Costs" })
   expect paper.concepts() == ["Staff Costs"]
 }
+
+test "a concept is the same one, whether Word or Excel typed its apostrophe" {
+  var paper = Workpaper { draft: "5 7" }
+  paper.tag(0, Tag { ..costs, concept: "Shareholders’ equity" })
+  paper.tag(2, Tag { ..costs, concept: "Shareholders' equity" })
+  expect paper.checks().map(check => check.verdict()) == [:conflict]
+}
