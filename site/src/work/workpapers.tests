@@ -38,3 +38,32 @@ test "a concept is the same one, whether Word or Excel typed its apostrophe" {
   paper.tag(2, Tag { ..costs, concept: "Shareholders' equity" })
   expect paper.checks().map(check => check.verdict()) == [:conflict]
 }
+
+test "names that differ only in how they're typeset are one concept, and no others are" {
+  alike: List<List<Text>> = [
+    ["'", "’", "‘", "ʼ"],
+    ["-", "–", "—", "\u{2010}", "\u{2011}", "−"],
+    [
+      " ",
+      "  ",
+      "\t",
+      "\u{a0}",
+      "\u{2002}",
+      "\u{2003}",
+      "\u{2007}",
+      "\u{2009}",
+      "\u{200a}",
+      "\u{202f}",
+    ],
+    ["\"", "“", "”"],
+    ["/"],
+    [""],
+  ]
+
+  var paper = Workpaper { draft: "" }
+  for mark in alike.flat_map(marks => marks) {
+    paper.tag(paper.tags.size, Tag { ..costs, concept: "Non{mark}bank" })
+  }
+
+  expect paper.concepts().sorted() == alike.map(marks => "Non{marks[0]}bank").sorted()
+}
