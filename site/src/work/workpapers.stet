@@ -73,8 +73,8 @@ pub fn Workpaper.concepts(self) -> List<Text> {
   names.keys().sorted_by(concept_key)
 }
 
-// A name that differs from a known concept's only in case or spacing is that concept. Otherwise a
-// slip of the shift key would keep two figures from being compared.
+// A name that differs from a known concept's only in case, spacing or typesetting is that concept.
+// Otherwise a slip of the shift key would keep two figures from being compared.
 pub fn Workpaper.tag(edit self, at: Int, tag: Tag) {
   claim @tags.get(at) is some(kept) and kept == Tag { ..tag, concept: kept.concept }
   claim every other: Int { other == at or @tags.get(other) == (old @tags).get(other) }
@@ -98,6 +98,19 @@ pub fn Workpaper.declare(edit self, sum: Sum, replacing: Sum? = none) {
   @sums.insert(min(place, @sums.size), sum)
 }
 
-pub fn concept_key(name: Str) -> Text { unicode.name_key(single_spaced(name)) }
+pub fn concept_key(name: Str) -> Text {
+  var plain = ""
+  for c in name.chars {
+    plain.push_char(match c {
+      '‘' | '’' | 'ʼ' => '\''
+      '“' | '”' => '"'
+      '\u{2010}'..='\u{2015}' | '−' => '-'
+      '\u{2000}'..='\u{200a}' | '\u{202f}' => ' '
+      else => c
+    })
+  }
+
+  unicode.name_key(single_spaced(plain))
+}
 
 fn single_spaced(name: Str) -> Text { name.replace("\u{a0}", " ").words().list().join(" ") }
