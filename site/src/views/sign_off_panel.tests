@@ -73,3 +73,11 @@ test "a correction in another tab makes the sign-off lapse in this one" {
   analyst.click("Correct the draft")
   expect reviewer.is_visible("This sign-off has lapsed")
 }
+
+test "a reload doesn't throw away a half-written note without asking" {
+  tab = open_tab("/")
+  tab.click(css("section:first-of-type button", text: "Add a reviewer’s note"))
+  tab.type("Note on this check", "This includes")
+  tab.reload()
+  expect tab.browser_messages() == ["Leave site?"]
+}
