@@ -1,4 +1,5 @@
 import test_tabs { css, open_tab }
+import ./steps { rewrite }
 
 with test_tabs
 
@@ -32,4 +33,28 @@ test "each panel fits a phone" {
 test "clicking and typing at random breaks nothing" {
   set_time_limit(120s)
   open_tab("/").run_random_steps(150)
+}
+
+test "wherever a long text is typed, a reload asks before it's lost, and otherwise doesn't ask" {
+  (button, field) = each(
+    ("New draft", "Draft text"),
+    ("Edit draft", "Draft text"),
+    ("Sign-off", "Sign-off note"),
+    ("Add a reviewer’s note", "Note on this check"),
+  )
+  has_typed = each(true, false)
+  tab = open_tab("/")
+  rewrite(tab, "€0.6 billion", "€0.54 billion")
+  rewrite(tab, "103,433", "103,343")
+  tab.click(
+    if field == "Note on this check" {
+      css(".check:first-of-type button", text: button)
+    } else {
+      button
+    }
+  )
+  if has_typed { tab.type(field, "Half done") }
+
+  tab.reload()
+  expect tab.browser_messages().has("Leave site?") == has_typed
 }
