@@ -8,6 +8,7 @@ import ../selection
 import ../work/revisions { revise }
 import ../work/sample
 import ../work/workpapers { Workpaper }
+import ./leaving { guard_typing }
 
 type Open = pasting | editing
 
@@ -45,6 +46,12 @@ pub view DraftDialogs() {
 view PasteDialog() {
   var text = ""
 
+  task guard {
+    run while not @text.is_blank()
+
+    await guard_typing()
+  }
+
   <dialog.AlertDialog
     class="draft-dialog"
     aria-label="Paste a new draft"
@@ -78,6 +85,12 @@ view EditDialog() {
   var text: Text = desk.draft
   var is_comparing = false
   live is_changed = @text != desk.draft
+
+  task guard {
+    run while @is_changed
+
+    await guard_typing()
+  }
 
   fn apply() {
     draft = tidy(@text)

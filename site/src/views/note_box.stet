@@ -3,12 +3,19 @@ import locale
 import ../desk
 import ../rules/checks { Check, CheckId }
 import ../work/notes { Note, Remark }
+import ./leaving { guard_typing }
 
 // A reviewer types her name once, for all her notes and her sign-off.
 var reviewer = ""
 
 // A note that's half written is kept while she looks at a figure or another panel.
 var unsaved = Map<CheckId, Text>()
+
+task guard {
+  run while desk.findings.any(check => @unsaved.get(check.id())?.is_blank() == false)
+
+  await guard_typing()
+}
 
 pub fn can_remark(text: Str) -> Bool { not @reviewer.is_blank() and not text.is_blank() }
 

@@ -4,10 +4,17 @@ import ../work/notes { is_open }
 import ../work/signing { sign }
 import ./check_card { CheckCard }
 import ./checks_panel { Gaps }
+import ./leaving { guard_typing }
 import ./note_box { Quote, RemarkFields, can_remark, remark_now }
 
 // This is kept while the reviewer looks at another panel.
 var text = ""
+
+task guard {
+  run while not @text.is_blank()
+
+  await guard_typing()
+}
 
 live open_checks = desk.findings.filter(check => is_open(check, desk.paper.notes))
 
