@@ -84,3 +84,16 @@ test "a sum that's opened and saved untouched is the same sum" {
   tab.click("Save the sum")
   expect tab.texts(css(".equation"))[2].ends_with("− Loss allowance") and tab.is_disabled("Undo")
 }
+
+test "a half-entered sum can't be saved with a total that the form no longer shows" {
+  tab = open_sums()
+  tab.type("The total", "Tax")
+  tab.click("New draft")
+  tab.paste("Draft text", "€m\t2026\nFees\t5\nRent\t6")
+  tab.click("Start tagging")
+  for key in ["n", "enter", "enter"] { tab.press(key) }
+
+  tab.click("Sums")
+  pick(tab, "is the sum of", "Fees")
+  expect tab.value("The total") == "" and tab.is_disabled("Save the sum")
+}
