@@ -1,4 +1,5 @@
 import test_tabs { BrowserTab, css, open_tab }
+import ../steps { open_draft, select }
 
 with test_tabs
 
@@ -96,4 +97,21 @@ test "a half-entered sum can't be saved with a total that the form no longer sho
   tab.click("Sums")
   pick(tab, "is the sum of", "Fees")
   expect tab.value("The total") == "" and tab.is_disabled("Save the sum")
+}
+
+test "however its total goes, the form says just what it would save" {
+  tab = open_draft("€m\t2026\nFees\t5\nRent\t6")
+  for key in ["n", "enter", "enter"] { tab.press(key) }
+
+  tab.click("Sums")
+  tab.type("The total", "Rent")
+  pick(tab, "is the sum of", "Fees")
+  expect tab.is_visible("Rent = Fees")
+
+  way = each("Undo", "Remove the tag", "Save changes")
+  if way != "Undo" { select(tab, "6") }
+  if way == "Save changes" { tab.type("Concept", "Leases") }
+  tab.click(way)
+  tab.click("Sums")
+  expect not tab.is_visible("Rent = Fees") and tab.is_disabled("Save the sum")
 }
