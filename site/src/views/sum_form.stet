@@ -19,6 +19,13 @@ live unused =
 
 live entered = sum_of(@total, @added, @subtracted)
 
+// The list can't show a total that has left the workpaper, so the form mustn't keep it.
+task forget_missing_total {
+  run while not @total.is_empty() and not desk.concepts.has(@total)
+
+  @total = ""
+}
+
 // Fills the form with a sum to change, or empties it.
 pub fn fill(sum: Sum?) {
   @original = sum
