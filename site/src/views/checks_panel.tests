@@ -124,3 +124,11 @@ test "a sum that rounding explains shows where its parts and its total overlap" 
     "left: 66.66"
   )
 }
+
+test "the keyboard reaches the range that each bar stands for" {
+  tab = open_tab("/")
+  select(tab, "118,362")
+  tab.focus(css(".chart .figure", text: "118,362"))
+  tab.press("tab")
+  expect tab.attribute(css(":focus"), "data-tip") == "118,361.5 million to 118,362.5 million"
+}
