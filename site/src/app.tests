@@ -58,3 +58,11 @@ test "wherever a long text is typed, a reload asks before it's lost, and otherwi
   tab.reload()
   expect tab.browser_messages().has("Leave site?") == has_typed
 }
+
+test "everything that has a tooltip can take the keyboard's focus" {
+  tab = open_tab("/")
+  tab.click(css(".mark", text: "1,096"))
+  tab.click(each("Checks", "Tag", "Sums", "Sign-off"))
+  expect tab.count(css("[data-tip]")) > 0
+  expect tab.count(css(`[data-tip]:not(button, input, [tabindex="0"])`)) == 0
+}
