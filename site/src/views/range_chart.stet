@@ -27,6 +27,7 @@ pub view RangeChart(bars: [Range], shared: Range?, scale: Scale, label: view(Int
       <div
         class="track"
         role="img"
+        tabindex="0"
         aria-label={describe(bar, scale)}
         data-tip={describe(bar, scale)}
       >

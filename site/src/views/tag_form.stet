@@ -123,8 +123,12 @@ view Fields(spot: Spot, edit entry: Entry) {
         </select>
       }
     </label>
-    <label class="whole-row" data-tip="For a cost that the text gives as €5m and a table as (5).">
-      <input type="checkbox" checked={edit @entry.is_reversed}/>
+    <label class="whole-row">
+      <input
+        type="checkbox"
+        checked={edit @entry.is_reversed}
+        data-tip="For a cost that the text gives as €5m and a table as (5)."
+      />
       "Reverse its sign"
     </label>
   </div>
