@@ -73,3 +73,8 @@ test "a table's currency may be given in words, and a bare $ is the dollar of it
   grids = "€m\t2026\nFees\t5\nIn millions of {caption}:\n\t2026\nTax\t{if code == "CAD" { "$" } else { "" }}4"
   expect suggested(grids)[1] == "Tax · Year to 31 Dec 2026 · {code} · millions"
 }
+
+test "a table that goes on after a blank line keeps its years and its scale" {
+  expect suggested("€m\t2026\t2025\nFees\t3\t2\n\nTax\t5\t4")[2..]
+    == ["Tax · Year to 31 Dec 2026 · EUR · millions", "Tax · Year to 31 Dec 2025 · EUR · millions"]
+}
