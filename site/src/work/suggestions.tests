@@ -78,3 +78,11 @@ test "a table that goes on after a blank line keeps its years and its scale" {
   expect suggested("€m\t2026\t2025\nFees\t3\t2\n\nTax\t5\t4")[2..]
     == ["Tax · Year to 31 Dec 2026 · EUR · millions", "Tax · Year to 31 Dec 2025 · EUR · millions"]
 }
+
+test "wherever a break comes in a table, its figures are offered the same tags" {
+  (gap, interruption) = (each("\t", "    "), each("\n", "Other items\n", "\nCosts\n\n"))
+  rows = ["£bn|2026|2025\n", "Fees|3.1|2.1\n", "Tax|5.1|4.1\n"].map(row => row.replace("|", gap))
+  at = each(1..rows.size)
+  expect suggested("{rows[..at].join("")}{interruption}{rows[at..].join("")}")
+    == suggested(rows.join(""))
+}
