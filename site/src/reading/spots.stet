@@ -16,12 +16,13 @@ pub type Setting = prose(Sentence) | cell(Cell)
 pub data Sentence { lead: Text, before: Text, after: Text, rest: Text }
 
 // `column` tells one column from all the others in the draft. `caption` is what's said about the
-// whole table, in the line above it and in its headings.
+// whole table, in the line above it and in its headings. A table with no headings is continued.
 pub data Cell {
   column: (Int, Int),
   label: Text,
   heading: Text,
   caption: Text,
+  is_continued: Bool = false,
   background: Background = Background {},
 }
 
@@ -36,6 +37,13 @@ fn Background.note(edit self, passages: [Passage]) {
   if year_in(text) is not none {
     @dates = (words_in(text).filter_map(word => year_named(word)), dates_in(text))
   }
+}
+
+// A table with no headings goes on from a row of years above it, which stand over its last columns.
+fn Background.year_over(self, column: Int, width: Int) -> Text {
+  (years, _) = @dates else return ""
+  if years.size < 2 or years.size >= width { return "" }
+  years.get(years.size - (width - column)).map(year => "{year}") else ""
 }
 
 pub fn spots_in(draft: Str) -> Map<Int, Spot> { find_spots(lay_out(draft)) }
@@ -126,12 +134,18 @@ fn in_table(
   for row in found.body {
     spots.append(in_prose(row[0], section))
     for i in 1..row.size {
-      heading = found.head.map(it => it[i].text).join(" ")
+      heading = if found.head.is_empty() {
+        above.year_over(i, row.size)
+      } else {
+        found.head.map(it => it[i].text).join(" ")
+      }
+
       cell = Cell {
         column: (block, i),
         label: row[0].text,
         heading: heading.trim(),
         caption,
+        is_continued: found.head.is_empty(),
         background: copy background,
       }
 

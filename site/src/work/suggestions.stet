@@ -62,6 +62,7 @@ fn for_cell(cell: Cell, printed: Str, paper: Workpaper) -> Entry {
     scale: scale_of_row(cell.label)
       else scale_in(cell.heading)
       else scale_in(cell.caption)
+      else (if cell.is_continued { cell.background.units?.0 } else { none })
       else :ones,
   }
 }
