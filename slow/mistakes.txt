@@ -71,8 +71,8 @@ reading/numbers.stet: a long scale word is skipped
 + if end - start is 1 | 8 and (
 
 reading/numbers.stet: a unit swallows the byte after it
-- (start + size, "%")
-+ (min(start + size + 1, @text.size), "%")
+- (@end + size, "%")
++ (min(@end + size + 1, @text.size), "%")
 
 reading/units.stet: "tn" means billions
 - "trn" => :trillions
@@ -117,8 +117,8 @@ work/columns.stet: a column's currency overrides a row's
 + currency_of_row("") else model.basis.currency
 
 work/columns.stet: a percentage can tag its whole column
-- tag.basis.currency == "%" or scale_of_row
-+ scale_of_row
+- code == "%"
++ code == "%%"
 
 work/revisions.stet: two tags can land on one number
 - and not tags.has(to)
