@@ -364,7 +364,7 @@ fn Extent.take_currency_after(edit self) {
   if starts_with_bare_amount(@text[end..]) { return }
 
   (@end, @currency) = (end, sign.currency)
-  if may_have_scale { _ = @take_scale_word(true) }
+  while may_have_scale and @take_scale_word(true) {}
 }
 
 fn Extent.take_cent_sign(edit self) {

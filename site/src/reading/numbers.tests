@@ -181,3 +181,5 @@ test "a scale is read where one is written, and only there" {
     == ["$1.2T = 1200000000000 ?", "₹5,000 cr = 50000000000 INR", "5 EUR million = 5000000 EUR"]
   expect found("0.5p.p. and €5 M&A fees") == ["0.5 = 0.5 ?", "€5 = 5 EUR"]
 }
+
+expect found("5 EUR thousand million") == ["5 EUR thousand million = 5000000000 EUR"]
