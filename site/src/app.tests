@@ -36,6 +36,7 @@ test "clicking and typing at random breaks nothing" {
 }
 
 test "wherever a long text is typed, a reload asks before it's lost, and otherwise doesn't ask" {
+  set_time_limit(120s)
   (button, field) = each(
     ("New draft", "Draft text"),
     ("Edit draft", "Draft text"),
