@@ -166,10 +166,12 @@ test "a line may break anywhere in a figure" {
 
 test "a scale word may be hyphenated at the end of a line" {
   expect_meanings(each("Fees were €5 mil-\nlion.", "A €5-\nmillion fee."), ["5e6 EUR"], :prose)
+  expect_meanings("Fees were €5 thou-\nsand.", ["5e3 EUR"], :prose)
 }
 
 test "a soft hyphen doesn't hide a scale word" {
   expect_meanings("Fees were €5 mil\u{ad}lion.", ["5e6 EUR"], :prose)
+  expect_meanings("Fees were €5 thou\u{ad}sand.", ["5e3 EUR"], :prose)
 }
 
 expect tidy("Fee income\nrose to €5m.\nCosts fell.") == "Fee income rose to €5m.\nCosts fell."
