@@ -1,6 +1,8 @@
 // Steps that the page tests share.
 import test_tabs { BrowserTab, css, open_tab }
 
+pub const title = "Results for the year ended 31 December 2026"
+
 pub fn open_draft(draft: Str) -> BrowserTab {
   tab = open_tab("/")
   tab.click("New draft")

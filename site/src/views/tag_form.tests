@@ -1,5 +1,5 @@
 import test_tabs { css, open_tab }
-import ../steps { open_draft, select }
+import ../steps { open_draft, select, title }
 
 with test_tabs
 
@@ -97,4 +97,15 @@ test "a column is tagged from what's in the form, in one step" {
   expect tab.value("Concept") == "Tax" and tab.value("Date") == "2026-06-30"
   tab.click("Undo")
   expect tab.count(css(".mark.untagged")) == 3
+}
+
+test "Enter doesn't guess the sign of a figure in parentheses" {
+  tab = open_draft("{title}\nFees were US$5m (€4.6m). The loss was (€7m).")
+  for figure in ["US$5m", "(€4.6m)"] {
+    select(tab, figure)
+    tab.type("Concept", "Fees")
+    tab.press("enter")
+  }
+
+  expect tab.texts(css(".mark.untagged")) == ["(€4.6m)", "(€7m)"]
 }
