@@ -1,4 +1,5 @@
 import ../rules/examples { year_end }
+import ./corrections { correct }
 import ./sample
 
 // Tags each figure with its own text, revises the draft, and says where each tag went.
@@ -154,3 +155,24 @@ test "however twins are reordered, added or cut, a tag never goes to another's a
 
 // They may have moved, or a mix-up may have been mended.
 expect moves("Other\t1\nOther\t2\nOther\t3", "Other\t2\nOther\t1\nOther\t3") == ["3>3"]
+
+// The analyst is asked for the sign of those in the first list, and not of those in the second.
+const asked: List<Text> = ["(€7m)", "(€8m)", "(€9)m"]
+const unasked: List<Text> = ["€7m", "−€7m", "€(7)m", "(−€7m)"]
+
+test "a tag follows a rewritten figure only if both are asked about, or neither is" {
+  (was, now) = (each(asked + unasked), each(asked + unasked))
+  var paper = Workpaper { draft: "The loss was {was}." }
+  number = spots_in(paper.draft).values()[0].number
+  paper.tag(number.at, Tag { concept: "Loss", basis: year_end, scale: :ones, is_reversed: true })
+
+  for revision in [some(revise(paper, "The loss was {now}.")), correct(paper, number, now)] {
+    expect revision?.losses() == if asked.has(was) == asked.has(now) { [] } else { ["Loss, {was}"] }
+  }
+}
+
+test "a sign that the analyst chose is never turned over by a rewritten figure" {
+  (was, now) = each(("€7m", "€(7)m"), ("€(7)m", "€7m"))
+  expect moves("It was ({was} in all).", "It was ({now} in all).") == []
+  expect moves("It was ({was} in all).", "It was ({was.replace("7", "8")} in all).").size == 1
+}

@@ -1,5 +1,6 @@
 import ../reading/documents { lay_out }
 import ../reading/spots { find_spots }
+import ../rules/examples { year_end }
 
 // Accepts each suggestion in turn, and describes them.
 fn suggested(draft: Str) -> List<Text> {
@@ -85,4 +86,59 @@ test "wherever a break comes in a table, its figures are offered the same tags" 
   at = each(1..rows.size)
   expect suggested("{rows[..at].join("")}{interruption}{rows[at..].join("")}")
     == suggested(rows.join(""))
+}
+
+// Whether the form could save the draft's last number, given all that it needs but a sign.
+fn saves_unasked(draft: Str) -> Bool {
+  spot = find_spots(lay_out(draft)).values().last() else panic("there's no number")
+  entry = suggest(spot, Workpaper { draft })
+  Entry { ..entry, concept: "Fees", date: year_end.date, currency: "EUR" }.tag() is not none
+}
+
+test "in prose, a word that opens with a parenthesis or a minus sign leaves its figure's sign open" {
+  lead = each("", "It was ", "It was\u{a0}", "A good year. ", "It was €1m\u{2009}")
+  word = each(
+    "(€7m)",
+    "( 7 )",
+    "(7%)",
+    "(7)m",
+    "(€7-million)",
+    "(25 bps)",
+    "(2025)",
+    "($0.45 per share)",
+    "(€(7)m in all)",
+    "(R7m)",
+    "(R700)",
+    "(2000 in all)",
+    "(6–7%)",
+    "−R7m",
+    "-R7m",
+    "–R7m",
+    "−R2000",
+  )
+  expect not saves_unasked("{lead}{word}.")
+}
+
+test "any other figure's sign is taken as it's read" {
+  lead = each("", "It was ", "It was (in all ", "(All of it.) ", "- It was ")
+  word = each(
+    "€7m",
+    "R7m",
+    "€(7)m",
+    "6–7%",
+    "−€7m",
+    "€-7m",
+    "(−7%)",
+    "(€−7m)",
+    "−(7)",
+    "(-$0.45 per share)",
+    "(2025: €7m)",
+    "(2025: none)",
+  )
+  expect saves_unasked("{lead}{word}.")
+}
+
+test "a table's cell is never asked about" {
+  cell = each("(500)", "(€7m)", "(7%)", "−7")
+  expect saves_unasked(each("Tax\t{cell}", "| Tax | {cell} |", "Tax    {cell}"))
 }
