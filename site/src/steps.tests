@@ -1,4 +1,5 @@
 // Steps that the page tests share.
+import csv
 import test_tabs { BrowserTab, css, open_tab }
 
 pub const title = "Results for the year ended 31 December 2026"
@@ -37,4 +38,42 @@ pub fn sign_sample(tab: BrowserTab) {
 
   tab.type("Sign-off note", "Fit to file.")
   tab.click("Sign off")
+}
+
+pub fn exported(tab: BrowserTab, item: Str) -> Text {
+  tab.click("Export")
+  tab.click(item)
+  (tab.downloads().last() else panic("nothing was downloaded")).text()
+}
+
+pub fn row_for(tab: BrowserTab, printed: Str) -> List<Text> {
+  rows = csv.rows(exported(tab, "Facts and notes, for a spreadsheet"), ',')
+  rows.first_where(row => row[6] == printed) else panic("that figure wasn't exported")
+}
+
+// Opens a workpaper's file in a browser that has only the sample.
+pub fn open_file(file: Str) -> BrowserTab {
+  tab = open_tab("/", browser: "reviewer")
+  tab.add_file("work.json", "application/json", file.bytes)
+  tab.type("Open", "work.json")
+  tab
+}
+
+// Uses a new version of the draft, and returns the tags that the page said it would drop.
+pub fn use_version(tab: BrowserTab, draft: Str) -> List<Text> {
+  tab.click("Edit draft")
+  tab.type("Draft text", "")
+  tab.paste("Draft text", draft)
+  tab.click("See what changes")
+  dropped = tab.texts(css(".dropped li"))
+  tab.click("Use this version")
+  dropped
+}
+
+// Tags a figure as it's offered, with this concept. A figure of doubtful sign needs its `sign`.
+pub fn tag_as(tab: BrowserTab, figure: Str, concept: Str, sign: Str? = none) {
+  select(tab, figure)
+  tab.type("Concept", concept)
+  if sign is some(choice) { tab.click(choice) }
+  tab.press_in("Concept", "enter")
 }

@@ -69,3 +69,14 @@ pub fn suffix_size(text: Str, choices: [Mark]) -> Int {
 
   choices.first_where(it => text.ends_with(it))?.size else 0
 }
+
+// What follows the last space, of whatever width.
+pub fn last_word(text: Str) -> Str {
+  var start = 0, end = 0
+  for c in text.chars {
+    end += c.utf8_size()
+    if c.is_space() { start = end }
+  }
+
+  text[start..]
+}

@@ -44,10 +44,16 @@ pub fn Number.is_figure(self) -> Bool {
   not @is_label and not gives_scale and not gives_year
 }
 
+// Whether a minus sign was read before its digits. The hyphen in "€5-million" isn't one.
+pub fn Number.has_minus(self) -> Bool {
+  lead = @text[..@text.bytes.find_in(digits) else 0]
+  minus_signs.any(minus => lead.contains(minus))
+}
+
 pub type Piece = words(Text) | number(Number) | unreadable(Text)
 
 const digits = ascii_set("0123456789")
-const minus_signs: List<Mark> = ["-", "−", "–", "\u{2010}", "\u{2011}", "\u{2012}"]
+pub const minus_signs: List<Mark> = ["-", "−", "–", "\u{2010}", "\u{2011}", "\u{2012}"]
 const hyphens: List<Mark> = ["-", "\u{2010}", "\u{2011}"]
 const power_marks: List<Mark> = ["E+", "E-", "e+", "e-"]
 const percent_marks: List<Mark> = ["%", "per cent", "percent"]

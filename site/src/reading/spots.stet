@@ -5,8 +5,8 @@ import ../rules/facts { month_names }
 import ./documents { Block, Passage, Table, lay_out }
 import ./hints { dates_in, scale_in, sign_or_name_in, year_in }
 import ./labels { month_named, words_in, year_named }
-import ./marks { letters }
-import ./numbers { Number }
+import ./marks { last_word, letters, prefix_size }
+import ./numbers { Number, minus_signs }
 
 pub data Spot { number: Number, section: Text, setting: Setting }
 pub type Setting = prose(Sentence) | cell(Cell)
@@ -160,4 +160,16 @@ fn in_table(
 pub fn Spot.place(self) -> Text {
   kind = if @setting is :cell(_) { "Table" } else { "Text" }
   if @section.is_empty() { kind } else { "{kind}, {@section}" }
+}
+
+// The words can't settle whether "(€4.6m)", "($0.45 per share)" or "−R5m" is negative in prose.
+pub fn Spot.has_doubtful_sign(self) -> Bool {
+  :prose(sentence) = @setting else return false
+
+  // The year that opens an aside, as in "(2025: €4m)", isn't a figure.
+  is_year = year_named(@number.text) is not none and sentence.rest.starts_with(":")
+  if is_year or @number.has_minus() { return false }
+
+  word = last_word(sentence.lead)
+  @number.text.starts_with("(") or word.starts_with("(") or prefix_size(word, minus_signs) > 0
 }

@@ -1,19 +1,7 @@
-import csv
-import test_tabs { BrowserTab, open_tab }
-import ../steps { open_draft, rewrite, select, sign_sample, tally }
+import test_tabs { open_tab }
+import ../steps { exported, open_draft, rewrite, row_for, select, sign_sample, tally }
 
 with test_tabs
-
-fn exported(tab: BrowserTab, item: Str) -> Text {
-  tab.click("Export")
-  tab.click(item)
-  (tab.downloads().last() else panic("nothing was downloaded")).text()
-}
-
-fn row_for(tab: BrowserTab, printed: Str) -> List<Text> {
-  rows = csv.rows(exported(tab, "Facts and notes, for a spreadsheet"), ',')
-  rows.first_where(row => row[6] == printed) else panic("that figure wasn't exported")
-}
 
 test "the spreadsheet has each fact's exact amount, its notes and the sign-off" {
   tab = open_tab("/")

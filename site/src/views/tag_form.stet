@@ -74,8 +74,10 @@ pub view TagForm(spot: Spot, saved: Tag?) {
 }
 
 view Fields(spot: Spot, edit entry: Entry) {
+  live asks_sign = spot.has_doubtful_sign()
+
   <div class="fields">
-    <label class="whole-row">
+    <label class.whole-row={not @asks_sign}>
       "Concept"
       <Combobox
         id="concept"
@@ -89,6 +91,13 @@ view Fields(spot: Spot, edit entry: Entry) {
         view row(name) { "{name}" }
       </Combobox>
     </label>
+    // Beside the concept it's one Tab away, and the list of concepts doesn't cover it.
+    if @asks_sign {
+      <SignChoice
+        is_read_negative={spot.number.numeral.is_negative}
+        is_reversed={edit @entry.is_reversed}
+      />
+    }
     <label>
       "Period"
       <select value={edit @entry.span}>
@@ -123,15 +132,36 @@ view Fields(spot: Spot, edit entry: Entry) {
         </select>
       }
     </label>
-    <label class="whole-row">
-      <input
-        type="checkbox"
-        checked={edit @entry.is_reversed}
-        data-tip="For a cost that the text gives as €5m and a table as (5)."
-      />
-      "Reverse its sign"
-    </label>
+    if not @asks_sign {
+      <label class="whole-row">
+        <input
+          type="checkbox"
+          checked={@entry.is_reversed == true}
+          on.change={@entry.is_reversed = checked}
+          data-tip="For a cost that the text gives as €5m and a table as (5)."
+        />
+        "Reverse its sign"
+      </label>
+    }
   </div>
+}
+
+view SignChoice(is_read_negative: Bool, edit is_reversed: Bool?) {
+  <fieldset class="sign-choice">
+    <legend>"Sign"</legend>
+    for is_negative in [true, false] {
+      reverses = is_negative != is_read_negative
+      <label>
+        <input
+          type="radio"
+          name="sign"
+          checked={@is_reversed == reverses}
+          on.change={@is_reversed = reverses}
+        />
+        if is_negative { "Negative" } else { "Positive" }
+      </label>
+    }
+  </fieldset>
 }
 
 view Reading(fact: Fact) {
@@ -151,6 +181,7 @@ pub fn matching(names: [Text], typed: Str) -> List<Text> {
 
 fn what_is_missing(entry: Entry) -> Str {
   if entry.concept.is_blank() { return "Name the concept that this figure reports." }
+  if entry.is_reversed is none { return "Say whether this figure is negative or positive." }
   if entry.date is none { return "Give the date that this figure is for." }
   "Give a currency code such as EUR, or else % or count."
 }

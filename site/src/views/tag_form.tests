@@ -1,5 +1,5 @@
 import test_tabs { css, open_tab }
-import ../steps { open_draft, select, title }
+import ../steps { exported, open_draft, open_file, row_for, select, tag_as, title, use_version }
 
 with test_tabs
 
@@ -108,4 +108,71 @@ test "Enter doesn't guess the sign of a figure in parentheses" {
   }
 
   expect tab.texts(css(".mark.untagged")) == ["(€4.6m)", "(€7m)"]
+}
+
+test "a doubtful sign is chosen from the keyboard, and is exported, reloaded and opened as chosen" {
+  tab = open_draft("{title}\nFees were US$5m (€4.6m). The loss was (€7m).")
+  tag_as(tab, "US$5m", "Fees")
+  tab.type("Concept", "Fees")
+  expect not tab.is_checked("Negative") and not tab.is_checked("Positive")
+  expect tab.texts(css(".reading")) == ["Say whether this figure is negative or positive."]
+  for key in ["tab", "down", "enter"] { tab.press(key) }
+
+  tab.type("Concept", "Loss")
+  expect not tab.is_checked("Negative") and not tab.is_checked("Positive")
+  for key in ["tab", "space", "enter"] { tab.press(key) }
+
+  tab.reload()
+  for it in [tab, open_file(exported(tab, "Workpaper, to open here again"))] {
+    expect row_for(it, "(€4.6m)")[3..6] == ["EUR", "4600000", "100000"]
+    expect row_for(it, "(€7m)")[3..5] == ["EUR", "-7000000"]
+    select(it, "(€4.6m)")
+    expect it.is_checked("Positive") and it.is_disabled("Save changes")
+    select(it, "(€7m)")
+    expect it.is_checked("Negative") and it.is_disabled("Save changes")
+  }
+}
+
+test "a figure that's read as positive takes the sign that's chosen too" {
+  (sign, minus) = each(("Negative", "-"), ("Positive", ""))
+  tab = open_draft("{title}\nThe result was ($0.45 per share). Trading was −R5m.")
+  tag_as(tab, "$0.45", "Result", sign: sign)
+  tab.type("Currency", "ZAR")
+  tag_as(tab, "5m", "Trading", sign: sign)
+  expect row_for(tab, "$0.45")[3..5] == ["USD", "{minus}0.45"]
+  expect row_for(tab, "5m")[3..5] == ["ZAR", "{minus}5000000"]
+}
+
+test "nothing is asked where the sign is plain, or in a table" {
+  tab = open_draft(
+    "{title}\nOther was €(5)m, or −€5m, down (−3%), and profit was €1.4 billion (2025: €1.2 billion).\n€m\t2026\nTax\t(500)"
+  )
+  for (figure, amount) in [
+    ("€(5)m", "-5000000"), ("−€5m", "-5000000"), ("(−3%)", "-3"), ("€1.4 billion", "1400000000"),
+    ("€1.2 billion", "1200000000"), ("(500)", "-500000000"),
+  ] {
+    select(tab, figure)
+    expect not tab.is_visible("Negative")
+    tag_as(tab, figure, "Other")
+    expect row_for(tab, figure)[4] == amount
+  }
+}
+
+test "a new version keeps a chosen sign only while the figure is still in doubt" {
+  tab = open_draft("{title}\nThe loss was (€7m).")
+  tag_as(tab, "(€7m)", "Loss", sign: "Positive")
+  expect use_version(tab, "{title}\nThe loss was €7m.") == ["Loss, (€7m)"]
+  expect tab.texts(css(".mark.untagged")) == ["€7m"]
+
+  tab.click("Undo")
+  expect use_version(tab, "{title}\nThe loss was (€8m).") == []
+  expect row_for(tab, "(€8m)")[4] == "8000000"
+}
+
+test "an open form asks, once another tab puts its figure's sign in doubt" {
+  first = open_draft("{title}\nIt was, $0.45 per share.")
+  select(first, "$0.45")
+  _ = use_version(open_tab("/"), "{title}\nIt was ($0.45 per share).")
+  first.type("Concept", "Result")
+  expect first.is_disabled("Tag it") and not first.is_checked("Positive")
 }

@@ -9,7 +9,11 @@ import ./tag_form { TagForm }
 pub view TagPanel() {
   if selection.at is some(at) and desk.numbers.get(at) is some(spot) {
     saved = desk.paper.tags.get(at)
-    <TagForm key={(at, spot.number.text, saved)} spot={spot} saved={saved}/>
+    <TagForm
+      key={(at, spot.number.text, spot.has_doubtful_sign(), saved)}
+      spot={spot}
+      saved={saved}
+    />
     if saved is not none { <ItsChecks at={at}/> }
     <Correction key={(at, spot.number.text)} number={spot.number}/>
   } else {

@@ -2,7 +2,7 @@
 import ../reading/numbers { Number, find_numbers }
 import ../reading/spots { Spot, spots_in }
 import ../rules/facts { Fact }
-import ./revisions { Revision, carry, match_up }
+import ./revisions { Revision, carry, keeps_sign, match_up }
 import ./tags { Tag }
 import ./workpapers { Workpaper }
 
@@ -39,6 +39,7 @@ pub fn correct(paper: Workpaper, number: Number, text: Str) -> Revision? {
   if (try after.get(number.at)).number.text != text { return none }
 
   var places = try places_after(number.at, text.size - number.text.size, before, after)
+  if not keeps_sign(before[number.at], after[number.at]) { _ = places.swap_remove(number.at) }
 
   // A label says what the figures near it mean, so their tags have to match the new wording too.
   if not number.is_figure() {

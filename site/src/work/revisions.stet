@@ -15,7 +15,9 @@ pub fn revise(paper: Workpaper, draft: Str) -> Revision {
   claim result.accounts_for(paper, draft) and result.lands_on(spots_in(draft))
 
   (before, after) = (spots_in(paper.draft), spots_in(draft))
-  carry(paper, draft, before, after, match_up(before.values(), after.values()))
+  var places = match_up(before.values(), after.values())
+  places.retain((at, to) => keeps_sign(before[at], after[to]))
+  carry(paper, draft, before, after, places)
 }
 
 // Each tag is either carried, unchanged, to a place of its own, or listed as dropped. No tag is
@@ -116,6 +118,13 @@ pub fn can_follow(tag: Tag, before: Number, after: Number) -> Bool {
     and (after.currency is not none
       or could_be_in(after.text, tag.basis.currency)
       or sharing_sign(before.text) == sharing_sign(after.text))
+}
+
+// A tag keeps the analyst's choice of a doubtful sign as whether to reverse what was read. So it
+// suits only another doubtful figure that's read with the same sign.
+pub fn keeps_sign(was: Spot, now: Spot) -> Bool {
+  if not was.has_doubtful_sign() { return not now.has_doubtful_sign() }
+  now.has_doubtful_sign() and was.number.numeral.is_negative == now.number.numeral.is_negative
 }
 
 type Wording =

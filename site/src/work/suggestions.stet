@@ -9,14 +9,14 @@ import ../rules/facts { Basis, Currency, Span }
 import ./tags { Tag, stated_scale }
 import ./workpapers { Workpaper, concept_key }
 
-// A tag that's still being filled in.
+// A tag that's still being filled in. `is_reversed` is none until a doubtful sign is chosen.
 pub data Entry {
   concept: Text,
   span: Span,
   date: time.Date?,
   currency: Text,
   scale: Scale,
-  is_reversed: Bool = false,
+  is_reversed: Bool? = false,
 }
 
 pub fn Entry.of(tag: Tag) -> Entry {
@@ -31,15 +31,20 @@ pub fn Entry.of(tag: Tag) -> Entry {
 }
 
 pub fn Entry.tag(self) -> Tag? {
+  claim if result is some(tag) { @is_reversed == tag.is_reversed }
+
   if concept_key(@concept).is_empty() { return none }
 
   code = @currency.trim().upper_ascii()
   currency = try Currency.of(if code == "COUNT" { "count" } else { code })
   basis = Basis { span: @span, date: try @date, currency }
-  Tag { concept: @concept, basis, scale: @scale, is_reversed: @is_reversed }
+  Tag { concept: @concept, basis, scale: @scale, is_reversed: try @is_reversed }
 }
 
 pub fn suggest(spot: Spot, paper: Workpaper) -> Entry {
+  // Nothing that's suggested for a figure of doubtful sign can be saved as it is.
+  claim (result.is_reversed is none) == spot.has_doubtful_sign()
+
   entry = match spot.setting {
     :cell(cell) => for_cell(cell, spot.number.text, paper)
     :prose(sentence) => for_prose(sentence, spot.number.text, paper)
@@ -49,6 +54,7 @@ pub fn suggest(spot: Spot, paper: Workpaper) -> Entry {
     ..entry,
     currency: spot.number.currency else entry.currency,
     scale: stated_scale(spot.number) else entry.scale,
+    is_reversed: if spot.has_doubtful_sign() { none } else { false },
   }
 }
 
