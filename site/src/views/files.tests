@@ -1,5 +1,8 @@
-import test_tabs { open_tab }
-import ../steps { exported, open_draft, rewrite, row_for, select, sign_sample, tally }
+import csv
+import test_tabs { css, open_tab }
+import ../steps {
+  exported, open_draft, rewrite, row_for, select, sign_sample, tag_as, tally, title,
+}
 
 with test_tabs
 
@@ -72,4 +75,38 @@ test "any other file is refused, and nothing changes" {
 test "the memo lists the numbers that couldn't be read" {
   memo = exported(open_draft("Fees\t5\t12,5"), "Review memo, to print")
   expect memo.contains("<h2>Couldn’t be read</h2><ul><li>12,5</li></ul>")
+}
+
+test "a sum's verdict and its note are on every appearance of its total" {
+  set_time_limit(120s)
+  tab = open_draft(
+    "{title}\nTotal income was €900 million, or about €0.9 billion.\n€m\t2026\nFees\t300\nInterest\t500\nTotal income\t900"
+  )
+  select(tab, "300")
+  tab.click("Tag 2 more in this column too")
+  for figure in ["€900 million", "€0.9 billion"] { tag_as(tab, figure, "Total income") }
+
+  tab.click("Sums")
+  tab.type("The total", "Total income")
+  for part in ["Fees", "Interest"] {
+    tab.type("is the sum of", part)
+    for key in ["down", "enter"] { tab.press(key) }
+  }
+
+  tab.click("Save the sum")
+  tab.click("Checks")
+  tab.click("Add a reviewer’s note")
+  tab.type("Note on this check", "Rent is missing.")
+  tab.type("Reviewer’s name", "Ines")
+  tab.click("Save the note")
+  expect tab.texts(css(".check.is-exact .title strong")) == ["Total income"]
+
+  (interest, result) = each(("500", "Conflict"), ("600", "Exact"), ("601", "Rounding"))
+  if interest != "500" { rewrite(tab, "500", interest) }
+  rows = csv.rows(exported(tab, "Facts and notes, for a spreadsheet"), ',')[1..]
+  expect rows.map(row => row[10]) == List.filled_by(5, _ => "{result}")
+  expect rows.all(row => row[11].ends_with("Rent is missing."))
+  expect tab.count(css(".mark.is-conflict")) == if result == "Conflict" { 5 } else { 0 }
+  tab.click("Facts (5)")
+  expect tab.texts(css("tbody .result")) == rows.map(row => row[10])
 }
