@@ -231,3 +231,12 @@ pub fn verdicts_by_figure(checks: [Check]) -> Map<Int, Verdict> {
 
   verdicts
 }
+
+// The harm to rule out is that a figure is shown as passing, while a sum of its concept conflicts.
+pub proof fn no_figure_escapes_its_sum(facts: [Fact], declared: [Sum], sum: SumCheck, fact: Fact) {
+  require all_checks(facts, declared).has(:summed(sum)) and sum.verdict() == :conflict
+  require facts.has(fact) and fact.subject.basis == sum.total.subject.basis
+  require fact.subject.concept == sum.sum.total
+    or any part in sum.sum.parts { part.concept == fact.subject.concept }
+  claim verdicts_by_figure(all_checks(facts, declared)).get(fact.at) == some(:conflict)
+}
