@@ -198,24 +198,18 @@ pub fn Check.facts(self) -> List<Fact> {
   @comparisons().flat_map(it => it.facts)
 }
 
-// The figures that a check lists. A sum lists only the finest appearance of each concept.
-pub fn Check.listed_facts(self) -> List<Fact> {
-  if self is :repeated(comparison) { return comparison.facts }
-  @comparisons().map(it => it.finest())
-}
-
-// Gives each listed figure the worst verdict of the checks that could be made on it.
+// Gives each figure the worst verdict of the checks that could be made on it.
 pub fn verdicts_by_figure(checks: [Check]) -> Map<Int, Verdict> {
-  // No figure looks better than a check that lists it, or has a verdict that no check gave it.
+  // No figure looks better than a check that rests on it, or has a verdict that no check gave it.
   claim every check in checks {
-    check.verdict() == :unchecked or every fact in check.listed_facts() {
+    check.verdict() == :unchecked or every fact in check.facts() {
       result.get(fact.at) is some(shown) and Int(shown) <= Int(check.verdict())
     }
   }
 
   claim every at, shown in result {
     any check in checks {
-      check.verdict() == shown and check.listed_facts().any(it => it.at == at)
+      check.verdict() == shown and check.facts().any(it => it.at == at)
     }
   }
 
@@ -223,7 +217,7 @@ pub fn verdicts_by_figure(checks: [Check]) -> Map<Int, Verdict> {
   for check in checks {
     verdict = check.verdict()
     if verdict == :unchecked { continue }
-    for fact in check.listed_facts() {
+    for fact in check.facts() {
       edit worst = verdicts.get_or_insert(fact.at, verdict)
       if Int(verdict) < Int(worst) { worst = verdict }
     }
@@ -238,5 +232,16 @@ pub proof fn no_figure_escapes_its_sum(facts: [Fact], declared: [Sum], sum: SumC
   require facts.has(fact) and fact.subject.basis == sum.total.subject.basis
   require fact.subject.concept == sum.sum.total
     or any part in sum.sum.parts { part.concept == fact.subject.concept }
-  claim verdicts_by_figure(all_checks(facts, declared)).get(fact.at) == some(:conflict)
+  claim if Check.summed(sum).facts() returns _ {
+    verdicts_by_figure(all_checks(facts, declared)).get(fact.at) == some(:conflict)
+  }
+
+  check = Check.summed(sum)
+  prove check.is_drawn_from(facts, declared)
+  prove appearances(fact.subject, facts).has(fact)
+  if sum.sum.parts.find_where(part => part.concept == fact.subject.concept) is some(i) {
+    prove sum.terms[i].found is some(found) and found.facts.has(fact)
+  }
+
+  prove check.facts().has(fact)
 }

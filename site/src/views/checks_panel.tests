@@ -35,7 +35,7 @@ test "the sample's checks come out as they do by hand" {
 test "the draft marks each figure with its worst verdict" {
   tab = open_tab("/")
   expect tab.texts(css(".mark.is-conflict"))
-    == ["€0.6 billion", "(538)", "61,480", "34,275", "8,906", "1,318", "103,433"]
+    == ["€0.6 billion", "(538)", "€61.5 billion", "61,480", "34,275", "8,906", "1,318", "103,433"]
   expect tab.texts(css(".mark.is-unchecked")) == ["(421)", "US$128.9 billion", "112,047", "13.87%"]
 }
 
