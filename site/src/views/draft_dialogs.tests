@@ -1,5 +1,5 @@
 import test_tabs { css, open_tab }
-import ../steps { open_draft, tally }
+import ../steps { open_draft, rewrite, row_for, tag_as, tally, title, use_version }
 
 with test_tabs
 
@@ -51,4 +51,33 @@ test "a new version's broken lines are mended too" {
   expect tab.is_visible("Every tag will be kept.")
   tab.click("Use this version")
   expect tab.texts(css(".mark")) == ["€6 billion"]
+}
+
+const highlights =
+  "{title}\nHighlights\nProfit was €1,249 million.\nCash at 31 December 2025 was €80 million."
+
+test "a new title drops the tags that took their date from it, unless they have the new one" {
+  (date, tagged, dropped) = each(
+    ("31 December 2027", "2026-12-31", true),
+    ("30 September 2026", "2026-12-31", true),
+    ("31 December 2027", "2027-12-31", false),
+  )
+  tab = open_draft(highlights)
+  tag_as(tab, "€80 million", "Cash")
+  tab.type("Date", tagged)
+  tag_as(tab, "€1,249 million", "Profit")
+
+  expect use_version(tab, highlights.replace("31 December 2026", date))
+    == if dropped { ["Profit, €1,249 million"] } else { [] }
+  expect tab.texts(css(".mark.untagged")) == if dropped { ["€1,249 million"] } else { [] }
+  expect row_for(tab, "€80 million")[2] == "2025-12-31"
+}
+
+test "so does a correction of the title's year" {
+  tab = open_draft(highlights)
+  tag_as(tab, "€1,249 million", "Profit")
+  tag_as(tab, "€80 million", "Cash")
+  rewrite(tab, "2026", "2027")
+  expect tab.is_visible("This needs tagging again: Profit, €1,249 million.")
+  expect tab.texts(css(".mark.untagged")) == ["€1,249 million"]
 }
