@@ -1,4 +1,6 @@
+import time
 import ../rules/examples { year_end }
+import ../rules/facts { Basis, Span }
 import ./corrections { correct }
 import ./sample
 
@@ -176,3 +178,53 @@ test "a sign that the analyst chose is never turned over by a rewritten figure" 
   expect moves("It was ({was} in all).", "It was ({now} in all).") == []
   expect moves("It was ({was} in all).", "It was ({was.replace("7", "8")} in all).").size == 1
 }
+
+table Title | text: Str                                        | span: Span         | year: Int | day: Str {
+  plain     | "Results for the year ended 31 December 2026"    | :year              | 2026      | "12-31"
+  reworded  | "Proof of 8 January 2027\nYear to Dec. 31, 2026" | :year              | 2026      | "12-31"
+  bare_date | "Results as at 31 December 2026"                 | :year              | 2026      | "12-31"
+  next_year | "Results for the year ended 31 December 2027"    | :year              | 2027      | "12-31"
+  september | "Results for the year ended 30 September 2026"   | :year              | 2026      | "09-30"
+  quarter   | "Results for the three months ended 31 December 2026" | :three_months | 2026      | "12-31"
+  half      | "H1 2027 results"                                | :six_months        | 2027      | "06-30"
+  bare_year | "Annual report 2027"                             | :year              | 2027      | "12-31"
+}
+
+// What a figure's own words leave out of its period comes from the title.
+table Body   | text: Str {
+  silent     | "Profit was €77m."
+  with_span  | "Profit for the quarter was €77m."
+  with_year  | "Profit in 2024 was €77m."
+  under_year | "€m\t2024\nProfit\t77"
+  with_date  | "Profit to 15 June 2024 was €77m."
+  under_date | "€m\tYear to 15 June 2024\nProfit\t77"
+}
+
+fn period_meant(title: Title, body: Body) -> Basis {
+  match body {
+    :silent => period(title.span, "{title.year}-{title.day}")
+    :with_span => period(:three_months, "{title.year}-{title.day}")
+    :with_year | :under_year => period(title.span, "2024-{title.day}")
+    :with_date | :under_date => period(:year, "2024-06-15")
+  }
+}
+
+fn period(span: Span, date: Str) -> Basis {
+  Basis { ..year_end, span, date: time.Date.parse(date) else panic("that's no date") }
+}
+
+test "whatever a title becomes, a tag is kept just if its figure's period stays, or becomes its own" {
+  (was, now, body) = (each(Title.all), each(Title.all), each(Body.all))
+  (earlier, later) = (period_meant(was, body), period_meant(now, body))
+  for basis in [earlier, later, Basis { ..later, span: :nine_months }] {
+    var paper = Workpaper { draft: "{was.text}\nHighlights\n{body.text}" }
+    at = spots_in(paper.draft).keys().last() else panic("there's no figure")
+    paper.tag(at, Tag { concept: "Profit", basis, scale: :millions })
+
+    revision = revise(paper, "{now.text}\nHighlights\n{body.text}")
+    expect revision.dropped.is_empty() == (earlier == later or basis == later)
+  }
+}
+
+// A date that's flagged as unreadable isn't part of the wording, but it still gives a year.
+expect moves("Fees at 31.12.2026 were €5m.", "Fees at 31.12.2027 were €5m.") == []
