@@ -16,6 +16,18 @@ pub fn dates_in(text: Str) -> List<time.Date> {
   dates
 }
 
+// Also returns the span that leads up to that date, as in "six months ended 30 June 2026".
+pub fn first_month_end(text: Str) -> (time.Date, Span?)? {
+  words = words_in(text)
+  for i in 0..words.size {
+    if date_at_start(words[i..]) is some(date) and date.plus_days(1)?.day == 1 {
+      return (date, span_in(words[max(0, i - 3)..i + 1].join(" ")))
+    }
+  }
+
+  none
+}
+
 fn date_at_start(words: [Text]) -> time.Date? {
   [first, second, ..] = words else return none
   if closing_day(first) is some((month, day)) {

@@ -15,6 +15,9 @@ pub type Setting = prose(Sentence) | cell(Cell)
 // to the figures next to it.
 pub data Sentence { lead: Text, before: Text, after: Text, rest: Text }
 
+// What follows a bracket or a comma is usually about the next figure, as in "(2025: €4m)".
+pub fn Sentence.clause(self) -> Str { @after.cut('(').0.cut(',').0 }
+
 // `column` tells one column from all the others in the draft. `caption` is what's said about the
 // whole table, in the line above it and in its headings. A table with no headings is continued.
 pub data Cell {

@@ -1,8 +1,9 @@
 // Rewrites one number in the draft, and nothing else.
+import ../reading/labels { words_in }
 import ../reading/numbers { Number, find_numbers }
 import ../reading/spots { Spot, spots_in }
 import ../rules/facts { Fact }
-import ./revisions { Revision, carry, keeps_sign, match_up }
+import ./revisions { Revision, carry, follow_tags, keeps_sign }
 import ./tags { Tag }
 import ./workpapers { Workpaper }
 
@@ -24,7 +25,7 @@ pub fn correct(paper: Workpaper, number: Number, text: Str) -> Revision? {
     keeps_other_facts(it, paper, number.at, spots_in(paper.draft), spots_in(it.paper.draft))
   }
 
-  claim if result is some(it) and number.is_figure() {
+  claim if result is some(it) and number.is_figure() and not counts_months(number, paper.draft) {
     every at, _ in paper.tags {
       it.carried.has(at) or at == number.at or not spots_in(paper.draft).has(at)
     }
@@ -41,10 +42,11 @@ pub fn correct(paper: Workpaper, number: Number, text: Str) -> Revision? {
   var places = try places_after(number.at, text.size - number.text.size, before, after)
   if not keeps_sign(before[number.at], after[number.at]) { _ = places.swap_remove(number.at) }
 
-  // A label says what the figures near it mean, so their tags have to match the new wording too.
-  if not number.is_figure() {
-    by_wording = match_up(before.values(), after.values())
-    places.retain((at, to) => by_wording.get(at) == to)
+  // A label says what the figures near it mean, so their tags have to suit what it now says.
+  is_label = not number.is_figure() or counts_months(number, paper.draft)
+  if is_label {
+    followed = follow_tags(paper, draft, before, after)
+    places.retain((at, to) => followed.get(at) == to)
   }
 
   prove every a, to in places {
@@ -57,13 +59,19 @@ pub fn correct(paper: Workpaper, number: Number, text: Str) -> Revision? {
     if paper.tags.has(at) and places.get(at) is some(to) { not revision.paper.tags.has(to) }
   }
 
-  prove if number.is_figure() {
+  prove if not is_label {
     every at, _ in paper.tags {
       revision.carried.has(at) or at == number.at or not before.has(at)
     }
   }
 
   revision
+}
+
+// The 6 in "6 months" is offered as a figure, but it also labels the period of those near it.
+fn counts_months(number: Number, draft: Str) -> Bool {
+  after = draft[number.at + number.text.size..].first_bytes(12)
+  words_in(after.lower_ascii()).first() == "months"
 }
 
 spec fn keeps_other_facts(

@@ -67,3 +67,12 @@ test "a number that the draft no longer has can't be corrected" {
   stale = spots_in("Fees were 5.")[10].number
   expect correct(Workpaper { draft: each("", "Fees were 6.", "Fees were 51.") }, stale, "7") is none
 }
+
+test "correcting a count of months drops the tags whose period it gave, and no others" {
+  words = each(
+    "Profit for the 6 months of 2026 was €5m.",
+    "In 6 months to 31 December 2026\nProfit was €5m.",
+  )
+  revision = corrected("{words} Cash at 15 May 2025 was €7m.", "6", "9")
+  expect moves(revision).last() == "€7m>€7m" and revision?.losses() == ["€5m, €5m"]
+}

@@ -3,6 +3,7 @@
 import ../reading/numbers { Number, find_numbers }
 import ../reading/spots { Background, Spot, spots_in }
 import ../reading/units { could_be_in, sharing_sign }
+import ./periods { Period, period_given, period_of_report }
 import ./suggestions { Entry, suggest }
 import ./tags { Tag, stated_scale }
 import ./workpapers { Workpaper }
@@ -15,9 +16,30 @@ pub fn revise(paper: Workpaper, draft: Str) -> Revision {
   claim result.accounts_for(paper, draft) and result.lands_on(spots_in(draft))
 
   (before, after) = (spots_in(paper.draft), spots_in(draft))
-  var places = match_up(before.values(), after.values())
-  places.retain((at, to) => keeps_sign(before[at], after[to]))
-  carry(paper, draft, before, after, places)
+  carry(paper, draft, before, after, follow_tags(paper, draft, before, after))
+}
+
+// Says where each tagged number has gone, if its tag still has the right sign and period there.
+pub fn follow_tags(
+  paper: Workpaper,
+  draft: Str,
+  before: Map<Int, Spot>,
+  after: Map<Int, Spot>,
+) -> Map<Int, Int> {
+  (earlier, later) = (before.values(), after.values())
+  (old_report, new_report) =
+    (period_of_report(paper.draft, earlier), period_of_report(draft, later))
+
+  var places = match_up(earlier, later)
+  places.retain((at, to) => {
+    basis = paper.tags.get(at)?.basis else return false
+    period = period_given(after[to], new_report)
+    keeps_sign(before[at], after[to])
+      and (period == Period { span: basis.span, date: basis.date }
+        or period == period_given(before[at], old_report))
+  })
+
+  places
 }
 
 // Each tag is either carried, unchanged, to a place of its own, or listed as dropped. No tag is
@@ -166,7 +188,7 @@ fn without_figures(text: Str, borrower: Number) -> Text {
 }
 
 // A number may change within its section, or its section may change around it, but not both.
-pub fn match_up(before: [Spot], after: [Spot]) -> Map<Int, Int> {
+fn match_up(before: [Spot], after: [Spot]) -> Map<Int, Int> {
   var successors = pair_by(before, after, spot => spot.section)
   taken = Set.of(successors.values().filter_map(it => it))
   unmatched = before.filter(spot => not successors.has(spot.number.at))

@@ -1,11 +1,12 @@
 // Fills in the tag form from the words around a number, and from what's been tagged already.
 import time
-import ../reading/hints { dates_in, scale_in, sign_in, sign_or_name_in, span_in, year_in }
+import ../reading/hints { first_month_end, scale_in, sign_in, sign_or_name_in }
 import ../reading/labels { words_in }
 import ../reading/spots { Cell, Sentence, Spot }
 import ../reading/units { Sign }
 import ../rules/amounts { Scale }
 import ../rules/facts { Basis, Currency, Span }
+import ./periods { date_near, span_near }
 import ./tags { Tag, stated_scale }
 import ./workpapers { Workpaper, concept_key }
 
@@ -46,8 +47,8 @@ pub fn suggest(spot: Spot, paper: Workpaper) -> Entry {
   claim (result.is_reversed is none) == spot.has_doubtful_sign()
 
   entry = match spot.setting {
-    :cell(cell) => for_cell(cell, spot.number.text, paper)
-    :prose(sentence) => for_prose(sentence, spot.number.text, paper)
+    :cell(cell) => for_cell(cell, spot, paper)
+    :prose(sentence) => for_prose(sentence, spot, paper)
   }
 
   Entry {
@@ -58,13 +59,13 @@ pub fn suggest(spot: Spot, paper: Workpaper) -> Entry {
   }
 }
 
-fn for_cell(cell: Cell, printed: Str, paper: Workpaper) -> Entry {
+fn for_cell(cell: Cell, spot: Spot, paper: Workpaper) -> Entry {
   concept = concept_of_row(cell.label)
   Entry {
     concept,
-    span: span_for(concept, span_in(cell.heading) else span_in(cell.caption), paper),
-    date: date_near([cell.heading, cell.caption], paper),
-    currency: currency_of_cell(cell, printed, paper),
+    span: span_for(concept, span_near(spot), paper),
+    date: date_near(spot, reporting_date(paper)),
+    currency: currency_of_cell(cell, spot.number.text, paper),
     scale: scale_of_row(cell.label)
       else scale_in(cell.heading)
       else scale_in(cell.caption)
@@ -73,15 +74,13 @@ fn for_cell(cell: Cell, printed: Str, paper: Workpaper) -> Entry {
   }
 }
 
-fn for_prose(sentence: Sentence, printed: Str, paper: Workpaper) -> Entry {
-  // What follows a bracket or a comma is usually about the next figure, as in "(2025: €4m)".
-  clause = sentence.after.cut('(').0.cut(',').0
-  concept = last_named(sentence.lead, paper) else last_named(clause, paper) else ""
+fn for_prose(sentence: Sentence, spot: Spot, paper: Workpaper) -> Entry {
+  concept = last_named(sentence.lead, paper) else last_named(sentence.clause(), paper) else ""
   Entry {
     concept,
-    span: span_for(concept, span_in(clause) else span_in(sentence.lead), paper),
-    date: date_near([clause, sentence.before], paper),
-    currency: if sign_in(printed) is some(sign) { currency_for(sign, [], paper) } else { "" },
+    span: span_for(concept, span_near(spot), paper),
+    date: date_near(spot, reporting_date(paper)),
+    currency: sign_in(spot.number.text).map(sign => currency_for(sign, [], paper)) else "",
     scale: :ones,
   }
 }
@@ -133,27 +132,12 @@ fn span_for(concept: Str, written: Span?, paper: Workpaper) -> Span {
   if known == :instant { :instant } else { written else known else :year }
 }
 
-// A bare year takes its day and month from a date that's nearby, or else from the report's own.
-fn date_near(texts: [Str], paper: Workpaper) -> time.Date? {
-  usual = texts.flat_map(text => dates_in(text)).first() else reporting_date(paper)
-  for text in texts {
-    if dates_in(text).first() is some(date) { return date }
-    if year_in(text) is some(year) {
-      date = usual else return time.Date.of(year, 12, 31)
-      return date.plus_months(12 * (year - date.year))
-    }
-  }
-
-  usual
-}
-
 // That's the date that's tagged most often, or else the first end of a month that the draft names.
 fn reporting_date(paper: Workpaper) -> time.Date? {
   var counts = Map<time.Date, Int>()
   for _, tag in paper.tags { counts.get_or_insert(tag.basis.date, 0) += 1 }
 
-  counts.keys().max_by(date => (counts.get(date) else 0, date))
-    else dates_in(paper.draft).first_where(date => date.plus_days(1)?.day == 1)
+  counts.keys().max_by(date => (counts.get(date) else 0, date)) else first_month_end(paper.draft)?.0
 }
 
 // The sign that's nearest to the figure decides.

@@ -1,0 +1,55 @@
+// The period that the draft gives for a number, whatever has been tagged.
+import time
+import ../reading/hints { dates_in, first_month_end, span_in, year_in }
+import ../reading/spots { Spot }
+import ../rules/facts { Span }
+
+pub data Period { span: Span, date: time.Date }
+
+// That's the first end of a month that the draft names, or else the year in its title.
+pub fn period_of_report(draft: Str, spots: [Spot]) -> Period? {
+  if first_month_end(draft) is some((date, span)) {
+    // "As at" doesn't say how long the report's period is.
+    return Period { span: if span == :instant { :year } else { span else :year }, date }
+  }
+
+  year = try year_in((try spots.first()).section)
+  Period { span: :year, date: try time.Date.of(year, 12, 31) }
+}
+
+// A number that has no full date of its own takes what it lacks from the report's period.
+pub fn period_given(spot: Spot, report: Period?) -> Period? {
+  has_own_date = words_near(spot).any(text => not dates_in(text).is_empty())
+  usual_span = if has_own_date { Span.year } else { report?.span else :year }
+  Period { span: span_near(spot) else usual_span, date: try date_near(spot, report?.date) }
+}
+
+pub fn span_near(spot: Spot) -> Span? {
+  match spot.setting {
+    :cell(cell) => span_in(cell.heading) else span_in(cell.caption)
+    :prose(sentence) => span_in(sentence.clause()) else span_in(sentence.lead)
+  }
+}
+
+// A bare year takes its day and month from a date that's nearby, or else from the report's own.
+pub fn date_near(spot: Spot, reporting_date: time.Date?) -> time.Date? {
+  texts = words_near(spot)
+  usual = texts.flat_map(text => dates_in(text)).first() else reporting_date
+  for text in texts {
+    if dates_in(text).first() is some(date) { return date }
+    if year_in(text) is some(year) {
+      date = usual else return time.Date.of(year, 12, 31)
+      return date.plus_months(12 * (year - date.year))
+    }
+  }
+
+  usual
+}
+
+// The words that may date a number, with the likeliest first.
+fn words_near(spot: Spot) -> List<Str> {
+  match spot.setting {
+    :cell(cell) => [cell.heading[..], cell.caption[..]]
+    :prose(sentence) => [sentence.clause(), sentence.before[..]]
+  }
+}
