@@ -176,3 +176,15 @@ test "an open form asks, once another tab puts its figure's sign in doubt" {
   first.type("Concept", "Result")
   expect first.is_disabled("Tag it") and not first.is_checked("Positive")
 }
+
+test "square metres aren't millions, though euros with a footnote are" {
+  tab = open_draft("{title}\nOffices cover 5,000m², and cost €5m².")
+  tab.press("n")
+  expect not tab.is_disabled("Scale")
+  tab.type("Currency", "count")
+  tab.type("Scale", "Ones")
+  tag_as(tab, "5,000", "Offices")
+  tag_as(tab, "€5m", "Rent")
+  expect row_for(tab, "5,000")[3..5] == ["count", "5000"]
+  expect row_for(tab, "€5m")[3..5] == ["EUR", "5000000"]
+}
