@@ -183,3 +183,49 @@ test "a scale is read where one is written, and only there" {
 }
 
 expect found("5 EUR thousand million") == ["5 EUR thousand million = 5000000000 EUR"]
+
+fn only_number(text: Str, is_cell: Bool) -> Number {
+  [:number(number)] = find_numbers(text, is_cell: is_cell).filter(piece => piece is not :words(_))
+    else panic("it isn't one number")
+  number
+}
+
+test "with no currency, an area or a volume is a figure with no scale but its own word" {
+  (layout, amount, scale) = each(
+    ("5,000@", "5000", none),
+    ("2000@", "2000", none),
+    ("5,000 @", "5000", none),
+    ("−1.5@", "-1.5", none),
+    ("(5,000@)", "-5000", none),
+    ("(5,000)@", "-5000", none),
+    ("5,000@ of offices", "5000", none),
+    ("5 million @", "5000000", some(Scale.millions)),
+    ("(5 million)@", "-5000000", some(Scale.millions)),
+  )
+  number = only_number(layout.replace("@", each("m²", "m³", "M²")), each(false, true))
+  expect amount_of(number) == amount and number.scale == scale
+  expect number.is_figure()
+}
+
+test "beside a currency, or with any other mark or scale word, a raised digit is a footnote" {
+  text = each(
+    "€5m²",
+    "€5m³",
+    "€5 m²",
+    "$5m²",
+    "¥5m³",
+    "EUR 5m²",
+    "5m² EUR",
+    "5m² $",
+    "(€5m²)",
+    "€(5m²)",
+    "€(5)m²",
+    "(5m²) EUR",
+    "5m¹",
+    "5m⁴",
+    "5m ²",
+    "5mn²",
+    "5 million²",
+  )
+  expect only_number(text, each(false, true)).scale == some(:millions)
+}
