@@ -25,9 +25,14 @@ pub fn words_in(text: Str) -> List<Text> {
 
 fn is_word_byte(c: u8) -> Bool { c is 'a'..='z' | 'A'..='Z' | '0'..='9' }
 
+pub fn starts_with_metres(text: Str) -> Bool {
+  text.bytes.first() is some('m' | 'M')
+    and (text[1..].starts_with("²") or text[1..].starts_with("³"))
+}
+
 // This is only a guess, which decides whether a number is highlighted. A label can still be tagged.
 pub fn is_label(before: Str, number: Str, after: Str) -> Bool {
-  if not number.bytes.all(c => c.is_digit()) { return false }
+  if not number.bytes.all(c => c.is_digit()) or starts_with_metres(after) { return false }
 
   previous = before.cut_last(' ').0.cut_last(' ')
   previous_word = previous.1 else previous.0

@@ -78,6 +78,7 @@ pub fn find_numbers(text: Str, offset: Int = 0, is_cell: Bool = false) -> List<P
 
     var extent = Extent(text, done, done + distance, is_cell)
     extent.grow(is_cell)
+    extent.give_back_metres()
     if extent.start > done { pieces.push(:words(text[done..extent.start])) }
     pieces.push(extent.piece(offset))
     done = extent.end
@@ -169,7 +170,7 @@ type Extent {
   claim every i in @numeral_end..@end { not @text[i].is_digit() }
   claim @is_negative or every i in @start..@end { @text[i] is not '(' | ')' }
   claim if @is_negative { has_negative_mark(@text, @start, @end) }
-  claim @text[@end - 1] != '('
+  claim @text[@numeral_end - 1] != '(' and @text[@end - 1] != '('
 
 // Takes in just the numeral, such as "1,249.60".
 fn Extent.new(text: Str, floor: Int, first_digit: Int, is_cell: Bool) -> Extent {
@@ -237,6 +238,23 @@ fn Extent.grow(edit self, is_cell: Bool) {
   has_sign = @take_units()
   if @take_parentheses() { _ = @take_units(had_sign: has_sign) }
   if is_cell { @take_loose_minus() }
+}
+
+// With no currency, the "m" of "5,000m²" is metres. In "€5m²" it's millions, with a footnote. A
+// currency may come last, as in "5m² EUR", so this can't be told until the number has grown.
+fn Extent.give_back_metres(edit self) {
+  proved require @has_taken_scale() and (@is_negative or not @is_in_parentheses())
+  claim @grew_from(old self) and (@is_negative or not @is_in_parentheses())
+
+  if @currency is not none or units.sharing_sign(@text[@start..@end]) is not none { return }
+
+  letter = if @text[@numeral_end..].starts_with(")") { @numeral_end + 1 } else { @numeral_end }
+  if @exponent != Scale.millions.exponent or not labels.starts_with_metres(@text[letter..]) {
+    return
+  }
+
+  @exponent = none
+  if @end == letter + 1 { @end = letter }
 }
 
 fn Extent.piece(self, offset: Int) -> Piece {
