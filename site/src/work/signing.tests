@@ -1,3 +1,4 @@
+import ../rules/amounts
 import ./notes { Note }
 import ./revisions { revise }
 import ./sample
@@ -54,4 +55,13 @@ const older_file: Str = embed "signed_without_readings.json"
 
 test "a workpaper that was signed before notes kept readings is still signed" {
   expect standing_of(json.decode<Workpaper>(older_file)) is :signed(_)
+}
+
+// The page that signed this read its one figure, "5,000m²", as 5,000,000,000.
+const misread_file: Str = embed "signed_over_millions.json"
+
+test "a sign-off lapses when its figure is read as another amount, though there's no check" {
+  paper = json.decode<Workpaper>(misread_file)
+  expect paper.read_facts().map(fact => amounts.plain(fact.figure.amount())) == ["5000"]
+  expect paper.checks() == [] and standing_of(paper) is :lapsed(_)
 }
