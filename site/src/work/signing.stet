@@ -17,7 +17,7 @@ pub fn sign(edit paper: Workpaper, remark: Remark) -> Bool {
   claim if result { paper.sign_off?.remark == remark } else { identical(paper, old paper) }
   claim identical(paper, Workpaper { ..old paper, sign_off: paper.sign_off })
 
-  if not can_sign(paper) { return false }
+  if not can_sign(paper, paper.read_facts()) { return false }
   paper.sign_off = SignOff { remark, fingerprint: fingerprint(paper) }
   true
 }
@@ -33,10 +33,9 @@ spec fn are_settled(checks: [Check], notes: Notes) -> Bool {
   }
 }
 
-fn can_sign(paper: Workpaper) -> Bool {
-  claim result == is_fit_to_sign(paper)
+fn can_sign(paper: Workpaper, facts: [Fact]) -> Bool {
+  claim result == (facts.size > 0 and are_settled(all_checks(facts, paper.sums), paper.notes))
 
-  facts = paper.read_facts()
   not facts.is_empty() and not all_checks(facts, paper.sums).any(it => is_open(it, paper.notes))
 }
 
@@ -47,12 +46,15 @@ pub fn standing_of(paper: Workpaper) -> Standing {
   claim if result is :signed(remark) { is_fit_to_sign(paper) and paper.sign_off?.remark == remark }
 
   sign_off = paper.sign_off else return :unsigned
-  if sign_off.fingerprint == fingerprint(paper) and can_sign(paper) {
+  if sign_off.fingerprint == fingerprint(paper) and stands_for(paper, paper.read_facts()) {
     :signed(sign_off.remark)
   } else {
     :lapsed(sign_off.remark)
   }
 }
+
+// Whether the sign-off of a workpaper that hasn't changed stands, if it's read as these facts.
+fn stands_for(paper: Workpaper, facts: [Fact]) -> Bool { can_sign(paper, facts) }
 
 // The harm to rule out is that a report goes out signed, with two figures that contradict each
 // other and no word about it from a reviewer.

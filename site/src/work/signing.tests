@@ -1,7 +1,10 @@
+import ../reading/spots
 import ../rules/amounts
+import ../rules/examples { year_end }
 import ./notes { Note }
 import ./revisions { revise }
 import ./sample
+import ./tags { Tag }
 
 fn remark() -> Remark { Remark { reviewer: "Ines", text: "Seen.", at: Clock.now() } }
 
@@ -64,4 +67,43 @@ test "a sign-off lapses when its figure is read as another amount, though there'
   paper = json.decode<Workpaper>(misread_file)
   expect paper.read_facts().map(fact => amounts.plain(fact.figure.amount())) == ["5000"]
   expect paper.checks() == [] and standing_of(paper) is :lapsed(_)
+}
+
+type Misreading = lost | gained | negated | digit | precision | currency | span | date | moved
+
+fn misread(take facts: List<Fact>, i: Int, how: Misreading) -> List<Fact> {
+  edit fact = facts[i]
+  digits = fact.figure.steps.magnitude
+  match how {
+    :lost => _ = facts.remove(i)
+    :gained => facts.push(examples.fact("Other", "1"))
+    :negated => fact.figure = fact.figure.negated()
+    :digit => fact.figure = examples.fact("", "{digits.decimal()}1").figure
+    :precision => fact.figure = examples.fact("", "{digits.decimal()}.0").figure
+    :currency => fact.subject.basis.currency = "USD"
+    :span => fact.subject.basis.span = :instant
+    :date => fact.subject.basis.date = fact.subject.basis.date.plus_days(1) else panic("no date")
+    :moved => fact.at += 1
+  }
+
+  facts
+}
+
+test "a sign-off stands for the facts that were signed, and for no others" (
+  first: u16,
+  others: List<u16>,
+  pick: u8,
+) {
+  var paper = Workpaper { draft: ([first] + others).map(it => "It was €1{it}.").join(" ") }
+  for at in paper.untagged(spots.spots_in(paper.draft)) {
+    paper.tag(at, Tag { concept: "Item {at}", basis: year_end, scale: :ones })
+  }
+
+  expect sign(edit paper, remark()) and paper.checks() == []
+  facts = paper.read_facts()
+  expect stands_for(paper, facts)
+  expect stands_for(paper, facts.map(fact => Fact { ..fact, place: "Worded anew" }))
+  for how in Misreading.all {
+    expect not stands_for(paper, misread(facts, Int(pick) % facts.size, how))
+  }
 }
