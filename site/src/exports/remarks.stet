@@ -18,7 +18,7 @@ pub fn sign_off_text(paper: Workpaper) -> Text {
   match standing_of(paper) {
     :unsigned => "Not signed off"
     :signed(remark) => "Signed off by {attributed(remark)}"
-    :lapsed(remark) => "LAPSED. The work has changed since it was signed by {attributed(remark)}"
+    :lapsed(remark) => "LAPSED. The work, or how the page reads it, has changed since it was signed by {attributed(remark)}"
   }
 }
 

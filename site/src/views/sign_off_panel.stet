@@ -42,7 +42,7 @@ pub view SignOffPanel() {
       <section class="stamp is-unchecked">
         <h2>"This sign-off has lapsed"</h2>
         <Quote remark={remark}/>
-        <p>"The work has changed since it was signed."</p>
+        <p>"The work, or how the page reads it, has changed since it was signed."</p>
       </section>
       <Unsigned/>
     }

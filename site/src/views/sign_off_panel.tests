@@ -1,5 +1,5 @@
 import test_tabs { css, open_tab }
-import ../steps { open_draft, rewrite, select, sign_sample, tally }
+import ../steps { open_draft, open_file, rewrite, row_for, select, sign_sample, tally }
 
 with test_tabs
 
@@ -80,4 +80,23 @@ test "a reload doesn't throw away a half-written note without asking" {
   tab.type("Note on this check", "This includes")
   tab.reload()
   expect tab.browser_messages() == ["Leave site?"]
+}
+
+const older_file: Str = embed "../work/signed_without_facts.json"
+
+test "a sign-off from before facts were kept has lapsed, and its work can be signed again" {
+  tab = open_file(older_file)
+  expect tally(tab) == "1 0 0 0" and tab.count(css(".verdict small")) == 1
+  expect tab.is_visible("Facts (3)") and row_for(tab, "(€7m)")[4] == "-7000000"
+  select(tab, "(€7m)")
+  expect tab.is_checked("Negative")
+
+  tab.click("Sign-off")
+  expect tab.is_visible("This sign-off has lapsed")
+  tab.type("Sign-off note", "Seen again.")
+  tab.type("Reviewer’s name", "Ines")
+  tab.click("Sign off")
+  tab.reload()
+  tab.click("Sign-off")
+  expect tab.texts(css(".stamp :is(h2, blockquote p)")) == ["Signed off", "Seen again."]
 }

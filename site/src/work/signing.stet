@@ -1,9 +1,11 @@
 // A reviewer's sign-off on the whole workpaper.
+import big
 import codec
-import json
+import json { Json }
 import sha256
+import ../rules/amounts { Amount }
 import ../rules/checks { Check, CheckId, all_checks, every_contradiction_is_listed }
-import ../rules/facts { Fact }
+import ../rules/facts { Fact, Subject }
 import ../rules/figures { rounds_to }
 import ../rules/ranges { Exact }
 import ./notes { Notes, Remark, is_open }
@@ -15,10 +17,17 @@ pub type Standing = unsigned | signed(Remark) | lapsed(Remark)
 pub fn sign(edit paper: Workpaper, remark: Remark) -> Bool {
   claim result == is_fit_to_sign(old paper)
   claim if result { paper.sign_off?.remark == remark } else { identical(paper, old paper) }
+  claim if result { covers(paper.sign_off, (old paper).read_facts()) }
   claim identical(paper, Workpaper { ..old paper, sign_off: paper.sign_off })
 
-  if not can_sign(paper, paper.read_facts()) { return false }
-  paper.sign_off = SignOff { remark, fingerprint: fingerprint(paper) }
+  facts = paper.read_facts()
+  if not can_sign(paper, facts) { return false }
+  paper.sign_off = SignOff {
+    remark,
+    fingerprint: fingerprint(paper),
+    facts_fingerprint: fingerprint_facts(facts),
+  }
+
   true
 }
 
@@ -40,10 +49,11 @@ fn can_sign(paper: Workpaper, facts: [Fact]) -> Bool {
 }
 
 // A sign-off lapses when anything that it covered changes: the draft, a tag, a sum or a note. The
-// checks are made again too, since a file may have been signed by a page that read it differently.
+// facts and checks are made again too, since the page that signed it may have read it differently.
 pub fn standing_of(paper: Workpaper) -> Standing {
   claim (result is :unsigned) == (paper.sign_off is none)
   claim if result is :signed(remark) { is_fit_to_sign(paper) and paper.sign_off?.remark == remark }
+  claim if result is :signed(_) { covers(paper.sign_off, paper.read_facts()) }
 
   sign_off = paper.sign_off else return :unsigned
   if sign_off.fingerprint == fingerprint(paper) and stands_for(paper, paper.read_facts()) {
@@ -54,7 +64,13 @@ pub fn standing_of(paper: Workpaper) -> Standing {
 }
 
 // Whether the sign-off of a workpaper that hasn't changed stands, if it's read as these facts.
-fn stands_for(paper: Workpaper, facts: [Fact]) -> Bool { can_sign(paper, facts) }
+fn stands_for(paper: Workpaper, facts: [Fact]) -> Bool {
+  covers(paper.sign_off, facts) and can_sign(paper, facts)
+}
+
+fn covers(sign_off: SignOff?, facts: [Fact]) -> Bool {
+  sign_off is some(it) and it.facts_fingerprint == fingerprint_facts(facts)
+}
 
 // The harm to rule out is that a report goes out signed, with two figures that contradict each
 // other and no word about it from a reviewer.
@@ -69,4 +85,19 @@ pub proof fn no_contradiction_is_signed_in_silence(paper: Workpaper, a: Fact, b:
 
 fn fingerprint(paper: Workpaper) -> Text {
   codec.hex(sha256.sha256(json.encode(Workpaper { ..paper, sign_off: none })))
+}
+
+// What a reviewer vouches for in a fact. Changing this type makes every saved sign-off lapse.
+data Vouched { at: Int, subject: Subject, steps: big.Integer, half_step: Amount }
+Vouched is Json
+
+fn fingerprint_facts(facts: [Fact]) -> Text {
+  vouched = facts.map(fact => Vouched {
+    at: fact.at,
+    subject: fact.subject,
+    steps: fact.figure.steps,
+    half_step: fact.figure.half_step,
+  })
+
+  codec.hex(sha256.sha256(json.encode(vouched)))
 }

@@ -50,14 +50,20 @@ test "tags that are on no number aren't something to sign" {
 
 test "a file whose fingerprint is right isn't shown as signed while a check is open" {
   said = remark()
-  sign_off = SignOff { remark: said, fingerprint: fingerprint(sample.workpaper) }
+  sign_off = SignOff {
+    remark: said,
+    fingerprint: fingerprint(sample.workpaper),
+    facts_fingerprint: fingerprint_facts(sample.workpaper.read_facts()),
+  }
+
   expect standing_of(Workpaper { ..sample.workpaper, sign_off }) == :lapsed(said)
 }
 
 const older_file: Str = embed "signed_without_readings.json"
 
-test "a workpaper that was signed before notes kept readings is still signed" {
-  expect standing_of(json.decode<Workpaper>(older_file)) is :signed(_)
+test "a workpaper from before notes kept readings has lapsed, but its notes still count" {
+  paper = json.decode<Workpaper>(older_file)
+  expect standing_of(paper) is :lapsed(_) and signs(paper)
 }
 
 // The page that signed this read its one figure, "5,000m²", as 5,000,000,000.
@@ -106,4 +112,10 @@ test "a sign-off stands for the facts that were signed, and for no others" (
   for how in Misreading.all {
     expect not stands_for(paper, misread(facts, Int(pick) % facts.size, how))
   }
+}
+
+const signed_file: Str = embed "signed_with_facts.json"
+
+test "a sign-off that an earlier build saved stands while its facts are read the same" {
+  expect standing_of(json.decode<Workpaper>(signed_file)) is :signed(_)
 }

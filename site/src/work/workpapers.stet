@@ -8,8 +8,9 @@ import ../rules/sums { Sum }
 import ./notes { Notes, Remark }
 import ./tags { Tag }
 
-// The fingerprint is a hash of the rest of the workpaper, as it was when it was signed.
-pub data SignOff { remark: Remark, fingerprint: Text }
+// The fingerprints are hashes of the rest of the workpaper, and of the facts that were read from
+// it, as they were when it was signed. A sign-off from an older page has only the first.
+pub data SignOff { remark: Remark, fingerprint: Text, facts_fingerprint: Text? = none }
 
 // A tag is kept under the position in the draft where its number starts.
 pub data Workpaper {
