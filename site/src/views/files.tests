@@ -1,7 +1,7 @@
 import csv
 import test_tabs { css, open_tab }
 import ../steps {
-  exported, open_draft, rewrite, row_for, select, sign_sample, tag_as, tally, title,
+  exported, open_draft, open_file, rewrite, row_for, select, sign_sample, tag_as, tally, title,
 }
 
 with test_tabs
@@ -109,4 +109,24 @@ test "a sum's verdict and its note are on every appearance of its total" {
   expect tab.count(css(".mark.is-conflict")) == if result == "Conflict" { 5 } else { 0 }
   tab.click("Facts (5)")
   expect tab.texts(css("tbody .result")) == rows.map(row => row[10])
+}
+
+test "untagged work doesn't block a sign-off, and each row of the spreadsheet counts it" {
+  tab = open_draft(
+    "{title}\nProfit was €1,249 million. Cash was €80 million. Fees were €9 million."
+  )
+  tag_as(tab, "€1,249 million", "Profit")
+  tag_as(tab, "€80 million", "Cash")
+  tab.click("Sign-off")
+  tab.type("Sign-off note", "Fit to file.")
+  tab.type("Reviewer’s name", "Ines")
+  tab.click("Sign off")
+
+  for it in [tab, open_file(exported(tab, "Workpaper, to open here again"))] {
+    for figure in ["€1,249 million", "€80 million"] {
+      cell = row_for(it, figure)[12]
+      expect cell.starts_with("Signed off by Ines")
+      expect cell.ends_with(": Fit to file.\n1 figure is untagged.")
+    }
+  }
 }
