@@ -2,7 +2,10 @@ import big
 import ../rules/amounts { Scale }
 import ../rules/examples { year_end }
 import ../rules/figures { Decimals }
+import ../rules/sums { Part, Sum }
+import ../work/notes { Note, Remark }
 import ../work/sample
+import ../work/signing { sign }
 import ../work/tags { Tag }
 
 // Moves the point in a row of digits by hand, so that it shares no arithmetic with the page.
@@ -44,4 +47,39 @@ test "every fact has a row, and one that has nothing to be compared with doesn't
   expect rows.size == 1 + 42
   expect rows.filter(row => row[10] == "Not checked").map(row => row[6])
     == ["(421)", "US$128.9 billion", "112,047", "13.87%"]
+}
+
+test "signed or not, each row counts each kind of work that wasn't checked, unless there's none" {
+  (untagged, untagged_text) =
+    each((0, ""), (1, "\n1 figure is untagged."), (2, "\n2 figures are untagged."))
+  (unreadable, unreadable_text) =
+    each((0, ""), (1, "\n1 number is unreadable."), (3, "\n3 numbers are unreadable."))
+  (idle, idle_text) = each(
+    (0, ""),
+    (1, "\n1 sum has no tag for its total."),
+    (4, "\n4 sums have no tag for their totals."),
+  )
+  var paper = Workpaper {
+    draft: "5 and 6 in 2026{" or €7m".repeat(untagged)}{" or 1,2".repeat(unreadable)}.",
+  }
+
+  paper.tag(0, Tag { concept: "Fees", basis: year_end, scale: :ones })
+  paper.tag(6, Tag { concept: "Tax", basis: year_end, scale: :ones })
+
+  // This sum isn't checked either, but its total has a tag, so it's on the list of checks.
+  paper.declare(Sum { total: "Fees", parts: [Part { concept: "Rent" }] })
+  for i in 0..idle {
+    paper.declare(Sum { total: "Total {i}", parts: [Part { concept: "Fees" }] })
+  }
+
+  remark = Remark { reviewer: "Ines", text: "Seen.", at: Clock.now() }
+  check = paper.checks()[0]
+  paper.notes[check.id()] = Note(check, remark)
+  standing = each("Not signed off", "Signed off", "LAPSED")
+  if standing != "Not signed off" { expect sign(edit paper, remark) }
+  if standing == "LAPSED" { paper.notes.clear() }
+
+  cell = "{sign_off_text(paper)}{untagged_text}{unreadable_text}{idle_text}"
+  expect cell.starts_with(standing)
+  expect csv.rows(facts_csv(paper), ',')[1..].map(row => row[12]) == [cell, cell]
 }
