@@ -2,7 +2,7 @@
 # The first six stand for those that got past the tests when the page was built. Those weren't
 # kept, so these are worked out from the tests that were added for them.
 
-exports/memo.stet: the memo lists the wrong sums as idle
+rules/checks.stet: the exports list the wrong sums as idle
 - sum => not checks.any(
 + sum => checks.any(
 

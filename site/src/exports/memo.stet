@@ -3,7 +3,7 @@ import markup
 import ../reading/documents { lay_out, unreadable_in }
 import ../reading/spots { Spot, find_spots }
 import ../rules/amounts { in_words }
-import ../rules/checks { Check, all_checks, verdicts_by_figure }
+import ../rules/checks { Check, all_checks, idle_sums, verdicts_by_figure }
 import ../rules/comparisons { Verdict }
 import ../rules/facts { Fact }
 import ../work/explanations { equation, explain }
@@ -20,7 +20,6 @@ pub fn review_memo(paper: Workpaper) -> Text {
   verdicts = verdicts_by_figure(checks)
 
   unchecked = facts.filter(fact => not verdicts.has(fact.at))
-  idle_sums = paper.sums.filter(sum => not checks.any(check => check.id().sum == sum))
   memo: Html = """
     <!doctype html><html lang="en"><meta charset="utf-8"><title>Tie-out memo</title>{style}
     <h1>Tie-out memo</h1>
@@ -29,7 +28,7 @@ pub fn review_memo(paper: Workpaper) -> Text {
     <p>{facts.size.with_noun("tagged figure", "tagged figures")}. {tally(checks)}.</p>
     {checks.map(check => check_section(check, paper))}
     {listed("Tagged, but not checked", unchecked.map(fact => "{fact.subject.basis.period()}, {describe(fact)}"))}
-    {listed("Sums whose total isn’t tagged", idle_sums.map(equation))}
+    {listed("Sums whose total isn’t tagged", idle_sums(paper.sums, checks).map(equation))}
     {listed("Not tagged", paper.untagged(spots).map(at => describe_untagged(spots[at])))}
     {listed("Couldn’t be read", unreadable_in(blocks))}
     </html>

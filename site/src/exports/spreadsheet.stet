@@ -1,8 +1,10 @@
 // The tagged facts as CSV, with a row for each appearance.
 import csv { ColumnFormat }
 import decimal
+import ../reading/documents { lay_out, unreadable_in }
+import ../reading/spots { find_spots }
 import ../rules/amounts { plain, reads_as }
-import ../rules/checks { Check, all_checks, verdicts_by_figure }
+import ../rules/checks { Check, all_checks, idle_sums, verdicts_by_figure }
 import ../rules/facts { Fact, Subject }
 import ../work/workpapers { Workpaper }
 import ./remarks { note_text, sign_off_text }
@@ -13,11 +15,22 @@ const header: List<Text> = [
 ]
 
 pub fn facts_csv(paper: Workpaper) -> Text {
-  facts = paper.read_facts()
+  blocks = lay_out(paper.draft)
+  spots = find_spots(blocks)
+  facts = paper.facts(spots)
   checks = all_checks(facts, paper.sums)
   verdicts = verdicts_by_figure(checks)
   notes = notes_by_subject(paper, checks)
+
+  // Work that was never checked has no row, and doesn't block a sign-off, so it's counted there.
   sign_off = sign_off_text(paper)
+    + count_line(paper.untagged(spots).size, "figure is untagged", "figures are untagged")
+    + count_line(unreadable_in(blocks).size, "number is unreadable", "numbers are unreadable")
+    + count_line(
+      idle_sums(paper.sums, checks).size,
+      "sum has no tag for its total",
+      "sums have no tag for their totals",
+    )
 
   // Excel needs this mark to read the file as UTF-8.
   var text = "\u{feff}{line_of(header)}"
@@ -30,6 +43,10 @@ pub fn facts_csv(paper: Workpaper) -> Text {
   }
 
   text
+}
+
+fn count_line(count: Int, one: Str, several: Str) -> Text {
+  if count == 0 { "" } else { "\n{count.with_noun(one, several)}." }
 }
 
 fn cells_of(fact: Fact) -> List<Text> {

@@ -198,6 +198,11 @@ pub fn Check.facts(self) -> List<Fact> {
   @comparisons().flat_map(it => it.facts)
 }
 
+// The sums that have no check, since nothing is tagged as their total.
+pub fn idle_sums(declared: [Sum], checks: [Check]) -> List<Sum> {
+  declared.filter(sum => not checks.any(check => check.id().sum == sum))
+}
+
 // Gives each figure the worst verdict of the checks that could be made on it.
 pub fn verdicts_by_figure(checks: [Check]) -> Map<Int, Verdict> {
   // No figure looks better than a check that rests on it, or has a verdict that no check gave it.

@@ -8,7 +8,7 @@ with test_tabs
 
 test "the spreadsheet has each fact's exact amount, its notes and the sign-off" {
   tab = open_tab("/")
-  expect row_for(tab, "(42)")[10..] == ["Exact", "", "Not signed off"]
+  expect row_for(tab, "(42)")[10..] == ["Exact", "", "Not signed off\n2 figures are untagged."]
 
   sign_sample(tab)
   row = row_for(tab, "€0.6 billion")
@@ -16,7 +16,8 @@ test "the spreadsheet has each fact's exact amount, its notes and the sign-off" 
     == "Impairment charges|Year to|2026-12-31|EUR|-600000000|100000000|€0.6 billion|billions|yes|Text, Chief executive’s review|Conflict"
   expect row[11].starts_with("[Impairment charges] Ines on ")
   expect row[11].contains(": Includes <off-book> losses.\n[Net profit, as a sum] Ines")
-  expect row[12].starts_with("Signed off by Ines") and row[12].ends_with(": Fit to file.")
+  expect row[12].starts_with("Signed off by Ines")
+    and row[12].ends_with(": Fit to file.\n2 figures are untagged.")
 }
 
 test "an export doesn't pass off an old note or sign-off as current" {
