@@ -195,6 +195,13 @@ pub fn Check.facts(self) -> List<Fact> {
     }
   }
 
+  claim if self is :summed(it) {
+    every fact in result {
+      it.total.facts.has(fact)
+        or any term in it.terms { term.found is some(found) and found.facts.has(fact) }
+    }
+  }
+
   @comparisons().flat_map(it => it.facts)
 }
 
@@ -213,7 +220,7 @@ pub fn verdicts_by_figure(checks: [Check]) -> Map<Int, Verdict> {
   }
 
   claim every at, shown in result {
-    any check in checks {
+    shown != :unchecked and any check in checks {
       check.verdict() == shown and check.facts().any(it => it.at == at)
     }
   }
