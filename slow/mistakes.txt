@@ -41,8 +41,12 @@ work/workpapers.stet: a fact takes another number's tag
 + facts.push((@tags.get(at + 2) else tag).fact(spot))
 
 work/signing.stet: a sign-off ignores the sums
-- all_checks(facts, paper.sums)
-+ all_checks(facts, [])
+- not all_checks(facts, paper.sums)
++ not all_checks(facts, [])
+
+work/signing.stet: a sign-off outlasts a new precision
+- half_step: fact.figure.half_step,
++ half_step: fact.figure.steps,
 
 work/signing.stet: a sign-off outlasts a change to a note's words
 - Workpaper { ..paper, sign_off: none }
@@ -111,6 +115,14 @@ reading/hints.stet: a first half ends in September
 work/suggestions.stet: opening a tag forgets that it's reversed
 - is_reversed: tag.is_reversed,
 + is_reversed: false,
+
+views/tag_panel.stet: an open form doesn't notice that its sign is now in doubt
+- spot.has_doubtful_sign(), saved
++ saved
+
+work/revisions.stet: a tag is kept if just its date is the new one
+- span: basis.span,
++ span: period?.span else basis.span,
 
 work/columns.stet: a column's currency overrides a row's
 - currency_of_row(label) else model.basis.currency
