@@ -269,7 +269,10 @@ fn Extent.piece(self, offset: Int) -> Piece {
   if scale is none and @exponent is not none { return :unreadable(text) }
 
   is_label = @is_label()
-  :number(Number { at: offset + @start, text, numeral, is_label, scale, currency: @currency })
+  number = Number { at: offset + @start, text, numeral, is_label, scale, currency: @currency }
+  prove Piece.number(number).bytes() == @text.bytes[@start..@end]
+  prove Piece.number(number).is_true_to(@text, offset)
+  :number(number)
 }
 
 fn Extent.is_label(self) -> Bool {

@@ -248,12 +248,6 @@ pub proof fn no_figure_escapes_its_sum(facts: [Fact], declared: [Sum], sum: SumC
     verdicts_by_figure(all_checks(facts, declared)).get(fact.at) == some(:conflict)
   }
 
-  check = Check.summed(sum)
-  prove check.is_drawn_from(facts, declared)
   prove appearances(fact.subject, facts).has(fact)
-  if sum.sum.parts.find_where(part => part.concept == fact.subject.concept) is some(i) {
-    prove sum.terms[i].found is some(found) and found.facts.has(fact)
-  }
-
-  prove check.facts().has(fact)
+  prove Check.summed(sum).facts().has(fact)
 }

@@ -53,8 +53,13 @@ pub fn correct(paper: Workpaper, number: Number, text: Str) -> Revision? {
     every b, other in places { a == b or to != other }
   }
 
+  prove every at, to in places {
+    before.get(at) is some(was)
+      and after.get(to) is some(now)
+      and (at == number.at or is_read_alike(was.number, now.number))
+  }
+
   revision = carry(paper, draft, before, after, places)
-  prove keeps_other_facts(revision, paper, number.at, before, after)
   prove every at, _ in revision.dropped {
     if paper.tags.has(at) and places.get(at) is some(to) { not revision.paper.tags.has(to) }
   }
@@ -122,7 +127,7 @@ fn places_after(
     (every at, to in places {
       to == if at > corrected { at + growth } else { at }
     })
-      and (every at, to in places { at <= corrected or to > corrected })
+      and (every at, to in places { before.has(at) and (at <= corrected or to > corrected) })
       and every at, was in before {
         places.get(at) is some(to)
           and after.get(to) is some(now)
