@@ -38,11 +38,17 @@ spec fn has_every_repeat(checks: [Check], facts: [Fact]) -> Bool {
   }
 }
 
-// Each sum is checked for every period and currency that its total is tagged in.
+// Each sum is checked for every period and currency that its total is tagged in. In a segment, one
+// of its parts has to be tagged too.
 spec fn has_every_sum(checks: [Check], facts: [Fact], declared: [Sum]) -> Bool {
   every sum in declared {
     every fact in facts {
-      if fact.subject.concept == sum.total {
+      if fact.subject.concept == sum.total
+          and (fact.subject.segment is none or any part in sum.parts {
+            any other in facts {
+              other.subject == Subject { ..fact.subject, concept: part.concept }
+            }
+          }) {
         any check in checks { check.adds_up(sum, fact.subject) }
       }
     }
@@ -84,7 +90,7 @@ fn additions(declared: [Sum], comparisons: Map<Subject, Comparison>) -> List<Che
   proved require every subject, it in comparisons { it.subject == subject }
   claim every sum in declared {
     every subject, _ in comparisons {
-      if subject.concept == sum.total {
+      if sums.is_due(sum, subject, comparisons) {
         any check in result { check.adds_up(sum, subject) }
       }
     }
@@ -171,8 +177,8 @@ pub fn Check.id(self) -> CheckId {
 
 pub fn Check.title(self) -> Text {
   match self {
-    :repeated(comparison) => comparison.subject.concept
-    :summed(it) => "{it.sum.total}, as a sum"
+    :repeated(comparison) => comparison.subject.name()
+    :summed(it) => "{it.total.subject.name()}, as a sum"
   }
 }
 
@@ -242,6 +248,7 @@ pub fn verdicts_by_figure(checks: [Check]) -> Map<Int, Verdict> {
 pub proof fn no_figure_escapes_its_sum(facts: [Fact], declared: [Sum], sum: SumCheck, fact: Fact) {
   require all_checks(facts, declared).has(:summed(sum)) and sum.verdict() == :conflict
   require facts.has(fact) and fact.subject.basis == sum.total.subject.basis
+  require fact.subject.segment == sum.total.subject.segment
   require fact.subject.concept == sum.sum.total
     or any part in sum.sum.parts { part.concept == fact.subject.concept }
   claim if Check.summed(sum).facts() returns _ {

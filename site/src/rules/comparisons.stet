@@ -1,4 +1,4 @@
-// Compares every appearance of a concept for one period and currency.
+// Compares every appearance of a concept for one segment, period and currency.
 import ./facts { Fact, Subject }
 import ./figures { rounds_to }
 import ./ranges { Exact, Range }
@@ -26,7 +26,7 @@ pub type Comparison {
   pub readonly facts: List<Fact>,
   pub readonly shared: Range?,
 }
-  // Figures for another concept, date or currency are never let in.
+  // Figures for another concept, segment, date or currency are never let in.
   claim @facts.size > 0 and every fact in @facts { fact.subject == @subject }
   // `shared` has just the amounts that round to every appearance, and is none if there aren't any.
   claim every amount: Exact {

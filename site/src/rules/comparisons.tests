@@ -37,13 +37,14 @@ test "scales are applied before figures are compared" {
   expect verdicts([rough, fact("Profit", "1.2", scale: :millions)]) == [:conflict]
 }
 
-test "figures for another date, span, currency or concept are kept apart" {
+test "figures for another date, span, currency, concept or segment are kept apart" {
   earlier = time.Date { year: 2026, month: 12, day: 30 }
   other = each(
     fact("Profit", "9", basis: Basis { ..year_end, date: earlier }),
     fact("Profit", "9", basis: Basis { ..year_end, span: :three_months }),
     fact("Profit", "9", basis: Basis { ..year_end, currency: "USD" }),
     fact("Costs", "9"),
+    fact("Profit", "9", segment: "Retail"),
   )
   expect verdicts([fact("Profit", "1"), other]) == [:unchecked, :unchecked]
 }
@@ -51,4 +52,12 @@ test "figures for another date, span, currency or concept are kept apart" {
 test "the finest appearance has the smallest last digit, whatever its decimals" {
   facts = [fact("Profit", "1.25", scale: :billions), fact("Profit", "1249", scale: :millions)]
   expect amounts.plain(compare(facts).values()[0].finest().figure.amount()) == "1249000000"
+}
+
+test "each segment's figures are compared among themselves" {
+  facts = [
+    fact("Profit", "1", segment: "Retail"), fact("Profit", "5", segment: "Trade"),
+    fact("Profit", "1", segment: "Retail"), fact("Profit", "7", segment: "Trade"),
+  ]
+  expect verdicts(facts) == [:exact, :conflict]
 }

@@ -2,7 +2,7 @@
 import big
 import time
 import ./amounts { Scale }
-import ./facts { Basis, Fact, Subject }
+import ./facts { Basis, Fact, Segment, Subject }
 import ./figures { Numeral }
 
 pub const year_end = Basis {
@@ -12,12 +12,23 @@ pub const year_end = Basis {
 }
 
 // `number` is written as in "-1.25".
-pub fn fact(concept: Str, number: Str, scale: Scale = :ones, basis: Basis = year_end) -> Fact {
+pub fn fact(
+  concept: Str,
+  number: Str,
+  scale: Scale = :ones,
+  basis: Basis = year_end,
+  segment: Segment = none,
+) -> Fact {
   numeral = Numeral {
     is_negative: number.starts_with("-"),
     digits: big.Nat.parse_decimal(number.replace("-", "").replace(".", "")) else panic("no digits"),
     decimals: number.cut('.').1?.size else 0,
   }
 
-  Fact { at: 0, subject: Subject { concept, basis }, figure: numeral.at_scale(scale), scale }
+  Fact {
+    at: 0,
+    subject: Subject { concept, basis, segment },
+    figure: numeral.at_scale(scale),
+    scale,
+  }
 }

@@ -23,7 +23,11 @@ fn is_currency(text: Str) -> Bool {
 // Figures are only ever compared or added when they have the same basis.
 pub data Basis { span: Span, date: time.Date, currency: Currency }
 
-pub data Subject { concept: Text, basis: Basis }
+// A business or a region. It's none for the whole group, which has no other spelling.
+pub type Segment = SegmentName?
+pub type SegmentName = Text where not it.is_empty() and not it.equals_no_case_ascii("Group")
+
+pub data Subject { concept: Text, basis: Basis, segment: Segment = none }
 
 // `at` is where the figure starts in the draft, and `place` describes that for a reader.
 pub data Fact {
@@ -47,3 +51,12 @@ pub fn Basis.period(self) -> Text {
 }
 
 pub fn Basis.label(self) -> Text { "{@period()} · {@currency}" }
+
+pub fn segment_label(segment: Segment) -> Text { segment else "Group" }
+
+// Names a concept with its segment, as in "Fees in Retail". The group's is just "Fees".
+pub fn name_in(concept: Str, segment: Segment) -> Text {
+  if segment is some(name) { "{concept} in {name}" } else { concept }
+}
+
+pub fn Subject.name(self) -> Text { name_in(@concept, @segment) }

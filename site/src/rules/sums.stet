@@ -1,5 +1,5 @@
 // The analyst declares which concepts add up to another, and each sum is checked for every period
-// and currency that its total is tagged in.
+// and currency that its total is tagged in. A segment's total needs one of its parts as well.
 import ./adding { ExactParts, adds_up, can_add_up }
 import ./amounts { Amount }
 import ./comparisons { Comparison, Verdict, fits_all }
@@ -18,7 +18,8 @@ pub fn is_sum(total: Str, parts: [Part]) -> Bool {
     )
 }
 
-// A part of a sum, with its appearances. It has none if it isn't tagged on the total's basis.
+// A part of a sum, with its appearances. It has none if it isn't tagged on the total's basis, in
+// the total's segment.
 pub data Term { part: Part, found: Comparison? }
 
 pub type SumCheck {
@@ -28,17 +29,17 @@ pub type SumCheck {
 }
   claim @total.subject.concept == @sum.total and @terms.size == @sum.parts.size > 0
   claim every i in 0..@terms.size { @terms[i].part == @sum.parts[i] }
-  // Figures for different dates or currencies are never summed.
+  // Figures for different segments, dates or currencies are never summed.
   claim every term in @terms {
     if term.found is some(found) {
-      found.subject == Subject { concept: term.part.concept, basis: @total.subject.basis }
+      found.subject == Subject { ..@total.subject, concept: term.part.concept }
     }
   }
 
 pub fn check(sum: Sum, comparisons: Map<Subject, Comparison>) -> List<SumCheck> {
   require every subject, comparison in comparisons { comparison.subject == subject }
   claim every subject, total in comparisons {
-    if subject.concept == sum.total {
+    if is_due(sum, subject, comparisons) {
       any done in result { done.total == total }
     }
   }
@@ -47,17 +48,22 @@ pub fn check(sum: Sum, comparisons: Map<Subject, Comparison>) -> List<SumCheck> 
 
   var checks = List<SumCheck>()
   for subject, total in comparisons {
-    if subject.concept == sum.total { checks.push(SumCheck(sum, total, comparisons)) }
+    if is_due(sum, subject, comparisons) { checks.push(SumCheck(sum, total, comparisons)) }
   }
 
   checks
 }
 
+pub fn is_due(sum: Sum, total: Subject, comparisons: Map<Subject, Comparison>) -> Bool {
+  total.concept == sum.total
+    and (total.segment is none
+      or sum.parts.any(part => comparisons.has(Subject { ..total, concept: part.concept })))
+}
+
 // Whether the total, and each part that's tagged on the total's basis, has been found.
 pub spec fn SumCheck.draws_on(self, comparisons: Map<Subject, Comparison>) -> Bool {
   comparisons.get(@total.subject) == @total and every term in @terms {
-    term.found
-      == comparisons.get(Subject { concept: term.part.concept, basis: @total.subject.basis })
+    term.found == comparisons.get(Subject { ..@total.subject, concept: term.part.concept })
   }
 }
 
@@ -67,7 +73,7 @@ fn SumCheck.new(sum: Sum, total: Comparison, comparisons: Map<Subject, Compariso
 
   terms = sum.parts.map(part => Term {
     part,
-    found: comparisons.get(Subject { concept: part.concept, basis: total.subject.basis }),
+    found: comparisons.get(Subject { ..total.subject, concept: part.concept }),
   })
 
   SumCheck { sum, total, terms }

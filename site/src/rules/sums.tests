@@ -58,6 +58,23 @@ test "a part from another date or currency isn't added, and isn't taken as zero"
   expect verdicts(income, facts) == [:unchecked]
 }
 
+test "a segment's sum needs its total and a part, and borrows nothing" {
+  elsewhere: List<Fact> = [
+    fact("Interest", "1"),
+    fact("Fees", "2"),
+    fact("Interest", "1", segment: "Trade"),
+    fact("Fees", "2", segment: "Trade"),
+  ]
+  retail = [("Income", "3"), ("Interest", "1"), ("Fees", "2")].map(
+    ((concept, number)) => fact(concept, number, segment: "Retail")
+  )
+
+  expect verdicts(income, elsewhere + retail[..1]) == []
+  expect verdicts(income, elsewhere + retail[..2]) == [:unchecked]
+  expect verdicts(income, elsewhere + retail) == [:exact]
+  expect verdicts(income, retail[1..] + [fact("Income", "3")]) == [:unchecked]
+}
+
 test "a sum waits while its total or a part is in conflict" {
   facts = [
     fact("Interest", "1"), fact("Fees", "2"), fact("Income", "3"),

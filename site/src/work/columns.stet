@@ -57,5 +57,6 @@ fn tag_for_row(label: Str, model: Tag) -> Tag {
     concept: concept_of_row(label),
     basis: Basis { ..model.basis, currency: currency_of_row(label) else model.basis.currency },
     scale: scale_of_row(label) else model.scale,
+    segment: model.segment,
   }
 }

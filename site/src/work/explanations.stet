@@ -2,7 +2,7 @@
 import ../rules/amounts { greater, in_words, lesser }
 import ../rules/checks { Check }
 import ../rules/comparisons { Comparison, compare }
-import ../rules/facts { Fact }
+import ../rules/facts { Fact, name_in }
 import ../rules/sums { Sum, SumCheck }
 
 pub fn explain(check: Check) -> Text {
@@ -73,11 +73,13 @@ fn explain_sum(sum: SumCheck) -> Text {
 }
 
 fn explain_unchecked(sum: SumCheck) -> Text {
-  missing = sum.terms.filter(term => term.found is none).map(term => term.part.concept)
+  missing = sum.terms
+    .filter(term => term.found is none)
+    .map(term => name_in(term.part.concept, sum.total.subject.segment))
   if not missing.is_empty() {
     return "Nothing is tagged as {missing.join(" or ")} for this period and currency."
   }
 
   in_conflict = Check.summed(sum).comparisons().filter(it => it.shared is none)
-  "This can’t be added up until the appearances of {in_conflict.map(it => it.subject.concept).join(" and ")} agree."
+  "This can’t be added up until the appearances of {in_conflict.map(it => it.subject.name()).join(" and ")} agree."
 }

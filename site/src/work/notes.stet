@@ -2,7 +2,7 @@
 import big
 import ../rules/amounts { Amount, Scale }
 import ../rules/checks { Check, CheckId }
-import ../rules/facts { Fact }
+import ../rules/facts { Fact, Segment }
 
 pub data Remark { reviewer: Text, text: Text, at: Moment }
 
@@ -18,6 +18,7 @@ pub data Seen {
   scale: Scale,
   is_reversed: Bool,
   reading: Reading? = none,
+  segment: Segment = none,
 }
 
 pub data Reading { steps: big.Integer, half_step: Amount }
@@ -43,6 +44,7 @@ fn seen_of(fact: Fact) -> Seen {
     scale: fact.scale,
     is_reversed: fact.is_reversed,
     reading: Reading { steps: fact.figure.steps, half_step: fact.figure.half_step },
+    segment: fact.subject.segment,
   }
 }
 
@@ -61,6 +63,7 @@ spec fn are_alike(before: [Fact], after: [Fact]) -> Bool {
     (a, b) = (before[i], after[i])
     a.figure == b.figure
       and a.subject.concept == b.subject.concept
+      and a.subject.segment == b.subject.segment
       and a.printed == b.printed
       and a.scale == b.scale
       and a.is_reversed == b.is_reversed

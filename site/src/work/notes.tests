@@ -34,6 +34,15 @@ test "a note stops counting when a tag's scale or sign changes" {
   expect needs_note(paper)
 }
 
+test "a note on the group's figures doesn't count for a segment's" {
+  var paper = noted("5 and 7")
+  for at in paper.tags.keys() {
+    paper.tag(at, Tag { ..copy paper.tags[at], segment: "Retail" })
+  }
+
+  expect needs_note(paper)
+}
+
 test "a note on the longest figure still counts once it's been saved" {
   paper = noted("({"9".repeat(5000)}) trillion and 7")
   expect not needs_note(json.decode<Workpaper>(json.encode(paper)))

@@ -2,10 +2,16 @@
 import ../reading/numbers { Number }
 import ../reading/spots { Spot }
 import ../rules/amounts { Scale }
-import ../rules/facts { Basis, Fact, Subject }
+import ../rules/facts { Basis, Fact, Segment, Subject }
 
 // Prose says "costs of €5m" where a table says "(5)". Reversing the sign of one lets them agree.
-pub data Tag { concept: Text, basis: Basis, scale: Scale, is_reversed: Bool = false }
+pub data Tag {
+  concept: Text,
+  basis: Basis,
+  scale: Scale,
+  is_reversed: Bool = false,
+  segment: Segment = none,
+}
 
 // The scale that the number itself states. A percentage is never in millions.
 pub fn stated_scale(number: Number) -> Scale? {
@@ -25,6 +31,7 @@ pub fn Tag.fact(self, spot: Spot) -> Fact {
   claim result.subject == Subject {
     concept: @concept,
     basis: Basis { ..@basis, currency: spot.number.currency else @basis.currency },
+    segment: @segment,
   }
 
   claim result.figure.steps.value()
@@ -40,7 +47,7 @@ pub fn Tag.fact(self, spot: Spot) -> Fact {
   basis = Basis { ..@basis, currency: number.currency else @basis.currency }
   Fact {
     at: number.at,
-    subject: Subject { concept: @concept, basis },
+    subject: Subject { concept: @concept, basis, segment: @segment },
     figure: if @is_reversed { figure.negated() } else { figure },
     scale,
     is_reversed: @is_reversed,

@@ -3,7 +3,7 @@ import json { Json }
 import unicode
 import ../reading/spots { Spot, spots_in }
 import ../rules/checks { Check, all_checks, are_checks_of }
-import ../rules/facts { Fact }
+import ../rules/facts { Fact, Segment, SegmentName }
 import ../rules/sums { Sum }
 import ./notes { Notes, Remark }
 import ./tags { Tag }
@@ -74,10 +74,21 @@ pub fn Workpaper.concepts(self) -> List<Text> {
   names.keys().sorted_by(concept_key)
 }
 
+pub fn Workpaper.segments(self) -> List<SegmentName> {
+  var names = Set<SegmentName>()
+  for _, tag in @tags {
+    if tag.segment is some(name) { _ = names.add(name) }
+  }
+
+  names.keys().sorted_by(name => concept_key(name))
+}
+
 // A name that differs from a known concept's only in case, spacing or typesetting is that concept.
-// Otherwise a slip of the shift key would keep two figures from being compared.
+// Otherwise a slip of the shift key would keep two figures from being compared. The same goes for
+// a segment's.
 pub fn Workpaper.tag(edit self, at: Int, tag: Tag) {
-  claim @tags.get(at) is some(kept) and kept == Tag { ..tag, concept: kept.concept }
+  claim @tags.get(at) is some(kept)
+    and kept == Tag { ..tag, concept: kept.concept, segment: kept.segment }
   claim every other: Int { other == at or @tags.get(other) == (old @tags).get(other) }
   claim identical(self, Workpaper { ..old self, tags: @tags })
 
@@ -85,7 +96,15 @@ pub fn Workpaper.tag(edit self, at: Int, tag: Tag) {
   key = concept_key(tag.concept)
   concept =
     @concepts().first_where(name => concept_key(name) == key) else single_spaced(tag.concept)
-  @tags[at] = Tag { ..tag, concept }
+  segment = if tag.segment is some(name) { segment_named(name, known: @segments()) } else { none }
+  @tags[at] = Tag { ..tag, concept, segment }
+}
+
+// A blank or "Group" is the whole group, and a known segment keeps its spelling.
+pub fn segment_named(typed: Str, known: [SegmentName] = []) -> Segment {
+  key = concept_key(typed)
+  if key is "" | "group" { return none }
+  known.first_where(name => concept_key(name) == key) else SegmentName(single_spaced(typed))
 }
 
 // A changed sum keeps its place in the list, and no sum is there twice.

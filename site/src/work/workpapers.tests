@@ -67,3 +67,12 @@ test "names that differ only in how they're typeset are one concept, and no othe
 
   expect paper.concepts().sorted() == alike.map(marks => "Non{marks[0]}bank").sorted()
 }
+
+test "a segment keeps its first spelling, and a blank or “group” is the whole group" {
+  var paper = Workpaper { draft: "1 2" }
+  paper.tag(0, Tag { ..costs, segment: "Asia–Pacific  retail" })
+  paper.tag(2, Tag { ..costs, segment: " asia-pacific\u{a0}RETAIL " })
+  expect paper.segments() == ["Asia–Pacific retail"]
+  expect paper.checks().map(check => check.title()) == ["Staff costs in Asia–Pacific retail"]
+  expect segment_named(each("", " \u{2009}", "Group", " gROUP\u{a0}")) is none
+}
