@@ -19,6 +19,7 @@ pub live blocks = lay_out(@draft)
 pub live numbers = find_spots(@blocks)
 pub live unreadable = unreadable_in(@blocks)
 pub live concepts = @paper.concepts()
+pub live segments = @paper.segments()
 pub live untagged = @paper.untagged(@numbers)
 pub live facts = @paper.facts(@numbers)
 pub live sums = @paper.sums

@@ -48,7 +48,7 @@ pub fn exported(tab: BrowserTab, item: Str) -> Text {
 
 pub fn row_for(tab: BrowserTab, printed: Str) -> List<Text> {
   rows = csv.rows(exported(tab, "Facts and notes, for a spreadsheet"), ',')
-  rows.first_where(row => row[6] == printed) else panic("that figure wasn't exported")
+  rows.first_where(row => row[7] == printed) else panic("that figure wasn't exported")
 }
 
 // Opens a workpaper's file in a browser that has only the sample.

@@ -63,7 +63,7 @@ fn check_section(check: Check, paper: Workpaper) -> Html {
 fn describe(fact: Fact) -> Text {
   amount = "{in_words(fact.figure.amount(), :ones)} {fact.subject.basis.currency}"
   reversal = if fact.is_reversed { ", with its sign reversed" } else { "" }
-  "{fact.subject.concept}: {fact.printed}, read as {amount}{reversal} ({fact.place})"
+  "{fact.subject.name()}: {fact.printed}, read as {amount}{reversal} ({fact.place})"
 }
 
 fn describe_untagged(spot: Spot) -> Text { "{spot.number.text} ({spot.place()})" }

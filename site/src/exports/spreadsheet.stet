@@ -5,13 +5,13 @@ import ../reading/documents { lay_out, unreadable_in }
 import ../reading/spots { find_spots }
 import ../rules/amounts { plain, reads_as }
 import ../rules/checks { Check, all_checks, idle_sums, verdicts_by_figure }
-import ../rules/facts { Fact, Subject }
+import ../rules/facts { Fact, Subject, segment_label }
 import ../work/workpapers { Workpaper }
 import ./remarks { note_text, sign_off_text }
 
 const header: List<Text> = [
-  "Concept", "Period", "Date", "Currency", "Amount", "To the nearest", "As printed", "Scale",
-  "Sign reversed", "Place", "Result", "Reviewer's notes", "Sign-off",
+  "Concept", "Segment", "Period", "Date", "Currency", "Amount", "To the nearest", "As printed",
+  "Scale", "Sign reversed", "Place", "Result", "Reviewer's notes", "Sign-off",
 ]
 
 pub fn facts_csv(paper: Workpaper) -> Text {
@@ -51,13 +51,14 @@ fn count_line(count: Int, one: Str, several: Str) -> Text {
 
 fn cells_of(fact: Fact) -> List<Text> {
   // The columns "Amount" and "To the nearest" give the figure exactly.
-  claim result.size == 10
-    and reads_as(result[4], :ones, fact.figure.amount())
-    and reads_as(result[5], :ones, fact.figure.half_step.mul_int(2))
+  claim result.size == 11
+    and reads_as(result[5], :ones, fact.figure.amount())
+    and reads_as(result[6], :ones, fact.figure.half_step.mul_int(2))
 
   basis = fact.subject.basis
   [
     fact.subject.concept,
+    segment_label(fact.subject.segment),
     basis.span.label,
     "{basis.date}",
     basis.currency,

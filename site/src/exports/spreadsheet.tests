@@ -39,13 +39,13 @@ test "a figure of any length reaches its column of the file with every digit" (
 test "the longest figure is exported whole, and as text" {
   var paper = Workpaper { draft: "9".repeat(big.max_decimal_digits) }
   paper.tag(0, Tag { concept: "Fees", basis: year_end, scale: :thousands })
-  expect csv.rows(facts_csv(paper), ',')[1][4] == "'{paper.draft}000"
+  expect csv.rows(facts_csv(paper), ',')[1][5] == "'{paper.draft}000"
 }
 
 test "every fact has a row, and one that has nothing to be compared with doesn't pass" {
   rows = csv.rows(facts_csv(sample.workpaper), ',')
   expect rows.size == 1 + 42
-  expect rows.filter(row => row[10] == "Not checked").map(row => row[6])
+  expect rows.filter(row => row[11] == "Not checked").map(row => row[7])
     == ["(421)", "US$128.9 billion", "112,047", "13.87%"]
 }
 
@@ -81,5 +81,5 @@ test "signed or not, each row counts each kind of work that wasn't checked, unle
 
   cell = "{sign_off_text(paper)}{untagged_text}{unreadable_text}{idle_text}"
   expect cell.starts_with(standing)
-  expect csv.rows(facts_csv(paper), ',')[1..].map(row => row[12]) == [cell, cell]
+  expect csv.rows(facts_csv(paper), ',')[1..].map(row => row[13]) == [cell, cell]
 }

@@ -4,7 +4,7 @@ import ../rules/adding
 import ../rules/amounts { in_words }
 import ../rules/checks { Check }
 import ../rules/comparisons { Comparison }
-import ../rules/facts { Fact }
+import ../rules/facts { Fact, name_in }
 import ../rules/sums { SumCheck }
 import ../selection
 import ../work/explanations { explain }
@@ -56,7 +56,9 @@ view Addition(sum: SumCheck) {
   <ul class="addition">
     for term in sum.terms key term.part.concept {
       <li>
-        <span>"{if term.part.is_subtracted { "−" } else { "+" }} {term.part.concept} "</span>
+        <span>
+          "{if term.part.is_subtracted { "−" } else { "+" }} {name_in(term.part.concept, sum.total.subject.segment)} "
+        </span>
         if term.found is some(found) {
           <FactLink fact={found.finest()}/>
         } else {
@@ -64,7 +66,9 @@ view Addition(sum: SumCheck) {
         }
       </li>
     }
-    <li class="total"><span>"{sum.sum.total} "</span> <FactLink fact={sum.total.finest()}/></li>
+    <li class="total">
+      <span>"{sum.total.subject.name()} "</span> <FactLink fact={sum.total.finest()}/>
+    </li>
   </ul>
   if sum.ranges() is some(ranges) and sum.total.shared is some(total) {
     parts = adding.add_all(ranges)

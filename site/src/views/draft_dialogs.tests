@@ -70,7 +70,7 @@ test "a new title drops the tags that took their date from it, unless they have 
   expect use_version(tab, highlights.replace("31 December 2026", date))
     == if dropped { ["Profit, €1,249 million"] } else { [] }
   expect tab.texts(css(".mark.untagged")) == if dropped { ["€1,249 million"] } else { [] }
-  expect row_for(tab, "€80 million")[2] == "2025-12-31"
+  expect row_for(tab, "€80 million")[3] == "2025-12-31"
 }
 
 test "so does a correction of the title's year" {

@@ -5,12 +5,13 @@ import extra/data_table { DataTable, column }
 import ../desk
 import ../rules/amounts
 import ../rules/comparisons { Verdict }
-import ../rules/facts { Fact }
+import ../rules/facts { Fact, segment_label }
 import ../selection
 
 pub data Row {
   at: Int,
   concept: Text,
+  segment: Text,
   date: time.Date,
   period: Text,
   currency: Text,
@@ -26,6 +27,7 @@ fn row_of(fact: Fact, verdict: Verdict) -> Row {
   Row {
     at: fact.at,
     concept: fact.subject.concept,
+    segment: segment_label(fact.subject.segment),
     date: basis.date,
     period: basis.period(),
     currency: basis.currency,
@@ -39,6 +41,7 @@ pub view FactsTable() {
   live verdicts = Verdict.all.map(it => data_table.FilterOption { value: it.name, label: it.label })
   live columns = [
     column("concept", "Concept", cell_class: "wrap"),
+    column("segment", "Segment", filter: true, cell_class: "wrap"),
     column("date", "Period", also_shows: ["period"]),
     column("printed", "As printed", sortable: false, numeric: true),
     column("amount", "Read as", sortable: false, numeric: true),
@@ -46,7 +49,8 @@ pub view FactsTable() {
     column("verdict", "Result", options: @verdicts),
   ]
   live rows = desk.facts.map(fact => row_of(fact, desk.verdicts.get(fact.at) else :unchecked))
-  live table = data_table.table(@rows, row => "{row.at}", @columns, default_sort: "concept,-date")
+  live table =
+    data_table.table(@rows, row => "{row.at}", @columns, default_sort: "concept,segment,-date")
 
   <DataTable table={@table} label="Tagged facts" empty="Nothing has been tagged yet.">
     view cell(row, field) {

@@ -9,9 +9,27 @@ test "the table gives each fact's exact amount, and leads to its tag" {
   tab.type(css("input[type=search]"), "impairment")
   wait(1s)
   expect tab.texts(css("tbody :is(th, td)")) == [
-    "Impairment charges", "Year to 31 Dec 2026", "€0.6 billion", "−600,000,000", "EUR", "Conflict",
-    "Impairment charges", "Year to 31 Dec 2026", "(538)", "−538,000,000", "EUR", "Conflict",
-    "Impairment charges", "Year to 31 Dec 2025", "(310)", "−310,000,000", "EUR", "Exact",
+    "Impairment charges",
+    "Group",
+    "Year to 31 Dec 2026",
+    "€0.6 billion",
+    "−600,000,000",
+    "EUR",
+    "Conflict",
+    "Impairment charges",
+    "Group",
+    "Year to 31 Dec 2026",
+    "(538)",
+    "−538,000,000",
+    "EUR",
+    "Conflict",
+    "Impairment charges",
+    "Group",
+    "Year to 31 Dec 2025",
+    "(310)",
+    "−310,000,000",
+    "EUR",
+    "Exact",
   ]
 
   tab.click("(310)")

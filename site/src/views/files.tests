@@ -8,16 +8,16 @@ with test_tabs
 
 test "the spreadsheet has each fact's exact amount, its notes and the sign-off" {
   tab = open_tab("/")
-  expect row_for(tab, "(42)")[10..] == ["Exact", "", "Not signed off\n2 figures are untagged."]
+  expect row_for(tab, "(42)")[11..] == ["Exact", "", "Not signed off\n2 figures are untagged."]
 
   sign_sample(tab)
   row = row_for(tab, "€0.6 billion")
-  expect row[..11].join("|")
-    == "Impairment charges|Year to|2026-12-31|EUR|-600000000|100000000|€0.6 billion|billions|yes|Text, Chief executive’s review|Conflict"
-  expect row[11].starts_with("[Impairment charges] Ines on ")
-  expect row[11].contains(": Includes <off-book> losses.\n[Net profit, as a sum] Ines")
-  expect row[12].starts_with("Signed off by Ines")
-    and row[12].ends_with(": Fit to file.\n2 figures are untagged.")
+  expect row[..12].join("|")
+    == "Impairment charges|Group|Year to|2026-12-31|EUR|-600000000|100000000|€0.6 billion|billions|yes|Text, Chief executive’s review|Conflict"
+  expect row[12].starts_with("[Impairment charges] Ines on ")
+  expect row[12].contains(": Includes <off-book> losses.\n[Net profit, as a sum] Ines")
+  expect row[13].starts_with("Signed off by Ines")
+    and row[13].ends_with(": Fit to file.\n2 figures are untagged.")
 }
 
 test "an export doesn't pass off an old note or sign-off as current" {
@@ -25,7 +25,7 @@ test "an export doesn't pass off an old note or sign-off as current" {
   sign_sample(tab)
   rewrite(tab, "103,433", "103,999")
   row = row_for(tab, "103,999")
-  expect row[11].contains("OUT OF DATE") and row[12].starts_with("LAPSED")
+  expect row[12].contains("OUT OF DATE") and row[13].starts_with("LAPSED")
   expect exported(tab, "Review memo, to print").contains("LAPSED")
 }
 
@@ -34,7 +34,7 @@ test "a spreadsheet can't round a long amount, or run a concept as a formula" {
   select(tab, "(9,007,199,254.740993)")
   tab.press("enter")
   row = row_for(tab, "(9,007,199,254.740993)")
-  expect row[0] == "'=1+1" and row[4] == "'-9007199254740993"
+  expect row[0] == "'=1+1" and row[5] == "'-9007199254740993"
 }
 
 test "the memo has the checks, the notes and what was left out" {
@@ -105,11 +105,11 @@ test "a sum's verdict and its note are on every appearance of its total" {
   (interest, result) = each(("500", "Conflict"), ("600", "Exact"), ("601", "Rounding"))
   if interest != "500" { rewrite(tab, "500", interest) }
   rows = csv.rows(exported(tab, "Facts and notes, for a spreadsheet"), ',')[1..]
-  expect rows.map(row => row[10]) == List.filled_by(5, _ => "{result}")
-  expect rows.all(row => row[11].ends_with("Rent is missing."))
+  expect rows.map(row => row[11]) == List.filled_by(5, _ => "{result}")
+  expect rows.all(row => row[12].ends_with("Rent is missing."))
   expect tab.count(css(".mark.is-conflict")) == if result == "Conflict" { 5 } else { 0 }
   tab.click("Facts (5)")
-  expect tab.texts(css("tbody .result")) == rows.map(row => row[10])
+  expect tab.texts(css("tbody .result")) == rows.map(row => row[11])
 }
 
 test "untagged work doesn't block a sign-off, and each row of the spreadsheet counts it" {
@@ -125,7 +125,7 @@ test "untagged work doesn't block a sign-off, and each row of the spreadsheet co
 
   for it in [tab, open_file(exported(tab, "Workpaper, to open here again"))] {
     for figure in ["€1,249 million", "€80 million"] {
-      cell = row_for(it, figure)[12]
+      cell = row_for(it, figure)[13]
       expect cell.starts_with("Signed off by Ines")
       expect cell.ends_with(": Fit to file.\n1 figure is untagged.")
     }

@@ -79,7 +79,7 @@ view Mark(number: Number) {
     class.untagged={@verdict is none and not number.is_label}
     class.related={selection.appearances.has(number.at)}
     data-sign={@verdict?.sign}
-    data-tip={desk.paper.tags.get(number.at).map(tag => "{tag.concept} · {tag.basis.period()}")}
+    data-tip={desk.paper.tags.get(number.at).map(tag => "{tag.name()} · {tag.basis.period()}")}
     aria-current={if @is_selected { "true" } else { "false" }}
     on.click={selection.open(number.at)}
   >

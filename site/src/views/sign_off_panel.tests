@@ -87,7 +87,7 @@ const older_file: Str = embed "../work/signed_without_facts.json"
 test "a sign-off from before facts were kept has lapsed, and its work can be signed again" {
   tab = open_file(older_file)
   expect tally(tab) == "1 0 0 0" and tab.count(css(".verdict small")) == 1
-  expect tab.is_visible("Facts (3)") and row_for(tab, "(€7m)")[4] == "-7000000"
+  expect tab.is_visible("Facts (3)") and row_for(tab, "(€7m)")[5] == "-7000000"
   select(tab, "(€7m)")
   expect tab.is_checked("Negative")
 
@@ -99,4 +99,21 @@ test "a sign-off from before facts were kept has lapsed, and its work can be sig
   tab.reload()
   tab.click("Sign-off")
   expect tab.texts(css(".stamp :is(h2, blockquote p)")) == ["Signed off", "Seen again."]
+}
+
+const file_before_segments: Str = embed "../work/signed_with_facts.json"
+
+test "work from before segments is the group's, and stands as signed until a tag moves" {
+  tab = open_file(file_before_segments)
+  expect tally(tab) == "1 0 0 0" and tab.texts(css(".verdict small")) == ["with a note"]
+  expect ["€9m", "€5m", "(€7m)"].all(figure => row_for(tab, figure)[1] == "Group")
+  tab.reload()
+  tab.click("Sign-off")
+  expect tab.is_visible("Signed off")
+
+  select(tab, "(€7m)")
+  tab.type("Segment", "Retail")
+  tab.click("Save changes")
+  tab.click("Sign-off")
+  expect tab.is_visible("This sign-off has lapsed")
 }

@@ -7,7 +7,7 @@ import ./sum_form { SumForm }
 
 pub view SumsPanel() {
   <p class="muted">
-    "Each sum is checked for every period and currency that its total is tagged in."
+    "Each sum is checked for every period and currency that its total is tagged in. A segment needs one of its parts tagged too."
   </p>
   for sum in desk.sums key sum {
     if sum_form.changing == sum {
@@ -45,6 +45,7 @@ view Declared(sum: Sum) {
     <ul>
       for check in @checks key check.id() {
         <li class="result is-{check.verdict().name}">
+          if check.id().subject.segment is some(name) { "{name} · " }
           "{check.id().subject.basis.label()}: {check.verdict().label}"
         </li>
       }

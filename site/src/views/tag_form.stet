@@ -5,7 +5,7 @@ import ../desk
 import ../reading/spots { Spot }
 import ../reading/units { currency_codes }
 import ../rules/amounts { Scale }
-import ../rules/facts { Fact, Span }
+import ../rules/facts { Fact, Span, segment_label }
 import ../selection
 import ../work/columns { rest_of_column }
 import ../work/suggestions { Entry, suggest }
@@ -63,7 +63,7 @@ pub view TagForm(spot: Spot, saved: Tag?) {
       if not @column.is_empty() {
         <button
           type="button"
-          data-tip="Each gets this period, and its row’s label as its concept."
+          data-tip="Each gets this segment and period, and its row’s label as its concept."
           on.click={save(others: copy @column)}
         >
           "Tag {@column.size} more in this column too"
@@ -98,6 +98,7 @@ view Fields(spot: Spot, edit entry: Entry) {
         is_reversed={edit @entry.is_reversed}
       />
     }
+    <SegmentField label="Segment" text={edit @entry.segment} class="whole-row"/>
     <label>
       "Period"
       <select value={edit @entry.span}>
@@ -144,6 +145,25 @@ view Fields(spot: Spot, edit entry: Entry) {
       </label>
     }
   </div>
+}
+
+// A blank is the whole group. While it holds a known name, its list has all the others too.
+pub view SegmentField(label: Str, edit text: Text, class: HtmlName? = none) {
+  live names = [segment_label(none)] + desk.segments.map(name => "{name}")
+
+  <label class={class}>
+    {label}
+    <Combobox
+      placeholder={segment_label(none)}
+      text={@text}
+      options={matching(@names, if @names.has(@text) { "" } else { @text })}
+      no_options=""
+      on.input={@text = value}
+      on.pick={@text = value}
+    >
+      view row(name) { "{name}" }
+    </Combobox>
+  </label>
 }
 
 view SignChoice(is_read_negative: Bool, edit is_reversed: Bool?) {

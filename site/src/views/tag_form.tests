@@ -1,5 +1,7 @@
 import test_tabs { css, open_tab }
-import ../steps { exported, open_draft, open_file, row_for, select, tag_as, title, use_version }
+import ../steps {
+  exported, open_draft, open_file, row_for, select, tag_as, tally, title, use_version,
+}
 
 with test_tabs
 
@@ -124,8 +126,8 @@ test "a doubtful sign is chosen from the keyboard, and is exported, reloaded and
 
   tab.reload()
   for it in [tab, open_file(exported(tab, "Workpaper, to open here again"))] {
-    expect row_for(it, "(€4.6m)")[3..6] == ["EUR", "4600000", "100000"]
-    expect row_for(it, "(€7m)")[3..5] == ["EUR", "-7000000"]
+    expect row_for(it, "(€4.6m)")[4..7] == ["EUR", "4600000", "100000"]
+    expect row_for(it, "(€7m)")[4..6] == ["EUR", "-7000000"]
     select(it, "(€4.6m)")
     expect it.is_checked("Positive") and it.is_disabled("Save changes")
     select(it, "(€7m)")
@@ -139,8 +141,8 @@ test "a figure that's read as positive takes the sign that's chosen too" {
   tag_as(tab, "$0.45", "Result", sign: sign)
   tab.type("Currency", "ZAR")
   tag_as(tab, "5m", "Trading", sign: sign)
-  expect row_for(tab, "$0.45")[3..5] == ["USD", "{minus}0.45"]
-  expect row_for(tab, "5m")[3..5] == ["ZAR", "{minus}5000000"]
+  expect row_for(tab, "$0.45")[4..6] == ["USD", "{minus}0.45"]
+  expect row_for(tab, "5m")[4..6] == ["ZAR", "{minus}5000000"]
 }
 
 test "nothing is asked where the sign is plain, or in a table" {
@@ -154,7 +156,7 @@ test "nothing is asked where the sign is plain, or in a table" {
     select(tab, figure)
     expect not tab.is_visible("Negative")
     tag_as(tab, figure, "Other")
-    expect row_for(tab, figure)[4] == amount
+    expect row_for(tab, figure)[5] == amount
   }
 }
 
@@ -166,7 +168,7 @@ test "a new version keeps a chosen sign only while the figure is still in doubt"
 
   tab.click("Undo")
   expect use_version(tab, "{title}\nThe loss was (€8m).") == []
-  expect row_for(tab, "(€8m)")[4] == "8000000"
+  expect row_for(tab, "(€8m)")[5] == "8000000"
 }
 
 test "an open form asks, once another tab puts its figure's sign in doubt" {
@@ -185,6 +187,43 @@ test "square metres aren't millions, though euros with a footnote are" {
   tab.type("Scale", "Ones")
   tag_as(tab, "5,000", "Offices")
   tag_as(tab, "€5m", "Rent")
-  expect row_for(tab, "5,000")[3..5] == ["count", "5000"]
-  expect row_for(tab, "€5m")[3..5] == ["EUR", "5000000"]
+  expect row_for(tab, "5,000")[4..6] == ["count", "5000"]
+  expect row_for(tab, "€5m")[4..6] == ["EUR", "5000000"]
+}
+
+const by_business = "{title}\nFees were €8m, of which €7m, or €7.2m, came from households."
+
+test "a segment is typed or picked by keyboard, and is named wherever its concept is" {
+  tab = open_draft(by_business)
+  tag_as(tab, "€8m", "Fees")
+  tab.press("tab")
+  expect tab.is_focused("Segment") and tab.value("Segment") == ""
+  tab.type("Segment", "Retail")
+  tab.press("enter")
+  for key in ["tab", "down", "down", "enter", "enter"] { tab.press(key) }
+
+  expect tab.texts(css(".check .title strong")) == ["Fees in Retail"] and tally(tab) == "0 0 1 0"
+  expect tab.attribute(css(".mark", text: "€7m"), "data-tip")
+    == "Fees in Retail · Year to 31 Dec 2026"
+  expect ["€8m", "€7m"].map(it => row_for(tab, it)[..2].join("|")) == ["Fees|Group", "Fees|Retail"]
+  expect exported(tab, "Review memo, to print").contains("<li>Fees in Retail: €7.2m, read as")
+  tab.click("Facts (3)")
+  expect tab.texts(css("tbody tr > :nth-child(2)")) == ["Group", "Retail", "Retail"]
+  expect use_version(tab, title) == ["Fees, €8m", "Fees in Retail, €7m", "Fees in Retail, €7.2m"]
+}
+
+test "a segment that's typed in another case or spacing is the same one, and Undo covers it" {
+  (typed, kept, verdicts) = each((" retail ", "Retail", "0 0 1 0"), ("group", "", "1 0 0 0"))
+  tab = open_draft(by_business)
+  tag_as(tab, "€8m", "Fees")
+  tab.type("Segment", "Retail")
+  tab.press("enter")
+  tab.type("Segment", "Trade")
+  tab.press("enter")
+
+  tab.type("Segment", typed)
+  tab.press("enter")
+  expect tab.value("Segment") == kept and tally(tab) == verdicts
+  tab.click("Undo")
+  expect tally(tab) == "0 0 0 0" and row_for(tab, "€7.2m")[1] == "Trade"
 }

@@ -30,7 +30,7 @@ view ItsChecks(at: Int) {
   for check in @checks key check.id() { <CheckCard check={check} starts_open={true}/> }
   if @checks.is_empty() {
     <p class="muted">
-      "No other figure has this concept, period and currency, so it hasn’t been checked."
+      "No other figure has this concept, segment, period and currency, so it hasn’t been checked."
     </p>
   }
 }

@@ -116,7 +116,7 @@ pub fn carry(
       tags[to] = tag
       carried[at] = to
     } else {
-      dropped[at] = "{tag.concept}, {before.get(at)?.number.text else "on no number"}"
+      dropped[at] = "{tag.name()}, {before.get(at)?.number.text else "on no number"}"
     }
   }
 

@@ -8,7 +8,7 @@ import ../rules/amounts { Scale }
 import ../rules/facts { Basis, Currency, Span }
 import ./periods { date_near, span_near }
 import ./tags { Tag, stated_scale }
-import ./workpapers { Workpaper, concept_key }
+import ./workpapers { Workpaper, concept_key, segment_named }
 
 // A tag that's still being filled in. `is_reversed` is none until a doubtful sign is chosen.
 pub data Entry {
@@ -18,6 +18,7 @@ pub data Entry {
   currency: Text,
   scale: Scale,
   is_reversed: Bool? = false,
+  segment: Text = "",
 }
 
 pub fn Entry.of(tag: Tag) -> Entry {
@@ -28,6 +29,7 @@ pub fn Entry.of(tag: Tag) -> Entry {
     currency: tag.basis.currency,
     scale: tag.scale,
     is_reversed: tag.is_reversed,
+    segment: tag.segment else "",
   }
 }
 
@@ -39,7 +41,13 @@ pub fn Entry.tag(self) -> Tag? {
   code = @currency.trim().upper_ascii()
   currency = try Currency.of(if code == "COUNT" { "count" } else { code })
   basis = Basis { span: @span, date: try @date, currency }
-  Tag { concept: @concept, basis, scale: @scale, is_reversed: try @is_reversed }
+  Tag {
+    concept: @concept,
+    basis,
+    scale: @scale,
+    is_reversed: try @is_reversed,
+    segment: segment_named(@segment),
+  }
 }
 
 pub fn suggest(spot: Spot, paper: Workpaper) -> Entry {

@@ -60,7 +60,7 @@ test "a tag that's opened in the form and saved untouched is the same tag" (
   currencies: List<Currency> = ["CHF", "%", "count"]
   for currency in currencies {
     tag = Tag { concept: "Fees", basis: Basis { span, date, currency }, scale, is_reversed }
-    expect Entry.of(tag).tag() == tag
+    for it in [tag, Tag { ..tag, segment: "Retail" }] { expect Entry.of(it).tag() == it }
   }
 }
 

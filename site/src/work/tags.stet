@@ -2,7 +2,7 @@
 import ../reading/numbers { Number }
 import ../reading/spots { Spot }
 import ../rules/amounts { Scale }
-import ../rules/facts { Basis, Fact, Segment, Subject }
+import ../rules/facts { Basis, Fact, Segment, Subject, name_in }
 
 // Prose says "costs of €5m" where a table says "(5)". Reversing the sign of one lets them agree.
 pub data Tag {
@@ -12,6 +12,8 @@ pub data Tag {
   is_reversed: Bool = false,
   segment: Segment = none,
 }
+
+pub fn Tag.name(self) -> Text { name_in(@concept, @segment) }
 
 // The scale that the number itself states. A percentage is never in millions.
 pub fn stated_scale(number: Number) -> Scale? {
