@@ -16,7 +16,7 @@ pub fn review_memo(paper: Workpaper) -> Text {
   blocks = lay_out(paper.draft)
   spots = find_spots(blocks)
   facts = paper.facts(spots)
-  checks = all_checks(facts, paper.sums)
+  checks = all_checks(facts, paper.formulas())
   verdicts = verdicts_by_figure(checks)
 
   unchecked = facts.filter(fact => not verdicts.has(fact.at))

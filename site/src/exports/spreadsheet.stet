@@ -18,7 +18,7 @@ pub fn facts_csv(paper: Workpaper) -> Text {
   blocks = lay_out(paper.draft)
   spots = find_spots(blocks)
   facts = paper.facts(spots)
-  checks = all_checks(facts, paper.sums)
+  checks = all_checks(facts, paper.formulas())
   verdicts = verdicts_by_figure(checks)
   notes = notes_by_subject(paper, checks)
 

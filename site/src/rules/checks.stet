@@ -1,16 +1,17 @@
-// Puts the comparisons and the sums in one list, for people to work through.
+// Puts the comparisons, sums and breakdowns in one list, for people to work through.
 import ./comparisons { Comparison, Verdict, appearances, compare, fits_all }
 import ./facts { Fact, Subject }
 import ./figures { rounds_to, rounds_to_itself }
 import ./ranges { Exact }
-import ./sums { Sum, SumCheck }
+import ./sums { Breakdown, Formula, Sum, SumCheck }
 
 pub type Check = repeated(Comparison) | summed(SumCheck)
 
-// This stays the same while a check's figures change.
-pub data CheckId { subject: Subject, sum: Sum? }
+// This stays the same while a check's figures change. Notes are saved under it, so a sum keeps the
+// field that it had before there were breakdowns.
+pub data CheckId { subject: Subject, sum: Sum?, breakdown: Breakdown? = none }
 
-pub fn all_checks(facts: [Fact], declared: [Sum]) -> List<Check> {
+pub fn all_checks(facts: [Fact], declared: [Formula]) -> List<Check> {
   claim are_checks_of(result, facts, declared)
 
   comparisons = compare(facts)
@@ -24,7 +25,7 @@ pub fn all_checks(facts: [Fact], declared: [Sum]) -> List<Check> {
 }
 
 // No check is missing, none is made up, and none leaves out a figure.
-pub spec fn are_checks_of(checks: [Check], facts: [Fact], declared: [Sum]) -> Bool {
+pub spec fn are_checks_of(checks: [Check], facts: [Fact], declared: [Formula]) -> Bool {
   has_every_repeat(checks, facts)
     and has_every_sum(checks, facts, declared)
     and every check in checks { check.is_drawn_from(facts, declared) }
@@ -38,35 +39,45 @@ spec fn has_every_repeat(checks: [Check], facts: [Fact]) -> Bool {
   }
 }
 
-// Each sum is checked for every period and currency that its total is tagged in. In a segment, one
-// of its parts has to be tagged too.
-spec fn has_every_sum(checks: [Check], facts: [Fact], declared: [Sum]) -> Bool {
-  every sum in declared {
+spec fn has_every_sum(checks: [Check], facts: [Fact], declared: [Formula]) -> Bool {
+  every formula in declared {
     every fact in facts {
-      if fact.subject.concept == sum.total
-          and (fact.subject.segment is none or any part in sum.parts {
-            any other in facts {
-              other.subject == Subject { ..fact.subject, concept: part.concept }
-            }
-          }) {
-        any check in checks { check.adds_up(sum, fact.subject) }
+      if calls_for_check(formula, fact.subject, facts) {
+        any check in checks { check.adds_up(formula, fact.subject) }
       }
     }
   }
 }
 
-spec fn Check.adds_up(self, sum: Sum, total: Subject) -> Bool {
-  self is :summed(it) and it.sum == sum and it.total.subject == total
+// Where a total that's tagged has to be checked, in the owner's words.
+spec fn calls_for_check(formula: Formula, total: Subject, facts: [Fact]) -> Bool {
+  match formula {
+    :sum(sum) => total.concept == sum.total
+      and (total.segment is none
+        or any part in sum.parts { is_tagged(Subject { ..total, concept: part.concept }, facts) })
+    :breakdown(breakdown) => total.segment == breakdown.whole
+      and total.basis.currency != "%"
+      and any part in breakdown.parts { is_tagged(Subject { ..total, segment: part }, facts) }
+  }
+}
+
+spec fn is_tagged(subject: Subject, facts: [Fact]) -> Bool {
+  any fact in facts { fact.subject == subject }
+}
+
+spec fn Check.adds_up(self, formula: Formula, total: Subject) -> Bool {
+  self is :summed(it) and it.formula == formula and it.total.subject == total
 }
 
 // Whether the check has every appearance of each of its concepts, and no other figure.
-spec fn Check.is_drawn_from(self, facts: [Fact], declared: [Sum]) -> Bool {
+spec fn Check.is_drawn_from(self, facts: [Fact], declared: [Formula]) -> Bool {
   match self {
     :repeated(it) => it.facts.size > 1 and it.facts == appearances(it.subject, facts)
-    :summed(it) => declared.has(it.sum)
+    :summed(it) => declared.has(it.formula)
+      and calls_for_check(it.formula, it.total.subject, facts)
       and it.total.facts == appearances(it.total.subject, facts)
       and every term in it.terms {
-        tagged = appearances(Subject { ..it.total.subject, concept: term.part.concept }, facts)
+        tagged = appearances(term.part.subject, facts)
         if term.found is some(found) { found.facts == tagged } else { tagged.size == 0 }
       }
   }
@@ -86,21 +97,21 @@ fn repeats(comparisons: Map<Subject, Comparison>) -> List<Check> {
   checks
 }
 
-fn additions(declared: [Sum], comparisons: Map<Subject, Comparison>) -> List<Check> {
+fn additions(declared: [Formula], comparisons: Map<Subject, Comparison>) -> List<Check> {
   proved require every subject, it in comparisons { it.subject == subject }
-  claim every sum in declared {
+  claim every formula in declared {
     every subject, _ in comparisons {
-      if sums.is_due(sum, subject, comparisons) {
-        any check in result { check.adds_up(sum, subject) }
+      if formula.is_due(subject, comparisons) {
+        any check in result { check.adds_up(formula, subject) }
       }
     }
   }
 
   claim every check in result {
-    check is :summed(it) and declared.has(it.sum) and it.draws_on(comparisons)
+    check is :summed(it) and declared.has(it.formula) and it.draws_on(comparisons)
   }
 
-  declared.flat_map(sum => sums.check(sum, comparisons)).map(it => Check.summed(it))
+  declared.flat_map(formula => sums.check(formula, comparisons)).map(it => Check.summed(it))
 }
 
 // Each verdict is worked out once, and not at every step of the sort.
@@ -126,7 +137,7 @@ pub proof fn no_contradiction_passes(comparison: Comparison, a: Fact, b: Fact) {
 pub proof fn every_contradiction_is_listed(
   checks: [Check],
   facts: [Fact],
-  declared: [Sum],
+  declared: [Formula],
   a: Fact,
   b: Fact,
 ) {
@@ -166,19 +177,33 @@ pub fn Check.verdict(self) -> Verdict {
 
 pub fn Check.id(self) -> CheckId {
   // Notes are kept by id, so a note on one check never settles another.
-  claim if self is :repeated(it) { result.subject == it.subject and result.sum is none }
-  claim if self is :summed(_) { result.sum is some(sum) and @adds_up(sum, result.subject) }
+  claim if self is :repeated(it) {
+    result.subject == it.subject and result.sum is none and result.breakdown is none
+  }
+
+  claim if self is :summed(it) {
+    result.subject == it.total.subject and match it.formula {
+      :sum(sum) => result.sum == sum and result.breakdown is none
+      :breakdown(breakdown) => result.sum is none and result.breakdown == breakdown
+    }
+  }
 
   match self {
     :repeated(comparison) => CheckId { subject: comparison.subject, sum: none }
-    :summed(it) => CheckId { subject: it.total.subject, sum: it.sum }
+    :summed(it) => match it.formula {
+      :sum(sum) => CheckId { subject: it.total.subject, sum }
+      :breakdown(breakdown) => CheckId { subject: it.total.subject, sum: none, breakdown }
+    }
   }
 }
 
 pub fn Check.title(self) -> Text {
   match self {
     :repeated(comparison) => comparison.subject.name()
-    :summed(it) => "{it.total.subject.name()}, as a sum"
+    :summed(it) => match it.formula {
+      :sum(_) => "{it.total.subject.name()}, as a sum"
+      :breakdown(breakdown) => "{it.total.subject.concept}, as the breakdown {breakdown.equation()}"
+    }
   }
 }
 
@@ -244,13 +269,25 @@ pub fn verdicts_by_figure(checks: [Check]) -> Map<Int, Verdict> {
   verdicts
 }
 
-// The harm to rule out is that a figure is shown as passing, while a sum of its concept conflicts.
-pub proof fn no_figure_escapes_its_sum(facts: [Fact], declared: [Sum], sum: SumCheck, fact: Fact) {
+// The harm to rule out is that a figure is shown as passing, while a sum of its concept or a
+// breakdown of its segment conflicts.
+pub proof fn no_figure_escapes_its_sum(
+  facts: [Fact],
+  declared: [Formula],
+  sum: SumCheck,
+  fact: Fact,
+) {
   require all_checks(facts, declared).has(:summed(sum)) and sum.verdict() == :conflict
   require facts.has(fact) and fact.subject.basis == sum.total.subject.basis
-  require fact.subject.segment == sum.total.subject.segment
-  require fact.subject.concept == sum.sum.total
-    or any part in sum.sum.parts { part.concept == fact.subject.concept }
+  require match sum.formula {
+    :sum(it) => fact.subject.segment == sum.total.subject.segment
+      and (fact.subject.concept == it.total
+        or any part in it.parts { part.concept == fact.subject.concept })
+    :breakdown(it) => fact.subject.concept == sum.total.subject.concept
+      and (fact.subject.segment == it.whole
+        or any part in it.parts { fact.subject.segment == part })
+  }
+
   claim if Check.summed(sum).facts() returns _ {
     verdicts_by_figure(all_checks(facts, declared)).get(fact.at) == some(:conflict)
   }

@@ -3,8 +3,8 @@ import ./examples { fact, year_end }
 import ./facts { Basis }
 import ./sums { Part }
 
-const income = Sum { total: "Income", parts: [Part { concept: "Fees" }] }
-const by_region = Sum { total: "Income", parts: [Part { concept: "Europe" }] }
+const income = Formula.sum(Sum { total: "Income", parts: [Part { concept: "Fees" }] })
+const by_region = Formula.sum(Sum { total: "Income", parts: [Part { concept: "Europe" }] })
 
 test "each sum is listed for each period and currency of its total, with the worst first" {
   dollars = Basis { ..year_end, currency: "USD" }

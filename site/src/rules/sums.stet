@@ -1,9 +1,9 @@
-// The analyst declares which concepts add up to another, and each sum is checked for every period
-// and currency that its total is tagged in. A segment's total needs one of its parts as well.
+// The analyst declares which concepts add up to another, and which segments do. Each of those is
+// checked wherever its total is tagged.
 import ./adding { ExactParts, adds_up, can_add_up }
 import ./amounts { Amount }
 import ./comparisons { Comparison, Verdict, fits_all }
-import ./facts { Subject }
+import ./facts { Segment, SegmentName, Subject, segment_label }
 import ./ranges { Exact, Range }
 
 pub data Part { concept: Text, is_subtracted: Bool = false }
@@ -18,65 +18,115 @@ pub fn is_sum(total: Str, parts: [Part]) -> Bool {
     )
 }
 
-// A part of a sum, with its appearances. It has none if it isn't tagged on the total's basis, in
-// the total's segment.
-pub data Term { part: Part, found: Comparison? }
+// The group can't be a part, since it has no SegmentName.
+pub data Breakdown { whole: Segment, parts: List<SegmentName> } where is_breakdown(whole, parts)
 
+pub fn is_breakdown(whole: Segment, parts: [SegmentName]) -> Bool {
+  parts.size >= 2 and parts.all(part => whole != part and parts.count(it => it == part) == 1)
+}
+
+pub fn Breakdown.equation(self) -> Text { "{segment_label(@whole)} = {@parts.join(" + ")}" }
+
+// A sum adds concepts within one segment, and a breakdown adds segments for one concept.
+pub type Formula = sum(Sum) | breakdown(Breakdown)
+
+pub data Addend { subject: Subject, is_subtracted: Bool = false }
+
+// What has to add up to this total.
+pub fn Formula.addends(self, total: Subject) -> List<Addend> {
+  match self {
+    :sum(sum) => sum.parts.map(part => Addend {
+      subject: Subject { ..total, concept: part.concept },
+      is_subtracted: part.is_subtracted,
+    })
+    :breakdown(it) => it.parts.map(part => Addend { subject: Subject { ..total, segment: part } })
+  }
+}
+
+// Ratios don't add, so no breakdown is about one.
+pub fn Formula.is_about(self, total: Subject) -> Bool {
+  match self {
+    :sum(sum) => total.concept == sum.total
+    :breakdown(it) => total.segment == it.whole and total.basis.currency != "%"
+  }
+}
+
+// The group's sums are checked even if none of their parts is tagged. All else needs one.
+pub fn Formula.is_due(self, total: Subject, comparisons: Map<Subject, Comparison>) -> Bool {
+  @is_about(total)
+    and ((self is :sum(_) and total.segment is none)
+      or @addends(total).any(it => comparisons.has(it.subject)))
+}
+
+// A part of a sum or a breakdown, with its appearances. It has none if it isn't tagged.
+pub data Term { part: Addend, found: Comparison? }
+
+// A breakdown is judged just as a sum is, so this is the check of either.
 pub type SumCheck {
-  pub readonly sum: Sum,
+  pub readonly formula: Formula,
   pub readonly total: Comparison,
   pub readonly terms: List<Term>,
 }
-  claim @total.subject.concept == @sum.total and @terms.size == @sum.parts.size > 0
-  claim every i in 0..@terms.size { @terms[i].part == @sum.parts[i] }
-  // Figures for different segments, dates or currencies are never summed.
+  claim @terms.size > 0 and are_terms_of(@terms, @formula, @total.subject)
   claim every term in @terms {
-    if term.found is some(found) {
-      found.subject == Subject { ..@total.subject, concept: term.part.concept }
-    }
+    if term.found is some(found) { found.subject == term.part.subject }
   }
 
-pub fn check(sum: Sum, comparisons: Map<Subject, Comparison>) -> List<SumCheck> {
+// Each declared part is there once, and differs from the total only in its concept, for a sum, or
+// in its segment, for a breakdown. So figures for different dates or currencies are never summed.
+spec fn are_terms_of(terms: [Term], formula: Formula, total: Subject) -> Bool {
+  match formula {
+    :sum(sum) => total.concept == sum.total
+      and terms.size == sum.parts.size
+      and every i in 0..terms.size {
+        terms[i].part.subject == Subject { ..total, concept: sum.parts[i].concept }
+          and terms[i].part.is_subtracted == sum.parts[i].is_subtracted
+      }
+    :breakdown(breakdown) => total.segment == breakdown.whole
+      and terms.size == breakdown.parts.size
+      and every i in 0..terms.size {
+        terms[i].part.subject == Subject { ..total, segment: breakdown.parts[i] }
+          and not terms[i].part.is_subtracted
+      }
+  }
+}
+
+pub fn check(formula: Formula, comparisons: Map<Subject, Comparison>) -> List<SumCheck> {
   require every subject, comparison in comparisons { comparison.subject == subject }
   claim every subject, total in comparisons {
-    if is_due(sum, subject, comparisons) {
+    if formula.is_due(subject, comparisons) {
       any done in result { done.total == total }
     }
   }
 
-  claim every done in result { done.sum == sum and done.draws_on(comparisons) }
+  claim every done in result { done.formula == formula and done.draws_on(comparisons) }
 
   var checks = List<SumCheck>()
   for subject, total in comparisons {
-    if is_due(sum, subject, comparisons) { checks.push(SumCheck(sum, total, comparisons)) }
+    if formula.is_due(subject, comparisons) { checks.push(SumCheck(formula, total, comparisons)) }
   }
 
   checks
 }
 
-pub fn is_due(sum: Sum, total: Subject, comparisons: Map<Subject, Comparison>) -> Bool {
-  total.concept == sum.total
-    and (total.segment is none
-      or sum.parts.any(part => comparisons.has(Subject { ..total, concept: part.concept })))
-}
-
-// Whether the total, and each part that's tagged on the total's basis, has been found.
+// Whether the check is due, and its total and each part that's tagged have been found.
 pub spec fn SumCheck.draws_on(self, comparisons: Map<Subject, Comparison>) -> Bool {
-  comparisons.get(@total.subject) == @total and every term in @terms {
-    term.found == comparisons.get(Subject { ..@total.subject, concept: term.part.concept })
-  }
+  @formula.is_due(@total.subject, comparisons)
+    and comparisons.get(@total.subject) == @total
+    and every term in @terms { term.found == comparisons.get(term.part.subject) }
 }
 
-fn SumCheck.new(sum: Sum, total: Comparison, comparisons: Map<Subject, Comparison>) -> SumCheck {
-  proved require total.subject.concept == sum.total
+fn SumCheck.new(
+  formula: Formula,
+  total: Comparison,
+  comparisons: Map<Subject, Comparison>,
+) -> SumCheck {
+  proved require formula.is_about(total.subject)
   proved require every subject, comparison in comparisons { comparison.subject == subject }
 
-  terms = sum.parts.map(part => Term {
-    part,
-    found: comparisons.get(Subject { ..total.subject, concept: part.concept }),
-  })
-
-  SumCheck { sum, total, terms }
+  terms =
+    formula.addends(total.subject).map(part => Term { part, found: comparisons.get(part.subject) })
+  SumCheck { formula, total, terms }
 }
 
 // Whether this is an amount that the term could add to the total, given all of its appearances.

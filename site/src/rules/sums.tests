@@ -1,7 +1,7 @@
 import time
 import ./comparisons { compare }
 import ./examples { fact, year_end }
-import ./facts { Basis, Fact }
+import ./facts { Basis, Currency, Fact }
 
 const income = Sum {
   total: "Income",
@@ -9,7 +9,7 @@ const income = Sum {
 }
 
 fn verdicts(sum: Sum, facts: [Fact]) -> List<Verdict> {
-  check(sum, compare(facts)).map(it => it.verdict())
+  check(:sum(sum), compare(facts)).map(it => it.verdict())
 }
 
 // Judges a sum that's written as in "1 + 2 = 3", where a part that follows " - " is subtracted.
@@ -118,4 +118,48 @@ test "matches a search through every amount in tenths" (
   }
 
   expect judge("{a} + {b} - {c} = {total}") == expected
+}
+
+const by_region = Breakdown { whole: none, parts: ["North", "South"] }
+
+// Judges Loans, which are given for the group, North and South in turn. A dash is left untagged.
+fn broken_down(numbers: Str, currency: Currency = "EUR") -> List<Verdict> {
+  segments: List<Segment> = [none, "North", "South"]
+  var facts = List<Fact>()
+  for i, number in numbers.words().list() {
+    if number == "-" { continue }
+    facts.push(fact("Loans", number, basis: Basis { ..year_end, currency }, segment: segments[i]))
+  }
+
+  check(:breakdown(by_region), compare(facts)).map(it => it.verdict())
+}
+
+expect broken_down("300 100 200") == [:exact]
+expect broken_down("301 100 200") == [:rounding]
+expect broken_down("302 100 200") == [:conflict]
+expect broken_down("100 100 -") == [:unchecked]
+expect broken_down(each("300 - -", "- 100 200", "")) == []
+expect broken_down("2.5 2.1 3.0", currency: "%") == []
+expect broken_down("35 10 20", currency: "count") == [:conflict]
+
+test "a breakdown borrows no part from another concept, period, currency or segment" {
+  other = each(
+    fact("Deposits", "2", segment: "South"),
+    fact("Loans", "2", basis: Basis { ..year_end, span: :instant }, segment: "South"),
+    fact("Loans", "2", basis: Basis { ..year_end, currency: "USD" }, segment: "South"),
+    fact("Loans", "2", segment: "West"),
+  )
+  facts = [fact("Loans", "3"), fact("Loans", "1", segment: "North"), other]
+  expect check(:breakdown(by_region), compare(facts)).map(it => it.verdict()) == [:unchecked]
+}
+
+test "a segment's breakdown adds up to that segment, and not to the group" {
+  facts = [
+    fact("Loans", "9"),
+    fact("Loans", "3", segment: "Europe"),
+    fact("Loans", "1", segment: "North"),
+    fact("Loans", "2", segment: "South"),
+  ]
+  europe = Breakdown { ..by_region, whole: "Europe" }
+  expect check(:breakdown(europe), compare(facts)).map(it => it.verdict()) == [:exact]
 }

@@ -4,7 +4,7 @@ import ../rules/adding
 import ../rules/amounts { in_words }
 import ../rules/checks { Check }
 import ../rules/comparisons { Comparison }
-import ../rules/facts { Fact, name_in }
+import ../rules/facts { Fact }
 import ../rules/sums { SumCheck }
 import ../selection
 import ../work/explanations { explain }
@@ -54,11 +54,9 @@ view Appearances(comparison: Comparison) {
 
 view Addition(sum: SumCheck) {
   <ul class="addition">
-    for term in sum.terms key term.part.concept {
+    for term in sum.terms key term.part.subject {
       <li>
-        <span>
-          "{if term.part.is_subtracted { "−" } else { "+" }} {name_in(term.part.concept, sum.total.subject.segment)} "
-        </span>
+        <span>"{if term.part.is_subtracted { "−" } else { "+" }} {term.part.subject.name()} "</span>
         if term.found is some(found) {
           <FactLink fact={found.finest()}/>
         } else {

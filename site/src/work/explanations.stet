@@ -2,7 +2,7 @@
 import ../rules/amounts { greater, in_words, lesser }
 import ../rules/checks { Check }
 import ../rules/comparisons { Comparison, compare }
-import ../rules/facts { Fact, name_in }
+import ../rules/facts { Fact }
 import ../rules/sums { Sum, SumCheck }
 
 pub fn explain(check: Check) -> Text {
@@ -73,9 +73,7 @@ fn explain_sum(sum: SumCheck) -> Text {
 }
 
 fn explain_unchecked(sum: SumCheck) -> Text {
-  missing = sum.terms
-    .filter(term => term.found is none)
-    .map(term => name_in(term.part.concept, sum.total.subject.segment))
+  missing = sum.terms.filter(term => term.found is none).map(term => term.part.subject.name())
   if not missing.is_empty() {
     return "Nothing is tagged as {missing.join(" or ")} for this period and currency."
   }

@@ -12,7 +12,7 @@ fn explained(written: Str) -> List<Text> {
   facts = written.split_text(", ")
     .list()
     .map(it => fact(it.cut(' ').0, it.cut(' ').1 else "", scale: :millions))
-  all_checks(facts, [profit]).map(explain)
+  all_checks(facts, [:sum(profit)]).map(explain)
 }
 
 expect equation(profit) == "Profit = Income − Costs"

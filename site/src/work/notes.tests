@@ -2,9 +2,10 @@ import json
 import ../reading/documents { lay_out }
 import ../reading/spots { find_spots }
 import ../rules/examples { year_end }
+import ../rules/sums { Breakdown }
 import ./revisions { revise }
 import ./tags { Tag }
-import ./workpapers { Workpaper }
+import ./workpapers { Workpaper, segment_named }
 
 // Tags the first and last figures as the same thing, and writes a note on their conflict.
 fn noted(draft: Str) -> Workpaper {
@@ -46,4 +47,22 @@ test "a note on the group's figures doesn't count for a segment's" {
 test "a note on the longest figure still counts once it's been saved" {
   paper = noted("({"9".repeat(5000)}) trillion and 7")
   expect not needs_note(json.decode<Workpaper>(json.encode(paper)))
+}
+
+test "a note on a breakdown stops counting when a figure moves from one part to the next" {
+  var paper = Workpaper {
+    draft: "9 1 1 1",
+    breakdowns: [Breakdown { whole: none, parts: ["A", "B"] }],
+  }
+
+  fees = Tag { concept: "Fees", basis: year_end, scale: :ones }
+  for i, name in ["", "A", "A", "B"] {
+    paper.tag(2 * i, Tag { ..fees, segment: segment_named(name) })
+  }
+
+  check = paper.checks()[0]
+  paper.notes[check.id()] = Note(check, Remark { reviewer: "Ines", text: "Seen.", at: Clock.now() })
+  expect not needs_note(paper)
+  paper.tag(4, Tag { ..fees, segment: "B" })
+  expect needs_note(paper)
 }

@@ -8,7 +8,9 @@ import ../rules/checks { Check, CheckId, all_checks, every_contradiction_is_list
 import ../rules/facts { Fact, Subject }
 import ../rules/figures { rounds_to }
 import ../rules/ranges { Exact }
+import ../rules/sums { Breakdown, Sum }
 import ./notes { Notes, Remark, is_open }
+import ./tags { Tag }
 import ./workpapers { SignOff, Workpaper }
 
 pub type Standing = unsigned | signed(Remark) | lapsed(Remark)
@@ -43,13 +45,15 @@ spec fn are_settled(checks: [Check], notes: Notes) -> Bool {
 }
 
 fn can_sign(paper: Workpaper, facts: [Fact]) -> Bool {
-  claim result == (facts.size > 0 and are_settled(all_checks(facts, paper.sums), paper.notes))
+  claim result == (facts.size > 0 and are_settled(all_checks(facts, paper.formulas()), paper.notes))
 
-  not facts.is_empty() and not all_checks(facts, paper.sums).any(it => is_open(it, paper.notes))
+  not facts.is_empty()
+    and not all_checks(facts, paper.formulas()).any(it => is_open(it, paper.notes))
 }
 
-// A sign-off lapses when anything that it covered changes: the draft, a tag, a sum or a note. The
-// facts and checks are made again too, since the page that signed it may have read it differently.
+// A sign-off lapses when anything that it covered changes: the draft, a tag, a sum, a breakdown
+// or a note. The facts and checks are made again too, since the page that signed it may have read
+// it differently.
 pub fn standing_of(paper: Workpaper) -> Standing {
   claim (result is :unsigned) == (paper.sign_off is none)
   claim if result is :signed(remark) { is_fit_to_sign(paper) and paper.sign_off?.remark == remark }
@@ -80,11 +84,32 @@ pub proof fn no_contradiction_is_signed_in_silence(paper: Workpaper, a: Fact, b:
   claim paper.notes.has(CheckId { subject: a.subject, sum: none })
     or any amount: Exact { rounds_to(amount, a.figure) and rounds_to(amount, b.figure) }
 
-  every_contradiction_is_listed(paper.checks(), paper.read_facts(), paper.sums, a, b)
+  every_contradiction_is_listed(paper.checks(), paper.read_facts(), paper.formulas(), a, b)
 }
 
+// All of a workpaper but its sign-off. If it has no breakdowns, this is written just as it was
+// before there were any, so the sign-offs from then still stand.
+data Covered {
+  draft: Text,
+  tags: Map<Int, Tag>,
+  sums: List<Sum>,
+  notes: Notes,
+  breakdowns: List<Breakdown>?,
+}
+
+Covered is Json
+
 fn fingerprint(paper: Workpaper) -> Text {
-  codec.hex(sha256.sha256(json.encode(Workpaper { ..paper, sign_off: none })))
+  Workpaper { draft, tags, sums, breakdowns, notes, sign_off: _ } = paper
+  covered = Covered {
+    draft,
+    tags,
+    sums,
+    notes,
+    breakdowns: if breakdowns.is_empty() { none } else { breakdowns },
+  }
+
+  codec.hex(sha256.sha256(json.encode(covered)))
 }
 
 // What a reviewer vouches for in a fact. Changing this type makes every saved sign-off lapse.

@@ -34,10 +34,12 @@ test "any change makes a sign-off lapse, and saving it doesn't" {
   expect sign(edit paper, said)
   expect standing_of(json.decode<Workpaper>(json.encode(paper))) == :signed(said)
 
-  match each(0..4) {
+  match each(0..6) {
     0 => paper.draft.add(".")
     1 => paper.tags.retain((_, tag) => not tag.is_reversed)
     2 => _ = paper.sums.pop()
+    3 => paper.breakdowns.push(Breakdown { whole: none, parts: ["North", "South"] })
+    4 => paper.tags[paper.tags.keys()[0]].segment = "North"
     else => paper.notes.clear()
   }
 

@@ -4,7 +4,7 @@ import unicode
 import ../reading/spots { Spot, spots_in }
 import ../rules/checks { Check, all_checks, are_checks_of }
 import ../rules/facts { Fact, Segment, SegmentName }
-import ../rules/sums { Sum }
+import ../rules/sums { Breakdown, Formula, Sum }
 import ./notes { Notes, Remark }
 import ./tags { Tag }
 
@@ -17,6 +17,7 @@ pub data Workpaper {
   draft: Text,
   tags: Map<Int, Tag> = Map(),
   sums: List<Sum> = [],
+  breakdowns: List<Breakdown> = [],
   notes: Notes = Map(),
   sign_off: SignOff? = none,
 }
@@ -47,10 +48,23 @@ pub fn Workpaper.facts(self, spots: Map<Int, Spot>) -> List<Fact> {
 // The facts, for a caller that hasn't laid out the draft already.
 pub fn Workpaper.read_facts(self) -> List<Fact> { @facts(spots_in(@draft)) }
 
-pub fn Workpaper.checks(self) -> List<Check> {
-  claim are_checks_of(result, @read_facts(), @sums)
+pub fn Workpaper.formulas(self) -> List<Formula> {
+  claim every sum in @sums { result.has(:sum(sum)) }
+  claim every breakdown in @breakdowns { result.has(:breakdown(breakdown)) }
+  claim every formula in result {
+    match formula {
+      :sum(sum) => @sums.has(sum)
+      :breakdown(breakdown) => @breakdowns.has(breakdown)
+    }
+  }
 
-  all_checks(@read_facts(), @sums)
+  @sums.map(it => Formula.sum(it)) + @breakdowns.map(it => Formula.breakdown(it))
+}
+
+pub fn Workpaper.checks(self) -> List<Check> {
+  claim are_checks_of(result, @read_facts(), @formulas())
+
+  all_checks(@read_facts(), @formulas())
 }
 
 // Returns where each figure that has no tag starts.
@@ -78,6 +92,11 @@ pub fn Workpaper.segments(self) -> List<SegmentName> {
   var names = Set<SegmentName>()
   for _, tag in @tags {
     if tag.segment is some(name) { _ = names.add(name) }
+  }
+
+  for breakdown in @breakdowns {
+    if breakdown.whole is some(name) { _ = names.add(name) }
+    for name in breakdown.parts { _ = names.add(name) }
   }
 
   names.keys().sorted_by(name => concept_key(name))
