@@ -23,7 +23,7 @@ test "each panel fits a phone" {
   tab = open_tab("/")
   tab.resize(390, 800)
   tab.click(css(".mark", text: "€4.8 billion"))
-  for panel in ["Checks", "Tag", "Sums", "Sign-off"] {
+  for panel in ["Checks", "Tag", "Sums", "Breakdowns", "Sign-off"] {
     tab.click(panel)
     expect not tab.overflows_horizontally(css("html"))
     expect not tab.overflows_horizontally(css(".panel"))
@@ -63,7 +63,7 @@ test "wherever a long text is typed, a reload asks before it's lost, and otherwi
 test "everything that has a tooltip can take the keyboard's focus" {
   tab = open_tab("/")
   tab.click(css(".mark", text: "1,096"))
-  tab.click(each("Checks", "Tag", "Sums", "Sign-off"))
+  tab.click(each("Checks", "Tag", "Sums", "Breakdowns", "Sign-off"))
   expect tab.count(css("[data-tip]")) > 0
   expect tab.count(css(`[data-tip]:not(button, input, [tabindex="0"])`)) == 0
 }

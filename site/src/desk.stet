@@ -23,7 +23,8 @@ pub live segments = @paper.segments()
 pub live untagged = @paper.untagged(@numbers)
 pub live facts = @paper.facts(@numbers)
 pub live sums = @paper.sums
-pub live formulas = @paper.formulas()
+pub live breakdowns = @paper.breakdowns
+live formulas = @paper.formulas()
 pub live findings = all_checks(@facts, @formulas)
 pub live verdicts = verdicts_by_figure(@findings)
 pub live standing = standing_of(@paper)

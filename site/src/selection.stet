@@ -5,6 +5,7 @@ pub table Panel | label: Str {
   checks        | "Checks"
   tag           | "Tag"
   sums          | "Sums"
+  breakdowns    | "Breakdowns"
   sign_off      | "Sign-off"
 }
 

@@ -77,3 +77,20 @@ pub fn tag_as(tab: BrowserTab, figure: Str, concept: Str, sign: Str? = none) {
   if sign is some(choice) { tab.click(choice) }
   tab.press_in("Concept", "enter")
 }
+
+// Fills in the form for a breakdown that's written as in "Group = North + South".
+pub fn enter_breakdown(tab: BrowserTab, equation: Str) {
+  (whole, parts) = equation.cut_text(" = ")
+  tab.click("Breakdowns")
+  tab.type("The whole", whole)
+  tab.press("tab")
+  for part in (parts else "").split_text(" + ") {
+    tab.type("is made up of", part)
+    tab.press("enter")
+  }
+}
+
+pub fn declare_breakdown(tab: BrowserTab, equation: Str) {
+  enter_breakdown(tab, equation)
+  tab.click("Save the breakdown")
+}

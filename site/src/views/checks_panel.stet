@@ -26,7 +26,7 @@ pub view ChecksPanel() {
   }
   if desk.findings.is_empty() {
     <p class="empty">
-      "A check appears here once two figures have the same concept, segment, period and currency, or a sum’s total is tagged."
+      "A check appears here once two figures have the same concept, segment, period and currency, or there’s a sum or a breakdown to add up."
     </p>
   } else if @shown.is_empty() {
     <p class="empty">"No check came out that way."</p>

@@ -1,5 +1,6 @@
 import widgets/tabs
 import ../selection { Panel }
+import ./breakdowns_panel { BreakdownsPanel }
 import ./checks_panel { ChecksPanel }
 import ./sign_off_panel { SignOffPanel }
 import ./sums_panel { SumsPanel }
@@ -21,6 +22,7 @@ pub view SidePanel() {
         :checks => <ChecksPanel/>
         :tag => <TagPanel/>
         :sums => <SumsPanel/>
+        :breakdowns => <BreakdownsPanel/>
         :sign_off => <SignOffPanel/>
       }
     </tabs.Panel>

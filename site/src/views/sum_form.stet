@@ -90,7 +90,7 @@ view Concepts(id: HtmlName, label: Str, edit chosen: List<Text>, offered: [Text]
   </div>
 }
 
-fn as_options(names: [Text]) -> List<Option> {
+pub fn as_options(names: [Text]) -> List<Option> {
   names.map(name => Option { value: name, label: name })
 }
 

@@ -1,6 +1,7 @@
 // The sums that have been declared, and the form that adds or changes one.
 import icons { Icon }
 import ../desk
+import ../rules/checks { Check, CheckId }
 import ../rules/sums { Sum }
 import ../work/explanations { equation }
 import ./sum_form { SumForm }
@@ -13,7 +14,7 @@ pub view SumsPanel() {
     if sum_form.changing == sum {
       <SumForm/>
     } else {
-      <Declared sum={sum}/>
+      <DeclaredSum sum={sum}/>
     }
   }
   if sum_form.changing is none { <SumForm/> }
@@ -21,37 +22,48 @@ pub view SumsPanel() {
 
 fn delete(sum: Sum) { desk.change(paper => paper.sums.retain(it => it != sum)) }
 
-view Declared(sum: Sum) {
+view DeclaredSum(sum: Sum) {
   live checks = desk.findings.filter(check => check.id().sum == sum)
 
+  <Declared
+    text={equation(sum)}
+    name="the sum for {sum.total}"
+    checks={@checks}
+    if_idle="No figure is tagged as its total"
+    on.edit={sum_form.fill(copy sum)}
+    on.delete={delete(sum)}
+  />
+}
+
+// A sum or a breakdown, with the verdict of each check that it gives.
+pub view Declared(text: Str, name: Str, checks: [Check], if_idle: Str, on.edit, on.delete) {
   <section class="sum">
-    <p class="equation">{equation(sum)}</p>
-    <button
-      class="ghost icon small"
-      aria-label="Edit the sum for {sum.total}"
-      data-tip="Edit"
-      on.click={sum_form.fill(copy sum)}
-    >
+    <p class="equation">{text}</p>
+    <button class="ghost icon small" aria-label="Edit {name}" data-tip="Edit" on.click={on.edit()}>
       <Icon name={icons.pencil}/>
     </button>
     <button
       class="ghost icon small"
-      aria-label="Delete the sum for {sum.total}"
+      aria-label="Delete {name}"
       data-tip="Delete"
-      on.click={delete(sum)}
+      on.click={on.delete()}
     >
       <Icon name={icons.trash_2}/>
     </button>
     <ul>
-      for check in @checks key check.id() {
+      for check in checks key check.id() {
         <li class="result is-{check.verdict().name}">
-          if check.id().subject.segment is some(name) { "{name} · " }
-          "{check.id().subject.basis.label()}: {check.verdict().label}"
+          "{scope_of(check.id())}: {check.verdict().label}"
         </li>
       }
-      if @checks.is_empty() {
-        <li class="result is-unchecked">"No figure is tagged as its total"</li>
-      }
+      if checks.is_empty() { <li class="result is-unchecked">{if_idle}</li> }
     </ul>
   </section>
+}
+
+// What tells a check from the others of its sum or its breakdown.
+fn scope_of(id: CheckId) -> Text {
+  basis = id.subject.basis.label()
+  if id.breakdown is not none { return "{id.subject.concept} · {basis}" }
+  if id.subject.segment is some(name) { "{name} · {basis}" } else { basis }
 }

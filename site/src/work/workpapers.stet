@@ -88,13 +88,15 @@ pub fn Workpaper.concepts(self) -> List<Text> {
   names.keys().sorted_by(concept_key)
 }
 
-pub fn Workpaper.segments(self) -> List<SegmentName> {
+// A breakdown that's being changed is left out, so that it can respell the names that only it has.
+pub fn Workpaper.segments(self, except: Breakdown? = none) -> List<SegmentName> {
   var names = Set<SegmentName>()
   for _, tag in @tags {
     if tag.segment is some(name) { _ = names.add(name) }
   }
 
   for breakdown in @breakdowns {
+    if breakdown == except { continue }
     if breakdown.whole is some(name) { _ = names.add(name) }
     for name in breakdown.parts { _ = names.add(name) }
   }
@@ -135,6 +137,17 @@ pub fn Workpaper.declare(edit self, sum: Sum, replacing: Sum? = none) {
   place = @sums.find_where(it => it == replacing) else @sums.size
   @sums.retain(it => it != replacing and it != sum)
   @sums.insert(min(place, @sums.size), sum)
+}
+
+// So it is for a breakdown.
+pub fn Workpaper.declare_breakdown(edit self, breakdown: Breakdown, replacing: Breakdown? = none) {
+  claim @breakdowns.count(it => it == breakdown) == 1
+  claim every it in old @breakdowns { it == replacing or @breakdowns.has(it) }
+  claim every it in @breakdowns { it == breakdown or (it != replacing and (old @breakdowns).has(it)) }
+
+  place = @breakdowns.find_where(it => it == replacing) else @breakdowns.size
+  @breakdowns.retain(it => it != replacing and it != breakdown)
+  @breakdowns.insert(min(place, @breakdowns.size), breakdown)
 }
 
 pub fn concept_key(name: Str) -> Text {
