@@ -3,7 +3,9 @@ import markup
 import ../reading/documents { lay_out, unreadable_in }
 import ../reading/spots { Spot, find_spots }
 import ../rules/amounts { in_words }
-import ../rules/checks { Check, all_checks, idle_sums, verdicts_by_figure }
+import ../rules/checks {
+  Check, all_checks, idle_breakdowns, idle_sums, partless_sums, verdicts_by_figure,
+}
 import ../rules/comparisons { Verdict }
 import ../rules/facts { Fact }
 import ../work/explanations { equation, explain }
@@ -27,8 +29,11 @@ pub fn review_memo(paper: Workpaper) -> Text {
     <blockquote>{sign_off_text(paper)}</blockquote>
     <p>{facts.size.with_noun("tagged figure", "tagged figures")}. {tally(checks)}.</p>
     {checks.map(check => check_section(check, paper))}
+    {listed("Breakdowns", paper.breakdowns.map(it => it.equation()))}
     {listed("Tagged, but not checked", unchecked.map(fact => "{fact.subject.basis.period()}, {describe(fact)}"))}
-    {listed("Sums whose total isn’t tagged", idle_sums(paper.sums, checks).map(equation))}
+    {listed("Sums whose total isn’t tagged", idle_sums(paper.sums, facts).map(equation))}
+    {listed("Sums with no part tagged in their total’s segment", partless_sums(paper.sums, facts, checks).map(equation))}
+    {listed("Breakdowns with no check", idle_breakdowns(paper.breakdowns, checks).map(it => it.equation()))}
     {listed("Not tagged", paper.untagged(spots).map(at => describe_untagged(spots[at])))}
     {listed("Couldn’t be read", unreadable_in(blocks))}
     </html>

@@ -4,7 +4,9 @@ import decimal
 import ../reading/documents { lay_out, unreadable_in }
 import ../reading/spots { find_spots }
 import ../rules/amounts { plain, reads_as }
-import ../rules/checks { Check, all_checks, idle_sums, verdicts_by_figure }
+import ../rules/checks {
+  Check, all_checks, idle_breakdowns, idle_sums, partless_sums, verdicts_by_figure,
+}
 import ../rules/facts { Fact, Subject, segment_label }
 import ../work/workpapers { Workpaper }
 import ./remarks { note_text, sign_off_text }
@@ -27,9 +29,19 @@ pub fn facts_csv(paper: Workpaper) -> Text {
     + count_line(paper.untagged(spots).size, "figure is untagged", "figures are untagged")
     + count_line(unreadable_in(blocks).size, "number is unreadable", "numbers are unreadable")
     + count_line(
-      idle_sums(paper.sums, checks).size,
+      idle_sums(paper.sums, facts).size,
       "sum has no tag for its total",
       "sums have no tag for their totals",
+    )
+    + count_line(
+      partless_sums(paper.sums, facts, checks).size,
+      "sum has no part tagged in its total’s segment",
+      "sums have no part tagged in their totals’ segments",
+    )
+    + count_line(
+      idle_breakdowns(paper.breakdowns, checks).size,
+      "breakdown has no check",
+      "breakdowns have no check",
     )
 
   // Excel needs this mark to read the file as UTF-8.

@@ -2,7 +2,7 @@ import big
 import ../rules/amounts { Scale }
 import ../rules/examples { year_end }
 import ../rules/figures { Decimals }
-import ../rules/sums { Part, Sum }
+import ../rules/sums { Breakdown, Part, Sum }
 import ../work/notes { Note, Remark }
 import ../work/sample
 import ../work/signing { sign }
@@ -82,4 +82,25 @@ test "signed or not, each row counts each kind of work that wasn't checked, unle
   cell = "{sign_off_text(paper)}{untagged_text}{unreadable_text}{idle_text}"
   expect cell.starts_with(standing)
   expect csv.rows(facts_csv(paper), ',')[1..].map(row => row[13]) == [cell, cell]
+}
+
+test "the sign-off cell counts the breakdowns, and the sums of a segment, that give no check" {
+  (count, sums_text, breakdowns_text) = each(
+    (1, "1 sum has no part tagged in its total’s segment", "1 breakdown has no check"),
+    (2, "2 sums have no part tagged in their totals’ segments", "2 breakdowns have no check"),
+  )
+  var paper = Workpaper { draft: "5 and 6" }
+  paper.tag(0, Tag { concept: "Fees", basis: year_end, scale: :ones, segment: "=North" })
+  paper.tag(6, Tag { concept: "Fees", basis: year_end, scale: :ones, segment: "City" })
+
+  // This one lacks a part, but it's on the list of checks.
+  paper.declare_breakdown(Breakdown { whole: "=North", parts: ["City", "Country"] })
+  for i in 0..count {
+    paper.declare(Sum { total: "Fees", parts: [Part { concept: "Part {i}" }] })
+    paper.declare_breakdown(Breakdown { whole: none, parts: ["City", "Region {i}"] })
+  }
+
+  rows = csv.rows(facts_csv(paper), ',')
+  expect rows.map(row => row[1]) == ["Segment", "'=North", "City"]
+  expect rows[1][13] == "Not signed off\n{sums_text}.\n{breakdowns_text}."
 }

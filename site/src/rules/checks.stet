@@ -237,8 +237,21 @@ pub fn Check.facts(self) -> List<Fact> {
 }
 
 // The sums that have no check, since nothing is tagged as their total.
-pub fn idle_sums(declared: [Sum], checks: [Check]) -> List<Sum> {
-  declared.filter(sum => not checks.any(check => check.id().sum == sum))
+pub fn idle_sums(declared: [Sum], facts: [Fact]) -> List<Sum> {
+  declared.filter(sum => not has_total(sum, facts))
+}
+
+// Those that have none since their total is tagged only in segments, and with none of its parts.
+pub fn partless_sums(declared: [Sum], facts: [Fact], checks: [Check]) -> List<Sum> {
+  declared.filter(sum => has_total(sum, facts) and not checks.any(check => check.id().sum == sum))
+}
+
+pub fn has_total(sum: Sum, facts: [Fact]) -> Bool {
+  facts.any(fact => fact.subject.concept == sum.total)
+}
+
+pub fn idle_breakdowns(declared: [Breakdown], checks: [Check]) -> List<Breakdown> {
+  declared.filter(breakdown => not checks.any(check => check.id().breakdown == breakdown))
 }
 
 // Gives each figure the worst verdict of the checks that could be made on it.

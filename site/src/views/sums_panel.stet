@@ -1,7 +1,7 @@
 // The sums that have been declared, and the form that adds or changes one.
 import icons { Icon }
 import ../desk
-import ../rules/checks { Check, CheckId }
+import ../rules/checks { Check, CheckId, has_total }
 import ../rules/sums { Sum }
 import ../work/explanations { equation }
 import ./sum_form { SumForm }
@@ -29,7 +29,13 @@ view DeclaredSum(sum: Sum) {
     text={equation(sum)}
     name="the sum for {sum.total}"
     checks={@checks}
-    if_idle="No figure is tagged as its total"
+    if_idle={
+      if has_total(sum, desk.facts) {
+        "No part is tagged in its total’s segment"
+      } else {
+        "No figure is tagged as its total"
+      }
+    }
     on.edit={sum_form.fill(copy sum)}
     on.delete={delete(sum)}
   />

@@ -115,3 +115,22 @@ test "however its total goes, the form says just what it would save" {
   tab.click("Sums")
   expect not tab.is_visible("Rent = Fees") and tab.is_disabled("Save the sum")
 }
+
+test "a sum names the segment of each check, and says why a segment's total has none" {
+  tab = open_draft("€m\t2026\nFees\t5\nRent\t6")
+  tab.press("n")
+  tab.type("Segment", "Retail")
+  for _ in 0..2 { tab.press("enter") }
+
+  tab.click("Sums")
+  tab.type("The total", "Fees")
+  pick(tab, "is the sum of", "Rent")
+  tab.click("Save the sum")
+  expect tab.texts(css(".sum li")) == ["No part is tagged in its total’s segment"]
+
+  select(tab, "6")
+  tab.type("Segment", "Retail")
+  tab.press("enter")
+  tab.click("Sums")
+  expect tab.texts(css(".sum li")) == ["Retail · Year to 31 Dec 2026 · EUR: Conflict"]
+}
