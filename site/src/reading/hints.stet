@@ -94,6 +94,23 @@ pub fn sign_or_name_in(heading: Str) -> Sign? {
   sign_in((try currency_names.first_where(it => spaced.contains(" {it.0} "))).1)
 }
 
+const period_words: List<Text> = [
+  "as", "at", "of", "to", "for", "the", "in", "year", "half", "quarter", "months", "three", "six", "nine", "twelve", "ended", "fy",
+]
+
+// Whether a heading is "Total", but for its period and units. "Total assets" isn't.
+pub fn is_headed_total(heading: Str) -> Bool {
+  bare = if sign_in(heading) is some(sign) { heading.replace(sign.text, " ") } else { heading }
+  words_in(bare).filter(word => not gives_period_or_scale(word)).map(word => word.lower_ascii()) == ["total"]
+}
+
+fn gives_period_or_scale(word: Str) -> Bool {
+  word.bytes.any(c => c.is_digit())
+    or month_named(word) is not none
+    or period_words.has(word.lower_ascii())
+    or scale_named(word.lower_ascii()) is not none
+}
+
 // Reads a heading such as "in millions", "€m" or "£’000". A letter counts only after a currency.
 pub fn scale_in(text: Str) -> Scale? {
   sign = sign_in(text)?.text

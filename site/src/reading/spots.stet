@@ -8,7 +8,8 @@ import ./labels { month_named, words_in, year_named }
 import ./marks { last_word, letters, prefix_size }
 import ./numbers { Number, minus_signs }
 
-pub data Spot { number: Number, section: Text, setting: Setting }
+// A draft that opens with a heading has that as its title, which is the first `section`.
+pub data Spot { number: Number, section: Text, setting: Setting, is_under_title: Bool = false }
 pub type Setting = prose(Sentence) | cell(Cell)
 
 // `lead` and `rest` are the sentence on either side of the number. `before` and `after` reach only
@@ -56,8 +57,13 @@ pub fn find_spots(blocks: [Block]) -> Map<Int, Spot> {
   claim every at, spot in result { spot.number.at == at }
 
   var spots = List<Spot>(), section = "", line_above = "", background = Background {}
+  var under_title: Int? = none
   for i, block in blocks {
-    if block is :heading(heading) { section = heading.text }
+    if block is :heading(heading) {
+      section = heading.text
+      if i > 0 and under_title is none { under_title = spots.size }
+    }
+
     match block {
       :heading(passage) | :paragraph(passage) => {
         spots.append(in_prose(passage, section))
@@ -70,6 +76,8 @@ pub fn find_spots(blocks: [Block]) -> Map<Int, Spot> {
       }
     }
   }
+
+  for edit spot in spots[..under_title else spots.size] { spot.is_under_title = true }
 
   Map.of(spots, spot => (spot.number.at, spot))
 }

@@ -58,7 +58,7 @@ fn tagged_by_column(text: Str) -> Workpaper {
   spots = spots_in(text)
   first =
     spots.values().first_where(spot => spot.number.is_figure()) else panic("there's no figure")
-  if suggest(first, paper).tag() is some(tag) {
+  if suggest(first, spots, paper).tag() is some(tag) {
     paper.tag(first.number.at, tag)
     for (at, other) in rest_of_column(first, tag, spots, paper) { paper.tag(at, other) }
   }
@@ -77,8 +77,12 @@ test "wherever a currency is written, its figure is never given or offered anoth
   )
 
   paper = tagged_by_column("{report}m\t2026\nFees\t1\n{later}")
-  spot = spots_in(paper.draft).values().last() else panic("there's no figure")
-  for tag in [paper.tags.get(spot.number.at).map(it => copy it), suggest(spot, paper).tag()] {
+  spots = spots_in(paper.draft)
+  spot = spots.values().last() else panic("there's no figure")
+  for tag in [
+    paper.tags.get(spot.number.at).map(it => copy it),
+    suggest(spot, spots, paper).tag(),
+  ] {
     if tag is some(given) {
       expect codes.contains(given.fact(spot).subject.basis.currency)
     }

@@ -158,7 +158,7 @@ fn wording_of(spot: Spot) -> Wording {
     :cell(cell) => :in_cell(
       label: cell.label,
       heading: cell.heading,
-      meaning: suggest(spot, Workpaper { draft: "" }),
+      meaning: suggest(spot, Map(), Workpaper { draft: "" }),
       background: cell.background,
     )
     :prose(sentence) => :in_prose(

@@ -15,10 +15,11 @@ const costs: List<Text> = ["Operating expenses", "Impairment charges"]
 // The tables go first, since they name the concepts. The outlook is left for the visitor to tag.
 fn tagged() -> Workpaper {
   var paper = Workpaper { draft, sums: declared_sums() }
-  for spot in find_spots(lay_out(draft)).values().sorted_by(it => it.setting is :prose(_)) {
+  spots = find_spots(lay_out(draft))
+  for spot in spots.values().sorted_by(it => it.setting is :prose(_)) {
     if spot.number.is_label or spot.section == "Outlook" { continue }
 
-    tag = suggest(spot, paper).tag() else panic("the sample says what each figure is")
+    tag = suggest(spot, spots, paper).tag() else panic("the sample says what each figure is")
     is_reversed = spot.setting is :prose(_) and costs.has(tag.concept)
     paper.tag(spot.number.at, Tag { ..tag, is_reversed })
   }

@@ -7,6 +7,7 @@ import ../reading/units { Sign }
 import ../rules/amounts { Scale }
 import ../rules/facts { Basis, Currency, Span }
 import ./periods { date_near, span_near }
+import ./segments { Segments }
 import ./tags { Tag, stated_scale }
 import ./workpapers { Workpaper, concept_key, segment_named }
 
@@ -50,12 +51,13 @@ pub fn Entry.tag(self) -> Tag? {
   }
 }
 
-pub fn suggest(spot: Spot, paper: Workpaper) -> Entry {
+pub fn suggest(spot: Spot, spots: Map<Int, Spot>, paper: Workpaper) -> Entry {
   // Nothing that's suggested for a figure of doubtful sign can be saved as it is.
   claim (result.is_reversed is none) == spot.has_doubtful_sign()
 
+  segments = Segments(paper.segments(), spots)
   entry = match spot.setting {
-    :cell(cell) => for_cell(cell, spot, paper)
+    :cell(cell) => for_cell(cell, spot, segments, paper)
     :prose(sentence) => for_prose(sentence, spot, paper)
   }
 
@@ -64,11 +66,12 @@ pub fn suggest(spot: Spot, paper: Workpaper) -> Entry {
     currency: spot.number.currency else entry.currency,
     scale: stated_scale(spot.number) else entry.scale,
     is_reversed: if spot.has_doubtful_sign() { none } else { false },
+    segment: segments.given(spot, entry.concept) else "",
   }
 }
 
-fn for_cell(cell: Cell, spot: Spot, paper: Workpaper) -> Entry {
-  concept = concept_of_row(cell.label)
+fn for_cell(cell: Cell, spot: Spot, segments: Segments, paper: Workpaper) -> Entry {
+  concept = if segments.is_segment_row(cell) { "" } else { concept_of_row(cell.label) }
   Entry {
     concept,
     span: span_for(concept, span_near(spot), paper),

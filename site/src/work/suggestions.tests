@@ -5,9 +5,10 @@ import ../rules/examples { year_end }
 // Accepts each suggestion in turn, and describes them.
 fn suggested(draft: Str) -> List<Text> {
   var paper = Workpaper { draft }, lines = List<Text>()
-  for at, spot in find_spots(lay_out(draft)) {
+  spots = find_spots(lay_out(draft))
+  for at, spot in spots {
     if spot.number.is_label { continue }
-    if suggest(spot, paper).tag() is some(tag) {
+    if suggest(spot, spots, paper).tag() is some(tag) {
       paper.tag(at, tag)
       lines.push("{tag.concept} · {tag.basis.label()} · {tag.scale.name}")
     } else {
@@ -90,8 +91,9 @@ test "wherever a break comes in a table, its figures are offered the same tags" 
 
 // Whether the form could save the draft's last number, given all that it needs but a sign.
 fn saves_unasked(draft: Str) -> Bool {
-  spot = find_spots(lay_out(draft)).values().last() else panic("there's no number")
-  entry = suggest(spot, Workpaper { draft })
+  spots = find_spots(lay_out(draft))
+  spot = spots.values().last() else panic("there's no number")
+  entry = suggest(spot, spots, Workpaper { draft })
   Entry { ..entry, concept: "Fees", date: year_end.date, currency: "EUR" }.tag() is not none
 }
 
