@@ -63,7 +63,7 @@ pub view TagForm(spot: Spot, saved: Tag?) {
       if not @column.is_empty() {
         <button
           type="button"
-          data-tip="Each gets this segment and period, and its row’s label as its concept."
+          data-tip="Each is tagged like this one, but its row’s label gives its concept or its segment."
           on.click={save(others: copy @column)}
         >
           "Tag {@column.size} more in this column too"

@@ -3,13 +3,14 @@ import ../reading/hints { sign_in }
 import ../reading/numbers { Number }
 import ../reading/spots { Cell, Spot }
 import ../rules/facts { Basis }
+import ./segments { Segments, key_of_row }
 import ./suggestions { concept_of_row, currency_of_row, scale_of_row, signs_above }
 import ./tags { Tag, stated_scale }
-import ./workpapers { Workpaper, concept_key }
+import ./workpapers { Workpaper }
 
 // Returns a tag like this one for each other untagged figure in the spot's column, named for its
 // row. A label that's missing or used twice, as "Other" often is, doesn't say which concept it
-// means.
+// means. The labels give either concepts or segments, and only rows of the spot's kind are tagged.
 pub fn rest_of_column(
   spot: Spot,
   tag: Tag,
@@ -18,30 +19,43 @@ pub fn rest_of_column(
 ) -> List<(Int, Tag)> {
   :cell(model) = spot.setting else return []
 
+  // The tag's own segment will be known too, once it's saved.
+  segments = Segments(paper.segments() + [tag.segment].filter_map(it => it), spots)
+  by_segment = segments.is_segment_row(model)
   if has_own_units(spot.number, model, tag) { return [] }
 
-  var found = List<(Int, Tag)>(), uses = Map<Text, Int>()
+  // A ratio is alone among other concepts, but not among its own segments.
+  if not by_segment and (spot.number.currency else tag.basis.currency) == "%" { return [] }
+
+  var found = List<(Int, Tag, Text)>(), uses = Map<Text, Int>()
   for at, other in spots {
     :cell(cell) = other.setting else continue
-    if cell.column != model.column { continue }
+    if cell.column != model.column or segments.is_segment_row(cell) != by_segment { continue }
 
-    for_row = tag_for_row(cell.label, tag)
-    uses.get_or_insert(concept_key(for_row.concept), 0) += 1
+    label = key_of_row(cell)
+    uses.get_or_insert(label, 0) += 1
     if at == spot.number.at or other.number.is_label or paper.tags.has(at) { continue }
 
     // "€1.2 billion" doesn't say what scale a bare 538 is in.
     if spot.number.scale is not none and stated_scale(other.number) is none { continue }
-    if could_be_in(other.number, cell, for_row.basis.currency) { found.push((at, for_row)) }
+
+    var for_row = tag_for_row(cell.label, tag)
+    if by_segment {
+      (for_row.concept, for_row.segment) = (copy tag.concept, segments.of_row(cell))
+    }
+
+    if could_be_in(other.number, cell, for_row.basis.currency) { found.push((at, for_row, label)) }
   }
 
-  found.filter(((_, it)) => not it.concept.is_empty() and uses.get(concept_key(it.concept)) == 1)
+  found
+    .filter(((_, it, label)) => not it.concept.is_empty() and uses.get(label) == 1)
+    .map(((at, it, _)) => (at, it))
 }
 
-// The units of a ratio, a per-share row or a row in another currency aren't those of its column.
+// The units of a per-share row or a row in another currency aren't those of its column.
 fn has_own_units(number: Number, cell: Cell, tag: Tag) -> Bool {
   code = number.currency else tag.basis.currency
-  code == "%"
-    or scale_of_row(cell.label) is not none
+  scale_of_row(cell.label) is not none
     or sign_in(cell.label) is not none
     or (sign_in(number.text) is not none and signs_above(cell).first()?.could_be(code) == false)
 }

@@ -1,6 +1,8 @@
 import ../reading/documents { lay_out }
 import ../reading/spots { find_spots, spots_in }
 import ../rules/examples { year_end }
+import ../rules/facts { segment_label }
+import ../rules/sums { Breakdown }
 import ./suggestions { suggest }
 
 const draft =
@@ -99,4 +101,45 @@ test "a ratio is never tagged as money by its column" {
   label = each("Margin (%)", "Margin, %", "Margin (in %)", "% of loans")
   facts = tagged_by_column("€m\t2026\nFees\t1\n{label}\t5\nBonds at 4%\t6").read_facts()
   expect facts.map(fact => fact.subject.basis.currency) == ["EUR", "%", "EUR"]
+}
+
+// Describes the other tags that a column gets from its first figure, if North and South are known.
+fn with_regions(rows: Str, tag: Tag) -> List<Text> {
+  paper = Workpaper {
+    draft: "€m\t2026\n{rows}",
+    breakdowns: [Breakdown { whole: none, parts: ["North", "South"] }],
+  }
+
+  spots = spots_in(paper.draft)
+  rest_of_column(spots.values()[1], tag, spots, paper).map(((at, it)) => {
+    "{spots[at].number.text} {it.concept}/{segment_label(it.segment)} {it.basis.currency}"
+  })
+}
+
+test "from a concept's row, the others get the form's segment, and segments' rows are skipped" {
+  expect with_regions("Fees\t1\nNorth\t2\nTax\t3\nTotal\t4", Tag { ..fees, segment: "Retail" })
+    == ["3 Tax/Retail EUR"]
+  expect with_regions("Fees\t1\nTotal\t4", Tag { ..fees, segment: "North" })
+    == ["4 Total/North EUR"]
+}
+
+test "from a segment's row, just those rows are tagged, each with its own segment" {
+  tag = Tag { ..fees, segment: each(some("North"), some("Retail"), none) }
+  expect with_regions("North\t1\nsouth\t2\nTax\t3\nTotal\t4", tag)
+    == ["2 Fees/South EUR", "4 Fees/Group EUR"]
+  expect with_regions("Group\t3\nNorth\t1", tag) == ["1 Fees/North EUR"]
+}
+
+test "a segment that's listed twice doesn't say which row has the concept" {
+  expect with_regions("North\t1\nSouth\t2\nSouth\t3\nTotal\t4", fees) == ["4 Fees/Group EUR"]
+}
+
+test "a ratio tags its other segments" {
+  ratio = Tag { concept: "Margin", basis: Basis { ..year_end, currency: "%" }, scale: :ones }
+  expect with_regions("North\t2.1%\nSouth\t3.0%\nFees\t5", ratio) == ["3.0% Margin/South %"]
+}
+
+test "a new segment that's its own row's label isn't given to the rows of others" {
+  expect with_regions("East\t1\nWest\t2\nTotal\t3", Tag { ..fees, segment: "East" })
+    == ["3 Fees/Group EUR"]
 }

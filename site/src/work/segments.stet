@@ -16,7 +16,7 @@ pub fn Segments.new(known: [SegmentName], spots: Map<Int, Spot>) -> Segments {
     for _, spot in spots {
       if spot.setting is :cell(cell)
           and not tables.has(cell.column.0)
-          and by_key.has(key_of(cell)) {
+          and by_key.has(key_of_row(cell)) {
         _ = tables.add(cell.column.0)
       }
     }
@@ -25,16 +25,16 @@ pub fn Segments.new(known: [SegmentName], spots: Map<Int, Spot>) -> Segments {
   Segments { names: Names(known), by_key, tables }
 }
 
-fn key_of(cell: Cell) -> Text { concept_key(concept_of_row(cell.label)) }
+pub fn key_of_row(cell: Cell) -> Text { concept_key(concept_of_row(cell.label)) }
 
 // Whether the row's label gives its segment, and so not its concept.
 pub fn Segments.is_segment_row(self, cell: Cell) -> Bool {
   if not @tables.has(cell.column.0) { return false }
-  key = key_of(cell)
+  key = key_of_row(cell)
   @by_key.has(key) or key is "total" | "group"
 }
 
-pub fn Segments.of_row(self, cell: Cell) -> Segment { @by_key.get(key_of(cell)) }
+pub fn Segments.of_row(self, cell: Cell) -> Segment { @by_key.get(key_of_row(cell)) }
 
 // `concept` is the one that's offered for the number.
 pub fn Segments.given(self, spot: Spot, concept: Str) -> Segment {
