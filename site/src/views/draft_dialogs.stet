@@ -139,7 +139,7 @@ view Changes(draft: Text) {
       <p class="success">"Every tag will be kept."</p>
     } else {
       <p class="warning">
-        "{@dropped.size.with_noun("tag", "tags")} will be dropped, where the wording, the period, the sign or the units have changed:"
+        "{@dropped.size.with_noun("tag", "tags")} will be dropped, where the wording, the period, the segment, the sign or the units have changed:"
       </p>
       <ul class="dropped">
         for i, tag in @dropped key i { <li>{tag}</li> }

@@ -3,7 +3,8 @@ import ../reading/labels { words_in }
 import ../reading/numbers { Number, find_numbers }
 import ../reading/spots { Spot, spots_in }
 import ../rules/facts { Fact }
-import ./revisions { Revision, carry, follow_tags, keeps_sign }
+import ./revisions { Revision, carry, follow_tags, keeps_segment, keeps_sign }
+import ./suggestions { segments_given }
 import ./tags { Tag }
 import ./workpapers { Workpaper }
 
@@ -20,14 +21,23 @@ pub fn correct(paper: Workpaper, number: Number, text: Str) -> Revision? {
       and spot.number.text == text
   }
 
-  // Every other fact stays as it was. Only correcting a label, such as a column's year, drops any.
+  // Every other fact stays as it was. Only correcting a label, such as a column's year, drops any,
+  // or else a change in the segment that the draft gives for it.
   claim if result is some(it) {
     keeps_other_facts(it, paper, number.at, spots_in(paper.draft), spots_in(it.paper.draft))
   }
 
   claim if result is some(it) and number.is_figure() and not counts_months(number, paper.draft) {
-    every at, _ in paper.tags {
-      it.carried.has(at) or at == number.at or not spots_in(paper.draft).has(at)
+    every at, tag in paper.tags {
+      it.carried.has(at)
+        or at == number.at
+        or not spots_in(paper.draft).has(at)
+        or not keeps_segment(
+          tag,
+          segments_given(spots_in(paper.draft), paper).get(at),
+          segments_given(spots_in(it.paper.draft), paper)
+            .get(if at > number.at { at + text.size - number.text.size } else { at }),
+        )
     }
   }
 
@@ -49,6 +59,13 @@ pub fn correct(paper: Workpaper, number: Number, text: Str) -> Revision? {
     places.retain((at, to) => followed.get(at) == to)
   }
 
+  // Any number may be part of a segment's name, as the 1 is in "Region 1".
+  (old_segments, new_segments) = (segments_given(before, paper), segments_given(after, paper))
+  places.retain((at, to) => {
+    paper.tags.get(at) is some(tag)
+      and keeps_segment(tag, old_segments.get(at), new_segments.get(to))
+  })
+
   prove every a, to in places {
     every b, other in places { a == b or to != other }
   }
@@ -65,8 +82,15 @@ pub fn correct(paper: Workpaper, number: Number, text: Str) -> Revision? {
   }
 
   prove if not is_label {
-    every at, _ in paper.tags {
-      revision.carried.has(at) or at == number.at or not before.has(at)
+    every at, tag in paper.tags {
+      revision.carried.has(at)
+        or at == number.at
+        or not before.has(at)
+        or not keeps_segment(
+          tag,
+          old_segments.get(at),
+          new_segments.get(if at > number.at { at + text.size - number.text.size } else { at }),
+        )
     }
   }
 

@@ -3,8 +3,9 @@
 import ../reading/numbers { Number, find_numbers }
 import ../reading/spots { Background, Spot, spots_in }
 import ../reading/units { could_be_in, sharing_sign }
+import ../rules/facts { Segment }
 import ./periods { Period, period_given, period_of_report }
-import ./suggestions { Entry, suggest }
+import ./suggestions { Entry, segments_given, suggest }
 import ./tags { Tag, stated_scale }
 import ./workpapers { Workpaper }
 
@@ -19,7 +20,8 @@ pub fn revise(paper: Workpaper, draft: Str) -> Revision {
   carry(paper, draft, before, after, follow_tags(paper, draft, before, after))
 }
 
-// Says where each tagged number has gone, if its tag still has the right sign and period there.
+// Says where each tagged number has gone, if its tag still has the right sign, period and segment
+// there.
 pub fn follow_tags(
   paper: Workpaper,
   draft: Str,
@@ -30,12 +32,15 @@ pub fn follow_tags(
   (old_report, new_report) =
     (period_of_report(paper.draft, earlier), period_of_report(draft, later))
 
+  (old_segments, new_segments) = (segments_given(before, paper), segments_given(after, paper))
+
   var places = match_up(earlier, later)
   places.retain((at, to) => {
-    basis = paper.tags.get(at)?.basis else return false
+    tag = paper.tags.get(at) else return false
     period = period_given(after[to], new_report)
     keeps_sign(before[at], after[to])
-      and (period == Period { span: basis.span, date: basis.date }
+      and keeps_segment(tag, old_segments.get(at), new_segments.get(to))
+      and (period == Period { span: tag.basis.span, date: tag.basis.date }
         or period == period_given(before[at], old_report))
   })
 
@@ -147,6 +152,12 @@ pub fn can_follow(tag: Tag, before: Number, after: Number) -> Bool {
 pub fn keeps_sign(was: Spot, now: Spot) -> Bool {
   if not was.has_doubtful_sign() { return not now.has_doubtful_sign() }
   now.has_doubtful_sign() and was.number.numeral.is_negative == now.number.numeral.is_negative
+}
+
+// A tag stays while the draft gives the same segment for its number, or comes to give the tag's
+// own.
+pub fn keeps_segment(tag: Tag, was: Segment, now: Segment) -> Bool {
+  now == was or now == tag.segment
 }
 
 type Wording =

@@ -1,6 +1,7 @@
 import time
 import ../rules/examples { year_end }
 import ../rules/facts { Basis, Span }
+import ../rules/sums { Breakdown }
 import ./corrections { correct }
 import ./sample
 
@@ -228,3 +229,61 @@ test "whatever a title becomes, a tag is kept just if its figure's period stays,
 
 // A date that's flagged as unreadable isn't part of the wording, but it still gives a year.
 expect moves("Fees at 31.12.2026 were €5m.", "Fees at 31.12.2027 were €5m.") == []
+
+// Tags the draft's last number as this segment's Costs, while Retail and Commercial are known.
+fn costs_in(segment: Segment, draft: Str) -> Workpaper {
+  var paper = Workpaper {
+    draft,
+    breakdowns: [Breakdown { whole: none, parts: ["Retail", "Commercial"] }],
+  }
+
+  at = spots_in(draft).keys().last() else panic("there's no figure")
+  paper.tag(at, Tag { concept: "Costs", basis: year_end, scale: :millions, segment })
+  paper
+}
+
+// Each heading, with the segment that it gives.
+const headings: List<(Text, Segment)> = [
+  ("Retail", "Retail"), ("Retail banking", "Retail"), ("Commercial", "Commercial"),
+  ("Consumer", none), ("Group", none), ("Retail and Commercial", none),
+]
+
+test "whatever a heading becomes, a tag is kept just if its segment stays, or becomes its own" {
+  ((was, earlier), (now, later)) = (each(headings), each(headings))
+  segment = each(some("Retail"), some("Commercial"), some("Other"), none)
+  for body in ["Costs were €7m.", "€m\t2026\nCosts\t7"] {
+    paper = costs_in(segment, "Results\n{was}\n{body}")
+    revision = revise(paper, "Results\n{now}\n{body}")
+    expect revision.paper.tags.values()
+      == if earlier == later or later == segment { paper.tags.values() } else { [] }
+  }
+}
+
+test "a heading doesn't move a figure whose own words give its segment, and nor does a title" {
+  draft = each(
+    "Results\n@\nRetail costs were €7m.",
+    "Results\n@\n€m\tTotal\nCosts\t7",
+    "Results\n@\n€m\t2026\nRetail\t7",
+    "@ results\nCosts were €7m.",
+  )
+  paper = costs_in("Other", draft.replace("@", "Retail"))
+  expect revise(paper, draft.replace("@", "Commercial")).losses() == []
+}
+
+test "a Total stops being the group's when its table loses its segments' rows" {
+  paper = costs_in(none, "Results\nRetail\n€m\t2026\nCommercial\t3\nTotal\t7")
+  expect revise(paper, paper.draft.replace("Commercial", "Rent")).losses() == ["Costs, 7"]
+}
+
+test "correcting a number in a segment's name drops the tags that it gave a segment" {
+  draft = each(
+    "Region 1 costs were €7m.",
+    "Results\n# Region 1\nCosts were €7m.",
+    "€m\t2026\nRegion 1\t7",
+  )
+  (segment, losses) = each((some("Region 1"), 1), (some("Region 2"), 0))
+  var paper = costs_in(segment, draft)
+  paper.declare_breakdown(Breakdown { whole: none, parts: ["Region 1", "Region 2"] })
+  one = spots_in(draft).values().first_where(it => it.number.text == "1") else panic("it's gone")
+  expect correct(paper, one.number, "2")?.losses().size == losses
+}

@@ -2,10 +2,10 @@
 import time
 import ../reading/hints { first_month_end, scale_in, sign_in, sign_or_name_in }
 import ../reading/labels { words_in }
-import ../reading/spots { Cell, Sentence, Spot }
+import ../reading/spots { Cell, Spot }
 import ../reading/units { Sign }
 import ../rules/amounts { Scale }
-import ../rules/facts { Basis, Currency, Span }
+import ../rules/facts { Basis, Currency, SegmentName, Span }
 import ./periods { date_near, span_near }
 import ./segments { Segments }
 import ./tags { Tag, stated_scale }
@@ -56,9 +56,11 @@ pub fn suggest(spot: Spot, spots: Map<Int, Spot>, paper: Workpaper) -> Entry {
   claim (result.is_reversed is none) == spot.has_doubtful_sign()
 
   segments = Segments(paper.segments(), spots)
+  concept =
+    concept_for(spot, segments, if spot.setting is :prose(_) { concept_names(paper) } else { [] })
   entry = match spot.setting {
-    :cell(cell) => for_cell(cell, spot, segments, paper)
-    :prose(sentence) => for_prose(sentence, spot, paper)
+    :cell(cell) => for_cell(concept, cell, spot, paper)
+    :prose(_) => for_prose(concept, spot, paper)
   }
 
   Entry {
@@ -66,12 +68,35 @@ pub fn suggest(spot: Spot, spots: Map<Int, Spot>, paper: Workpaper) -> Entry {
     currency: spot.number.currency else entry.currency,
     scale: stated_scale(spot.number) else entry.scale,
     is_reversed: if spot.has_doubtful_sign() { none } else { false },
-    segment: segments.given(spot, entry.concept) else "",
+    segment: segments.given(spot, concept) else "",
   }
 }
 
-fn for_cell(cell: Cell, spot: Spot, segments: Segments, paper: Workpaper) -> Entry {
-  concept = if segments.is_segment_row(cell) { "" } else { concept_of_row(cell.label) }
+// The segment that's offered for each number, by where it starts. The group's are left out.
+pub fn segments_given(spots: Map<Int, Spot>, paper: Workpaper) -> Map<Int, SegmentName> {
+  claim if paper.segments().is_empty() { result.size == 0 }
+
+  var given = Map<Int, SegmentName>()
+  known = paper.segments()
+  if known.is_empty() { return given }
+
+  (segments, names) = (Segments(known, spots), concept_names(paper))
+  for at, spot in spots {
+    if segments.given(spot, concept_for(spot, segments, names)) is some(name) { given[at] = name }
+  }
+
+  given
+}
+
+fn concept_for(spot: Spot, segments: Segments, names: [ConceptName]) -> Text {
+  match spot.setting {
+    :cell(cell) => if segments.is_segment_row(cell) { "" } else { concept_of_row(cell.label) }
+    :prose(sentence) =>
+      last_named(sentence.lead, names) else last_named(sentence.clause(), names) else ""
+  }
+}
+
+fn for_cell(concept: Str, cell: Cell, spot: Spot, paper: Workpaper) -> Entry {
   Entry {
     concept,
     span: span_for(concept, span_near(spot), paper),
@@ -85,8 +110,7 @@ fn for_cell(cell: Cell, spot: Spot, segments: Segments, paper: Workpaper) -> Ent
   }
 }
 
-fn for_prose(sentence: Sentence, spot: Spot, paper: Workpaper) -> Entry {
-  concept = last_named(sentence.lead, paper) else last_named(sentence.clause(), paper) else ""
+fn for_prose(concept: Str, spot: Spot, paper: Workpaper) -> Entry {
   Entry {
     concept,
     span: span_for(concept, span_near(spot), paper),
@@ -122,11 +146,17 @@ pub fn currency_of_row(label: Str) -> Currency? {
   (try sign_in(label)).currency
 }
 
-// The known concept that's mentioned last. "Net fee income" wins over "Fee income".
-fn last_named(text: Str, paper: Workpaper) -> Text? {
+// A known concept and its words.
+type ConceptName = (Text, List<Text>)
+
+// The longest come first, so that "Net fee income" wins over "Fee income".
+fn concept_names(paper: Workpaper) -> List<ConceptName> {
+  paper.concepts().map(name => (name, words_in(name.lower_ascii()))).sorted_by(it => -it.1.size)
+}
+
+// The known concept that's mentioned last.
+fn last_named(text: Str, names: [ConceptName]) -> Text? {
   words = words_in(text.lower_ascii())
-  names =
-    paper.concepts().map(name => (name, words_in(name.lower_ascii()))).sorted_by(it => -it.1.size)
   for end in reverse 1..=words.size {
     for (name, parts) in names {
       if 0 < parts.size <= end and words[end - parts.size..end] == parts { return name }
