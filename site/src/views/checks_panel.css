@@ -6,3 +6,8 @@
 
 .untagged-notice { display: flex; align-items: center; justify-content: space-between; gap: 0.5rem; padding: 0.4rem 0.4rem 0.4rem 0.8rem; border: 1px dashed var(--rule); border-radius: var(--radius); }
 .gap { margin: 0; font-size: 0.82rem; overflow-wrap: anywhere; }
+
+@media (width < 24rem) {
+  .tally { gap: 0.25rem; }
+  .tally button { padding-inline: 0.35rem; }
+}

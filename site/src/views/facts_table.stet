@@ -42,7 +42,7 @@ pub view FactsTable() {
   live columns = [
     column("concept", "Concept", cell_class: "wrap"),
     column("segment", "Segment", filter: true, cell_class: "wrap"),
-    column("date", "Period", also_shows: ["period"]),
+    column("date", "Period", cell_class: "wrap", also_shows: ["period"]),
     column("printed", "As printed", sortable: false, numeric: true),
     column("amount", "Read as", sortable: false, numeric: true),
     column("currency", "Unit", filter: true),
@@ -52,7 +52,7 @@ pub view FactsTable() {
   live table =
     data_table.table(@rows, row => "{row.at}", @columns, default_sort: "concept,segment,-date")
 
-  <DataTable table={@table} label="Tagged facts" empty="Nothing has been tagged yet.">
+  <DataTable table={@table} class="facts" label="Tagged facts" empty="Nothing has been tagged yet.">
     view cell(row, field) {
       match field {
         "date" => "{row.period}"

@@ -2,6 +2,7 @@
 import icons { Icon }
 import ../desk
 import ../rules/checks { Check, CheckId, has_total }
+import ../rules/facts { segment_label }
 import ../rules/sums { Sum }
 import ../work/explanations { equation }
 import ./sum_form { SumForm }
@@ -43,6 +44,8 @@ view DeclaredSum(sum: Sum) {
 
 // A sum or a breakdown, with the verdict of each check that it gives.
 pub view Declared(text: Str, name: Str, checks: [Check], if_idle: Str, on.edit, on.delete) {
+  live has_segments = checks.any(check => check.id().subject.segment is not none)
+
   <section class="sum">
     <p class="equation">{text}</p>
     <button class="ghost icon small" aria-label="Edit {name}" data-tip="Edit" on.click={on.edit()}>
@@ -59,7 +62,7 @@ pub view Declared(text: Str, name: Str, checks: [Check], if_idle: Str, on.edit, 
     <ul>
       for check in checks key check.id() {
         <li class="result is-{check.verdict().name}">
-          "{scope_of(check.id())}: {check.verdict().label}"
+          "{scope_of(check.id(), @has_segments)}: {check.verdict().label}"
         </li>
       }
       if checks.is_empty() { <li class="result is-unchecked">{if_idle}</li> }
@@ -68,8 +71,8 @@ pub view Declared(text: Str, name: Str, checks: [Check], if_idle: Str, on.edit, 
 }
 
 // What tells a check from the others of its sum or its breakdown.
-fn scope_of(id: CheckId) -> Text {
+fn scope_of(id: CheckId, has_segments: Bool) -> Text {
   basis = id.subject.basis.label()
   if id.breakdown is not none { return "{id.subject.concept} · {basis}" }
-  if id.subject.segment is some(name) { "{name} · {basis}" } else { basis }
+  if has_segments { "{segment_label(id.subject.segment)} · {basis}" } else { basis }
 }
