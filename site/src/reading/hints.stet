@@ -95,13 +95,15 @@ pub fn sign_or_name_in(heading: Str) -> Sign? {
 }
 
 const period_words: List<Text> = [
-  "as", "at", "of", "to", "for", "the", "in", "year", "half", "quarter", "months", "three", "six", "nine", "twelve", "ended", "fy",
+  "as", "at", "of", "to", "for", "the", "in", "year", "half", "quarter", "months", "three", "six",
+  "nine", "twelve", "ended", "fy",
 ]
 
 // Whether a heading is "Total", but for its period and units. "Total assets" isn't.
 pub fn is_headed_total(heading: Str) -> Bool {
   bare = if sign_in(heading) is some(sign) { heading.replace(sign.text, " ") } else { heading }
-  words_in(bare).filter(word => not gives_period_or_scale(word)).map(word => word.lower_ascii()) == ["total"]
+  words_in(bare).filter(word => not gives_period_or_scale(word)).map(word => word.lower_ascii())
+    == ["total"]
 }
 
 fn gives_period_or_scale(word: Str) -> Bool {

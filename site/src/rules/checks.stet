@@ -1,4 +1,5 @@
 // Puts the comparisons, sums and breakdowns in one list, for people to work through.
+import ./adding { ExactParts }
 import ./comparisons { Comparison, Verdict, appearances, compare, fits_all }
 import ./facts { Fact, Subject }
 import ./figures { rounds_to, rounds_to_itself }
@@ -17,6 +18,14 @@ pub fn all_checks(facts: [Fact], declared: [Formula]) -> List<Check> {
   comparisons = compare(facts)
   repeated = repeats(comparisons)
   prove every check in repeated { check.is_drawn_from(facts, declared) }
+
+  prove every formula in declared {
+    every subject, _ in comparisons {
+      formula.is_due(subject, comparisons) == calls_for_check(formula, subject, facts)
+    }
+  } by {
+    due_when_called_for(formula, subject, comparisons, facts)
+  }
 
   summed = additions(declared, comparisons)
   prove every check in summed { check.is_drawn_from(facts, declared) }
@@ -51,6 +60,8 @@ spec fn has_every_sum(checks: [Check], facts: [Fact], declared: [Formula]) -> Bo
 
 // Where a total that's tagged has to be checked, in the owner's words.
 spec fn calls_for_check(formula: Formula, total: Subject, facts: [Fact]) -> Bool {
+  opaque
+
   match formula {
     :sum(sum) => total.concept == sum.total
       and (total.segment is none
@@ -63,6 +74,16 @@ spec fn calls_for_check(formula: Formula, total: Subject, facts: [Fact]) -> Bool
 
 spec fn is_tagged(subject: Subject, facts: [Fact]) -> Bool {
   any fact in facts { fact.subject == subject }
+}
+
+proof fn due_when_called_for(
+  formula: Formula,
+  total: Subject,
+  comparisons: Map<Subject, Comparison>,
+  facts: [Fact],
+) {
+  require every subject: Subject { comparisons.has(subject) == is_tagged(subject, facts) }
+  claim formula.is_due(total, comparisons) == calls_for_check(formula, total, facts)
 }
 
 spec fn Check.adds_up(self, formula: Formula, total: Subject) -> Bool {
@@ -306,5 +327,51 @@ pub proof fn no_figure_escapes_its_sum(
   }
 
   prove appearances(fact.subject, facts).has(fact)
+  prove Check.summed(sum).is_drawn_from(facts, declared)
+  prove fact.subject == sum.total.subject
+    or any i in 0..sum.terms.size { sum.terms[i].part.subject == fact.subject }
   prove Check.summed(sum).facts().has(fact)
+}
+
+// The harm to rule out is that one segment's figure is set against another's, or added to it, where
+// the analyst hasn't said that they add up.
+pub proof fn segments_meet_only_in_a_breakdown(
+  checks: [Check],
+  facts: [Fact],
+  declared: [Formula],
+  check: Check,
+  a: Fact,
+  b: Fact,
+) {
+  require are_checks_of(checks, facts, declared) and checks.has(check)
+  require check.facts().has(a) and check.facts().has(b)
+  claim a.subject.basis == b.subject.basis
+  claim a.subject.segment == b.subject.segment
+    or (check is :summed(it)
+      and it.formula is :breakdown(_)
+      and declared.has(it.formula)
+      and a.subject.concept == b.subject.concept
+      and a.subject.basis.currency != "%")
+}
+
+// Nor does a breakdown pass on only some of its parts, or only some of their appearances.
+pub proof fn a_breakdown_that_passes_adds_up(
+  checks: [Check],
+  facts: [Fact],
+  declared: [Formula],
+  check: SumCheck,
+  breakdown: Breakdown,
+) {
+  require are_checks_of(checks, facts, declared) and checks.has(:summed(check))
+  require check.formula == :breakdown(breakdown) and check.verdict() is :exact | :rounding
+
+  spec whole = Subject { ..check.total.subject, segment: breakdown.whole }
+  claim any exact: ExactParts {
+    exact.ticks.size == breakdown.parts.size
+      and fits_all(appearances(whole, facts), exact.total())
+      and every i in 0..breakdown.parts.size {
+        part = appearances(Subject { ..whole, segment: breakdown.parts[i] }, facts)
+        part.size > 0 and fits_all(part, exact.part(i))
+      }
+  }
 }

@@ -30,7 +30,9 @@ pub view SignOffPanel() {
       <section class="stamp is-exact">
         <h2>"Signed off"</h2>
         <Quote remark={remark}/>
-        <p>"This lapses if the draft, a tag, a sum, a breakdown or a note changes. Every export includes it."</p>
+        <p>
+          "This lapses if the draft, a tag, a sum, a breakdown or a note changes. Every export includes it."
+        </p>
       </section>
       <div>
         <button on.click={desk.change(paper => paper.sign_off = none)}>

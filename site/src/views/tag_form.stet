@@ -12,7 +12,12 @@ import ../work/suggestions { Entry, suggest }
 import ../work/tags { Tag, stated_scale }
 
 pub view TagForm(spot: Spot, saved: Tag?) {
-  var entry = if saved is some(tag) { Entry.of(tag) } else { suggest(spot, desk.numbers, desk.paper) }
+  var entry = if saved is some(tag) {
+    Entry.of(tag)
+  } else {
+    suggest(spot, desk.numbers, desk.paper)
+  }
+
   live entered = @entry.tag()
   live column = if @entered is some(tag) {
     rest_of_column(spot, tag, desk.numbers, desk.paper)

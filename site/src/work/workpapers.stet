@@ -110,6 +110,7 @@ pub fn Workpaper.segments(self, except: Breakdown? = none) -> List<SegmentName> 
 pub fn Workpaper.tag(edit self, at: Int, tag: Tag) {
   claim @tags.get(at) is some(kept)
     and kept == Tag { ..tag, concept: kept.concept, segment: kept.segment }
+  claim if tag.segment is none { @tags.get(at) is some(kept) and kept.segment is none }
   claim every other: Int { other == at or @tags.get(other) == (old @tags).get(other) }
   claim identical(self, Workpaper { ..old self, tags: @tags })
 
@@ -143,7 +144,9 @@ pub fn Workpaper.declare(edit self, sum: Sum, replacing: Sum? = none) {
 pub fn Workpaper.declare_breakdown(edit self, breakdown: Breakdown, replacing: Breakdown? = none) {
   claim @breakdowns.count(it => it == breakdown) == 1
   claim every it in old @breakdowns { it == replacing or @breakdowns.has(it) }
-  claim every it in @breakdowns { it == breakdown or (it != replacing and (old @breakdowns).has(it)) }
+  claim every it in @breakdowns {
+    it == breakdown or (it != replacing and (old @breakdowns).has(it))
+  }
 
   place = @breakdowns.find_where(it => it == replacing) else @breakdowns.size
   @breakdowns.retain(it => it != replacing and it != breakdown)
