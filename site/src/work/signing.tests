@@ -121,3 +121,13 @@ const signed_file: Str = embed "signed_with_facts.json"
 test "a sign-off that an earlier build saved stands while its facts are read the same" {
   expect standing_of(json.decode<Workpaper>(signed_file)) is :signed(_)
 }
+
+// The last page that had no segments signed the sample, with notes on a comparison and two sums.
+const file_before_segments: Str = embed "signed_before_segments.json"
+
+test "work from before segments keeps its checks, its notes and its sign-off" {
+  paper = json.decode<Workpaper>(file_before_segments)
+  expect paper.segments() == [] and standing_of(paper) is :signed(_)
+  expect paper.checks().map(check => check.verdict().sign).join("") == "≠≠?≈≈≈≈≈≈≈≈======"
+  expect paper.checks()[..3].all(check => paper.notes.get(check.id())?.is_current(check) == true)
+}
