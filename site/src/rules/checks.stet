@@ -326,8 +326,9 @@ pub proof fn no_figure_escapes_its_sum(
     verdicts_by_figure(all_checks(facts, declared)).get(fact.at) == some(:conflict)
   }
 
-  prove appearances(fact.subject, facts).has(fact)
   prove Check.summed(sum).is_drawn_from(facts, declared)
+
+  // The fact is the total or one of the terms, and the check has every appearance of each.
   prove fact.subject == sum.total.subject
     or any i in 0..sum.terms.size { sum.terms[i].part.subject == fact.subject }
   prove Check.summed(sum).facts().has(fact)
