@@ -3,8 +3,8 @@
 # kept, so these are worked out from the tests that were added for them.
 
 rules/checks.stet: the exports list the wrong sums as idle
-- sum => not checks.any(
-+ sum => checks.any(
+- sum => not has_total(
++ sum => has_total(
 
 views/check_card.stet: every bar has the first figure's label
 - comparison.facts.get(i)
@@ -41,7 +41,7 @@ work/workpapers.stet: a fact takes another number's tag
 + facts.push((@tags.get(at + 2) else tag).fact(spot))
 
 work/signing.stet: a sign-off ignores the sums
-- not all_checks(facts, paper.sums)
+- not all_checks(facts, paper.formulas())
 + not all_checks(facts, [])
 
 work/signing.stet: a sign-off outlasts a new precision
@@ -49,20 +49,20 @@ work/signing.stet: a sign-off outlasts a new precision
 + half_step: fact.figure.steps,
 
 work/signing.stet: a sign-off outlasts a change to a note's words
-- Workpaper { ..paper, sign_off: none }
-+ Workpaper { ..paper, notes: Map(), sign_off: none }
+- json.encode(covered)
++ json.encode(Covered { ..covered, notes: Map() })
 
 work/signing.stet: a sign-off outlasts a change to a tag
-- Workpaper { ..paper, sign_off: none }
-+ Workpaper { ..paper, tags: Map(), sign_off: none }
+- json.encode(covered)
++ json.encode(Covered { ..covered, tags: Map() })
 
 work/notes.stet: a note outlasts a new appearance
 - facts.size != @evidence.size
 + facts.size < @evidence.size
 
 desk.stet: the page checks only three sums
-- all_checks(@facts, @sums)
-+ all_checks(@facts, @sums[..min(3, @sums.size)])
+- all_checks(@facts, @formulas)
++ all_checks(@facts, @formulas[..min(3, @formulas.size)])
 
 # Reading.
 
@@ -121,16 +121,16 @@ views/tag_panel.stet: an open form doesn't notice that its sign is now in doubt
 + saved
 
 work/revisions.stet: a tag is kept if just its date is the new one
-- span: basis.span,
-+ span: period?.span else basis.span,
+- span: tag.basis.span,
++ span: period?.span else tag.basis.span,
 
 work/columns.stet: a column's currency overrides a row's
 - currency_of_row(label) else model.basis.currency
 + currency_of_row("") else model.basis.currency
 
 work/columns.stet: a percentage can tag its whole column
-- code == "%"
-+ code == "%%"
+- tag.basis.currency) == "%"
++ tag.basis.currency) == "%%"
 
 work/revisions.stet: two tags can land on one number
 - and not tags.has(to)
@@ -156,6 +156,28 @@ views/sum_form.stet: editing a sum forgets what it subtracts
 - @subtracted = concepts_in(sum, is_subtracted: true)
 + @subtracted = []
 
+# Segments and breakdowns.
+
+rules/sums.stet: a segment's sum borrows the group's parts
+- found: comparisons.get(part.subject) }
++ found: comparisons.get(Subject { ..part.subject, segment: none }) }
+
+rules/sums.stet: the segments' ratios are added up
+- total.basis.currency != "%"
++ total.basis.currency != "%%"
+
+work/signing.stet: a sign-off outlasts a new breakdown of segments
+- json.encode(covered)
++ json.encode(Covered { ..covered, breakdowns: none })
+
+work/segments.stet: the title gives a segment
+- not spot.is_under_title and
++ spot.number.at > 0 and
+
+work/revisions.stet: a tag is dropped though the new segment is its own
+- now == was or now == tag.segment
++ now == was or (now == tag.segment and now is none)
+
 # Writing.
 
 rules/amounts.stet: the fifteenth decimal is lost
@@ -167,7 +189,7 @@ rules/amounts.stet: commas are counted from the left
 + i % 3
 
 exports/spreadsheet.stet: the spreadsheet ignores the sums
-- all_checks(facts, paper.sums)
+- all_checks(facts, paper.formulas())
 + all_checks(facts, [])
 
 exports/spreadsheet.stet: the spreadsheet calls a lone figure exact
