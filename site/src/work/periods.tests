@@ -1,7 +1,10 @@
+import ../reading/spots { spots_in }
+import ../rules/facts { Basis }
 import ./notes { Remark }
 import ./offers { checks_in, periods_in, tagged_as_offered, title, with_bars_or_tabs }
 import ./revisions { revise }
 import ./signing { sign }
+import ./suggestions { suggest }
 import ./workpapers { Workpaper }
 
 const income = """
@@ -46,4 +49,84 @@ test "9M with neither is still nine months" {
 
   grid = each(with_bars_or_tabs("| €m | 9M 2025 |\n|-|-|\n| Fees | 5 |"))
   expect periods_in(as_offered(grid)) == ["9 months to 30 Sep 2025"]
+}
+
+// Each has an amount at its "@", and a figure of 77 that's for this period.
+const layouts: List<(Text, Text)> = [
+  ("{title}\nFees were @ and loans were €77m.", this_year),
+  ("{title}\nIn the quarter fees were @ (2025: €77m).", "3 months to 31 Dec 2025"),
+  ("{title}\nWe held @ months of cash, and loans of €77m.", this_year),
+  ("{title}\nLoans were €77m beside fees of @.", this_year),
+  ("{title}\nFees were @.\n€m\tActual\nLoans\t77", this_year),
+  ("{title}\nFees were @ June 2025.\n€m\tActual\nLoans\t77", last_year),
+  ("{title}\n€m\tOver @ each\nLoans\t77", this_year),
+  ("{title}\n€m\tOver @ each\tOther\nLoans\t1\t77", this_year),
+  ("{title}\n€m\t2024\t2025\nTax\t1\t2\nIn 2022 and 2023 it was @.\nLoans\t5\t77", last_year),
+  ("Annual report 2026\nFees were @ 2025.\nLoans were €77m.", this_year),
+  ("Annual report 2026\nFees were @ June 2025.\nLoans were €77m.", this_year),
+  ("Annual report 2026\n€m\tA\tB\tC\nTax\t1\t1\t1\nFees\t@\t6\t30\nLoans\t1\t1\t77", this_year),
+  ("# Report for 2026 on fees of @\nLoans were €77m.", this_year),
+  ("Fees were @ at 31 December 2026.\nLoans were €77m.", this_year),
+  ("Quarter: @ at 31 December 2026.\nLoans were €77m.", "3 months to 31 Dec 2026"),
+]
+
+// These look like a count of months, a day or a year.
+const wholes: List<Text> = ["3", "6", "9", "12", "30", "2024", "1,009"]
+const fractions: List<Text> = ["", ".3", ".9", ".30", ".2024"]
+
+table Units | before: Str | after: Str {
+  bare      | ""          | ""
+  euro      | "€"         | ""
+  code      | "EUR "      | ""
+  dollar    | "$"         | ""
+  us_dollar | "US$ "      | ""
+  rupee     | "Rs. "      | ""
+  negative  | "−£"        | ""
+  bracketed | "(€"        | ")"
+  code_last | ""          | " EUR"
+  sign_last | ""          | " €"
+  in_words  | ""          | " euros"
+}
+
+table Size | text: Str {
+  ones     | ""
+  small_m  | "m"
+  big_m    | "M"
+  in_full  | " million"
+}
+
+fn spot_of_77(spots: Map<Int, Spot>) -> Spot {
+  spots.values().last_where(it => it.number.text.contains("77")) else panic("it's gone")
+}
+
+// A new version goes by this period.
+fn given_in(draft: Str) -> Text? {
+  spots = spots_in(draft)
+  period = try period_given(spot_of_77(spots), period_of_report(draft, spots.values()))
+  Basis { span: period.span, date: period.date, currency: "EUR" }.period()
+}
+
+fn offered_in(draft: Str) -> (Span, time.Date?) {
+  spots = spots_in(draft)
+  entry = suggest(spot_of_77(spots), spots, Workpaper { draft })
+  (entry.span, entry.date)
+}
+
+test "wherever an amount stands, and however it's written, the words alone give the period" (
+  units: Units,
+  size: Size,
+  picks: (u8, u8),
+) {
+  (whole, fraction) = (wholes[Int(picks.0) % wholes.size], fractions[Int(picks.1) % fractions.size])
+
+  // A bare 9m may be a period, and "2024 €" may be a heading's year.
+  if fraction.is_empty() and units == :bare { return }
+  if "{units.before}{whole}{fraction}{size.text}" == "2024" { return }
+
+  amount = "{units.before}{whole}{fraction}{size.text}{units.after}"
+  for (layout, period) in layouts {
+    draft = layout.replace("@", amount)
+    expect (draft, given_in(draft)) == (draft, some(period))
+    expect offered_in(draft) == offered_in(layout.replace("@", "$5"))
+  }
 }
