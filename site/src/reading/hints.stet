@@ -80,7 +80,7 @@ pub fn sign_in(text: Str) -> Sign? {
   )
 }
 
-const currency_names: List<(Text, Text)> = [
+pub const currency_names: List<(Text, Text)> = [
   ("us dollars", "USD"), ("u s dollars", "USD"), ("canadian dollars", "CAD"),
   ("australian dollars", "AUD"), ("hong kong dollars", "HKD"), ("dollars", "$"), ("euros", "EUR"),
   ("sterling", "GBP"), ("pounds", "GBP"), ("swiss francs", "CHF"), ("yen", "JPY"), ("rupees", "Rs"),

@@ -39,9 +39,12 @@ pub fn Number.count_as_amount(edit self) { @is_label = false }
 // "€000" is a heading that gives the scale, and "2026 £" is one that gives the year.
 pub fn Number.is_figure(self) -> Bool {
   gives_scale = @text.ends_with("000") and @numeral.digits.is_zero()
+  not @is_label and not gives_scale and not @is_year_with_unit()
+}
+
+pub fn Number.is_year_with_unit(self) -> Bool {
   (first, unit) = @text.replace("\u{a0}", " ").cut(' ')
-  gives_year = labels.year_named(first) is not none and unit is not none and @scale is none
-  not @is_label and not gives_scale and not gives_year
+  labels.year_named(first) is not none and unit is not none and @scale is none
 }
 
 // Whether a minus sign was read before its digits. The hyphen in "€5-million" isn't one.

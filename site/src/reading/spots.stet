@@ -6,26 +6,30 @@ import ./documents { Block, Passage, Table, lay_out }
 import ./hints { dates_in, scale_in, sign_or_name_in, year_in }
 import ./labels { month_named, words_in, year_named }
 import ./marks { last_word, letters, prefix_size }
-import ./numbers { Number, minus_signs }
+import ./masks { without_amounts }
+import ./numbers { Number, Piece, find_numbers, minus_signs }
 
 // A draft that opens with a heading has that as its title, which is the first `section`.
 pub data Spot { number: Number, section: Text, setting: Setting, is_under_title: Bool = false }
 pub type Setting = prose(Sentence) | cell(Cell)
 
 // `lead` and `rest` are the sentence on either side of the number. `before` and `after` reach only
-// to the figures next to it.
-pub data Sentence { lead: Text, before: Text, after: Text, rest: Text }
+// to the figures next to it. A period is read from those two and `masked_lead`, which have their
+// amounts hidden.
+pub data Sentence { lead: Text, masked_lead: Text, before: Text, after: Text, rest: Text }
 
 // What follows a bracket or a comma is usually about the next figure, as in "(2025: €4m)".
 pub fn Sentence.clause(self) -> Str { @after.cut('(').0.cut(',').0 }
 
 // `column` tells one column from all the others in the draft. `caption` is what's said about the
 // whole table, in the line above it and in its headings. A table with no headings is continued.
+// `masked` has the heading and then the caption, with their amounts hidden, to read a period from.
 pub data Cell {
   column: (Int, Int),
   label: Text,
   heading: Text,
   caption: Text,
+  masked: List<Text>,
   is_continued: Bool = false,
   background: Background = Background {},
 }
@@ -33,10 +37,10 @@ pub data Cell {
 // The units and the dates that were last given further up, for a table that doesn't give its own.
 pub data Background { units: (Scale, Text?)? = none, dates: (List<Int>, List<time.Date>)? = none }
 
-fn Background.note(edit self, passages: [Passage]) {
-  if passages.any(it => it.numbers().any(number => number.is_figure())) { return }
-
+fn Background.note(edit self, passages: [Passage], masked: Str) {
   text = passages.map(it => it.text).join(" ")
+  if masked != text or passages.any(it => it.numbers().any(number => number.is_figure())) { return }
+
   if scale_in(text) is some(scale) { @units = (scale, sign_or_name_in(text)?.text) }
   if year_in(text) is not none {
     @dates = (words_in(text).filter_map(word => year_named(word)), dates_in(text))
@@ -50,13 +54,17 @@ fn Background.year_over(self, column: Int, width: Int) -> Text {
   years.get(years.size - (width - column)).map(year => "{year}") else ""
 }
 
+data Line { text: Text = "", masked: Text = "" }
+
+fn masked_text(cells: [Passage]) -> Text { cells.map(it => without_amounts(it.pieces)).join(" ") }
+
 pub fn spots_in(draft: Str) -> Map<Int, Spot> { find_spots(lay_out(draft)) }
 
 // Returns every number by where it starts, in reading order.
 pub fn find_spots(blocks: [Block]) -> Map<Int, Spot> {
   claim every at, spot in result { spot.number.at == at }
 
-  var spots = List<Spot>(), section = "", line_above = "", background = Background {}
+  var spots = List<Spot>(), section = "", line_above = Line {}, background = Background {}
   var under_title: Int? = none
   for i, block in blocks {
     if block is :heading(heading) {
@@ -67,12 +75,14 @@ pub fn find_spots(blocks: [Block]) -> Map<Int, Spot> {
     match block {
       :heading(passage) | :paragraph(passage) => {
         spots.append(in_prose(passage, section))
-        line_above = passage.text
-        background.note([passage])
+        masked = without_amounts(passage.pieces, is_sentence: passage.text.ends_with("."))
+        line_above = Line { text: passage.text, masked }
+        background.note([passage], masked)
       }
       :grid(found) => {
         spots.append(in_table(found, i, section, line_above, background))
-        background.note(found.head.flat_map(row => row))
+        headings = found.head.flat_map(row => row)
+        background.note(headings, masked_text(headings))
       }
     }
   }
@@ -84,6 +94,7 @@ pub fn find_spots(blocks: [Block]) -> Map<Int, Spot> {
 
 fn in_prose(passage: Passage, section: Str) -> List<Spot> {
   (text, numbers, stops) = (passage.text, passage.numbers(), full_stops(passage.text))
+  masked = without_amounts(passage.pieces)
   var spots = List<Spot>(), last_end = 0
   for i, number in numbers {
     start = number.at - passage.at
@@ -95,8 +106,9 @@ fn in_prose(passage: Passage, section: Str) -> List<Spot> {
     closing = stops.first_where(stop => stop >= end) else text.size
     sentence = Sentence {
       lead: text[opening..start],
-      before: text[max(opening, last_end)..start],
-      after: text[end..min(next_start, closing)],
+      masked_lead: masked[opening..start],
+      before: masked[max(opening, last_end)..start],
+      after: masked[end..min(next_start, closing)],
       rest: text[end..closing],
     }
 
@@ -129,42 +141,57 @@ fn in_table(
   found: Table,
   block: Int,
   section: Str,
-  line_above: Str,
+  line_above: Line,
   above: Background,
 ) -> List<Spot> {
   headings = found.head.flat_map(row => row)
   head = headings.map(cell => cell.text).join(" ")
-  last_sentence = full_stops(line_above).last().map(stop => stop + 2) else 0
-  caption = "{head} {line_above[last_sentence..]}"
+  last_sentence = full_stops(line_above.text).last().map(stop => stop + 2) else 0
+  caption = "{head} {line_above.text[last_sentence..]}"
+  masked_head = masked_text(headings)
+  masked_caption = "{masked_head} {line_above.masked[last_sentence..]}"
   background = Background {
     units: if scale_in(caption) is none { above.units } else { none },
-    dates: if year_in(head) is none { above.dates } else { none },
+    dates: if year_in(masked_head) is none { above.dates } else { none },
   }
+
+  width = found.body.first()?.size else 0
+  columns = List.filled_by(width, i => {
+    own = found.head.map(row => row[i])
+    year = if own.is_empty() { above.year_over(i, width) } else { "" }
+    Cell {
+      column: (block, i),
+      label: "",
+      heading: "{year}{own.map(it => it.text).join(" ")}".trim(),
+      caption,
+      masked: ["{year}{masked_text(own)}", masked_caption],
+      is_continued: own.is_empty(),
+      background: copy background,
+    }
+  })
 
   var spots = headings.flat_map(cell => in_prose(cell, section))
   for row in found.body {
     spots.append(in_prose(row[0], section))
     for i in 1..row.size {
-      heading = if found.head.is_empty() {
-        above.year_over(i, row.size)
-      } else {
-        found.head.map(it => it[i].text).join(" ")
-      }
-
-      cell = Cell {
-        column: (block, i),
-        label: row[0].text,
-        heading: heading.trim(),
-        caption,
-        is_continued: found.head.is_empty(),
-        background: copy background,
-      }
-
+      cell = Cell { ..columns[i], label: row[0].text }
       for number in row[i].numbers() { spots.push(Spot { number, section, setting: :cell(cell) }) }
     }
   }
 
   spots
+}
+
+// The whole draft with its amounts hidden. Any digits between its spots are unreadable.
+pub fn masked_draft(draft: Str, spots: [Spot]) -> Text {
+  var pieces = List<Piece>(), done = 0
+  for spot in spots {
+    pieces.append(find_numbers(draft[done..spot.number.at]))
+    pieces.push(:number(spot.number))
+    done = spot.number.at + spot.number.text.size
+  }
+
+  without_amounts(pieces + find_numbers(draft[done..]))
 }
 
 // Says where the number is, as in "Table, Balance sheet".

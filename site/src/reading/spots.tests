@@ -7,6 +7,7 @@ test "a figure in prose has its own sentence" {
   expect spots.map(spot => spot.place()) == ["Text, Results", "Text, Results"]
   expect spots[1].setting == :prose(Sentence {
     lead: "Fees were €5m in 2026 and ",
+    masked_lead: "Fees were     x in 2026 and ",
     before: " in 2026 and ",
     after: " before",
     rest: " before",
@@ -21,6 +22,7 @@ test "a figure in a table has its row's label and its column's heading" {
     label: "Fees",
     heading: "2025",
     caption: " 2026 2025 In millions:",
+    masked: ["2025", " 2026 2025 In millions:"],
   })
 }
 

@@ -1,19 +1,21 @@
 // The period that the draft gives for a number, whatever has been tagged.
 import time
 import ../reading/hints { dates_in, first_month_end, span_in, year_in }
-import ../reading/spots { Spot }
+import ../reading/masks { without_amounts }
+import ../reading/numbers { find_numbers }
+import ../reading/spots { Spot, masked_draft }
 import ../rules/facts { Span }
 
 pub data Period { span: Span, date: time.Date }
 
 // That's the first end of a month that the draft names, or else the year in its title.
 pub fn period_of_report(draft: Str, spots: [Spot]) -> Period? {
-  if first_month_end(draft) is some((date, span)) {
+  if first_month_end(masked_draft(draft, spots)) is some((date, span)) {
     // "As at" doesn't say how long the report's period is.
     return Period { span: if span == :instant { :year } else { span else :year }, date }
   }
 
-  year = try year_in((try spots.first()).section)
+  year = try year_in(without_amounts(find_numbers((try spots.first()).section)))
   Period { span: :year, date: try time.Date.of(year, 12, 31) }
 }
 
@@ -26,8 +28,8 @@ pub fn period_given(spot: Spot, report: Period?) -> Period? {
 
 pub fn span_near(spot: Spot) -> Span? {
   match spot.setting {
-    :cell(cell) => span_in(cell.heading) else span_in(cell.caption)
-    :prose(sentence) => span_in(sentence.clause()) else span_in(sentence.lead)
+    :cell(cell) => cell.masked.filter_map(text => span_in(text)).first()
+    :prose(sentence) => span_in(sentence.clause()) else span_in(sentence.masked_lead)
   }
 }
 
@@ -49,7 +51,7 @@ pub fn date_near(spot: Spot, reporting_date: time.Date?) -> time.Date? {
 // The words that may date a number, with the likeliest first.
 fn words_near(spot: Spot) -> List<Str> {
   match spot.setting {
-    :cell(cell) => [cell.heading[..], cell.caption[..]]
+    :cell(cell) => cell.masked.map(text => text[..])
     :prose(sentence) => [sentence.clause(), sentence.before[..]]
   }
 }

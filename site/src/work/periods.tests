@@ -130,3 +130,36 @@ test "wherever an amount stands, and however it's written, the words alone give 
     expect offered_in(draft) == offered_in(layout.replace("@", "$5"))
   }
 }
+
+test "an amount that can't be read gives no period either" {
+  amount = each("€2,9m", "€1.234,9M", "1.234,9m", "2,9m EUR", "€2024,3", "(9m euros)")
+  for (layout, period) in layouts { expect given_in(layout.replace("@", amount)) == period }
+}
+
+test "a currency beside a heading's period doesn't make that an amount" {
+  (heading, period) = each(
+    ("2025 £", last_year),
+    ("FY 2025 € Mio.", last_year),
+    ("2025 $’000", last_year),
+    ("31.12.2025 €", last_year),
+    ("2025.12.31", last_year),
+    ("June 30,2025 $", "Year to 30 Jun 2025"),
+    ("June 30 $\n\t2025", "Year to 30 Jun 2025"),
+    ("Q4 USD", "3 months to 31 Dec 2026"),
+    ("EUR\n\t9M 2025", "9 months to 30 Sep 2025"),
+    ("US$\n\t2025", last_year),
+  )
+  expect given_in("{title}\n\t{heading}\nLoans\t77") == period
+}
+
+test "a year with a currency after it is an amount only in a sentence, where it ends no date" {
+  (line, period) = each(
+    ("Fees were 2025 EUR.", this_year),
+    ("Income for 2025 € million", last_year),
+    ("These are for the year to 30 June 2025 € million.", "Year to 30 Jun 2025"),
+    ("These are last year's (2025).", last_year),
+  )
+  expect given_in("{title}\n{line}\n\tActual\nLoans\t77") == period
+}
+
+expect given_in("EUR    30 June 2025\nFees            1\nLoans were €77m.") == "Year to 30 Jun 2025"

@@ -2,7 +2,7 @@
 import time
 import ../reading/hints { first_month_end, scale_in, sign_in, sign_or_name_in }
 import ../reading/labels { words_in }
-import ../reading/spots { Cell, Spot }
+import ../reading/spots { Cell, Spot, masked_draft }
 import ../reading/units { Sign }
 import ../rules/amounts { Scale }
 import ../rules/facts { Basis, Currency, SegmentName, Span }
@@ -58,9 +58,10 @@ pub fn suggest(spot: Spot, spots: Map<Int, Spot>, paper: Workpaper) -> Entry {
   segments = Segments(paper.segments(), spots)
   concept =
     concept_for(spot, segments, if spot.setting is :prose(_) { concept_names(paper) } else { [] })
+  date = date_near(spot, reporting_date(paper, spots))
   entry = match spot.setting {
-    :cell(cell) => for_cell(concept, cell, spot, paper)
-    :prose(_) => for_prose(concept, spot, paper)
+    :cell(cell) => for_cell(concept, date, cell, spot, paper)
+    :prose(_) => for_prose(concept, date, spot, paper)
   }
 
   Entry {
@@ -96,11 +97,11 @@ fn concept_for(spot: Spot, segments: Segments, names: [ConceptName]) -> Text {
   }
 }
 
-fn for_cell(concept: Str, cell: Cell, spot: Spot, paper: Workpaper) -> Entry {
+fn for_cell(concept: Str, date: time.Date?, cell: Cell, spot: Spot, paper: Workpaper) -> Entry {
   Entry {
     concept,
     span: span_for(concept, span_near(spot), paper),
-    date: date_near(spot, reporting_date(paper)),
+    date,
     currency: currency_of_cell(cell, spot.number.text, paper),
     scale: scale_of_row(cell.label)
       else scale_in(cell.heading)
@@ -110,11 +111,11 @@ fn for_cell(concept: Str, cell: Cell, spot: Spot, paper: Workpaper) -> Entry {
   }
 }
 
-fn for_prose(concept: Str, spot: Spot, paper: Workpaper) -> Entry {
+fn for_prose(concept: Str, date: time.Date?, spot: Spot, paper: Workpaper) -> Entry {
   Entry {
     concept,
     span: span_for(concept, span_near(spot), paper),
-    date: date_near(spot, reporting_date(paper)),
+    date,
     currency: sign_in(spot.number.text).map(sign => currency_for(sign, [], paper)) else "",
     scale: :ones,
   }
@@ -174,11 +175,12 @@ fn span_for(concept: Str, written: Span?, paper: Workpaper) -> Span {
 }
 
 // That's the date that's tagged most often, or else the first end of a month that the draft names.
-fn reporting_date(paper: Workpaper) -> time.Date? {
+fn reporting_date(paper: Workpaper, spots: Map<Int, Spot>) -> time.Date? {
   var counts = Map<time.Date, Int>()
   for _, tag in paper.tags { counts.get_or_insert(tag.basis.date, 0) += 1 }
 
-  counts.keys().max_by(date => (counts.get(date) else 0, date)) else first_month_end(paper.draft)?.0
+  counts.keys().max_by(date => (counts.get(date) else 0, date))
+    else first_month_end(masked_draft(paper.draft, spots.values()))?.0
 }
 
 // The sign that's nearest to the figure decides.

@@ -1,0 +1,53 @@
+// Drafts whose periods are easy to get wrong, taken through the page.
+import test_tabs { BrowserTab, css }
+import ./steps { open_draft, open_file, row_for, select, tally, title, use_version }
+
+with test_tabs
+
+const fees = """
+  Fees were €2.9m (2025: €2.4m).
+  Income
+  | €m | 2026 | 2025 |
+  |-|-|-|
+  | Fees | 2.9 | 2.7 |
+  | Loans | 5.0 | 6.0 |
+  """
+
+fn shows_at_sign_off(tab: BrowserTab, text: Str) -> Bool {
+  tab.click("Sign-off")
+  tab.is_visible(text)
+}
+
+const one_is_open = "1 check needs a correction or a reviewer’s note before sign-off."
+
+test "tagged as offered, last year's fees conflict with the table, and need a note" {
+  tab = open_draft("{title}\n{fees}")
+  select(tab, "2.9")
+  for _ in 0..6 {
+    expect tab.value("Period") == "year"
+    tab.press("enter")
+  }
+
+  expect tally(tab) == "1 0 0 1"
+  expect shows_at_sign_off(tab, one_is_open) and not tab.is_visible("Sign off")
+}
+
+// The page that took "€2.9m" for nine months tagged that draft as offered, and signed it.
+const signed_file: Str = embed "work/signed_as_nine_months.json"
+
+test "a tag that was saved as nine months stays so, and stays signed, until it's changed" {
+  tab = open_file(signed_file)
+  expect row_for(tab, "€2.4m")[2] == "9 months to"
+  expect tally(tab) == "0 0 0 1" and shows_at_sign_off(tab, "Signed off")
+
+  expect use_version(tab, "{title}\n{fees}\nOutlook") == []
+  expect row_for(tab, "€2.4m")[2] == "9 months to"
+  tab.click("Undo")
+  expect shows_at_sign_off(tab, "Signed off")
+
+  select(tab, "€2.4m")
+  tab.type("Period", "Year to")
+  tab.click("Save changes")
+  expect tally(tab) == "1 0 0 1" and shows_at_sign_off(tab, one_is_open)
+  expect row_for(tab, "€2.4m")[13].starts_with("LAPSED")
+}
