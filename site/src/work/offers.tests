@@ -32,7 +32,8 @@ pub fn checks_in(paper: Workpaper) -> List<Text> {
 
 fn about(check: Check) -> Text {
   subject = check.id().subject
-  "{subject.name()}, {subject.basis.period()}"
+  kind = if check is :repeated(_) { "" } else { " added up" }
+  "{subject.name()}{kind}, {subject.basis.period()}"
 }
 
 // A table that's written with bars, and the same table with tabs.
