@@ -1,11 +1,15 @@
 // A heading that spans several columns is pasted above the first of them, with blanks after it.
-import ../reading/spots { spots_in }
-import ../rules/facts { segment_label }
+import ../reading/spots { Spot, spots_in }
+import ../rules/amounts { Scale }
+import ../rules/examples { year_end }
+import ../rules/facts { Span, segment_label }
 import ../rules/sums { Breakdown }
 import ./corrections { correct }
 import ./explanations { explain }
 import ./offers { checks_in, periods_in, tagged_as_offered, title, with_bars_or_tabs }
 import ./revisions { revise }
+import ./suggestions { suggest }
+import ./tags { Tag }
 import ./workpapers { Workpaper }
 
 const by_span = """
@@ -98,5 +102,125 @@ test "so does a new version or a correction that changes a merged year" {
     correct(paper, year, "2024"),
   ] {
     expect revision?.losses() == ["Fees in Retail, 12", "Fees in Commercial, 14", "Fees, 29"]
+  }
+}
+
+table Length | text: Str      | span: Span {
+  quarter    | "Three months" | :three_months
+  half       | "Six months"   | :six_months
+  whole      | "Year"         | :year
+}
+
+table Business | text: Str    | segment: Str {
+  retail       | "Retail"     | "Retail"
+  commercial   | "Commercial" | "Commercial"
+  group        | "Group"      | ""
+  total        | "Total"      | ""
+}
+
+table Money | text: Str | code: Str | scale: Scale {
+  euros     | "€m"      | "EUR"     | :millions
+  pounds    | "£bn"     | "GBP"     | :billions
+  dollars   | "US$k"    | "USD"     | :thousands
+}
+
+type Year = Int where 2022 <= it <= 2025
+
+// What one heading says, which may be nothing.
+data Said { length: Length?, year: Year?, business: Business?, money: Money? }
+
+fn Said.text(self) -> Text {
+  year = @year.map(it => "{it}")
+  "{@business?.text else ""} {@length?.text else ""} {year else ""} {@money?.text else ""}".trim()
+}
+
+fn Said.before(self, other: Said) -> Said {
+  Said {
+    length: @length else other.length,
+    year: @year else other.year,
+    business: @business else other.business,
+    money: @money else other.money,
+  }
+}
+
+// A merged heading, and the last row's heading for each of its columns but the first. That one has
+// the merged heading as its own.
+data Merged { top: Said, others: [Said?; 2] }
+type Drawn = List<Merged> where it.size <= 4
+
+// Each column's two heading cells, what they mean together, and which merged heading it's under.
+data Column { top: Text, bottom: Text, meant: Said, under: Int }
+
+fn columns_of(drawn: [Merged]) -> List<Column> {
+  var columns = List<Column>()
+  for under, merged in drawn.filter(it => not it.top.text().is_empty()) {
+    columns.push(Column { top: merged.top.text(), bottom: "", meant: merged.top, under })
+    for own in merged.others.filter_map(it => it) {
+      columns.push(Column { top: "", bottom: own.text(), meant: own.before(merged.top), under })
+    }
+  }
+
+  columns
+}
+
+// The figures count up from 100. They're in Central's section, so that the group has to be named.
+fn paper_of(columns: [Column], has_tabs: Bool) -> Workpaper {
+  rows = [
+    ["", "Notes"] + columns.map(it => it.top),
+    ["", "Other"] + columns.map(it => it.bottom),
+    ["Fees", ""] + List.filled_by(columns.size, i => "{100 + i}"),
+  ]
+
+  lines = rows.map(row => if has_tabs { row.join("\t") } else { "| {row.join(" | ")} |" })
+  Workpaper {
+    draft: "{title}\nCentral\n{lines.join("\n")}",
+    breakdowns: [Breakdown { whole: none, parts: ["Retail", "Commercial", "Central"] }],
+  }
+}
+
+fn figures_of(spots: Map<Int, Spot>) -> List<Spot> {
+  spots.values().filter(spot => spot.setting is :cell(_))
+}
+
+test "a column is offered what its own heading says, and then what the one that spans it says" (
+  drawn: Drawn,
+  has_tabs: Bool,
+) {
+  columns = columns_of(drawn)
+  paper = paper_of(columns, has_tabs)
+  spots = spots_in(paper.draft)
+  figures = figures_of(spots)
+  expect figures.size == columns.size
+
+  for i, column in columns {
+    entry = suggest(figures[i], spots, paper)
+    expect entry.segment == (column.meant.business?.segment else "Central")
+    if column.meant.length is some(length) { expect entry.span == length.span }
+    if column.meant.year is some(year) {
+      expect "{entry.date else panic("no date")}" == "{year}-12-31"
+    }
+
+    if column.meant.money is some(money) {
+      expect entry.currency == money.code and entry.scale == money.scale
+    }
+  }
+}
+
+test "whichever merged heading is reworded, just the tags in its columns are dropped" (
+  drawn: Drawn,
+  has_tabs: Bool,
+) {
+  columns = columns_of(drawn)
+  var paper = paper_of(columns, has_tabs)
+  for spot in figures_of(spots_in(paper.draft)) {
+    paper.tag(spot.number.at, Tag { concept: "Fees", basis: year_end, scale: :ones })
+  }
+
+  for first in columns.filter(it => not it.top.is_empty()) {
+    reworded =
+      columns.map(it => if it == first { Column { ..it, top: "{it.top} restated" } } else { it })
+    lost = List.filled_by(columns.size, i => i).filter(i => columns[i].under == first.under)
+    expect revise(paper, paper_of(reworded, has_tabs).draft).losses()
+      == lost.map(i => "Fees, {100 + i}")
   }
 }
