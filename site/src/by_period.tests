@@ -1,6 +1,8 @@
 // Drafts whose periods are easy to get wrong, taken through the page.
 import test_tabs { BrowserTab, css }
-import ./steps { open_draft, open_file, row_for, select, tally, title, use_version }
+import ./steps {
+  declare_breakdown, open_draft, open_file, rewrite, row_for, select, tally, title, use_version,
+}
 
 with test_tabs
 
@@ -50,4 +52,23 @@ test "a tag that was saved as nine months stays so, and stays signed, until it's
   tab.click("Save changes")
   expect tally(tab) == "1 0 0 1" and shows_at_sign_off(tab, one_is_open)
   expect row_for(tab, "€2.4m")[13].starts_with("LAPSED")
+}
+
+test "a table with merged years is tagged as offered, and a corrected year drops its three tags" {
+  grid = "\t2026\t\t\t2025\t\t\n€m\tRetail\tCommercial\tTotal\tRetail\tCommercial\tTotal"
+  tab = open_draft("{title}\n{grid}\nFees\t11\t13\t24\t12\t14\t29")
+  declare_breakdown(tab, "Group = Retail + Commercial")
+  select(tab, "11")
+  for year in ["2026", "2025"] {
+    for segment in ["Retail", "Commercial", ""] {
+      expect tab.value("Date") == "{year}-12-31" and tab.value("Segment") == segment
+      tab.press("enter")
+    }
+  }
+
+  expect tally(tab) == "1 0 0 1"
+  expect tab.texts(css(".explanation"))[0].starts_with("The parts add up to 26 million,")
+
+  rewrite(tab, "2025", "2024")
+  expect tally(tab) == "0 0 0 1" and tab.is_visible("Facts (3)")
 }

@@ -5,12 +5,14 @@ import ./hints { scale_in, sign_in, year_in }
 import ./labels { words_in }
 import ./numbers { Number, Piece, find_numbers }
 import ./marks { is_neutral }
-import ./rows { Stretch, cells_of, is_filler }
+import ./rows { Stretch, cells_of, is_delimited, is_filler }
 import ./units { currency_signs }
 
 // A line of prose, or a table's cell.
 pub data Passage { at: Int, text: Text, pieces: List<Piece> }
-pub data Table { head: List<List<Passage>>, body: List<List<Passage>> }
+
+// A delimited table is one of tabs or bars, and not of aligned spaces.
+pub data Table { head: List<List<Passage>>, body: List<List<Passage>>, is_delimited: Bool }
 pub type Block = heading(Passage) | paragraph(Passage) | grid(Table)
 
 const max_heading_size = 70
@@ -78,6 +80,7 @@ fn Passage.looks_like_heading(self) -> Bool {
 // Tables that were copied together from one sheet are parted where new headings begin.
 fn tables_in(lines: [Stretch]) -> List<Table> {
   var tables = List<Table>(), rows = List<List<Passage>>(), body_end = 0, follows_blank = false
+  delimited = lines.any(line => is_delimited(line.text))
   for cells in grid_of(lines) {
     if cells.all(cell => cell.text.is_empty()) { follows_blank = true }
     if is_filler(cells) { continue }
@@ -86,7 +89,7 @@ fn tables_in(lines: [Stretch]) -> List<Table> {
     if has_figure(row) or (body_end > 0 and row[1..].any(cell => cell.is_nil())) {
       (body_end, follows_blank) = (rows.size + 1, false)
     } else if body_end > 0 and starts_table(row, follows_blank) {
-      tables.push(table_of(rows[..body_end]))
+      tables.push(table_of(rows[..body_end], delimited))
       rows.remove_range(0, body_end)
       body_end = 0
     }
@@ -94,7 +97,7 @@ fn tables_in(lines: [Stretch]) -> List<Table> {
     rows.push(row)
   }
 
-  if body_end > 0 or not tables.is_empty() { tables.push(table_of(rows)) }
+  if body_end > 0 or not tables.is_empty() { tables.push(table_of(rows, delimited)) }
   tables
 }
 
@@ -109,7 +112,7 @@ fn starts_table(row: List<Passage>, follows_blank: Bool) -> Bool {
     and not headings.any(it => it.numbers().any(number => number.is_figure()))
 }
 
-fn table_of(rows: [List<Passage>]) -> Table {
+fn table_of(rows: [List<Passage>], delimited: Bool) -> Table {
   first_figures = rows.find_where(has_figure) else rows.size
 
   // A row such as "Assets", which has only its label or dashes, goes with the figures under it.
@@ -117,7 +120,7 @@ fn table_of(rows: [List<Passage>]) -> Table {
   var body: List<List<Passage>> = rows[head_size..]
   for column in 1..rows[0].size { read_column(edit body, column) }
 
-  Table { head: rows[..head_size], body }
+  Table { head: rows[..head_size], body, is_delimited: delimited }
 }
 
 fn is_heading_row(row: List<Passage>) -> Bool {

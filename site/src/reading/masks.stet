@@ -21,7 +21,9 @@ pub fn without_amounts(pieces: [Piece], is_sentence: Bool = false) -> Text {
     }
 
     name = if follows_amount { currency_name_size(text) } else { 0 }
-    masked.add(if is_hidden { "x".pad_start(text.size) } else { "{" ".repeat(name)}{text[name..]}" })
+    masked.add(
+      if is_hidden { "x".pad_start(text.size) } else { "{" ".repeat(name)}{text[name..]}" }
+    )
     follows_amount = is_hidden
   }
 

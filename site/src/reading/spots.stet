@@ -3,6 +3,7 @@ import time
 import ../rules/amounts { Scale }
 import ../rules/facts { month_names }
 import ./documents { Block, Passage, Table, lay_out }
+import ./headings { headings_over, readings_of }
 import ./hints { dates_in, scale_in, sign_or_name_in, year_in }
 import ./labels { month_named, words_in, year_named }
 import ./marks { last_word, letters, prefix_size }
@@ -23,11 +24,13 @@ pub fn Sentence.clause(self) -> Str { @after.cut('(').0.cut(',').0 }
 
 // `column` tells one column from all the others in the draft. `caption` is what's said about the
 // whole table, in the line above it and in its headings. A table with no headings is continued.
-// `masked` has the heading and then the caption, with their amounts hidden, to read a period from.
+// `heading` is all that the column stands under, and `readings` has the parts of that in the order
+// that they count. `masked` has those and the caption, with their amounts hidden, for the period.
 pub data Cell {
   column: (Int, Int),
   label: Text,
   heading: Text,
+  readings: List<Text>,
   caption: Text,
   masked: List<Text>,
   is_continued: Bool = false,
@@ -38,7 +41,7 @@ pub data Cell {
 pub data Background { units: (Scale, Text?)? = none, dates: (List<Int>, List<time.Date>)? = none }
 
 fn Background.note(edit self, passages: [Passage], masked: Str) {
-  text = passages.map(it => it.text).join(" ")
+  text = text_of(passages)
   if masked != text or passages.any(it => it.numbers().any(number => number.is_figure())) { return }
 
   if scale_in(text) is some(scale) { @units = (scale, sign_or_name_in(text)?.text) }
@@ -56,6 +59,7 @@ fn Background.year_over(self, column: Int, width: Int) -> Text {
 
 data Line { text: Text = "", masked: Text = "" }
 
+fn text_of(cells: [Passage]) -> Text { cells.map(it => it.text).join(" ") }
 fn masked_text(cells: [Passage]) -> Text { cells.map(it => without_amounts(it.pieces)).join(" ") }
 
 pub fn spots_in(draft: Str) -> Map<Int, Spot> { find_spots(lay_out(draft)) }
@@ -145,9 +149,8 @@ fn in_table(
   above: Background,
 ) -> List<Spot> {
   headings = found.head.flat_map(row => row)
-  head = headings.map(cell => cell.text).join(" ")
   last_sentence = full_stops(line_above.text).last().map(stop => stop + 2) else 0
-  caption = "{head} {line_above.text[last_sentence..]}"
+  caption = "{text_of(headings)} {line_above.text[last_sentence..]}"
   masked_head = masked_text(headings)
   masked_caption = "{masked_head} {line_above.masked[last_sentence..]}"
   background = Background {
@@ -157,15 +160,17 @@ fn in_table(
 
   width = found.body.first()?.size else 0
   columns = List.filled_by(width, i => {
-    own = found.head.map(row => row[i])
-    year = if own.is_empty() { above.year_over(i, width) } else { "" }
+    over = headings_over(found, i)
+    readings = readings_of(over, i)
+    year = if over.is_empty() { above.year_over(i, width) } else { "" }
     Cell {
       column: (block, i),
       label: "",
-      heading: "{year}{own.map(it => it.text).join(" ")}".trim(),
+      heading: "{year}{text_of(over.map(it => it.cell))}".trim(),
+      readings: readings.map(cells => text_of(cells)),
       caption,
-      masked: ["{year}{masked_text(own)}", masked_caption],
-      is_continued: own.is_empty(),
+      masked: readings.map(cells => "{year}{masked_text(cells)}") + [masked_caption],
+      is_continued: over.is_empty(),
       background: copy background,
     }
   })

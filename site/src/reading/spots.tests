@@ -21,6 +21,7 @@ test "a figure in a table has its row's label and its column's heading" {
     column: (1, 2),
     label: "Fees",
     heading: "2025",
+    readings: ["2025"],
     caption: " 2026 2025 In millions:",
     masked: ["2025", " 2026 2025 In millions:"],
   })

@@ -224,3 +224,75 @@ test "whichever merged heading is reworded, just the tags in its columns are dro
       == lost.map(i => "Fees, {100 + i}")
   }
 }
+
+// Says what each figure is offered, for a table whose rows have their cells between bars.
+fn offers(rows: [Str], above: Str = title) -> List<Text> {
+  grid = rows.map(row => "|{row}|").join("\n")
+  as_offered(grid, above).read_facts().map(it => "{it.subject.name()}, {it.subject.basis.label()}")
+}
+
+test "a merged day and month go with each year, and a column's own year or date comes first" {
+  expect offers([
+    "|Quarter to 31 March||Year to 30 June 2026||",
+    "€m|2026|2025||2024|15 May 2023",
+    "Fees|1|2|3|4|5",
+  ])
+    == [
+      "Fees, 3 months to 31 Mar 2026 · EUR",
+      "Fees, 3 months to 31 Mar 2025 · EUR",
+      "Fees, Year to 30 Jun 2026 · EUR",
+      "Fees, Year to 30 Jun 2024 · EUR",
+      "Fees, Year to 15 May 2023 · EUR",
+    ]
+}
+
+test "neither the corner nor a heading in the last row spans a blank" {
+  expect offers(["Retail||Commercial", "€m|2026|2026", "Fees|1|2"])[0] == "Fees, {in_2026}"
+  expect offers(["|2026|", "€m|Retail|", "Fees|1|2"])[1] == "Fees, {in_2026}"
+  expect offers(["€m|Retail|", "Fees|1|2"])[1] == "Fees, {in_2026}"
+}
+
+const in_2026 = "Year to 31 Dec 2026 · EUR"
+
+test "of two merged headings, the one that starts nearer comes first" {
+  rows = ["|Group|||", "|Retail||Commercial|", "€m|2025|2026|2025|2026", "Fees|1|2|3|4"]
+  expect offers(rows)[3] == "Fees in Commercial, {in_2026}"
+}
+
+test "a merged Total is the group, whatever is under it" {
+  rows = ["|Total|", "€m|2025|2026 restated", "Fees|1|2"]
+  expect offers(rows, above: "{title}\nRetail")[1] == "Fees, {in_2026}"
+}
+
+test "a blank in a table of aligned spaces stands under nothing" {
+  lines = [
+    "           Retail          Commercial",
+    "€m           2026    2025        2026    2025",
+    "Fees            1       2           3       4",
+  ]
+  expect segments_in(as_offered(lines.join("\n"))) == ["Retail", "Group", "Commercial", "Group"]
+}
+
+test "a row of tabs that stops short still spans the last columns" {
+  expect segments_in(as_offered("\tRetail\n€m\t2026\t2025\nFees\t1\t2")) == ["Retail", "Retail"]
+}
+
+test "tags follow their columns when these trade places under a merged heading" {
+  paper = as_offered("\tRetail\t\n€m\t2026\t2025\nFees\t1\t2")
+  revision = revise(paper, "{title}\n\tRetail\t\n€m\t2025\t2026\nFees\t3\t4")
+  expect periods_in(revision.paper) == ["Year to 31 Dec 2025", "Year to 31 Dec 2026"]
+}
+
+test "correcting a merged heading's months, units or segment drops the tags in all its columns" {
+  (heading, was, now) =
+    each(("6 months", "6", "9"), ("€000", "€000", "£000"), ("Region 1", "1", "2"))
+  regions = Breakdown { whole: none, parts: ["Region 1", "Region 2"] }
+  paper = as_offered(
+    "\tOther\t{heading}\t\n\tActual\tActual\tPlan\nFees (€)\t7\t8\t9",
+    breakdown: regions,
+  )
+  number =
+    spots_in(paper.draft).values().first_where(it => it.number.text == was) else panic("it's gone")
+  losses = correct(paper, number.number, now)?.losses() else panic("it was refused")
+  expect losses.map(it => it.cut_last(' ').1 else "").filter(it => it is "8" | "9") == ["8", "9"]
+}

@@ -28,7 +28,13 @@ pub fn period_given(spot: Spot, report: Period?) -> Period? {
 
 pub fn span_near(spot: Spot) -> Span? {
   match spot.setting {
-    :cell(cell) => cell.masked.filter_map(text => span_in(text)).first()
+    :cell(cell) => {
+      for text in cell.masked {
+        if span_in(text) is some(span) { return span }
+      }
+
+      none
+    }
     :prose(sentence) => span_in(sentence.clause()) else span_in(sentence.masked_lead)
   }
 }

@@ -61,6 +61,7 @@ const layouts: List<(Text, Text)> = [
   ("{title}\nFees were @ June 2025.\n€m\tActual\nLoans\t77", last_year),
   ("{title}\n€m\tOver @ each\nLoans\t77", this_year),
   ("{title}\n€m\tOver @ each\tOther\nLoans\t1\t77", this_year),
+  ("{title}\n\tOver @ each\t\n€m\tActual\tPlan\nLoans\t1\t77", this_year),
   ("{title}\n€m\t2024\t2025\nTax\t1\t2\nIn 2022 and 2023 it was @.\nLoans\t5\t77", last_year),
   ("Annual report 2026\nFees were @ 2025.\nLoans were €77m.", this_year),
   ("Annual report 2026\nFees were @ June 2025.\nLoans were €77m.", this_year),

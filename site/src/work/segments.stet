@@ -43,9 +43,11 @@ pub fn Segments.given(self, spot: Spot, concept: Str) -> Segment {
   match spot.setting {
     :cell(cell) => {
       if @is_segment_row(cell) { return @of_row(cell) }
-      named = @different_in(cell.heading, concept)
-      if named is [only] { return only }
-      if named.is_empty() and is_headed_total(cell.heading) { return none }
+      for heading in cell.readings {
+        named = @different_in(heading, concept)
+        if named is [only] { return only }
+        if named.is_empty() and is_headed_total(heading) { return none }
+      }
     }
     :prose(sentence) => {
       if @names.found_in(sentence.lead, concept) is [.., last] { return last }

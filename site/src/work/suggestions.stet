@@ -104,7 +104,7 @@ fn for_cell(concept: Str, date: time.Date?, cell: Cell, spot: Spot, paper: Workp
     date,
     currency: currency_of_cell(cell, spot.number.text, paper),
     scale: scale_of_row(cell.label)
-      else scale_in(cell.heading)
+      else cell.readings.filter_map(text => scale_in(text)).first()
       else scale_in(cell.caption)
       else (if cell.is_continued { cell.background.units?.0 } else { none })
       else :ones,
@@ -194,7 +194,7 @@ fn currency_of_cell(cell: Cell, printed: Str, paper: Workpaper) -> Text {
 }
 
 pub fn signs_above(cell: Cell) -> List<Sign> {
-  [cell.heading, cell.caption].filter_map(text => sign_or_name_in(text))
+  (cell.readings + [cell.caption]).filter_map(text => sign_or_name_in(text))
 }
 
 // A bare "$" is the dollar that's named nearby, or else the one that the report has used so far.
