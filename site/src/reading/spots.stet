@@ -15,12 +15,14 @@ pub data Spot { number: Number, section: Text, setting: Setting, is_under_title:
 pub type Setting = prose(Sentence) | cell(Cell)
 
 // `lead` and `rest` are the sentence on either side of the number. `before` and `after` reach only
-// to the figures next to it. A period is read from those two and `masked_lead`, which have their
-// amounts hidden.
-pub data Sentence { lead: Text, masked_lead: Text, before: Text, after: Text, rest: Text }
+// to the figures next to it. A period is read from `masked`, whose amounts are hidden.
+pub data Sentence { lead: Text, after: Text, rest: Text, masked: Masked }
+pub data Masked { lead: Text, before: Text, clause: Text }
+
+pub fn Sentence.clause(self) -> Str { clause_in(@after) }
 
 // What follows a bracket or a comma is usually about the next figure, as in "(2025: €4m)".
-pub fn Sentence.clause(self) -> Str { @after.cut('(').0.cut(',').0 }
+fn clause_in(after: Str) -> Str { after.cut('(').0.cut(',').0 }
 
 // `column` tells one column from all the others in the draft. `caption` is what's said about the
 // whole table, in the line above it and in its headings. A table with no headings is continued.
@@ -110,10 +112,13 @@ fn in_prose(passage: Passage, section: Str) -> List<Spot> {
     closing = stops.first_where(stop => stop >= end) else text.size
     sentence = Sentence {
       lead: text[opening..start],
-      masked_lead: masked[opening..start],
-      before: masked[max(opening, last_end)..start],
-      after: masked[end..min(next_start, closing)],
+      after: text[end..min(next_start, closing)],
       rest: text[end..closing],
+      masked: Masked {
+        lead: masked[opening..start],
+        before: masked[max(opening, last_end)..start],
+        clause: clause_in(masked[end..min(next_start, closing)]),
+      },
     }
 
     spots.push(Spot { number, section, setting: :prose(sentence) })
@@ -179,7 +184,7 @@ fn in_table(
   for row in found.body {
     spots.append(in_prose(row[0], section))
     for i in 1..row.size {
-      cell = Cell { ..columns[i], label: row[0].text }
+      cell = Cell { ..copy columns[i], label: row[0].text }
       for number in row[i].numbers() { spots.push(Spot { number, section, setting: :cell(cell) }) }
     }
   }

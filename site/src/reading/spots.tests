@@ -7,10 +7,13 @@ test "a figure in prose has its own sentence" {
   expect spots.map(spot => spot.place()) == ["Text, Results", "Text, Results"]
   expect spots[1].setting == :prose(Sentence {
     lead: "Fees were €5m in 2026 and ",
-    masked_lead: "Fees were     x in 2026 and ",
-    before: " in 2026 and ",
     after: " before",
     rest: " before",
+    masked: Masked {
+      lead: "Fees were     x in 2026 and ",
+      before: " in 2026 and ",
+      clause: " before",
+    },
   })
 }
 
@@ -124,4 +127,16 @@ test "however tables follow each other, each figure is under its own table's hea
 
   found = places(lines.map(line => line[..]))
   expect found.filter(it => it.starts_with("Fees") or it.starts_with("Tax")) == expected
+}
+
+const scraps: List<Text> = [
+  "9", "9m", "2026", "2,9", "1.5", "31 December", "€", "$", "EUR", "Rs.", " euros", "%", "(", ")",
+  "−", "-", "²", "é", ". ", " ", "  ", "\u{a0}", "\t", "|", "\n",
+]
+
+test "hiding a draft's amounts leaves all else where it was" (picks: List<u8>) {
+  draft = picks.map(it => scraps[Int(it) % scraps.size]).join("")
+  masked = masked_draft(draft, spots_in(draft).values())
+  expect masked.size == draft.size
+  for i, c in masked.bytes { expect c == draft[i] or c is ' ' | 'x' }
 }

@@ -35,7 +35,7 @@ pub fn span_near(spot: Spot) -> Span? {
 
       none
     }
-    :prose(sentence) => span_in(sentence.clause()) else span_in(sentence.masked_lead)
+    :prose(sentence) => span_in(sentence.masked.clause) else span_in(sentence.masked.lead)
   }
 }
 
@@ -58,6 +58,6 @@ pub fn date_near(spot: Spot, reporting_date: time.Date?) -> time.Date? {
 fn words_near(spot: Spot) -> List<Str> {
   match spot.setting {
     :cell(cell) => cell.masked.map(text => text[..])
-    :prose(sentence) => [sentence.clause(), sentence.before[..]]
+    :prose(sentence) => [sentence.masked.clause[..], sentence.masked.before[..]]
   }
 }

@@ -144,3 +144,8 @@ test "a table's cell is never asked about" {
   cell = each("(500)", "(€7m)", "(7%)", "−7")
   expect saves_unasked(each("Tax\t{cell}", "| Tax | {cell} |", "Tax    {cell}"))
 }
+
+test "a concept that starts with a currency's name is found after its figure" {
+  expect suggested("£m\t2026\nSterling deposits\t5\nWe held £5m sterling deposits.")[1]
+    .starts_with("Sterling deposits")
+}
