@@ -178,6 +178,28 @@ work/revisions.stet: a tag is dropped though the new segment is its own
 - now == was or now == tag.segment
 + now == was or (now == tag.segment and now is none)
 
+# Amounts beside a period, and merged headings.
+
+reading/spots.stet: an amount above a table gives it a period
+- {line_above.masked[last_sentence..]}
++ {line_above.text[last_sentence..]}
+
+work/periods.stet: an amount gives the report its period
+- first_month_end(masked_draft(draft, spots))
++ first_month_end(if spots.is_empty() { masked_draft(draft, spots) } else { "{draft}" })
+
+reading/headings.stet: a merged heading may be in the last row
+- i < found.head.size - 1
++ i < found.head.size
+
+reading/headings.stet: aligned spaces have merged headings
+- found.is_delimited and
++ column > 0 and
+
+reading/spots.stet: a new version overlooks a merged heading
+- text_of(over.map(it => it.cell))
++ text_of(readings[0])
+
 # Writing.
 
 rules/amounts.stet: the fifteenth decimal is lost

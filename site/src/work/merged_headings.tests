@@ -296,3 +296,11 @@ test "correcting a merged heading's months, units or segment drops the tags in a
   losses = correct(paper, number.number, now)?.losses() else panic("it was refused")
   expect losses.map(it => it.cut_last(' ').1 else "").filter(it => it is "8" | "9") == ["8", "9"]
 }
+
+test "a tag that was saved as its column used to be offered stays as it is" {
+  var paper = as_offered(by_span, above: half_year)
+  paper.tags[paper.tags.keys()[3]].basis.span = :three_months
+  revision = revise(paper, "{paper.draft}\nOutlook")
+  expect revision.paper.tags == paper.tags
+  expect checks_in(revision.paper) == ["≠ Fees, 3 months to 30 Jun 2025"]
+}
