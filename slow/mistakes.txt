@@ -122,7 +122,7 @@ views/tag_panel.stet: an open form doesn't notice that its sign is now in doubt
 
 work/revisions.stet: a tag is kept if just its date is the new one
 - span: tag.basis.span,
-+ span: period?.span else tag.basis.span,
++ span: now?.span else tag.basis.span,
 
 work/columns.stet: a column's currency overrides a row's
 - currency_of_row(label) else model.basis.currency

@@ -1,7 +1,8 @@
 // Drafts whose periods are easy to get wrong, taken through the page.
 import test_tabs { BrowserTab, css }
 import ./steps {
-  declare_breakdown, open_draft, open_file, rewrite, row_for, select, tally, title, use_version,
+  declare_breakdown, open_draft, open_file, rewrite, row_for, select, tag_as, tally, title,
+  use_version,
 }
 
 with test_tabs
@@ -71,4 +72,15 @@ test "a table with merged years is tagged as offered, and a corrected year drops
 
   rewrite(tab, "2025", "2024")
   expect tally(tab) == "0 0 0 1" and tab.is_visible("Facts (3)")
+}
+
+test "correcting 9M to 6M drops the tag that it dated, and leaves the next sentence's" {
+  tab = open_draft("{title}\nIn 9M 2026, fees were €5m. Loans were €7m.")
+  tag_as(tab, "€5m", "Fees")
+  tag_as(tab, "€7m", "Loans")
+  expect row_for(tab, "€5m")[2] == "9 months to"
+
+  rewrite(tab, "9M", "6M")
+  expect tab.is_visible("This needs tagging again: Fees, €5m.")
+  expect tab.is_visible("Facts (1)") and row_for(tab, "€7m")[0] == "Loans"
 }

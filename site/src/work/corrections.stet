@@ -3,7 +3,8 @@ import ../reading/labels { words_in }
 import ../reading/numbers { Number, find_numbers }
 import ../reading/spots { Spot, spots_in }
 import ../rules/facts { Fact }
-import ./revisions { Revision, carry, follow_tags, keeps_segment, keeps_sign }
+import ./periods { is_bare_9m, periods_given }
+import ./revisions { Revision, carry, follow_tags, keeps_period, keeps_segment, keeps_sign }
 import ./suggestions { segments_given }
 import ./tags { Tag }
 import ./workpapers { Workpaper }
@@ -22,7 +23,7 @@ pub fn correct(paper: Workpaper, number: Number, text: Str) -> Revision? {
   }
 
   // Every other fact stays as it was. Only correcting a label, such as a column's year, drops any,
-  // or else a change in the segment that the draft gives for it.
+  // or else a change in the segment that the draft gives for it, or in the period that a 9M does.
   claim if result is some(it) {
     keeps_other_facts(it, paper, number.at, spots_in(paper.draft), spots_in(it.paper.draft))
   }
@@ -38,6 +39,28 @@ pub fn correct(paper: Workpaper, number: Number, text: Str) -> Revision? {
           segments_given(spots_in(it.paper.draft), paper)
             .get(if at > number.at { at + text.size - number.text.size } else { at }),
         )
+        or redated_by_9m(
+          paper,
+          it.paper.draft,
+          number.at,
+          text.size - number.text.size,
+          spots_in(paper.draft),
+          spots_in(it.paper.draft),
+        ).has(at)
+    }
+  }
+
+  // No tag stays with a period that a 9M has stopped giving it.
+  claim if result is some(it) {
+    every at, _ in it.carried {
+      not redated_by_9m(
+        paper,
+        it.paper.draft,
+        number.at,
+        text.size - number.text.size,
+        spots_in(paper.draft),
+        spots_in(it.paper.draft),
+      ).has(at)
     }
   }
 
@@ -61,8 +84,10 @@ pub fn correct(paper: Workpaper, number: Number, text: Str) -> Revision? {
 
   // Any number may be part of a segment's name, as the 1 is in "Region 1".
   (old_segments, new_segments) = (segments_given(before, paper), segments_given(after, paper))
+  redated = redated_by_9m(paper, draft, number.at, text.size - number.text.size, before, after)
   places.retain((at, to) => {
     paper.tags.get(at) is some(tag)
+      and not redated.has(at)
       and keeps_segment(tag, old_segments.get(at), new_segments.get(to))
   })
 
@@ -86,6 +111,7 @@ pub fn correct(paper: Workpaper, number: Number, text: Str) -> Revision? {
       revision.carried.has(at)
         or at == number.at
         or not before.has(at)
+        or redated.has(at)
         or not keeps_segment(
           tag,
           old_segments.get(at),
@@ -101,6 +127,40 @@ pub fn correct(paper: Workpaper, number: Number, text: Str) -> Revision? {
 fn counts_months(number: Number, draft: Str) -> Bool {
   after = draft[number.at + number.text.size..].first_bytes(12)
   words_in(after.lower_ascii()).first() == "months"
+}
+
+// A bare "9M" is offered as a figure too. Returns where the tags are that lose their period, if the
+// corrected number was one or has become one.
+fn redated_by_9m(
+  paper: Workpaper,
+  draft: Str,
+  corrected: Int,
+  growth: Int,
+  before: Map<Int, Spot>,
+  after: Map<Int, Spot>,
+) -> Set<Int> {
+  claim every at, tag in paper.tags {
+    result.has(at)
+      == ((is_bare_9m(corrected, paper.draft, before) or is_bare_9m(corrected, draft, after))
+        and not keeps_period(
+          tag,
+          periods_given(paper.draft, before).get(at),
+          periods_given(draft, after).get(if at > corrected { at + growth } else { at }),
+        ))
+  }
+
+  var redated = Set<Int>()
+  if not is_bare_9m(corrected, paper.draft, before) and not is_bare_9m(corrected, draft, after) {
+    return redated
+  }
+
+  (was, now) = (periods_given(paper.draft, before), periods_given(draft, after))
+  for at, tag in paper.tags {
+    to = if at > corrected { at + growth } else { at }
+    if not keeps_period(tag, was.get(at), now.get(to)) { _ = redated.add(at) }
+  }
+
+  redated
 }
 
 spec fn keeps_other_facts(

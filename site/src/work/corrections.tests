@@ -1,5 +1,7 @@
 import ../rules/amounts
 import ../rules/examples { year_end }
+import ./offers { tagged_as_offered, title }
+import ./revisions { revise }
 import ./sample
 
 // Tags each figure with its own text, and corrects the first that's printed as `wrong`.
@@ -75,4 +77,49 @@ test "correcting a count of months drops the tags whose period it gave, and no o
   )
   revision = corrected("{words} Cash at 15 May 2025 was €7m.", "6", "9")
   expect moves(revision).last() == "€7m>€7m" and revision?.losses() == ["€5m, €5m"]
+}
+
+// Corrects a draft that was tagged as offered, and returns the tags that it lost.
+fn lost_by(draft: Str, wrong: Str, right: Str) -> List<Text> {
+  paper = tagged_as_offered(Workpaper { draft })
+  spot = spots_in(draft).values().first_where(it => it.number.text == wrong) else panic("not there")
+  (correct(paper, spot.number, right) else panic("it was refused")).losses()
+}
+
+test "a correction to or from a bare 9M drops the tags whose period it changes" {
+  (wrong, right) = each(("9M", "6M"), ("6M", "9M"), ("9m", "9.0m"), ("8", "9m"), ("9M", "9"))
+  draft = "{title}\nIn {wrong} 2026, fees were €5m. Loans were €7m."
+  expect lost_by(draft, wrong, right) == ["Fees, €5m"]
+}
+
+test "so it does in a column's heading, above a table, and in the report's own period" {
+  for draft in [
+    "{title}\n€m\t9M 2026\tYear to 31 December 2025\nFees\t5\t7",
+    "{title}\nThis is for 9M 2026.\n€m\tActual\tYear to 31 December 2025\nFees\t5\t7",
+    "Results for 9M 2026\nLoans at 30 June 2025 were €7m.\nIncome\n€m\tActual\nFees\t5",
+  ] {
+    paper = tagged_as_offered(Workpaper { draft })
+    expect lost_by(draft, "9M", "6M").has("Fees, 5")
+    expect lost_by(draft, "9M", "6M") == revise(paper, draft.replace("9M", "6M")).losses()
+    expect not lost_by(draft, "9M", "6M").any(it => it.contains("7"))
+  }
+}
+
+test "correcting a 9M keeps a tag whose period it leaves, or makes the tag's own" {
+  expect lost_by("{title}\nIn 9M 2026, fees were €5m.", "9M", "9m") == []
+
+  // A new version would drop this, since the sentence's scale word has changed.
+  var paper = Workpaper { draft: "{title}\nWe had 9m customers and 50 branches." }
+  [.., customers, branches] = spots_in(paper.draft).values() else panic("they're not there")
+  for spot in [customers, branches] {
+    paper.tag(spot.number.at, Tag { concept: spot.number.text, basis: year_end, scale: :ones })
+  }
+
+  expect moves(correct(paper, customers.number, "1bn")) == ["9m>1bn", "50>50"]
+}
+
+test "a 9m that's an amount gives no period, even once it's corrected to look like a year" {
+  amount = each("€9m", "$9m", "2.9m")
+  expect not lost_by("{title}\nTax was {amount} and fees €5m.", amount, "1998").has("Fees, €5m")
+  expect lost_by("{title}\nTax was 9m euros and fees €5m.", "9m", "1998") == []
 }

@@ -1,6 +1,7 @@
 // The period that the draft gives for a number, whatever has been tagged.
 import time
 import ../reading/hints { dates_in, first_month_end, span_in, year_in }
+import ../reading/labels { words_in }
 import ../reading/masks { without_amounts }
 import ../reading/numbers { find_numbers }
 import ../reading/spots { Spot, masked_draft }
@@ -24,6 +25,30 @@ pub fn period_given(spot: Spot, report: Period?) -> Period? {
   has_own_date = words_near(spot).any(text => not dates_in(text).is_empty())
   usual_span = if has_own_date { Span.year } else { report?.span else :year }
   Period { span: span_near(spot) else usual_span, date: try date_near(spot, report?.date) }
+}
+
+// The period that the draft gives for each number, by where it starts.
+pub fn periods_given(draft: Str, spots: Map<Int, Spot>) -> Map<Int, Period> {
+  report = period_of_report(draft, spots.values())
+  var given = Map<Int, Period>()
+  for at, spot in spots {
+    if period_given(spot, report) is some(period) { given[at] = period }
+  }
+
+  given
+}
+
+// Whether the number that starts here is a "9M" which is read as nine months, and not as an amount.
+pub fn is_bare_9m(at: Int, draft: Str, spots: Map<Int, Spot>) -> Bool {
+  size = spots.get(at)?.number.text.size else return false
+
+  // Hiding the amounts takes a pass over the whole draft, so that comes second.
+  opens_with_9m(draft[at..], size) and opens_with_9m(masked_draft(draft, spots.values())[at..], size)
+}
+
+// The word may go on past the number, as it does in "9M26".
+fn opens_with_9m(text: Str, size: Int) -> Bool {
+  words_in(text.first_bytes(size + 2).lower_ascii()).first() == "9m"
 }
 
 pub fn span_near(spot: Spot) -> Span? {

@@ -37,11 +37,13 @@ pub fn follow_tags(
   var places = match_up(earlier, later)
   places.retain((at, to) => {
     tag = paper.tags.get(at) else return false
-    period = period_given(after[to], new_report)
     keeps_sign(before[at], after[to])
       and keeps_segment(tag, old_segments.get(at), new_segments.get(to))
-      and (period == Period { span: tag.basis.span, date: tag.basis.date }
-        or period == period_given(before[at], old_report))
+      and keeps_period(
+        tag,
+        period_given(before[at], old_report),
+        period_given(after[to], new_report),
+      )
   })
 
   places
@@ -158,6 +160,11 @@ pub fn keeps_sign(was: Spot, now: Spot) -> Bool {
 // own.
 pub fn keeps_segment(tag: Tag, was: Segment, now: Segment) -> Bool {
   now == was or now == tag.segment
+}
+
+// So it is for its period.
+pub fn keeps_period(tag: Tag, was: Period?, now: Period?) -> Bool {
+  now == was or now == Period { span: tag.basis.span, date: tag.basis.date }
 }
 
 type Wording =
