@@ -168,4 +168,4 @@ pub fn concept_key(name: Str) -> Text {
   unicode.name_key(single_spaced(plain))
 }
 
-fn single_spaced(name: Str) -> Text { name.replace("\u{a0}", " ").words().list().join(" ") }
+pub fn single_spaced(name: Str) -> Text { name.replace("\u{a0}", " ").words().list().join(" ") }
