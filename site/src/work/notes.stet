@@ -1,10 +1,13 @@
 // What a reviewer has said about one check.
 import big
+import time
 import ../rules/amounts { Amount, Scale }
 import ../rules/checks { Check, CheckId }
 import ../rules/facts { Fact, Segment }
 
 pub data Remark { reviewer: Text, text: Text, at: Moment }
+
+pub fn Remark.attributed(self) -> Text { "{@reviewer} on {time.date(@at)} (UTC): {@text}" }
 
 // A note keeps the figures that its reviewer saw, and only counts while they stay the same.
 pub data Note { remark: Remark, evidence: List<Seen> }
@@ -35,6 +38,12 @@ pub fn Note.is_current(self, check: Check) -> Bool {
   }
 
   true
+}
+
+// A check has one note, so this is how it keeps what was said in a second.
+pub fn Note.quoting(self, other: Note) -> Note {
+  text = "{@remark.text}\n\nBefore two concepts were made one, {other.remark.attributed()}"
+  Note { ..self, remark: Remark { ..@remark, text } }
 }
 
 fn seen_of(fact: Fact) -> Seen {

@@ -1,6 +1,8 @@
-// Gives a concept another name, in all of its tags and sums at once.
+// Gives a concept another name, in all of its tags, sums and notes at once.
+import ../rules/checks { Check, CheckId }
+import ../rules/facts { Subject }
 import ../rules/sums { Part, Sum, is_sum }
-import ./tags { Tag }
+import ./notes { Note, Notes, Seen }
 import ./workpapers { Workpaper, concept_key, single_spaced }
 
 // It's a merge if `to` is another concept's name already.
@@ -40,6 +42,7 @@ pub fn rename(edit paper: Workpaper, from: Str, typed: Str) -> Changed {
 
   // A merge may make two sums the same, and no sum is there twice.
   paper.sums = Set.of(paper.sums.filter_map(sum => renaming.of_sum(sum))).keys()
+  paper.notes = renaming.of_notes(paper.notes, if renaming.is_merge { paper.checks() } else { [] })
   changed
 }
 
@@ -52,4 +55,48 @@ pub fn Renaming.of_sum(self, sum: Sum) -> Sum? {
   total = @of(sum.total)
   parts = sum.parts.map(part => Part { ..part, concept: @of(part.concept) })
   if is_sum(total, parts) { Sum { total, parts } } else { none }
+}
+
+// Where the note that was kept under this id goes. It's none for some whose check has gone: one on
+// a sum that had both concepts, and one from an earlier concept of the new name, which would
+// otherwise settle a check that's waiting for a note.
+pub fn Renaming.of_id(self, id: CheckId) -> CheckId? {
+  if not @is_merge and is_about(id, @to) { return none }
+
+  sum = if id.sum is some(declared) { some(try @of_sum(declared)) } else { none }
+  CheckId { ..id, subject: Subject { ..id.subject, concept: @of(id.subject.concept) }, sum }
+}
+
+fn is_about(id: CheckId, concept: Str) -> Bool {
+  id.subject.concept == concept
+    or (id.sum is some(sum) and sum.parts.any(part => part.concept == concept))
+}
+
+fn Renaming.of_note(self, note: Note) -> Note {
+  Note { ..note, evidence: note.evidence.map(seen => Seen { ..seen, concept: @of(seen.concept) }) }
+}
+
+// A merge may bring two notes to one of these checks. The one that counts then quotes the other,
+// and if neither does, the one that was there already.
+fn Renaming.of_notes(self, notes: Notes, checks: [Check]) -> Notes {
+  var moved: Notes = Map()
+  for id, written in notes {
+    to = @of_id(id) else continue
+    note = @of_note(written)
+    moved[to] = if moved.get(to) is some(other) {
+      if (counts(note, to, checks), id == to) > (counts(other, to, checks), false) {
+        note.quoting(other)
+      } else {
+        other.quoting(note)
+      }
+    } else {
+      note
+    }
+  }
+
+  moved
+}
+
+fn counts(note: Note, id: CheckId, checks: [Check]) -> Bool {
+  checks.any(check => check.id() == id and note.is_current(check))
 }
