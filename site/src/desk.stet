@@ -31,14 +31,14 @@ pub live standing = standing_of(@paper)
 pub live can_undo = @history.can_undo()
 pub live can_redo = @history.can_redo()
 
-pub fn change(make_change: pure fn(edit Workpaper)) {
-  before = @store.change(saved => {
+pub fn change<R: Owned, E>(make_change: pure fn(edit Workpaper) -> R fails E) -> R fails E {
+  (before, outcome) = @store.change(saved => {
     unchanged = copy saved
-    make_change(edit saved)
-    unchanged
+    (unchanged, make_change(edit saved))
   })
 
   if before != @paper { @history.record(before) }
+  outcome
 }
 
 pub fn step_back() {

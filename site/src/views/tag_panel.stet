@@ -4,6 +4,7 @@ import ../selection
 import ./check_card { CheckCard }
 import ./checks_panel { UntaggedNotice }
 import ./correction { Correction }
+import ./rename_form { RenameForm }
 import ./tag_form { TagForm }
 
 pub view TagPanel() {
@@ -14,7 +15,10 @@ pub view TagPanel() {
       spot={spot}
       saved={saved}
     />
-    if saved is not none { <ItsChecks at={at}/> }
+    if saved is some(tag) {
+      <ItsChecks at={at}/>
+      <RenameForm key={(at, tag.concept)} concept={tag.concept}/>
+    }
     <Correction key={(at, spot.number.text)} number={spot.number}/>
   } else {
     <p class="empty">"Select any number in the draft to say what it means."</p>

@@ -1,0 +1,1 @@
+p { overflow-wrap: anywhere; }

@@ -1,0 +1,224 @@
+import csv
+import test_tabs { BrowserTab, css, wait }
+import ../steps {
+  declare_breakdown, exported, open_draft, open_file, row_for, select, tag_as, tally, title,
+  use_version,
+}
+
+with test_tabs
+
+const draft = """
+  {title}
+  | €m | 2026 | 2025 |
+  |-|-|-|
+  | Interest | 50 | 40 |
+  | Fees | 21 | 18 |
+  | Total income | 71 | 60 |
+  Commissions were €21 million (2025: €19 million).
+  """
+
+fn add_part(tab: BrowserTab, concept: Str) {
+  tab.type("is the sum of", concept)
+  for key in ["down", "enter"] { tab.press(key) }
+}
+
+fn open_results() -> BrowserTab {
+  tab = open_draft(draft)
+  for figure in ["50", "40"] {
+    select(tab, figure)
+    tab.click("Tag 2 more in this column too")
+  }
+
+  for figure in ["€21 million", "€19 million"] { tag_as(tab, figure, "Commissions") }
+
+  tab.click("Sums")
+  tab.type("The total", "Total income")
+  for part in ["Interest", "Fees"] { add_part(tab, part) }
+
+  tab.click("Save the sum")
+  tab
+}
+
+fn enter_name(tab: BrowserTab, figure: Str, name: Str) {
+  select(tab, figure)
+  tab.type("New name", name)
+}
+
+fn rename_as(tab: BrowserTab, figure: Str, name: Str) {
+  enter_name(tab, figure, name)
+  tab.press_in("New name", "enter")
+}
+
+fn outlook(tab: BrowserTab) -> Text { tab.texts(css(`[aria-label="Rename"] > p`))[0] }
+
+fn sums(tab: BrowserTab) -> List<Text> {
+  tab.click("Sums")
+  tab.texts(css(".equation"))
+}
+
+fn checks(tab: BrowserTab) -> List<Text> {
+  tab.click("Checks")
+  (signs, titles) = (tab.texts(css(".check .sign")), tab.texts(css(".check .title")))
+  List
+    .filled_by(signs.size, i => "{signs[i]} {titles[i]}")
+    .map(it => it.replace(" Year to 31 Dec", "").replace(" · EUR", ""))
+}
+
+fn concepts(tab: BrowserTab) -> Text {
+  csv.rows(exported(tab, "Facts and notes, for a spreadsheet"), ',')[1..]
+    .map(it => it[0])
+    .join(", ")
+}
+
+fn write_note(tab: BrowserTab) {
+  tab.click("Sign-off")
+  tab.click("Add a reviewer’s note")
+  tab.type("Note on this check", "A levy is left out.")
+  tab.type("Reviewer’s name", "Ines")
+  tab.click("Save the note")
+}
+
+fn sign(tab: BrowserTab) {
+  tab.click("Sign-off")
+  tab.type("Sign-off note", "Fit to file.")
+  tab.type("Reviewer’s name", "Omar")
+  tab.click("Sign off")
+}
+
+fn open_signed() -> BrowserTab {
+  tab = open_results()
+  write_note(tab)
+  sign(tab)
+  tab
+}
+
+fn stamp(tab: BrowserTab) -> Text {
+  tab.click("Sign-off")
+  tab.texts(css(".stamp h2"))[0]
+}
+
+test "a rename reaches the tags, the sum and the exports, and leaves the draft" {
+  set_time_limit(120s)
+  tab = open_results()
+  expect checks(tab) == ["≠ Total income, as a sum 2025", "= Total income, as a sum 2026"]
+  enter_name(tab, "50", "Net interest income")
+  expect outlook(tab) == "The new name replaces Interest in every tag and sum."
+  tab.click("Rename everywhere")
+  expect tab.is_visible("Interest is now Net interest income. 2 tags and 1 sum changed.")
+  expect tab.value("Concept") == "Net interest income"
+
+  expect sums(tab) == ["Total income = Net interest income + Fees"]
+  expect checks(tab) == ["≠ Total income, as a sum 2025", "= Total income, as a sum 2026"]
+  expect concepts(tab).starts_with("Net interest income, Net interest income, Fees,")
+  expect not concepts(tab).contains("Interest")
+  expect exported(tab, "Review memo, to print")
+    .contains("Total income = Net interest income + Fees")
+  expect tab.texts(css(".report tbody tr > :first-child"))[0] == "Interest"
+
+  expect use_version(tab, draft.replace("50", "51")) == []
+  expect checks(tab) == ["≠ Total income, as a sum 2025", "≈ Total income, as a sum 2026"]
+
+  select(tab, "40")
+  tab.click("Remove the tag")
+  expect tab.value("Concept") == "Interest" and not tab.is_visible("New name")
+}
+
+test "a rename lapses the sign-off, and its note needn't be written again" {
+  set_time_limit(120s)
+  var tab = open_signed()
+  note = row_for(tab, "60")[12]
+  expect note.starts_with("[Total income, as a sum] Ines on ")
+  wait(48h)
+  rename_as(tab, "71", "Revenue")
+  match each("at once", "reloaded", "opened") {
+    "reloaded" => tab.reload()
+    "opened" => tab = open_file(exported(tab, "Workpaper, to open here again"))
+    else => {}
+  }
+
+  expect stamp(tab) == "This sign-off has lapsed"
+  expect row_for(tab, "60")[12] == note.replace("Total income", "Revenue")
+  expect row_for(tab, "71")[12] == ""
+  sign(tab)
+  expect stamp(tab) == "Signed off"
+}
+
+test "one Undo takes a rename back, and the sign-off stands again" {
+  set_time_limit(120s)
+  tab = open_signed()
+  before = exported(tab, "Workpaper, to open here again")
+  rename_as(tab, "71", each("Revenue", "Commissions"))
+  expect stamp(tab) == "This sign-off has lapsed"
+  tab.click("Undo")
+  expect stamp(tab) == "Signed off" and exported(tab, "Workpaper, to open here again") == before
+}
+
+test "the page says that two concepts will become one, before they do" {
+  set_time_limit(120s)
+  tab = open_results()
+  enter_name(tab, "€19 million", "fee")
+  expect tab.texts(css("[role=option]")) == ["Fees"]
+  tab.type("New name", "fees")
+  expect tab.count(css("[role=option]")) == 0
+  expect outlook(tab) == "Commissions will become one concept with Fees."
+  tab.click("Make them one concept")
+  expect tab.is_visible("Commissions is now Fees. 2 tags and no sum changed.")
+  expect concepts(tab) == "Interest, Interest, Fees, Fees, Total income, Total income, Fees, Fees"
+  expect checks(tab) == [
+    "≠ Fees 2025",
+    "? Total income, as a sum 2025",
+    "= Fees 2026",
+    "= Total income, as a sum 2026",
+  ]
+}
+
+test "the same name, a blank and another part's change nothing, and capitals respell it" {
+  set_time_limit(120s)
+  tab = open_signed()
+  for (name, said) in [
+    ("Fees", "The new name replaces Fees in every tag and sum."),
+    ("   ", "A concept’s name can’t be blank."),
+    (
+      "interest",
+      "A concept can’t be in a sum twice, so first change or delete Total income = Interest + Fees.",
+    ),
+  ] {
+    rename_as(tab, "21", name)
+    expect outlook(tab) == said and tab.is_disabled("Rename everywhere")
+    expect stamp(tab) == "Signed off"
+  }
+
+  rename_as(tab, "21", "FEES")
+  expect tab.is_visible("Fees is now FEES. 2 tags and 1 sum changed.")
+  expect sums(tab) == ["Total income = Interest + FEES"] and row_for(tab, "18")[0] == "FEES"
+  expect stamp(tab) == "This sign-off has lapsed" and tab.is_visible("Ready to sign")
+}
+
+test "saving another concept in the tag's form still changes just that tag" {
+  set_time_limit(120s)
+  tab = open_results()
+  tag_as(tab, "21", "Other fees")
+  expect row_for(tab, "21")[0] == "Other fees" and row_for(tab, "18")[0] == "Fees"
+  expect sums(tab) == ["Total income = Interest + Fees"]
+}
+
+test "a rename reaches every segment, and leaves a segment that has the concept's name" {
+  set_time_limit(120s)
+  grid = "| €m | Retail | Commercial | Total |\n|-|-|-|-|\n| Fees | 11 | 13 | 29 |"
+  tab = open_draft("{title}\n{grid}\nWe lent €5m.")
+  declare_breakdown(tab, "Group = Retail + Commercial")
+  select(tab, "11")
+  for _ in 0..3 { tab.press("enter") }
+
+  tag_as(tab, "€5m", "Retail")
+  write_note(tab)
+
+  rename_as(tab, "13", "Net fees")
+  expect tab.is_visible("Fees is now Net fees. 3 tags and no sum changed.")
+  rename_as(tab, "€5m", "Lending")
+  expect tab.is_visible("Retail is now Lending. 1 tag and no sum changed.")
+  expect ["11", "€5m"].map(it => row_for(tab, it)[..2].join("/"))
+    == ["Net fees/Retail", "Lending/Group"]
+  expect checks(tab) == ["≠ Net fees, as the breakdown Group = Retail + Commercial 2026"]
+  expect tab.texts(css(".check .verdict")) == ["Conflict with a note"]
+}
