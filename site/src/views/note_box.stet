@@ -3,6 +3,7 @@ import locale
 import ../desk
 import ../rules/checks { Check, CheckId }
 import ../work/notes { Note, Remark }
+import ../work/renaming { Renaming }
 import ./leaving { guard_typing }
 
 // A reviewer types her name once, for all her notes and her sign-off.
@@ -15,6 +16,18 @@ task guard {
   run while desk.findings.any(check => @unsaved.get(check.id())?.is_blank() == false)
 
   await guard_typing()
+}
+
+// It goes along with a rename too, and a copy stays behind in case that's undone.
+pub fn follow(renaming: Renaming) {
+  var moved = Map<CheckId, Text>()
+  for id, text in @unsaved {
+    to = renaming.of_id(id) else continue
+    moved[to] = if moved.get(to) is some(other) { "{other}\n\n{text}" } else { text }
+    if to != id { moved[id] = text }
+  }
+
+  @unsaved = moved
 }
 
 pub fn can_remark(text: Str) -> Bool { not @reviewer.is_blank() and not text.is_blank() }

@@ -4,6 +4,8 @@ import widgets/toasts
 import ../desk
 import ../work/explanations { equation }
 import ../work/renaming { Refusal, Renaming, plan, rename }
+import ./note_box
+import ./sum_form
 import ./tag_form { matching }
 
 type Outlook = allowed(Renaming) | refused(Refusal)
@@ -27,6 +29,8 @@ pub view RenameForm(concept: Str) {
       return
     }
 
+    note_box.follow(renaming)
+    sum_form.follow(renaming)
     toasts.show(
       "{renaming.from} is now {renaming.to}. {counted(changed.tags, "tag", "tags")} and {counted(changed.sums, "sum", "sums")} changed."
     )

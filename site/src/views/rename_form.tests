@@ -1,5 +1,5 @@
 import csv
-import test_tabs { BrowserTab, css, wait }
+import test_tabs { BrowserTab, css, open_tab, wait }
 import ../steps {
   declare_breakdown, exported, open_draft, open_file, row_for, select, tag_as, tally, title,
   use_version,
@@ -221,4 +221,63 @@ test "a rename reaches every segment, and leaves a segment that has the concept'
     == ["Net fees/Retail", "Lending/Group"]
   expect checks(tab) == ["≠ Net fees, as the breakdown Group = Retail + Commercial 2026"]
   expect tab.texts(css(".check .verdict")) == ["Conflict with a note"]
+}
+
+test "a half-written note follows a rename, and its Undo" {
+  set_time_limit(120s)
+  tab = open_results()
+  select(tab, "60")
+  tab.click("Add a reviewer’s note")
+  tab.type("Note on this check", "Half done")
+  rename_as(tab, "60", each("Revenue", "Commissions"))
+  tab.click("Sign-off")
+  expect tab.value("Note on this check") == "Half done"
+  tab.click("Undo")
+  expect tab.value("Note on this check") == "Half done"
+}
+
+test "a sum that's being changed follows a rename, and its Undo and Redo" {
+  set_time_limit(120s)
+  (figure, name, renamed) = each(
+    ("71", "Revenue", "Revenue = Interest + Fees + Commissions"),
+    ("21", "FEES", "Total income = Interest + FEES + Commissions"),
+  )
+  tab = open_results()
+  tab.click("Edit the sum for Total income")
+  add_part(tab, "Commissions")
+  rename_as(tab, figure, name)
+  tab.click("Sums")
+  expect tab.texts(css(".preview")) == [renamed]
+  tab.click("Undo")
+  expect tab.texts(css(".preview")) == ["Total income = Interest + Fees + Commissions"]
+  tab.click("Redo")
+  tab.click("Save the sum")
+  expect sums(tab) == [renamed]
+}
+
+test "a merge of two parts of a half-entered sum leaves one, or asks for its sign" {
+  set_time_limit(120s)
+  (field, preview) = each(
+    ("is the sum of", "Total income = Interest + Fees"),
+    ("less", "A concept can’t be both added and subtracted."),
+  )
+  tab = open_results()
+  tab.click("Edit the sum for Total income")
+  tab.type(field, "Commissions")
+  for key in ["down", "enter"] { tab.press(key) }
+
+  rename_as(tab, "€21 million", "Fees")
+  tab.click("Sums")
+  expect tab.texts(css(".preview")) == [preview]
+}
+
+test "a rename in one tab keeps what another has done, and reaches it" {
+  set_time_limit(120s)
+  tab = open_results()
+  other = open_tab("/")
+  enter_name(tab, "21", "Charges")
+  tag_as(other, "€21 million", "Fees")
+  tab.click("Rename everywhere")
+  expect tab.is_visible("Fees is now Charges. 3 tags and 1 sum changed.")
+  expect sums(other) == ["Total income = Interest + Charges"]
 }

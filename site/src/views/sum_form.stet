@@ -3,6 +3,7 @@ import widgets/combobox { MultiSelect, Option }
 import ../desk
 import ../rules/sums { Part, Sum, is_sum }
 import ../work/explanations { equation }
+import ../work/renaming { Renaming }
 import ./tag_form { matching }
 
 // These outlast the view, so that the analyst can look at a figure partway through a sum.
@@ -21,7 +22,7 @@ live entered = sum_of(@total, @added, @subtracted)
 
 // The list can't show a total that has left the workpaper, so the form mustn't keep it.
 task forget_missing_total {
-  run while not @total.is_empty() and not desk.concepts.has(@total)
+  run while not @total.is_empty() and not desk.concepts.has(@total) and @undone is none
 
   @total = ""
 }
@@ -32,6 +33,32 @@ pub fn fill(sum: Sum?) {
   @total = sum?.total else ""
   @added = concepts_in(sum, is_subtracted: false)
   @subtracted = concepts_in(sum, is_subtracted: true)
+}
+
+var followed: Renaming? = none
+
+// Undo may take back the rename that the form last followed, and Redo may make it again.
+live undone = if @followed is some(it) and desk.concepts.has(it.from) and not desk.concepts.has(it.to) {
+  some(Renaming { from: it.to, to: it.from, is_merge: false })
+} else {
+  none
+}
+
+task follow_undo {
+  run while @undone is not none
+
+  follow(copy (@undone else return))
+}
+
+// Otherwise saving the form would bring the old name back.
+pub fn follow(renaming: Renaming) {
+  @followed = renaming
+  @original = if @original is some(sum) { renaming.of_sum(sum) } else { none }
+  @total = renaming.of(@total)
+
+  // A merge may put one concept in the form twice. If it's both added and subtracted, she chooses.
+  @added = Set.of(@added.map(concept => renaming.of(concept))).keys()
+  @subtracted = Set.of(@subtracted.map(concept => renaming.of(concept))).keys()
 }
 
 fn save() {
@@ -62,6 +89,8 @@ pub view SumForm() {
         "Tag some figures first, and their concepts will be offered here."
       } else if @added.has(@total) or @subtracted.has(@total) {
         "A total can’t be one of its own parts."
+      } else if @added.any(concept => @subtracted.has(concept)) {
+        "A concept can’t be both added and subtracted."
       } else {
         "A figure in parentheses is negative already, so add it and don’t subtract it."
       }
