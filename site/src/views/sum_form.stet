@@ -38,7 +38,9 @@ pub fn fill(sum: Sum?) {
 var followed: Renaming? = none
 
 // Undo may take back the rename that the form last followed, and Redo may make it again.
-live undone = if @followed is some(it) and desk.concepts.has(it.from) and not desk.concepts.has(it.to) {
+live undone = if @followed is some(it)
+    and desk.concepts.has(it.from)
+    and not desk.concepts.has(it.to) {
   some(Renaming { from: it.to, to: it.from, is_merge: false })
 } else {
   none

@@ -2,7 +2,7 @@
 import ../reading/labels { words_in }
 import ../reading/numbers { Number, find_numbers }
 import ../reading/spots { Spot, spots_in }
-import ../rules/facts { Fact }
+import ../rules/facts { Fact, SegmentName }
 import ./periods { is_bare_9m, periods_given }
 import ./revisions { Revision, carry, follow_tags, keeps_period, keeps_segment, keeps_sign }
 import ./suggestions { segments_given }
@@ -82,14 +82,18 @@ pub fn correct(paper: Workpaper, number: Number, text: Str) -> Revision? {
     places.retain((at, to) => followed.get(at) == to)
   }
 
+  prove if not is_label {
+    every at, _ in before {
+      at == number.at
+        or places.get(at)
+          == some(if at > number.at { at + text.size - number.text.size } else { at })
+    }
+  }
+
   // Any number may be part of a segment's name, as the 1 is in "Region 1".
   (old_segments, new_segments) = (segments_given(before, paper), segments_given(after, paper))
   redated = redated_by_9m(paper, draft, number.at, text.size - number.text.size, before, after)
-  places.retain((at, to) => {
-    paper.tags.get(at) is some(tag)
-      and not redated.has(at)
-      and keeps_segment(tag, old_segments.get(at), new_segments.get(to))
-  })
+  keep_suited(edit places, paper.tags, redated, old_segments, new_segments)
 
   prove every a, to in places {
     every b, other in places { a == b or to != other }
@@ -101,14 +105,9 @@ pub fn correct(paper: Workpaper, number: Number, text: Str) -> Revision? {
       and (at == number.at or is_read_alike(was.number, now.number))
   }
 
-  revision = carry(paper, draft, before, after, places)
-  prove every at, _ in revision.dropped {
-    if paper.tags.has(at) and places.get(at) is some(to) { not revision.paper.tags.has(to) }
-  }
-
   prove if not is_label {
     every at, tag in paper.tags {
-      revision.carried.has(at)
+      places.has(at)
         or at == number.at
         or not before.has(at)
         or redated.has(at)
@@ -120,7 +119,38 @@ pub fn correct(paper: Workpaper, number: Number, text: Str) -> Revision? {
     }
   }
 
+  revision = carry(paper, draft, before, after, places)
+  prove every at, _ in revision.dropped {
+    if paper.tags.has(at) and places.get(at) is some(to) { not revision.paper.tags.has(to) }
+  }
+
+  prove every at, _ in paper.tags {
+    at == number.at or not places.has(at) or revision.carried.has(at)
+  }
+
   revision
+}
+
+// Keeps the places of the tags whose period and segment still suit them.
+fn keep_suited(
+  edit places: Map<Int, Int>,
+  tags: Map<Int, Tag>,
+  redated: Set<Int>,
+  was: Map<Int, SegmentName>,
+  now: Map<Int, SegmentName>,
+) {
+  claim every at, to in places { (old places).get(at) == to and not redated.has(at) }
+  claim every at, tag in tags {
+    if (old places).get(at) is some(to) {
+      places.has(at) == (not redated.has(at) and keeps_segment(tag, was.get(at), now.get(to)))
+    }
+  }
+
+  places.retain((at, to) => {
+    tags.get(at) is some(tag)
+      and not redated.has(at)
+      and keeps_segment(tag, was.get(at), now.get(to))
+  })
 }
 
 // The 6 in "6 months" is offered as a figure, but it also labels the period of those near it.
@@ -149,18 +179,18 @@ fn redated_by_9m(
         ))
   }
 
-  var redated = Set<Int>()
   if not is_bare_9m(corrected, paper.draft, before) and not is_bare_9m(corrected, draft, after) {
-    return redated
+    return Set()
   }
 
   (was, now) = (periods_given(paper.draft, before), periods_given(draft, after))
-  for at, tag in paper.tags {
-    to = if at > corrected { at + growth } else { at }
-    if not keeps_period(tag, was.get(at), now.get(to)) { _ = redated.add(at) }
-  }
-
-  redated
+  Set.of(paper.tags.keys().filter(at => {
+    not keeps_period(
+      paper.tags[at],
+      was.get(at),
+      now.get(if at > corrected { at + growth } else { at }),
+    )
+  }))
 }
 
 spec fn keeps_other_facts(

@@ -43,7 +43,8 @@ pub fn is_bare_9m(at: Int, draft: Str, spots: Map<Int, Spot>) -> Bool {
   size = spots.get(at)?.number.text.size else return false
 
   // Hiding the amounts takes a pass over the whole draft, so that comes second.
-  opens_with_9m(draft[at..], size) and opens_with_9m(masked_draft(draft, spots.values())[at..], size)
+  opens_with_9m(draft[at..], size)
+    and opens_with_9m(masked_draft(draft, spots.values())[at..], size)
 }
 
 // The word may go on past the number, as it does in "9M26".

@@ -3,6 +3,7 @@ import ../rules/checks { Check, CheckId }
 import ../rules/facts { Subject }
 import ../rules/sums { Part, Sum, is_sum }
 import ./notes { Note, Notes, Seen }
+import ./tags { Tag }
 import ./workpapers { Workpaper, concept_key, single_spaced }
 
 // It's a merge if `to` is another concept's name already.
@@ -12,13 +13,25 @@ pub type Refusal = blank | twice_in(Sum)
 
 // Says what renaming a concept as it was typed would do.
 pub fn plan(paper: Workpaper, from: Str, typed: Str) -> Renaming {
+  claim if typed == from { succeeds and result.to == from }
+  claim if succeeds {
+    result.from == from
+      and (result.to == from or every sum in paper.sums { result.of_sum(sum) is not none })
+  }
+
+  // Two concepts never become one without the page's saying so.
+  claim if succeeds and not result.is_merge and result.to != from {
+    not paper.concepts().has(result.to)
+  }
+
   if typed == from { return Renaming { from, to: from, is_merge: false } }
 
-  key = concept_key(typed)
+  spelled = single_spaced(typed)
+  key = concept_key(spelled)
   if key.is_empty() { fail Refusal.blank }
 
   other = paper.concepts().first_where(name => name != from and concept_key(name) == key)
-  renaming = Renaming { from, to: other else single_spaced(typed), is_merge: other is not none }
+  renaming = Renaming { from, to: other else spelled, is_merge: other is not none }
   for sum in paper.sums {
     if renaming.of_sum(sum) is none { fail Refusal.twice_in(sum) }
   }
@@ -30,6 +43,32 @@ pub fn plan(paper: Workpaper, from: Str, typed: Str) -> Renaming {
 pub data Changed { tags: Int, sums: Int }
 
 pub fn rename(edit paper: Workpaper, from: Str, typed: Str) -> Changed {
+  claim if fails or typed == from { identical(paper, old paper) }
+  claim identical(paper, Workpaper {
+    ..old paper,
+    tags: paper.tags,
+    sums: paper.sums,
+    notes: paper.notes,
+  })
+
+  // No tag is lost or made up, and nothing changes in one but the concept that was named.
+  claim paper.tags.size == (old paper).tags.size
+  claim if plan(old paper, from, typed) returns it {
+    every at, tag in (old paper).tags {
+      paper.tags.get(at) == if tag.concept == from { Tag { ..tag, concept: it.to } } else { tag }
+    }
+  }
+
+  // So it is for the sums.
+  claim if plan(old paper, from, typed) returns it {
+    (every sum in (old paper).sums {
+      any now in paper.sums { is_renamed(sum, now, from, it.to) }
+    })
+      and every now in paper.sums {
+        any sum in (old paper).sums { is_renamed(sum, now, from, it.to) }
+      }
+  }
+
   renaming = plan(paper, from, typed)
   if renaming.to == from { return Changed { tags: 0, sums: 0 } }
 
@@ -46,12 +85,24 @@ pub fn rename(edit paper: Workpaper, from: Str, typed: Str) -> Changed {
   changed
 }
 
+spec fn is_renamed(was: Sum, now: Sum, from: Str, to: Str) -> Bool {
+  now.total == (if was.total == from { to } else { was.total })
+    and now.parts.size == was.parts.size
+    and every i in 0..was.parts.size {
+      now.parts[i].is_subtracted == was.parts[i].is_subtracted
+        and now.parts[i].concept
+          == if was.parts[i].concept == from { to } else { was.parts[i].concept }
+    }
+}
+
 pub fn Renaming.of(self, concept: Str) -> Text {
   if concept == @from { @to } else { concept }
 }
 
 // It's none if the sum has both concepts.
 pub fn Renaming.of_sum(self, sum: Sum) -> Sum? {
+  claim if result is some(now) { is_renamed(sum, now, @from, @to) }
+
   total = @of(sum.total)
   parts = sum.parts.map(part => Part { ..part, concept: @of(part.concept) })
   if is_sum(total, parts) { Sum { total, parts } } else { none }
@@ -69,7 +120,8 @@ pub fn Renaming.of_id(self, id: CheckId) -> CheckId? {
 
 fn is_about(id: CheckId, concept: Str) -> Bool {
   id.subject.concept == concept
-    or (id.sum is some(sum) and sum.parts.any(part => part.concept == concept))
+    or (id.sum is some(sum)
+      and (sum.total == concept or sum.parts.any(part => part.concept == concept)))
 }
 
 fn Renaming.of_note(self, note: Note) -> Note {
@@ -79,6 +131,15 @@ fn Renaming.of_note(self, note: Note) -> Note {
 // A merge may bring two notes to one of these checks. The one that counts then quotes the other,
 // and if neither does, the one that was there already.
 fn Renaming.of_notes(self, notes: Notes, checks: [Check]) -> Notes {
+  // But for a merge, each note moves to a place of its own, as it was written. None is made up.
+  claim @is_merge or every id, note in notes {
+    if @of_id(id) is some(to) { result.get(to)?.remark == note.remark }
+  }
+
+  claim every to, _ in result {
+    any id, _ in notes { @of_id(id) == to }
+  }
+
   var moved: Notes = Map()
   for id, written in notes {
     to = @of_id(id) else continue

@@ -7,7 +7,6 @@ import ./notes { Remark, is_open }
 import ./offers { checks_in, tagged_as_offered, title }
 import ./revisions { revise }
 import ./signing { sign, standing_of }
-import ./tags { Tag }
 
 const income = """
   | €m | 2026 | 2025 |
