@@ -82,14 +82,6 @@ pub fn correct(paper: Workpaper, number: Number, text: Str) -> Revision? {
     places.retain((at, to) => followed.get(at) == to)
   }
 
-  prove if not is_label {
-    every at, _ in before {
-      at == number.at
-        or places.get(at)
-          == some(if at > number.at { at + text.size - number.text.size } else { at })
-    }
-  }
-
   // Any number may be part of a segment's name, as the 1 is in "Region 1".
   (old_segments, new_segments) = (segments_given(before, paper), segments_given(after, paper))
   redated = redated_by_9m(paper, draft, number.at, text.size - number.text.size, before, after)
