@@ -200,6 +200,32 @@ reading/spots.stet: a new version overlooks a merged heading
 - text_of(over.map(it => it.cell))
 + text_of(readings[0])
 
+work/periods.stet: an amount is corrected as if it were a bare 9M
+- masked_draft(draft, spots.values())[at..]
++ draft[at..]
+
+# Renaming.
+
+work/renaming.stet: a rename lets an earlier concept's note settle a check
+- not @is_merge and is_about(id, @to)
++ not @is_merge and is_about(id, @to) and id.sum is not none
+
+work/renaming.stet: a rename leaves the old name in a note's figures
+- concept: @of(seen.concept)
++ concept: seen.concept
+
+work/renaming.stet: a rename keeps the note that doesn't count
+- check.id() == id and note.is_current(check)
++ check.id() == id and not note.is_current(check)
+
+work/renaming.stet: a rename to a concept's name keeps the spelling that was typed
+- other else spelled
++ if other is none { spelled } else { key }
+
+views/rename_form.stet: a rename forgets a half-written note
+- note_box.follow(renaming)
++ if renaming.is_merge { note_box.follow(renaming) }
+
 # Writing.
 
 rules/amounts.stet: the fifteenth decimal is lost
