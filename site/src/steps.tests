@@ -51,6 +51,12 @@ pub fn row_for(tab: BrowserTab, printed: Str) -> List<Text> {
   rows.first_where(row => row[7] == printed) else panic("that figure wasn't exported")
 }
 
+// Each fact's amount and currency, in the spreadsheet's order.
+pub fn amounts_exported(tab: BrowserTab) -> List<Text> {
+  rows = csv.rows(exported(tab, "Facts and notes, for a spreadsheet"), ',')
+  rows[1..].map(row => "{row[5]} {row[4]}")
+}
+
 // Opens a workpaper's file in a browser that has only the sample.
 pub fn open_file(file: Str) -> BrowserTab {
   tab = open_tab("/", browser: "reviewer")
