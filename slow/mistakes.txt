@@ -125,8 +125,8 @@ work/revisions.stet: a tag is kept if just its date is the new one
 + span: now?.span else tag.basis.span,
 
 work/columns.stet: a column's currency overrides a row's
-- currency_of_row(label) else model.basis.currency
-+ currency_of_row("") else model.basis.currency
+- currency_of_row(cell) else model.basis.currency
++ currency_of_row(Cell { ..cell, label_units: "" }) else model.basis.currency
 
 work/columns.stet: a percentage can tag its whole column
 - tag.basis.currency) == "%"

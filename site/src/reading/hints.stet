@@ -3,6 +3,7 @@ import time
 import ../rules/amounts { Scale }
 import ../rules/facts { Span }
 import ./labels { month_named, words_in, year_named }
+import ./marks { gap_at_start, letters }
 import ./units { Sign, currency_signs, run_together, scale_named }
 
 // Finds dates such as "31 Dec 2026", "December 31, 2026", "2026-12-31" and "Q4 2026".
@@ -92,6 +93,14 @@ pub fn sign_or_name_in(heading: Str) -> Sign? {
 
   spaced = spaced_words(heading)
   sign_in((try currency_names.first_where(it => spaced.contains(" {it.0} "))).1)
+}
+
+// Whether a text starts with a currency in words, such as "euros", "Euro" or "U.S. dollars".
+pub fn names_currency_first(text: Str) -> Bool {
+  start = text[gap_at_start(text)..].first_bytes(24)
+  spaced = spaced_words(start)
+  letters.has(start.bytes.first() else return false)
+    and (spaced.starts_with(" euro ") or currency_names.any(it => spaced.starts_with(" {it.0} ")))
 }
 
 const period_words: List<Text> = [

@@ -1,7 +1,8 @@
 // Hides a text's amounts from the search for its period, since "€2.9m" isn't nine months and
-// "$2025" isn't a year.
-import ./hints { currency_names, dates_in }
+// "$2025" isn't a year. They're hidden from the search for a row's units too.
+import ./hints { currency_names, dates_in, names_currency_first, sign_in }
 import ./labels { is_label, words_in, year_named }
+import ./marks { gap_at_start, letters }
 import ./numbers { Number, Piece }
 import ./units { currency_signs, sharing_sign }
 
@@ -58,9 +59,58 @@ fn is_amount_like_year(number: Number, before: Str) -> Bool {
   number.is_year_with_unit() and dates_in("{before}{number.text}") == dates_in(before)
 }
 
-// "€2,9m" is flagged as unreadable, but so are the dates "31.12.2026 €" and "2026.12.31".
 fn is_unreadable_amount(text: Str) -> Bool {
-  years = words_in(text).filter(word => word[0].is_digit()).map(word => year_named(word))
-  years is not [.., some(_)] | [some(_), _, _]
+  not is_unreadable_date(text)
     and (text.has('.') or currency_signs.any(sign => text.contains(sign.text)))
 }
+
+// "€2,9m" is flagged as unreadable, but so are the dates "31.12.2026 €" and "2026.12.31".
+fn is_unreadable_date(text: Str) -> Bool {
+  words_in(text).filter(word => word[0].is_digit()).map(word => year_named(word))
+    is [.., some(_)] | [some(_), _, _]
+}
+
+// Returns the words that may give units to other figures. Each figure among them becomes "x", along
+// with what says its own units, as the "euro cents per share" of "50 euro cents per share" does.
+pub fn without_own_figures(pieces: [Piece]) -> Text {
+  var kept = "", follows_figure = false
+  for i, piece in pieces {
+    (text, is_hidden) = match piece {
+      // The end of a range such as "100-500 USD" is a figure, though it's read as a label.
+      :words("-") | :number(_) if follows_figure => ("", true)
+      :words(words) => (words[if follows_figure { own_units_size(words) } else { 0 }..], false)
+      :unreadable(written) => (written[..], not is_unreadable_date(written))
+      :number(number) => (number.text[..], is_own_figure(number, kept, words_at(pieces, i + 1)))
+    }
+
+    kept.add(if is_hidden { " x " } else { text })
+    follows_figure = is_hidden
+  }
+
+  kept
+}
+
+fn is_own_figure(number: Number, before: Str, after: Str) -> Bool {
+  if is_amount(number, before, after) or is_amount_like_year(number, before) { return true }
+  if year_named(number.text) is not none { return names_currency_first(after) }
+
+  is_footnote = number.text.bytes is ['(', _, ')']
+  number.is_figure() and sign_in(number.text) is none and not is_footnote
+}
+
+fn own_units_size(after: Str) -> Int {
+  words = after.lower_ascii()
+  var end = 0
+  loop {
+    start = words.bytes.skip(end + gap_at_start(words[end..]), after_figure)
+    unit = own_units.first_where(it => words[start..].starts_with(it)) else return end
+    if words.bytes.skip(start, letters) > start + unit.size { return end }
+    end = start + unit.size
+  }
+}
+
+const after_figure = ascii_set(" )")
+
+// Each comes before any shorter one that it starts with.
+const own_units: List<Text> =
+  currency_names.map(it => it.0) + ["euro", "us", "u.s.", "cents", "cent", "c", "per share", "p"]

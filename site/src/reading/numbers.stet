@@ -36,9 +36,9 @@ pub fn Number.nil(at: Int, text: Str, decimals: Decimals, currency: Currency?) -
 
 pub fn Number.count_as_amount(edit self) { @is_label = false }
 
-// "€000" is a heading that gives the scale, and "2026 £" is one that gives the year.
+// "€000" and "(€000)" are headings that give the scale, and "2026 £" is one that gives the year.
 pub fn Number.is_figure(self) -> Bool {
-  gives_scale = @text.ends_with("000") and @numeral.digits.is_zero()
+  gives_scale = @text.contains("000") and @numeral.digits.is_zero() and @numeral.decimals == 0
   not @is_label and not gives_scale and not @is_year_with_unit()
 }
 

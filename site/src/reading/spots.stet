@@ -7,7 +7,7 @@ import ./headings { headings_over, readings_of }
 import ./hints { dates_in, scale_in, sign_or_name_in, year_in }
 import ./labels { month_named, words_in, year_named }
 import ./marks { last_word, letters, prefix_size }
-import ./masks { without_amounts }
+import ./masks { without_amounts, without_own_figures }
 import ./numbers { Number, Piece, find_numbers, minus_signs }
 
 // A draft that opens with a heading has that as its title, which is the first `section`.
@@ -28,9 +28,12 @@ fn clause_in(after: Str) -> Str { after.cut('(').0.cut(',').0 }
 // whole table, in the line above it and in its headings. A table with no headings is continued.
 // `heading` is all that the column stands under, and `readings` has the parts of that in the order
 // that they count. `masked` has those and the caption, with their amounts hidden, for the period.
+// A row's units are read from `label_units`, which is its label without any amounts.
 pub data Cell {
   column: (Int, Int),
   label: Text,
+  label_at: Int = 0,
+  label_units: Text = "",
   heading: Text,
   readings: List<Text>,
   caption: Text,
@@ -183,8 +186,9 @@ fn in_table(
   var spots = headings.flat_map(cell => in_prose(cell, section))
   for row in found.body {
     spots.append(in_prose(row[0], section))
+    label_units = without_own_figures(row[0].pieces)
     for i in 1..row.size {
-      cell = Cell { ..copy columns[i], label: row[0].text }
+      cell = Cell { ..copy columns[i], label: row[0].text, label_at: row[0].at, label_units }
       for number in row[i].numbers() { spots.push(Spot { number, section, setting: :cell(cell) }) }
     }
   }
@@ -202,6 +206,19 @@ pub fn masked_draft(draft: Str, spots: [Spot]) -> Text {
   }
 
   without_amounts(pieces + find_numbers(draft[done..]))
+}
+
+// The whole draft without the amounts in its rows' labels.
+pub fn without_label_amounts(draft: Str, spots: Map<Int, Spot>) -> Text {
+  var text = "", done = 0
+  for _, spot in spots {
+    if spot.setting is :cell(cell) and cell.label_at >= done {
+      text.add("{draft[done..cell.label_at]}{cell.label_units}")
+      done = cell.label_at + cell.label.size
+    }
+  }
+
+  "{text}{draft[done..]}"
 }
 
 // Says where the number is, as in "Table, Balance sheet".

@@ -23,6 +23,8 @@ test "a figure in a table has its row's label and its column's heading" {
   expect spot.setting == :cell(Cell {
     column: (1, 2),
     label: "Fees",
+    label_at: 24,
+    label_units: "Fees",
     heading: "2025",
     readings: ["2025"],
     caption: " 2026 2025 In millions:",

@@ -39,7 +39,7 @@ pub fn rest_of_column(
     // "€1.2 billion" doesn't say what scale a bare 538 is in.
     if spot.number.scale is not none and stated_scale(other.number) is none { continue }
 
-    var for_row = tag_for_row(cell.label, tag)
+    var for_row = tag_for_row(cell, tag)
     if by_segment {
       (for_row.concept, for_row.segment) = (copy tag.concept, segments.of_row(cell))
     }
@@ -55,22 +55,22 @@ pub fn rest_of_column(
 // The units of a per-share row or a row in another currency aren't those of its column.
 fn has_own_units(number: Number, cell: Cell, tag: Tag) -> Bool {
   code = number.currency else tag.basis.currency
-  scale_of_row(cell.label) is not none
-    or sign_in(cell.label) is not none
+  scale_of_row(cell) is not none
+    or sign_in(cell.label_units) is not none
     or (sign_in(number.text) is not none and signs_above(cell).first()?.could_be(code) == false)
 }
 
 // A figure that names its currency keeps it, whatever its tag says.
 fn could_be_in(number: Number, cell: Cell, code: Str) -> Bool {
   if number.currency is not none { return true }
-  (sign_in(number.text) else sign_in(cell.label))?.could_be(code) else true
+  (sign_in(number.text) else sign_in(cell.label_units))?.could_be(code) else true
 }
 
-fn tag_for_row(label: Str, model: Tag) -> Tag {
+fn tag_for_row(cell: Cell, model: Tag) -> Tag {
   Tag {
-    concept: concept_of_row(label),
-    basis: Basis { ..model.basis, currency: currency_of_row(label) else model.basis.currency },
-    scale: scale_of_row(label) else model.scale,
+    concept: concept_of_row(cell.label),
+    basis: Basis { ..model.basis, currency: currency_of_row(cell) else model.basis.currency },
+    scale: scale_of_row(cell) else model.scale,
     segment: model.segment,
   }
 }

@@ -36,6 +36,7 @@ test "a column is tagged in its table's units, but for rows with units alone" wi
 table Wording | text: Str {
   at_end      | "Loans over @"
   at_start    | "@ notes"
+  in_range    | "Loans of 10-@"
   in_middle   | "Shares of @ each"
   in_brackets | "Dividends (@)"
   per_share   | "Dividends (@ per share)"

@@ -2,7 +2,7 @@
 import time
 import ../reading/hints { first_month_end, scale_in, sign_in, sign_or_name_in }
 import ../reading/labels { words_in }
-import ../reading/spots { Cell, Spot, masked_draft }
+import ../reading/spots { Cell, Spot, masked_draft, without_label_amounts }
 import ../reading/units { Sign }
 import ../rules/amounts { Scale }
 import ../rules/facts { Basis, Currency, SegmentName, Span }
@@ -60,7 +60,7 @@ pub fn suggest(spot: Spot, spots: Map<Int, Spot>, paper: Workpaper) -> Entry {
     concept_for(spot, segments, if spot.setting is :prose(_) { concept_names(paper) } else { [] })
   date = date_near(spot, reporting_date(paper, spots))
   entry = match spot.setting {
-    :cell(cell) => for_cell(concept, date, cell, spot, paper)
+    :cell(cell) => for_cell(concept, date, cell, spot, spots, paper)
     :prose(_) => for_prose(concept, date, spot, paper)
   }
 
@@ -97,13 +97,20 @@ fn concept_for(spot: Spot, segments: Segments, names: [ConceptName]) -> Text {
   }
 }
 
-fn for_cell(concept: Str, date: time.Date?, cell: Cell, spot: Spot, paper: Workpaper) -> Entry {
+fn for_cell(
+  concept: Str,
+  date: time.Date?,
+  cell: Cell,
+  spot: Spot,
+  spots: Map<Int, Spot>,
+  paper: Workpaper,
+) -> Entry {
   Entry {
     concept,
     span: span_for(concept, span_near(spot), paper),
     date,
-    currency: currency_of_cell(cell, spot.number.text, paper),
-    scale: scale_of_row(cell.label)
+    currency: currency_of_cell(cell, spot.number.text, spots, paper),
+    scale: scale_of_row(cell)
       else cell.readings.filter_map(text => scale_in(text)).first()
       else scale_in(cell.caption)
       else (if cell.is_continued { cell.background.units?.0 } else { none })
@@ -128,16 +135,19 @@ pub fn concept_of_row(label: Str) -> Text {
 }
 
 // A row such as "Earnings per share" isn't in the units of the rest of its table.
-pub fn scale_of_row(label: Str) -> Scale? {
+pub fn scale_of_row(cell: Cell) -> Scale? {
+  label = cell.label_units
   if scale_in(label) is some(scale) { return scale }
-  if label.lower_ascii().contains("per share") or currency_of_row(label) is some("%" | "count") {
+  if label.lower_ascii().contains("per share") or currency_of_row(cell) is some("%" | "count") {
     :ones
   } else {
     none
   }
 }
 
-pub fn currency_of_row(label: Str) -> Currency? {
+pub fn currency_of_row(cell: Cell) -> Currency? {
+  label = cell.label_units
+
   // "Bonds at 4%" is a row of money.
   if label.cut('%') is (before, some(_)) and before.trim().bytes.last() is not some('0'..='9') {
     return "%"
@@ -184,12 +194,13 @@ fn reporting_date(paper: Workpaper, spots: Map<Int, Spot>) -> time.Date? {
 }
 
 // The sign that's nearest to the figure decides.
-fn currency_of_cell(cell: Cell, printed: Str, paper: Workpaper) -> Text {
-  if sign_in(printed) is none and currency_of_row(cell.label) is some(code) { return code }
+fn currency_of_cell(cell: Cell, printed: Str, spots: Map<Int, Spot>, paper: Workpaper) -> Text {
+  if sign_in(printed) is none and currency_of_row(cell) is some(code) { return code }
 
-  signs = [printed, cell.label].filter_map(text => sign_in(text)) + signs_above(cell)
-  nearest =
-    signs.first() else sign_in(paper.draft) else return currencies_used(paper).last() else ""
+  signs = [printed, cell.label_units].filter_map(text => sign_in(text)) + signs_above(cell)
+  nearest = signs.first()
+    else sign_in(without_label_amounts(paper.draft, spots))
+    else return currencies_used(paper).last() else ""
   currency_for(nearest, signs, paper)
 }
 
