@@ -1,7 +1,14 @@
 // Rows of figures that look a little like headings, or like prose.
 import test_tabs { BrowserTab, css }
 import ../steps { open_draft, select, use_version }
-import ./offers { title }
+import ../reading/documents { lay_out }
+import ../reading/pastes { tidy }
+import ../reading/spots { spots_in }
+import ./corrections { correct }
+import ./offers { tagged_as_offered, title }
+import ./revisions { revise }
+import ./suggestions { suggest }
+import ./workpapers { Workpaper }
 
 // Says what the form offers each of these figures, and tags it so.
 fn accept_offers(tab: BrowserTab, figures: [Text]) -> List<Text> {
@@ -50,4 +57,136 @@ test "a row of aligned spaces may have a label that ends in a full stop" with te
   ]
   expect use_version(tab, "{title}\n{regions.replace("€m ", "£bn")}")
     == ["U.S., 21", "U.S., –", "Asia, 5", "Asia, 4"]
+}
+
+// Says what each figure in a table's cells is offered, once the paste has been mended.
+fn offers_in(pasted: Str) -> List<Text> {
+  draft = tidy("{title}\n{pasted}")
+  spots = spots_in(draft)
+  spots.values().filter(spot => spot.setting is :cell(_)).map(spot => {
+    entry = suggest(spot, spots, Workpaper { draft })
+    "{entry.concept}: {spot.number.numeral.digits} {entry.scale.name} {entry.date?.year else 0}"
+  })
+}
+
+fn expect_tags_go_with_units(pasted: Str) {
+  paper = tagged_as_offered(Workpaper { draft: tidy("{title}\n{pasted}") })
+  expect revise(paper, paper.draft.replace("$m ", "$bn")).paper.tags.is_empty()
+}
+
+// Each has its digits at the "@".
+const marked: List<Text> = [
+  "@*", "@ ***", "@\\*", "@†", "@‡", "@§", "@#", "@¹", "@²,³", "@⁽¹⁾", "@ (a)", "@[a]", "*@", "_@_",
+  "(a) @", "(@)*", "$(@)¹", "\\$@", "US\\$@", "\\$@\\*", "(\\$@)", "@bps", "@ bps", "+@bps",
+  "@ bp*", "@pp", "@x",
+]
+
+test "however a row's figures are marked, it's read the same first as further down" {
+  (mark, edge) = (each(marked), each("\t", " | ", "      "))
+  odd = "Interest{edge}{mark.replace("@", "50")}{edge}{mark.replace("@", "40")}"
+  (head, plain) = ("$m {edge}2026{edge}2025", "Fees{edge}21{edge}18")
+  interest: List<Text> = ["Interest: 50 millions 2026", "Interest: 40 millions 2025"]
+  fees: List<Text> = ["Fees: 21 millions 2026", "Fees: 18 millions 2025"]
+  expect offers_in("{head}\n{plain}\n{odd}") == fees + interest
+  expect offers_in("{head}\n{odd}\n{plain}") == interest + fees
+  expect offers_in("{head}\n{odd}") == interest
+  expect offers_in("{head}\n{plain}\n\n{odd}") == fees + interest
+  expect_tags_go_with_units("{head}\n{odd}\n{plain}")
+}
+
+test "a first row's numbered footnotes, dashes and doubtful signs are read as they are further down" {
+  cell = each("50 (1)", "50(1)", "50[^1]", "50^1", "–*", "-\\$50")
+  (odd, plain) = ("Interest\t{cell}", "Fees\t21")
+  for draft in ["€m\t2026\n{odd}\n{plain}", "€m\t2026\n{plain}\n{odd}"] {
+    expect lay_out(draft) is [:grid(found)] and found.head.size == 1
+  }
+}
+
+test "a heading with a mark, or a shift in basis points, is still a heading" {
+  head = each(
+    "€m\t2026*\t2025¹",
+    "€m\t2026 (1)\t2025 (a)",
+    "\t€000*\t(€000)",
+    "€m\t9M*\t9M*",
+    "€m\tRestated (1)\t6 months*",
+    "€m\t100bps\t−100bps",
+    "\t100bps\t−100bps",
+    "Shift\t+100bps\t−100bps",
+  )
+  expect lay_out("{head}\nFees\t21\t18") is [:grid(found)] and found.body.size == 1
+}
+
+// The labels are 24 characters wide, up to where the first column starts.
+table Label  | text: Str                 | concept: Str {
+  plain      | "Europe"                  | "Europe"
+  initials   | "U.S."                    | "U.S."
+  company    | "  Acme Inc."             | "Acme Inc."
+  lower_case | "of which U.K."           | "Of which U.K."
+  leader     | "Asia.........."          | "Asia"
+  spaced     | "Asia . . . . ."          | "Asia"
+  apart      | "Asia   ........"         | "Asia"
+  ellipses   | "Asia………"                 | "Asia"
+  both       | "U.S........"             | "U.S."
+  short_form | "Acme Inc. ....."         | "Acme Inc."
+  reaching   | "Asia..................." | "Asia"
+}
+
+table Above   | text: Str {
+  nothing     | ""
+  blank_line  | "\n"
+  sub_heading | "Income:\n"
+}
+
+// A first figure of four digits fills its column, and so comes right after a leader that reaches
+// it.
+data Row { above: Above, label: Label, first: u16?, second: u8? }
+
+test "whatever its labels end in, each figure of aligned spaces is in its own row and column" (
+  rows: List<Row>,
+) {
+  var pasted = "{"$m".pad_end(24)}2026    2025", expected = List<Text>()
+  for row in rows.filter(it => it.first is not none or it.second is not none) {
+    (first, second) = (row.first.map(it => it % 1900), row.second)
+    label = "{row.label.text}{" ".repeat(24 - row.label.text.char_count())}"
+    pasted.add("\n{row.above.text}{label}{(first.map(it => "{it}") else "").pad_start(4)}")
+    pasted.add((second.map(it => "{it}") else "–").pad_start(8))
+    if first is some(it) { expected.push("{row.label.concept}: {it} millions 2026") }
+    expected.push("{row.label.concept}: {second else 0} millions 2025")
+  }
+
+  expect (pasted, offers_in(pasted)) == (pasted, expected)
+  expect_tags_go_with_units(pasted)
+}
+
+test "a row that ends in a full stop may have a figure's parts in cells of their own" {
+  pasted = "$m          2026      2025\nU.S.      $   21    (   18  )\nof U.K.       5*        +4"
+  expect offers_in(pasted) == [
+    "U.S.: 21 millions 2026",
+    "U.S.: 18 millions 2025",
+    "Of U.K.: 5 millions 2026",
+    "Of U.K.: 4 millions 2025",
+  ]
+  expect tidy(pasted).contains("$21") and tidy(pasted).contains("(18)")
+}
+
+test "a sentence with two spaces after it is still prose, beside a table or not" {
+  prose = each(
+    "Fees rose.  They were €76m.",
+    "Fees rose a lot.  €76m.",
+    "Fees rose a lot.  76 were new.",
+    "Fees rose.  76",
+    "1.  €5m\n2.  €7m",
+    "Good news!  Fees were up in all\nIt rose.  €5\nbn of it was new.",
+  )
+  grid = "€m                2026    2025\nEurope              50      40"
+  expect offers_in(prose) == [] and offers_in("{grid}\n{prose}") == offers_in(grid)
+}
+
+test "tags stay with a row whose leader grows, or whose figure is corrected to a longer one" {
+  paper = tagged_as_offered(Workpaper { draft: "{title}\n{regions}" })
+  expect revise(paper, paper.draft.replace("....  ", "......")).losses() == []
+
+  spot = spots_in(paper.draft).values().first_where(it => it.number.text == "21") else panic("gone")
+  revision = correct(paper, spot.number, "2,100,000") else panic("it was refused")
+  expect revision.paper.read_facts().count(fact => fact.is_in_table) == 6
 }
