@@ -1,10 +1,12 @@
 // Lays a pasted draft out as headings, paragraphs and tables.
 import ../rules/facts { Currency }
+import ./footnotes { without_marks }
 import ./grids { grid_of }
 import ./hints { scale_in, sign_in, year_in }
 import ./labels { words_in }
-import ./numbers { Number, Piece, find_numbers }
-import ./marks { is_neutral }
+import ./numbers { Number, Piece, find_numbers, other_units }
+import ./marks { is_neutral, suffix_size }
+import ./masks { without_own_figures }
 import ./rows { Stretch, cells_of, is_delimited, is_filler }
 import ./units { currency_signs }
 
@@ -86,7 +88,8 @@ fn tables_in(lines: [Stretch]) -> List<Table> {
     if is_filler(cells) { continue }
 
     row = cells.map(cell_of)
-    if has_figure(row) or (body_end > 0 and row[1..].any(cell => cell.is_nil())) {
+    if has_figure(row, is_over_others: rows.is_empty() and lines.size > 1)
+        or (body_end > 0 and row[1..].any(cell => cell.is_nil())) {
       (body_end, follows_blank) = (rows.size + 1, false)
     } else if body_end > 0 and starts_table(row, follows_blank) {
       tables.push(table_of(rows[..body_end], delimited))
@@ -101,7 +104,18 @@ fn tables_in(lines: [Stretch]) -> List<Table> {
   tables
 }
 
-fn has_figure(row: List<Passage>) -> Bool { row[1..].any(cell => cell.is_figure()) }
+fn has_figure(row: List<Passage>, is_over_others: Bool) -> Bool {
+  row[1..].any(cell => cell.is_figure() or cell.unmarked().is_figure_but_9m())
+    or (row[1..].any(cell => cell.without_unit().is_figure_but_9m())
+      and not heads_shifts(row, is_over_others))
+}
+
+// A table of sensitivities is headed by shifts in a rate, such as "+100bps" and "−100bps".
+fn heads_shifts(row: List<Passage>, is_over_others: Bool) -> Bool {
+  row[0].text.is_empty()
+    or scale_in(without_own_figures(row[0].pieces)) is not none
+    or (is_over_others and row.any(cell => cell.text.starts_with("+")))
+}
 
 // "Staff 2010 1995" is a row of amounts, unless a blank row sets it apart.
 fn starts_table(row: List<Passage>, follows_blank: Bool) -> Bool {
@@ -113,7 +127,9 @@ fn starts_table(row: List<Passage>, follows_blank: Bool) -> Bool {
 }
 
 fn table_of(rows: [List<Passage>], delimited: Bool) -> Table {
-  first_figures = rows.find_where(has_figure) else rows.size
+  first_figures = rows.find_where(
+    row => has_figure(row, is_over_others: row == rows[0] and rows.size > 1)
+  ) else rows.size
 
   // A row such as "Assets", which has only its label or dashes, goes with the figures under it.
   head_size = 1 + (rows[..first_figures].find_last_where(is_heading_row) else -1)
@@ -124,7 +140,7 @@ fn table_of(rows: [List<Passage>], delimited: Bool) -> Table {
 }
 
 fn is_heading_row(row: List<Passage>) -> Bool {
-  row[1..].any(cell => not cell.text.is_empty() and not cell.is_nil())
+  row[1..].any(cell => not cell.text.is_empty() and not cell.unmarked().is_nil())
 }
 
 fn cell_of(cell: Stretch) -> Passage {
@@ -136,6 +152,22 @@ fn cell_of(cell: Stretch) -> Passage {
 }
 
 fn Passage.is_figure(self) -> Bool { @pieces is [:number(number)] and number.is_figure() }
+
+// "9M*" heads nine months.
+fn Passage.is_figure_but_9m(self) -> Bool { @is_figure() and @text != "9M" }
+
+// These two are only for telling what kind of cell it is, since its numbers may have moved.
+fn Passage.unmarked(self) -> Passage { cell_of(Stretch { at: @at, text: without_marks(@text) }) }
+
+// Leaves the 15 of "+15bps".
+fn Passage.without_unit(self) -> Passage {
+  text = without_marks(@text)
+  unit = suffix_size(text, other_units)
+  if unit == 0 { return self }
+
+  figure = text[..text.size - unit].trim()
+  cell_of(Stretch { at: @at, text: figure.strip_prefix("+") else figure })
+}
 
 // Under the headings, 2026 is an amount like any other. A dash is a zero, which is as precise as
 // most of its column.

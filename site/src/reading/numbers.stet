@@ -63,7 +63,7 @@ const percent_marks: List<Mark> = ["%", "per cent", "percent"]
 
 // These say nothing that a tag keeps, but parentheses around "25bps" still hold just a figure.
 // Each comes before any shorter one that it starts with.
-const other_units: List<Mark> = [
+pub const other_units: List<Mark> = [
   "basis points", "basis point", "bps", "bp", "percentage points", "percentage point", "points",
   "p.p.", "ppts", "ppt", "pp", "pts", "x", "euros", "euro", "US dollars", "U.S. dollars", "dollars",
   "pounds", "yen",
