@@ -99,8 +99,8 @@ reading/pastes.stet: a broken sentence isn't joined
 + if (is_mid_sentence and left.size > 999) or breaks
 
 reading/rows.stet: two spaces after a sentence make a table
-- cells.size < 2 or cells[0].text.ends_with(".")
-+ cells.size < 2
+- text.ends_with(".") or text.ends_with("…")
++ text.ends_with("…")
 
 reading/labels.stet: every amount of four digits is taken for a year
 - 1990 <= year <= 2069

@@ -1,11 +1,11 @@
 // Lays a pasted draft out as headings, paragraphs and tables.
 import ../rules/facts { Currency }
 import ./footnotes { without_marks }
-import ./grids { grid_of }
+import ./grids { grid_of, rows_with_stops }
 import ./hints { scale_in, sign_in, year_in }
 import ./labels { words_in }
 import ./numbers { Number, Piece, find_numbers, other_units }
-import ./marks { is_neutral, suffix_size }
+import ./marks { is_neutral, letters, suffix_size }
 import ./masks { without_own_figures }
 import ./rows { Stretch, cells_of, is_delimited, is_filler }
 import ./units { currency_signs }
@@ -27,11 +27,13 @@ pub fn Passage.numbers(self) -> List<Number> {
 
 pub fn lay_out(draft: Str) -> List<Block> {
   lines = Stretch { at: 0, text: draft }.split("\n")
+  with_stops = rows_with_stops(lines, is_lone_number)
   var blocks = List<Block>(), start = 0
   while start < lines.size {
-    rows = lines[start..].find_where(line => cells_of(line) is none) else (lines.size - start)
+    rows = lines[start..].find_where(line => cells_of(line) is none and not with_stops.has(line.at))
+      else (lines.size - start)
     run = lines[start..start + max(rows, 1)]
-    tables = tables_in(run)
+    tables = tables_in(run[..rows])
     if tables.is_empty() {
       blocks.append(run.filter_map(line => prose_of(line.trimmed())))
     } else {
@@ -42,6 +44,15 @@ pub fn lay_out(draft: Str) -> List<Block> {
   }
 
   blocks
+}
+
+// Whether a cell has a dash or one number, such as "2026" or "~5*", with no words or full stop.
+pub fn is_lone_number(cell: Stretch) -> Bool {
+  bare = cell_of(cell).without_unit().unmarked()
+  words = bare.pieces.filter_map(piece => if piece is :words(text) { some(text) } else { none })
+  bare.is_nil()
+    or (bare.pieces.size == words.size + 1
+      and words.join("").bytes.all(c => not letters.has(c) and c != '.'))
 }
 
 // The numbers that can't be tagged, since they couldn't be read for certain.

@@ -1,11 +1,15 @@
 // Mends what copying does to a filing, where it would part a number from its sign or its scale.
 // Some tables give ")", "%" and "$" cells of their own, and a PDF breaks its sentences into lines.
 // Markdown's bold marks can come between them too, as can a soft hyphen or a space with no width.
+import ./documents { is_lone_number }
+import ./grids { rows_with_stops }
 import ./hints { sign_in }
 import ./marks { letters }
 import ./labels { words_in, year_named }
 import ./numbers { find_numbers }
-import ./rows { Stretch, carries_on_with_scale, cells_of, ends_in_number, is_delimited }
+import ./rows {
+  Stretch, carries_on_with_scale, cells_if_row, cells_of, ends_in_number, is_delimited,
+}
 import ./units { currency_signs, exponent_in_money, scale_named }
 
 // No figure's parts are looked for further than this many bytes from a line break.
@@ -21,10 +25,13 @@ pub fn tidy(pasted: Str) -> Text {
   for mark in ["\u{ad}", "\u{200b}", "**"] { text = text.replace(mark, "") }
   for (wide, plain) in wide_marks { text = text.replace(wide, plain) }
 
-  var lines = List<Text>()
-  for line in text.split('\n') {
+  pasted_lines = Stretch { at: 0, text }.split("\n")
+  with_stops = rows_with_stops(pasted_lines, is_lone_number)
+  var lines = List<Line>()
+  for it in pasted_lines {
+    line = Line { text: it.text, is_row_with_stop: with_stops.has(it.at) }
     if lines.last() is some(last) and run_on(last, line) is some(joined) {
-      lines[lines.size - 1] = joined
+      lines[lines.size - 1].text = joined
     } else {
       lines.push(line)
     }
@@ -33,11 +40,19 @@ pub fn tidy(pasted: Str) -> Text {
   lines.map(line => with_whole_cells(line)).join("\n")
 }
 
+// A row whose label ends in a full stop can't be told from prose without the lines around it.
+data Line { text: Text, is_row_with_stop: Bool }
+
+fn Line.cells(self) -> List<Stretch>? {
+  line = Stretch { at: 0, text: @text }
+  if @is_row_with_stop { cells_if_row(line) } else { cells_of(line) }
+}
+
 // Returns the two lines as one, if the second goes on with the first's sentence.
-fn run_on(line: Str, next: Str) -> Text? {
-  (left, right) = (line.trim(), next.trim())
+fn run_on(line: Line, next: Line) -> Text? {
+  (left, right) = (line.text.trim(), next.text.trim())
   if left.is_empty() or right.is_empty() or left.starts_with("#") { return none }
-  if not is_delimited(next) and carries_on_with_scale(left, right) { return "{left} {right}" }
+  if not is_delimited(next.text) and carries_on_with_scale(left, right) { return "{left} {right}" }
   if is_row_of_figures(next) or is_row_of_figures(line) or starts_afresh(left, right) {
     return none
   }
@@ -50,8 +65,8 @@ fn run_on(line: Str, next: Str) -> Text? {
     }
   }
 
-  is_mid_sentence = next.bytes.first() is some('a'..='z')
-    and [line, next].all(text => cells_of(Stretch { at: 0, text }) is none)
+  is_mid_sentence =
+    next.text.bytes.first() is some('a'..='z') and line.cells() is none and next.cells() is none
   if is_mid_sentence or breaks_figure(left, right) { "{left} {right}" } else { none }
 }
 
@@ -80,10 +95,10 @@ fn starts_with_scale(text: Str) -> Bool {
 }
 
 // Prose that has two spaces in it has cells too, but none of them is just a number.
-fn is_row_of_figures(line: Str) -> Bool {
-  if is_delimited(line) { return true }
+fn is_row_of_figures(line: Line) -> Bool {
+  if is_delimited(line.text) or line.is_row_with_stop { return true }
 
-  cells = cells_of(Stretch { at: 0, text: line }) else return false
+  cells = line.cells() else return false
   cells[1..].any(cell => find_numbers(cell.text, is_cell: true) is [:number(_)])
 }
 
@@ -108,8 +123,8 @@ fn breaks_figure(left: Str, right: Str) -> Bool {
 }
 
 // Moves each stray part into its figure's cell, and leaves the columns where they were.
-fn with_whole_cells(line: Str) -> Text {
-  cells = cells_of(Stretch { at: 0, text: line }) else return line
+fn with_whole_cells(line: Line) -> Text {
+  cells = line.cells() else return line.text
   var texts: List<Text> = cells.map(cell => "{cell.text}")
   for i in 1..texts.size {
     if is_amount(texts[i]) or (texts[i - 1] == "(" and year_named(texts[i]) is not none) {
@@ -119,11 +134,11 @@ fn with_whole_cells(line: Str) -> Text {
 
   var mended = "", done = 0
   for i, cell in cells {
-    mended.add("{line[done..cell.at]}{texts[i]}")
+    mended.add("{line.text[done..cell.at]}{texts[i]}")
     done = cell.at + cell.text.size
   }
 
-  "{mended}{line[done..]}"
+  "{mended}{line.text[done..]}"
 }
 
 // The first cell is the row's label, and is never a part of a figure.

@@ -9,6 +9,7 @@ import ./labels { month_named, words_in, year_named }
 import ./marks { last_word, letters, prefix_size }
 import ./masks { without_amounts, without_own_figures }
 import ./numbers { Number, Piece, find_numbers, minus_signs }
+import ./rows { without_leader }
 
 // A draft that opens with a heading has that as its title, which is the first `section`.
 pub data Spot { number: Number, section: Text, setting: Setting, is_under_title: Bool = false }
@@ -186,9 +187,9 @@ fn in_table(
   var spots = headings.flat_map(cell => in_prose(cell, section))
   for row in found.body {
     spots.append(in_prose(row[0], section))
-    label_units = without_own_figures(row[0].pieces)
+    (label, label_units) = (without_leader(row[0].text), without_own_figures(row[0].pieces))
     for i in 1..row.size {
-      cell = Cell { ..copy columns[i], label: row[0].text, label_at: row[0].at, label_units }
+      cell = Cell { ..copy columns[i], label, label_at: row[0].at, label_units }
       for number in row[i].numbers() { spots.push(Spot { number, section, setting: :cell(cell) }) }
     }
   }

@@ -1,4 +1,5 @@
 // Rows of figures that look a little like headings, or like prose.
+import json
 import test_tabs { BrowserTab, css }
 import ../steps { open_draft, select, use_version }
 import ../reading/documents { lay_out }
@@ -7,6 +8,7 @@ import ../reading/spots { spots_in }
 import ./corrections { correct }
 import ./offers { tagged_as_offered, title }
 import ./revisions { revise }
+import ./signing { standing_of }
 import ./suggestions { suggest }
 import ./workpapers { Workpaper }
 
@@ -127,6 +129,7 @@ table Label  | text: Str                 | concept: Str {
   apart      | "Asia   ........"         | "Asia"
   ellipses   | "Asia………"                 | "Asia"
   both       | "U.S........"             | "U.S."
+  version    | "Basel 3.1......"         | "Basel 3.1"
   short_form | "Acme Inc. ....."         | "Acme Inc."
   reaching   | "Asia..................." | "Asia"
 }
@@ -146,7 +149,10 @@ test "whatever its labels end in, each figure of aligned spaces is in its own ro
 ) {
   var pasted = "{"$m".pad_end(24)}2026    2025", expected = List<Text>()
   for row in rows.filter(it => it.first is not none or it.second is not none) {
-    (first, second) = (row.first.map(it => it % 1900), row.second)
+    // A table that goes on after a break is given the years above it only if it has every column.
+    drawn = if row.above == :nothing { row.first } else { some(row.first else 0) }
+    first = drawn.map(it => it % 1900)
+    second = row.second
     label = "{row.label.text}{" ".repeat(24 - row.label.text.char_count())}"
     pasted.add("\n{row.above.text}{label}{(first.map(it => "{it}") else "").pad_start(4)}")
     pasted.add((second.map(it => "{it}") else "–").pad_start(8))
@@ -180,6 +186,21 @@ test "a sentence with two spaces after it is still prose, beside a table or not"
   )
   grid = "€m                2026    2025\nEurope              50      40"
   expect offers_in(prose) == [] and offers_in("{grid}\n{prose}") == offers_in(grid)
+}
+
+test "a leader doesn't take a figure's decimal point" {
+  spot = spots_in("$m        2026\nFees.... .45").values()[1]
+  expect spot.number.text == ".45" and spot.setting is :cell(cell) and cell.label == "Fees"
+}
+
+// The page that took these rows for a heading and for prose tagged them, and noted a conflict.
+// conflict.
+const signed_file: Str = embed "signed_before_odd_rows.json"
+
+test "work that was saved before these were rows keeps its tags, its note and its sign-off" {
+  paper = json.decode<Workpaper>(signed_file)
+  expect paper.read_facts().count(fact => fact.is_in_table) == 7 and paper.tags.size == 8
+  expect paper.notes.size == 1 and standing_of(paper) is :signed(_)
 }
 
 test "tags stay with a row whose leader grows, or whose figure is corrected to a longer one" {
