@@ -2,6 +2,8 @@
 import test_tabs { css }
 import ../rules/amounts
 import ../steps { open_draft, tag_as, tally, title }
+import ../work/corrections { correct }
+import ../work/workpapers { Workpaper }
 import ./documents { lay_out, unreadable_in }
 import ./pastes { tidy }
 import ./spots { spots_in }
@@ -33,4 +35,84 @@ test "1 249 million euros conflicts with a table's 249, and is exact with 1,249"
   expect tab.texts(css(".reading")) == ["Read as 1,249,000,000 EUR, to the nearest 1,000,000."]
   tab.press_in("Concept", "enter")
   expect tally(tab) == verdicts
+}
+
+// Each has its digits at the "@", and says what sign and scale they have.
+const forms: List<(Text, Text, Int)> = [
+  ("@ million", "", 6), ("@bn", "", 9), ("@-million", "", 6), ("@ thousand euros", "", 3),
+  ("@ EUR", "", 0), ("@€", "", 0), ("@ $", "", 0), ("@ €m", "", 6), ("@%", "", 0),
+  ("@ euros", "", 0), ("@ Euro", "", 0), ("@ U.S. dollars", "", 0), ("@ Swiss francs", "", 0),
+  ("€@", "", 0), ("SEK @m", "", 6), ("euros @", "", 0), ("€+@", "", 0), ("+@m", "", 6),
+  ("-@m", "-", 6), ("−@ euros", "-", 0), ("€-@", "-", 0), ("-€@m", "-", 6), ("$−@bn", "-", 9),
+  ("(@m)", "-", 6), ("(@) million", "-", 6), ("(@ euros)", "-", 0), ("(@) euros", "-", 0),
+  ("€(@)", "-", 0), ("$(@)m", "-", 6), ("(€@)", "-", 0), ("(@ EUR)", "-", 0), ("EUR ( @ )", "-", 0),
+  ("(@ million in all)", "", 6), ("€(@ in all)", "", 0),
+]
+
+// Some of these end in a label.
+const leads: List<Text> = [
+  "", "Loans were ", "In 2025 ", "Tier 1 ", "See note 12 ", "CET1 ", "In Q4 ", "On June 30 ",
+  "On 2026-06-30 ", "In 2025-26 ",
+]
+
+type First = Int where 1 <= it <= 999
+type Groups = List<u16> where 1 <= it.size <= 8
+
+test "with any sign, and a scale or a currency, spaced thousands are read whole and once" (
+  first: First,
+  groups: Groups,
+  has_fraction: Bool,
+  picks: (u8, u8),
+) {
+  parts = ["{first}"] + groups.map(group => Int(group % 1000).zero_pad(3))
+  (lead, space) = (leads[Int(picks.0) % leads.size], ["\u{a0}", " ", " "][Int(picks.1) % 3])
+  digits = "{parts[0]}{space}{parts[1..].join(" ")}{if has_fraction { ".5" } else { "" }}"
+  for (form, sign, exponent) in forms {
+    text = "{lead}{form.replace("@", digits)}."
+    fraction = if not has_fraction {
+      "0".repeat(exponent)
+    } else if exponent == 0 {
+      ".5"
+    } else {
+      "5{"0".repeat(exponent - 1)}"
+    }
+
+    expect (text, amounts_in(text).last()) == (text, some("{sign}{parts.join("")}{fraction}"))
+  }
+}
+
+test "with no scale or currency, or with other groups or spaces, they stay separate numbers" {
+  text = each(
+    "Total 734 700 in all.",
+    "Total (734 700) in all.",
+    "Total 734 700 European branches.",
+    "Total 734 700 m of cable.",
+    "Total 734 70 million.",
+    "Total 734 7000 million.",
+    "Total 7340 700 million.",
+    "Total 7.34 700 million.",
+    "Total .34 700 million.",
+    "Total 7,340 700 million.",
+    "Total 734 700,000 euros.",
+    "Total 734\n700 million euros were lent.",
+    "734\n700 million euros were lent.",
+  )
+  expect amounts_in(text).size == 2
+}
+
+test amounts_in {
+  "Staff 734 700 €5m"                => ["734", "700", "5000000"]
+  "Some 500-1 249 million euros"     => ["500", "1249000000"]
+  "Notes (1 249 million in all)"     => ["1249000000"]
+  "It was 1 249 EUR (1 100)."        => ["1249", "-1100"]
+  "It was 1 249,5 million."          => ["1 249,5 million"]
+  "Loans were 1\n249 million euros." => ["1249000000"]
+  "Loans: EUR 1\n249 million."       => ["1249000000"]
+}
+
+test "a spaced figure can be corrected, though its currency is no part of it" {
+  paper = Workpaper { draft: "Loans were 12 345 678 euros." }
+  [spot] = spots_in(paper.draft).values() else panic("it isn't one figure")
+  expect correct(paper, spot.number, "12 345 679")?.paper.draft == "Loans were 12 345 679 euros."
+  expect correct(paper, spot.number, "12 34") is none
 }
