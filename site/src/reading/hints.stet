@@ -100,8 +100,16 @@ pub fn names_currency_first(text: Str) -> Bool {
   start = text[gap_at_start(text)..].first_bytes(24)
   spaced = spaced_words(start)
   letters.has(start.bytes.first() else return false)
-    and (spaced.starts_with(" euro ") or currency_names.any(it => spaced.starts_with(" {it.0} ")))
+    and spaced_names.any(name => spaced.starts_with(name))
 }
+
+pub fn names_currency_last(text: Str) -> Bool {
+  spaced = spaced_words(text)
+  letters.has(text.bytes.last() else return false)
+    and spaced_names.any(name => spaced.ends_with(name))
+}
+
+const spaced_names: List<Text> = currency_names.map(it => " {it.0} ") + [" euro "]
 
 const period_words: List<Text> = [
   "as", "at", "of", "to", "for", "the", "in", "year", "half", "quarter", "months", "three", "six",

@@ -3,6 +3,7 @@ import big
 import ../rules/amounts { Scale }
 import ../rules/facts { Currency }
 import ../rules/figures { Decimals, Numeral }
+import ./hints { names_currency_first, names_currency_last, year_in }
 import ./labels
 import ./marks { Mark, gap_at_end, gap_at_start, is_neutral, letters, prefix_size, suffix_size }
 import ./numerals { group_marks, read_numeral }
@@ -57,6 +58,7 @@ pub type Piece = words(Text) | number(Number) | unreadable(Text)
 
 const digits = ascii_set("0123456789")
 pub const minus_signs: List<Mark> = ["-", "−", "–", "\u{2010}", "\u{2011}", "\u{2012}"]
+const group_spaces: List<Mark> = [" ", "\u{a0}", "\u{202f}", "\u{2007}", "\u{2009}"]
 const hyphens: List<Mark> = ["-", "\u{2010}", "\u{2011}"]
 const power_marks: List<Mark> = ["E+", "E-", "e+", "e-"]
 const percent_marks: List<Mark> = ["%", "per cent", "percent"]
@@ -79,7 +81,8 @@ pub fn find_numbers(text: Str, offset: Int = 0, is_cell: Bool = false) -> List<P
   while text.bytes[done..].find_in(digits) is some(distance) {
     invariant 0 <= done <= text.size and (done == 0 or text[done - 1] != '(')
 
-    var extent = Extent(text, done, done + distance, is_cell)
+    is_spaced = is_cell or is_spaced_amount(text, done, done + distance)
+    var extent = Extent(text, done, done + distance, is_spaced)
     extent.grow(is_cell)
     extent.give_back_metres()
     if extent.start > done { pieces.push(:words(text[done..extent.start])) }
@@ -176,7 +179,7 @@ type Extent {
   claim @text[@numeral_end - 1] != '(' and @text[@end - 1] != '('
 
 // Takes in just the numeral, such as "1,249.60".
-fn Extent.new(text: Str, floor: Int, first_digit: Int, is_cell: Bool) -> Extent {
+fn Extent.new(text: Str, floor: Int, first_digit: Int, is_spaced: Bool) -> Extent {
   proved require 0 <= floor <= first_digit < text.size and text[first_digit].is_digit()
   proved require every i in floor..first_digit { not text[i].is_digit() }
   claim result.text == text and result.floor == floor
@@ -184,14 +187,84 @@ fn Extent.new(text: Str, floor: Int, first_digit: Int, is_cell: Bool) -> Extent 
   has_point = text[floor..first_digit].ends_with(".") and can_start_after(text[..first_digit - 1])
   start = if has_point { first_digit - 1 } else { first_digit }
 
-  // "1 250" is one number in a cell or after a currency. Elsewhere it's likelier to be two.
   var end = text.bytes.skip(first_digit, digits)
-  if end - start <= 3 and (is_cell or sign_before(text[floor..start]) is not none) {
-    while text[end..].starts_with(" ") and text.bytes.skip(end + 1, digits) == end + 4 { end += 4 }
+  if end - start <= 3 and (is_spaced or sign_before(text[floor..start]) is not none) {
+    end = end_of_spaced_groups(text, end)
   }
 
   end = end_of_numeral(text, end)
   Extent { text, floor, start, numeral_start: start, numeral_end: end, end }
+}
+
+// Goes on through each group of three digits that comes after one space.
+fn end_of_spaced_groups(text: Str, from: Int) -> Int {
+  proved require 0 <= from <= text.size
+  claim from <= result <= text.size and every i in from..result { text[i] is not '(' | ')' }
+
+  var end = from
+  loop {
+    group = end + prefix_size(text[end..], group_spaces)
+    if group == end or text.bytes.skip(group, digits) != group + 3 { return end }
+    end = group + 3
+  }
+}
+
+// "1 250" is one number in a cell. In prose it's likelier to be two, unless it has a scale or a
+// currency.
+fn is_spaced_amount(text: Str, floor: Int, first_digit: Int) -> Bool {
+  proved require 0 <= floor <= first_digit < text.size and text[first_digit].is_digit()
+  proved require every i in floor..first_digit { not text[i].is_digit() }
+
+  first_end = text.bytes.skip(first_digit, digits)
+  end = end_of_spaced_groups(text, first_end)
+  goes_on_with_commas = text[end..].starts_with(",") and text.bytes.skip(end + 1, digits) == end + 4
+  if first_end - first_digit > 3 or end == first_end or goes_on_with_commas { return false }
+
+  var whole = Extent(text, floor, first_digit, true)
+  if whole.start < first_digit { return false }
+  if ends_in_currency(text[..first_digit]) { return true }
+
+  whole.grow(false)
+  whole.give_back_metres()
+  whole.has_units() and not whole.opens_with_label(first_end)
+}
+
+// Signs and parentheses may come between a currency and its digits.
+fn ends_in_currency(text: Str) -> Bool {
+  var end = text.size
+  loop {
+    size = max(gap_at_end(text[..end]), suffix_size(text[..end], minus_signs))
+    if size == 0 and text.bytes[..end].last() is not some('(' | '+') { break }
+    end -= max(size, 1)
+  }
+
+  sign_at_end(text[..end]) is not none or names_currency_last(text[..end])
+}
+
+fn Extent.has_units(self) -> Bool {
+  if @exponent is not none or @currency is not none { return true }
+
+  // The EUR of "1 249 EUR (1 100)" stands after this number, though it's read with the next.
+  after = @text[@numeral_end..]
+  (inside, outside) = after.cut(')')
+  units.sharing_sign(@text[@start..@end]) is not none
+    or names_currency_first(if inside.is_blank() { outside else "" } else { after })
+    or currency_signs.any(
+      sign => after.trim().strip_prefix(sign.text)?.trim().starts_with("(") == true
+    )
+}
+
+// Whether the digits up to `end` name something, as in "Tier 1 250 million". They can't if they
+// have a sign or end a range, or if the rest starts with a zero, as in "In May 25 000 euros".
+fn Extent.opens_with_label(self, end: Int) -> Bool {
+  before = @text[..@start].replace("\u{a0}", " ")
+  word = before.cut_last(' ').1 else before
+  ends_range = @floor > 0 and @before() == "-" and year_in(word) is none
+  @start == @numeral_start
+    and not word.ends_with("(")
+    and not ends_range
+    and not @text[end + gap_at_start(@text[end..])..].starts_with("0")
+    and labels.is_label(before, @text[@start..end], @text[end..])
 }
 
 // Goes on through points and group marks. A spreadsheet's "1.23457E+11" is taken whole, so that

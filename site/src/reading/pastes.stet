@@ -4,7 +4,7 @@
 import ./documents { is_lone_number }
 import ./grids { rows_with_stops }
 import ./hints { sign_in }
-import ./marks { letters }
+import ./marks { last_word, letters }
 import ./labels { words_in, year_named }
 import ./numbers { find_numbers }
 import ./rows {
@@ -86,8 +86,16 @@ fn starts_afresh(left: Str, right: Str) -> Bool {
     return true
   }
 
+  if right[0].is_digit() and ends_in_titled_number(left) { return true }
   if right.starts_with("%") and sign_in(left.cut_last(' ').1 else left) is not none { return true }
   ends_in_number(right) and right[0] is not ')' | 'a'..='z' and not starts_with_scale(right)
+}
+
+// "Region 1" doesn't go on with "250 million", though "Loans were 1" and "EUR 1" do.
+fn ends_in_titled_number(line: Str) -> Bool {
+  end = 1 + (line.bytes.find_last_where(c => c is not '0'..='9' | ' ') else return true)
+  word = last_word(line[..end])
+  word.bytes.first() is some('A'..='Z') and sign_in(word) is none
 }
 
 fn starts_with_scale(text: Str) -> Bool {

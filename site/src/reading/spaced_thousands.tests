@@ -77,7 +77,7 @@ test "with any sign, and a scale or a currency, spaced thousands are read whole 
       "5{"0".repeat(exponent - 1)}"
     }
 
-    expect (text, amounts_in(text).last()) == (text, some("{sign}{parts.join("")}{fraction}"))
+    expect "{text} {amounts_in(text).last() else ""}" == "{text} {sign}{parts.join("")}{fraction}"
   }
 }
 
@@ -103,6 +103,8 @@ test "with no scale or currency, or with other groups or spaces, they stay separ
 test amounts_in {
   "Staff 734 700 €5m"                => ["734", "700", "5000000"]
   "Some 500-1 249 million euros"     => ["500", "1249000000"]
+  "In May 25 000 euros were lent."   => ["25000"]
+  "Tier\u{a0}1 250 million euros"    => ["1", "250000000"]
   "Notes (1 249 million in all)"     => ["1249000000"]
   "It was 1 249 EUR (1 100)."        => ["1249", "-1100"]
   "It was 1 249,5 million."          => ["1 249,5 million"]

@@ -64,7 +64,7 @@ pub fn correct(paper: Workpaper, number: Number, text: Str) -> Revision? {
     }
   }
 
-  if find_numbers(text) is not [:number(_)] { return none }
+  if find_numbers(text, is_cell: true) is not [:number(_)] { return none }
   before = spots_in(paper.draft)
   if (try before.get(number.at)).number != number { return none }
 
