@@ -17,12 +17,12 @@ pub fn dates_in(text: Str) -> List<time.Date> {
   dates
 }
 
-// Also returns the span that leads up to that date, as in "six months ended 30 June 2026".
-pub fn first_month_end(text: Str) -> (time.Date, Span?)? {
+// Also returns the words that lead up to that date, as in "six months ended 30 June 2026".
+pub fn first_month_end(text: Str) -> (time.Date, Text)? {
   words = words_in(text)
   for i in 0..words.size {
     if date_at_start(words[i..]) is some(date) and date.plus_days(1)?.day == 1 {
-      return (date, span_in(words[max(0, i - 3)..i + 1].join(" ")))
+      return (date, words[max(0, i - 3)..i + 1].join(" "))
     }
   }
 
@@ -58,10 +58,19 @@ pub fn year_in(text: Str) -> Int? { words_in(text).filter_map(word => year_named
 
 pub fn span_in(text: Str) -> Span? {
   spaced = spaced_words(text)
-  Span.all.first_where(span => phrases_for(span).any(phrase => spaced.contains(" {phrase} ")))
+  Span.all.first_where(span => names_span(spaced, span))
 }
 
-fn spaced_words(text: Str) -> Text { " {words_in(text.lower_ascii()).join(" ")} " }
+pub fn names_part_of_year(text: Str) -> Bool {
+  spaced = spaced_words(text)
+  [Span.three_months, :six_months, :nine_months].any(span => names_span(spaced, span))
+}
+
+fn names_span(spaced: Str, span: Span) -> Bool {
+  phrases_for(span).any(phrase => spaced.contains(" {phrase} "))
+}
+
+pub fn spaced_words(text: Str) -> Text { " {words_in(text.lower_ascii()).join(" ")} " }
 
 fn phrases_for(span: Span) -> List<Text> {
   match span {

@@ -17,10 +17,19 @@ pub fn year_named(word: Str) -> Int? {
   if word.size == 4 and 1990 <= year <= 2069 { year } else { none }
 }
 
-// Splits a text at everything but ASCII letters and digits.
+// Splits a text at everything but ASCII letters and digits. "FY2025" is two words.
 pub fn words_in(text: Str) -> List<Text> {
   spaced = text.bytes.map(c => if is_word_byte(c) { c } else { u8(' ') })
-  spaced.words().list().map(word => word.utf8_lossy())
+  var words = List<Text>()
+  for word in spaced.words() {
+    if word is ['F' | 'f', 'Y' | 'y', '0'..='9', _, _, _] {
+      words.append([word[..2].utf8_lossy(), word[2..].utf8_lossy()])
+    } else {
+      words.push(word.utf8_lossy())
+    }
+  }
+
+  words
 }
 
 fn is_word_byte(c: u8) -> Bool { c is 'a'..='z' | 'A'..='Z' | '0'..='9' }

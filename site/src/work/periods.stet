@@ -1,6 +1,8 @@
 // The period that the draft gives for a number, whatever has been tagged.
 import time
-import ../reading/hints { dates_in, first_month_end, span_in, year_in }
+import ../reading/hints {
+  dates_in, first_month_end, names_part_of_year, spaced_words, span_in, year_in,
+}
 import ../reading/labels { words_in }
 import ../reading/masks { without_amounts }
 import ../reading/numbers { find_numbers }
@@ -9,19 +11,35 @@ import ../rules/facts { Span }
 
 pub data Period { span: Span, date: time.Date }
 
+// A report for six or nine months has a `closing_month`, which completes its twelve.
+pub data Report { span: Span, date: time.Date, closing_month: Int? = none }
+
 // That's the first end of a month that the draft names, or else the year in its title.
-pub fn period_of_report(draft: Str, spots: [Spot]) -> Period? {
-  if first_month_end(masked_draft(draft, spots)) is some((date, span)) {
+pub fn period_of_report(draft: Str, spots: [Spot]) -> Report? {
+  if first_month_end(masked_draft(draft, spots)) is some((date, lead)) {
     // "As at" doesn't say how long the report's period is.
-    return Period { span: if span == :instant { :year } else { span else :year }, date }
+    span = if span_in(lead) == :instant { :year } else { span_in(lead) else :year }
+    closing_month = months_left(span, lead).map(left => (date.month + left - 1) % 12 + 1)
+    return Report { span, date, closing_month }
   }
 
   year = try year_in(without_amounts(find_numbers((try spots.first()).section)))
-  Period { span: :year, date: try time.Date.of(year, 12, 31) }
+  Report { span: :year, date: try time.Date.of(year, 12, 31) }
+}
+
+fn months_left(span: Span, lead: Str) -> Int? {
+  match span {
+    :six_months if [" h2 ", " second half "].any(it => spaced_words(lead).contains(it)) => 0
+    :six_months => 6
+    :nine_months => 3
+    else => none
+  }
 }
 
 // A number that has no full date of its own takes what it lacks from the report's period.
-pub fn period_given(spot: Spot, report: Period?) -> Period? {
+pub fn period_given(spot: Spot, report: Report?) -> Period? {
+  if full_year_near(spot)?.in_interim(report) is some(period) { return period }
+
   has_own_date = words_near(spot).any(text => not dates_in(text).is_empty())
   usual_span = if has_own_date { Span.year } else { report?.span else :year }
   Period { span: span_near(spot) else usual_span, date: try date_near(spot, report?.date) }
@@ -78,6 +96,32 @@ pub fn date_near(spot: Spot, reporting_date: time.Date?) -> time.Date? {
   }
 
   usual
+}
+
+// What "FY 2025" says, or "As at FY 2025".
+pub data FullYear { span: Span, year: Int }
+
+// It's none if the number has a date of its own, or is for a part of that year, as in "H1 FY 2025".
+pub fn full_year_near(spot: Spot) -> FullYear? {
+  texts = words_near(spot)
+  dating = try texts.find_where(text => year_in(text) is not none)
+  year = try year_in(texts[dating])
+
+  // Any of a column's headings may have the "FY". The caption comes last, and has other columns'.
+  own = texts[..max(dating + 1, texts.size - 1)]
+  if not own.any(text => spaced_words(text).contains(" fy ") and year_in(text) == year) {
+    return none
+  }
+
+  spanning = try own.first_where(text => span_in(text) is not none)
+  if names_part_of_year(spanning) or not dates_in(texts[dating]).is_empty() { return none }
+  FullYear { span: try span_in(spanning), year }
+}
+
+// It's none in any other report, where the year is like one with no "FY".
+pub fn FullYear.in_interim(self, report: Report?) -> Period? {
+  first_day = try time.Date.of(@year, try report?.closing_month, 1)
+  Period { span: @span, date: try first_day.plus_months(1)?.plus_days(-1) }
 }
 
 // The words that may date a number, with the likeliest first.

@@ -4,7 +4,7 @@ import ../reading/numbers { Number, find_numbers }
 import ../reading/spots { Background, Spot, spots_in }
 import ../reading/units { could_be_in, sharing_sign }
 import ../rules/facts { Segment }
-import ./periods { Period, period_given, period_of_report }
+import ./periods { Period, full_year_near, period_given, period_of_report }
 import ./suggestions { Entry, segments_given, suggest }
 import ./tags { Tag, stated_scale }
 import ./workpapers { Workpaper }
@@ -176,7 +176,7 @@ fn wording_of(spot: Spot) -> Wording {
     :cell(cell) => :in_cell(
       label: cell.label,
       heading: cell.heading,
-      meaning: suggest(spot, Map(), Workpaper { draft: "" }),
+      meaning: meaning_of(spot),
       background: cell.background,
     )
     :prose(sentence) => :in_prose(
@@ -184,6 +184,13 @@ fn wording_of(spot: Spot) -> Wording {
       rest: without_figures(sentence.rest.strip_suffix(".") else sentence.rest, spot.number),
     )
   }
+}
+
+// What a cell's own table says that it is. Only the whole report can date a full year.
+fn meaning_of(spot: Spot) -> Entry {
+  var meaning = suggest(spot, Map(), Workpaper { draft: "" })
+  if full_year_near(spot) is not none { meaning.date = none }
+  meaning
 }
 
 // A figure may borrow the units that it lacks, as in "€1.2 to 1.5 billion", so those are kept.

@@ -6,7 +6,7 @@ import ../reading/spots { Cell, Spot, masked_draft, without_label_amounts }
 import ../reading/units { Sign }
 import ../rules/amounts { Scale }
 import ../rules/facts { Basis, Currency, SegmentName, Span }
-import ./periods { date_near, span_near }
+import ./periods { date_near, full_year_near, period_of_report, span_near }
 import ./segments { Segments }
 import ./tags { Tag, stated_scale }
 import ./workpapers { Workpaper, concept_key, segment_named }
@@ -58,10 +58,12 @@ pub fn suggest(spot: Spot, spots: Map<Int, Spot>, paper: Workpaper) -> Entry {
   segments = Segments(paper.segments(), spots)
   concept =
     concept_for(spot, segments, if spot.setting is :prose(_) { concept_names(paper) } else { [] })
-  date = date_near(spot, reporting_date(paper, spots))
+  full_year = full_year_near(spot)?.in_interim(period_of_report(paper.draft, spots.values()))
+  span = span_for(concept, full_year?.span else span_near(spot), paper)
+  date = full_year?.date else date_near(spot, reporting_date(paper, spots))
   entry = match spot.setting {
-    :cell(cell) => for_cell(concept, date, cell, spot, spots, paper)
-    :prose(_) => for_prose(concept, date, spot, paper)
+    :cell(cell) => for_cell(concept, span, date, cell, spot, spots, paper)
+    :prose(_) => for_prose(concept, span, date, spot, paper)
   }
 
   Entry {
@@ -99,6 +101,7 @@ fn concept_for(spot: Spot, segments: Segments, names: [ConceptName]) -> Text {
 
 fn for_cell(
   concept: Str,
+  span: Span,
   date: time.Date?,
   cell: Cell,
   spot: Spot,
@@ -107,7 +110,7 @@ fn for_cell(
 ) -> Entry {
   Entry {
     concept,
-    span: span_for(concept, span_near(spot), paper),
+    span,
     date,
     currency: currency_of_cell(cell, spot.number.text, spots, paper),
     scale: scale_of_row(cell)
@@ -118,10 +121,10 @@ fn for_cell(
   }
 }
 
-fn for_prose(concept: Str, date: time.Date?, spot: Spot, paper: Workpaper) -> Entry {
+fn for_prose(concept: Str, span: Span, date: time.Date?, spot: Spot, paper: Workpaper) -> Entry {
   Entry {
     concept,
-    span: span_for(concept, span_near(spot), paper),
+    span,
     date,
     currency: sign_in(spot.number.text).map(sign => currency_for(sign, [], paper)) else "",
     scale: :ones,
