@@ -33,7 +33,8 @@ fn placed_cells(line: Stretch) -> List<Placed> {
 pub fn rows_with_stops(lines: [Stretch], is_figure: fn(Stretch) -> Bool) -> Set<Int> {
   var rows = Set<Int>(), start = 0
   while start < lines.size {
-    size = lines[start..].find_where(line => parts_tables(line, is_figure)) else (lines.size - start)
+    size =
+      lines[start..].find_where(line => parts_tables(line, is_figure)) else (lines.size - start)
     for at in rows_in_line(lines[start..start + size], is_figure) { _ = rows.add(at) }
 
     start += size + 1

@@ -140,16 +140,14 @@ fn gives_period_or_scale(word: Str) -> Bool {
 }
 
 // Reads a heading such as "in millions", "€m" or "£’000". A letter counts only after a currency.
-pub fn scale_in(text: Str) -> Scale? {
-  sign = sign_in(text)?.text
-  for word in words_in(text) {
-    if word == "000" or word == "000s" { return :thousands }
+pub fn scale_in(text: Str) -> Scale? { scales_in(text, sign: sign_in(text)?.text).first() }
 
+pub fn scales_in(text: Str, sign: Str?) -> List<Scale> {
+  words_in(text).filter_map(word => {
+    if word == "000" or word == "000s" { return some(Scale.thousands) }
+
+    scale = try scale_named(word.lower_ascii())
     is_after_sign = sign is some(it) and text.replace(" ", "").contains("{it}{word}")
-    if (word.size > 1 or is_after_sign) and scale_named(word.lower_ascii()) is some(scale) {
-      return scale
-    }
-  }
-
-  none
+    if word.size > 1 or is_after_sign { some(scale) } else { none }
+  })
 }

@@ -66,13 +66,14 @@ fn is_unreadable_amount(text: Str) -> Bool {
 
 // "€2,9m" is flagged as unreadable, but so are the dates "31.12.2026 €" and "2026.12.31".
 fn is_unreadable_date(text: Str) -> Bool {
-  words_in(text).filter(word => word[0].is_digit()).map(word => year_named(word))
-    is [.., some(_)] | [some(_), _, _]
+  words_in(text).filter(word => word[0].is_digit()).map(word => year_named(word)) is [.., some(_)]
+    | [some(_), _, _]
 }
 
 // Returns the words that may give units to other figures. Each figure among them becomes "x", along
 // with what says its own units, as the "euro cents per share" of "50 euro cents per share" does.
-pub fn without_own_figures(pieces: [Piece]) -> Text {
+// In a heading, "2025 EUR" is a year and its units.
+pub fn without_own_figures(pieces: [Piece], is_heading: Bool = false) -> Text {
   var kept = "", follows_figure = false
   for i, piece in pieces {
     (text, is_hidden) = match piece {
@@ -80,7 +81,8 @@ pub fn without_own_figures(pieces: [Piece]) -> Text {
       :words("-") | :number(_) if follows_figure => ("", true)
       :words(words) => (words[if follows_figure { own_units_size(words) } else { 0 }..], false)
       :unreadable(written) => (written[..], not is_unreadable_date(written))
-      :number(number) => (number.text[..], is_own_figure(number, kept, words_at(pieces, i + 1)))
+      :number(number) =>
+        (number.text[..], is_own_figure(number, kept, words_at(pieces, i + 1), is_heading))
     }
 
     kept.add(if is_hidden { " x " } else { text })
@@ -90,12 +92,14 @@ pub fn without_own_figures(pieces: [Piece]) -> Text {
   kept
 }
 
-fn is_own_figure(number: Number, before: Str, after: Str) -> Bool {
-  if is_amount(number, before, after) or is_amount_like_year(number, before) { return true }
-  if year_named(number.text) is not none { return names_currency_first(after) }
+fn is_own_figure(number: Number, before: Str, after: Str, is_heading: Bool) -> Bool {
+  if is_amount(number, before, after) { return true }
+  if is_amount_like_year(number, before) { return not is_heading }
+  if year_named(number.text) is not none { return not is_heading and names_currency_first(after) }
 
-  is_footnote = number.text.bytes is ['(', _, ')']
-  number.is_figure() and sign_in(number.text) is none and not is_footnote
+  is_footnote = number.text.bytes is ['(', _, ')'] or (before.is_empty() and number.text.size == 1)
+  counts_months = number.text == "9M" or after.lower_ascii().starts_with(" months")
+  number.is_figure() and sign_in(number.text) is none and not is_footnote and not counts_months
 }
 
 fn own_units_size(after: Str) -> Int {

@@ -94,11 +94,14 @@ const leader_marks: List<Mark> = [".", "…", " "]
 // "U.S......" and "Acme Inc. ....." keep their own full stops.
 pub fn without_leader(label: Str) -> Str {
   var end = label.size
-  while suffix_size(label[..end], leader_marks) > 0 { end -= suffix_size(label[..end], leader_marks) }
+  while suffix_size(label[..end], leader_marks) > 0 {
+    end -= suffix_size(label[..end], leader_marks)
+  }
 
   (name, leader) = (label[..end], label[end..])
   is_initials = name.bytes is [.., '.', last] and letters.has(last)
-  has_stop = leader == "." or leader.starts_with(". ..") or (is_initials and leader.starts_with("."))
+  has_stop =
+    leader == "." or leader.starts_with(". ..") or (is_initials and leader.starts_with("."))
   label[..if has_stop { end + 1 } else { end }]
 }
 

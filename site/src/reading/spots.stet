@@ -6,6 +6,7 @@ import ./documents { Block, Passage, Table, lay_out }
 import ./headings { headings_over, readings_of }
 import ./hints { dates_in, scale_in, sign_or_name_in, year_in }
 import ./labels { month_named, words_in, year_named }
+import ./legends { Above, Legend, named_by_row }
 import ./marks { last_word, letters, prefix_size }
 import ./masks { without_amounts, without_own_figures }
 import ./numbers { Number, Piece, find_numbers, minus_signs }
@@ -41,6 +42,7 @@ pub data Cell {
   masked: List<Text>,
   is_continued: Bool = false,
   background: Background = Background {},
+  legend: Legend = Legend {},
 }
 
 // The units and the dates that were last given further up, for a table that doesn't give its own.
@@ -75,7 +77,7 @@ pub fn find_spots(blocks: [Block]) -> Map<Int, Spot> {
   claim every at, spot in result { spot.number.at == at }
 
   var spots = List<Spot>(), section = "", line_above = Line {}, background = Background {}
-  var under_title: Int? = none
+  var under_title: Int? = none, above = Above {}
   for i, block in blocks {
     if block is :heading(heading) {
       section = heading.text
@@ -90,11 +92,14 @@ pub fn find_spots(blocks: [Block]) -> Map<Int, Spot> {
         background.note([passage], masked)
       }
       :grid(found) => {
-        spots.append(in_table(found, i, section, line_above, background))
+        legend = above.legend_of(found, blocks.get(i + 1))
+        spots.append(in_table(found, i, section, line_above, background, legend))
         headings = found.head.flat_map(row => row)
         background.note(headings, masked_text(headings))
       }
     }
+
+    above.note(block)
   }
 
   for edit spot in spots[..under_title else spots.size] { spot.is_under_title = true }
@@ -156,6 +161,7 @@ fn in_table(
   section: Str,
   line_above: Line,
   above: Background,
+  legend: Legend,
 ) -> List<Spot> {
   headings = found.head.flat_map(row => row)
   last_sentence = full_stops(line_above.text).last().map(stop => stop + 2) else 0
@@ -181,17 +187,21 @@ fn in_table(
       masked: readings.map(cells => "{year}{masked_text(cells)}") + [masked_caption],
       is_continued: over.is_empty(),
       background: copy background,
+      legend: legend.for_column(found, readings),
     }
   })
 
-  var spots = headings.flat_map(cell => in_prose(cell, section))
+  var spots = headings.flat_map(cell => in_prose(cell, section)), over_row = legend.row
   for row in found.body {
     spots.append(in_prose(row[0], section))
     (label, label_units) = (without_leader(row[0].text), without_own_figures(row[0].pieces))
     for i in 1..row.size {
-      cell = Cell { ..copy columns[i], label, label_at: row[0].at, label_units }
+      var cell = Cell { ..copy columns[i], label, label_at: row[0].at, label_units }
+      cell.legend.row = copy over_row
       for number in row[i].numbers() { spots.push(Spot { number, section, setting: :cell(cell) }) }
     }
+
+    over_row = named_by_row(row).before(over_row)
   }
 
   spots

@@ -19,6 +19,7 @@ test "a figure in prose has its own sentence" {
 
 test "a figure in a table has its row's label and its column's heading" {
   spot = figures_in("In millions:\n\t2026\t2025\nFees\t5\t4")[1]
+  in_millions = legends.Named { scales: [:millions] }
   expect spot.place() == "Table"
   expect spot.setting == :cell(Cell {
     column: (1, 2),
@@ -29,6 +30,7 @@ test "a figure in a table has its row's label and its column's heading" {
     readings: ["2025"],
     caption: " 2026 2025 In millions:",
     masked: ["2025", " 2026 2025 In millions:"],
+    legend: Legend { above: in_millions, in_prose: in_millions },
   })
 }
 

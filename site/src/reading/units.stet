@@ -106,6 +106,10 @@ pub fn Sign.could_be(self, code: Str) -> Bool {
   if @currency is some(own) { own == code } else { could_be_in(@text, code) }
 }
 
+pub fn Sign.likeliest_code(self) -> Text {
+  @currency else sharing_sign(@text)?.first() else panic("a sign has a currency, or is shared")
+}
+
 // The end of a word, such as the "TRY" of "INDUSTRY", isn't a currency.
 pub fn sign_at_end(text: Str) -> Sign? {
   currency_signs.first_where(

@@ -4,8 +4,11 @@ import ../reading/numbers { Number, find_numbers }
 import ../reading/spots { Spot, spots_in }
 import ../rules/facts { Fact, SegmentName }
 import ./periods { is_bare_9m, periods_given }
-import ./revisions { Revision, carry, follow_tags, keeps_period, keeps_segment, keeps_sign }
+import ./revisions {
+  Revision, carry, follow_tags, keep_their_units, keeps_period, keeps_segment, keeps_sign,
+}
 import ./suggestions { segments_given }
+import ./table_units { keeps_units, year_over }
 import ./tags { Tag }
 import ./workpapers { Workpaper }
 
@@ -23,12 +26,22 @@ pub fn correct(paper: Workpaper, number: Number, text: Str) -> Revision? {
   }
 
   // Every other fact stays as it was. Only correcting a label, such as a column's year, drops any,
-  // or else a change in the segment that the draft gives for it, or in the period that a 9M does.
+  // or else a change in a table's units or year, in the segment that the draft gives for it, or in
+  // the period that a 9M does.
   claim if result is some(it) {
     keeps_other_facts(it, paper, number.at, spots_in(paper.draft), spots_in(it.paper.draft))
   }
 
-  claim if result is some(it) and number.is_figure() and not counts_months(number, paper.draft) {
+  claim if result is some(it)
+      and number.is_figure()
+      and not counts_months(number, paper.draft)
+      and not changes_legend(
+        paper.tags,
+        number.at,
+        text.size - number.text.size,
+        spots_in(paper.draft),
+        spots_in(it.paper.draft),
+      ) {
     every at, tag in paper.tags {
       it.carried.has(at)
         or at == number.at
@@ -48,6 +61,10 @@ pub fn correct(paper: Workpaper, number: Number, text: Str) -> Revision? {
           spots_in(it.paper.draft),
         ).has(at)
     }
+  }
+
+  claim if result is some(it) {
+    keep_their_units(it.carried, paper, spots_in(paper.draft), spots_in(it.paper.draft))
   }
 
   // No tag stays with a period that a 9M has stopped giving it.
@@ -76,7 +93,9 @@ pub fn correct(paper: Workpaper, number: Number, text: Str) -> Revision? {
   if not keeps_sign(before[number.at], after[number.at]) { _ = places.swap_remove(number.at) }
 
   // A label says what the figures near it mean, so their tags have to suit what it now says.
-  is_label = not number.is_figure() or counts_months(number, paper.draft)
+  is_label = not number.is_figure()
+    or counts_months(number, paper.draft)
+    or changes_legend(paper.tags, number.at, text.size - number.text.size, before, after)
   if is_label {
     followed = follow_tags(paper, draft, before, after)
     places.retain((at, to) => followed.get(at) == to)
@@ -149,6 +168,22 @@ fn keep_suited(
 fn counts_months(number: Number, draft: Str) -> Bool {
   after = draft[number.at + number.text.size..].first_bytes(12)
   words_in(after.lower_ascii()).first() == "months"
+}
+
+// So does a figure whose correction gives a tagged one other units or another year, as when a row's
+// "2205" becomes "2025".
+fn changes_legend(
+  tags: Map<Int, Tag>,
+  corrected: Int,
+  growth: Int,
+  before: Map<Int, Spot>,
+  after: Map<Int, Spot>,
+) -> Bool {
+  tags.any((at, tag) => {
+    before.get(at) is some(was)
+      and after.get(if at > corrected { at + growth } else { at }) is some(now)
+      and (not keeps_units(tag, was, now) or year_over(was) != year_over(now))
+  })
 }
 
 // A bare "9M" is offered as a figure too. Returns where the tags are that lose their period, if the

@@ -104,6 +104,8 @@ pub data FullYear { span: Span, year: Int }
 // It's none if the number has a date of its own, or is for a part of that year, as in "H1 FY 2025".
 pub fn full_year_near(spot: Spot) -> FullYear? {
   texts = words_near(spot)
+  if not texts.any(text => text.lower_ascii().contains("fy")) { return none }
+
   dating = try texts.find_where(text => year_in(text) is not none)
   year = try year_in(texts[dating])
 

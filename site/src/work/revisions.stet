@@ -1,11 +1,14 @@
 // Carries tags over to a new version of the draft. A tag follows the words around its number, and
 // is dropped if they've changed, since a missing tag gets noticed and a misplaced one doesn't.
+import time
+import ../reading/hints { sign_in, sign_or_name_in }
 import ../reading/numbers { Number, find_numbers }
-import ../reading/spots { Background, Spot, spots_in }
+import ../reading/spots { Cell, Spot, spots_in }
 import ../reading/units { could_be_in, sharing_sign }
 import ../rules/facts { Segment }
 import ./periods { Period, full_year_near, period_given, period_of_report }
 import ./suggestions { Entry, segments_given, suggest }
+import ./table_units { dated_by_row, has_own_currency, has_own_scale, keeps_units, year_over }
 import ./tags { Tag, stated_scale }
 import ./workpapers { Workpaper }
 
@@ -15,19 +18,22 @@ pub data Revision { paper: Workpaper, carried: Map<Int, Int>, dropped: Map<Int, 
 
 pub fn revise(paper: Workpaper, draft: Str) -> Revision {
   claim result.accounts_for(paper, draft) and result.lands_on(spots_in(draft))
+  claim keep_their_units(result.carried, paper, spots_in(paper.draft), spots_in(draft))
 
   (before, after) = (spots_in(paper.draft), spots_in(draft))
   carry(paper, draft, before, after, follow_tags(paper, draft, before, after))
 }
 
-// Says where each tagged number has gone, if its tag still has the right sign, period and segment
-// there.
+// Says where each tagged number has gone, if its tag still has the right sign, units, period and
+// segment there.
 pub fn follow_tags(
   paper: Workpaper,
   draft: Str,
   before: Map<Int, Spot>,
   after: Map<Int, Spot>,
 ) -> Map<Int, Int> {
+  claim keep_their_units(result, paper, before, after)
+
   (earlier, later) = (before.values(), after.values())
   (old_report, new_report) =
     (period_of_report(paper.draft, earlier), period_of_report(draft, later))
@@ -38,15 +44,38 @@ pub fn follow_tags(
   places.retain((at, to) => {
     tag = paper.tags.get(at) else return false
     keeps_sign(before[at], after[to])
+      and keeps_units(tag, before[at], after[to])
       and keeps_segment(tag, old_segments.get(at), new_segments.get(to))
       and keeps_period(
         tag,
         period_given(before[at], old_report),
         period_given(after[to], new_report),
       )
+      and (year_over(before[at]) == year_over(after[to])
+        or keeps_period(
+          tag,
+          period_given(dated_by_row(before[at]), old_report),
+          period_given(dated_by_row(after[to]), new_report),
+        ))
   })
 
   places
+}
+
+// No tag goes on to a figure whose table is found to give it other units.
+pub spec fn keep_their_units(
+  places: Map<Int, Int>,
+  paper: Workpaper,
+  before: Map<Int, Spot>,
+  after: Map<Int, Spot>,
+) -> Bool {
+  every at, to in places {
+    if paper.tags.get(at) is some(tag)
+        and before.get(at) is some(was)
+        and after.get(to) is some(now) {
+      keeps_units(tag, was, now)
+    }
+  }
 }
 
 // Each tag is either carried, unchanged, to a place of its own, or listed as dropped. No tag is
@@ -168,7 +197,7 @@ pub fn keeps_period(tag: Tag, was: Period?, now: Period?) -> Bool {
 }
 
 type Wording =
-  | in_cell(label: Text, heading: Text, meaning: Entry, background: Background)
+  | in_cell(label: Text, heading: Text, meaning: Entry, dates: (List<Int>, List<time.Date>)?)
   | in_prose(lead: Text, rest: Text)
 
 fn wording_of(spot: Spot) -> Wording {
@@ -176,8 +205,8 @@ fn wording_of(spot: Spot) -> Wording {
     :cell(cell) => :in_cell(
       label: cell.label,
       heading: cell.heading,
-      meaning: meaning_of(spot),
-      background: cell.background,
+      meaning: meaning_of(spot, cell),
+      dates: cell.background.dates,
     )
     :prose(sentence) => :in_prose(
       lead: without_figures(sentence.lead, spot.number),
@@ -186,11 +215,26 @@ fn wording_of(spot: Spot) -> Wording {
   }
 }
 
-// What a cell's own table says that it is. Only the whole report can date a full year.
-fn meaning_of(spot: Spot) -> Entry {
+// What a cell's table says that it is. Units count the same in its caption as further up.
+fn meaning_of(spot: Spot, cell: Cell) -> Entry {
   var meaning = suggest(spot, Map(), Workpaper { draft: "" })
+  if not has_own_currency(spot.number, cell) { meaning.currency = currencies_over(cell).join(" ") }
+  if cell.background.units is some((scale, _)) and not has_own_scale(spot.number, cell) {
+    meaning.scale = scale
+  }
+
+  // Only the whole report can date a full year.
   if full_year_near(spot) is not none { meaning.date = none }
   meaning
+}
+
+// If the headings give none, the line that gives the scale may differ from the nearest.
+fn currencies_over(cell: Cell) -> List<Text> {
+  if cell.legend.headings.signs.first() is some(sign) { return [sign.likeliest_code()] }
+
+  nearest = sign_or_name_in(cell.caption) else cell.legend.above.signs.first()
+  signs = [nearest, sign_in(cell.background.units?.1 else "")]
+  Set.of(signs.filter_map(sign => sign?.likeliest_code())).keys()
 }
 
 // A figure may borrow the units that it lacks, as in "€1.2 to 1.5 billion", so those are kept.

@@ -83,7 +83,7 @@ table Money | sign: Str | name: Str {
   euros     | "€"       | "euros"
   pounds    | "£"       | "GBP"
   dollars   | "US$"     | "US dollars"
-  rupees    | "Rs"      | "rupees"
+  rupees    | "Rs "     | "rupees"
 }
 
 table Size  | short: Str | word: Str {
@@ -99,7 +99,7 @@ fn Said.text(self, is_reworded: Bool) -> Text {
   if is_reworded {
     "Stated in {@size?.word else "full"} of {@money?.name else "money"}"
   } else {
-    "Amounts {@money?.sign else ""}{@size?.short else ""}".trim()
+    "Amounts {@money?.sign else ""}{@size?.short else ""}".replace("  ", " ").trim()
   }
 }
 
@@ -194,6 +194,8 @@ test "a tag doesn't outlast units or a year that stand in a less usual place" {
     ("In @.\n\nUS$m\t2026\nTax\t1\n\nmillions\t2026\nFees\t77", "euros", "pounds"),
     ("            2026\n@\nAssets\nFees          77", "(€)", "(£)"),
     ("            2026\nFees          77\nAmounts in @.", "€m", "£m"),
+    ("In @ dollars.\n$m\t2026\nFees\t77", "Canadian", "Australian"),
+    ("In @ millions.\nWe lend in dollars too.\nIncome\n\t2026\nFees\t77", "€", "£"),
     ("It came to @5 million:\n\t2026\nFees\t77", "€", "£"),
   )
 
