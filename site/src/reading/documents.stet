@@ -121,11 +121,12 @@ fn has_figure(row: List<Passage>, is_over_others: Bool) -> Bool {
       and not heads_shifts(row, is_over_others))
 }
 
-// A table of sensitivities is headed by shifts in a rate, such as "+100bps" and "−100bps".
+// A table of sensitivities is headed by shifts in a rate, such as "+100bps" and "−100bps". A row of
+// figures may look like that in one of these ways, but seldom in two.
 fn heads_shifts(row: List<Passage>, is_over_others: Bool) -> Bool {
-  row[0].text.is_empty()
-    or scale_in(without_own_figures(row[0].pieces)) is not none
-    or (is_over_others and row.any(cell => cell.text.starts_with("+")))
+  has_corner = row[0].text.is_empty() or scale_in(without_own_figures(row[0].pieces)) is not none
+  has_plus = row.any(cell => cell.text.starts_with("+"))
+  [is_over_others, has_corner, has_plus].count(it => it) >= 2
 }
 
 // "Staff 2010 1995" is a row of amounts, unless a blank row sets it apart.

@@ -104,6 +104,11 @@ test "a first row's numbered footnotes, dashes and doubtful signs are read as th
   }
 }
 
+test "under a table's headings, basis points are figures whatever their label is" {
+  label = each("", "Margin on loans (€m)")
+  expect lay_out("€m\t2026\n{label}\t215bps\nFees\t21") is [:grid(found)] and found.head.size == 1
+}
+
 test "a heading with a mark, or a shift in basis points, is still a heading" {
   head = each(
     "€m\t2026*\t2025¹",
@@ -114,6 +119,7 @@ test "a heading with a mark, or a shift in basis points, is still a heading" {
     "€m\t100bps\t−100bps",
     "\t100bps\t−100bps",
     "Shift\t+100bps\t−100bps",
+    "\t2026\t\n€m\t+100bps\t−100bps",
   )
   expect lay_out("{head}\nFees\t21\t18") is [:grid(found)] and found.body.size == 1
 }
