@@ -1,5 +1,7 @@
 # Reviews
 
+Since these were written, bug 1 of the first review has been mended, and so have bugs 1, 2, 3 and 5 of the second. "FY 2025" and "FY2025" are now dated by the owner's rule in README.md. The rest are open.
+
 ## 8 January 2027, at 7854512
 
 I read the code, and used the built page in Chromium. These worked:

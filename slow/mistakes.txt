@@ -226,6 +226,36 @@ views/rename_form.stet: a rename forgets a half-written note
 - note_box.follow(renaming)
 + if renaming.is_merge { note_box.follow(renaming) }
 
+# Units around a table, odd rows, spaced thousands and full years.
+
+work/table_units.stet: a figure with units of its own ignores the row above it
+- (has_own and i == 1)
++ (has_own and i <= 1)
+
+reading/spots.stet: the first row with units hides the nearest
+- named_by_row(row).before(over_row)
++ over_row.before(named_by_row(row))
+
+reading/legends.stet: a line with an amount gives a table its units
+- if words == line.text {
++ if words.size > 0 {
+
+reading/masks.stet: an amount's "per share" gives its row a scale
+- "per share", "p"]
++ "p"]
+
+reading/grids.stet: a sentence stands in a column of its own
+- at != line.at
++ at >= 0
+
+reading/numbers.stet: a label joins the spaced thousands after it
+- and not whole.opens_with_label(first_end)
++ and (first_end > 0 or not whole.opens_with_label(first_end))
+
+work/periods.stet: nine months leave six of a full year
+- :nine_months => 3
++ :nine_months => 6
+
 # Writing.
 
 rules/amounts.stet: the fifteenth decimal is lost

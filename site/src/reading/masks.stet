@@ -66,8 +66,8 @@ fn is_unreadable_amount(text: Str) -> Bool {
 
 // "€2,9m" is flagged as unreadable, but so are the dates "31.12.2026 €" and "2026.12.31".
 fn is_unreadable_date(text: Str) -> Bool {
-  words_in(text).filter(word => word[0].is_digit()).map(word => year_named(word)) is [.., some(_)]
-    | [some(_), _, _]
+  years = words_in(text).filter(word => word[0].is_digit()).map(word => year_named(word))
+  years is [.., some(_)] | [some(_), _, _]
 }
 
 // Returns the words that may give units to other figures. Each figure among them becomes "x", along

@@ -96,7 +96,7 @@ test "however a row's figures are marked, it's read the same first as further do
   expect_tags_go_with_units("{head}\n{odd}\n{plain}")
 }
 
-test "a first row's numbered footnotes, dashes and doubtful signs are read as they are further down" {
+test "numbered footnotes, marked dashes and doubtful signs don't make a heading of a first row" {
   cell = each("50 (1)", "50(1)", "50[^1]", "50^1", "–*", "-\\$50")
   (odd, plain) = ("Interest\t{cell}", "Fees\t21")
   for draft in ["€m\t2026\n{odd}\n{plain}", "€m\t2026\n{plain}\n{odd}"] {
