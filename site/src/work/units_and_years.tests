@@ -196,6 +196,8 @@ test "a tag doesn't outlast units or a year that stand in a less usual place" {
     ("            2026\nFees          77\nAmounts in @.", "€m", "£m"),
     ("In @ dollars.\n$m\t2026\nFees\t77", "Canadian", "Australian"),
     ("In @ millions.\nWe lend in dollars too.\nIncome\n\t2026\nFees\t77", "€", "£"),
+    ("€m\t2026\nTax\t1\n(@)\t\nFees\t€77", "€m", "£m"),
+    ("In @.\nWe lent €5m in dollars.\nIncome\nmillions\t2026\nFees\t77", "euros", "pounds"),
     ("It came to @5 million:\n\t2026\nFees\t77", "€", "£"),
   )
 
@@ -207,6 +209,7 @@ test "a tag stays when a change gives it no other units or year" {
   (layout, was, now) = each(
     ("\t2026\nFees\t77\nFees were @.", "€21 million", "£21 thousand"),
     ("\t2026\nFees\t77\nFees were @.", "21 million euros", "2000 pounds"),
+    ("\t2026\nFees\t77\nWe lent €5m in @.", "dollars", "pounds"),
     ("€m\t2026\n@Fees\t77", "", "Income (€m) for 2026\t\n"),
     ("€m\t2026\nTax\t1\n@\t\nFees\t77", "Loans over €1 million", "Loans over £2 billion"),
     ("€m\tAmount\nTax\t1\n@\t\nFees\t77", "2025", "Year ended 31 December 2025"),
