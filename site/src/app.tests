@@ -1,5 +1,5 @@
 import test_tabs { css, open_tab }
-import ./steps { rewrite }
+import ./testing/steps { rewrite }
 
 with test_tabs
 

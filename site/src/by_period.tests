@@ -1,8 +1,8 @@
 // Drafts whose periods are easy to get wrong, taken through the page.
 import test_tabs { BrowserTab, css }
-import ./steps {
-  declare_breakdown, open_draft, open_file, rewrite, row_for, select, tag_as, tally, title,
-  use_version,
+import ./testing/drafts { title }
+import ./testing/steps {
+  declare_breakdown, open_draft, open_file, rewrite, row_for, select, tag_as, tally, use_version,
 }
 
 with test_tabs
@@ -40,11 +40,11 @@ const signed_file: Str = embed "work/signed_as_nine_months.json"
 
 test "a tag that was saved as nine months stays so, and stays signed, until it's changed" {
   tab = open_file(signed_file)
-  expect row_for(tab, "€2.4m")[2] == "9 months to"
+  expect row_for(tab, "€2.4m").period == "9 months to"
   expect tally(tab) == "0 0 0 1" and shows_at_sign_off(tab, "Signed off")
 
   expect use_version(tab, "{title}\n{fees}\nOutlook") == []
-  expect row_for(tab, "€2.4m")[2] == "9 months to"
+  expect row_for(tab, "€2.4m").period == "9 months to"
   tab.click("Undo")
   expect shows_at_sign_off(tab, "Signed off")
 
@@ -52,7 +52,7 @@ test "a tag that was saved as nine months stays so, and stays signed, until it's
   tab.type("Period", "Year to")
   tab.click("Save changes")
   expect tally(tab) == "1 0 0 1" and shows_at_sign_off(tab, one_is_open)
-  expect row_for(tab, "€2.4m")[13].starts_with("LAPSED")
+  expect row_for(tab, "€2.4m").sign_off.starts_with("LAPSED")
 }
 
 test "a table with merged years is tagged as offered, and a corrected year drops its three tags" {
@@ -78,9 +78,9 @@ test "correcting 9M to 6M drops the tag that it dated, and leaves the next sente
   tab = open_draft("{title}\nIn 9M 2026, fees were €5m. Loans were €7m.")
   tag_as(tab, "€5m", "Fees")
   tag_as(tab, "€7m", "Loans")
-  expect row_for(tab, "€5m")[2] == "9 months to"
+  expect row_for(tab, "€5m").period == "9 months to"
 
   rewrite(tab, "9M", "6M")
   expect tab.is_visible("This needs tagging again: Fees, €5m.")
-  expect tab.is_visible("Facts (1)") and row_for(tab, "€7m")[0] == "Loans"
+  expect tab.is_visible("Facts (1)") and row_for(tab, "€7m").concept == "Loans"
 }

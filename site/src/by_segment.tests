@@ -1,9 +1,9 @@
 // A bank's results by business and by region, taken through the page from paste to sign-off.
-import csv
 import test_tabs { BrowserTab, css }
-import ./steps {
-  declare_breakdown, exported, open_draft, open_file, rewrite, row_for, select, tag_as, tally,
-  title, use_version,
+import ./testing/drafts { title }
+import ./testing/steps {
+  declare_breakdown, exported, open_draft, open_file, rewrite, row_for, select, sheet, tally,
+  use_version,
 }
 
 with test_tabs
@@ -50,10 +50,6 @@ fn checks(tab: BrowserTab) -> List<Text> {
   List.filled_by(signs.size, i => "{signs[i]} {titles[i]}").sorted()
 }
 
-fn rows(tab: BrowserTab) -> List<List<Text>> {
-  csv.rows(exported(tab, "Facts and notes, for a spreadsheet"), ',')[1..]
-}
-
 const as_tagged: List<Text> = [
   "≠ Costs, as the breakdown",
   "≈ Total income",
@@ -83,9 +79,9 @@ test "tagged as offered, the segments agree and add up, but for their costs" {
   expect checks(tab) == as_tagged.sorted()
   expect tab.texts(css(".explanation"))[0].starts_with("The parts add up to −2,581 million,")
 
-  facts = rows(tab)
-  expect facts.size == 19 and facts.count(row => row[11] == "Exact") == 9
-  expect facts.filter(row => row[11] != "Exact").map(row => "{row[0]}/{row[1]} {row[11]}") == [
+  facts = sheet(tab)
+  expect facts.size == 19 and facts.count(row => row.result == "Exact") == 9
+  expect facts.filter(row => row.result != "Exact").map(row => "{row.name()} {row.result}") == [
     "Total income/Retail Rounding",
     "Total income/Commercial Rounding",
     "Total income/Group Rounding",
@@ -162,7 +158,7 @@ test "a table with a row for each segment is tagged a column at a time" {
     tab.click("Tag 2 more in this column too")
   }
 
-  expect ["100", "200", "301"].map(it => row_for(tab, it)[..2].join("/"))
+  expect ["100", "200", "301"].map(it => row_for(tab, it).name())
     == ["Loans/North", "Loans/South", "Loans/Group"]
   declare_breakdown(tab, "North = City + Country")
   expect tab.is_visible("Facts (12)")
@@ -183,9 +179,10 @@ fn with_columns_traded(line: Str) -> Text {
 test "tags follow their columns, and are dropped when their heading names another segment" {
   set_time_limit(120s)
   tab = open_results()
-  before = rows(tab).sorted()
+  before = sheet(tab).sorted_by(row => (row.name(), row.printed[..]))
   draft = "{title}\n{prose}\n\n{grid.lines().map(line => with_columns_traded(line)).join("\n")}"
-  expect use_version(tab, draft) == [] and rows(tab).sorted() == before
+  expect use_version(tab, draft) == []
+    and sheet(tab).sorted_by(row => (row.name(), row.printed[..])) == before
 
   section = "{draft}\n\n@\nCosts were €1,602 million."
   expect use_version(tab, section.replace("@", "Retail")) == []
@@ -222,7 +219,8 @@ test "a breakdown in conflict needs a note, and a new one lapses the sign-off" {
   tab.type("Note on this check", "A levy is unallocated.")
   tab.type("Reviewer’s name", "Ines")
   tab.click("Save the note")
-  expect rows(tab).all(row => row[12].ends_with("A levy is unallocated.") == (row[0] == "Costs"))
+  expect sheet(tab)
+    .all(row => row.notes.ends_with("A levy is unallocated.") == (row.concept == "Costs"))
 
   tab.type("Sign-off note", "Fit to file.")
   tab.click("Sign off")
@@ -231,7 +229,7 @@ test "a breakdown in conflict needs a note, and a new one lapses the sign-off" {
 
   declare_breakdown(tab, "Retail = Mortgages + Cards")
   expect tally(tab) == "1 0 3 7" and not is_signed(tab)
-  cell = rows(tab)[0][13]
+  cell = sheet(tab)[0].sign_off
   expect cell.starts_with("LAPSED") and cell.ends_with("Fit to file.\n1 breakdown has no check.")
   tab.click("Undo")
   expect is_signed(tab)

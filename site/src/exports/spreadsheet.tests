@@ -3,6 +3,8 @@ import ../rules/amounts { Scale }
 import ../rules/examples { year_end }
 import ../rules/figures { Decimals }
 import ../rules/sums { Breakdown, Part, Sum }
+import ../testing/papers { seen_by_ines }
+import ../testing/sheets { rows_in }
 import ../work/notes { Note, Remark }
 import ../work/sample
 import ../work/signing { sign }
@@ -27,25 +29,24 @@ test "a figure of any length reaches its column of the file with every digit" (
   var paper = Workpaper { draft: if is_negative { "({printed})" } else { printed } }
   paper.tag(0, Tag { concept: "Fees, \"net\"", basis: year_end, scale })
 
-  rows = csv.rows(facts_csv(paper), ',')
-  cells = Map.of(List.filled_by(rows[0].size, i => i), i => (rows[0][i], rows[1][i]))
+  rows = rows_in(facts_csv(paper))
   amount = "{if is_negative { "-" } else { "" }}{shifted(digits, scale.exponent - decimals)}"
   is_too_long_for_a_spreadsheet = digits.size + max(0, scale.exponent - decimals) > 15
-  expect rows.size == 2 and rows[1][0] == "Fees, \"net\""
-  expect cells["Amount"] == if is_too_long_for_a_spreadsheet { "'{amount}" } else { amount }
-  expect cells["To the nearest"] == shifted("1", scale.exponent - decimals)
+  expect rows.size == 1 and rows[0].concept == "Fees, \"net\""
+  expect rows[0].amount == if is_too_long_for_a_spreadsheet { "'{amount}" } else { amount }
+  expect rows[0].nearest == shifted("1", scale.exponent - decimals)
 }
 
 test "the longest figure is exported whole, and as text" {
   var paper = Workpaper { draft: "9".repeat(big.max_decimal_digits) }
   paper.tag(0, Tag { concept: "Fees", basis: year_end, scale: :thousands })
-  expect csv.rows(facts_csv(paper), ',')[1][5] == "'{paper.draft}000"
+  expect rows_in(facts_csv(paper))[0].amount == "'{paper.draft}000"
 }
 
 test "every fact has a row, and one that has nothing to be compared with doesn't pass" {
-  rows = csv.rows(facts_csv(sample.workpaper), ',')
-  expect rows.size == 1 + 42
-  expect rows.filter(row => row[11] == "Not checked").map(row => row[7])
+  rows = rows_in(facts_csv(sample.workpaper))
+  expect rows.size == 42
+  expect rows.filter(row => row.result == "Not checked").map(row => row.printed)
     == ["(421)", "US$128.9 billion", "112,047", "13.87%"]
 }
 
@@ -72,7 +73,7 @@ test "signed or not, each row counts each kind of work that wasn't checked, unle
     paper.declare(Sum { total: "Total {i}", parts: [Part { concept: "Fees" }] })
   }
 
-  remark = Remark { reviewer: "Ines", text: "Seen.", at: Clock.now() }
+  remark = seen_by_ines()
   check = paper.checks()[0]
   paper.notes[check.id()] = Note(check, remark)
   standing = each("Not signed off", "Signed off", "LAPSED")
@@ -81,7 +82,7 @@ test "signed or not, each row counts each kind of work that wasn't checked, unle
 
   cell = "{sign_off_text(paper)}{untagged_text}{unreadable_text}{idle_text}"
   expect cell.starts_with(standing)
-  expect csv.rows(facts_csv(paper), ',')[1..].map(row => row[13]) == [cell, cell]
+  expect rows_in(facts_csv(paper)).map(row => row.sign_off) == [cell, cell]
 }
 
 test "the sign-off cell counts the breakdowns, and the sums of a segment, that give no check" {
@@ -100,7 +101,7 @@ test "the sign-off cell counts the breakdowns, and the sums of a segment, that g
     paper.declare_breakdown(Breakdown { whole: none, parts: ["City", "Region {i}"] })
   }
 
-  rows = csv.rows(facts_csv(paper), ',')
-  expect rows.map(row => row[1]) == ["Segment", "'=North", "City"]
-  expect rows[1][13] == "Not signed off\n{sums_text}.\n{breakdowns_text}."
+  rows = rows_in(facts_csv(paper))
+  expect rows.map(row => row.segment) == ["'=North", "City"]
+  expect rows[0].sign_off == "Not signed off\n{sums_text}.\n{breakdowns_text}."
 }

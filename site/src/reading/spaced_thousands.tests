@@ -1,7 +1,8 @@
 // Figures in prose whose thousands are parted by spaces.
 import test_tabs { css }
 import ../rules/amounts
-import ../steps { open_draft, tag_as, tally, title }
+import ../testing/drafts { title }
+import ../testing/steps { open_draft, tag_as, tally }
 import ../work/corrections { correct }
 import ../work/workpapers { Workpaper }
 import ./documents { lay_out, unreadable_in }

@@ -1,5 +1,6 @@
 import test_tabs { BrowserTab, css, open_tab }
-import ../steps { declare_breakdown, enter_breakdown, open_draft, select, tag_as, tally, title }
+import ../testing/drafts { title }
+import ../testing/steps { declare_breakdown, enter_breakdown, open_draft, select, tag_as, tally }
 
 with test_tabs
 

@@ -1,5 +1,5 @@
 import test_tabs { css, open_tab }
-import ../steps { rewrite, tally }
+import ../testing/steps { rewrite, tally }
 
 with test_tabs
 

@@ -1,5 +1,6 @@
 import test_tabs { css, open_tab }
-import ../steps { open_draft, rewrite, row_for, tag_as, tally, title, use_version }
+import ../testing/drafts { title }
+import ../testing/steps { open_draft, rewrite, row_for, tag_as, tally, use_version }
 
 with test_tabs
 
@@ -70,7 +71,7 @@ test "a new title drops the tags that took their date from it, unless they have 
   expect use_version(tab, highlights.replace("31 December 2026", date))
     == if dropped { ["Profit, €1,249 million"] } else { [] }
   expect tab.texts(css(".mark.untagged")) == if dropped { ["€1,249 million"] } else { [] }
-  expect row_for(tab, "€80 million")[3] == "2025-12-31"
+  expect row_for(tab, "€80 million").date == "2025-12-31"
 }
 
 test "so does a correction of the title's year" {

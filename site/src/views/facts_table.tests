@@ -1,5 +1,5 @@
 import test_tabs { css, open_tab, wait }
-import ../steps { open_draft }
+import ../testing/steps { open_draft }
 
 with test_tabs
 

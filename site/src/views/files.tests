@@ -1,23 +1,39 @@
-import csv
 import test_tabs { css, open_tab }
-import ../steps {
-  exported, open_draft, open_file, rewrite, row_for, select, sign_sample, tag_as, tally, title,
+import ../testing/drafts { title }
+import ../testing/sheets { SheetRow }
+import ../testing/steps {
+  exported, open_draft, open_file, rewrite, row_for, select, sheet, sign_sample, tag_as, tally,
 }
 
 with test_tabs
 
 test "the spreadsheet has each fact's exact amount, its notes and the sign-off" {
   tab = open_tab("/")
-  expect row_for(tab, "(42)")[11..] == ["Exact", "", "Not signed off\n2 figures are untagged."]
+  unsigned = row_for(tab, "(42)")
+  expect unsigned.result == "Exact" and unsigned.notes == ""
+  expect unsigned.sign_off == "Not signed off\n2 figures are untagged."
 
   sign_sample(tab)
   row = row_for(tab, "€0.6 billion")
-  expect row[..12].join("|")
-    == "Impairment charges|Group|Year to|2026-12-31|EUR|-600000000|100000000|€0.6 billion|billions|yes|Text, Chief executive’s review|Conflict"
-  expect row[12].starts_with("[Impairment charges] Ines on ")
-  expect row[12].contains(": Includes <off-book> losses.\n[Net profit, as a sum] Ines")
-  expect row[13].starts_with("Signed off by Ines")
-    and row[13].ends_with(": Fit to file.\n2 figures are untagged.")
+  expect row == SheetRow {
+    ..row,
+    concept: "Impairment charges",
+    segment: "Group",
+    period: "Year to",
+    date: "2026-12-31",
+    currency: "EUR",
+    amount: "-600000000",
+    nearest: "100000000",
+    scale: "billions",
+    reversed: "yes",
+    place: "Text, Chief executive’s review",
+    result: "Conflict",
+  }
+
+  expect row.notes.starts_with("[Impairment charges] Ines on ")
+  expect row.notes.contains(": Includes <off-book> losses.\n[Net profit, as a sum] Ines")
+  expect row.sign_off.starts_with("Signed off by Ines")
+    and row.sign_off.ends_with(": Fit to file.\n2 figures are untagged.")
 }
 
 test "an export doesn't pass off an old note or sign-off as current" {
@@ -25,7 +41,7 @@ test "an export doesn't pass off an old note or sign-off as current" {
   sign_sample(tab)
   rewrite(tab, "103,433", "103,999")
   row = row_for(tab, "103,999")
-  expect row[12].contains("OUT OF DATE") and row[13].starts_with("LAPSED")
+  expect row.notes.contains("OUT OF DATE") and row.sign_off.starts_with("LAPSED")
   expect exported(tab, "Review memo, to print").contains("LAPSED")
 }
 
@@ -34,7 +50,7 @@ test "a spreadsheet can't round a long amount, or run a concept as a formula" {
   select(tab, "(9,007,199,254.740993)")
   tab.press("enter")
   row = row_for(tab, "(9,007,199,254.740993)")
-  expect row[0] == "'=1+1" and row[5] == "'-9007199254740993"
+  expect row.concept == "'=1+1" and row.amount == "'-9007199254740993"
 }
 
 test "the memo has the checks, the notes and what was left out" {
@@ -104,12 +120,12 @@ test "a sum's verdict and its note are on every appearance of its total" {
 
   (interest, result) = each(("500", "Conflict"), ("600", "Exact"), ("601", "Rounding"))
   if interest != "500" { rewrite(tab, "500", interest) }
-  rows = csv.rows(exported(tab, "Facts and notes, for a spreadsheet"), ',')[1..]
-  expect rows.map(row => row[11]) == List.filled_by(5, _ => "{result}")
-  expect rows.all(row => row[12].ends_with("Rent is missing."))
+  rows = sheet(tab)
+  expect rows.map(row => row.result) == List.filled_by(5, _ => "{result}")
+  expect rows.all(row => row.notes.ends_with("Rent is missing."))
   expect tab.count(css(".mark.is-conflict")) == if result == "Conflict" { 5 } else { 0 }
   tab.click("Facts (5)")
-  expect tab.texts(css("tbody .result")) == rows.map(row => row[11])
+  expect tab.texts(css("tbody .result")) == rows.map(row => row.result)
 }
 
 test "untagged work doesn't block a sign-off, and each row of the spreadsheet counts it" {
@@ -125,7 +141,7 @@ test "untagged work doesn't block a sign-off, and each row of the spreadsheet co
 
   for it in [tab, open_file(exported(tab, "Workpaper, to open here again"))] {
     for figure in ["€1,249 million", "€80 million"] {
-      cell = row_for(it, figure)[13]
+      cell = row_for(it, figure).sign_off
       expect cell.starts_with("Signed off by Ines")
       expect cell.ends_with(": Fit to file.\n1 figure is untagged.")
     }

@@ -1,8 +1,7 @@
-import csv
 import test_tabs { BrowserTab, css, open_tab, wait }
-import ../steps {
-  declare_breakdown, exported, open_draft, open_file, row_for, select, tag_as, tally, title,
-  use_version,
+import ../testing/drafts { title }
+import ../testing/steps {
+  declare_breakdown, exported, open_draft, open_file, row_for, select, sheet, tag_as, use_version,
 }
 
 with test_tabs
@@ -64,11 +63,7 @@ fn checks(tab: BrowserTab) -> List<Text> {
     .map(it => it.replace(" Year to 31 Dec", "").replace(" · EUR", ""))
 }
 
-fn concepts(tab: BrowserTab) -> Text {
-  csv.rows(exported(tab, "Facts and notes, for a spreadsheet"), ',')[1..]
-    .map(it => it[0])
-    .join(", ")
-}
+fn concepts(tab: BrowserTab) -> Text { sheet(tab).map(row => row.concept).join(", ") }
 
 fn write_note(tab: BrowserTab) {
   tab.click("Sign-off")
@@ -126,7 +121,7 @@ test "a rename reaches the tags, the sum and the exports, and leaves the draft" 
 test "a rename lapses the sign-off, and its note needn't be written again" {
   set_time_limit(120s)
   var tab = open_signed()
-  note = row_for(tab, "60")[12]
+  note = row_for(tab, "60").notes
   expect note.starts_with("[Total income, as a sum] Ines on ")
   wait(48h)
   rename_as(tab, "71", "Revenue")
@@ -137,8 +132,8 @@ test "a rename lapses the sign-off, and its note needn't be written again" {
   }
 
   expect stamp(tab) == "This sign-off has lapsed"
-  expect row_for(tab, "60")[12] == note.replace("Total income", "Revenue")
-  expect row_for(tab, "71")[12] == ""
+  expect row_for(tab, "60").notes == note.replace("Total income", "Revenue")
+  expect row_for(tab, "71").notes == ""
   sign(tab)
   expect stamp(tab) == "Signed off"
 }
@@ -190,7 +185,7 @@ test "the same name, a blank and another part's change nothing, and capitals res
 
   rename_as(tab, "21", "FEES")
   expect tab.is_visible("Fees is now FEES. 2 tags and 1 sum changed.")
-  expect sums(tab) == ["Total income = Interest + FEES"] and row_for(tab, "18")[0] == "FEES"
+  expect sums(tab) == ["Total income = Interest + FEES"] and row_for(tab, "18").concept == "FEES"
   expect stamp(tab) == "This sign-off has lapsed" and tab.is_visible("Ready to sign")
 }
 
@@ -198,7 +193,7 @@ test "saving another concept in the tag's form still changes just that tag" {
   set_time_limit(120s)
   tab = open_results()
   tag_as(tab, "21", "Other fees")
-  expect row_for(tab, "21")[0] == "Other fees" and row_for(tab, "18")[0] == "Fees"
+  expect row_for(tab, "21").concept == "Other fees" and row_for(tab, "18").concept == "Fees"
   expect sums(tab) == ["Total income = Interest + Fees"]
 }
 
@@ -217,8 +212,7 @@ test "a rename reaches every segment, and leaves a segment that has the concept'
   expect tab.is_visible("Fees is now Net fees. 3 tags and no sum changed.")
   rename_as(tab, "€5m", "Lending")
   expect tab.is_visible("Retail is now Lending. 1 tag and no sum changed.")
-  expect ["11", "€5m"].map(it => row_for(tab, it)[..2].join("/"))
-    == ["Net fees/Retail", "Lending/Group"]
+  expect ["11", "€5m"].map(it => row_for(tab, it).name()) == ["Net fees/Retail", "Lending/Group"]
   expect checks(tab) == ["≠ Net fees, as the breakdown Group = Retail + Commercial 2026"]
   expect tab.texts(css(".check .verdict")) == ["Conflict with a note"]
 }

@@ -1,5 +1,5 @@
 import test_tabs { css, open_tab }
-import ../steps { open_draft, open_file, rewrite, row_for, select, sign_sample, tally }
+import ../testing/steps { open_draft, open_file, rewrite, row_for, select, sign_sample, tally }
 
 with test_tabs
 
@@ -87,7 +87,7 @@ const older_file: Str = embed "../work/signed_without_facts.json"
 test "a sign-off from before facts were kept has lapsed, and its work can be signed again" {
   tab = open_file(older_file)
   expect tally(tab) == "1 0 0 0" and tab.count(css(".verdict small")) == 1
-  expect tab.is_visible("Facts (3)") and row_for(tab, "(€7m)")[5] == "-7000000"
+  expect tab.is_visible("Facts (3)") and row_for(tab, "(€7m)").amount == "-7000000"
   select(tab, "(€7m)")
   expect tab.is_checked("Negative")
 
@@ -106,7 +106,7 @@ const file_before_segments: Str = embed "../work/signed_with_facts.json"
 test "work from before segments is the group's, and stands as signed until a tag moves" {
   tab = open_file(file_before_segments)
   expect tally(tab) == "1 0 0 0" and tab.texts(css(".verdict small")) == ["with a note"]
-  expect ["€9m", "€5m", "(€7m)"].all(figure => row_for(tab, figure)[1] == "Group")
+  expect ["€9m", "€5m", "(€7m)"].all(figure => row_for(tab, figure).segment == "Group")
   tab.reload()
   tab.click("Sign-off")
   expect tab.is_visible("Signed off")

@@ -1,5 +1,5 @@
 import test_tabs { BrowserTab, css, open_tab }
-import ../steps { open_draft, select }
+import ../testing/steps { open_draft, select }
 
 with test_tabs
 

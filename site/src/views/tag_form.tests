@@ -1,6 +1,7 @@
 import test_tabs { css, open_tab }
-import ../steps {
-  exported, open_draft, open_file, row_for, select, tag_as, tally, title, use_version,
+import ../testing/drafts { title }
+import ../testing/steps {
+  exported, open_draft, open_file, row_for, select, tag_as, tally, use_version,
 }
 
 with test_tabs
@@ -126,8 +127,9 @@ test "a doubtful sign is chosen from the keyboard, and is exported, reloaded and
 
   tab.reload()
   for it in [tab, open_file(exported(tab, "Workpaper, to open here again"))] {
-    expect row_for(it, "(€4.6m)")[4..7] == ["EUR", "4600000", "100000"]
-    expect row_for(it, "(€7m)")[4..6] == ["EUR", "-7000000"]
+    fees = row_for(it, "(€4.6m)")
+    expect fees.money() == "4600000 EUR" and fees.nearest == "100000"
+    expect row_for(it, "(€7m)").money() == "-7000000 EUR"
     select(it, "(€4.6m)")
     expect it.is_checked("Positive") and it.is_disabled("Save changes")
     select(it, "(€7m)")
@@ -141,8 +143,8 @@ test "a figure that's read as positive takes the sign that's chosen too" {
   tag_as(tab, "$0.45", "Result", sign: sign)
   tab.type("Currency", "ZAR")
   tag_as(tab, "5m", "Trading", sign: sign)
-  expect row_for(tab, "$0.45")[4..6] == ["USD", "{minus}0.45"]
-  expect row_for(tab, "5m")[4..6] == ["ZAR", "{minus}5000000"]
+  expect row_for(tab, "$0.45").money() == "{minus}0.45 USD"
+  expect row_for(tab, "5m").money() == "{minus}5000000 ZAR"
 }
 
 test "nothing is asked where the sign is plain, or in a table" {
@@ -156,7 +158,7 @@ test "nothing is asked where the sign is plain, or in a table" {
     select(tab, figure)
     expect not tab.is_visible("Negative")
     tag_as(tab, figure, "Other")
-    expect row_for(tab, figure)[5] == amount
+    expect row_for(tab, figure).amount == amount
   }
 }
 
@@ -168,7 +170,7 @@ test "a new version keeps a chosen sign only while the figure is still in doubt"
 
   tab.click("Undo")
   expect use_version(tab, "{title}\nThe loss was (€8m).") == []
-  expect row_for(tab, "(€8m)")[5] == "8000000"
+  expect row_for(tab, "(€8m)").amount == "8000000"
 }
 
 test "an open form asks, once another tab puts its figure's sign in doubt" {
@@ -187,8 +189,8 @@ test "square metres aren't millions, though euros with a footnote are" {
   tab.type("Scale", "Ones")
   tag_as(tab, "5,000", "Offices")
   tag_as(tab, "€5m", "Rent")
-  expect row_for(tab, "5,000")[4..6] == ["count", "5000"]
-  expect row_for(tab, "€5m")[4..6] == ["EUR", "5000000"]
+  expect row_for(tab, "5,000").money() == "5000 count"
+  expect row_for(tab, "€5m").money() == "5000000 EUR"
 }
 
 const by_business = "{title}\nFees were €8m, of which €7m, or €7.2m, came from households."
@@ -205,7 +207,7 @@ test "a segment is typed or picked by keyboard, and is named wherever its concep
   expect tab.texts(css(".check .title strong")) == ["Fees in Retail"] and tally(tab) == "0 0 1 0"
   expect tab.attribute(css(".mark", text: "€7m"), "data-tip")
     == "Fees in Retail · Year to 31 Dec 2026"
-  expect ["€8m", "€7m"].map(it => row_for(tab, it)[..2].join("|")) == ["Fees|Group", "Fees|Retail"]
+  expect ["€8m", "€7m"].map(it => row_for(tab, it).name()) == ["Fees/Group", "Fees/Retail"]
   expect exported(tab, "Review memo, to print").contains("<li>Fees in Retail: €7.2m, read as")
   tab.click("Facts (3)")
   expect tab.texts(css("tbody tr > :nth-child(2)")) == ["Group", "Retail", "Retail"]
@@ -225,5 +227,5 @@ test "a segment that's typed in another case or spacing is the same one, and Und
   tab.press("enter")
   expect tab.value("Segment") == kept and tally(tab) == verdicts
   tab.click("Undo")
-  expect tally(tab) == "0 0 0 0" and row_for(tab, "€7.2m")[1] == "Trade"
+  expect tally(tab) == "0 0 0 0" and row_for(tab, "€7.2m").segment == "Trade"
 }

@@ -1,6 +1,7 @@
 import ../rules/amounts
 import ../rules/examples { year_end }
-import ./offers { tagged_as_offered, title }
+import ../testing/drafts { spot_of, title }
+import ../testing/papers { tagged_as_offered }
 import ./revisions { revise }
 import ./sample
 
@@ -12,7 +13,7 @@ fn corrected(draft: Str, wrong: Str, right: Str) -> Revision? {
     paper.tag(number.at, Tag { concept: number.text, basis: year_end, scale: :ones })
   }
 
-  correct(paper, numbers.first_where(it => it.text == wrong) else panic("it's not there"), right)
+  correct(paper, spot_of(draft, wrong).number, right)
 }
 
 fn moves(revision: Revision?) -> List<Text> {
@@ -82,7 +83,7 @@ test "correcting a count of months drops the tags whose period it gave, and no o
 // Corrects a draft that was tagged as offered, and returns the tags that it lost.
 fn lost_by(draft: Str, wrong: Str, right: Str) -> List<Text> {
   paper = tagged_as_offered(Workpaper { draft })
-  spot = spots_in(draft).values().first_where(it => it.number.text == wrong) else panic("not there")
+  spot = spot_of(draft, wrong)
   (correct(paper, spot.number, right) else panic("it was refused")).losses()
 }
 

@@ -3,14 +3,14 @@ import test_tabs
 import time
 import ../reading/spots { spots_in }
 import ../rules/facts { Span, month_names }
-import ../steps { open_draft, open_file, row_for, select, tag_as, tally }
-import ./offers { tagged_as_offered }
+import ../testing/drafts { half_year, the_77 }
+import ../testing/papers { tagged_as_offered }
+import ../testing/steps { open_draft, open_file, row_for, select, tag_as, tally }
 import ./periods { periods_given }
 import ./revisions { revise }
 import ./suggestions { suggest }
 import ./workpapers { Workpaper }
 
-const half_year = "Results for the six months ended 30 June 2026"
 const fees = "| €m | H1 2026 | H1 2025 | FY 2025 |\n| Fees | 11 | 12 | 23 |"
 
 test "beside half years, a full year conflicts with the year to 31 December" with test_tabs {
@@ -44,15 +44,16 @@ const signed_file: Str = embed "signed_with_june_full_year.json"
 
 test "a full year that was tagged for June stays so, and stays signed" with test_tabs {
   tab = open_file(signed_file)
-  expect row_for(tab, "23")[2..4] == ["Year to", "2025-06-30"]
+  row = row_for(tab, "23")
+  expect row.period == "Year to" and row.date == "2025-06-30"
   tab.click("Sign-off")
   expect tab.is_visible("Signed off")
 }
 
-// The period of the draft's last figure. The form and a new version have to agree on it.
-fn period_of_last(draft: Str) -> Text {
+// The period of the 77. The form and a new version have to agree on it.
+fn period_of_77(draft: Str) -> Text {
   spots = spots_in(draft)
-  spot = spots.values().last_where(it => it.number.text.contains("77")) else panic("it's gone")
+  spot = the_77(draft)
   entry = suggest(spot, spots, Workpaper { draft })
   given = periods_given(draft, spots)[spot.number.at]
   expect (entry.span, entry.date) == (given.span, some(given.date))
@@ -77,26 +78,26 @@ fn month_end(year: Int, month: Int) -> time.Date {
 test "whichever month a financial year ends in, its interim reports end a full year there" {
   (closing, (length, months)) = (each(1..=12), each(("six", 6), ("nine", 9)))
   end = month_end(2026, (closing + months - 1) % 12 + 1)
-  title = "Results for the {length} months ended {end.day} {month_names[end.month - 1]} 2026"
+  opening = "Results for the {length} months ended {end.day} {month_names[end.month - 1]} 2026"
   for body in bodies {
     for year in [2024, 2025] {
       for written in [" {year}", "{year}"] {
-        draft = "{title}\n{body.replace("@", written)}"
-        expect "{draft} {period_of_last(draft)}" == "{draft} year {month_end(year, closing)}"
+        draft = "{opening}\n{body.replace("@", written)}"
+        expect "{draft} {period_of_77(draft)}" == "{draft} year {month_end(year, closing)}"
       }
     }
   }
 }
 
 test "in any other report, a full year takes the report's day and month" {
-  (title, date) = each(
+  (opening, date) = each(
     ("Results for the year ended 30 June 2026", "2025-06-30"),
     ("Results for the three months ended 31 March 2026", "2025-03-31"),
     ("Results as at 30 September 2026", "2025-09-30"),
     ("Results for H2 2026", "2025-12-31"),
     ("Results for the second half ended 31 March 2026", "2025-03-31"),
   )
-  expect period_of_last("{title}\n€m\t{each("FY 2025", "FY2025")}\nFees\t77") == "year {date}"
+  expect period_of_77("{opening}\n€m\t{each("FY 2025", "FY2025")}\nFees\t77") == "year {date}"
 }
 
 test "a part of a financial year, or one with a date of its own, isn't moved" {
@@ -112,7 +113,7 @@ test "a part of a financial year, or one with a date of its own, isn't moved" {
   )
   figures = if heading.has('\t') { "1\t77" } else { "77" }
   draft = "{half_year}\n€m\t{heading.replace("@", each(" 2025", "2025"))}\nFees\t{figures}"
-  expect period_of_last(draft) == period
+  expect period_of_77(draft) == period
 }
 
 test "a full year is offered the same, whichever dates have been tagged" {
@@ -121,11 +122,11 @@ test "a full year is offered the same, whichever dates have been tagged" {
 }
 
 test "a new title drops a full year's tag just if it moves that year's end" {
-  (title, is_dropped) = each(
+  (opening, is_dropped) = each(
     ("Results for the nine months ended 30 September 2026", false),
     ("Results for the six months ended 30 September 2026", true),
     ("Results for the nine months ended 30 June 2026", true),
   )
   paper = tagged_as_offered(Workpaper { draft: "{half_year}\n{fees}" })
-  expect revise(paper, "{title}\n{fees}").losses().has("Fees, 23") == is_dropped
+  expect revise(paper, "{opening}\n{fees}").losses().has("Fees, 23") == is_dropped
 }

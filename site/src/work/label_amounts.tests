@@ -1,9 +1,9 @@
 // A row's label may have an amount in it, which says nothing about the units of the row's figures.
 import test_tabs
-import ../steps { amounts_exported, open_draft, select }
 import ../reading/spots { spots_in }
+import ../testing/drafts { title }
+import ../testing/steps { open_draft, select, sheet }
 import ./columns { rest_of_column }
-import ./offers { title }
 import ./suggestions { suggest }
 import ./workpapers { Workpaper }
 
@@ -26,7 +26,7 @@ test "a column is tagged in its table's units, but for rows with units alone" wi
 
   select(tab, "500")
   tab.click("Tag 7 more in this column too")
-  expect amounts_exported(tab)
+  expect sheet(tab).map(row => row.money())
     == [
       "500000000", "300000000", "7000000", "12000000", "26000000", "9100000000", "45000", "1.25",
     ].map(amount => "{amount} EUR")

@@ -4,9 +4,10 @@ import ../rules/amounts { Scale }
 import ../rules/examples { year_end }
 import ../rules/facts { Span, segment_label }
 import ../rules/sums { Breakdown }
+import ../testing/drafts { half_year, spot_of, title, with_bars_or_tabs }
+import ../testing/papers { checks_in, periods_in, tagged_as_offered }
 import ./corrections { correct }
 import ./explanations { explain }
-import ./offers { checks_in, periods_in, tagged_as_offered, title, with_bars_or_tabs }
 import ./revisions { revise }
 import ./suggestions { suggest }
 import ./tags { Tag }
@@ -47,7 +48,6 @@ const by_units = """
   | Loans | 1,300 | 1,200 | 1.0 | 0.9 |
   """
 
-const half_year = "Results for the six months ended 30 June 2026"
 const two_parts = Breakdown { whole: none, parts: ["Retail", "Commercial"] }
 
 fn as_offered(grid: Str, above: Str = title, breakdown: Breakdown = two_parts) -> Workpaper {
@@ -96,7 +96,7 @@ test "a new version that changes a merged heading drops the tags in all its colu
 
 test "so does a new version or a correction that changes a merged year" {
   paper = as_offered(each(with_bars_or_tabs(by_year)))
-  year = spots_in(paper.draft)[paper.draft.find_bytes("2025") else panic("it's gone")].number
+  year = spot_of(paper.draft, "2025").number
   for revision in [
     some(revise(paper, paper.draft.replace("2025", "2024"))),
     correct(paper, year, "2024"),
@@ -291,9 +291,8 @@ test "correcting a merged heading's months, units or segment drops the tags in a
     "\tOther\t{heading}\t\n\tActual\tActual\tPlan\nFees (€)\t7\t8\t9",
     breakdown: regions,
   )
-  number =
-    spots_in(paper.draft).values().first_where(it => it.number.text == was) else panic("it's gone")
-  losses = correct(paper, number.number, now)?.losses() else panic("it was refused")
+  losses =
+    correct(paper, spot_of(paper.draft, was).number, now)?.losses() else panic("it was refused")
   expect losses.map(it => it.cut_last(' ').1 else "").filter(it => it is "8" | "9") == ["8", "9"]
 }
 

@@ -3,6 +3,7 @@ import ../reading/documents { lay_out }
 import ../reading/spots { find_spots }
 import ../rules/examples { year_end }
 import ../rules/sums { Breakdown }
+import ../testing/papers { seen_by_ines }
 import ./revisions { revise }
 import ./tags { Tag }
 import ./workpapers { Workpaper, segment_named }
@@ -16,7 +17,7 @@ fn noted(draft: Str) -> Workpaper {
   }
 
   check = paper.checks()[0]
-  paper.notes[check.id()] = Note(check, Remark { reviewer: "Ines", text: "Seen.", at: Clock.now() })
+  paper.notes[check.id()] = Note(check, seen_by_ines())
   paper
 }
 
@@ -61,7 +62,7 @@ test "a note on a breakdown stops counting when a figure moves from one part to 
   }
 
   check = paper.checks()[0]
-  paper.notes[check.id()] = Note(check, Remark { reviewer: "Ines", text: "Seen.", at: Clock.now() })
+  paper.notes[check.id()] = Note(check, seen_by_ines())
   expect not needs_note(paper)
   paper.tag(4, Tag { ..fees, segment: "B" })
   expect needs_note(paper)

@@ -1,12 +1,13 @@
 // Rows of figures that look a little like headings, or like prose.
 import json
 import test_tabs { BrowserTab, css }
-import ../steps { open_draft, select, use_version }
 import ../reading/documents { lay_out }
 import ../reading/pastes { tidy }
 import ../reading/spots { spots_in }
+import ../testing/drafts { spot_of, title }
+import ../testing/papers { tagged_as_offered }
+import ../testing/steps { open_draft, select, use_version }
 import ./corrections { correct }
-import ./offers { tagged_as_offered, title }
 import ./revisions { revise }
 import ./signing { standing_of }
 import ./suggestions { suggest }
@@ -213,7 +214,7 @@ test "tags stay with a row whose leader grows, or whose figure is corrected to a
   paper = tagged_as_offered(Workpaper { draft: "{title}\n{regions}" })
   expect revise(paper, paper.draft.replace("....  ", "......")).losses() == []
 
-  spot = spots_in(paper.draft).values().first_where(it => it.number.text == "21") else panic("gone")
+  spot = spot_of(paper.draft, "21")
   revision = correct(paper, spot.number, "2,100,000") else panic("it was refused")
   expect revision.paper.read_facts().count(fact => fact.is_in_table) == 6
 }

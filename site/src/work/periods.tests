@@ -1,7 +1,7 @@
 import ../reading/spots { spots_in }
 import ../rules/facts { Basis }
-import ./notes { Remark }
-import ./offers { checks_in, periods_in, tagged_as_offered, title, with_bars_or_tabs }
+import ../testing/drafts { last_year, the_77, this_year, title, with_bars_or_tabs }
+import ../testing/papers { checks_in, periods_in, seen_by_ines, tagged_as_offered }
 import ./revisions { revise }
 import ./signing { sign }
 import ./suggestions { suggest }
@@ -14,9 +14,6 @@ const income = """
   | Loans | 5.0 | 6.0 |
   """
 
-const this_year = "Year to 31 Dec 2026"
-const last_year = "Year to 31 Dec 2025"
-
 fn as_offered(body: Str) -> Workpaper { tagged_as_offered(Workpaper { draft: "{title}\n{body}" }) }
 
 test "an amount gives no period to the rest of its sentence, or to the table under it" {
@@ -24,7 +21,7 @@ test "an amount gives no period to the rest of its sentence, or to the table und
   var paper = as_offered("Fees were €2.9m (2025: €2.4m).{between}{grid}")
   expect periods_in(paper) == [this_year, last_year, this_year, last_year, this_year, last_year]
   expect checks_in(paper) == ["≠ Fees, {last_year}", "= Fees, {this_year}"]
-  expect not sign(edit paper, Remark { reviewer: "Ines", text: "Seen.", at: Clock.now() })
+  expect not sign(edit paper, seen_by_ines())
 }
 
 test "a new version that changes 2.8m to 2.9m drops no tag" {
@@ -96,20 +93,16 @@ table Size | text: Str {
   in_full  | " million"
 }
 
-fn spot_of_77(spots: Map<Int, Spot>) -> Spot {
-  spots.values().last_where(it => it.number.text.contains("77")) else panic("it's gone")
-}
-
 // A new version goes by this period.
 fn given_in(draft: Str) -> Text? {
   spots = spots_in(draft)
-  period = try period_given(spot_of_77(spots), period_of_report(draft, spots.values()))
+  period = try period_given(the_77(draft), period_of_report(draft, spots.values()))
   Basis { span: period.span, date: period.date, currency: "EUR" }.period()
 }
 
 fn offered_in(draft: Str) -> (Span, time.Date?) {
   spots = spots_in(draft)
-  entry = suggest(spot_of_77(spots), spots, Workpaper { draft })
+  entry = suggest(the_77(draft), spots, Workpaper { draft })
   (entry.span, entry.date)
 }
 

@@ -2,9 +2,10 @@ import json
 import ../rules/examples { year_end }
 import ../rules/facts { Basis, Segment }
 import ../rules/sums { Breakdown }
+import ../testing/drafts { last_year, this_year, title }
+import ../testing/papers { checks_in, tagged_as_offered }
 import ./explanations { equation }
 import ./notes { Remark, is_open }
-import ./offers { checks_in, tagged_as_offered, title }
 import ./revisions { revise }
 import ./signing { sign, standing_of }
 
@@ -16,9 +17,6 @@ const income = """
   | Total income | 71 | 60 |
   Commissions were €21 million (2025: €19 million).
   """
-
-const this_year = "Year to 31 Dec 2026"
-const last_year = "Year to 31 Dec 2025"
 
 fn sum_of(total: Str, parts: [Text]) -> Sum {
   Sum { total, parts: parts.map(concept => Part { concept }) }

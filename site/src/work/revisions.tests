@@ -2,6 +2,7 @@ import time
 import ../rules/examples { year_end }
 import ../rules/facts { Basis, Span }
 import ../rules/sums { Breakdown }
+import ../testing/drafts { spot_of }
 import ./corrections { correct }
 import ./sample
 
@@ -284,6 +285,6 @@ test "correcting a number in a segment's name drops the tags that it gave a segm
   (segment, losses) = each((some("Region 1"), 1), (some("Region 2"), 0))
   var paper = costs_in(segment, draft)
   paper.declare_breakdown(Breakdown { whole: none, parts: ["Region 1", "Region 2"] })
-  one = spots_in(draft).values().first_where(it => it.number.text == "1") else panic("it's gone")
+  one = spot_of(draft, "1")
   expect correct(paper, one.number, "2")?.losses().size == losses
 }

@@ -3,12 +3,13 @@ import ../rules/sums { Breakdown, Part, Sum }
 import ./suggestions { suggest }
 import ./workpapers { Workpaper }
 
-const title = "Commercial Bank results for the year ended 31 December 2026"
+// It names a segment.
+const bank_title = "Commercial Bank results for the year ended 31 December 2026"
 
 // Gives the concept and the segment that each figure is offered. The group's is blank.
 fn offered(body: Str) -> List<Text> {
   paper = Workpaper {
-    draft: "{title}\n{body}",
+    draft: "{bank_title}\n{body}",
     sums: [Sum { total: "Fees", parts: [Part { concept: "Commercial paper" }] }],
     breakdowns: [Breakdown { whole: none, parts: ["Retail", "Commercial"] }],
   }
@@ -41,7 +42,7 @@ test "a section's heading gives a segment only if it names just one" {
     ("Retail banking", "Retail"),
     ("Retail: what retail did", "Retail"),
     ("Retail\nOutlook", ""),
-    (title, "Commercial"),
+    (bank_title, "Commercial"),
   )
   expect offered("{heading}\nFees were €9 million.") == ["Fees/{segment}"]
 }

@@ -1,21 +1,20 @@
 import ../reading/spots
 import ../rules/amounts
 import ../rules/examples { year_end }
+import ../testing/papers { seen_by_ines }
 import ./notes { Note }
 import ./revisions { revise }
 import ./sample
 import ./tags { Tag }
 
-fn remark() -> Remark { Remark { reviewer: "Ines", text: "Seen.", at: Clock.now() } }
-
 fn with_notes() -> Workpaper {
   var paper = sample.workpaper
-  for check in paper.checks()[..3] { paper.notes[check.id()] = Note(check, remark()) }
+  for check in paper.checks()[..3] { paper.notes[check.id()] = Note(check, seen_by_ines()) }
 
   paper
 }
 
-fn signs(take paper: Workpaper) -> Bool { sign(edit paper, remark()) }
+fn signs(take paper: Workpaper) -> Bool { sign(edit paper, seen_by_ines()) }
 
 test "a sign-off needs some tags, and a note on each check that didn't pass" {
   expect not signs(Workpaper { draft: "Fees were €5m." })
@@ -30,7 +29,7 @@ test "a note outlasts a change elsewhere, but not one to its own figures" {
 
 test "any change makes a sign-off lapse, and saving it doesn't" {
   var paper = with_notes()
-  said = remark()
+  said = seen_by_ines()
   expect sign(edit paper, said)
   expect standing_of(json.decode<Workpaper>(json.encode(paper))) == :signed(said)
 
@@ -51,7 +50,7 @@ test "tags that are on no number aren't something to sign" {
 }
 
 test "a file whose fingerprint is right isn't shown as signed while a check is open" {
-  said = remark()
+  said = seen_by_ines()
   sign_off = SignOff {
     remark: said,
     fingerprint: fingerprint(sample.workpaper),
@@ -107,7 +106,7 @@ test "a sign-off stands for the facts that were signed, and for no others" (
     paper.tag(at, Tag { concept: "Item {at}", basis: year_end, scale: :ones })
   }
 
-  expect sign(edit paper, remark()) and paper.checks() == []
+  expect sign(edit paper, seen_by_ines()) and paper.checks() == []
   facts = paper.read_facts()
   expect stands_for(paper, facts)
   expect stands_for(paper, facts.map(fact => Fact { ..fact, place: "Worded anew" }))

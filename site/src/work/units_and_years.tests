@@ -4,9 +4,9 @@ import time
 import ../reading/spots { spots_in }
 import ../rules/examples { year_end }
 import ../rules/facts { Basis, Currency, Span }
-import ../steps { open_draft, rewrite, select, tag_as, tally, use_version }
+import ../testing/drafts { spot_of, the_77, title }
+import ../testing/steps { open_draft, rewrite, select, tag_as, tally, use_version }
 import ./corrections { correct }
-import ./offers { title }
 import ./revisions { revise }
 import ./tags { Tag }
 import ./workpapers { Workpaper }
@@ -133,9 +133,7 @@ fn must_drop(changed: Place, names: [Bool]) -> Bool {
 // Tags the 77 alone.
 fn with_77(draft: Str, basis: Basis = year_end) -> Workpaper {
   var paper = Workpaper { draft }
-  spot =
-    spots_in(draft).values().first_where(it => it.number.text.contains("77")) else panic("gone")
-  paper.tag(spot.number.at, Tag { concept: "Fees", basis, scale: :millions })
+  paper.tag(the_77(draft).number.at, Tag { concept: "Fees", basis, scale: :millions })
   paper
 }
 
@@ -248,7 +246,7 @@ test "a correction drops a tag if it changes its units, even from one amount" {
     ("€m\t2026\nTax\t1\nIn €00\t\nFees\t77", "€00", "€000"),
   )
   paper = with_77("{title}\n{grid}")
-  spot = spots_in(paper.draft).values().first_where(it => it.number.text == was) else panic("gone")
+  spot = spot_of(paper.draft, was)
   expect correct(paper, spot.number, now)?.losses() == ["Fees, 77"]
 }
 

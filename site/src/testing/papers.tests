@@ -1,13 +1,13 @@
-// Takes the form's offers as an analyst does who only presses Enter.
+// Makes workpapers and reads them back, for tests that need no page.
 import ../reading/spots { spots_in }
 import ../rules/checks { Check }
-import ./suggestions { suggest }
-import ./workpapers { Workpaper }
+import ../work/notes { Remark }
+import ../work/suggestions { suggest }
+import ../work/workpapers { Workpaper }
 
-pub const title = "Results for the year ended 31 December 2026"
-
-// The tables go first. A figure that's offered no concept is tagged as Fees, and one that's asked
-// about keeps the sign that was read.
+// Takes the form's offers as an analyst does who only presses Enter. The tables go first. A figure
+// that's offered no concept is tagged as Fees, and one that's asked about keeps the sign it's read
+// with.
 pub fn tagged_as_offered(take paper: Workpaper) -> Workpaper {
   spots = spots_in(paper.draft)
   for spot in spots.values().sorted_by(it => it.setting is :prose(_)) {
@@ -36,8 +36,4 @@ fn about(check: Check) -> Text {
   "{subject.name()}{kind}, {subject.basis.period()}"
 }
 
-// A table that's written with bars, and the same table with tabs.
-pub fn with_bars_or_tabs(grid: Str) -> List<Text> {
-  rows = grid.lines().filter(line => not line.starts_with("|-"))
-  ["{grid}", rows.map(row => row[1..row.size - 1].replace("|", "\t")).join("\n")]
-}
+pub fn seen_by_ines() -> Remark { Remark { reviewer: "Ines", text: "Seen.", at: Clock.now() } }

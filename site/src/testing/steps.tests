@@ -1,8 +1,6 @@
 // Steps that the page tests share.
-import csv
 import test_tabs { BrowserTab, css, open_tab }
-
-pub const title = "Results for the year ended 31 December 2026"
+import ./sheets { SheetRow, rows_in }
 
 pub fn open_draft(draft: Str) -> BrowserTab {
   tab = open_tab("/")
@@ -46,15 +44,12 @@ pub fn exported(tab: BrowserTab, item: Str) -> Text {
   (tab.downloads().last() else panic("nothing was downloaded")).text()
 }
 
-pub fn row_for(tab: BrowserTab, printed: Str) -> List<Text> {
-  rows = csv.rows(exported(tab, "Facts and notes, for a spreadsheet"), ',')
-  rows.first_where(row => row[7] == printed) else panic("that figure wasn't exported")
+pub fn sheet(tab: BrowserTab) -> List<SheetRow> {
+  rows_in(exported(tab, "Facts and notes, for a spreadsheet"))
 }
 
-// Each fact's amount and currency, in the spreadsheet's order.
-pub fn amounts_exported(tab: BrowserTab) -> List<Text> {
-  rows = csv.rows(exported(tab, "Facts and notes, for a spreadsheet"), ',')
-  rows[1..].map(row => "{row[5]} {row[4]}")
+pub fn row_for(tab: BrowserTab, printed: Str) -> SheetRow {
+  sheet(tab).first_where(row => row.printed == printed) else panic("that figure wasn't exported")
 }
 
 // Opens a workpaper's file in a browser that has only the sample.
