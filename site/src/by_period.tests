@@ -2,7 +2,8 @@
 import test_tabs { BrowserTab, css }
 import ./testing/drafts { title }
 import ./testing/steps {
-  declare_breakdown, open_draft, open_file, rewrite, row_for, select, tag_as, tally, use_version,
+  declare_breakdown, one_is_open, open_draft, open_file, rewrite, row_for, select, stamp, tag_as,
+  tally, use_version,
 }
 
 with test_tabs
@@ -16,13 +17,6 @@ const fees = """
   | Loans | 5.0 | 6.0 |
   """
 
-fn shows_at_sign_off(tab: BrowserTab, text: Str) -> Bool {
-  tab.click("Sign-off")
-  tab.is_visible(text)
-}
-
-const one_is_open = "1 check needs a correction or a reviewer’s note before sign-off."
-
 test "tagged as offered, last year's fees conflict with the table, and need a note" {
   tab = open_draft("{title}\n{fees}")
   select(tab, "2.9")
@@ -32,7 +26,7 @@ test "tagged as offered, last year's fees conflict with the table, and need a no
   }
 
   expect tally(tab) == "1 0 0 1"
-  expect shows_at_sign_off(tab, one_is_open) and not tab.is_visible("Sign off")
+  expect stamp(tab) == :blank and tab.is_visible(one_is_open) and not tab.is_visible("Sign off")
 }
 
 // The page that took "€2.9m" for nine months tagged that draft as offered, and signed it.
@@ -41,17 +35,17 @@ const signed_file: Str = embed "work/signed_as_nine_months.json"
 test "a tag that was saved as nine months stays so, and stays signed, until it's changed" {
   tab = open_file(signed_file)
   expect row_for(tab, "€2.4m").period == "9 months to"
-  expect tally(tab) == "0 0 0 1" and shows_at_sign_off(tab, "Signed off")
+  expect tally(tab) == "0 0 0 1" and stamp(tab) == :signed
 
   expect use_version(tab, "{title}\n{fees}\nOutlook") == []
   expect row_for(tab, "€2.4m").period == "9 months to"
   tab.click("Undo")
-  expect shows_at_sign_off(tab, "Signed off")
+  expect stamp(tab) == :signed
 
   select(tab, "€2.4m")
   tab.type("Period", "Year to")
   tab.click("Save changes")
-  expect tally(tab) == "1 0 0 1" and shows_at_sign_off(tab, one_is_open)
+  expect tally(tab) == "1 0 0 1" and stamp(tab) == :lapsed and tab.is_visible(one_is_open)
   expect row_for(tab, "€2.4m").sign_off.starts_with("LAPSED")
 }
 

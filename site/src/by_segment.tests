@@ -2,8 +2,8 @@
 import test_tabs { BrowserTab, css }
 import ./testing/drafts { title }
 import ./testing/steps {
-  declare_breakdown, exported, open_draft, open_file, rewrite, row_for, select, sheet, tally,
-  use_version,
+  add_note, checks_listed, declare_breakdown, declare_sum, exported, one_is_open, open_draft,
+  open_file, rewrite, row_for, select, sheet, sign_work, stamp, tag_column, tally, use_version,
 }
 
 with test_tabs
@@ -24,30 +24,17 @@ const by_business = "Group = Retail + Commercial + Central"
 fn open_results() -> BrowserTab {
   tab = open_draft("{title}\n{prose}\n\n{grid}")
   declare_breakdown(tab, by_business)
-  for figure in ["2,010", "1,120", "(25)", "3,105"] {
-    select(tab, figure)
-    tab.click("Tag 3 more in this column too")
-  }
+  for figure in ["2,010", "1,120", "(25)", "3,105"] { tag_column(tab, figure, 3) }
 
   for _ in 0..3 { tab.press("enter") }
 
-  tab.click("Sums")
-  tab.type("The total", "Total income")
-  for part in ["Interest", "Fees"] {
-    tab.type("is the sum of", part)
-    for key in ["down", "enter"] { tab.press(key) }
-  }
-
-  tab.click("Save the sum")
+  declare_sum(tab, "Total income", ["Interest", "Fees"])
   tab
 }
 
-// Each check's sign and title, in order, with the breakdown's equation left off.
+// They're all for 2026, so that's left off, and so is the breakdown's equation.
 fn checks(tab: BrowserTab) -> List<Text> {
-  tab.click("Checks")
-  signs = tab.texts(css(".check .sign"))
-  titles = tab.texts(css(".check .title strong")).map(it => it.replace(" {by_business}", ""))
-  List.filled_by(signs.size, i => "{signs[i]} {titles[i]}").sorted()
+  checks_listed(tab).map(it => it.replace(" {by_business}", "").replace(" 2026", "")).sorted()
 }
 
 const as_tagged: List<Text> = [
@@ -204,35 +191,27 @@ test "tags follow their columns, and are dropped when their heading names anothe
   expect use_version(tab, section.replace("@", "Commercial")) == []
 }
 
-fn is_signed(tab: BrowserTab) -> Bool {
-  tab.click("Sign-off")
-  tab.is_visible("Signed off")
-}
-
 test "a breakdown in conflict needs a note, and a new one lapses the sign-off" {
   set_time_limit(120s)
   tab = open_results()
   tab.click("Sign-off")
-  expect tab.is_visible("1 check needs a correction or a reviewer’s note before sign-off.")
+  expect tab.is_visible(one_is_open)
   expect not tab.is_visible("Sign off")
-  tab.click("Add a reviewer’s note")
-  tab.type("Note on this check", "A levy is unallocated.")
-  tab.type("Reviewer’s name", "Ines")
-  tab.click("Save the note")
+  add_note(tab, "A levy is unallocated.")
   expect sheet(tab)
     .all(row => row.notes.ends_with("A levy is unallocated.") == (row.concept == "Costs"))
 
-  tab.type("Sign-off note", "Fit to file.")
-  tab.click("Sign off")
+  sign_work(tab)
   tab.reload()
-  expect is_signed(tab) and is_signed(open_file(exported(tab, "Workpaper, to open here again")))
+  expect stamp(tab) == :signed
+  expect stamp(open_file(exported(tab, "Workpaper, to open here again"))) == :signed
 
   declare_breakdown(tab, "Retail = Mortgages + Cards")
-  expect tally(tab) == "1 0 3 7" and not is_signed(tab)
+  expect tally(tab) == "1 0 3 7" and stamp(tab) == :lapsed
   cell = sheet(tab)[0].sign_off
   expect cell.starts_with("LAPSED") and cell.ends_with("Fit to file.\n1 breakdown has no check.")
   tab.click("Undo")
-  expect is_signed(tab)
+  expect stamp(tab) == :signed
 }
 
 test "each panel fits a phone, with segments in it" {

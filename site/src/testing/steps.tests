@@ -24,19 +24,54 @@ pub fn tally(tab: BrowserTab) -> Text {
   tab.texts(css(".tally strong")).join(" ")
 }
 
+// Each check's sign and title, in order. One in euros for a calendar year ends in just that year.
+pub fn checks_listed(tab: BrowserTab) -> List<Text> {
+  tab.click("Checks")
+  (signs, titles) = (tab.texts(css(".check .sign")), tab.texts(css(".check .title")))
+  List
+    .filled_by(signs.size, i => "{signs[i]} {titles[i]}")
+    .map(it => it.replace(" Year to 31 Dec", "").replace(" · EUR", ""))
+}
+
+// Writes Ines's note on the first check in the open panel that has none.
+pub fn add_note(tab: BrowserTab, text: Str) {
+  tab.click(css("section:first-of-type button", text: "Add a reviewer’s note"))
+  tab.type("Note on this check", text)
+  tab.type("Reviewer’s name", "Ines")
+  tab.click("Save the note")
+}
+
+// With no `reviewer`, the name is the one that the page has kept from a note.
+pub fn sign_work(tab: BrowserTab, reviewer: Str? = none, note: Str = "Fit to file.") {
+  tab.click("Sign-off")
+  tab.type("Sign-off note", note)
+  if reviewer is some(name) { tab.type("Reviewer’s name", name) }
+  tab.click("Sign off")
+}
+
 // Writes a note on each of the sample's three open checks, and signs it off.
 pub fn sign_sample(tab: BrowserTab) {
   tab.click("Sign-off")
   for note in ["Includes <off-book> losses.", "A typo, to be mended.", "=Added by hand."] {
-    tab.click(css("section:first-of-type button", text: "Add a reviewer’s note"))
-    tab.type("Note on this check", note)
-    tab.type("Reviewer’s name", "Ines")
-    tab.click("Save the note")
+    add_note(tab, note)
   }
 
-  tab.type("Sign-off note", "Fit to file.")
-  tab.click("Sign off")
+  sign_work(tab)
 }
+
+pub type Stamp = blank | signed | lapsed
+
+pub fn stamp(tab: BrowserTab) -> Stamp {
+  tab.click("Sign-off")
+  match tab.texts(css(".stamp h2")) {
+    [] => :blank
+    ["Signed off"] => :signed
+    ["This sign-off has lapsed"] => :lapsed
+    else => panic("the stamp says something else")
+  }
+}
+
+pub const one_is_open = "1 check needs a correction or a reviewer’s note before sign-off."
 
 pub fn exported(tab: BrowserTab, item: Str) -> Text {
   tab.click("Export")
@@ -77,6 +112,26 @@ pub fn tag_as(tab: BrowserTab, figure: Str, concept: Str, sign: Str? = none) {
   tab.type("Concept", concept)
   if sign is some(choice) { tab.click(choice) }
   tab.press_in("Concept", "enter")
+}
+
+// Tags a figure as it's offered, along with this many more in its column.
+pub fn tag_column(tab: BrowserTab, figure: Str, more: Int) {
+  select(tab, figure)
+  tab.click("Tag {more} more in this column too")
+}
+
+// Picks the first concept that a field of the sum's form lists for this text.
+pub fn pick_concept(tab: BrowserTab, field: Str, typed: Str) {
+  tab.type(field, typed)
+  for key in ["down", "enter"] { tab.press(key) }
+}
+
+pub fn declare_sum(tab: BrowserTab, total: Str, parts: [Text]) {
+  tab.click("Sums")
+  tab.type("The total", total)
+  for part in parts { pick_concept(tab, "is the sum of", part) }
+
+  tab.click("Save the sum")
 }
 
 // Fills in the form for a breakdown that's written as in "Group = North + South".

@@ -2,7 +2,8 @@ import test_tabs { css, open_tab }
 import ../testing/drafts { title }
 import ../testing/sheets { SheetRow }
 import ../testing/steps {
-  exported, open_draft, open_file, rewrite, row_for, select, sheet, sign_sample, tag_as, tally,
+  add_note, declare_sum, exported, open_draft, open_file, rewrite, row_for, select, sheet,
+  sign_sample, sign_work, stamp, tag_as, tag_column, tally,
 }
 
 with test_tabs
@@ -77,8 +78,7 @@ test "a signed workpaper opens in another browser as it was" {
   other.type("Open", "work.json")
   other.click("Replace")
   expect tally(other) == "2 1 8 6"
-  other.click("Sign-off")
-  expect other.is_visible("Signed off")
+  expect stamp(other) == :signed
 }
 
 test "any other file is refused, and nothing changes" {
@@ -99,23 +99,12 @@ test "a sum's verdict and its note are on every appearance of its total" {
   tab = open_draft(
     "{title}\nTotal income was €900 million, or about €0.9 billion.\n€m\t2026\nFees\t300\nInterest\t500\nTotal income\t900"
   )
-  select(tab, "300")
-  tab.click("Tag 2 more in this column too")
+  tag_column(tab, "300", 2)
   for figure in ["€900 million", "€0.9 billion"] { tag_as(tab, figure, "Total income") }
 
-  tab.click("Sums")
-  tab.type("The total", "Total income")
-  for part in ["Fees", "Interest"] {
-    tab.type("is the sum of", part)
-    for key in ["down", "enter"] { tab.press(key) }
-  }
-
-  tab.click("Save the sum")
+  declare_sum(tab, "Total income", ["Fees", "Interest"])
   tab.click("Checks")
-  tab.click("Add a reviewer’s note")
-  tab.type("Note on this check", "Rent is missing.")
-  tab.type("Reviewer’s name", "Ines")
-  tab.click("Save the note")
+  add_note(tab, "Rent is missing.")
   expect tab.texts(css(".check.is-exact .title strong")) == ["Total income"]
 
   (interest, result) = each(("500", "Conflict"), ("600", "Exact"), ("601", "Rounding"))
@@ -134,10 +123,7 @@ test "untagged work doesn't block a sign-off, and each row of the spreadsheet co
   )
   tag_as(tab, "€1,249 million", "Profit")
   tag_as(tab, "€80 million", "Cash")
-  tab.click("Sign-off")
-  tab.type("Sign-off note", "Fit to file.")
-  tab.type("Reviewer’s name", "Ines")
-  tab.click("Sign off")
+  sign_work(tab, reviewer: "Ines")
 
   for it in [tab, open_file(exported(tab, "Workpaper, to open here again"))] {
     for figure in ["€1,249 million", "€80 million"] {

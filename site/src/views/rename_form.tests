@@ -1,7 +1,8 @@
 import test_tabs { BrowserTab, css, open_tab, wait }
 import ../testing/drafts { title }
 import ../testing/steps {
-  declare_breakdown, exported, open_draft, open_file, row_for, select, sheet, tag_as, use_version,
+  add_note, checks_listed, declare_breakdown, declare_sum, exported, open_draft, open_file,
+  pick_concept, row_for, select, sheet, sign_work, stamp, tag_as, tag_column, use_version,
 }
 
 with test_tabs
@@ -16,25 +17,13 @@ const draft = """
   Commissions were €21 million (2025: €19 million).
   """
 
-fn add_part(tab: BrowserTab, concept: Str) {
-  tab.type("is the sum of", concept)
-  for key in ["down", "enter"] { tab.press(key) }
-}
-
 fn open_results() -> BrowserTab {
   tab = open_draft(draft)
-  for figure in ["50", "40"] {
-    select(tab, figure)
-    tab.click("Tag 2 more in this column too")
-  }
+  for figure in ["50", "40"] { tag_column(tab, figure, 2) }
 
   for figure in ["€21 million", "€19 million"] { tag_as(tab, figure, "Commissions") }
 
-  tab.click("Sums")
-  tab.type("The total", "Total income")
-  for part in ["Interest", "Fees"] { add_part(tab, part) }
-
-  tab.click("Save the sum")
+  declare_sum(tab, "Total income", ["Interest", "Fees"])
   tab
 }
 
@@ -55,47 +44,24 @@ fn sums(tab: BrowserTab) -> List<Text> {
   tab.texts(css(".equation"))
 }
 
-fn checks(tab: BrowserTab) -> List<Text> {
-  tab.click("Checks")
-  (signs, titles) = (tab.texts(css(".check .sign")), tab.texts(css(".check .title")))
-  List
-    .filled_by(signs.size, i => "{signs[i]} {titles[i]}")
-    .map(it => it.replace(" Year to 31 Dec", "").replace(" · EUR", ""))
-}
-
 fn concepts(tab: BrowserTab) -> Text { sheet(tab).map(row => row.concept).join(", ") }
 
-fn write_note(tab: BrowserTab) {
+fn note_the_conflict(tab: BrowserTab) {
   tab.click("Sign-off")
-  tab.click("Add a reviewer’s note")
-  tab.type("Note on this check", "A levy is left out.")
-  tab.type("Reviewer’s name", "Ines")
-  tab.click("Save the note")
-}
-
-fn sign(tab: BrowserTab) {
-  tab.click("Sign-off")
-  tab.type("Sign-off note", "Fit to file.")
-  tab.type("Reviewer’s name", "Omar")
-  tab.click("Sign off")
+  add_note(tab, "A levy is left out.")
 }
 
 fn open_signed() -> BrowserTab {
   tab = open_results()
-  write_note(tab)
-  sign(tab)
+  note_the_conflict(tab)
+  sign_work(tab, reviewer: "Omar")
   tab
-}
-
-fn stamp(tab: BrowserTab) -> Text {
-  tab.click("Sign-off")
-  tab.texts(css(".stamp h2"))[0]
 }
 
 test "a rename reaches the tags, the sum and the exports, and leaves the draft" {
   set_time_limit(120s)
   tab = open_results()
-  expect checks(tab) == ["≠ Total income, as a sum 2025", "= Total income, as a sum 2026"]
+  expect checks_listed(tab) == ["≠ Total income, as a sum 2025", "= Total income, as a sum 2026"]
   enter_name(tab, "50", "Net interest income")
   expect outlook(tab) == "The new name replaces Interest in every tag and sum."
   tab.click("Rename everywhere")
@@ -103,7 +69,7 @@ test "a rename reaches the tags, the sum and the exports, and leaves the draft" 
   expect tab.value("Concept") == "Net interest income"
 
   expect sums(tab) == ["Total income = Net interest income + Fees"]
-  expect checks(tab) == ["≠ Total income, as a sum 2025", "= Total income, as a sum 2026"]
+  expect checks_listed(tab) == ["≠ Total income, as a sum 2025", "= Total income, as a sum 2026"]
   expect concepts(tab).starts_with("Net interest income, Net interest income, Fees,")
   expect not concepts(tab).contains("Interest")
   expect exported(tab, "Review memo, to print")
@@ -111,7 +77,7 @@ test "a rename reaches the tags, the sum and the exports, and leaves the draft" 
   expect tab.texts(css(".report tbody tr > :first-child"))[0] == "Interest"
 
   expect use_version(tab, draft.replace("50", "51")) == []
-  expect checks(tab) == ["≠ Total income, as a sum 2025", "≈ Total income, as a sum 2026"]
+  expect checks_listed(tab) == ["≠ Total income, as a sum 2025", "≈ Total income, as a sum 2026"]
 
   select(tab, "40")
   tab.click("Remove the tag")
@@ -131,11 +97,11 @@ test "a rename lapses the sign-off, and its note needn't be written again" {
     else => {}
   }
 
-  expect stamp(tab) == "This sign-off has lapsed"
+  expect stamp(tab) == :lapsed
   expect row_for(tab, "60").notes == note.replace("Total income", "Revenue")
   expect row_for(tab, "71").notes == ""
-  sign(tab)
-  expect stamp(tab) == "Signed off"
+  sign_work(tab, reviewer: "Omar")
+  expect stamp(tab) == :signed
 }
 
 test "one Undo takes a rename back, and the sign-off stands again" {
@@ -143,9 +109,9 @@ test "one Undo takes a rename back, and the sign-off stands again" {
   tab = open_signed()
   before = exported(tab, "Workpaper, to open here again")
   rename_as(tab, "71", each("Revenue", "Commissions"))
-  expect stamp(tab) == "This sign-off has lapsed"
+  expect stamp(tab) == :lapsed
   tab.click("Undo")
-  expect stamp(tab) == "Signed off" and exported(tab, "Workpaper, to open here again") == before
+  expect stamp(tab) == :signed and exported(tab, "Workpaper, to open here again") == before
 }
 
 test "the page says that two concepts will become one, before they do" {
@@ -159,7 +125,7 @@ test "the page says that two concepts will become one, before they do" {
   tab.click("Make them one concept")
   expect tab.is_visible("Commissions is now Fees. 2 tags and no sum changed.")
   expect concepts(tab) == "Interest, Interest, Fees, Fees, Total income, Total income, Fees, Fees"
-  expect checks(tab) == [
+  expect checks_listed(tab) == [
     "≠ Fees 2025",
     "? Total income, as a sum 2025",
     "= Fees 2026",
@@ -180,13 +146,13 @@ test "the same name, a blank and another part's change nothing, and capitals res
   ] {
     rename_as(tab, "21", name)
     expect outlook(tab) == said and tab.is_disabled("Rename everywhere")
-    expect stamp(tab) == "Signed off"
+    expect stamp(tab) == :signed
   }
 
   rename_as(tab, "21", "FEES")
   expect tab.is_visible("Fees is now FEES. 2 tags and 1 sum changed.")
   expect sums(tab) == ["Total income = Interest + FEES"] and row_for(tab, "18").concept == "FEES"
-  expect stamp(tab) == "This sign-off has lapsed" and tab.is_visible("Ready to sign")
+  expect stamp(tab) == :lapsed and tab.is_visible("Ready to sign")
 }
 
 test "saving another concept in the tag's form still changes just that tag" {
@@ -206,14 +172,14 @@ test "a rename reaches every segment, and leaves a segment that has the concept'
   for _ in 0..3 { tab.press("enter") }
 
   tag_as(tab, "€5m", "Retail")
-  write_note(tab)
+  note_the_conflict(tab)
 
   rename_as(tab, "13", "Net fees")
   expect tab.is_visible("Fees is now Net fees. 3 tags and no sum changed.")
   rename_as(tab, "€5m", "Lending")
   expect tab.is_visible("Retail is now Lending. 1 tag and no sum changed.")
   expect ["11", "€5m"].map(it => row_for(tab, it).name()) == ["Net fees/Retail", "Lending/Group"]
-  expect checks(tab) == ["≠ Net fees, as the breakdown Group = Retail + Commercial 2026"]
+  expect checks_listed(tab) == ["≠ Net fees, as the breakdown Group = Retail + Commercial 2026"]
   expect tab.texts(css(".check .verdict")) == ["Conflict with a note"]
 }
 
@@ -238,7 +204,7 @@ test "a sum that's being changed follows a rename, and its Undo and Redo" {
   )
   tab = open_results()
   tab.click("Edit the sum for Total income")
-  add_part(tab, "Commissions")
+  pick_concept(tab, "is the sum of", "Commissions")
   rename_as(tab, figure, name)
   tab.click("Sums")
   expect tab.texts(css(".preview")) == [renamed]
@@ -257,9 +223,7 @@ test "a merge of two parts of a half-entered sum leaves one, or asks for its sig
   )
   tab = open_results()
   tab.click("Edit the sum for Total income")
-  tab.type(field, "Commissions")
-  for key in ["down", "enter"] { tab.press(key) }
-
+  pick_concept(tab, field, "Commissions")
   rename_as(tab, "€21 million", "Fees")
   tab.click("Sums")
   expect tab.texts(css(".preview")) == [preview]

@@ -1,5 +1,8 @@
 import test_tabs { css, open_tab }
-import ../testing/steps { open_draft, open_file, rewrite, row_for, select, sign_sample, tally }
+import ../testing/steps {
+  one_is_open, open_draft, open_file, rewrite, row_for, select, sign_sample, sign_work, stamp,
+  tally,
+}
 
 with test_tabs
 
@@ -20,13 +23,12 @@ test "changing a figure makes its note and the sign-off lapse, until it's undone
   tab = open_tab("/")
   sign_sample(tab)
   rewrite(tab, "103,433", "103,999")
-  tab.click("Sign-off")
-  expect tab.is_visible("This sign-off has lapsed") and tab.count(css(".verdict small")) == 0
-  expect tab.is_visible("1 check needs a correction or a reviewer’s note before sign-off.")
+  expect stamp(tab) == :lapsed and tab.count(css(".verdict small")) == 0
+  expect tab.is_visible(one_is_open)
   expect tab.is_visible("The figures have changed since this note, so it no longer counts.")
 
   tab.click("Undo")
-  expect tab.is_visible("Signed off")
+  expect stamp(tab) == :signed
   tab.click("Withdraw the sign-off")
   expect tab.is_visible("Ready to sign") and tab.is_disabled("Sign off")
 }
@@ -71,7 +73,7 @@ test "a correction in another tab makes the sign-off lapse in this one" {
   analyst.type("If the draft is wrong, it should read", "103,999")
   sign_sample(reviewer)
   analyst.click("Correct the draft")
-  expect reviewer.is_visible("This sign-off has lapsed")
+  expect stamp(reviewer) == :lapsed
 }
 
 test "a reload doesn't throw away a half-written note without asking" {
@@ -91,11 +93,8 @@ test "a sign-off from before facts were kept has lapsed, and its work can be sig
   select(tab, "(€7m)")
   expect tab.is_checked("Negative")
 
-  tab.click("Sign-off")
-  expect tab.is_visible("This sign-off has lapsed")
-  tab.type("Sign-off note", "Seen again.")
-  tab.type("Reviewer’s name", "Ines")
-  tab.click("Sign off")
+  expect stamp(tab) == :lapsed
+  sign_work(tab, reviewer: "Ines", note: "Seen again.")
   tab.reload()
   tab.click("Sign-off")
   expect tab.texts(css(".stamp :is(h2, blockquote p)")) == ["Signed off", "Seen again."]
@@ -108,12 +107,10 @@ test "work from before segments is the group's, and stands as signed until a tag
   expect tally(tab) == "1 0 0 0" and tab.texts(css(".verdict small")) == ["with a note"]
   expect ["€9m", "€5m", "(€7m)"].all(figure => row_for(tab, figure).segment == "Group")
   tab.reload()
-  tab.click("Sign-off")
-  expect tab.is_visible("Signed off")
+  expect stamp(tab) == :signed
 
   select(tab, "(€7m)")
   tab.type("Segment", "Retail")
   tab.click("Save changes")
-  tab.click("Sign-off")
-  expect tab.is_visible("This sign-off has lapsed")
+  expect stamp(tab) == :lapsed
 }

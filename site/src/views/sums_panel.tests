@@ -1,5 +1,5 @@
 import test_tabs { BrowserTab, css, open_tab }
-import ../testing/steps { open_draft, select }
+import ../testing/steps { declare_sum, open_draft, pick_concept, select }
 
 with test_tabs
 
@@ -9,20 +9,17 @@ fn open_sums() -> BrowserTab {
   tab
 }
 
-fn pick(tab: BrowserTab, field: Str, concept: Str) {
-  tab.type(field, concept)
-  tab.press("down")
-  tab.press("enter")
-}
-
 test "a declared sum is checked for each period of its total" {
   tab = open_sums()
   tab.click("Delete the sum for Net loans")
   expect tab.count(css(".sum")) == 2 and tab.is_disabled("Save the sum")
 
   tab.type("The total", "Net loans")
-  for concept in ["Mortgages", "Business", "Consumer"] { pick(tab, "is the sum of", concept) }
-  pick(tab, "less", "allowance")
+  for concept in ["Mortgages", "Business", "Consumer"] {
+    pick_concept(tab, "is the sum of", concept)
+  }
+
+  pick_concept(tab, "less", "allowance")
   tab.click("Save the sum")
   expect tab.texts(css(".equation"))[2]
     == "Net loans = Mortgages + Business loans + Consumer loans − Loss allowance"
@@ -34,7 +31,7 @@ test "a declared sum is checked for each period of its total" {
 test "a changed sum keeps its place" {
   tab = open_sums()
   tab.click("Edit the sum for Total income")
-  pick(tab, "less", "Tax")
+  pick_concept(tab, "less", "Tax")
   tab.click("Save the sum")
   expect tab.count(css(".sum")) == 3
   expect tab.texts(css(".equation"))[0]
@@ -52,17 +49,15 @@ test "a total can't be its own part, and Cancel leaves the sum alone" {
 }
 
 test "euros aren't added up to a total in dollars" {
-  tab = open_sums()
-  tab.type("The total", "Customer deposits")
-  pick(tab, "is the sum of", "Mortgages")
-  tab.click("Save the sum")
+  tab = open_tab("/")
+  declare_sum(tab, "Customer deposits", ["Mortgages"])
   expect tab.is_visible("As at 31 Dec 2026 · USD: Not checked")
 }
 
 test "a half-declared sum is still there after a look at a figure" {
   tab = open_sums()
   tab.type("The total", "Customer deposits")
-  pick(tab, "is the sum of", "Mortgages")
+  pick_concept(tab, "is the sum of", "Mortgages")
   tab.click(css(".mark", text: "34,275"))
   tab.click("Sums")
   expect tab.texts(css(".preview")) == ["Customer deposits = Mortgages"]
@@ -70,11 +65,7 @@ test "a half-declared sum is still there after a look at a figure" {
 
 test "a sum that's declared twice is kept once" {
   tab = open_sums()
-  for _ in 0..2 {
-    tab.type("The total", "Tax")
-    pick(tab, "is the sum of", "Mortgages")
-    tab.click("Save the sum")
-  }
+  for _ in 0..2 { declare_sum(tab, "Tax", ["Mortgages"]) }
 
   expect tab.count(css(".sum")) == 4
 }
@@ -95,7 +86,7 @@ test "a half-entered sum can't be saved with a total that the form no longer sho
   for key in ["n", "enter", "enter"] { tab.press(key) }
 
   tab.click("Sums")
-  pick(tab, "is the sum of", "Fees")
+  pick_concept(tab, "is the sum of", "Fees")
   expect tab.value("The total") == "" and tab.is_disabled("Save the sum")
 }
 
@@ -105,7 +96,7 @@ test "however its total goes, the form says just what it would save" {
 
   tab.click("Sums")
   tab.type("The total", "Rent")
-  pick(tab, "is the sum of", "Fees")
+  pick_concept(tab, "is the sum of", "Fees")
   expect tab.is_visible("Rent = Fees")
 
   way = each("Undo", "Remove the tag", "Save changes")
@@ -122,10 +113,7 @@ test "a sum names the segment of each check, and says why a segment's total has 
   tab.type("Segment", "Retail")
   for _ in 0..2 { tab.press("enter") }
 
-  tab.click("Sums")
-  tab.type("The total", "Fees")
-  pick(tab, "is the sum of", "Rent")
-  tab.click("Save the sum")
+  declare_sum(tab, "Fees", ["Rent"])
   expect tab.texts(css(".sum li")) == ["No part is tagged in its total’s segment"]
 
   select(tab, "6")

@@ -5,7 +5,7 @@ import ../reading/spots { spots_in }
 import ../rules/facts { Span, month_names }
 import ../testing/drafts { half_year, the_77 }
 import ../testing/papers { tagged_as_offered }
-import ../testing/steps { open_draft, open_file, row_for, select, tag_as, tally }
+import ../testing/steps { open_draft, open_file, row_for, select, stamp, tag_as, tally }
 import ./periods { periods_given }
 import ./revisions { revise }
 import ./suggestions { suggest }
@@ -46,8 +46,7 @@ test "a full year that was tagged for June stays so, and stays signed" with test
   tab = open_file(signed_file)
   row = row_for(tab, "23")
   expect row.period == "Year to" and row.date == "2025-06-30"
-  tab.click("Sign-off")
-  expect tab.is_visible("Signed off")
+  expect stamp(tab) == :signed
 }
 
 // The period of the 77. The form and a new version have to agree on it.
