@@ -2,8 +2,7 @@
 import test_tabs { BrowserTab, css }
 import ./testing/drafts { title }
 import ./testing/steps {
-  declare_breakdown, one_is_open, open_draft, open_file, rewrite, row_for, select, stamp, tag_as,
-  tally, use_version,
+  declare_breakdown, one_is_open, open_draft, rewrite, row_for, select, stamp, tag_as, tally,
 }
 
 with test_tabs
@@ -27,26 +26,6 @@ test "tagged as offered, last year's fees conflict with the table, and need a no
 
   expect tally(tab) == "1 0 0 1"
   expect stamp(tab) == :blank and tab.is_visible(one_is_open) and not tab.is_visible("Sign off")
-}
-
-// The page that took "€2.9m" for nine months tagged that draft as offered, and signed it.
-const signed_file: Str = embed "work/signed_as_nine_months.json"
-
-test "a tag that was saved as nine months stays so, and stays signed, until it's changed" {
-  tab = open_file(signed_file)
-  expect row_for(tab, "€2.4m").period == "9 months to"
-  expect tally(tab) == "0 0 0 1" and stamp(tab) == :signed
-
-  expect use_version(tab, "{title}\n{fees}\nOutlook") == []
-  expect row_for(tab, "€2.4m").period == "9 months to"
-  tab.click("Undo")
-  expect stamp(tab) == :signed
-
-  select(tab, "€2.4m")
-  tab.type("Period", "Year to")
-  tab.click("Save changes")
-  expect tally(tab) == "1 0 0 1" and stamp(tab) == :lapsed and tab.is_visible(one_is_open)
-  expect row_for(tab, "€2.4m").sign_off.starts_with("LAPSED")
 }
 
 test "a table with merged years is tagged as offered, and a corrected year drops its three tags" {

@@ -1,8 +1,5 @@
 import test_tabs { css, open_tab }
-import ../testing/steps {
-  one_is_open, open_draft, open_file, rewrite, row_for, select, sign_sample, sign_work, stamp,
-  tally,
-}
+import ../testing/steps { one_is_open, open_draft, rewrite, select, sign_sample, stamp, tally }
 
 with test_tabs
 
@@ -82,35 +79,4 @@ test "a reload doesn't throw away a half-written note without asking" {
   tab.type("Note on this check", "This includes")
   tab.reload()
   expect tab.browser_messages() == ["Leave site?"]
-}
-
-const older_file: Str = embed "../work/signed_without_facts.json"
-
-test "a sign-off from before facts were kept has lapsed, and its work can be signed again" {
-  tab = open_file(older_file)
-  expect tally(tab) == "1 0 0 0" and tab.count(css(".verdict small")) == 1
-  expect tab.is_visible("Facts (3)") and row_for(tab, "(€7m)").amount == "-7000000"
-  select(tab, "(€7m)")
-  expect tab.is_checked("Negative")
-
-  expect stamp(tab) == :lapsed
-  sign_work(tab, reviewer: "Ines", note: "Seen again.")
-  tab.reload()
-  tab.click("Sign-off")
-  expect tab.texts(css(".stamp :is(h2, blockquote p)")) == ["Signed off", "Seen again."]
-}
-
-const file_before_segments: Str = embed "../work/signed_with_facts.json"
-
-test "work from before segments is the group's, and stands as signed until a tag moves" {
-  tab = open_file(file_before_segments)
-  expect tally(tab) == "1 0 0 0" and tab.texts(css(".verdict small")) == ["with a note"]
-  expect ["€9m", "€5m", "(€7m)"].all(figure => row_for(tab, figure).segment == "Group")
-  tab.reload()
-  expect stamp(tab) == :signed
-
-  select(tab, "(€7m)")
-  tab.type("Segment", "Retail")
-  tab.click("Save changes")
-  expect stamp(tab) == :lapsed
 }

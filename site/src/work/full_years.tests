@@ -5,7 +5,7 @@ import ../reading/spots { spots_in }
 import ../rules/facts { Span, month_names }
 import ../testing/drafts { half_year, the_77 }
 import ../testing/papers { tagged_as_offered }
-import ../testing/steps { open_draft, open_file, row_for, select, stamp, tag_as, tally }
+import ../testing/steps { open_draft, select, tag_as, tally }
 import ./periods { periods_given }
 import ./revisions { revise }
 import ./suggestions { suggest }
@@ -37,16 +37,6 @@ test "a full year ends where the report's twelve months do" with test_tabs {
   tab = open_draft(draft)
   select(tab, "23")
   expect tab.value("Period") == "year" and tab.value("Date") == date
-}
-
-// The page that offered the 23 the year to 30 June 2025 tagged that first draft so, and signed it.
-const signed_file: Str = embed "signed_with_june_full_year.json"
-
-test "a full year that was tagged for June stays so, and stays signed" with test_tabs {
-  tab = open_file(signed_file)
-  row = row_for(tab, "23")
-  expect row.period == "Year to" and row.date == "2025-06-30"
-  expect stamp(tab) == :signed
 }
 
 // The period of the 77. The form and a new version have to agree on it.

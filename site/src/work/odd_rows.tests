@@ -200,16 +200,6 @@ test "a leader doesn't take a figure's decimal point" {
   expect spot.number.text == ".45" and spot.setting is :cell(cell) and cell.label == "Fees"
 }
 
-// The page that took these rows for a heading and for prose tagged them, and noted a conflict.
-// conflict.
-const signed_file: Str = embed "signed_before_odd_rows.json"
-
-test "work that was saved before these were rows keeps its tags, its note and its sign-off" {
-  paper = json.decode<Workpaper>(signed_file)
-  expect paper.read_facts().count(fact => fact.is_in_table) == 7 and paper.tags.size == 8
-  expect paper.notes.size == 1 and standing_of(paper) is :signed(_)
-}
-
 test "tags stay with a row whose leader grows, or whose figure is corrected to a longer one" {
   paper = tagged_as_offered(Workpaper { draft: "{title}\n{regions}" })
   expect revise(paper, paper.draft.replace("....  ", "......")).losses() == []

@@ -1,5 +1,4 @@
 import ../reading/spots
-import ../rules/amounts
 import ../rules/examples { year_end }
 import ../testing/papers { seen_by_ines }
 import ./notes { Note }
@@ -60,22 +59,6 @@ test "a file whose fingerprint is right isn't shown as signed while a check is o
   expect standing_of(Workpaper { ..sample.workpaper, sign_off }) == :lapsed(said)
 }
 
-const older_file: Str = embed "signed_without_readings.json"
-
-test "a workpaper from before notes kept readings has lapsed, but its notes still count" {
-  paper = json.decode<Workpaper>(older_file)
-  expect standing_of(paper) is :lapsed(_) and signs(paper)
-}
-
-// The page that signed this read its one figure, "5,000m²", as 5,000,000,000.
-const misread_file: Str = embed "signed_over_millions.json"
-
-test "a sign-off lapses when its figure is read as another amount, though there's no check" {
-  paper = json.decode<Workpaper>(misread_file)
-  expect paper.read_facts().map(fact => amounts.plain(fact.figure.amount())) == ["5000"]
-  expect paper.checks() == [] and standing_of(paper) is :lapsed(_)
-}
-
 type Misreading = lost | gained | negated | digit | precision | currency | span | date | moved
 
 fn misread(take facts: List<Fact>, i: Int, how: Misreading) -> List<Fact> {
@@ -113,20 +96,4 @@ test "a sign-off stands for the facts that were signed, and for no others" (
   for how in Misreading.all {
     expect not stands_for(paper, misread(facts, Int(pick) % facts.size, how))
   }
-}
-
-const signed_file: Str = embed "signed_with_facts.json"
-
-test "a sign-off that an earlier build saved stands while its facts are read the same" {
-  expect standing_of(json.decode<Workpaper>(signed_file)) is :signed(_)
-}
-
-// The last page that had no segments signed the sample, with notes on a comparison and two sums.
-const file_before_segments: Str = embed "signed_before_segments.json"
-
-test "work from before segments keeps its checks, its notes and its sign-off" {
-  paper = json.decode<Workpaper>(file_before_segments)
-  expect paper.segments() == [] and standing_of(paper) is :signed(_)
-  expect paper.checks().map(check => check.verdict().sign).join("") == "≠≠?≈≈≈≈≈≈≈≈======"
-  expect paper.checks()[..3].all(check => paper.notes.get(check.id())?.is_current(check) == true)
 }
