@@ -1,9 +1,12 @@
 // Makes workpapers and reads them back, for tests that need no page.
+import ../reading/pastes { tidy }
 import ../reading/spots { spots_in }
 import ../rules/checks { Check }
 import ../work/notes { Remark }
+import ../work/revisions { revise }
 import ../work/suggestions { suggest }
 import ../work/workpapers { Workpaper }
+import ./drafts { title }
 
 // Takes the form's offers as an analyst does who only presses Enter. The tables go first. A figure
 // that's offered no concept is tagged as Fees, and one that's asked about keeps the sign it's read
@@ -37,3 +40,19 @@ fn about(check: Check) -> Text {
 }
 
 pub fn seen_by_ines() -> Remark { Remark { reviewer: "Ines", text: "Seen.", at: Clock.now() } }
+
+// Says what each figure in a table's cells is offered, once the paste has been mended.
+pub fn offers_in(pasted: Str) -> List<Text> {
+  draft = tidy("{title}\n{pasted}")
+  spots = spots_in(draft)
+  spots.values().filter(spot => spot.setting is :cell(_)).map(spot => {
+    entry = suggest(spot, spots, Workpaper { draft })
+    "{entry.concept}: {spot.number.numeral.digits} {entry.scale.name} {entry.date?.year else 0}"
+  })
+}
+
+// The paste's table is headed "$m ".
+pub fn expect_tags_go_with_units(pasted: Str) {
+  paper = tagged_as_offered(Workpaper { draft: tidy("{title}\n{pasted}") })
+  expect revise(paper, paper.draft.replace("$m ", "$bn")).paper.tags.is_empty()
+}

@@ -150,3 +150,15 @@ pub fn declare_breakdown(tab: BrowserTab, equation: Str) {
   enter_breakdown(tab, equation)
   tab.click("Save the breakdown")
 }
+
+// Says what the form offers each of these figures, and tags it so.
+pub fn accept_offers(tab: BrowserTab, figures: [Text]) -> List<Text> {
+  var offers = List<Text>()
+  for figure in figures {
+    select(tab, figure)
+    offers.push(["Concept", "Currency", "Scale", "Date"].map(field => tab.value(field)).join(" "))
+    tab.press_in("Concept", "enter")
+  }
+
+  offers
+}

@@ -1,5 +1,6 @@
 import test_tabs { css, open_tab }
-import ../testing/steps { rewrite, tally }
+import ../testing/drafts { title }
+import ../testing/steps { open_draft, rewrite, row_for, tag_as, tally }
 
 with test_tabs
 
@@ -22,4 +23,15 @@ test "a figure that loses its scale word loses its tag, and the page says so" {
   rewrite(tab, "€0.6 billion", "€538")
   expect tab.is_visible("This needs tagging again: Impairment charges, €0.6 billion.")
   expect tab.texts(css(".mark.untagged"))[0] == "€538"
+}
+
+test "correcting 9M to 6M drops the tag that it dated, and leaves the next sentence's" {
+  tab = open_draft("{title}\nIn 9M 2026, fees were €5m. Loans were €7m.")
+  tag_as(tab, "€5m", "Fees")
+  tag_as(tab, "€7m", "Loans")
+  expect row_for(tab, "€5m").period == "9 months to"
+
+  rewrite(tab, "9M", "6M")
+  expect tab.is_visible("This needs tagging again: Fees, €5m.")
+  expect tab.is_visible("Facts (1)") and row_for(tab, "€7m").concept == "Loans"
 }

@@ -1,7 +1,7 @@
 // A bank's results by business and by region, taken through the page from paste to sign-off.
 import test_tabs { BrowserTab, css }
-import ./testing/drafts { title }
-import ./testing/steps {
+import ../testing/drafts { title }
+import ../testing/steps {
   add_note, checks_listed, declare_breakdown, declare_sum, exported, one_is_open, open_draft,
   open_file, rewrite, row_for, select, sheet, sign_work, stamp, tag_column, tally, use_version,
 }

@@ -1,17 +1,19 @@
 // A heading that spans several columns is pasted above the first of them, with blanks after it.
-import ../reading/spots { Spot, spots_in }
+import test_tabs { css }
 import ../rules/amounts { Scale }
 import ../rules/examples { year_end }
 import ../rules/facts { Span, segment_label }
 import ../rules/sums { Breakdown }
 import ../testing/drafts { half_year, spot_of, title, with_bars_or_tabs }
 import ../testing/papers { checks_in, periods_in, tagged_as_offered }
-import ./corrections { correct }
-import ./explanations { explain }
-import ./revisions { revise }
-import ./suggestions { suggest }
-import ./tags { Tag }
-import ./workpapers { Workpaper }
+import ../testing/steps { declare_breakdown, open_draft, rewrite, select, tally }
+import ../work/corrections { correct }
+import ../work/explanations { explain }
+import ../work/revisions { revise }
+import ../work/suggestions { suggest }
+import ../work/tags { Tag }
+import ../work/workpapers { Workpaper }
+import ./spots { Spot, spots_in }
 
 const by_span = """
   | | Three months ended 30 June | | Six months ended 30 June | |
@@ -302,4 +304,24 @@ test "a tag that was saved as its column used to be offered stays as it is" {
   revision = revise(paper, "{paper.draft}\nOutlook")
   expect revision.paper.tags == paper.tags
   expect checks_in(revision.paper) == ["≠ Fees, 3 months to 30 Jun 2025"]
+}
+
+test "a table with merged years is tagged as offered, and a corrected year drops its three tags"
+    with test_tabs {
+  grid = "\t2026\t\t\t2025\t\t\n€m\tRetail\tCommercial\tTotal\tRetail\tCommercial\tTotal"
+  tab = open_draft("{title}\n{grid}\nFees\t11\t13\t24\t12\t14\t29")
+  declare_breakdown(tab, "Group = Retail + Commercial")
+  select(tab, "11")
+  for year in ["2026", "2025"] {
+    for segment in ["Retail", "Commercial", ""] {
+      expect tab.value("Date") == "{year}-12-31" and tab.value("Segment") == segment
+      tab.press("enter")
+    }
+  }
+
+  expect tally(tab) == "1 0 0 1"
+  expect tab.texts(css(".explanation"))[0].starts_with("The parts add up to 26 million,")
+
+  rewrite(tab, "2025", "2024")
+  expect tally(tab) == "0 0 0 1" and tab.is_visible("Facts (3)")
 }

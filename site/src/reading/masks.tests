@@ -1,11 +1,11 @@
 // A row's label may have an amount in it, which says nothing about the units of the row's figures.
 import test_tabs
-import ../reading/spots { spots_in }
 import ../testing/drafts { title }
 import ../testing/steps { open_draft, select, sheet }
-import ./columns { rest_of_column }
-import ./suggestions { suggest }
-import ./workpapers { Workpaper }
+import ../work/columns { rest_of_column }
+import ../work/suggestions { suggest }
+import ../work/workpapers { Workpaper }
+import ./spots { spots_in }
 
 const deposits = """
   | €m | 2026 |
