@@ -1,6 +1,6 @@
 import test_tabs { css, open_tab }
 import ../testing/drafts { title }
-import ../testing/steps { open_draft, rewrite, row_for, tag_as, tally }
+import ../testing/steps { open_draft, rewrite, row_for, sheet, tag_as, tally }
 
 with test_tabs
 
@@ -34,4 +34,25 @@ test "correcting 9M to 6M drops the tag that it dated, and leaves the next sente
   rewrite(tab, "9M", "6M")
   expect tab.is_visible("This needs tagging again: Fees, €5m.")
   expect tab.is_visible("Facts (1)") and row_for(tab, "€7m").concept == "Loans"
+}
+
+test "corrections in turn each drop just the tag whose period they change" {
+  tab = open_draft(
+    "{title}\nIn 9M 2026, fees were €5m. In the 6 months to 30 June 2026, costs were €3m. Loans were €7m."
+  )
+  for (figure, concept) in [("€5m", "Fees"), ("€3m", "Costs"), ("€7m", "Loans")] {
+    tag_as(tab, figure, concept)
+  }
+
+  rewrite(tab, "€5m", "€1 250m")
+  expect sheet(tab).map(row => "{row.concept} {row.amount}")
+    == ["Fees 1250000000", "Costs 3000000", "Loans 7000000"]
+
+  rewrite(tab, "6", "3")
+  expect tab.is_visible("This needs tagging again: Costs, €3m.")
+  expect sheet(tab).map(row => row.concept) == ["Fees", "Loans"]
+
+  rewrite(tab, "9M", "6M")
+  expect tab.is_visible("This needs tagging again: Fees, €1 250m.")
+  expect sheet(tab).map(row => "{row.concept} {row.amount}") == ["Loans 7000000"]
 }

@@ -2,8 +2,9 @@ import test_tabs { css, open_tab }
 import ../testing/drafts { title }
 import ../testing/sheets { SheetRow }
 import ../testing/steps {
-  add_note, declare_sum, exported, open_draft, open_file, rewrite, row_for, select, sheet,
-  sign_sample, sign_work, stamp, tag_as, tag_column, tally,
+  accept_offers, add_note, checks_listed, declare_breakdown, declare_sum, exported, open_draft,
+  open_file, rewrite, row_for, select, sheet, sign_sample, sign_work, stamp, tag_as, tag_column,
+  tally,
 }
 
 with test_tabs
@@ -131,5 +132,42 @@ test "untagged work doesn't block a sign-off, and each row of the spreadsheet co
       expect cell.starts_with("Signed off by Ines")
       expect cell.ends_with(": Fit to file.\n1 figure is untagged.")
     }
+  }
+}
+
+test "the spreadsheet counts, and the memo lists, the same five kinds of unchecked work" {
+  set_time_limit(120s)
+  grid = "| €m | 2026 |\n| Fees | 21 |\n| Tax | 5 |\n| Income | 30 |\n| Rent | 2 |"
+  tab = open_draft("{title}\n{grid}\n\nCosts were €1.234,56 and €9m.")
+  _ = accept_offers(tab, ["21", "5", "2"])
+  select(tab, "30")
+  tab.type("Segment", "Retail")
+  tab.press("enter")
+  declare_sum(tab, "Income", ["Fees", "Tax"])
+  declare_sum(tab, "Rent", ["Tax"])
+  declare_breakdown(tab, "Group = North + South")
+  select(tab, "2")
+  tab.click("Remove the tag")
+  expect checks_listed(tab) == []
+
+  sign_work(tab, reviewer: "Ines")
+  expect stamp(tab) == :signed
+  expect row_for(tab, "21").sign_off.lines()[1..] == [
+    "2 figures are untagged.",
+    "1 number is unreadable.",
+    "1 sum has no tag for its total.",
+    "1 sum has no part tagged in its total’s segment.",
+    "1 breakdown has no check.",
+  ]
+
+  memo = exported(tab, "Review memo, to print")
+  for (heading, items) in [
+    ("Not tagged", "2 (Table, {title})</li><li>€9m (Text, {title})"),
+    ("Couldn’t be read", "€1.234,56"),
+    ("Sums whose total isn’t tagged", "Rent = Tax"),
+    ("Sums with no part tagged in their total’s segment", "Income = Fees + Tax"),
+    ("Breakdowns with no check", "Group = North + South"),
+  ] {
+    expect memo.contains("<h2>{heading}</h2><ul><li>{items}</li></ul>")
   }
 }

@@ -5,7 +5,7 @@ import ../reading/spots { spots_in }
 import ../rules/examples { year_end }
 import ../rules/facts { Basis, Currency, Span }
 import ../testing/drafts { spot_of, the_77, title }
-import ../testing/steps { open_draft, rewrite, select, tag_as, tally, use_version }
+import ../testing/steps { accept_offers, open_draft, rewrite, select, tag_as, tally, use_version }
 import ./corrections { correct }
 import ./revisions { revise }
 import ./tags { Tag }
@@ -254,4 +254,33 @@ test "a figure that a correction takes out of its table's columns loses its tag"
   paper = with_77("{title}\n€m           2026\nU.S.    7,777,777")
   spot = spots_in(paper.draft).values().last() else panic("gone")
   expect correct(paper, spot.number, "7")?.losses() == ["Fees, 7,777,777"]
+}
+
+test "an amount directly above a table gives it units, which a new version watches" with test_tabs {
+  draft = "{title}\nLoans were £5 million.\n{head}\n{fees}"
+  tab = open_draft(draft)
+  expect accept_offers(tab, ["21"]) == ["Fees GBP millions 2026-12-31"]
+  amount = each("£6 million", "£5 billion", "€5 million")
+  expect use_version(tab, draft.replace("£5 million", amount))
+    == if amount == "£6 million" { [] } else { ["Fees, 21"] }
+}
+
+test "a table that goes on after a blank line shares its units, and their changes" with test_tabs {
+  draft = "{title}\n| €m | 2026 | 2025 |\n{fees}\n\n| Tax | 5 | 4 |"
+  tab = open_draft(draft)
+  expect accept_offers(tab, ["21", "18", "5", "4"]) == [
+    "Fees EUR millions 2026-12-31",
+    "Fees EUR millions 2025-12-31",
+    "Tax EUR millions 2026-12-31",
+    "Tax EUR millions 2025-12-31",
+  ]
+
+  expect use_version(tab, draft.replace(fees, "| (€ millions) | | |\n{fees}")) == []
+  for version in [
+    draft.replace(fees, "| (€ thousands) | | |\n{fees}"),
+    draft.replace("€m", "€bn"),
+  ] {
+    tab.click("Undo")
+    expect use_version(tab, version) == ["Fees, 21", "Fees, 18", "Tax, 5", "Tax, 4"]
+  }
 }

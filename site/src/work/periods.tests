@@ -3,7 +3,9 @@ import ../reading/spots { spots_in }
 import ../rules/facts { Basis, month_names }
 import ../testing/drafts { half_year, last_year, the_77, this_year, title, with_bars_or_tabs }
 import ../testing/papers { checks_in, periods_in, seen_by_ines, tagged_as_offered }
-import ../testing/steps { one_is_open, open_draft, select, stamp, tag_as, tally }
+import ../testing/steps {
+  one_is_open, open_draft, select, sheet, stamp, tag_as, tag_column, tally, use_version,
+}
 import ./revisions { revise }
 import ./signing { sign }
 import ./suggestions { suggest }
@@ -282,4 +284,20 @@ test "a new title drops a full year's tag just if it moves that year's end" {
   )
   paper = tagged_as_offered(Workpaper { draft: "{half_year}\n{half_years}" })
   expect revise(paper, "{opening}\n{half_years}").losses().has("Fees, 23") == is_dropped
+}
+
+test "a full year's column is tagged in its rows' units, and goes with the title" with test_tabs {
+  draft = """
+    {half_year}
+    | €m | H1 2026 | FY 2025 |
+    | Fees | 11 | 23 |
+    | Loans over 1 000 euros | 300 | 280 |
+    | Audit (€000) | 45 | 90 |
+    """
+  tab = open_draft(draft)
+  tag_column(tab, "23", 2)
+  expect sheet(tab).map(row => "{row.money()}, {row.period} {row.date}")
+    == ["23000000", "280000000", "90000"].map(amount => "{amount} EUR, Year to 2025-12-31")
+  expect use_version(tab, draft.replace("30 June", "30 September"))
+    == ["Fees, 23", "Loans over 1 000 euros, 280", "Audit (€000), 90"]
 }
