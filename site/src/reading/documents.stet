@@ -1,12 +1,12 @@
 // Lays a pasted draft out as headings, paragraphs and tables.
-import ../rules/facts { Currency }
+import ../rules/facts { Currency, month_names }
 import ./footnotes { without_marks }
 import ./grids { grid_of, rows_with_stops }
 import ./hints { scale_in, sign_in, year_in }
-import ./labels { words_in }
-import ./numbers { Number, Piece, find_numbers, other_units }
+import ./labels { month_named, words_in }
 import ./marks { is_neutral, letters, suffix_size }
 import ./masks { without_own_figures }
+import ./numbers { Number, Piece, find_numbers, other_units }
 import ./rows { Stretch, cells_of, is_delimited, is_filler }
 import ./units { currency_signs }
 
@@ -233,4 +233,22 @@ fn Passage.is_nil(self) -> Bool {
   dash = ["-", "–", "—", "nil", "Nil"].first_where(it => text.ends_with(it)) else return false
   sign = text[..text.size - dash.size].trim()
   sign.is_empty() or currency_signs.any(it => it.text == sign)
+}
+
+// Returns where each ". " ends a sentence. Those in "Dec. 31", "U.S. Treasury" and "Rs. 5" don't.
+pub fn full_stops(text: Str) -> List<Int> {
+  var stops = List<Int>(), at = 0
+  for part in text.split_text(". ") {
+    at += part.size
+    word = part.cut_last(' ').1 else part
+    is_month = month_named(word) is some(month) and word != month_names[month - 1]
+    is_initials = word.cut_last('.').1 is some(last) and last.size == 1 and letters.has(last[0])
+    if at < text.size and not is_month and not is_initials and not word.ends_with("Rs") {
+      stops.push(at)
+    }
+
+    at += 2
+  }
+
+  stops
 }

@@ -1,17 +1,54 @@
-// A cell's legend is what's said of its units and its year, in its table and in the lines around
-// that. A tag lasts only as long as its legend does.
+// A cell's legend is all that its table, and the lines around that, say of it. This file only
+// gathers it. work/cell_units.stet says which parts count for an offer, and which drop a tag.
+import time
 import ../rules/amounts { Scale }
-import ./documents { Block, Passage, Table }
-import ./hints { currency_names, scales_in, sign_in, spaced_words, year_in }
-import ./masks { without_own_figures }
+import ./documents { Block, Passage, Table, full_stops }
+import ./headings { Heading, headings_over, readings_of }
+import ./hints {
+  currency_names, dates_in, scale_in, scales_in, sign_in, sign_or_name_in, spaced_words, year_in,
+}
+import ./labels { words_in, year_named }
+import ./masks { without_amounts, without_own_figures }
 import ./units { Sign }
 
-// Every currency and scale that a row or a line names, and its words if they give a year.
+pub data Legend {
+  // All that the column stands under, and the parts of that in the order that they count.
+  heading: Text,
+  readings: List<Text>,
+
+  // A table with no headings goes on from the one above it.
+  is_continued: Bool = false,
+
+  // The row's label, without any amounts.
+  label_units: Text = "",
+
+  // The first currency and scale in each reading, and in the caption, even if they're an amount's.
+  // The caption is all the table's headings, and the last sentence of the prose above it.
+  column: Named = Named {},
+  caption: Named = Named {},
+
+  // The same for the last line or headings further up that have a scale and no figure. It's blank
+  // if the caption has a scale.
+  further_up: Named = Named {},
+
+  // Each reading and then the caption, with their amounts hidden, to read a period from.
+  dating: List<Text>,
+
+  // Those last given further up, if the table's headings have no year.
+  dates_above: Dates? = none,
+
+  // Every currency and scale that's named around the cell, and isn't an amount's.
+  places: Places = Places {},
+}
+
+// The currencies and scales that some words name, and the words themselves if they give a year.
 pub data Named { signs: List<Sign> = [], scales: List<Scale> = [], dated: Text? = none }
+
+pub data Dates { years: List<Int>, days: List<time.Date> }
 
 // `row` is from the nearest rows above that have no figures. The lines have only what the table's
 // headings leave out. An earlier table's rows are lines `above` too, so `in_prose` looks past them.
-pub data Legend {
+pub data Places {
   row: Named = Named {},
   headings: Named = Named {},
   under: Named = Named {},
@@ -19,35 +56,99 @@ pub data Legend {
   in_prose: Named = Named {},
 }
 
-pub fn Legend.sources(self) -> List<Named> { [@row, @headings, @under, @above, @in_prose] }
-pub fn Legend.dated(self) -> Text? { @row.dated else @headings.dated }
-
-// Takes whatever this leaves out from one that's further off.
-pub fn Named.before(self, take further: Named) -> Named {
-  Named {
-    signs: if @signs.is_empty() { further.signs } else { @signs },
-    scales: if @scales.is_empty() { further.scales } else { @scales },
-    dated: @dated else further.dated,
-  }
+// What has last been said, on the way down a draft. `line` is the last one of prose.
+pub data Above {
+  line: Text = "",
+  line_dating: Text = "",
+  further_up: Named = Named {},
+  dates: Dates? = none,
+  anywhere: Named = Named {},
+  in_prose: Named = Named {},
 }
 
-// What has last been named, on the way down a draft.
-pub data Above { anywhere: Named = Named {}, in_prose: Named = Named {} }
-
-pub fn Above.note(edit self, block: Block) {
+pub fn Above.pass(edit self, block: Block) {
   match block {
     :heading(line) | :paragraph(line) => {
+      dating = without_amounts(line.pieces, is_sentence: line.text.ends_with("."))
+      @pass_words([line], dating)
+      (@line, @line_dating) = (line.text, dating)
+
       named = named_by_line(line)
       (@anywhere, @in_prose) = (named.before(@anywhere), named.before(@in_prose))
     }
-    :grid(found) => for row in found.head + found.body {
-      @anywhere = named_by_row(row).before(@anywhere)
+    :grid(found) => {
+      headings = found.head.flat_map(row => row)
+      @pass_words(headings, dating_of(headings))
+      for row in found.head + found.body { @anywhere.pass(row) }
     }
   }
 }
 
-// Returns what the lines around a table say to all of its cells. `next` is the block under it.
-pub fn Above.legend_of(self, found: Table, next: read Block?) -> Legend {
+fn Above.pass_words(edit self, passages: [Passage], dating: Str) {
+  text = text_of(passages)
+  if dating != text or passages.any(it => it.numbers().any(number => number.is_figure())) { return }
+
+  if scale_in(text) is not none { @further_up = first_named([text]) }
+  if year_in(text) is not none {
+    @dates = Dates {
+      years: words_in(text).filter_map(word => year_named(word)),
+      days: dates_in(text),
+    }
+  }
+}
+
+// Takes what a row names in place of what was named above it. A row with figures names nothing.
+pub fn Named.pass(edit self, row: [Passage]) {
+  if not has_figures(row) { self = named_by(row).before(self) }
+}
+
+// Returns a legend for each column after the labels'. `next` is the block under the table.
+pub fn Above.legends_of(self, found: Table, next: read Block?) -> List<Legend> {
+  headings = found.head.flat_map(row => row)
+  head_dating = dating_of(headings)
+  last_sentence = full_stops(@line).last().map(stop => stop + 2) else 0
+  caption = first_named(["{text_of(headings)} {@line[last_sentence..]}"])
+  caption_dating = "{head_dating} {@line_dating[last_sentence..]}"
+  dates_above = if year_in(head_dating) is none { @dates } else { none }
+  (places, corner) = (@places_around(found, next), named_by(found.head.map(row => row[0])))
+
+  var legends = List<Legend>()
+  width = found.body.first()?.size else 0
+  for column in 1..width {
+    over = headings_over(found, column)
+    readings = readings_of(over, column)
+    texts = readings.map(cells => text_of(cells))
+    year = if over.is_empty() { @year_over(column, width) } else { "" }
+    legends.push(Legend {
+      heading: "{year}{text_of(over.map(it => it.cell))}".trim(),
+      is_continued: over.is_empty(),
+      column: first_named(texts),
+      readings: texts,
+      caption,
+      further_up: if caption.scales.is_empty() { @further_up } else { Named {} },
+      dating: readings.map(cells => "{year}{dating_of(cells)}") + [caption_dating],
+      dates_above,
+      places: Places { ..places, headings: named_over(readings, corner, places.headings) },
+    })
+  }
+
+  legends
+}
+
+// Adds what a cell's row has to its column's legend. `rows_above` has passed those above it.
+pub fn Legend.in_row(take self, label_units: Str, rows_above: Named) -> Legend {
+  (@label_units, @places.row) = (label_units, rows_above)
+  self
+}
+
+// A table with no headings goes on from a row of years above it, which stand over its last columns.
+fn Above.year_over(self, column: Int, width: Int) -> Text {
+  Dates { years, .. } = @dates else return ""
+  if years.size < 2 or years.size >= width { return "" }
+  years.get(years.size - (width - column)).map(year => "{year}") else ""
+}
+
+fn Above.places_around(self, found: Table, next: read Block?) -> Places {
   headings = named_by(found.head.flat_map(row => row))
 
   // A sheet's last line is pasted as one more row, or as the first of the next table's.
@@ -60,7 +161,7 @@ pub fn Above.legend_of(self, found: Table, next: read Block?) -> Legend {
     else => Named {}
   }
 
-  Legend {
+  Places {
     headings,
     under: in_rows.and_also(in_next).left_out_of(headings),
     above: @anywhere.left_out_of(headings),
@@ -68,22 +169,26 @@ pub fn Above.legend_of(self, found: Table, next: read Block?) -> Legend {
   }
 }
 
-// A column's own headings come first, then those over the labels, and then any other column's. A
-// column's own year is part of its wording, so only the corner's is kept here.
-pub fn Legend.for_column(self, found: Table, readings: [List<Passage>]) -> Legend {
-  corner = named_by(found.head.map(row => row[0]))
-  var headings = corner.before(@headings)
-  for cells in reverse readings { headings = named_by(cells).before(headings) }
+// A column's own headings come first, then the corner's, and then any other column's. A column's
+// own year is in its `heading`, so only the corner's is kept here.
+fn named_over(readings: [List<Passage>], corner: Named, whole_head: Named) -> Named {
+  var own = Named {}
+  for cells in readings { own = own.before(named_by(cells)) }
 
-  is_dated = readings.any(cells => named_by(cells).dated is not none)
-  Legend {
-    ..self,
-    headings: Named { ..headings, dated: if is_dated { none } else { corner.dated } },
+  Named {
+    ..own.before(corner.before(whole_head)),
+    dated: if own.dated is none { corner.dated } else { none },
   }
 }
 
-pub fn named_by_row(row: [Passage]) -> Named {
-  if has_figures(row) { Named {} } else { named_by(row) }
+fn text_of(cells: [Passage]) -> Text { cells.map(it => it.text).join(" ") }
+fn dating_of(cells: [Passage]) -> Text { cells.map(it => without_amounts(it.pieces)).join(" ") }
+
+fn first_named(texts: [Text]) -> Named {
+  Named {
+    signs: texts.filter_map(text => sign_or_name_in(text)),
+    scales: texts.filter_map(text => scale_in(text)),
+  }
 }
 
 fn has_figures(row: [Passage]) -> Bool {
@@ -128,6 +233,15 @@ fn named_in(text: Str) -> Named {
 
   dated = year_in(text).map(_ => "{text}")
   Named { signs, scales: scales_in(rest, sign: "¤"), dated }
+}
+
+// Takes whatever this leaves out from one that's further off.
+fn Named.before(take self, take further: Named) -> Named {
+  Named {
+    signs: if @signs.is_empty() { further.signs } else { @signs },
+    scales: if @scales.is_empty() { further.scales } else { @scales },
+    dated: @dated else further.dated,
+  }
 }
 
 fn Named.and_also(take self, later: Named) -> Named {

@@ -19,25 +19,27 @@ test "a figure in prose has its own sentence" {
 
 test "a figure in a table has its row's label and its column's heading" {
   spot = figures_in("In millions:\n\t2026\t2025\nFees\t5\t4")[1]
-  in_millions = legends.Named { scales: [:millions] }
+  in_millions = Named { scales: [:millions] }
   expect spot.place() == "Table"
   expect spot.setting == :cell(Cell {
     column: (1, 2),
     label: "Fees",
     label_at: 24,
-    label_units: "Fees",
-    heading: "2025",
-    readings: ["2025"],
-    caption: " 2026 2025 In millions:",
-    masked: ["2025", " 2026 2025 In millions:"],
-    legend: Legend { above: in_millions, in_prose: in_millions },
+    legend: Legend {
+      heading: "2025",
+      readings: ["2025"],
+      label_units: "Fees",
+      caption: in_millions,
+      dating: ["2025", " 2026 2025 In millions:"],
+      places: legends.Places { above: in_millions, in_prose: in_millions },
+    },
   })
 }
 
 // Says which row and column each figure of a table is in.
 fn places(lines: [Str]) -> List<Text> {
   figures_in(lines.join("\n")).filter_map(spot => if spot.setting is :cell(cell) {
-    some("{cell.label}, {cell.heading}: {spot.number.text}")
+    some("{cell.label}, {cell.legend.heading}: {spot.number.text}")
   } else {
     none
   })

@@ -56,14 +56,14 @@ pub fn rest_of_column(
 fn has_own_units(number: Number, cell: Cell, tag: Tag) -> Bool {
   code = number.currency else tag.basis.currency
   scale_of_row(cell) is not none
-    or sign_in(cell.label_units) is not none
+    or sign_in(cell.legend.label_units) is not none
     or (sign_in(number.text) is not none and signs_above(cell).first()?.could_be(code) == false)
 }
 
 // A figure that names its currency keeps it, whatever its tag says.
 fn could_be_in(number: Number, cell: Cell, code: Str) -> Bool {
   if number.currency is not none { return true }
-  (sign_in(number.text) else sign_in(cell.label_units))?.could_be(code) else true
+  (sign_in(number.text) else sign_in(cell.legend.label_units))?.could_be(code) else true
 }
 
 fn tag_for_row(cell: Cell, model: Tag) -> Tag {

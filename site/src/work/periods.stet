@@ -73,7 +73,7 @@ fn opens_with_9m(text: Str, size: Int) -> Bool {
 pub fn span_near(spot: Spot) -> Span? {
   match spot.setting {
     :cell(cell) => {
-      for text in cell.masked {
+      for text in cell.legend.dating {
         if span_in(text) is some(span) { return span }
       }
 
@@ -129,7 +129,7 @@ pub fn FullYear.in_interim(self, report: Report?) -> Period? {
 // The words that may date a number, with the likeliest first.
 fn words_near(spot: Spot) -> List<Str> {
   match spot.setting {
-    :cell(cell) => cell.masked.map(text => text[..])
+    :cell(cell) => cell.legend.dating.map(text => text[..])
     :prose(sentence) => [sentence.masked.clause[..], sentence.masked.before[..]]
   }
 }

@@ -2,6 +2,7 @@
 // is dropped if they've changed, since a missing tag gets noticed and a misplaced one doesn't.
 import time
 import ../reading/hints { sign_in, sign_or_name_in }
+import ../reading/legends { Dates }
 import ../reading/numbers { Number, find_numbers }
 import ../reading/spots { Cell, Spot, spots_in }
 import ../reading/units { could_be_in, sharing_sign }
@@ -197,16 +198,16 @@ pub fn keeps_period(tag: Tag, was: Period?, now: Period?) -> Bool {
 }
 
 type Wording =
-  | in_cell(label: Text, heading: Text, meaning: Entry, dates: (List<Int>, List<time.Date>)?)
+  | in_cell(label: Text, heading: Text, meaning: Entry, dates: Dates?)
   | in_prose(lead: Text, rest: Text)
 
 fn wording_of(spot: Spot) -> Wording {
   match spot.setting {
     :cell(cell) => :in_cell(
       label: cell.label,
-      heading: cell.heading,
+      heading: cell.legend.heading,
       meaning: meaning_of(spot, cell),
-      dates: cell.background.dates,
+      dates: cell.legend.dates_above,
     )
     :prose(sentence) => :in_prose(
       lead: without_figures(sentence.lead, spot.number),
@@ -219,7 +220,7 @@ fn wording_of(spot: Spot) -> Wording {
 fn meaning_of(spot: Spot, cell: Cell) -> Entry {
   var meaning = suggest(spot, Map(), Workpaper { draft: "" })
   if not has_own_currency(spot.number, cell) { meaning.currency = currencies_over(cell).join(" ") }
-  if cell.background.units is some((scale, _)) and not has_own_scale(spot.number, cell) {
+  if cell.legend.further_up.scales is [scale] and not has_own_scale(spot.number, cell) {
     meaning.scale = scale
   }
 
@@ -230,10 +231,10 @@ fn meaning_of(spot: Spot, cell: Cell) -> Entry {
 
 // If the headings give none, the line that gives the scale may differ from the nearest.
 fn currencies_over(cell: Cell) -> List<Text> {
-  if cell.legend.headings.signs.first() is some(sign) { return [sign.likeliest_code()] }
+  if cell.legend.places.headings.signs.first() is some(sign) { return [sign.likeliest_code()] }
 
-  nearest = sign_or_name_in(cell.caption) else cell.legend.above.signs.first()
-  signs = [nearest, sign_in(cell.background.units?.1 else "")]
+  nearest = cell.legend.caption.signs.first() else cell.legend.places.above.signs.first()
+  signs = [nearest, cell.legend.further_up.signs.first()]
   Set.of(signs.filter_map(sign => sign?.likeliest_code())).keys()
 }
 

@@ -43,7 +43,7 @@ pub fn Segments.given(self, spot: Spot, concept: Str) -> Segment {
   match spot.setting {
     :cell(cell) => {
       if @is_segment_row(cell) { return @of_row(cell) }
-      for heading in cell.readings {
+      for heading in cell.legend.readings {
         named = @different_in(heading, concept)
         if named is [only] { return only }
         if named.is_empty() and is_headed_total(heading) { return none }

@@ -114,9 +114,9 @@ fn for_cell(
     date,
     currency: currency_of_cell(cell, spot.number.text, spots, paper),
     scale: scale_of_row(cell)
-      else cell.readings.filter_map(text => scale_in(text)).first()
-      else scale_in(cell.caption)
-      else (if cell.is_continued { cell.background.units?.0 } else { none })
+      else cell.legend.column.scales.first()
+      else cell.legend.caption.scales.first()
+      else (if cell.legend.is_continued { cell.legend.further_up.scales.first() } else { none })
       else :ones,
   }
 }
@@ -139,7 +139,7 @@ pub fn concept_of_row(label: Str) -> Text {
 
 // A row such as "Earnings per share" isn't in the units of the rest of its table.
 pub fn scale_of_row(cell: Cell) -> Scale? {
-  label = cell.label_units
+  label = cell.legend.label_units
   if scale_in(label) is some(scale) { return scale }
   if label.lower_ascii().contains("per share") or currency_of_row(cell) is some("%" | "count") {
     :ones
@@ -149,7 +149,7 @@ pub fn scale_of_row(cell: Cell) -> Scale? {
 }
 
 pub fn currency_of_row(cell: Cell) -> Currency? {
-  label = cell.label_units
+  label = cell.legend.label_units
 
   // "Bonds at 4%" is a row of money.
   if label.cut('%') is (before, some(_)) and before.trim().bytes.last() is not some('0'..='9') {
@@ -200,7 +200,7 @@ fn reporting_date(paper: Workpaper, spots: Map<Int, Spot>) -> time.Date? {
 fn currency_of_cell(cell: Cell, printed: Str, spots: Map<Int, Spot>, paper: Workpaper) -> Text {
   if sign_in(printed) is none and currency_of_row(cell) is some(code) { return code }
 
-  signs = [printed, cell.label_units].filter_map(text => sign_in(text)) + signs_above(cell)
+  signs = [printed, cell.legend.label_units].filter_map(text => sign_in(text)) + signs_above(cell)
   nearest = signs.first()
     else sign_in(without_label_amounts(paper.draft, spots))
     else return currencies_used(paper).last() else ""
@@ -208,7 +208,7 @@ fn currency_of_cell(cell: Cell, printed: Str, spots: Map<Int, Spot>, paper: Work
 }
 
 pub fn signs_above(cell: Cell) -> List<Sign> {
-  (cell.readings + [cell.caption]).filter_map(text => sign_or_name_in(text))
+  cell.legend.column.signs + cell.legend.caption.signs
 }
 
 // A bare "$" is the dollar that's named nearby, or else the one that the report has used so far.

@@ -1,6 +1,6 @@
 // Whether a table's figure still has the units and the year that it had when it was tagged.
 import ../reading/hints { year_in }
-import ../reading/legends { Legend }
+import ../reading/legends { Named, Places }
 import ../reading/numbers { Number }
 import ../reading/spots { Cell, Spot }
 import ../reading/units { Sign }
@@ -12,13 +12,18 @@ pub fn keeps_units(tag: Tag, was: Spot, now: Spot) -> Bool {
 
   // Nothing would watch the units of a figure that a correction had pushed out of its table.
   :cell(later) = now.setting else return not now.number.is_figure()
-  if earlier.legend == later.legend { return true }
+  if earlier.legend.places == later.legend.places { return true }
 
   say_the_same(
-    currencies(earlier.legend, tag),
-    currencies(later.legend, tag),
+    currencies(earlier.legend.places, tag),
+    currencies(later.legend.places, tag),
     has_own_currency(now.number, later),
-  ) and say_the_same(scales(earlier.legend), scales(later.legend), has_own_scale(now.number, later))
+  )
+    and say_the_same(
+      scales(earlier.legend.places),
+      scales(later.legend.places),
+      has_own_scale(now.number, later),
+    )
 }
 
 pub fn has_own_currency(number: Number, cell: Cell) -> Bool {
@@ -45,8 +50,8 @@ fn said_by(i: Int, places: [List<Text>]) -> List<Text> {
   if places[i].is_empty() { places.first_where(it => not it.is_empty()) else [] } else { places[i] }
 }
 
-fn currencies(legend: Legend, tag: Tag) -> List<List<Text>> {
-  legend.sources().map(named => Set.of(named.signs.map(sign => code_of(sign, tag))).keys())
+fn currencies(places: Places, tag: Tag) -> List<List<Text>> {
+  sources(places).map(named => Set.of(named.signs.map(sign => code_of(sign, tag))).keys())
 }
 
 // A sign that several currencies share is the tag's, if it could be.
@@ -54,19 +59,31 @@ fn code_of(sign: Sign, tag: Tag) -> Text {
   if sign.could_be(tag.basis.currency) { tag.basis.currency } else { sign.likeliest_code() }
 }
 
-fn scales(legend: Legend) -> List<List<Text>> {
-  legend.sources().map(named => Set.of(named.scales.map(scale => "{scale.name}")).keys())
+fn scales(places: Places) -> List<List<Text>> {
+  sources(places).map(named => Set.of(named.scales.map(scale => "{scale.name}")).keys())
 }
 
 // The year that a row above the figure gives it.
 pub fn year_over(spot: Spot) -> Int? {
   :cell(cell) = spot.setting else return none
-  year_in(try cell.legend.dated())
+  year_in(try dated(cell.legend.places))
 }
 
 // The figure as it would be if that row were its column's first heading.
 pub fn dated_by_row(spot: Spot) -> Spot {
   :cell(cell) = spot.setting else return spot
-  dated = cell.legend.dated() else return spot
-  Spot { ..spot, setting: :cell(Cell { ..cell, masked: [dated] + cell.masked }) }
+  words = dated(cell.legend.places) else return spot
+  Spot {
+    ..spot,
+    setting: :cell(Cell {
+      ..cell,
+      legend: legends.Legend { ..cell.legend, dating: [words] + cell.legend.dating },
+    }),
+  }
 }
+
+fn sources(places: Places) -> List<Named> {
+  [places.row, places.headings, places.under, places.above, places.in_prose]
+}
+
+fn dated(places: Places) -> Text? { places.row.dated else places.headings.dated }
