@@ -5,7 +5,7 @@ import ../rules/figures { Decimals }
 import ../rules/sums { Breakdown, Part, Sum }
 import ../testing/papers { seen_by_ines }
 import ../testing/sheets { rows_in }
-import ../work/notes { Note, Remark }
+import ../work/notes { Note }
 import ../work/sample
 import ../work/signing { sign }
 import ../work/tags { Tag }

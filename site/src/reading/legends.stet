@@ -3,7 +3,7 @@
 import time
 import ../rules/amounts { Scale }
 import ./documents { Block, Passage, Table, full_stops }
-import ./headings { Heading, headings_over, readings_of }
+import ./headings { headings_over, readings_of }
 import ./hints {
   currency_names, dates_in, scale_in, scales_in, sign_in, sign_or_name_in, spaced_words, year_in,
 }

@@ -1,5 +1,5 @@
 // Which lines of aligned spaces are rows, though their labels end as a sentence does.
-import test_tabs { BrowserTab, css }
+import test_tabs { css }
 import ../testing/drafts { spot_of, title }
 import ../testing/papers { expect_tags_go_with_units, offers_in, tagged_as_offered }
 import ../testing/steps { accept_offers, open_draft, use_version }

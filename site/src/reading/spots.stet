@@ -1,11 +1,8 @@
 // A spot is a number in the draft, with the words around it that say what it is.
-import ../rules/facts { month_names }
 import ./documents { Block, Passage, Table, full_stops, lay_out }
-import ./headings { headings_over, readings_of }
-import ./hints { dates_in, scale_in, sign_or_name_in, year_in }
-import ./labels { month_named, words_in, year_named }
+import ./labels { year_named }
 import ./legends { Above, Legend, Named }
-import ./marks { last_word, letters, prefix_size }
+import ./marks { last_word, prefix_size }
 import ./masks { without_amounts, without_own_figures }
 import ./numbers { Number, Piece, find_numbers, minus_signs }
 import ./rows { without_leader }

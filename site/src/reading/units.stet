@@ -106,6 +106,13 @@ pub fn Sign.could_be(self, code: Str) -> Bool {
   if @currency is some(own) { own == code } else { could_be_in(@text, code) }
 }
 
+// A shared sign is the first of these that it could be. If it's none of them, only "$" is guessed.
+pub fn Sign.code_among(self, known: [Currency]) -> Text? {
+  if @currency is some(code) { return code }
+  if known.first_where(code => @could_be(code)) is some(code) { return code }
+  if @text == "$" { "USD" } else { none }
+}
+
 pub fn Sign.likeliest_code(self) -> Text {
   @currency else sharing_sign(@text)?.first() else panic("a sign has a currency, or is shared")
 }

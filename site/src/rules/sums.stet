@@ -1,6 +1,6 @@
 // The analyst declares which concepts add up to another, and which segments do. Each of those is
 // checked wherever its total is tagged.
-import ./adding { ExactParts, adds_up, can_add_up }
+import ./adding { ExactParts, can_add_up }
 import ./amounts { Amount }
 import ./comparisons { Comparison, Verdict, fits_all }
 import ./facts { Segment, SegmentName, Subject, segment_label }

@@ -93,9 +93,9 @@ table Size  | short: Str | word: Str {
 }
 
 // What one row or line says, which may be nothing.
-data Said { money: Money?, size: Size? }
+data Stated { money: Money?, size: Size? }
 
-fn Said.text(self, is_reworded: Bool) -> Text {
+fn Stated.text(self, is_reworded: Bool) -> Text {
   if is_reworded {
     "Stated in {@size?.word else "full"} of {@money?.name else "money"}"
   } else {
@@ -104,8 +104,8 @@ fn Said.text(self, is_reworded: Bool) -> Text {
 }
 
 // The places that may give the 77 its units, from the top of the draft down.
-type Place = far_line | near_line | corner | far_row | near_row | later_row | under | later_line
-data Drawn { said: [Said; 8], has_gap: Bool, has_tabs: Bool }
+type Where = far_line | near_line | corner | far_row | near_row | later_row | under | later_line
+data Drawn { said: [Stated; 8], has_gap: Bool, has_tabs: Bool }
 
 fn Drawn.draft(self, is_reworded: Bool = false) -> Text {
   [far_line, near_line, corner, far_row, near_row, later_row, under, later_line] =
@@ -120,12 +120,12 @@ fn Drawn.draft(self, is_reworded: Bool = false) -> Text {
 }
 
 // The owner's rule, for a currency or for a scale. `names` says which places give one.
-fn must_drop(changed: Place, names: [Bool]) -> Bool {
+fn must_drop(changed: Where, names: [Bool]) -> Bool {
   match changed {
     :corner | :near_row => true
-    :far_row => not names[Int(Place.near_row)]
-    :near_line | :under => not names[Int(Place.corner)]
-    :far_line => not names[Int(Place.corner)] and not names[Int(Place.near_line)]
+    :far_row => not names[Int(Where.near_row)]
+    :near_line | :under => not names[Int(Where.corner)]
+    :far_line => not names[Int(Where.corner)] and not names[Int(Where.near_line)]
     :later_row | :later_line => false
   }
 }
@@ -143,17 +143,17 @@ test "wherever units are given, a tag is dropped just if those that reach it cha
   drawn: Drawn,
   other: (Money, Size),
 ) {
-  for place in Place.all {
+  for place in Where.all {
     said = drawn.said[Int(place)]
     var changed = copy drawn
     if said.size is some(size) and size != other.1 {
-      changed.said[Int(place)] = Said { ..said, size: other.1 }
+      changed.said[Int(place)] = Stated { ..said, size: other.1 }
       expect (place, drops_77(drawn.draft(), changed.draft()))
         == (place, must_drop(place, drawn.said.map(it => it.size is not none)))
     }
 
     if said.money is some(money) and money != other.0 {
-      changed.said[Int(place)] = Said { ..said, money: other.0 }
+      changed.said[Int(place)] = Stated { ..said, money: other.0 }
       must = must_drop(place, drawn.said.map(it => it.money is not none))
 
       // The form's offer may come from a line above too, and then a change to that drops the tag.

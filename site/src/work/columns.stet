@@ -1,10 +1,9 @@
 // Tags a whole column of a table from one of its figures.
-import ../reading/hints { sign_in }
-import ../reading/numbers { Number }
 import ../reading/spots { Cell, Spot }
 import ../rules/facts { Basis }
+import ./cell_units { currency_of_row, fits_currency, scale_of_row, stands_apart }
 import ./segments { Segments, key_of_row }
-import ./suggestions { concept_of_row, currency_of_row, scale_of_row, signs_above }
+import ./suggestions { concept_of_row }
 import ./tags { Tag, stated_scale }
 import ./workpapers { Workpaper }
 
@@ -22,7 +21,7 @@ pub fn rest_of_column(
   // The tag's own segment will be known too, once it's saved.
   segments = Segments(paper.segments() + [tag.segment].filter_map(it => it), spots)
   by_segment = segments.is_segment_row(model)
-  if has_own_units(spot.number, model, tag) { return [] }
+  if stands_apart(spot.number, model.legend, tag) { return [] }
 
   // A ratio is alone among other concepts, but not among its own segments.
   if not by_segment and (spot.number.currency else tag.basis.currency) == "%" { return [] }
@@ -44,7 +43,9 @@ pub fn rest_of_column(
       (for_row.concept, for_row.segment) = (copy tag.concept, segments.of_row(cell))
     }
 
-    if could_be_in(other.number, cell, for_row.basis.currency) { found.push((at, for_row, label)) }
+    if fits_currency(other.number, cell.legend, for_row.basis.currency) {
+      found.push((at, for_row, label))
+    }
   }
 
   found
@@ -52,25 +53,14 @@ pub fn rest_of_column(
     .map(((at, it, _)) => (at, it))
 }
 
-// The units of a per-share row or a row in another currency aren't those of its column.
-fn has_own_units(number: Number, cell: Cell, tag: Tag) -> Bool {
-  code = number.currency else tag.basis.currency
-  scale_of_row(cell) is not none
-    or sign_in(cell.legend.label_units) is not none
-    or (sign_in(number.text) is not none and signs_above(cell).first()?.could_be(code) == false)
-}
-
-// A figure that names its currency keeps it, whatever its tag says.
-fn could_be_in(number: Number, cell: Cell, code: Str) -> Bool {
-  if number.currency is not none { return true }
-  (sign_in(number.text) else sign_in(cell.legend.label_units))?.could_be(code) else true
-}
-
 fn tag_for_row(cell: Cell, model: Tag) -> Tag {
   Tag {
     concept: concept_of_row(cell.label),
-    basis: Basis { ..model.basis, currency: currency_of_row(cell) else model.basis.currency },
-    scale: scale_of_row(cell) else model.scale,
+    basis: Basis {
+      ..model.basis,
+      currency: currency_of_row(cell.legend) else model.basis.currency,
+    },
+    scale: scale_of_row(cell.legend) else model.scale,
     segment: model.segment,
   }
 }

@@ -3,12 +3,12 @@ import ../reading/labels { words_in }
 import ../reading/numbers { Number, find_numbers }
 import ../reading/spots { Spot, spots_in }
 import ../rules/facts { Fact, SegmentName }
+import ./cell_units { keeps_units, year_over }
 import ./periods { is_bare_9m, periods_given }
 import ./revisions {
   Revision, carry, follow_tags, keep_their_units, keeps_period, keeps_segment, keeps_sign,
 }
 import ./suggestions { segments_given }
-import ./table_units { keeps_units, year_over }
 import ./tags { Tag }
 import ./workpapers { Workpaper }
 

@@ -1,15 +1,13 @@
 // Carries tags over to a new version of the draft. A tag follows the words around its number, and
 // is dropped if they've changed, since a missing tag gets noticed and a misplaced one doesn't.
 import time
-import ../reading/hints { sign_in, sign_or_name_in }
-import ../reading/legends { Dates }
 import ../reading/numbers { Number, find_numbers }
-import ../reading/spots { Cell, Spot, spots_in }
+import ../reading/spots { Spot, spots_in }
 import ../reading/units { could_be_in, sharing_sign }
 import ../rules/facts { Segment }
-import ./periods { Period, full_year_near, period_given, period_of_report }
-import ./suggestions { Entry, segments_given, suggest }
-import ./table_units { dated_by_row, has_own_currency, has_own_scale, keeps_units, year_over }
+import ./cell_units { Meaning, dated_by_row, keeps_units, meaning_of, year_over }
+import ./periods { Period, period_given, period_of_report }
+import ./suggestions { segments_given }
 import ./tags { Tag, stated_scale }
 import ./workpapers { Workpaper }
 
@@ -198,7 +196,7 @@ pub fn keeps_period(tag: Tag, was: Period?, now: Period?) -> Bool {
 }
 
 type Wording =
-  | in_cell(label: Text, heading: Text, meaning: Entry, dates: Dates?)
+  | in_cell(label: Text, heading: Text, meaning: Meaning)
   | in_prose(lead: Text, rest: Text)
 
 fn wording_of(spot: Spot) -> Wording {
@@ -206,36 +204,13 @@ fn wording_of(spot: Spot) -> Wording {
     :cell(cell) => :in_cell(
       label: cell.label,
       heading: cell.legend.heading,
-      meaning: meaning_of(spot, cell),
-      dates: cell.legend.dates_above,
+      meaning: meaning_of(spot, cell.legend),
     )
     :prose(sentence) => :in_prose(
       lead: without_figures(sentence.lead, spot.number),
       rest: without_figures(sentence.rest.strip_suffix(".") else sentence.rest, spot.number),
     )
   }
-}
-
-// What a cell's table says that it is. Units count the same in its caption as further up.
-fn meaning_of(spot: Spot, cell: Cell) -> Entry {
-  var meaning = suggest(spot, Map(), Workpaper { draft: "" })
-  if not has_own_currency(spot.number, cell) { meaning.currency = currencies_over(cell).join(" ") }
-  if cell.legend.further_up.scales is [scale] and not has_own_scale(spot.number, cell) {
-    meaning.scale = scale
-  }
-
-  // Only the whole report can date a full year.
-  if full_year_near(spot) is not none { meaning.date = none }
-  meaning
-}
-
-// If the headings give none, the line that gives the scale may differ from the nearest.
-fn currencies_over(cell: Cell) -> List<Text> {
-  if cell.legend.places.headings.signs.first() is some(sign) { return [sign.likeliest_code()] }
-
-  nearest = cell.legend.caption.signs.first() else cell.legend.places.above.signs.first()
-  signs = [nearest, cell.legend.further_up.signs.first()]
-  Set.of(signs.filter_map(sign => sign?.likeliest_code())).keys()
 }
 
 // A figure may borrow the units that it lacks, as in "€1.2 to 1.5 billion", so those are kept.

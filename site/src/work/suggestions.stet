@@ -1,11 +1,11 @@
 // Fills in the tag form from the words around a number, and from what's been tagged already.
 import time
-import ../reading/hints { first_month_end, scale_in, sign_in, sign_or_name_in }
+import ../reading/hints { first_month_end, sign_in }
 import ../reading/labels { words_in }
-import ../reading/spots { Cell, Spot, masked_draft, without_label_amounts }
-import ../reading/units { Sign }
+import ../reading/spots { Spot, masked_draft }
 import ../rules/amounts { Scale }
 import ../rules/facts { Basis, Currency, SegmentName, Span }
+import ./cell_units { offered_currency, offered_scale }
 import ./periods { date_near, full_year_near, period_of_report, span_near }
 import ./segments { Segments }
 import ./tags { Tag, stated_scale }
@@ -59,17 +59,13 @@ pub fn suggest(spot: Spot, spots: Map<Int, Spot>, paper: Workpaper) -> Entry {
   concept =
     concept_for(spot, segments, if spot.setting is :prose(_) { concept_names(paper) } else { [] })
   full_year = full_year_near(spot)?.in_interim(period_of_report(paper.draft, spots.values()))
-  span = span_for(concept, full_year?.span else span_near(spot), paper)
-  date = full_year?.date else date_near(spot, reporting_date(paper, spots))
-  entry = match spot.setting {
-    :cell(cell) => for_cell(concept, span, date, cell, spot, spots, paper)
-    :prose(_) => for_prose(concept, span, date, spot, paper)
-  }
-
+  (currency, scale) = units_for(spot, spots, paper)
   Entry {
-    ..entry,
-    currency: spot.number.currency else entry.currency,
-    scale: stated_scale(spot.number) else entry.scale,
+    concept,
+    span: span_for(concept, full_year?.span else span_near(spot), paper),
+    date: full_year?.date else date_near(spot, reporting_date(paper, spots)),
+    currency,
+    scale,
     is_reversed: if spot.has_doubtful_sign() { none } else { false },
     segment: segments.given(spot, concept) else "",
   }
@@ -99,65 +95,26 @@ fn concept_for(spot: Spot, segments: Segments, names: [ConceptName]) -> Text {
   }
 }
 
-fn for_cell(
-  concept: Str,
-  span: Span,
-  date: time.Date?,
-  cell: Cell,
-  spot: Spot,
-  spots: Map<Int, Spot>,
-  paper: Workpaper,
-) -> Entry {
-  Entry {
-    concept,
-    span,
-    date,
-    currency: currency_of_cell(cell, spot.number.text, spots, paper),
-    scale: scale_of_row(cell)
-      else cell.legend.column.scales.first()
-      else cell.legend.caption.scales.first()
-      else (if cell.legend.is_continued { cell.legend.further_up.scales.first() } else { none })
-      else :ones,
+// A figure in prose has only the units that are printed in it.
+fn units_for(spot: Spot, spots: Map<Int, Spot>, paper: Workpaper) -> (Text, Scale) {
+  number = spot.number
+  if spot.setting is :cell(cell) {
+    return (offered_currency(number, cell.legend, spots, paper), offered_scale(number, cell.legend))
   }
-}
 
-fn for_prose(concept: Str, span: Span, date: time.Date?, spot: Spot, paper: Workpaper) -> Entry {
-  Entry {
-    concept,
-    span,
-    date,
-    currency: sign_in(spot.number.text).map(sign => currency_for(sign, [], paper)) else "",
-    scale: :ones,
+  currency: Text = if number.currency is some(code) {
+    code
+  } else {
+    sign_in(number.text).map(sign => paper.currency_for(sign)) else ""
   }
+
+  (currency, stated_scale(number) else :ones)
 }
 
 pub fn concept_of_row(label: Str) -> Text {
   name = (label.strip_prefix("Less:") else label).replace("*", "").trim()
   first = name.first_bytes(1)
   "{first.upper_ascii()}{name[first.size..]}"
-}
-
-// A row such as "Earnings per share" isn't in the units of the rest of its table.
-pub fn scale_of_row(cell: Cell) -> Scale? {
-  label = cell.legend.label_units
-  if scale_in(label) is some(scale) { return scale }
-  if label.lower_ascii().contains("per share") or currency_of_row(cell) is some("%" | "count") {
-    :ones
-  } else {
-    none
-  }
-}
-
-pub fn currency_of_row(cell: Cell) -> Currency? {
-  label = cell.legend.label_units
-
-  // "Bonds at 4%" is a row of money.
-  if label.cut('%') is (before, some(_)) and before.trim().bytes.last() is not some('0'..='9') {
-    return "%"
-  }
-
-  if label.starts_with("Number of") { return "count" }
-  (try sign_in(label)).currency
 }
 
 // A known concept and its words.
@@ -194,31 +151,4 @@ fn reporting_date(paper: Workpaper, spots: Map<Int, Spot>) -> time.Date? {
 
   counts.keys().max_by(date => (counts.get(date) else 0, date))
     else first_month_end(masked_draft(paper.draft, spots.values()))?.0
-}
-
-// The sign that's nearest to the figure decides.
-fn currency_of_cell(cell: Cell, printed: Str, spots: Map<Int, Spot>, paper: Workpaper) -> Text {
-  if sign_in(printed) is none and currency_of_row(cell) is some(code) { return code }
-
-  signs = [printed, cell.legend.label_units].filter_map(text => sign_in(text)) + signs_above(cell)
-  nearest = signs.first()
-    else sign_in(without_label_amounts(paper.draft, spots))
-    else return currencies_used(paper).last() else ""
-  currency_for(nearest, signs, paper)
-}
-
-pub fn signs_above(cell: Cell) -> List<Sign> {
-  cell.legend.column.signs + cell.legend.caption.signs
-}
-
-// A bare "$" is the dollar that's named nearby, or else the one that the report has used so far.
-fn currency_for(sign: Sign, nearby: [Sign], paper: Workpaper) -> Text {
-  if sign.currency is some(code) { return code }
-
-  known = nearby.filter_map(it => it.currency) + currencies_used(paper).reversed()
-  known.first_where(code => sign.could_be(code)) else if sign.text == "$" { "USD" } else { "" }
-}
-
-fn currencies_used(paper: Workpaper) -> List<Currency> {
-  paper.tags.values().map(tag => tag.basis.currency).filter(code => code.size == 3)
 }

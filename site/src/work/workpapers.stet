@@ -2,8 +2,9 @@
 import json { Json }
 import unicode
 import ../reading/spots { Spot, spots_in }
+import ../reading/units { Sign }
 import ../rules/checks { Check, all_checks, are_checks_of }
-import ../rules/facts { Fact, Segment, SegmentName }
+import ../rules/facts { Currency, Fact, Segment, SegmentName }
 import ../rules/sums { Breakdown, Formula, Sum }
 import ./notes { Notes, Remark }
 import ./tags { Tag }
@@ -102,6 +103,17 @@ pub fn Workpaper.segments(self, except: Breakdown? = none) -> List<SegmentName> 
   }
 
   names.keys().sorted_by(name => concept_key(name))
+}
+
+// The currency of each tag that's for money, in the order that they were tagged.
+pub fn Workpaper.currencies(self) -> List<Currency> {
+  @tags.values().map(tag => tag.basis.currency).filter(code => code.size == 3)
+}
+
+// A bare "$" is the dollar that's named nearby, or else the one that the report has used so far.
+pub fn Workpaper.currency_for(self, sign: Sign, nearby: [Sign] = []) -> Text {
+  if sign.currency is some(code) { return code }
+  sign.code_among(nearby.filter_map(it => it.currency) + @currencies().reversed()) else ""
 }
 
 // A name that differs from a known concept's only in case, spacing or typesetting is that concept.
