@@ -25,112 +25,36 @@ pub fn correct(paper: Workpaper, number: Number, text: Str) -> Revision? {
       and spot.number.text == text
   }
 
-  // Every other fact stays as it was. Only correcting a label, such as a column's year, drops any,
-  // or else a change in a table's units or year, in the segment that the draft gives for it, or in
-  // the period that a 9M does.
   claim if result is some(it) {
     keeps_other_facts(it, paper, number.at, spots_in(paper.draft), spots_in(it.paper.draft))
-  }
-
-  claim if result is some(it)
-      and number.is_figure()
-      and not counts_months(number, paper.draft)
-      and not changes_legend(
-        paper.tags,
-        number.at,
-        text.size - number.text.size,
-        spots_in(paper.draft),
-        spots_in(it.paper.draft),
-      ) {
-    every at, tag in paper.tags {
-      it.carried.has(at)
-        or at == number.at
-        or not spots_in(paper.draft).has(at)
-        or not keeps_segment(
-          tag,
-          segments_given(spots_in(paper.draft), paper).get(at),
-          segments_given(spots_in(it.paper.draft), paper)
-            .get(if at > number.at { at + text.size - number.text.size } else { at }),
-        )
-        or redated_by_9m(
-          paper,
-          it.paper.draft,
-          number.at,
-          text.size - number.text.size,
-          spots_in(paper.draft),
-          spots_in(it.paper.draft),
-        ).has(at)
-    }
   }
 
   claim if result is some(it) {
     keep_their_units(it.carried, paper, spots_in(paper.draft), spots_in(it.paper.draft))
   }
 
-  // No tag stays with a period that a 9M has stopped giving it.
+  // Unless the number describes others, one of those loses its tag only with its segment, or with
+  // a period that a "9M" gave. No tag stays with such a period.
   claim if result is some(it) {
-    every at, _ in it.carried {
-      not redated_by_9m(
-        paper,
-        it.paper.draft,
-        number.at,
-        text.size - number.text.size,
-        spots_in(paper.draft),
-        spots_in(it.paper.draft),
-      ).has(at)
-    }
+    Rewrite.of(paper, number, text) is some(rewrite)
+      and rewrite.draft == it.paper.draft
+      and drops_with_reason(it.carried, paper, rewrite, rewrite.redated_by_9m(paper))
   }
 
-  if find_numbers(text, is_cell: true) is not [:number(_)] { return none }
-  before = spots_in(paper.draft)
-  if (try before.get(number.at)).number != number { return none }
-
-  draft = "{paper.draft[..number.at]}{text}{paper.draft[number.at + number.text.size..]}"
-  after = spots_in(draft)
-  if (try after.get(number.at)).number.text != text { return none }
-
-  var places = try places_after(number.at, text.size - number.text.size, before, after)
-  if not keeps_sign(before[number.at], after[number.at]) { _ = places.swap_remove(number.at) }
-
-  // A label says what the figures near it mean, so their tags have to suit what it now says.
-  is_label = not number.is_figure()
-    or counts_months(number, paper.draft)
-    or changes_legend(paper.tags, number.at, text.size - number.text.size, before, after)
-  if is_label {
-    followed = follow_tags(paper, draft, before, after)
-    places.retain((at, to) => followed.get(at) == to)
-  }
-
-  // Any number may be part of a segment's name, as the 1 is in "Region 1".
-  (old_segments, new_segments) = (segments_given(before, paper), segments_given(after, paper))
-  redated = redated_by_9m(paper, draft, number.at, text.size - number.text.size, before, after)
-  keep_suited(edit places, paper.tags, redated, old_segments, new_segments)
-
+  rewrite = try Rewrite.of(paper, number, text)
+  var places = try rewrite.places()
+  drop_unsuited(edit places, paper, rewrite)
   prove every a, to in places {
     every b, other in places { a == b or to != other }
   }
 
   prove every at, to in places {
-    before.get(at) is some(was)
-      and after.get(to) is some(now)
+    rewrite.before.get(at) is some(was)
+      and rewrite.after.get(to) is some(now)
       and (at == number.at or is_read_alike(was.number, now.number))
   }
 
-  prove if not is_label {
-    every at, tag in paper.tags {
-      places.has(at)
-        or at == number.at
-        or not before.has(at)
-        or redated.has(at)
-        or not keeps_segment(
-          tag,
-          old_segments.get(at),
-          new_segments.get(if at > number.at { at + text.size - number.text.size } else { at }),
-        )
-    }
-  }
-
-  revision = carry(paper, draft, before, after, places)
+  revision = carry(paper, rewrite.draft, rewrite.before, rewrite.after, places)
   prove every at, _ in revision.dropped {
     if paper.tags.has(at) and places.get(at) is some(to) { not revision.paper.tags.has(to) }
   }
@@ -142,84 +66,194 @@ pub fn correct(paper: Workpaper, number: Number, text: Str) -> Revision? {
   revision
 }
 
-// Keeps the places of the tags whose period and segment still suit them.
-fn keep_suited(
+// The rule for which tags a correction drops. `places` says where each number has gone. After
+// this, `carry` drops the number's own tag too if it has gained or lost a scale or a currency.
+fn drop_unsuited(edit places: Map<Int, Int>, paper: Workpaper, rewrite: Rewrite) {
+  proved require every at, to in places { to == rewrite.ends_up(at) }
+  proved require every at, _ in rewrite.before { places.has(at) }
+  claim every at, to in places { (old places).get(at) == to }
+  claim keep_their_units(places, paper, rewrite.before, rewrite.after)
+  claim drops_with_reason(places, paper, rewrite, rewrite.redated_by_9m(paper))
+
+  Rewrite { number, draft, before, after, .. } = rewrite
+
+  // The number's own goes if its sign comes into doubt, or out of it.
+  if not keeps_sign(before[number.at], after[number.at]) { _ = places.swap_remove(number.at) }
+
+  // If the number says what others mean, each tag goes that a new version would drop.
+  if rewrite.describes_others(paper) {
+    followed = follow_tags(paper, draft, before, after)
+    places.retain((at, to) => followed.get(at) == to)
+  }
+
+  // Any number may be part of a segment's name, as the 1 is in "Region 1".
+  (was, now) = (segments_given(before, paper), segments_given(after, paper))
+  drop_resegmented(edit places, paper.tags, was, now)
+
+  // A bare "9M" may well be an amount, so only the tags whose period it changes go with it.
+  redated = rewrite.redated_by_9m(paper)
+  places.retain((at, _) => not redated.has(at))
+}
+
+fn drop_resegmented(
   edit places: Map<Int, Int>,
   tags: Map<Int, Tag>,
-  redated: Set<Int>,
   was: Map<Int, SegmentName>,
   now: Map<Int, SegmentName>,
 ) {
-  claim every at, to in places { (old places).get(at) == to and not redated.has(at) }
+  claim every at, to in places { (old places).get(at) == to }
   claim every at, tag in tags {
     if (old places).get(at) is some(to) {
-      places.has(at) == (not redated.has(at) and keeps_segment(tag, was.get(at), now.get(to)))
+      places.has(at) == keeps_segment(tag, was.get(at), now.get(to))
     }
   }
 
-  places.retain((at, to) => {
-    tags.get(at) is some(tag)
-      and not redated.has(at)
-      and keeps_segment(tag, was.get(at), now.get(to))
-  })
+  places.retain(
+    (at, to) => tags.get(at) is some(tag) and keeps_segment(tag, was.get(at), now.get(to))
+  )
 }
 
-// The 6 in "6 months" is offered as a figure, but it also labels the period of those near it.
+// `draft` has `text` in place of `number`. The maps have the numbers of the old draft and the new.
+data Rewrite {
+  number: Number,
+  text: Text,
+  draft: Text,
+  before: Map<Int, Spot>,
+  after: Map<Int, Spot>,
+}
+
+fn Rewrite.of(paper: Workpaper, number: Number, text: Str) -> Rewrite? {
+  claim if result is some(it) {
+    it.number == number
+      and it.text == text
+      and identical(it.before, spots_in(paper.draft))
+      and identical(it.after, spots_in(it.draft))
+  }
+
+  if find_numbers(text, is_cell: true) is not [:number(_)] { return none }
+  before = spots_in(paper.draft)
+  if (try before.get(number.at)).number != number { return none }
+
+  draft = "{paper.draft[..number.at]}{text}{paper.draft[number.at + number.text.size..]}"
+  after = spots_in(draft)
+  if (try after.get(number.at)).number.text != text { return none }
+  Rewrite { number, text, draft, before, after }
+}
+
+fn Rewrite.moved(self, at: Int) -> Int {
+  if at > @number.at { at + @text.size - @number.text.size } else { at }
+}
+
+// Where each number has gone. It's none if one besides the corrected one is read differently.
+fn Rewrite.places(self) -> Map<Int, Int>? {
+  claim if result is some(places) {
+    (every at, to in places { to == @ends_up(at) })
+      and (every at, to in places { @before.has(at) and (at <= @number.at or to > @number.at) })
+      and every at, was in @before {
+        places.get(at) is some(to)
+          and @after.get(to) is some(now)
+          and (at == @number.at or is_read_alike(was.number, now.number))
+      }
+  }
+
+  var places = Map<Int, Int>()
+  for at, was in @before {
+    to = @moved(at)
+    now = try @after.get(to)
+    if at > @number.at >= to { return none }
+    if at != @number.at and not is_read_alike(was.number, now.number) { return none }
+    places[at] = to
+  }
+
+  places
+}
+
+fn is_read_alike(a: Number, b: Number) -> Bool {
+  a.text == b.text
+    and a.scale == b.scale
+    and a.currency == b.currency
+    and a.numeral.is_negative == b.numeral.is_negative
+    and a.numeral.digits == b.numeral.digits
+    and (a.numeral.decimals == b.numeral.decimals or not a.text.bytes.any(c => c.is_digit()))
+}
+
+// A label such as a column's year says what others mean, and so do two kinds of figure.
+fn Rewrite.describes_others(self, paper: Workpaper) -> Bool {
+  not @number.is_figure() or counts_months(@number, paper.draft) or @changes_legend(paper.tags)
+}
+
+// The 6 in "6 months" gives the period of those near it.
 fn counts_months(number: Number, draft: Str) -> Bool {
   after = draft[number.at + number.text.size..].first_bytes(12)
   words_in(after.lower_ascii()).first() == "months"
 }
 
-// So does a figure whose correction gives a tagged one other units or another year, as when a row's
+// Whether a tagged figure comes to have other units or another year, as it does when its row's
 // "2205" becomes "2025".
-fn changes_legend(
-  tags: Map<Int, Tag>,
-  corrected: Int,
-  growth: Int,
-  before: Map<Int, Spot>,
-  after: Map<Int, Spot>,
-) -> Bool {
+fn Rewrite.changes_legend(self, tags: Map<Int, Tag>) -> Bool {
   tags.any((at, tag) => {
-    before.get(at) is some(was)
-      and after.get(if at > corrected { at + growth } else { at }) is some(now)
+    @before.get(at) is some(was)
+      and @after.get(@moved(at)) is some(now)
       and (not keeps_units(tag, was, now) or year_over(was) != year_over(now))
   })
 }
 
-// A bare "9M" is offered as a figure too. Returns where the tags are that lose their period, if the
-// corrected number was one or has become one.
-fn redated_by_9m(
-  paper: Workpaper,
-  draft: Str,
-  corrected: Int,
-  growth: Int,
-  before: Map<Int, Spot>,
-  after: Map<Int, Spot>,
-) -> Set<Int> {
+// Where the tags are that lose their period, if the number was a bare "9M" or has become one.
+fn Rewrite.redated_by_9m(self, paper: Workpaper) -> Set<Int> {
   claim every at, tag in paper.tags {
     result.has(at)
-      == ((is_bare_9m(corrected, paper.draft, before) or is_bare_9m(corrected, draft, after))
+      == ((is_bare_9m(@number.at, paper.draft, @before) or is_bare_9m(@number.at, @draft, @after))
         and not keeps_period(
           tag,
-          periods_given(paper.draft, before).get(at),
-          periods_given(draft, after).get(if at > corrected { at + growth } else { at }),
+          periods_given(paper.draft, @before).get(at),
+          periods_given(@draft, @after).get(@ends_up(at)),
         ))
   }
 
-  if not is_bare_9m(corrected, paper.draft, before) and not is_bare_9m(corrected, draft, after) {
+  if not is_bare_9m(@number.at, paper.draft, @before)
+      and not is_bare_9m(@number.at, @draft, @after) {
     return Set()
   }
 
-  (was, now) = (periods_given(paper.draft, before), periods_given(draft, after))
-  Set.of(paper.tags.keys().filter(at => {
-    not keeps_period(
-      paper.tags[at],
-      was.get(at),
-      now.get(if at > corrected { at + growth } else { at }),
-    )
-  }))
+  (was, now) = (periods_given(paper.draft, @before), periods_given(@draft, @after))
+  Set.of(
+    paper.tags.keys()
+      .filter(at => not keeps_period(paper.tags[at], was.get(at), now.get(@moved(at))))
+  )
 }
 
+// The rest of this file is what the claims mean, and none of it runs.
+
+spec fn Rewrite.ends_up(self, at: Int) -> Int {
+  if at <= @number.at { at } else { at - @number.text.size + @text.size }
+}
+
+spec fn drops_with_reason(
+  kept: Map<Int, Int>,
+  paper: Workpaper,
+  rewrite: Rewrite,
+  redated: Set<Int>,
+) -> Bool {
+  Rewrite { number, before, after, .. } = rewrite
+  (every at, _ in kept { not redated.has(at) })
+    and if number.is_figure()
+        and not counts_months(number, paper.draft)
+        and not rewrite.changes_legend(paper.tags) {
+          every at, tag in paper.tags {
+            kept.has(at)
+              or at == number.at
+              or not before.has(at)
+              or redated.has(at)
+              or not keeps_segment(
+                tag,
+                segments_given(before, paper).get(at),
+                segments_given(after, paper).get(rewrite.ends_up(at)),
+              )
+          }
+        }
+}
+
+// Each other tag that's kept gives the fact that it did.
 spec fn keeps_other_facts(
   revision: Revision,
   paper: Workpaper,
@@ -255,44 +289,4 @@ spec fn says_the_same(a: Fact, b: Fact) -> Bool {
     and a.figure.steps.value() == b.figure.steps.value()
     and (a.figure.half_step == b.figure.half_step
       or every c in a.printed.bytes { not c.is_digit() })
-}
-
-// Where each number is once the corrected one has grown. It's none if another is read differently.
-fn places_after(
-  corrected: Int,
-  growth: Int,
-  before: Map<Int, Spot>,
-  after: Map<Int, Spot>,
-) -> Map<Int, Int>? {
-  claim if result is some(places) {
-    (every at, to in places {
-      to == if at > corrected { at + growth } else { at }
-    })
-      and (every at, to in places { before.has(at) and (at <= corrected or to > corrected) })
-      and every at, was in before {
-        places.get(at) is some(to)
-          and after.get(to) is some(now)
-          and (at == corrected or is_read_alike(was.number, now.number))
-      }
-  }
-
-  var places = Map<Int, Int>()
-  for at, was in before {
-    to = if at > corrected { at + growth } else { at }
-    now = try after.get(to)
-    if at > corrected >= to { return none }
-    if at != corrected and not is_read_alike(was.number, now.number) { return none }
-    places[at] = to
-  }
-
-  places
-}
-
-fn is_read_alike(a: Number, b: Number) -> Bool {
-  a.text == b.text
-    and a.scale == b.scale
-    and a.currency == b.currency
-    and a.numeral.is_negative == b.numeral.is_negative
-    and a.numeral.digits == b.numeral.digits
-    and (a.numeral.decimals == b.numeral.decimals or not a.text.bytes.any(c => c.is_digit()))
 }
