@@ -1,6 +1,7 @@
 // Finds the headings that a table's column stands under. One that spans several columns is pasted
 // above the first of them, with blanks after it.
-import ./documents { Passage, Table }
+import ./documents { Passage }
+import ./tables { Table }
 
 // `column` is the one that the cell was pasted in.
 pub data Heading { cell: Passage, column: Int }

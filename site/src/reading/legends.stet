@@ -2,13 +2,14 @@
 // gathers it. work/cell_units.stet says which parts count for an offer, and which drop a tag.
 import time
 import ../rules/amounts { Scale }
-import ./documents { Block, Passage, Table, full_stops }
+import ./documents { Block, Passage, full_stops }
 import ./headings { headings_over, readings_of }
 import ./hints {
   currency_names, dates_in, scale_in, scales_in, sign_in, sign_or_name_in, spaced_words, year_in,
 }
 import ./labels { words_in, year_named }
 import ./masks { without_amounts, without_own_figures }
+import ./tables { Table }
 import ./units { Sign }
 
 pub data Legend {

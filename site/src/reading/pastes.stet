@@ -1,7 +1,7 @@
 // Mends what copying does to a filing, where it would part a number from its sign or its scale.
 // Some tables give ")", "%" and "$" cells of their own, and a PDF breaks its sentences into lines.
 // Markdown's bold marks can come between them too, as can a soft hyphen or a space with no width.
-import ./documents { is_lone_number }
+import ./cells { is_lone_number }
 import ./grids { rows_with_stops }
 import ./hints { sign_in }
 import ./marks { last_word, letters }

@@ -1,11 +1,12 @@
 // A spot is a number in the draft, with the words around it that say what it is.
-import ./documents { Block, Passage, Table, full_stops, lay_out }
+import ./documents { Block, Passage, full_stops, lay_out }
 import ./labels { year_named }
 import ./legends { Above, Legend, Named }
 import ./marks { last_word, prefix_size }
 import ./masks { without_amounts, without_own_figures }
 import ./numbers { Number, Piece, find_numbers, minus_signs }
 import ./rows { without_leader }
+import ./tables { Table }
 
 // A draft that opens with a heading has that as its title, which is the first `section`.
 pub data Spot { number: Number, section: Text, setting: Setting, is_under_title: Bool = false }

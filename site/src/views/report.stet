@@ -1,7 +1,8 @@
 // The draft, set like a printed report, with a button for each number.
 import ../desk
-import ../reading/documents { Passage, Table }
+import ../reading/documents { Passage }
 import ../reading/numbers { Number }
+import ../reading/tables { Table }
 import ../rules/comparisons { Verdict }
 import ../selection
 import ../work/sample
