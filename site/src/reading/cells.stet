@@ -4,9 +4,9 @@ import ./documents { Passage }
 import ./footnotes { without_marks }
 import ./hints { sign_in }
 import ./labels { words_in }
-import ./marks { is_neutral, letters, suffix_size }
+import ./lines { Stretch }
+import ./marks { is_neutral, suffix_size }
 import ./numbers { Number, find_numbers, other_units }
-import ./rows { Stretch }
 import ./units { currency_signs }
 
 const dashes: List<Text> = ["-", "–", "—", "−"]
@@ -73,15 +73,6 @@ fn has_doubtful_sign(cell: Passage) -> Bool {
 
 // With more letters than a unit has, a text is a phrase, where dashes and brackets are punctuation.
 fn is_terse(text: Str) -> Bool { words_in(text).sum(word => word.size) <= max_unit_letters }
-
-// Whether a cell has a dash or one number, such as "2026" or "~5*", with no words or full stop.
-pub fn is_lone_number(cell: Stretch) -> Bool {
-  bare = unmarked(without_unit(cell_of(cell)))
-  words = bare.pieces.filter_map(piece => if piece is :words(text) { some(text) } else { none })
-  is_nil(bare)
-    or (bare.pieces.size == words.size + 1
-      and words.join("").bytes.all(c => not letters.has(c) and c != '.'))
-}
 
 pub fn is_figure(cell: Passage) -> Bool { cell.pieces is [:number(number)] and number.is_figure() }
 

@@ -1,11 +1,10 @@
 // Lays a pasted draft out as headings, paragraphs and tables.
 import ../rules/facts { month_names }
-import ./cells { is_lone_number }
-import ./grids { rows_with_stops }
 import ./labels { month_named }
+import ./lines { Stretch }
 import ./marks { letters }
 import ./numbers { Number, Piece, find_numbers }
-import ./rows { Stretch, cells_of }
+import ./rows { lines_of }
 import ./tables { Table, tables_in }
 
 // A line of prose, or a table's cell.
@@ -20,13 +19,11 @@ pub fn Passage.numbers(self) -> List<Number> {
 }
 
 pub fn lay_out(draft: Str) -> List<Block> {
-  lines = Stretch { at: 0, text: draft }.split("\n")
-  with_stops = rows_with_stops(lines, is_lone_number)
+  lines = lines_of(draft)
   var blocks = List<Block>(), start = 0
   while start < lines.size {
-    rows = lines[start..].find_where(line => cells_of(line) is none and not with_stops.has(line.at))
-      else (lines.size - start)
-    run = lines[start..start + max(rows, 1)]
+    rows = lines[start..].find_where(line => line.cells() is none) else (lines.size - start)
+    run = lines[start..start + max(rows, 1)].map(line => line.stretch())
     tables = tables_in(run[..rows])
     if tables.is_empty() {
       blocks.append(run.filter_map(line => prose_of(line.trimmed())))

@@ -9,6 +9,7 @@ import ./hints {
 }
 import ./labels { words_in, year_named }
 import ./masks { without_amounts, without_own_figures }
+import ./rows { mentions_figure }
 import ./tables { Table }
 import ./units { Sign }
 
@@ -100,7 +101,7 @@ fn Above.pass_words(edit self, passages: [Passage], dating: Str) {
 
 // Takes what a row names in place of what was named above it. A row with figures names nothing.
 pub fn Named.pass(edit self, row: [Passage]) {
-  if not has_figures(row) { self = named_by(row).before(self) }
+  if not mentions_figure(row) { self = named_by(row).before(self) }
 }
 
 // Returns a legend for each column after the labels'. `next` is the block under the table.
@@ -153,7 +154,7 @@ fn Above.places_around(self, found: Table, next: read Block?) -> Places {
   headings = named_by(found.head.flat_map(row => row))
 
   // A sheet's last line is pasted as one more row, or as the first of the next table's.
-  last_figures = found.body.find_last_where(has_figures) else -1
+  last_figures = found.body.find_last_where(mentions_figure) else -1
   in_rows = named_by(found.body[last_figures + 1..].flat_map(row => row))
   in_next = match next {
     some(:heading(line) | :paragraph(line)) => named_by_line(line)
@@ -190,14 +191,6 @@ fn first_named(texts: [Text]) -> Named {
     signs: texts.filter_map(text => sign_or_name_in(text)),
     scales: texts.filter_map(text => scale_in(text)),
   }
-}
-
-fn has_figures(row: [Passage]) -> Bool {
-  row[1..].any(cell => cell.pieces.any(piece => match piece {
-    :words(_) => false
-    :number(number) => number.is_figure()
-    :unreadable(_) => true
-  }))
 }
 
 // A line with an amount in it names nothing.

@@ -1,15 +1,13 @@
 // Mends what copying does to a filing, where it would part a number from its sign or its scale.
 // Some tables give ")", "%" and "$" cells of their own, and a PDF breaks its sentences into lines.
 // Markdown's bold marks can come between them too, as can a soft hyphen or a space with no width.
-import ./cells { is_lone_number }
-import ./grids { rows_with_stops }
+import ./cells
 import ./hints { sign_in }
-import ./marks { last_word, letters }
 import ./labels { words_in, year_named }
+import ./lines { carries_on_with_scale, ends_in_number, is_delimited }
+import ./marks { last_word, letters }
 import ./numbers { find_numbers }
-import ./rows {
-  Stretch, carries_on_with_scale, cells_if_row, cells_of, ends_in_number, is_delimited,
-}
+import ./rows { Line, lines_of }
 import ./units { currency_signs, exponent_in_money, scale_named }
 
 // No figure's parts are looked for further than this many bytes from a line break.
@@ -25,11 +23,8 @@ pub fn tidy(pasted: Str) -> Text {
   for mark in ["\u{ad}", "\u{200b}", "**"] { text = text.replace(mark, "") }
   for (wide, plain) in wide_marks { text = text.replace(wide, plain) }
 
-  pasted_lines = Stretch { at: 0, text }.split("\n")
-  with_stops = rows_with_stops(pasted_lines, is_lone_number)
   var lines = List<Line>()
-  for it in pasted_lines {
-    line = Line { text: it.text, is_row_with_stop: with_stops.has(it.at) }
+  for line in take lines_of(text) {
     if lines.last() is some(last) and run_on(last, line) is some(joined) {
       lines[lines.size - 1].text = joined
     } else {
@@ -40,20 +35,12 @@ pub fn tidy(pasted: Str) -> Text {
   lines.map(line => with_whole_cells(line)).join("\n")
 }
 
-// A row whose label ends in a full stop can't be told from prose without the lines around it.
-data Line { text: Text, is_row_with_stop: Bool }
-
-fn Line.cells(self) -> List<Stretch>? {
-  line = Stretch { at: 0, text: @text }
-  if @is_row_with_stop { cells_if_row(line) } else { cells_of(line) }
-}
-
 // Returns the two lines as one, if the second goes on with the first's sentence.
 fn run_on(line: Line, next: Line) -> Text? {
   (left, right) = (line.text.trim(), next.text.trim())
   if left.is_empty() or right.is_empty() or left.starts_with("#") { return none }
   if not is_delimited(next.text) and carries_on_with_scale(left, right) { return "{left} {right}" }
-  if is_row_of_figures(next) or is_row_of_figures(line) or starts_afresh(left, right) {
+  if next.is_row_of_numbers() or line.is_row_of_numbers() or starts_afresh(left, right) {
     return none
   }
 
@@ -102,14 +89,6 @@ fn starts_with_scale(text: Str) -> Bool {
   scale_named(text[..text.bytes.skip(0, letters)].lower_ascii()) is not none
 }
 
-// Prose that has two spaces in it has cells too, but none of them is just a number.
-fn is_row_of_figures(line: Line) -> Bool {
-  if is_delimited(line.text) or line.is_row_with_stop { return true }
-
-  cells = line.cells() else return false
-  cells[1..].any(cell => find_numbers(cell.text, is_cell: true) is [:number(_)])
-}
-
 // The break may come in "mil-lion", or in "€5-million".
 fn hyphenates_scale(left: Str, right: Str) -> Bool {
   stem = left.strip_suffix("-") else return false
@@ -142,8 +121,9 @@ fn with_whole_cells(line: Line) -> Text {
 
   var mended = "", done = 0
   for i, cell in cells {
-    mended.add("{line.text[done..cell.at]}{texts[i]}")
-    done = cell.at + cell.text.size
+    start = cell.at - line.at
+    mended.add("{line.text[done..start]}{texts[i]}")
+    done = start + cell.text.size
   }
 
   "{mended}{line.text[done..]}"

@@ -1,123 +1,147 @@
-// Splits a pasted line into a table's cells. Word and Excel put tabs between them, Markdown has
-// bars, and plain text lines them up with spaces.
-import unicode
-import ./marks { Mark, letters, prefix_size, suffix_size }
+// Decides which of a draft's lines are a table's rows, and which rows have figures.
+import ./cells { cell_of, is_figure, is_figure_but_9m, is_nil, unmarked, without_unit }
+import ./documents { Passage }
+import ./grids { Placed, placed_cells }
+import ./hints { scale_in }
+import ./lines { Stretch, cells_if_row, is_delimited, max_label_indent }
+import ./marks { letters }
+import ./masks { without_own_figures }
+import ./numbers { find_numbers }
 
-// A part of the draft, and where it starts.
-pub data Stretch { at: Int, text: Str }
+// A row whose label ends in a full stop can't be told from prose without the lines around it, so
+// `is_in_columns` has what they show.
+pub data Line { at: Int, text: Text, is_in_columns: Bool }
 
-pub fn Stretch.trimmed(self) -> Stretch {
-  text = unicode.trim(@text)
-  Stretch { at: @at + (@text.find_bytes(text) else 0), text }
+pub fn lines_of(draft: Str) -> List<Line> {
+  lines = Stretch { at: 0, text: draft }.split("\n")
+  in_columns = rows_by_columns(lines)
+  lines.map(line => Line { at: line.at, text: line.text, is_in_columns: in_columns.has(line.at) })
 }
 
-pub fn Stretch.split(self, separator: Str) -> List<Stretch> {
-  var parts = List<Stretch>(), at = @at
-  for text in @text.split_text(separator) {
-    parts.push(Stretch { at, text })
-    at += text.size + separator.size
-  }
+pub fn Line.stretch(self) -> Stretch { Stretch { at: @at, text: @text } }
 
-  parts
+// Returns none if the line isn't a row.
+pub fn Line.cells(self) -> List<Stretch>? {
+  cells = try cells_if_row(@stretch())
+  if @is_in_columns or not opens_with_sentence(@stretch(), cells) { cells } else { none }
 }
 
-pub const max_label_indent = 8
-
-pub fn is_delimited(line: Str) -> Bool { line.has('\t') or line.has('|') }
-
-// Returns none for a line that doesn't look like a row by itself.
-pub fn cells_of(line: Stretch) -> List<Stretch>? {
-  cells = try cells_if_row(line)
-
-  // Some people type two spaces after a sentence.
+// Some people type two spaces after a sentence.
+fn opens_with_sentence(line: Stretch, cells: [Stretch]) -> Bool {
   first = cells.first_where(cell => not cell.text.is_empty())?.text else ""
-  if is_delimited(line.text) or not ends_in_stop(first) { cells } else { none }
+  ends_in_stop(first) and not is_delimited(line.text)
 }
 
 fn ends_in_stop(text: Str) -> Bool { text.ends_with(".") or text.ends_with("…") }
 
-// The cells that a line has if it's a row, whatever its label ends in.
-pub fn cells_if_row(line: Stretch) -> List<Stretch>? {
-  if line.text.has('\t') { return line.split("\t").map(cell => cell.trimmed()) }
-  if line.text.has('|') { return between_bars(line.trimmed()) }
-  between_spaces(line)
+// Where each line starts that isn't a row by itself, but has a figure in line with another's cell.
+fn rows_by_columns(lines: [Stretch]) -> Set<Int> {
+  var rows = Set<Int>(), start = 0
+  while start < lines.size {
+    size = lines[start..].find_where(line => parts_tables(line)) else (lines.size - start)
+    for at in rows_in_line(lines[start..start + size]) { _ = rows.add(at) }
+
+    start += size + 1
+  }
+
+  rows
 }
 
-fn between_bars(line: Stretch) -> List<Stretch> {
-  var cells = line.split("|").map(cell => cell.trimmed())
-  if line.text.ends_with("|") { _ = cells.pop() }
-  if line.text.starts_with("|") { _ = cells.remove(0) }
-  cells
+// A table's columns go on past a blank line or a sub-heading, but not past a sentence.
+fn parts_tables(line: Stretch) -> Bool {
+  is_delimited(line.text)
+    or (line.text.trim().ends_with(".")
+      and not placed_cells(line).any(it => is_lone_number(it.cell)))
 }
 
-fn between_spaces(line: Stretch) -> List<Stretch>? {
-  end = end_of_leader(line.text) else 0
-  parts = [Stretch { at: line.at, text: line.text[..end] }]
-    + Stretch { at: line.at + end, text: line.text[end..] }.split("  ")
+fn rows_in_line(lines: [Stretch]) -> List<Int> {
+  doubtful =
+    lines.filter(line => cells_if_row(line) is some(cells) and opens_with_sentence(line, cells))
+  if doubtful.is_empty() { return [] }
 
-  var cells = List<Stretch>()
-  for part in parts.map(it => it.trimmed()).filter(it => not it.text.is_empty()) {
-    // Justified text may have a wide space in "€1.2  billion".
-    if cells.last() is some(last) and carries_on_with_scale(last.text, part.text) {
-      text = line.text[last.at - line.at..part.at - line.at + part.text.size]
-      cells[cells.size - 1] = Stretch { at: last.at, text }
-    } else {
-      cells.push(part)
+  // Up to two of the lines that have a cell at each position.
+  var lines_at = Map<Int, List<Int>>()
+  for line in lines {
+    for it in column_cells(line) {
+      for position in it.start..it.end {
+        edit found = lines_at.get_or_insert(position, [])
+        if found.size < 2 { found.push(line.at) }
+      }
     }
   }
 
-  if cells.size < 2 { return none }
-
-  // Column headings start far to the right, over an empty corner.
-  if cells[0].at - line.at > max_label_indent { cells.insert(0, Stretch { at: line.at, text: "" }) }
-  cells
-}
-
-// A leader is the dots that run from a label toward its figures, and it may reach the first.
-fn end_of_leader(line: Str) -> Int? {
-  start = try ["..", ". .", "…"].filter_map(dots => line.find_bytes(dots)).min()
-  if line[..start].trim().contains("  ") { return none }
-
-  var end = start
-  while prefix_size(line[end..], leader_marks) > 0 { end += prefix_size(line[end..], leader_marks) }
-
-  // The last dot in "Fees.... .45" is the figure's own.
-  (leader, next) = (line[..end], line[end..].cut(' ').0)
-  if leader.ends_with(" .") and next.bytes.first() is some('0'..='9') { return end - 1 }
-
-  is_word = next.bytes.skip(0, letters) > 0 and not next.bytes.any(c => c.is_digit())
-  if is_word and not leader.ends_with("  ") { none } else { end }
-}
-
-const leader_marks: List<Mark> = [".", "…", " "]
-
-// "U.S......" and "Acme Inc. ....." keep their own full stops.
-pub fn without_leader(label: Str) -> Str {
-  var end = label.size
-  while suffix_size(label[..end], leader_marks) > 0 {
-    end -= suffix_size(label[..end], leader_marks)
+  var rows = List<Int>()
+  for line in doubtful {
+    for it in placed_cells(line)[1..].filter(it => is_lone_number(it.cell)) {
+      for position in it.start..it.end {
+        if lines_at.get(position)?.any(at => at != line.at) == true { rows.push(line.at) }
+      }
+    }
   }
 
-  (name, leader) = (label[..end], label[end..])
-  is_initials = name.bytes is [.., '.', last] and letters.has(last)
-  has_stop =
-    leader == "." or leader.starts_with(". ..") or (is_initials and leader.starts_with("."))
-  label[..if has_stop { end + 1 } else { end }]
+  rows
 }
 
-pub fn ends_in_number(text: Str) -> Bool {
-  text.bytes.last_where(c => c is not ')' | '%') is some('0'..='9')
+// The cells that show where a column is. A list's "1." and "2." don't make columns of its items,
+// and nor do two spaces of the words after them.
+fn column_cells(line: Stretch) -> List<Placed> {
+  cells = placed_cells(line)
+  first = cells.first() else return []
+  if first.cell.text.ends_with(".") and first.cell.text.size <= 3 { return [] }
+
+  var found = cells[..1].filter(it => it.start > max_label_indent)
+  for i in 1..cells.size {
+    if cells[i].start - cells[i - 1].end > 2 or is_lone_number(cells[i].cell) {
+      found.push(cells[i])
+    }
+  }
+
+  found
 }
 
-// Whether the word "million", or one like it, follows a number. A "million-dollar loan" doesn't.
-pub fn carries_on_with_scale(left: Str, right: Str) -> Bool {
-  end = right.bytes.skip(0, letters)
-  ends_in_number(left)
-    and right[..end] is "thousand" | "million" | "billion" | "trillion"
-    and not right[end..].starts_with("-")
+// Whether a cell has a dash or one number, such as "2026" or "~5*", with no words or full stop.
+fn is_lone_number(cell: Stretch) -> Bool {
+  bare = unmarked(without_unit(cell_of(cell)))
+  words = bare.pieces.filter_map(piece => if piece is :words(text) { some(text) } else { none })
+  is_nil(bare)
+    or (bare.pieces.size == words.size + 1
+      and words.join("").bytes.all(c => not letters.has(c) and c != '.'))
 }
 
-// Whether a row is blank, or is just a line such as Markdown's "| --- | ---: |".
-pub fn is_filler(cells: [Stretch]) -> Bool {
-  cells.all(cell => cell.text.bytes.all(c => c is '-' | ':' | '=' | '_'))
+// The next three each ask whether a row has figures. They differ since each guards against another
+// mistake.
+
+// Mending a paste mustn't run a row into the next line, even a row of years. Prose that has two
+// spaces in it has cells too, but none of them is just a number.
+pub fn Line.is_row_of_numbers(self) -> Bool {
+  if is_delimited(@text) or @is_in_columns { return true }
+
+  cells = @cells() else return false
+  cells[1..].any(cell => find_numbers(cell.text, is_cell: true) is [:number(_)])
+}
+
+// A table's headings end at the first row with a cell that's just a figure. One such as
+// "Over €5m" mustn't end them.
+pub fn has_figure_cell(row: [Passage], is_over_others: Bool) -> Bool {
+  row[1..].any(cell => is_figure(cell) or is_figure_but_9m(unmarked(cell)))
+    or (row[1..].any(cell => is_figure_but_9m(without_unit(cell)))
+      and not heads_shifts(row, is_over_others))
+}
+
+// A table of sensitivities is headed by shifts in a rate, such as "+100bps" and "−100bps". A row of
+// figures may look like that in one of these ways, but seldom in two.
+fn heads_shifts(row: [Passage], is_over_others: Bool) -> Bool {
+  has_corner = row[0].text.is_empty() or scale_in(without_own_figures(row[0].pieces)) is not none
+  has_plus = row.any(cell => cell.text.starts_with("+"))
+  [is_over_others, has_corner, has_plus].count(it => it) >= 2
+}
+
+// A row's units may be just its own if a figure is anywhere in its cells, even among words or
+// unreadable. Such a row mustn't give units to the rows under it.
+pub fn mentions_figure(row: [Passage]) -> Bool {
+  row[1..].any(cell => cell.pieces.any(piece => match piece {
+    :words(_) => false
+    :number(number) => number.is_figure()
+    :unreadable(_) => true
+  }))
 }

@@ -2,10 +2,10 @@
 import ./documents { Block, Passage, full_stops, lay_out }
 import ./labels { year_named }
 import ./legends { Above, Legend, Named }
+import ./lines { without_leader }
 import ./marks { last_word, prefix_size }
 import ./masks { without_amounts, without_own_figures }
 import ./numbers { Number, Piece, find_numbers, minus_signs }
-import ./rows { without_leader }
 import ./tables { Table }
 
 // A draft that opens with a heading has that as its title, which is the first `section`.

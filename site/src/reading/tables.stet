@@ -1,10 +1,10 @@
 // Makes tables of a run of rows, and tells their headings from their bodies.
-import ./cells { cell_of, is_figure, is_figure_but_9m, is_nil, read_column, unmarked, without_unit }
+import ./cells { cell_of, is_nil, read_column, unmarked }
 import ./documents { Passage }
 import ./grids { grid_of }
 import ./hints { scale_in, sign_in, year_in }
-import ./masks { without_own_figures }
-import ./rows { Stretch, is_delimited, is_filler }
+import ./lines { Stretch, is_delimited, is_filler }
+import ./rows { has_figure_cell }
 
 // A delimited table is one of tabs or bars, and not of aligned spaces.
 pub data Table { head: List<List<Passage>>, body: List<List<Passage>>, is_delimited: Bool }
@@ -19,7 +19,7 @@ pub fn tables_in(lines: [Stretch]) -> List<Table> {
     if is_filler(cells) { continue }
 
     row = cells.map(cell_of)
-    if has_figure(row, is_over_others: rows.is_empty() and lines.size > 1)
+    if has_figure_cell(row, is_over_others: rows.is_empty() and lines.size > 1)
         or (body_end > 0 and row[1..].any(cell => is_nil(cell))) {
       (body_end, follows_blank) = (rows.size + 1, false)
     } else if body_end > 0 and starts_table(row, follows_blank) {
@@ -46,7 +46,7 @@ fn starts_table(row: List<Passage>, follows_blank: Bool) -> Bool {
 
 fn table_of(rows: [List<Passage>], delimited: Bool) -> Table {
   first_figures = rows.find_where(
-    row => has_figure(row, is_over_others: row == rows[0] and rows.size > 1)
+    row => has_figure_cell(row, is_over_others: row == rows[0] and rows.size > 1)
   ) else rows.size
 
   // A row such as "Assets", which has only its label or dashes, goes with the figures under it.
@@ -59,18 +59,4 @@ fn table_of(rows: [List<Passage>], delimited: Bool) -> Table {
 
 fn is_heading_row(row: List<Passage>) -> Bool {
   row[1..].any(cell => not cell.text.is_empty() and not is_nil(unmarked(cell)))
-}
-
-fn has_figure(row: List<Passage>, is_over_others: Bool) -> Bool {
-  row[1..].any(cell => is_figure(cell) or is_figure_but_9m(unmarked(cell)))
-    or (row[1..].any(cell => is_figure_but_9m(without_unit(cell)))
-      and not heads_shifts(row, is_over_others))
-}
-
-// A table of sensitivities is headed by shifts in a rate, such as "+100bps" and "−100bps". A row of
-// figures may look like that in one of these ways, but seldom in two.
-fn heads_shifts(row: List<Passage>, is_over_others: Bool) -> Bool {
-  has_corner = row[0].text.is_empty() or scale_in(without_own_figures(row[0].pieces)) is not none
-  has_plus = row.any(cell => cell.text.starts_with("+"))
-  [is_over_others, has_corner, has_plus].count(it => it) >= 2
 }
