@@ -8,7 +8,7 @@ import ./hints {
   currency_names, dates_in, scale_in, scales_in, sign_in, sign_or_name_in, spaced_words, year_in,
 }
 import ./labels { words_in, year_named }
-import ./masks { without_amounts, without_own_figures }
+import ./masks { masked_for, year_or_amount_in }
 import ./rows { mentions_figure }
 import ./tables { Table }
 import ./units { Sign }
@@ -71,7 +71,7 @@ pub data Above {
 pub fn Above.pass(edit self, block: Block) {
   match block {
     :heading(line) | :paragraph(line) => {
-      dating = without_amounts(line.pieces, is_sentence: line.text.ends_with("."))
+      dating = masked_for(:period, line.pieces, like_year: year_or_amount_in(line.text))
       @pass_words([line], dating)
       (@line, @line_dating) = (line.text, dating)
 
@@ -184,7 +184,10 @@ fn named_over(readings: [List<Passage>], corner: Named, whole_head: Named) -> Na
 }
 
 fn text_of(cells: [Passage]) -> Text { cells.map(it => it.text).join(" ") }
-fn dating_of(cells: [Passage]) -> Text { cells.map(it => without_amounts(it.pieces)).join(" ") }
+
+fn dating_of(cells: [Passage]) -> Text {
+  cells.map(it => masked_for(:period, it.pieces, like_year: :year)).join(" ")
+}
 
 fn first_named(texts: [Text]) -> Named {
   Named {
@@ -195,14 +198,14 @@ fn first_named(texts: [Text]) -> Named {
 
 // A line with an amount in it names nothing.
 fn named_by_line(line: Passage) -> Named {
-  words = without_own_figures(line.pieces, is_heading: not line.text.ends_with("."))
+  words = masked_for(:units, line.pieces, like_year: year_or_amount_in(line.text))
   if words == line.text { named_in(words) } else { Named {} }
 }
 
 fn named_by(cells: [Passage]) -> Named {
   var all = Named {}
   for cell in cells.filter(it => not it.text.is_empty()) {
-    all = all.and_also(named_in(without_own_figures(cell.pieces, is_heading: true)))
+    all = all.and_also(named_in(masked_for(:units, cell.pieces, like_year: :year)))
   }
 
   all

@@ -1,44 +1,107 @@
-// Hides a text's amounts from the search for its period, since "€2.9m" isn't nine months and
-// "$2025" isn't a year. They're hidden from the search for a row's units too.
+// Hides a text's figures from a search, since "€2.9m" isn't nine months, "$2025" isn't a year, and
+// "Loans over €1 billion" isn't a row in billions.
 import ./hints { currency_names, dates_in, names_currency_first, sign_in }
 import ./labels { is_label, words_in, year_named }
 import ./marks { gap_at_start, letters }
 import ./numbers { Number, Piece }
 import ./units { currency_signs, sharing_sign }
 
-// Returns the text that these pieces were cut from, with the one word "x" for each amount that has
-// a currency or a decimal point. That's padded, so all else stays where it was.
-pub fn without_amounts(pieces: [Piece], is_sentence: Bool = false) -> Text {
-  var masked = "", follows_amount = false
+// What the text will be searched for.
+// - For a period, only amounts with a currency or a decimal point are hidden, as "9M" and "30 June"
+//   give one. Each becomes the word "x", padded so that all else stays where it was.
+// - For units, any figure is, along with the words for its own units. The text may grow or shrink.
+pub type Search = period | units
+
+// What "2025 EUR" is taken for, unless it ends a date. Above a column, it's a year and its units.
+pub type YearOrAmount = year | amount
+
+// In a line of prose, it's an amount if the line is a sentence.
+pub fn year_or_amount_in(line: Str) -> YearOrAmount {
+  if line.ends_with(".") { :amount } else { :year }
+}
+
+// Returns the text that these pieces were cut from, without what would mislead the search.
+pub fn masked_for(search: Search, pieces: [Piece], like_year: YearOrAmount) -> Text {
+  var masked = "", follows_hidden = false
   for i, piece in pieces {
-    (text, is_hidden) = match piece {
-      :words(words) => (words[..], false)
-      :unreadable(written) => (written[..], is_unreadable_amount(written))
-      :number(number) => (
-        number.text[..],
-        is_amount(number, words_at(pieces, i - 1), words_at(pieces, i + 1))
-          or (is_sentence and is_amount_like_year(number, masked)),
-      )
+    is_hidden = match search {
+      :period => misleads_period(pieces, i, masked, like_year)
+      :units =>
+        (follows_hidden and ends_range(piece)) or misleads_units(pieces, i, masked, like_year)
     }
 
-    name = if follows_amount { currency_name_size(text) } else { 0 }
-    masked.add(
-      if is_hidden { "x".pad_start(text.size) } else { "{" ".repeat(name)}{text[name..]}" }
-    )
-    follows_amount = is_hidden
+    match piece {
+      _ if is_hidden => masked.add(stand_in(search, text_of(piece)))
+      :words(words) if follows_hidden => masked.add(without_its_units(search, words))
+      else => masked.add(text_of(piece))
+    }
+
+    follows_hidden = is_hidden
   }
 
   masked
 }
 
-fn words_at(pieces: [Piece], i: Int) -> Str {
-  if pieces.get(i) is some(:words(words)) { words } else { "" }
+fn text_of(piece: Piece) -> Str {
+  match piece {
+    :words(text) | :unreadable(text) => text
+    :number(number) => number.text
+  }
 }
 
-// Measures the " euros" that follows "9m" in "9m euros".
-fn currency_name_size(after: Str) -> Int {
-  words = (after.first_bytes(24).strip_prefix(" ") else return 0).lower_ascii()
-  currency_names.first_where(it => words.starts_with(it.0)).map(it => 1 + it.0.size) else 0
+fn stand_in(search: Search, figure: Str) -> Text {
+  match search {
+    :period => "x".pad_start(figure.size)
+    :units => " x "
+  }
+}
+
+// Takes the " euros" from after "9m", or the " euro cents per share" from after "50".
+fn without_its_units(search: Search, after: Str) -> Text {
+  match search {
+    :period => {
+      name = currency_name_size(after)
+      "{" ".repeat(name)}{after[name..]}"
+    }
+    :units => after[own_units_size(after)..]
+  }
+}
+
+// In these two, `earlier` is the text up to the piece, as it's been masked.
+fn misleads_period(pieces: [Piece], i: Int, earlier: Str, like_year: YearOrAmount) -> Bool {
+  match pieces[i] {
+    :words(_) => false
+    :unreadable(text) => is_unreadable_amount(text)
+    :number(number) => is_amount(number, words_at(pieces, i - 1), words_at(pieces, i + 1))
+      or (like_year == :amount and is_amount_like_year(number, earlier))
+  }
+}
+
+fn misleads_units(pieces: [Piece], i: Int, earlier: Str, like_year: YearOrAmount) -> Bool {
+  match pieces[i] {
+    :words(_) => false
+    :unreadable(text) => not is_unreadable_date(text)
+    :number(number) => is_any_figure(number, earlier, words_at(pieces, i + 1), like_year)
+  }
+}
+
+// The end of a range such as "100-500 USD" is a figure, though it's read as a label.
+fn ends_range(piece: Piece) -> Bool { piece is :words("-") | :number(_) }
+
+fn is_any_figure(number: Number, before: Str, after: Str, like_year: YearOrAmount) -> Bool {
+  if is_amount(number, before, after) { return true }
+  if is_amount_like_year(number, before) { return like_year == :amount }
+  if year_named(number.text) is not none {
+    return like_year == :amount and names_currency_first(after)
+  }
+
+  is_footnote = number.text.bytes is ['(', _, ')'] or (before.is_empty() and number.text.size == 1)
+  counts_months = number.text == "9M" or after.lower_ascii().starts_with(" months")
+  number.is_figure() and sign_in(number.text) is none and not is_footnote and not counts_months
+}
+
+fn words_at(pieces: [Piece], i: Int) -> Str {
+  if pieces.get(i) is some(:words(words)) { words } else { "" }
 }
 
 fn is_amount(number: Number, before: Str, after: Str) -> Bool {
@@ -54,7 +117,7 @@ fn is_amount(number: Number, before: Str, after: Str) -> Bool {
   number.scale is not none or not is_label(before, first, "")
 }
 
-// "2025 EUR" heads a column or a table, but in a sentence it's an amount unless it ends a date.
+// "2025 EUR" could be an amount, but not in "30 June 2025 EUR".
 fn is_amount_like_year(number: Number, before: Str) -> Bool {
   number.is_year_with_unit() and dates_in("{before}{number.text}") == dates_in(before)
 }
@@ -70,36 +133,10 @@ fn is_unreadable_date(text: Str) -> Bool {
   years is [.., some(_)] | [some(_), _, _]
 }
 
-// Returns the words that may give units to other figures. Each figure among them becomes "x", along
-// with what says its own units, as the "euro cents per share" of "50 euro cents per share" does.
-// In a heading, "2025 EUR" is a year and its units.
-pub fn without_own_figures(pieces: [Piece], is_heading: Bool = false) -> Text {
-  var kept = "", follows_figure = false
-  for i, piece in pieces {
-    (text, is_hidden) = match piece {
-      // The end of a range such as "100-500 USD" is a figure, though it's read as a label.
-      :words("-") | :number(_) if follows_figure => ("", true)
-      :words(words) => (words[if follows_figure { own_units_size(words) } else { 0 }..], false)
-      :unreadable(written) => (written[..], not is_unreadable_date(written))
-      :number(number) =>
-        (number.text[..], is_own_figure(number, kept, words_at(pieces, i + 1), is_heading))
-    }
-
-    kept.add(if is_hidden { " x " } else { text })
-    follows_figure = is_hidden
-  }
-
-  kept
-}
-
-fn is_own_figure(number: Number, before: Str, after: Str, is_heading: Bool) -> Bool {
-  if is_amount(number, before, after) { return true }
-  if is_amount_like_year(number, before) { return not is_heading }
-  if year_named(number.text) is not none { return not is_heading and names_currency_first(after) }
-
-  is_footnote = number.text.bytes is ['(', _, ')'] or (before.is_empty() and number.text.size == 1)
-  counts_months = number.text == "9M" or after.lower_ascii().starts_with(" months")
-  number.is_figure() and sign_in(number.text) is none and not is_footnote and not counts_months
+// Measures the " euros" that follows "9m" in "9m euros".
+fn currency_name_size(after: Str) -> Int {
+  words = (after.first_bytes(24).strip_prefix(" ") else return 0).lower_ascii()
+  currency_names.first_where(it => words.starts_with(it.0)).map(it => 1 + it.0.size) else 0
 }
 
 fn own_units_size(after: Str) -> Int {

@@ -5,7 +5,7 @@ import ./grids { Placed, placed_cells }
 import ./hints { scale_in }
 import ./lines { Stretch, cells_if_row, is_delimited, max_label_indent }
 import ./marks { letters }
-import ./masks { without_own_figures }
+import ./masks { masked_for }
 import ./numbers { find_numbers }
 
 // A row whose label ends in a full stop can't be told from prose without the lines around it, so
@@ -131,7 +131,8 @@ pub fn has_figure_cell(row: [Passage], is_over_others: Bool) -> Bool {
 // A table of sensitivities is headed by shifts in a rate, such as "+100bps" and "−100bps". A row of
 // figures may look like that in one of these ways, but seldom in two.
 fn heads_shifts(row: [Passage], is_over_others: Bool) -> Bool {
-  has_corner = row[0].text.is_empty() or scale_in(without_own_figures(row[0].pieces)) is not none
+  has_corner = row[0].text.is_empty()
+    or scale_in(masked_for(:units, row[0].pieces, like_year: :amount)) is not none
   has_plus = row.any(cell => cell.text.starts_with("+"))
   [is_over_others, has_corner, has_plus].count(it => it) >= 2
 }

@@ -4,7 +4,7 @@ import ./labels { year_named }
 import ./legends { Above, Legend, Named }
 import ./lines { without_leader }
 import ./marks { last_word, prefix_size }
-import ./masks { without_amounts, without_own_figures }
+import ./masks { masked_for }
 import ./numbers { Number, Piece, find_numbers, minus_signs }
 import ./tables { Table }
 
@@ -53,7 +53,7 @@ pub fn find_spots(blocks: [Block]) -> Map<Int, Spot> {
 
 fn in_prose(passage: Passage, section: Str) -> List<Spot> {
   (text, numbers, stops) = (passage.text, passage.numbers(), full_stops(passage.text))
-  masked = without_amounts(passage.pieces)
+  masked = masked_for(:period, passage.pieces, like_year: :year)
   var spots = List<Spot>(), last_end = 0
   for i, number in numbers {
     start = number.at - passage.at
@@ -86,7 +86,8 @@ fn in_table(found: Table, block: Int, section: Str, legends: [Legend]) -> List<S
   var rows_above = Named {}
   for row in found.body {
     spots.append(in_prose(row[0], section))
-    (label, label_units) = (without_leader(row[0].text), without_own_figures(row[0].pieces))
+    (label, label_units) =
+      (without_leader(row[0].text), masked_for(:units, row[0].pieces, like_year: :amount))
     for i in 1..row.size {
       for number in row[i].numbers() {
         legend = legends[i - 1].in_row(label_units, rows_above)
@@ -110,7 +111,7 @@ pub fn masked_draft(draft: Str, spots: [Spot]) -> Text {
     done = spot.number.at + spot.number.text.size
   }
 
-  without_amounts(pieces + find_numbers(draft[done..]))
+  masked_for(:period, pieces + find_numbers(draft[done..]), like_year: :year)
 }
 
 // The whole draft without the amounts in its rows' labels.

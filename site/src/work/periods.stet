@@ -4,7 +4,7 @@ import ../reading/hints {
   dates_in, first_month_end, names_part_of_year, spaced_words, span_in, year_in,
 }
 import ../reading/labels { words_in }
-import ../reading/masks { without_amounts }
+import ../reading/masks { masked_for }
 import ../reading/numbers { find_numbers }
 import ../reading/spots { Spot, masked_draft }
 import ../rules/facts { Span }
@@ -23,7 +23,8 @@ pub fn period_of_report(draft: Str, spots: [Spot]) -> Report? {
     return Report { span, date, closing_month }
   }
 
-  year = try year_in(without_amounts(find_numbers((try spots.first()).section)))
+  heading = find_numbers((try spots.first()).section)
+  year = try year_in(masked_for(:period, heading, like_year: :year))
   Report { span: :year, date: try time.Date.of(year, 12, 31) }
 }
 
