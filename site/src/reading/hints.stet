@@ -2,8 +2,8 @@
 import time
 import ../rules/amounts { Scale }
 import ../rules/facts { Span }
+import ./currency_names { currencies_named }
 import ./labels { month_named, words_in, year_named }
-import ./marks { gap_at_start, letters }
 import ./units { Sign, currency_signs, run_together, scale_named }
 
 // Finds dates such as "31 Dec 2026", "December 31, 2026", "2026-12-31" and "Q4 2026".
@@ -90,35 +90,10 @@ pub fn sign_in(text: Str) -> Sign? {
   )
 }
 
-pub const currency_names: List<(Text, Text)> = [
-  ("us dollars", "USD"), ("u s dollars", "USD"), ("canadian dollars", "CAD"),
-  ("australian dollars", "AUD"), ("hong kong dollars", "HKD"), ("dollars", "$"), ("euros", "EUR"),
-  ("sterling", "GBP"), ("pounds", "GBP"), ("swiss francs", "CHF"), ("yen", "JPY"), ("rupees", "Rs"),
-]
-
 // A heading may also give its currency in words, as in "millions of euros".
 pub fn sign_or_name_in(heading: Str) -> Sign? {
-  if sign_in(heading) is some(sign) { return sign }
-
-  spaced = spaced_words(heading)
-  sign_in((try currency_names.first_where(it => spaced.contains(" {it.0} "))).1)
+  sign_in(heading) else currencies_named(heading).first()
 }
-
-// Whether a text starts with a currency in words, such as "euros", "Euro" or "U.S. dollars".
-pub fn names_currency_first(text: Str) -> Bool {
-  start = text[gap_at_start(text)..].first_bytes(24)
-  spaced = spaced_words(start)
-  letters.has(start.bytes.first() else return false)
-    and spaced_names.any(name => spaced.starts_with(name))
-}
-
-pub fn names_currency_last(text: Str) -> Bool {
-  spaced = spaced_words(text)
-  letters.has(text.bytes.last() else return false)
-    and spaced_names.any(name => spaced.ends_with(name))
-}
-
-const spaced_names: List<Text> = currency_names.map(it => " {it.0} ") + [" euro "]
 
 const period_words: List<Text> = [
   "as", "at", "of", "to", "for", "the", "in", "year", "half", "quarter", "months", "three", "six",

@@ -2,11 +2,10 @@
 // gathers it. work/cell_units.stet says which parts count for an offer, and which drop a tag.
 import time
 import ../rules/amounts { Scale }
+import ./currency_names { currencies_named }
 import ./documents { Block, Passage, full_stops }
 import ./headings { headings_over, readings_of }
-import ./hints {
-  currency_names, dates_in, scale_in, scales_in, sign_in, sign_or_name_in, spaced_words, year_in,
-}
+import ./hints { dates_in, scale_in, scales_in, sign_in, sign_or_name_in, year_in }
 import ./labels { words_in, year_named }
 import ./masks { masked_for, year_or_amount_in }
 import ./rows { mentions_figure }
@@ -220,14 +219,7 @@ fn named_in(text: Str) -> Named {
     signs.push(sign)
   }
 
-  var words = spaced_words(rest)
-  for (name, code) in currency_names {
-    if words.contains(" {name} ") and sign_in(code) is some(sign) {
-      words = words.replace(" {name} ", " ")
-      signs.push(sign)
-    }
-  }
-
+  signs.append(currencies_named(rest))
   dated = year_in(text).map(_ => "{text}")
   Named { signs, scales: scales_in(rest, sign: "¤"), dated }
 }

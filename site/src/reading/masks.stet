@@ -1,6 +1,7 @@
 // Hides a text's figures from a search, since "€2.9m" isn't nine months, "$2025" isn't a year, and
 // "Loans over €1 billion" isn't a row in billions.
-import ./hints { currency_names, dates_in, names_currency_first, sign_in }
+import ./currency_names { currency_name_size, lower_case_names, names_currency_first }
+import ./hints { dates_in, sign_in }
 import ./labels { is_label, words_in, year_named }
 import ./marks { gap_at_start, letters }
 import ./numbers { Number, Piece }
@@ -133,12 +134,6 @@ fn is_unreadable_date(text: Str) -> Bool {
   years is [.., some(_)] | [some(_), _, _]
 }
 
-// Measures the " euros" that follows "9m" in "9m euros".
-fn currency_name_size(after: Str) -> Int {
-  words = (after.first_bytes(24).strip_prefix(" ") else return 0).lower_ascii()
-  currency_names.first_where(it => words.starts_with(it.0)).map(it => 1 + it.0.size) else 0
-}
-
 fn own_units_size(after: Str) -> Int {
   words = after.lower_ascii()
   var end = 0
@@ -154,4 +149,4 @@ const after_figure = ascii_set(" )")
 
 // Each comes before any shorter one that it starts with.
 const own_units: List<Text> =
-  currency_names.map(it => it.0) + ["euro", "us", "u.s.", "cents", "cent", "c", "per share", "p"]
+  lower_case_names + ["us", "u.s.", "cents", "cent", "c", "per share", "p"]

@@ -3,7 +3,8 @@ import big
 import ../rules/amounts { Scale }
 import ../rules/facts { Currency }
 import ../rules/figures { Decimals, Numeral }
-import ./hints { names_currency_first, names_currency_last, year_in }
+import ./currency_names { names_currency_first, names_currency_last, printed_names }
+import ./hints { year_in }
 import ./labels
 import ./marks { Mark, gap_at_end, gap_at_start, is_neutral, letters, prefix_size, suffix_size }
 import ./numerals { group_marks, read_numeral }
@@ -67,9 +68,8 @@ const percent_marks: List<Mark> = ["%", "per cent", "percent"]
 // Each comes before any shorter one that it starts with.
 pub const other_units: List<Mark> = [
   "basis points", "basis point", "bps", "bp", "percentage points", "percentage point", "points",
-  "p.p.", "ppts", "ppt", "pp", "pts", "x", "euros", "euro", "US dollars", "U.S. dollars", "dollars",
-  "pounds", "yen",
-]
+  "p.p.", "ppts", "ppt", "pp", "pts", "x",
+] + printed_names
 
 // `offset` is where the text starts in the draft.
 pub fn find_numbers(text: Str, offset: Int = 0, is_cell: Bool = false) -> List<Piece> {
