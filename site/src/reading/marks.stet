@@ -5,6 +5,7 @@ pub type Mark = Text where it.bytes.all(c => is_neutral(c))
 
 pub fn is_neutral(c: u8) -> Bool { c is not '0'..='9' | '(' | ')' }
 
+pub const digits = ascii_set("0123456789")
 pub const letters = ascii_set_where(c => c is 'a'..='z' | 'A'..='Z')
 
 // Spaces can come between the parts of a number, and so can Markdown's marks or a footnote's.

@@ -3,11 +3,13 @@ import big
 import ../rules/amounts { Scale }
 import ../rules/facts { Currency }
 import ../rules/figures { Decimals, Numeral }
-import ./currency_names { names_currency_first, names_currency_last, printed_names }
-import ./hints { year_in }
+import ./currency_names { printed_names }
 import ./labels
-import ./marks { Mark, gap_at_end, gap_at_start, is_neutral, letters, prefix_size, suffix_size }
+import ./marks {
+  Mark, digits, gap_at_end, gap_at_start, is_neutral, letters, prefix_size, suffix_size,
+}
 import ./numerals { group_marks, read_numeral }
+import ./spaced_thousands { is_spaced_amount }
 import ./units { Sign, currency_signs, exponent_in_money, exponent_named, sign_at_end }
 
 // `scale` and `currency` are none unless they're written as part of the number. A label is a number
@@ -57,7 +59,6 @@ pub fn Number.has_minus(self) -> Bool {
 
 pub type Piece = words(Text) | number(Number) | unreadable(Text)
 
-const digits = ascii_set("0123456789")
 pub const minus_signs: List<Mark> = ["-", "−", "–", "\u{2010}", "\u{2011}", "\u{2012}"]
 const group_spaces: List<Mark> = [" ", "\u{a0}", "\u{202f}", "\u{2007}", "\u{2009}"]
 const hyphens: List<Mark> = ["-", "\u{2010}", "\u{2011}"]
@@ -84,7 +85,6 @@ pub fn find_numbers(text: Str, offset: Int = 0, is_cell: Bool = false) -> List<P
     is_spaced = is_cell or is_spaced_amount(text, done, done + distance)
     var extent = Extent(text, done, done + distance, is_spaced)
     extent.grow(is_cell)
-    extent.give_back_metres()
     if extent.start > done { pieces.push(:words(text[done..extent.start])) }
     pieces.push(extent.piece(offset))
     done = extent.end
@@ -160,16 +160,16 @@ spec fn has_no_parentheses(text: [u8], start: Int, end: Int) -> Bool {
 
 // The part of a text that a number takes up. It grows outward from its numeral, but never back past
 // `floor`, where the number before it ended.
-type Extent {
-  text: Str,
-  floor: Int,
-  start: Int,
-  numeral_start: Int,
-  numeral_end: Int,
-  end: Int,
+pub type Extent {
+  pub readonly text: Str,
+  pub readonly floor: Int,
+  pub readonly start: Int,
+  pub readonly numeral_start: Int,
+  pub readonly numeral_end: Int,
+  pub readonly end: Int,
   is_negative: Bool = false,
-  exponent: Int? = none,
-  currency: Currency? = none,
+  pub readonly exponent: Int? = none,
+  pub readonly currency: Currency? = none,
 }
   claim 0 <= @floor <= @start <= @numeral_start < @numeral_end <= @end <= @text.size
   claim every i in @floor..@numeral_start { not @text[i].is_digit() }
@@ -178,8 +178,9 @@ type Extent {
   claim if @is_negative { has_negative_mark(@text, @start, @end) }
   claim @text[@numeral_end - 1] != '(' and @text[@end - 1] != '('
 
-// Takes in just the numeral, such as "1,249.60".
-fn Extent.new(text: Str, floor: Int, first_digit: Int, is_spaced: Bool) -> Extent {
+// Takes in just the numeral, such as "1,249.60". That may be "1 250" if it `is_spaced`, or if it
+// follows a currency's sign.
+pub fn Extent.new(text: Str, floor: Int, first_digit: Int, is_spaced: Bool) -> Extent {
   proved require 0 <= floor <= first_digit < text.size and text[first_digit].is_digit()
   proved require every i in floor..first_digit { not text[i].is_digit() }
   claim result.text == text and result.floor == floor
@@ -197,7 +198,7 @@ fn Extent.new(text: Str, floor: Int, first_digit: Int, is_spaced: Bool) -> Exten
 }
 
 // Goes on through each group of three digits that comes after one space.
-fn end_of_spaced_groups(text: Str, from: Int) -> Int {
+pub fn end_of_spaced_groups(text: Str, from: Int) -> Int {
   proved require 0 <= from <= text.size
   claim from <= result <= text.size and every i in from..result { text[i] is not '(' | ')' }
 
@@ -207,64 +208,6 @@ fn end_of_spaced_groups(text: Str, from: Int) -> Int {
     if group == end or text.bytes.skip(group, digits) != group + 3 { return end }
     end = group + 3
   }
-}
-
-// "1 250" is one number in a cell. In prose it's likelier to be two, unless it has a scale or a
-// currency.
-fn is_spaced_amount(text: Str, floor: Int, first_digit: Int) -> Bool {
-  proved require 0 <= floor <= first_digit < text.size and text[first_digit].is_digit()
-  proved require every i in floor..first_digit { not text[i].is_digit() }
-
-  first_end = text.bytes.skip(first_digit, digits)
-  end = end_of_spaced_groups(text, first_end)
-  goes_on_with_commas = text[end..].starts_with(",") and text.bytes.skip(end + 1, digits) == end + 4
-  if first_end - first_digit > 3 or end == first_end or goes_on_with_commas { return false }
-
-  var whole = Extent(text, floor, first_digit, true)
-  if whole.start < first_digit { return false }
-  if ends_in_currency(text[..first_digit]) { return true }
-
-  whole.grow(false)
-  whole.give_back_metres()
-  whole.has_units() and not whole.opens_with_label(first_end)
-}
-
-// Signs and parentheses may come between a currency and its digits.
-fn ends_in_currency(text: Str) -> Bool {
-  var end = text.size
-  loop {
-    size = max(gap_at_end(text[..end]), suffix_size(text[..end], minus_signs))
-    if size == 0 and text.bytes[..end].last() is not some('(' | '+') { break }
-    end -= max(size, 1)
-  }
-
-  sign_at_end(text[..end]) is not none or names_currency_last(text[..end])
-}
-
-fn Extent.has_units(self) -> Bool {
-  if @exponent is not none or @currency is not none { return true }
-
-  // The EUR of "1 249 EUR (1 100)" stands after this number, though it's read with the next.
-  after = @text[@numeral_end..]
-  (inside, outside) = after.cut(')')
-  units.sharing_sign(@text[@start..@end]) is not none
-    or names_currency_first(if inside.is_blank() { outside else "" } else { after })
-    or currency_signs.any(
-      sign => after.trim().strip_prefix(sign.text)?.trim().starts_with("(") == true
-    )
-}
-
-// Whether the digits up to `end` name something, as in "Tier 1 250 million". They can't if they
-// have a sign or end a range, or if the rest starts with a zero, as in "In May 25 000 euros".
-fn Extent.opens_with_label(self, end: Int) -> Bool {
-  before = @text[..@start].replace("\u{a0}", " ")
-  word = before.cut_last(' ').1 else before
-  ends_range = @floor > 0 and @before() == "-" and year_in(word) is none
-  @start == @numeral_start
-    and not word.ends_with("(")
-    and not ends_range
-    and not @text[end + gap_at_start(@text[end..])..].starts_with("0")
-    and labels.is_label(before, @text[@start..end], @text[end..])
 }
 
 // Goes on through points and group marks. A spreadsheet's "1.23457E+11" is taken whole, so that
@@ -306,7 +249,7 @@ spec fn Extent.is_in_parentheses(self) -> Bool {
   @start > @floor and @text[@start - 1] == '(' and @end < @text.size and @text[@end] == ')'
 }
 
-fn Extent.grow(edit self, is_cell: Bool) {
+pub fn Extent.grow(edit self, is_cell: Bool) {
   claim @grew_from(old self) and (@is_negative or not @is_in_parentheses())
   claim @has_taken_scale()
 
@@ -314,6 +257,7 @@ fn Extent.grow(edit self, is_cell: Bool) {
   has_sign = @take_units()
   if @take_parentheses() { _ = @take_units(had_sign: has_sign) }
   if is_cell { @take_loose_minus() }
+  @give_back_metres()
 }
 
 // With no currency, the "m" of "5,000m²" is metres. In "€5m²" it's millions, with a footnote. A

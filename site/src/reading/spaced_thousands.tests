@@ -67,9 +67,9 @@ test "with any sign, and a scale or a currency, spaced thousands are read whole 
 ) {
   parts = ["{first}"] + groups.map(group => Int(group % 1000).zero_pad(3))
   (lead, space) = (leads[Int(picks.0) % leads.size], ["\u{a0}", " ", " "][Int(picks.1) % 3])
-  digits = "{parts[0]}{space}{parts[1..].join(" ")}{if has_fraction { ".5" } else { "" }}"
+  numeral = "{parts[0]}{space}{parts[1..].join(" ")}{if has_fraction { ".5" } else { "" }}"
   for (form, sign, exponent) in forms {
-    text = "{lead}{form.replace("@", digits)}."
+    text = "{lead}{form.replace("@", numeral)}."
     fraction = if not has_fraction {
       "0".repeat(exponent)
     } else if exponent == 0 {
