@@ -1,7 +1,7 @@
 // Makes a breakdown from the names that the analyst has typed.
 import ../rules/facts { SegmentName }
 import ../rules/sums { Breakdown }
-import ./workpapers { segment_named }
+import ./names { segment_named }
 
 pub table Refusal | message: Str {
   too_few         | "Give two or more parts. Enter or a comma ends each name."

@@ -2,8 +2,8 @@
 import ../reading/spots { Cell, Spot }
 import ../rules/facts { Basis }
 import ./cell_units { currency_of_row, fits_currency, scale_of_row, stands_apart }
+import ./names { name_of_row }
 import ./segments { Segments, key_of_row }
-import ./suggestions { concept_of_row }
 import ./tags { Tag, stated_scale }
 import ./workpapers { Workpaper }
 
@@ -55,7 +55,7 @@ pub fn rest_of_column(
 
 fn tag_for_row(cell: Cell, model: Tag) -> Tag {
   Tag {
-    concept: concept_of_row(cell.label),
+    concept: name_of_row(cell.label),
     basis: Basis {
       ..model.basis,
       currency: currency_of_row(cell.legend) else model.basis.currency,

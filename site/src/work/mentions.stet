@@ -1,7 +1,7 @@
 // Finds the segments that a heading or a sentence names.
 import unicode
 import ../rules/facts { Segment, SegmentName, segment_label }
-import ./workpapers { concept_key }
+import ./names { key_of }
 
 data Name { segment: Segment, tokens: List<Text> }
 
@@ -62,7 +62,7 @@ fn runs_of_concept(concept: Str, tokens: [Text]) -> List<Run> {
 // A token is a word in any alphabet, or a mark such as "&".
 fn tokens_of(text: Str) -> List<Text> {
   var spaced = ""
-  for c in concept_key(text).chars {
+  for c in key_of(text).chars {
     if is_in_word(c) { spaced.push_char(c) } else { spaced.add(" {c} ") }
   }
 

@@ -4,9 +4,10 @@ import ../reading/spots { find_spots }
 import ../rules/examples { year_end }
 import ../rules/sums { Breakdown }
 import ../testing/papers { seen_by_ines }
+import ./names { segment_named }
 import ./revisions { revise }
 import ./tags { Tag }
-import ./workpapers { Workpaper, segment_named }
+import ./workpapers { Workpaper }
 
 // Tags the first and last figures as the same thing, and writes a note on their conflict.
 fn noted(draft: Str) -> Workpaper {

@@ -2,9 +2,10 @@
 import ../rules/checks { Check, CheckId }
 import ../rules/facts { Subject }
 import ../rules/sums { Part, Sum, is_sum }
+import ./names { key_of, single_spaced }
 import ./notes { Note, Notes, Seen }
 import ./tags { Tag }
-import ./workpapers { Workpaper, concept_key, single_spaced }
+import ./workpapers { Workpaper }
 
 // It's a merge if `to` is another concept's name already.
 pub data Renaming { from: Text, to: Text, is_merge: Bool }
@@ -27,10 +28,10 @@ pub fn plan(paper: Workpaper, from: Str, typed: Str) -> Renaming {
   if typed == from { return Renaming { from, to: from, is_merge: false } }
 
   spelled = single_spaced(typed)
-  key = concept_key(spelled)
+  key = key_of(spelled)
   if key.is_empty() { fail Refusal.blank }
 
-  other = paper.concepts().first_where(name => name != from and concept_key(name) == key)
+  other = paper.concepts().first_where(name => name != from and key_of(name) == key)
   renaming = Renaming { from, to: other else spelled, is_merge: other is not none }
   for sum in paper.sums {
     if renaming.of_sum(sum) is none { fail Refusal.twice_in(sum) }

@@ -3,14 +3,13 @@ import ../reading/hints { is_headed_total }
 import ../reading/spots { Cell, Spot }
 import ../rules/facts { Segment, SegmentName }
 import ./mentions { Names }
-import ./suggestions { concept_of_row }
-import ./workpapers { concept_key }
+import ./names { key_of, name_of_row }
 
 // `tables` has those with a row whose label is a known segment.
 pub type Segments { names: Names, by_key: Map<Text, SegmentName>, tables: Set<Int> }
 
 pub fn Segments.new(known: [SegmentName], spots: Map<Int, Spot>) -> Segments {
-  by_key = Map.of(known, name => (concept_key(name), name))
+  by_key = Map.of(known, name => (key_of(name), name))
   var tables = Set<Int>()
   if not known.is_empty() {
     for _, spot in spots {
@@ -25,7 +24,7 @@ pub fn Segments.new(known: [SegmentName], spots: Map<Int, Spot>) -> Segments {
   Segments { names: Names(known), by_key, tables }
 }
 
-pub fn key_of_row(cell: Cell) -> Text { concept_key(concept_of_row(cell.label)) }
+pub fn key_of_row(cell: Cell) -> Text { key_of(name_of_row(cell.label)) }
 
 // Whether the row's label gives its segment, and so not its concept.
 pub fn Segments.is_segment_row(self, cell: Cell) -> Bool {

@@ -6,10 +6,11 @@ import ../reading/spots { Spot, masked_draft }
 import ../rules/amounts { Scale }
 import ../rules/facts { Basis, Currency, SegmentName, Span }
 import ./cell_units { offered_currency, offered_scale }
+import ./names { key_of, name_of_row, segment_named }
 import ./periods { date_near, full_year_near, period_of_report, span_near }
 import ./segments { Segments }
 import ./tags { Tag, stated_scale }
-import ./workpapers { Workpaper, concept_key, segment_named }
+import ./workpapers { Workpaper }
 
 // A tag that's still being filled in. `is_reversed` is none until a doubtful sign is chosen.
 pub data Entry {
@@ -37,7 +38,7 @@ pub fn Entry.of(tag: Tag) -> Entry {
 pub fn Entry.tag(self) -> Tag? {
   claim if result is some(tag) { @is_reversed == tag.is_reversed }
 
-  if concept_key(@concept).is_empty() { return none }
+  if key_of(@concept).is_empty() { return none }
 
   code = @currency.trim().upper_ascii()
   currency = try Currency.of(if code == "COUNT" { "count" } else { code })
@@ -89,7 +90,7 @@ pub fn segments_given(spots: Map<Int, Spot>, paper: Workpaper) -> Map<Int, Segme
 
 fn concept_for(spot: Spot, segments: Segments, names: [ConceptName]) -> Text {
   match spot.setting {
-    :cell(cell) => if segments.is_segment_row(cell) { "" } else { concept_of_row(cell.label) }
+    :cell(cell) => if segments.is_segment_row(cell) { "" } else { name_of_row(cell.label) }
     :prose(sentence) =>
       last_named(sentence.lead, names) else last_named(sentence.clause(), names) else ""
   }
@@ -109,12 +110,6 @@ fn units_for(spot: Spot, spots: Map<Int, Spot>, paper: Workpaper) -> (Text, Scal
   }
 
   (currency, stated_scale(number) else :ones)
-}
-
-pub fn concept_of_row(label: Str) -> Text {
-  name = (label.strip_prefix("Less:") else label).replace("*", "").trim()
-  first = name.first_bytes(1)
-  "{first.upper_ascii()}{name[first.size..]}"
 }
 
 // A known concept and its words.

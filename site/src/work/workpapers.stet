@@ -1,11 +1,11 @@
 // A workpaper has everything that people have entered. All that the page shows is derived from it.
 import json { Json }
-import unicode
 import ../reading/spots { Spot, spots_in }
 import ../reading/units { Sign }
 import ../rules/checks { Check, all_checks, are_checks_of }
-import ../rules/facts { Currency, Fact, Segment, SegmentName }
+import ../rules/facts { Currency, Fact, SegmentName }
 import ../rules/sums { Breakdown, Formula, Sum }
+import ./names { key_of, segment_named, single_spaced }
 import ./notes { Notes, Remark }
 import ./tags { Tag }
 
@@ -86,7 +86,7 @@ pub fn Workpaper.concepts(self) -> List<Text> {
     for part in sum.parts { _ = names.add(part.concept) }
   }
 
-  names.keys().sorted_by(concept_key)
+  names.keys().sorted_by(key_of)
 }
 
 // A breakdown that's being changed is left out, so that it can respell the names that only it has.
@@ -102,7 +102,7 @@ pub fn Workpaper.segments(self, except: Breakdown? = none) -> List<SegmentName> 
     for name in breakdown.parts { _ = names.add(name) }
   }
 
-  names.keys().sorted_by(name => concept_key(name))
+  names.keys().sorted_by(name => key_of(name))
 }
 
 // The currency of each tag that's for money, in the order that they were tagged.
@@ -127,18 +127,10 @@ pub fn Workpaper.tag(edit self, at: Int, tag: Tag) {
   claim identical(self, Workpaper { ..old self, tags: @tags })
 
   _ = @tags.swap_remove(at)
-  key = concept_key(tag.concept)
-  concept =
-    @concepts().first_where(name => concept_key(name) == key) else single_spaced(tag.concept)
+  key = key_of(tag.concept)
+  concept = @concepts().first_where(name => key_of(name) == key) else single_spaced(tag.concept)
   segment = if tag.segment is some(name) { segment_named(name, known: @segments()) } else { none }
   @tags[at] = Tag { ..tag, concept, segment }
-}
-
-// A blank or "Group" is the whole group, and a known segment keeps its spelling.
-pub fn segment_named(typed: Str, known: [SegmentName] = []) -> Segment {
-  key = concept_key(typed)
-  if key is "" | "group" { return none }
-  known.first_where(name => concept_key(name) == key) else SegmentName(single_spaced(typed))
 }
 
 // A changed sum keeps its place in the list, and no sum is there twice.
@@ -164,20 +156,3 @@ pub fn Workpaper.declare_breakdown(edit self, breakdown: Breakdown, replacing: B
   @breakdowns.retain(it => it != replacing and it != breakdown)
   @breakdowns.insert(min(place, @breakdowns.size), breakdown)
 }
-
-pub fn concept_key(name: Str) -> Text {
-  var plain = ""
-  for c in name.chars {
-    plain.push_char(match c {
-      '‘' | '’' | 'ʼ' => '\''
-      '“' | '”' => '"'
-      '\u{2010}'..='\u{2015}' | '−' => '-'
-      '\u{2000}'..='\u{200a}' | '\u{202f}' => ' '
-      else => c
-    })
-  }
-
-  unicode.name_key(single_spaced(plain))
-}
-
-pub fn single_spaced(name: Str) -> Text { name.replace("\u{a0}", " ").words().list().join(" ") }
