@@ -4,9 +4,8 @@ import ../desk
 import ../rules/facts { SegmentName }
 import ../rules/sums { Breakdown }
 import ../work/breakdowns { breakdown_of }
-import ./sum_form { as_options }
-import ./sums_panel { Declared }
-import ./tag_form { SegmentField, matching }
+import ./declared { Declared }
+import ./name_fields { SegmentField, as_options, matching }
 
 // These outlast the view, so that the analyst can look at a figure partway through a breakdown.
 var original: Breakdown? = none
@@ -74,7 +73,7 @@ view BreakdownForm() {
     <h3>
       if @changing is none { "Declare a breakdown" } else { "Change this breakdown" }
     </h3>
-    <SegmentField label="The whole" text={edit @whole}/>
+    <SegmentField caption="The whole" text={edit @whole}/>
     <div class="stack" style.gap="0.3rem">
       <label for="parts">"is made up of"</label>
       <MultiSelect

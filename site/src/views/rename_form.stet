@@ -4,9 +4,9 @@ import widgets/toasts
 import ../desk
 import ../work/explanations { equation }
 import ../work/renaming { Refusal, Renaming, plan, rename }
+import ./name_fields { matching }
 import ./note_box
 import ./sum_form
-import ./tag_form { matching }
 
 type Outlook = allowed(Renaming) | refused(Refusal)
 

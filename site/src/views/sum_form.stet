@@ -1,10 +1,10 @@
 // The form that declares a sum, or changes one.
-import widgets/combobox { MultiSelect, Option }
+import widgets/combobox { MultiSelect }
 import ../desk
 import ../rules/sums { Part, Sum, is_sum }
 import ../work/explanations { equation }
 import ../work/renaming { Renaming }
-import ./tag_form { matching }
+import ./name_fields { as_options, matching }
 
 // These outlast the view, so that the analyst can look at a figure partway through a sum.
 var original: Sum? = none
@@ -119,10 +119,6 @@ view Concepts(id: HtmlName, label: Str, edit chosen: List<Text>, offered: [Text]
       on.change={@chosen = value.map(option => option.value)}
     />
   </div>
-}
-
-pub fn as_options(names: [Text]) -> List<Option> {
-  names.map(name => Option { value: name, label: name })
 }
 
 fn concepts_in(sum: Sum?, is_subtracted: Bool) -> List<Text> {

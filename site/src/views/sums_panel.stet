@@ -1,10 +1,9 @@
 // The sums that have been declared, and the form that adds or changes one.
-import icons { Icon }
 import ../desk
-import ../rules/checks { Check, CheckId, has_total }
-import ../rules/facts { segment_label }
+import ../rules/checks { has_total }
 import ../rules/sums { Sum }
 import ../work/explanations { equation }
+import ./declared { Declared }
 import ./sum_form { SumForm }
 
 pub view SumsPanel() {
@@ -40,39 +39,4 @@ view DeclaredSum(sum: Sum) {
     on.edit={sum_form.fill(copy sum)}
     on.delete={delete(sum)}
   />
-}
-
-// A sum or a breakdown, with the verdict of each check that it gives.
-pub view Declared(text: Str, name: Str, checks: [Check], if_idle: Str, on.edit, on.delete) {
-  live has_segments = checks.any(check => check.id().subject.segment is not none)
-
-  <section class="sum">
-    <p class="equation">{text}</p>
-    <button class="ghost icon small" aria-label="Edit {name}" data-tip="Edit" on.click={on.edit()}>
-      <Icon name={icons.pencil}/>
-    </button>
-    <button
-      class="ghost icon small"
-      aria-label="Delete {name}"
-      data-tip="Delete"
-      on.click={on.delete()}
-    >
-      <Icon name={icons.trash_2}/>
-    </button>
-    <ul>
-      for check in checks key check.id() {
-        <li class="result is-{check.verdict().name}">
-          "{scope_of(check.id(), @has_segments)}: {check.verdict().label}"
-        </li>
-      }
-      if checks.is_empty() { <li class="result is-unchecked">{if_idle}</li> }
-    </ul>
-  </section>
-}
-
-// What tells a check from the others of its sum or its breakdown.
-fn scope_of(id: CheckId, has_segments: Bool) -> Text {
-  basis = id.subject.basis.label()
-  if id.breakdown is not none { return "{id.subject.concept} · {basis}" }
-  if has_segments { "{segment_label(id.subject.segment)} · {basis}" } else { basis }
 }

@@ -1,15 +1,15 @@
 // The form that tags the selected number.
-import text_search
 import widgets/combobox { Combobox }
 import ../desk
 import ../reading/spots { Spot }
 import ../reading/units { currency_codes }
 import ../rules/amounts { Scale }
-import ../rules/facts { Fact, Span, segment_label }
+import ../rules/facts { Fact, Span }
 import ../selection
 import ../work/columns { rest_of_column }
 import ../work/suggestions { Entry, suggest }
 import ../work/tags { Tag, stated_scale }
+import ./name_fields { SegmentField, matching }
 
 pub view TagForm(spot: Spot, saved: Tag?) {
   var entry = if saved is some(tag) {
@@ -103,7 +103,7 @@ view Fields(spot: Spot, edit entry: Entry) {
         is_reversed={edit @entry.is_reversed}
       />
     }
-    <SegmentField label="Segment" text={edit @entry.segment} class="whole-row"/>
+    <SegmentField caption="Segment" text={edit @entry.segment} class="whole-row"/>
     <label>
       "Period"
       <select value={edit @entry.span}>
@@ -152,25 +152,6 @@ view Fields(spot: Spot, edit entry: Entry) {
   </div>
 }
 
-// A blank is the whole group. While it holds a known name, its list has all the others too.
-pub view SegmentField(label: Str, edit text: Text, class: HtmlName? = none) {
-  live names = [segment_label(none)] + desk.segments.map(name => "{name}")
-
-  <label class={class}>
-    {label}
-    <Combobox
-      placeholder={segment_label(none)}
-      text={@text}
-      options={matching(@names, if @names.has(@text) { "" } else { @text })}
-      no_options=""
-      on.input={@text = value}
-      on.pick={@text = value}
-    >
-      view row(name) { "{name}" }
-    </Combobox>
-  </label>
-}
-
 view SignChoice(is_read_negative: Bool, edit is_reversed: Bool?) {
   <fieldset class="sign-choice">
     <legend>"Sign"</legend>
@@ -196,13 +177,6 @@ view Reading(fact: Fact) {
 }
 
 const currency_choices: List<Text> = currency_codes.map(code => "{code}") + ["%", "count"]
-const max_options = 50
-
-pub fn matching(names: [Text], typed: Str) -> List<Text> {
-  var found = names.filter(name => text_search.contains(name, typed.trim()))
-  found.truncate(max_options)
-  found
-}
 
 fn what_is_missing(entry: Entry) -> Str {
   if entry.concept.is_blank() { return "Name the concept that this figure reports." }

@@ -229,3 +229,9 @@ test "a segment that's typed in another case or spacing is the same one, and Und
   tab.click("Undo")
   expect tally(tab) == "0 0 0 0" and row_for(tab, "€7.2m").segment == "Trade"
 }
+
+test "the segment has a row to itself, so that the period and its date share the next" {
+  tab = open_draft(draft)
+  select(tab, "(80)")
+  expect tab.bounding_box("Segment").width == tab.bounding_box("Concept").width
+}
