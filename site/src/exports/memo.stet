@@ -1,26 +1,18 @@
 // A memo to print or file, with the sign-off, every check, and all that wasn't checked.
 import markup
-import ../reading/documents { lay_out, unreadable_in }
-import ../reading/spots { Spot, find_spots }
 import ../rules/amounts { in_words }
-import ../rules/checks {
-  Check, all_checks, idle_breakdowns, idle_sums, partless_sums, verdicts_by_figure,
-}
+import ../rules/checks { Check }
 import ../rules/comparisons { Verdict }
 import ../rules/facts { Fact }
 import ../work/explanations { equation, explain }
 import ../work/workpapers { Workpaper }
+import ./findings { Findings, Untagged, findings_of }
 import ./remarks { note_text, sign_off_text }
 
 const style: Html = embed "memo_style.html"
 
 pub fn review_memo(paper: Workpaper) -> Text {
-  blocks = lay_out(paper.draft)
-  spots = find_spots(blocks)
-  facts = paper.facts(spots)
-  checks = all_checks(facts, paper.formulas())
-  verdicts = verdicts_by_figure(checks)
-
+  Findings { facts, checks, verdicts, gaps } = findings_of(paper)
   unchecked = facts.filter(fact => not verdicts.has(fact.at))
   memo: Html = """
     <!doctype html><html lang="en"><meta charset="utf-8"><title>Tie-out memo</title>{style}
@@ -31,11 +23,11 @@ pub fn review_memo(paper: Workpaper) -> Text {
     {checks.map(check => check_section(check, paper))}
     {listed("Breakdowns", paper.breakdowns.map(it => it.equation()))}
     {listed("Tagged, but not checked", unchecked.map(fact => "{fact.subject.basis.period()}, {describe(fact)}"))}
-    {listed("Sums whose total isn’t tagged", idle_sums(paper.sums, facts).map(equation))}
-    {listed("Sums with no part tagged in their total’s segment", partless_sums(paper.sums, facts, checks).map(equation))}
-    {listed("Breakdowns with no check", idle_breakdowns(paper.breakdowns, checks).map(it => it.equation()))}
-    {listed("Not tagged", paper.untagged(spots).map(at => describe_untagged(spots[at])))}
-    {listed("Couldn’t be read", unreadable_in(blocks))}
+    {listed("Sums whose total isn’t tagged", gaps.idle_sums.map(equation))}
+    {listed("Sums with no part tagged in their total’s segment", gaps.partless_sums.map(equation))}
+    {listed("Breakdowns with no check", gaps.idle_breakdowns.map(it => it.equation()))}
+    {listed("Not tagged", gaps.untagged.map(describe_untagged))}
+    {listed("Couldn’t be read", gaps.unreadable)}
     </html>
     """
   memo.text()
@@ -71,7 +63,7 @@ fn describe(fact: Fact) -> Text {
   "{fact.subject.name()}: {fact.printed}, read as {amount}{reversal} ({fact.place})"
 }
 
-fn describe_untagged(spot: Spot) -> Text { "{spot.number.text} ({spot.place()})" }
+fn describe_untagged(figure: Untagged) -> Text { "{figure.printed} ({figure.place})" }
 
 fn listed(title: Str, lines: [Text]) -> Html {
   if lines.is_empty() { "" } else { "<h2>{title}</h2>{bullets(lines)}" }

@@ -1,14 +1,11 @@
 // The tagged facts as CSV, with a row for each appearance.
 import csv { ColumnFormat }
 import decimal
-import ../reading/documents { lay_out, unreadable_in }
-import ../reading/spots { find_spots }
 import ../rules/amounts { plain, reads_as }
-import ../rules/checks {
-  Check, all_checks, idle_breakdowns, idle_sums, partless_sums, verdicts_by_figure,
-}
+import ../rules/checks { Check }
 import ../rules/facts { Fact, Subject, segment_label }
 import ../work/workpapers { Workpaper }
+import ./findings { Findings, Gaps, findings_of }
 import ./remarks { note_text, sign_off_text }
 
 const header: List<Text> = [
@@ -17,32 +14,9 @@ const header: List<Text> = [
 ]
 
 pub fn facts_csv(paper: Workpaper) -> Text {
-  blocks = lay_out(paper.draft)
-  spots = find_spots(blocks)
-  facts = paper.facts(spots)
-  checks = all_checks(facts, paper.formulas())
-  verdicts = verdicts_by_figure(checks)
+  Findings { facts, checks, verdicts, gaps } = findings_of(paper)
   notes = notes_by_subject(paper, checks)
-
-  // Work that was never checked has no row, and doesn't block a sign-off, so it's counted there.
-  sign_off = sign_off_text(paper)
-    + count_line(paper.untagged(spots).size, "figure is untagged", "figures are untagged")
-    + count_line(unreadable_in(blocks).size, "number is unreadable", "numbers are unreadable")
-    + count_line(
-      idle_sums(paper.sums, facts).size,
-      "sum has no tag for its total",
-      "sums have no tag for their totals",
-    )
-    + count_line(
-      partless_sums(paper.sums, facts, checks).size,
-      "sum has no part tagged in its total’s segment",
-      "sums have no part tagged in their totals’ segments",
-    )
-    + count_line(
-      idle_breakdowns(paper.breakdowns, checks).size,
-      "breakdown has no check",
-      "breakdowns have no check",
-    )
+  sign_off = sign_off_text(paper) + count_lines(gaps)
 
   // Excel needs this mark to read the file as UTF-8.
   var text = "\u{feff}{line_of(header)}"
@@ -55,6 +29,23 @@ pub fn facts_csv(paper: Workpaper) -> Text {
   }
 
   text
+}
+
+// Work that was never checked has no row, so it's counted under the sign-off.
+fn count_lines(gaps: Gaps) -> Text {
+  count_line(gaps.untagged.size, "figure is untagged", "figures are untagged")
+    + count_line(gaps.unreadable.size, "number is unreadable", "numbers are unreadable")
+    + count_line(
+      gaps.idle_sums.size,
+      "sum has no tag for its total",
+      "sums have no tag for their totals",
+    )
+    + count_line(
+      gaps.partless_sums.size,
+      "sum has no part tagged in its total’s segment",
+      "sums have no part tagged in their totals’ segments",
+    )
+    + count_line(gaps.idle_breakdowns.size, "breakdown has no check", "breakdowns have no check")
 }
 
 fn count_line(count: Int, one: Str, several: Str) -> Text {
