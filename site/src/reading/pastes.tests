@@ -2,7 +2,7 @@
 // to read that meaning back. It shares no list of signs or words with the code.
 import ../rules/figures { Decimals }
 import ./documents { lay_out, unreadable_in }
-import ./spots { Spot, find_spots }
+import ./spots { Spot, find_spots, spots_in }
 
 type Sign = positive | minus | all_in_parentheses | digits_in_parentheses | scale_outside
 
@@ -242,11 +242,10 @@ test "tidying any paste moves only its spacing, and each number is where it's sa
   pasted = picks.map(pick => fragments[Int(pick) % fragments.size]).join("")
   draft = tidy(pasted)
   expect without_spacing(draft) == without_spacing(pasted)
-  for at, spot in find_spots(lay_out(draft)) { expect draft[at..].starts_with(spot.number.text) }
+  for at, spot in spots_in(draft) { expect draft[at..].starts_with(spot.number.text) }
 
   // Every digit is in a number, or in one that's flagged as unreadable.
-  found =
-    find_spots(lay_out(draft)).values().map(it => it.number.text) + unreadable_in(lay_out(draft))
+  found = spots_in(draft).values().map(it => it.number.text) + unreadable_in(lay_out(draft))
   expect digits_in(found.join("")).sorted() == digits_in(pasted).sorted()
 }
 
@@ -324,7 +323,7 @@ test "in prose, a sign reaches its digits across any currency or unit that a fil
     "5%‡",
   )
   for text in ["({figure})", "-{figure}", "−\u{a0}{figure}", "−\u{2009}{figure}"] {
-    numbers = find_spots(lay_out("It moved by {text} in all.")).values()
+    numbers = spots_in("It moved by {text} in all.").values()
     expect (text, numbers.map(spot => spot.number.numeral.is_negative)) == (text, [true])
   }
 }
@@ -370,8 +369,7 @@ test "a short word is a scale only where it can't mean something else" {
   expect_meanings(draft_with(text, :prose), [meaning, "7e0 "], :prose)
 }
 
-expect find_spots(lay_out("In FY26 €m, and 2026 EUR million."))
-  .all((_, it) => it.number.scale is none)
+expect spots_in("In FY26 €m, and 2026 EUR million.").all((_, it) => it.number.scale is none)
 
 test "mending a paste doesn't run one line's figure into the next line" {
   expect_meanings("Fees\n$312\n298", ["312e0 ", "298e0 "], :prose)
@@ -388,9 +386,7 @@ test "a figure keeps its scale in justified text, and after a bullet's tab" {
   expect_meanings(pasted, ["12e8 "], :prose)
 }
 
-fn meanings_in(pasted: Str) -> List<Text> {
-  find_spots(lay_out(tidy(pasted))).values().map(meaning_of)
-}
+fn meanings_in(pasted: Str) -> List<Text> { spots_in(tidy(pasted)).values().map(meaning_of) }
 
 test "lines that each stand alone are read the same together as apart" {
   first = each("Total $312", "Total 312", "€312", "312", "Costs (312)", "Fees 298 €312", "Rate 4%")

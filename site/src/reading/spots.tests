@@ -1,5 +1,5 @@
 fn figures_in(draft: Str) -> List<Spot> {
-  find_spots(lay_out(draft)).values().filter(spot => not spot.number.is_label)
+  spots_in(draft).values().filter(spot => not spot.number.is_label)
 }
 
 test "a figure in prose has its own sentence" {

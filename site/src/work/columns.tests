@@ -1,5 +1,4 @@
-import ../reading/documents { lay_out }
-import ../reading/spots { find_spots, spots_in }
+import ../reading/spots { spots_in }
 import ../rules/examples { year_end }
 import ../rules/facts { segment_label }
 import ../rules/sums { Breakdown }
@@ -13,7 +12,7 @@ const fees = Tag { concept: "Fees", basis: year_end, scale: :millions, is_revers
 fn start_of(number: Str) -> Int { draft.find_bytes(number) else panic("it's not in the draft") }
 
 fn rest(number: Str, paper: Workpaper) -> List<Text> {
-  spots = find_spots(lay_out(draft))
+  spots = spots_in(draft)
   rest_of_column(spots[start_of(number)], fees, spots, paper)
     .map(((at, tag)) => "{draft[at..at + 2]} {tag.concept} {tag.scale.name} {tag.is_reversed}")
 }
@@ -33,7 +32,7 @@ expect rest("61", Workpaper { draft }) == []
 
 test "a row keeps its own currency, and a percentage doesn't lend its units to the column" {
   paper = Workpaper { draft: "Fees\t11\nDeposits (US$)\t21\nMargin (%)\t31\nNumber of staff\t41" }
-  spots = find_spots(lay_out(paper.draft))
+  spots = spots_in(paper.draft)
   tags = rest_of_column(spots.values()[0], fees, spots, paper)
   expect tags.map(((_, tag)) => "{tag.basis.currency} {tag.scale.name}")
     == ["USD millions", "% ones", "count ones"]
@@ -44,7 +43,7 @@ test "a row keeps its own currency, and a percentage doesn't lend its units to t
 
 test "a column of euros doesn't give its currency to a row of dollars or yen" {
   paper = Workpaper { draft: "Fees\t11\nLoans\t$21\nDeposits (¥bn)\t31" }
-  spots = find_spots(lay_out(paper.draft))
+  spots = spots_in(paper.draft)
   expect rest_of_column(spots.values()[0], fees, spots, paper) == []
 }
 

@@ -1,6 +1,5 @@
 import json
-import ../reading/documents { lay_out }
-import ../reading/spots { find_spots }
+import ../reading/spots { spots_in }
 import ../rules/examples { year_end }
 import ../rules/sums { Breakdown }
 import ../testing/papers { seen_by_ines }
@@ -12,7 +11,7 @@ import ./workpapers { Workpaper }
 // Tags the first and last figures as the same thing, and writes a note on their conflict.
 fn noted(draft: Str) -> Workpaper {
   var paper = Workpaper { draft }
-  starts = find_spots(lay_out(draft)).keys()
+  starts = spots_in(draft).keys()
   for at in [starts[0], starts[starts.size - 1]] {
     paper.tag(at, Tag { concept: "Fees", basis: year_end, scale: :ones })
   }

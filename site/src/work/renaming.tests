@@ -22,8 +22,8 @@ fn sum_of(total: Str, parts: [Text]) -> Sum {
   Sum { total, parts: parts.map(concept => Part { concept }) }
 }
 
-// The ticket's draft, tagged and with its sum.
-pub fn results() -> Workpaper {
+// That draft, tagged and with its sum. The sentence's figures are Commissions.
+fn results() -> Workpaper {
   sums: List<Sum> = [sum_of("Total income", ["Interest", "Fees"])]
   var paper = tagged_as_offered(Workpaper { draft: "{title}\n{income}", sums })
   for fact in paper.read_facts().filter(it => not it.is_in_table) {

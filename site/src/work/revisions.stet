@@ -163,7 +163,7 @@ pub fn Revision.losses(self) -> List<Text> { @dropped.keys().sorted().map(at => 
 
 // If "€1.2 billion" becomes "1,249", its tag mustn't go on reading it in billions. If "$5" becomes
 // "¥5", it mustn't go on reading it in dollars.
-pub fn can_follow(tag: Tag, before: Number, after: Number) -> Bool {
+fn can_follow(tag: Tag, before: Number, after: Number) -> Bool {
   claim if before.text == after.text
       and before.scale == after.scale
       and before.currency == after.currency {

@@ -1,6 +1,5 @@
 // The report that a first visit opens with. The bank is made up, and its mistakes are on purpose.
-import ../reading/documents { lay_out }
-import ../reading/spots { find_spots }
+import ../reading/spots { spots_in }
 import ../rules/sums { Part, Sum }
 import ./suggestions { suggest }
 import ./tags { Tag }
@@ -15,7 +14,7 @@ const costs: List<Text> = ["Operating expenses", "Impairment charges"]
 // The tables go first, since they name the concepts. The outlook is left for the visitor to tag.
 fn tagged() -> Workpaper {
   var paper = Workpaper { draft, sums: declared_sums() }
-  spots = find_spots(lay_out(draft))
+  spots = spots_in(draft)
   for spot in spots.values().sorted_by(it => it.setting is :prose(_)) {
     if spot.number.is_label or spot.section == "Outlook" { continue }
 

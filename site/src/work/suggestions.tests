@@ -1,11 +1,10 @@
-import ../reading/documents { lay_out }
-import ../reading/spots { find_spots }
+import ../reading/spots { spots_in }
 import ../rules/examples { year_end }
 
 // Accepts each suggestion in turn, and describes them.
 fn suggested(draft: Str) -> List<Text> {
   var paper = Workpaper { draft }, lines = List<Text>()
-  spots = find_spots(lay_out(draft))
+  spots = spots_in(draft)
   for at, spot in spots {
     if spot.number.is_label { continue }
     if suggest(spot, spots, paper).tag() is some(tag) {
@@ -91,7 +90,7 @@ test "wherever a break comes in a table, its figures are offered the same tags" 
 
 // Whether the form could save the draft's last number, given all that it needs but a sign.
 fn saves_unasked(draft: Str) -> Bool {
-  spots = find_spots(lay_out(draft))
+  spots = spots_in(draft)
   spot = spots.values().last() else panic("there's no number")
   entry = suggest(spot, spots, Workpaper { draft })
   Entry { ..entry, concept: "Fees", date: year_end.date, currency: "EUR" }.tag() is not none
