@@ -125,8 +125,8 @@ work/revisions.stet: a tag is kept if just its date is the new one
 + span: now?.span else tag.basis.span,
 
 work/columns.stet: a column's currency overrides a row's
-- currency_of_row(cell) else model.basis.currency
-+ currency_of_row(Cell { ..cell, label_units: "" }) else model.basis.currency
+- currency_of_row(cell.legend) else
++ currency_of_row(cell.legend.in_row("", cell.legend.places.row)) else
 
 work/columns.stet: a percentage can tag its whole column
 - tag.basis.currency) == "%"
@@ -178,11 +178,11 @@ work/revisions.stet: a tag is dropped though the new segment is its own
 - now == was or now == tag.segment
 + now == was or (now == tag.segment and now is none)
 
-# Amounts beside a period, and merged headings.
+# Periods and headings.
 
-reading/spots.stet: an amount above a table gives it a period
-- {line_above.masked[last_sentence..]}
-+ {line_above.text[last_sentence..]}
+reading/legends.stet: an amount above a table gives it a period
+- {@line_dating[last_sentence..]}
++ {@line[last_sentence..]}
 
 work/periods.stet: an amount gives the report its period
 - first_month_end(masked_draft(draft, spots))
@@ -196,7 +196,7 @@ reading/headings.stet: aligned spaces have merged headings
 - found.is_delimited and
 + column > 0 and
 
-reading/spots.stet: a new version overlooks a merged heading
+reading/legends.stet: a new version overlooks a merged heading
 - text_of(over.map(it => it.cell))
 + text_of(readings[0])
 
@@ -226,15 +226,15 @@ views/rename_form.stet: a rename forgets a half-written note
 - note_box.follow(renaming)
 + if renaming.is_merge { note_box.follow(renaming) }
 
-# Units around a table, odd rows, spaced thousands and full years.
+# A table's rows and units, spaced thousands and full years.
 
-work/table_units.stet: a figure with units of its own ignores the row above it
-- (has_own and i == 1)
-+ (has_own and i <= 1)
+work/cell_units.stet: a figure with units of its own ignores the row above it
+- (has_own and place == :headings)
++ (has_own and place is :row | :headings)
 
 reading/spots.stet: the first row with units hides the nearest
-- named_by_row(row).before(over_row)
-+ over_row.before(named_by_row(row))
+- rows_above.pass(row)
++ if rows_above == (Named {}) { rows_above.pass(row) }
 
 reading/legends.stet: a line with an amount gives a table its units
 - if words == line.text {
@@ -244,13 +244,13 @@ reading/masks.stet: an amount's "per share" gives its row a scale
 - "per share", "p"]
 + "p"]
 
-reading/grids.stet: a sentence stands in a column of its own
+reading/rows.stet: a sentence stands in a column of its own
 - at != line.at
 + at >= 0
 
-reading/numbers.stet: a label joins the spaced thousands after it
-- and not whole.opens_with_label(first_end)
-+ and (first_end > 0 or not whole.opens_with_label(first_end))
+reading/spaced_thousands.stet: a label joins the spaced thousands after it
+- and not opens_with_label(whole, first_end)
++ and (first_end > 0 or not opens_with_label(whole, first_end))
 
 work/periods.stet: nine months leave six of a full year
 - :nine_months => 3
@@ -266,7 +266,7 @@ rules/amounts.stet: commas are counted from the left
 - (digits.size - i) % 3
 + i % 3
 
-exports/spreadsheet.stet: the spreadsheet ignores the sums
+exports/findings.stet: the exports ignore the sums
 - all_checks(facts, paper.formulas())
 + all_checks(facts, [])
 
