@@ -1,6 +1,5 @@
 // Carries tags over to a new version of the draft. A tag follows the words around its number, and
 // is dropped if they've changed, since a missing tag gets noticed and a misplaced one doesn't.
-import time
 import ../reading/numbers { Number, find_numbers }
 import ../reading/spots { Spot, spots_in }
 import ../reading/units { could_be_in, sharing_sign }
